@@ -1,0 +1,68 @@
+// Writes fractions as percentages that can't mislead.
+import big { Integer }
+import ./fraction { Fraction }
+
+// Writes a part with no rounding at all, as in "12.5%" or "33 1/3%".
+pub fn exact(part: Fraction) -> Text {
+  // A decimal that ends at all does so within as many places as its denominator has bits.
+  for places in 0..=part.denominator.magnitude.bit_length() {
+    near = round(part, places)
+    if near.value() == part { return "{near.text()}%" }
+  }
+
+  percent = part.times(Fraction(100, 1))
+  split = percent.numerator.div_rem_floor(percent.denominator) else panic("a denominator isn't 0")
+  whole = if split.quotient.is_zero() { "" } else { "{split.quotient} " }
+  "{whole}{split.remainder}/{percent.denominator}%"
+}
+
+// Writes a share to two places, with "≈" if that rounds it. It takes more places where two would
+// put it on, or on the wrong side of, the `line`, 0% or 100%.
+pub fn beside(share: Fraction, line: Fraction) -> Text {
+  if share == line { return exact(share) }
+  near = round_beside(share, [line, fraction.zero(), fraction.one()])
+  if near.value() == share { exact(share) } else { "≈{near.text()}%" }
+}
+
+// Writes a part of the whole in its lowest terms, as in "7/25".
+pub fn as_ratio(part: Fraction) -> Text { "{part.numerator}/{part.denominator}" }
+
+// A percentage with a fixed number of decimal places. 12.50% has the digits 1250.
+data Rounded { digits: Integer, places: Size }
+
+fn round_beside(share: Fraction, marks: [Fraction]) -> Rounded {
+  claim every mark in marks {
+    result.value().exceeds(mark) == share.exceeds(mark)
+      and mark.exceeds(result.value()) == mark.exceeds(share)
+  }
+
+  var places: Size = 2
+  loop {
+    near = round(share, places)
+    shown = near.value()
+    if marks.all(mark => side_of(mark, shown) == side_of(mark, share)) { return near }
+    places += 1
+  }
+}
+
+type Side = under | level | over
+
+fn side_of(mark: Fraction, part: Fraction) -> Side {
+  if part.exceeds(mark) { :over } else if mark.exceeds(part) { :under } else { :level }
+}
+
+fn round(part: Fraction, places: Size) -> Rounded {
+  scaled = part.numerator.mul(digits_of_whole(places))
+  digits = scaled.div_rounded(part.denominator, :half_up) else panic("a denominator isn't 0")
+  Rounded { digits, places }
+}
+
+fn digits_of_whole(places: Size) -> Integer { Integer.from_int(10).pow(places + 2) }
+
+fn Rounded.value(self) -> Fraction { Fraction.ratio(@digits, digits_of_whole(@places)) }
+
+fn Rounded.text(self) -> Text {
+  padded = @digits.decimal().pad_start(@places + 1, fill: '0')
+  point = padded.size - @places
+  if @places == 0 { padded } else { "{padded[..point]}.{padded[point..]}" }
+}

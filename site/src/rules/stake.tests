@@ -1,0 +1,41 @@
+test "there are many ways to write a quarter" {
+  text = each("25", "25%", " 25 % ", "25.0", "25,00", "1/4", "1 / 4", "250 of 1,000", "2 Out Of 8")
+  expect parse(text) == Fraction(1, 4)
+}
+
+test "a third is exact, and isn't 33.33%" {
+  expect parse(each("1/3", "33 1/3", "33 1/3%", "1,000/3,000")) == Fraction(1, 3)
+  expect parse("33.33") == Fraction(3333, 10_000)
+}
+
+expect parse("100") == fraction.one()
+expect parse(".5") == Fraction(1, 200)
+expect parse("1/2%") == Fraction(1, 200)
+expect parse("25.000000000000000000000001").exceeds(Fraction(1, 4))
+
+expect problem(" ") == :blank
+expect problem("0") == :nothing
+expect problem("100.0001") == :too_large
+expect problem("4/3") == :too_large
+expect problem("50") is none
+
+test "text that could be misread is refused" {
+  text = each(
+    "half",
+    "-5",
+    "+5",
+    "1/0",
+    "1e2",
+    ".",
+    "%",
+    "1.2.3",
+    "1/2/3",
+    "1,5/3",
+    "1 2",
+    "1 000/3000",
+    "1 5/4",
+  )
+  expect problem(text) == :unreadable
+}
+
+test "no text makes the reader panic" (text: Text) { _ = problem(text) }
