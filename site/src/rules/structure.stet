@@ -1,0 +1,167 @@
+// Who holds what, as the applicant has listed it. A name stands for one party wherever it's typed,
+// which is how two routes come to reach the same person.
+import graph
+import json { Json }
+import unicode
+
+pub type Id = Int
+
+// The business that's applying.
+pub const business: Id = 0
+
+pub type Kind = person | company
+pub data Party { name: Text, kind: Kind }
+
+// `owner` holds a stake in `company`. The stake is kept as it was typed, so it may not read yet.
+pub data Holding { key id: Id, company: Id, owner: Id, stake: Text }
+
+pub Kind is Json
+pub Party is Json
+pub Holding is Json
+
+pub table Refusal  | advice: Str {
+  no_name          | "Enter a name."
+  is_a_person      | "A person in this form already has that name."
+  is_a_company     | "A company in this form already has that name."
+  already_listed   | "They're already listed here. Change their stake instead."
+  has_shareholders | "Remove this company's shareholders first."
+  gone             | "That's no longer in the form."
+}
+
+pub type Structure {
+  pub readonly parties: Map<Id, Party>,
+  pub readonly holdings: List<Holding>,
+  next_id: Id,
+}
+  // Nobody is in the form twice under one name.
+  // allow(slow-guard): the parties are typed in by hand, so there are few.
+  claim every id, party in @parties {
+    every other_id, other in @parties {
+      id == other_id or name_key(party.name) != name_key(other.name)
+    }
+  }
+  claim @parties.has(business)
+  claim every holding in @holdings {
+    @parties.has(holding.company) and @parties.has(holding.owner)
+  }
+  claim every id, _ in @parties { id < @next_id }
+
+pub Structure is Json
+
+pub fn Structure.new() -> Structure {
+  var parties = Map<Id, Party>()
+  parties[business] = Party { name: "", kind: :company }
+  Structure { parties, holdings: [], next_id: business + 1 }
+}
+
+fn tidy(name: Str) -> Text {
+  unicode.trim(name).replace("\u{a0}", " ").words().list().join(" ")
+}
+
+// Names are the same if they differ only in capitals or spacing.
+pub fn name_key(name: Str) -> Text { unicode.name_key(tidy(name)) }
+
+pub fn Structure.party(self, id: Id) -> read Party { @parties.get(id) else panic("no such party") }
+
+// Only the business can be without a name.
+pub fn Structure.name(self, id: Id) -> Text {
+  name = @party(id).name
+  if name.is_empty() { "Your business" } else { name }
+}
+
+pub fn Structure.is_person(self, id: Id) -> Bool { @parties.get(id)?.kind == :person }
+
+pub fn Structure.find(self, name: Str) -> Id? {
+  claim if result is some(id) { @parties.has(id) }
+  claim if result is none {
+    every _, party in @parties { name_key(party.name) != name_key(name) }
+  }
+
+  claim every id, party in @parties {
+    if name_key(party.name) == name_key(name) { result == id }
+  }
+
+  wanted = name_key(name)
+  for id, party in @parties {
+    if name_key(party.name) == wanted { return id }
+  }
+
+  none
+}
+
+pub fn Structure.shareholders(self, company: Id) -> List<Holding> {
+  @holdings.filter(holding => holding.company == company)
+}
+
+fn name_taken_by(kind: Kind) -> Refusal {
+  if kind == :person { :is_a_person } else { :is_a_company }
+}
+
+// Lists a shareholder, who is a party that's already in the form if one has that name.
+pub fn Structure.add(edit self, company: Id, shareholder: Party, stake: Str) {
+  claim if fails { identical(self, old self) }
+
+  name = tidy(shareholder.name)
+  if name.is_empty() { fail Refusal.no_name }
+  if @parties.get(company)?.kind != :company { fail Refusal.gone }
+
+  known = @find(name)
+  if known is some(id) {
+    if @party(id).kind != shareholder.kind { fail name_taken_by(@party(id).kind) }
+    if @shareholders(company).any(holding => holding.owner == id) { fail Refusal.already_listed }
+  } else {
+    @parties[@next_id] = Party { name, kind: shareholder.kind }
+  }
+
+  @holdings.push(Holding { id: @next_id, company, owner: known else @next_id, stake })
+  @next_id += 1
+}
+
+pub fn Structure.set_stake(edit self, holding_id: Id, stake: Str) {
+  at = @holdings.find_where(holding => holding.id == holding_id) else return
+  @holdings[at].stake = stake
+}
+
+// Removes a holding, along with every party that was linked to the business only through it.
+pub fn Structure.remove(edit self, holding_id: Id) {
+  @holdings.retain(holding => holding.id != holding_id)
+  linked = graph.reachable([business], id => @shareholders(id).map(holding => holding.owner))
+  @holdings.retain(holding => linked.has(holding.company) and linked.has(holding.owner))
+  @parties.retain((id, _) => linked.has(id))
+}
+
+// Corrects a party's name or kind, everywhere that it appears.
+pub fn Structure.correct(edit self, id: Id, corrected: Party) {
+  claim if fails { identical(self, old self) }
+  claim @holdings == old @holdings
+
+  name = tidy(corrected.name)
+  if not @parties.has(id) { fail Refusal.gone }
+  if name.is_empty() and id != business { fail Refusal.no_name }
+  if corrected.kind == :person and not @is_leaf(id) { fail Refusal.has_shareholders }
+  if @find(name) is some(other) and other != id { fail name_taken_by(@party(other).kind) }
+  @parties[id] = Party { name, kind: corrected.kind }
+}
+
+fn Structure.is_leaf(self, id: Id) -> Bool {
+  id != business and @holdings.all(holding => holding.company != id)
+}
+
+// A duplicate can't have shareholders of its own, since the two lists would count shares twice.
+pub fn Structure.can_combine(self, duplicate: Id, kept: Id) -> Bool {
+  duplicate != kept
+    and @is_leaf(duplicate)
+    and @parties.has(kept)
+    and @parties.get(duplicate)?.kind == @parties.get(kept)?.kind
+}
+
+// Makes two entries for the same party into one, which holds the stakes of both.
+pub fn Structure.combine(edit self, duplicate: Id, kept: Id) {
+  if not @can_combine(duplicate, kept) { return }
+  @holdings = @holdings.map(holding => Holding {
+    ..holding,
+    owner: if holding.owner == duplicate { kept } else { holding.owner },
+  })
+
+  @parties.retain((id, _) => id != duplicate)
+}

@@ -1,0 +1,60 @@
+import ./listing { company, id_of, listing, person }
+
+fn names(listed: Structure) -> List<Text> { listed.parties.values().map(party => party.name) }
+
+fn two_layers() -> Structure {
+  listing(["Ann, 40, Shop Ltd", "Top Ltd, 60, Shop Ltd", "Ann, 50, Top Ltd", "Bo, 50, Top Ltd"])
+}
+
+test "a name is one party, whatever its capitals and spacing" {
+  listed =
+    listing(["Åsa Lind, 40, Shop Ltd", "Top Ltd, 60, Shop Ltd", " åSA \u{a0} lind , 5, Top Ltd"])
+  expect names(listed) == ["Shop Ltd", "Åsa Lind", "Top Ltd"]
+}
+
+test "a shareholder that makes no sense is refused" {
+  var listed = two_layers()
+  expect listed.add(business, person(" "), "1") fails Refusal.no_name
+  expect listed.add(business, person("ann"), "1") fails Refusal.already_listed
+  expect listed.add(business, company("Bo"), "1") fails Refusal.is_a_person
+  expect listed.add(business, person("Top Ltd"), "1") fails Refusal.is_a_company
+  expect listed.add(id_of(listed, "Ann"), person("Cy"), "1") fails Refusal.gone
+}
+
+test "removing a company removes those who were only behind it" {
+  var listed = two_layers()
+  listed.remove(listed.holdings[1].id)
+  expect names(listed) == ["Shop Ltd", "Ann"]
+  expect listed.holdings.map(holding => holding.stake) == ["40"]
+}
+
+test "a circle that's cut off from the business goes too" {
+  var listed = listing(["A Ltd, 10, Shop Ltd", "B Ltd, 10, A Ltd", "A Ltd, 10, B Ltd"])
+  listed.remove(listed.holdings[0].id)
+  expect names(listed) == ["Shop Ltd"] and listed.holdings.is_empty()
+}
+
+test "a correction can't take a name, or leave a person with shareholders" {
+  var listed = two_layers()
+  (bo, top) = (id_of(listed, "Bo"), id_of(listed, "Top Ltd"))
+  expect listed.correct(bo, person("ANN")) fails Refusal.is_a_person
+  expect listed.correct(bo, person("")) fails Refusal.no_name
+  expect listed.correct(top, person("Top")) fails Refusal.has_shareholders
+  listed.correct(bo, company("BO"))
+  expect listed.party(bo) == company("BO")
+}
+
+test "combining two people keeps the stakes of both" {
+  var listed = two_layers()
+  (ann, bo, top) = (id_of(listed, "Ann"), id_of(listed, "Bo"), id_of(listed, "Top Ltd"))
+  expect not listed.can_combine(bo, top) and not listed.can_combine(top, business)
+  listed.combine(bo, ann)
+  expect names(listed) == ["Shop Ltd", "Ann", "Top Ltd"]
+  expect listed.holdings.map(holding => holding.owner) == [ann, top, ann, ann]
+}
+
+test "saved text is read back, unless it has someone twice" {
+  saved = json.encode(two_layers())
+  expect json.try_decode<Structure>(saved) == two_layers()
+  expect json.try_decode<Structure>(saved.replace("Bo", "Ann")) is none
+}
