@@ -21,3 +21,33 @@ pub fn listing(lines: [Str]) -> Structure {
 pub fn id_of(listed: Structure, name: Str) -> Id { listed.find(name) else panic("no such name") }
 pub fn person(name: Str) -> Party { Party { name, kind: :person } }
 pub fn company(name: Str) -> Party { Party { name, kind: :company } }
+
+// One holding among six companies, numbered from 0, and three people.
+pub data Strand { company: u8, owner: u8, top: u8, bottom: u8 }
+
+// Builds a structure from generated holdings, leaving out those that the form would refuse.
+pub fn tangle(strands: [Strand], has_circles: Bool) -> Structure {
+  var listed = listing(["1 Ltd, 1/7, Shop Ltd", "2 Ltd, 12.5, Shop Ltd", "3 Ltd, 1/3, 1 Ltd"])
+  for strand in strands {
+    (held, owner) = (strand.company % 6, strand.owner % 9)
+    if owner <= held and not has_circles { continue }
+    held_id = listed.find(numbered(held).name) else continue
+    _ = listed.add(
+      held_id,
+      numbered(owner),
+      "{strand.top % 3 + 1}/{strand.bottom % 17 + 4}",
+    ) catch _ {
+      continue
+    }
+  }
+
+  listed
+}
+
+fn numbered(number: Int) -> Party {
+  match number {
+    0 => company("Shop Ltd")
+    1..=5 => company("{number} Ltd")
+    else => person("Person {number}")
+  }
+}
