@@ -27,7 +27,8 @@ pub fn Fraction.ratio(top: Integer, bottom: Integer) -> Fraction {
   Fraction { numerator: top, denominator: bottom }
 }
 
-fn divide_exactly(number: Integer, divisor: Integer) -> Integer? {
+// Returns none unless the divisor is positive and leaves no remainder.
+pub fn divide_exactly(number: Integer, divisor: Integer) -> Integer? {
   claim if result is some(quotient) {
     divisor.value() > 0 and quotient.value() * divisor.value() == number.value()
   }
