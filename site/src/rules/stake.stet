@@ -21,6 +21,10 @@ pub fn parse(text: Str) -> Fraction {
   part
 }
 
+pub fn try_parse(text: Str) -> Fraction? {
+  parse(text) catch _ { return none }
+}
+
 pub fn problem(text: Str) -> Problem? {
   _ = parse(text) catch found { return found }
   none

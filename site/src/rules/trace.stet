@@ -59,8 +59,7 @@ pub spec fn is_in_order(links: [Link]) -> Bool {
 
 pub fn Trace.new(links: [Link]) -> Trace {
   proved require is_in_order(links)
-  claim result.flows.size == links.size
-  claim every at, link in links { identical(result.flows[at].link, link) }
+  claim identical(result.flows.map(flow => flow.link), links)
 
   var trace = Trace.untouched(common_denominator(links))
   for at, link in links {

@@ -47,6 +47,7 @@ pub spec fn has_no_circle(listed: Structure) -> Bool {
 
 // Returns a circle for each holding that closes one, starting with that holding.
 pub fn Walk.circles(self, listed: Structure) -> List<Circle> {
+  claim result.is_empty() == every holding in listed.holdings { not @closes_circle(holding) }
   claim if result.is_empty() { has_no_circle(listed) }
 
   closing = listed.holdings.filter(holding => @closes_circle(holding))
