@@ -1,0 +1,81 @@
+// What an application declares, and what stops it from being finished.
+import time { Date }
+import ./application { Application }
+import ./details { Field, is_filled_in }
+import ./ownership { Company, Ownership, Person }
+import ./stake
+import ./structure { Holding, business }
+import ./threshold { Threshold }
+import ./walk { Circle }
+
+pub type Blocker =
+  | circle(Circle)
+  | no_business_name
+  | no_shareholders
+  | unreadable_stake(Holding)
+  | overlisted(Company)
+  | missing_details(Person)
+
+pub type Declaration {
+  pub readonly form: Application,
+  pub readonly owned: Ownership,
+  pub readonly threshold: Threshold,
+}
+  claim identical(@owned.structure, @form.structure)
+
+pub fn Declaration.new(form: Application) -> Declaration {
+  Declaration { form, owned: Ownership(form.structure), threshold: form.threshold() }
+}
+
+// The people who own enough for their details to be needed.
+pub fn Declaration.beneficial_owners(self) -> List<Person> {
+  @owned.people.filter(person => @threshold.is_met_by(person.share))
+}
+
+pub fn Declaration.other_people(self) -> List<Person> {
+  @owned.people.filter(person => not @threshold.is_met_by(person.share))
+}
+
+// The faults in who holds what. While there are any, the shares can't be relied on.
+pub fn Declaration.faults(self) -> List<Blocker> {
+  unreadable = @form.structure.holdings.filter(holding => stake.try_parse(holding.stake) is none)
+  overlisted = @owned.companies.filter(company => company.is_overlisted())
+  @owned.circles.map(circle => Blocker.circle(circle))
+    + unreadable.map(holding => Blocker.unreadable_stake(holding))
+    + overlisted.map(company => Blocker.overlisted(company))
+}
+
+pub fn Declaration.blockers(self, today: Date) -> List<Blocker> {
+  claim if result.is_empty() { @is_sound(today) }
+
+  var found = @faults()
+  if @form.structure.party(business).name.is_empty() { found.push(:no_business_name) }
+  if @form.structure.holdings.is_empty() { found.push(:no_shareholders) }
+  incomplete =
+    @beneficial_owners().filter(person => not @form.details_of(person.id).missing(today).is_empty())
+  found + incomplete.map(person => Blocker.missing_details(person))
+}
+
+// What has to be true of any declaration that's finished.
+spec fn Declaration.is_sound(self, day: Date) -> Bool {
+  walk.has_no_circle(@form.structure)
+    and (every holding in @form.structure.holdings { stake.try_parse(holding.stake) is not none })
+    and (every company in @owned.companies { company.listed.top() <= company.listed.bottom() })
+    and every person in @owned.people {
+      if @threshold.is_met_by(person.share) {
+        every field: Field { @form.details_of(person.id).has(field, day) }
+      }
+    }
+}
+
+pub fn Declaration.can_be_signed(self, today: Date) -> Bool {
+  @blockers(today).is_empty() and is_filled_in(@form.signer)
+}
+
+// A saved signature isn't taken on trust, since anyone can write to the browser's storage.
+pub fn Declaration.finished_on(self) -> Date? {
+  claim if result is some(day) { @is_sound(day) }
+
+  signed_on = try @form.signed_on
+  if @can_be_signed(signed_on) { signed_on } else { none }
+}

@@ -1,0 +1,49 @@
+import ./details { Details }
+import ./listing { id_of, listing }
+
+const today = Date { year: 2027, month: 1, day: 8 }
+
+// Returns a signed form in which only Ann has given her details.
+fn signed(lines: [Str]) -> Application {
+  var form = Application { structure: listing(lines), signer: "Ann", signed_on: today }
+  form.details[id_of(form.structure, "Ann")] = Details {
+    born: "1980-03-09",
+    nationality: "Irish",
+    address: "1 Quay",
+    is_politically_exposed: false,
+  }
+
+  form
+}
+
+fn only_blocker(form: Application) -> Blocker {
+  expect Declaration(form).finished_on() is none
+  [blocker] = Declaration(form).blockers(today) else panic("there should be one blocker")
+  blocker
+}
+
+expect Declaration(Application()).blockers(today)
+  == [Blocker.no_business_name, Blocker.no_shareholders]
+
+test "an unexplained share doesn't block finishing, but a missing signature does" {
+  form = signed(["Ann, 30, Shop Ltd", "Bo, 25, Shop Ltd", "Far Ltd, 5, Shop Ltd"])
+  expect Declaration(form).finished_on() == today
+  expect Declaration(Application { ..form, signer: " " }).finished_on() is none
+  expect Declaration(Application { ..form, signed_on: none }).finished_on() is none
+}
+
+test "moving the threshold decides whose details are needed" {
+  form = signed(["Ann, 30, Shop Ltd", "Bo, 25, Shop Ltd"])
+  moved = each(Application { ..form, rule: :at_least }, Application { ..form, line: "24.999" })
+  expect only_blocker(moved) is :missing_details(Person { name: "Bo", .. })
+}
+
+test "the smallest circle blocks finishing" {
+  form = signed(["Ann, 99, Shop Ltd", "A Ltd, 0.01, Shop Ltd", "A Ltd, 0.01, A Ltd"])
+  expect only_blocker(form) is :circle(_)
+}
+
+test "stakes that can't be read or come to over 100% block finishing" {
+  expect only_blocker(signed(["Ann, 90, Shop Ltd", "Bo, x, Shop Ltd"])) is :unreadable_stake(_)
+  expect only_blocker(signed(["Ann, 90, Shop Ltd", "Bo, 10.001, Shop Ltd"])) is :overlisted(_)
+}
