@@ -110,6 +110,12 @@ pub fn Ownership.unexplained(self) -> Fraction {
   fraction.total(@companies.map(each => each.unexplained))
 }
 
+// The share of the business that one holding carries, or none if it wasn't followed.
+pub fn Ownership.share_through(self, holding: Holding) -> Fraction? {
+  flow = try @trace.flows.first_where(flow => flow.link.holding.id == holding.id)
+  Fraction.ratio(flow.units, @trace.whole)
+}
+
 pub fn Ownership.is_in_circle(self, holding: Holding) -> Bool {
   @circles.any(circle => circle.holdings.has(holding))
 }

@@ -30,6 +30,12 @@ pub fn problem(text: Str) -> Problem? {
   none
 }
 
+// Adds the percent sign to a number that's typed without one, so that its meaning shows.
+pub fn with_unit(text: Str) -> Text {
+  typed = unicode.trim(text)
+  if (decimal(typed) else mixed_number(typed)) is none { typed } else { "{typed}%" }
+}
+
 // A number by itself, such as "12.5" or "33 1/3", is a percentage. A ratio, such as "1/3" or
 // "250 of 1,000", is a part of the whole, unless it has a percent sign too.
 pub fn parse_part(text: Str) -> Fraction? {

@@ -13,6 +13,8 @@ expect parse(".5") == Fraction(1, 200)
 expect parse("1/2%") == Fraction(1, 200)
 expect parse("25.000000000000000000000001").exceeds(Fraction(1, 4))
 
+expect ["25 ", "33 1/3", "1/3", "5%", ""].map(with_unit) == ["25%", "33 1/3%", "1/3", "5%", ""]
+
 expect problem(" ") == :blank
 expect problem("0") == :nothing
 expect problem("100.0001") == :too_large

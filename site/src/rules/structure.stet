@@ -93,6 +93,15 @@ pub fn Structure.shareholders(self, company: Id) -> List<Holding> {
   @holdings.filter(holding => holding.company == company)
 }
 
+// The names in the form that could be listed as further shareholders of this company.
+pub fn Structure.candidates(self, company: Id, kind: Kind) -> List<Text> {
+  taken = [company] + @shareholders(company).map(holding => holding.owner)
+  @parties.keys()
+    .filter(id => @party(id).kind == kind and not taken.has(id))
+    .map(id => @party(id).name)
+    .filter(name => not name.is_empty())
+}
+
 fn name_taken_by(kind: Kind) -> Refusal {
   if kind == :person { :is_a_person } else { :is_a_company }
 }

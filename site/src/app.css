@@ -1,0 +1,5 @@
+.page { max-width: 88rem; margin-inline: auto; padding: 0 clamp(0.75rem, 3vw, 2rem) 3rem }
+
+.masthead { display: flex; flex-wrap: wrap; align-items: center; gap: 0.25rem 1rem; padding-block: 1rem 0.5rem }
+.masthead h1 { display: flex; align-items: center; gap: 0.6rem; margin: 0 auto 0 0; font-size: 1.35rem }
+.masthead h1 :global(svg) { color: var(--over); rotate: 180deg }

@@ -1,0 +1,40 @@
+// The shareholders that are being typed in, and haven't been added yet. They're kept outside the
+// views, so that they outlast a visit to another step.
+import ./rules/stake
+import ./rules/structure { Id, Kind, Party }
+import ./state
+
+pub data Entry { kind: Kind, name: Text = "", stake: Text = "", problem: Text? = none }
+
+pub fn Entry.is_blank(self) -> Bool { @name.is_blank() and @stake.is_blank() }
+
+// Each company can have one entry open.
+pub var open = Map<Id, Entry>()
+
+pub fn set(company: Id, entry: Entry) { @open[company] = Entry { ..entry, problem: none } }
+
+pub fn close(company: Id) { _ = @open.swap_remove(company) }
+
+pub type Next = wants_name | wants_stake | company_is_full
+
+// Adds the entry and leaves a blank one in its place, or else notes what's wrong with it.
+pub fn submit(company: Id) -> Next {
+  entry = copy (@open.get(company) else return :company_is_full)
+  if not entry.name.is_blank() and stake.problem(entry.stake) is some(problem) {
+    @open[company] = Entry { ..entry, problem: problem.advice }
+    return :wants_stake
+  }
+
+  shareholder = Party { name: entry.name, kind: entry.kind }
+  state.change(
+    it => it.structure.add(company, shareholder, stake.with_unit(entry.stake))
+  ) catch refusal {
+    @open[company] = Entry { ..entry, problem: refusal.advice }
+    return :wants_name
+  }
+
+  @open[company] = Entry { kind: entry.kind }
+  has_room =
+    state.declared.owned.companies.any(it => it.id == company and it.unlisted().is_positive())
+  if has_room { :wants_name } else { :company_is_full }
+}

@@ -1,0 +1,38 @@
+// What a person does on the page, for the page tests.
+import test_tabs { BrowserTab, open_tab }
+
+pub fn start_form() -> BrowserTab {
+  tab = open_tab("/")
+  tab.type("Name of the business", "Shop")
+  tab.press("enter")
+  tab
+}
+
+pub fn add_person(tab: BrowserTab, name: Str, stake: Str, to: Str) {
+  tab.click("Add a person to {to}")
+  tab.type("Full name", name)
+  finish_entry(tab, stake)
+}
+
+pub fn add_company(tab: BrowserTab, name: Str, stake: Str, to: Str) {
+  tab.click("Add a company to {to}")
+  tab.type("Company name", name)
+  finish_entry(tab, stake)
+}
+
+fn finish_entry(tab: BrowserTab, stake: Str) {
+  tab.type("Stake", stake)
+  tab.press("enter")
+  if tab.is_visible("Done") { tab.click("Done") }
+}
+
+// Ann has 10% + 25% × 80% = 30%, and Bo has 30% × 80% = 24%. That leaves 46% unexplained, of which
+// 10% is in Shop and 36% is in Top.
+pub fn two_layers() -> BrowserTab {
+  tab = start_form()
+  add_person(tab, "Ann Lee", "10", "Shop")
+  add_company(tab, "Top", "80", "Shop")
+  add_person(tab, "ann  lee", "1/4", "Top")
+  add_person(tab, "Bo Wu", "300 of 1,000", "Top")
+  tab
+}
