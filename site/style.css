@@ -54,3 +54,8 @@ h3 { font-size: 1.2rem }
 .notice.is-good { --tone: var(--over) }
 .notice > svg { margin-top: 0.15rem; color: var(--tone) }
 .notice strong { color: var(--tone) }
+
+@media print {
+  body { background: none }
+  .screen-only { display: none !important }
+}

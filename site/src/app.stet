@@ -1,13 +1,18 @@
 import icons { Icon }
+import widgets/dialog
 import widgets/toasts
 import ./views/shareholders { Shareholders }
+import ./views/toolbar { ExampleBanner, Toolbar }
 
 view Page() {
   <div class="page">
     <header class="masthead">
       <h1><Icon name={icons.network}/>"Who Owns This Company"</h1>
+      <Toolbar/>
     </header>
+    <ExampleBanner/>
     <main><Shareholders/></main>
+    <dialog.ConfirmDialog/>
     <toasts.ToastList/>
   </div>
 }

@@ -15,6 +15,14 @@ pub fn set(company: Id, entry: Entry) { @open[company] = Entry { ..entry, proble
 
 pub fn close(company: Id) { _ = @open.swap_remove(company) }
 
+pub fn close_all() { @open.clear() }
+
+task close_those_of_removed_companies {
+  restart on state.form.structure
+
+  @open.retain((id, _) => state.form.structure.parties.get(id)?.kind == :company)
+}
+
 pub type Next = wants_name | wants_stake | company_is_full
 
 // Adds the entry and leaves a blank one in its place, or else notes what's wrong with it.

@@ -1,17 +1,53 @@
-// The application, which is saved in the browser at each change.
+// The application, which is saved in the browser at each change, and its history for Undo.
 import storage
+import extra/undo
 import ./rules/application { Application }
 import ./rules/declaration { Declaration }
+import ./rules/examples { Example }
 
-live saved = storage.slot("application", Application())
+var history = undo.History<Application>.new(max_steps: 200)
+
+// The field that the last change was typed in, so that a run of typing is undone as one step.
+var last_field: Text? = none
+
+live saved =
+  storage.slot("application", Example.two_routes.application(), on.outside_change: forget_history())
 
 pub live form = @saved.value
 pub live declared = Declaration(@form)
+pub live can_undo = @history.can_undo()
+pub live can_redo = @history.can_redo()
 
 // Every edit comes through here, and takes away the signature, which was for what stood before.
-pub fn change<E>(make_change: pure fn(edit Application) fails E) fails E {
+pub fn change<E>(make_change: pure fn(edit Application) fails E, field: Text? = none) fails E {
+  before = copy @form
   @saved.change((edit it) => {
     make_change(edit it)
     it.signed_on = none
   })
+
+  if @form == before { return }
+  if field is none or field != @last_field { @history.record(before) }
+  @last_field = field
+}
+
+pub fn step_back() {
+  var restored = copy @form
+  if @history.undo(edit restored) { restore(restored) }
+}
+
+pub fn step_forward() {
+  var restored = copy @form
+  if @history.redo(edit restored) { restore(restored) }
+}
+
+fn restore(restored: Application) {
+  @saved.set(restored)
+  @last_field = none
+}
+
+// Otherwise Undo would erase what was done in another tab.
+fn forget_history() {
+  @history.clear()
+  @last_field = none
 }

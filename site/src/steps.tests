@@ -3,9 +3,15 @@ import test_tabs { BrowserTab, open_tab }
 
 pub fn start_form() -> BrowserTab {
   tab = open_tab("/")
+  tab.click("Start your own")
   tab.type("Name of the business", "Shop")
   tab.press("enter")
   tab
+}
+
+pub fn open_example(tab: BrowserTab, title: Str) {
+  tab.click("Examples")
+  tab.click(title)
 }
 
 pub fn add_person(tab: BrowserTab, name: Str, stake: Str, to: Str) {

@@ -12,7 +12,7 @@ pub view HoldingRow(holding: Holding) {
 
   fn set_stake(typed: Text) {
     id = holding.id
-    state.change(it => it.structure.set_stake(id, typed))
+    state.change(it => it.structure.set_stake(id, typed), field: "stake {id}")
   }
 
   fn remove() {
