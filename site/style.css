@@ -18,7 +18,7 @@
 }
 
 body { background: var(--desk) }
-h2, h3 { overflow-wrap: anywhere }
+h2, h3 { font-family: var(--font-heading); overflow-wrap: anywhere }
 h2 { font-size: 1.75rem }
 h3 { font-size: 1.2rem }
 

@@ -3,3 +3,10 @@
 .masthead { display: flex; flex-wrap: wrap; align-items: center; gap: 0.25rem 1rem; padding-block: 1rem 0.5rem }
 .masthead h1 { display: flex; align-items: center; gap: 0.6rem; margin: 0 auto 0 0; font-size: 1.35rem }
 .masthead h1 :global(svg) { color: var(--over); rotate: 180deg }
+
+.workspace { display: grid; grid-template-columns: minmax(0, 1fr); gap: 2rem; align-items: start }
+
+@media screen and (min-width: 62rem) {
+  .workspace { grid-template-columns: minmax(0, 5fr) minmax(0, 6fr) }
+  .workspace > aside { position: sticky; top: 1rem; max-height: calc(100dvh - 2rem); grid-auto-rows: max-content; overflow-y: auto }
+}

@@ -2,6 +2,8 @@ import icons { Icon }
 import widgets/dialog
 import widgets/toasts
 import ./views/shareholders { Shareholders }
+import ./views/shares { Shares }
+import ./views/threshold_picker { ThresholdPicker }
 import ./views/toolbar { ExampleBanner, Toolbar }
 
 view Page() {
@@ -11,7 +13,10 @@ view Page() {
       <Toolbar/>
     </header>
     <ExampleBanner/>
-    <main><Shareholders/></main>
+    <main class="workspace">
+      <Shareholders/>
+      <aside class="panel" aria-label="Ownership so far"><ThresholdPicker/><Shares/></aside>
+    </main>
     <dialog.ConfirmDialog/>
     <toasts.ToastList/>
   </div>

@@ -25,7 +25,10 @@ pub fn beside(share: Fraction, line: Fraction) -> Text {
 }
 
 // Writes a part of the whole in its lowest terms, as in "7/25".
-pub fn as_ratio(part: Fraction) -> Text { "{part.numerator}/{part.denominator}" }
+pub fn as_ratio(part: Fraction) -> Text {
+  if part.denominator == Integer.from_int(1) { return "{part.numerator}" }
+  "{part.numerator}/{part.denominator}"
+}
 
 // A percentage with a fixed number of decimal places. 12.50% has the digits 1250.
 data Rounded { digits: Integer, places: Size }

@@ -54,28 +54,32 @@ view EntryForm(company: Company, entry: Entry) {
       on.pick={entries.set(company.id, Entry { ..entry, kind: value })}
     />
     <div class="entry-fields">
-      <label for="new-name-{company.id}">
-        if entry.kind == :person { "Full name" } else { "Company name" }
-      </label>
-      <combobox.Combobox
-        id="new-name-{company.id}"
-        autofocus
-        text={entry.name}
-        options={@suggestions}
-        no_options=""
-        on.input={entries.set(company.id, Entry { ..entry, name: value })}
-        on.pick={pick(value)}
-      >
-        view row(name) { {name} }
-      </combobox.Combobox>
-      <label for="new-stake-{company.id}">"Stake"</label>
-      <input
-        id="new-stake-{company.id}"
-        autocomplete="off"
-        placeholder="25% or 1/3"
-        value={entry.stake}
-        on.input={entries.set(company.id, Entry { ..entry, stake: value })}
-      />
+      <div>
+        <label for="new-name-{company.id}">
+          if entry.kind == :person { "Full name" } else { "Company name" }
+        </label>
+        <combobox.Combobox
+          id="new-name-{company.id}"
+          autofocus
+          text={entry.name}
+          options={@suggestions}
+          no_options=""
+          on.input={entries.set(company.id, Entry { ..entry, name: value })}
+          on.pick={pick(value)}
+        >
+          view row(name) { {name} }
+        </combobox.Combobox>
+      </div>
+      <div>
+        <label for="new-stake-{company.id}">"Stake"</label>
+        <input
+          id="new-stake-{company.id}"
+          autocomplete="off"
+          placeholder="25% or 1/3"
+          value={entry.stake}
+          on.input={entries.set(company.id, Entry { ..entry, stake: value })}
+        />
+      </div>
     </div>
     if entry.problem is some(problem) {
       <small class="danger" role="alert">{problem}</small>

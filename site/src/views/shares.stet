@@ -1,0 +1,67 @@
+// How the business divides among its people and what's unexplained, as a bar and as a table.
+import fields
+import extra/data_table
+import ../rules/fraction { Fraction }
+import ../rules/percent
+import ../state
+
+type Standing = over | under | unexplained
+Standing is fields.Fields
+
+data Slice { key id: Text, name: Text, share: Text, ratio: Text, standing: Standing, length: F64 }
+Slice is fields.Fields
+
+fn slice(id: Text, name: Text, share: Fraction, standing: Standing) -> Slice {
+  shown = state.declared.threshold.show(share)
+  Slice {
+    id,
+    name,
+    share: shown,
+    ratio: percent.as_ratio(share),
+    standing,
+    length: share.to_length(),
+  }
+}
+
+live slices = state.declared.beneficial_owners()
+    .map(person => slice("{person.id}", person.name, person.share, :over))
+  + state.declared.other_people()
+    .map(person => slice("{person.id}", person.name, person.share, :under))
+  + [slice("unexplained", "Unexplained", state.declared.owned.unexplained(), :unexplained)]
+
+pub view Shares() {
+  live columns = [
+    data_table.column("name", "Owner", sortable: false, cell_class: "wrap"),
+    data_table.column("ratio", "Exactly", sortable: false, numeric: true, cell_class: "wrap"),
+    data_table.column("share", "Share", sortable: false, numeric: true),
+  ]
+  live table = data_table.table(@slices, row => row.id, @columns, is_paged: false)
+
+  <div class="bar" aria-hidden="true">
+    for part in @slices if part.length > 0.0 {
+      <div
+        class="is-{part.standing.name}"
+        title="{part.name}, {part.share}"
+        style.width="{(part.length * 100.0).round_to(2)}%"
+      ></div>
+    }
+  </div>
+  if not state.declared.faults().is_empty() {
+    <small class="danger">
+      "These shares are provisional until the shareholders are corrected."
+    </small>
+  }
+  <data_table.Table table={@table} label="Shares of the business" class="shares" cards={false}>
+    view cell(row, field) {
+      match field {
+        "name" => <span class="owner">
+          <span class="swatch is-{row.standing.name}"></span>
+          <span class="name">{row.name}</span>
+          if row.standing == :over { <span class="badge primary">"Owns enough"</span> }
+        </span>
+        "ratio" => <span class="ratio muted">{row.ratio}</span>
+        else => <strong class="share">{row.share}</strong>
+      }
+    }
+  </data_table.Table>
+}
