@@ -8,5 +8,13 @@
 
 @media screen and (min-width: 62rem) {
   .workspace { grid-template-columns: minmax(0, 5fr) minmax(0, 6fr) }
-  .workspace > aside { position: sticky; top: 1rem; max-height: calc(100dvh - 2rem); grid-auto-rows: max-content; overflow-y: auto }
+
+  .workspace > aside {
+    --chart-height: max(22rem, 56dvh);
+    position: sticky;
+    top: 1rem;
+    max-height: calc(100dvh - 2rem);
+    grid-auto-rows: max-content;
+    overflow-y: auto;
+  }
 }

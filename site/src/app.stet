@@ -1,6 +1,7 @@
 import icons { Icon }
 import widgets/dialog
 import widgets/toasts
+import ./views/chart { Chart }
 import ./views/shareholders { Shareholders }
 import ./views/shares { Shares }
 import ./views/threshold_picker { ThresholdPicker }
@@ -15,7 +16,7 @@ view Page() {
     <ExampleBanner/>
     <main class="workspace">
       <Shareholders/>
-      <aside class="panel" aria-label="Ownership so far"><ThresholdPicker/><Shares/></aside>
+      <aside class="panel" aria-label="Ownership so far"><ThresholdPicker/><Chart/><Shares/></aside>
     </main>
     <dialog.ConfirmDialog/>
     <toasts.ToastList/>

@@ -1,4 +1,5 @@
 // Arranges a graph that has no cycles in layers, with each node near those that it's joined to.
+// An edge from a node to itself is allowed, and makes no difference.
 
 pub const node_width = 132.0
 const lane_width = 44.0
@@ -16,7 +17,8 @@ pub data Spot { layer: Size, width: F64, x: F64 = 0.0 }
 pub data Arrangement { nodes: List<Spot>, lanes: List<List<Spot>> }
 
 pub fn arrange(node_count: Size, edges: [Edge]) -> Arrangement {
-  var spots = layers_of(node_count, edges).map(layer => Spot { layer, width: node_width })
+  rising = edges.filter(edge => edge.lower != edge.upper)
+  var spots = layers_of(node_count, rising).map(layer => Spot { layer, width: node_width })
   var courses = List<List<Size>>()
   for edge in edges { courses.push(add_lanes(edit spots, edge)) }
 

@@ -30,6 +30,12 @@ pub fn as_ratio(part: Fraction) -> Text {
   "{part.numerator}/{part.denominator}"
 }
 
+// Writes a stake exactly, as a percentage if a decimal can, and otherwise as a ratio such as "1/3".
+pub fn or_ratio(part: Fraction) -> Text {
+  written = exact(part)
+  if written.has('/') { as_ratio(part) } else { written }
+}
+
 // A percentage with a fixed number of decimal places. 12.50% has the digits 1250.
 data Rounded { digits: Integer, places: Size }
 

@@ -6,6 +6,7 @@ expect exact(Fraction(1, 8)) == "12.5%"
 expect exact(Fraction(1, 3)) == "33 1/3%"
 expect exact(Fraction(1, 300)) == "1/3%"
 expect exact(Fraction(1, 2000)) == "0.05%"
+expect [Fraction(1, 3), Fraction(1, 4)].map(or_ratio) == ["1/3", "25%"]
 expect as_ratio(Fraction(28, 100)) == "7/25"
 
 expect beside_quarter(0, 1) == "0%"
