@@ -18,3 +18,21 @@
     overflow-y: auto;
   }
 }
+
+.steps { margin-bottom: 1.25rem; counter-reset: step }
+
+.step-label::before {
+  counter-increment: step;
+  content: counter(step) / "";
+  display: inline-grid;
+  place-content: center;
+  width: 1.3rem;
+  height: 1.3rem;
+  margin-inline-end: 0.4rem;
+  border-radius: 50%;
+  background: var(--border);
+  font-size: 0.75rem;
+}
+
+:global([aria-selected="true"]) .step-label::before { background: var(--over); color: var(--paper) }
+.next { justify-self: end }

@@ -1,24 +1,55 @@
+// The page's frame, and its steps.
 import icons { Icon }
 import widgets/dialog
+import widgets/tabs
 import widgets/toasts
+import ./navigation { Step }
 import ./views/chart { Chart }
+import ./views/people { People }
 import ./views/shareholders { Shareholders }
 import ./views/shares { Shares }
 import ./views/threshold_picker { ThresholdPicker }
 import ./views/toolbar { ExampleBanner, Toolbar }
 
 view Page() {
-  <div class="page">
-    <header class="masthead">
+  <div id="top" class="page">
+    <header class="masthead screen-only">
       <h1><Icon name={icons.network}/>"Who Owns This Company"</h1>
       <Toolbar/>
     </header>
     <ExampleBanner/>
-    <main class="workspace">
-      <Shareholders/>
-      <aside class="panel" aria-label="Ownership so far"><ThresholdPicker/><Chart/><Shares/></aside>
+    <main>
+      <tabs.Tabs
+        id="steps"
+        class="steps screen-only"
+        aria-label="Steps"
+        items={Step.all}
+        selected={navigation.step}
+        on.select={navigation.show(value)}
+      >
+        view label(step) { <span class="step-label">{step.title}</span> }
+      </tabs.Tabs>
+      <tabs.Panel id="steps">
+        match navigation.step {
+          :shareholders => <Workspace next={:people}><Shareholders/></Workspace>
+          :people => <Workspace next={:shareholders}><People/></Workspace>
+        }
+      </tabs.Panel>
     </main>
     <dialog.ConfirmDialog/>
     <toasts.ToastList/>
+  </div>
+}
+
+// A step's fields, with what they come to alongside.
+view Workspace(next: Step, children: view()) {
+  <div class="workspace">
+    <div class="step">
+      children()
+      <button class="primary next" on.click={navigation.continue_to(next)}>
+        "Next: {next.title}"<Icon name={icons.arrow_right}/>
+      </button>
+    </div>
+    <aside class="panel" aria-label="Ownership so far"><ThresholdPicker/><Chart/><Shares/></aside>
   </div>
 }

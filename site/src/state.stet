@@ -1,5 +1,7 @@
 // The application, which is saved in the browser at each change, and its history for Undo.
+import locale
 import storage
+import time { Date }
 import extra/undo
 import ./rules/application { Application }
 import ./rules/declaration { Declaration }
@@ -51,3 +53,15 @@ fn forget_history() {
   @history.clear()
   @last_field = none
 }
+
+pub var today = local_date()
+
+// The page may be left open overnight.
+task keep_the_date {
+  loop {
+    await sleep(1m)
+    @today = local_date()
+  }
+}
+
+fn local_date() -> Date { locale.local_date(Clock.now()) else time.date(Clock.now()) }

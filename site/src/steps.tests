@@ -42,3 +42,16 @@ pub fn two_layers() -> BrowserTab {
   add_person(tab, "Bo Wu", "300 of 1,000", "Top")
   tab
 }
+
+pub fn set_threshold(tab: BrowserTab, line: Str) {
+  tab.type("Threshold", line)
+  tab.press("enter")
+}
+
+pub fn fill_in_ann(tab: BrowserTab) {
+  tab.click("People")
+  tab.type("Date of birth of Ann Lee", "1960-03-09")
+  tab.type("Nationality of Ann Lee", "Irish")
+  tab.type("Home address of Ann Lee", "1 Quay Street")
+  tab.click("No")
+}

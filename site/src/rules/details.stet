@@ -4,7 +4,7 @@ import time { Date }
 import unicode
 
 // An earlier year is a slip, such as one that's only half typed.
-const earliest_birth_year = 1900
+pub const earliest_birth_year = 1900
 
 pub data Details {
   // This is as a date field gives it, such as "1980-03-09".

@@ -22,24 +22,22 @@ pub view Shareholders() {
     }
   }
 
-  <div class="step">
-    <hgroup>
-      <h2>"Who holds the shares?"</h2>
-      <p>
-        "Each company that you list opens a section for its own shareholders. Keep going until you reach people."
-      </p>
-    </hgroup>
-    <label>
-      "Name of the business"
-      <input
-        id="business-name"
-        autocomplete="organization"
-        value={state.form.structure.party(business).name}
-        on.change={name_business(value)}
-      />
-    </label>
-    for company in state.declared.owned.companies { <CompanySection company={company}/> }
-  </div>
+  <hgroup>
+    <h2 id="step-title" tabindex="-1">"Who holds the shares?"</h2>
+    <p>
+      "Each company that you list opens a section for its own shareholders. Keep going until you reach people."
+    </p>
+  </hgroup>
+  <label>
+    "Name of the business"
+    <input
+      id="business-name"
+      autocomplete="organization"
+      value={state.form.structure.party(business).name}
+      on.change={name_business(value)}
+    />
+  </label>
+  for company in state.declared.owned.companies { <CompanySection company={company}/> }
 }
 
 view CompanySection(company: Company) {

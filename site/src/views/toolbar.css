@@ -6,7 +6,7 @@
   align-items: center;
   justify-content: space-between;
   gap: 0.5rem 1rem;
-  margin-bottom: 1.25rem;
+  margin-bottom: 0.5rem;
   padding: 0.5rem 0.625rem 0.5rem 1rem;
   border-radius: 0.625rem;
   background: color-mix(in srgb, var(--over) 11%, var(--desk));

@@ -3,6 +3,7 @@ import icons { Icon }
 import widgets/dialog
 import widgets/menus
 import ../entries
+import ../navigation
 import ../rules/application { Application }
 import ../rules/examples { Example }
 import ../state
@@ -28,7 +29,7 @@ action replace_form(next: Application) {
 
   state.change((edit it) => it = next)
   entries.close_all()
-  if next == Application() { Window.focus("business-name") }
+  if next == Application() { navigation.go_to(:shareholders, "business-name") }
 }
 
 pub view Toolbar() {
