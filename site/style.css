@@ -19,8 +19,10 @@
 
 body { background: var(--desk) }
 h2, h3 { font-family: var(--font-heading); overflow-wrap: anywhere }
+:is(h2, h3):focus { outline: none }
 h2 { font-size: 1.75rem }
 h3 { font-size: 1.2rem }
+dt { font-size: inherit }
 
 .step { display: grid; grid-template-columns: minmax(0, 1fr); gap: 1rem }
 

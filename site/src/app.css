@@ -4,9 +4,10 @@
 .masthead h1 { display: flex; align-items: center; gap: 0.6rem; margin: 0 auto 0 0; font-size: 1.35rem }
 .masthead h1 :global(svg) { color: var(--over); rotate: 180deg }
 
-.workspace { display: grid; grid-template-columns: minmax(0, 1fr); gap: 2rem; align-items: start }
+.workspace, .review { display: grid; grid-template-columns: minmax(0, 1fr); gap: 2rem; align-items: start }
 
 @media screen and (min-width: 62rem) {
+  .review { grid-template-columns: minmax(0, 1fr) 23rem }
   .workspace { grid-template-columns: minmax(0, 5fr) minmax(0, 6fr) }
 
   .workspace > aside {

@@ -5,6 +5,8 @@ import widgets/tabs
 import widgets/toasts
 import ./navigation { Step }
 import ./views/chart { Chart }
+import ./views/document { Document }
+import ./views/finishing { Finishing }
 import ./views/people { People }
 import ./views/shareholders { Shareholders }
 import ./views/shares { Shares }
@@ -32,7 +34,8 @@ view Page() {
       <tabs.Panel id="steps">
         match navigation.step {
           :shareholders => <Workspace next={:people}><Shareholders/></Workspace>
-          :people => <Workspace next={:shareholders}><People/></Workspace>
+          :people => <Workspace next={:declaration}><People/></Workspace>
+          :declaration => <div class="review"><Document/><Finishing/></div>
         }
       </tabs.Panel>
     </main>

@@ -1,11 +1,13 @@
 // Which of the form's steps is showing.
+import ./state
 
 pub table Step | title: Str {
   shareholders | "Shareholders"
   people       | "People"
+  declaration  | "Declaration"
 }
 
-pub var step = Step.shareholders
+pub var step: Step = if state.finished_on is none { :shareholders } else { :declaration }
 
 pub fn show(next: Step) { @step = next }
 

@@ -3,6 +3,7 @@ import locale
 import storage
 import time { Date }
 import extra/undo
+import widgets/toasts
 import ./rules/application { Application }
 import ./rules/declaration { Declaration }
 import ./rules/examples { Example }
@@ -17,6 +18,7 @@ live saved =
 
 pub live form = @saved.value
 pub live declared = Declaration(@form)
+pub live finished_on = @declared.finished_on()
 pub live can_undo = @history.can_undo()
 pub live can_redo = @history.can_redo()
 
@@ -25,26 +27,36 @@ pub fn change<E>(make_change: pure fn(edit Application) fails E, field: Text? = 
   before = copy @form
   @saved.change((edit it) => {
     make_change(edit it)
-    it.signed_on = none
+    if it != before { it.signed_on = none }
   })
 
   if @form == before { return }
   if field is none or field != @last_field { @history.record(before) }
   @last_field = field
+  if before.signed_on is not none {
+    toasts.show("That changed the declaration, so it needs signing again.")
+  }
+}
+
+// It's the form on this tab's screen that gets signed, whatever another tab has just saved.
+pub fn sign() {
+  if @finished_on is not none or not @declared.can_be_signed(@today) { return }
+  @history.record(@form)
+  overwrite(Application { ..@form, signed_on: @today })
 }
 
 pub fn step_back() {
   var restored = copy @form
-  if @history.undo(edit restored) { restore(restored) }
+  if @history.undo(edit restored) { overwrite(restored) }
 }
 
 pub fn step_forward() {
   var restored = copy @form
-  if @history.redo(edit restored) { restore(restored) }
+  if @history.redo(edit restored) { overwrite(restored) }
 }
 
-fn restore(restored: Application) {
-  @saved.set(restored)
+fn overwrite(next: Application) {
+  @saved.set(next)
   @last_field = none
 }
 

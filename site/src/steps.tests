@@ -55,3 +55,11 @@ pub fn fill_in_ann(tab: BrowserTab) {
   tab.type("Home address of Ann Lee", "1 Quay Street")
   tab.click("No")
 }
+
+pub fn ready_to_sign() -> BrowserTab {
+  tab = two_layers()
+  fill_in_ann(tab)
+  tab.click("Declaration")
+  tab.type("Your full name", "A. Lee")
+  tab
+}

@@ -36,6 +36,12 @@ pub fn Declaration.other_people(self) -> List<Person> {
   @owned.people.filter(person => not @threshold.is_met_by(person.share))
 }
 
+// Those who would own enough if all that's unexplained turned out to be theirs.
+pub fn Declaration.within_reach(self) -> List<Person> {
+  unexplained = @owned.unexplained()
+  @other_people().filter(person => @threshold.is_met_by(person.share.plus(unexplained)))
+}
+
 // The faults in who holds what. While there are any, the shares can't be relied on.
 pub fn Declaration.faults(self) -> List<Blocker> {
   unreadable = @form.structure.holdings.filter(holding => stake.try_parse(holding.stake) is none)

@@ -1,4 +1,5 @@
 // The sentences that more than one part of the page uses.
+import ./declaration { Blocker, Declaration }
 import ./structure { Structure }
 import ./walk { Circle }
 
@@ -8,4 +9,18 @@ pub fn circle_sentence(listed: Structure, circle: Circle) -> Text {
   if circle.holdings.size == 1 { return "{first} owns part of itself." }
   owned = circle.holdings.map(holding => listed.name(holding.company)).join(", which owns part of ")
   "{first} owns part of {owned.strip_suffix(".") else owned}."
+}
+
+pub fn blocker_sentence(declared: Declaration, blocker: Blocker) -> Text {
+  listed = declared.form.structure
+  match blocker {
+    :circle(circle) => "Circular ownership: {circle_sentence(listed, circle)}"
+    :no_business_name => "The business needs a name."
+    :no_shareholders => "No shareholders are listed."
+    :unreadable_stake(held) =>
+      "The stake of {listed.name(held.owner)} in {listed.name(held.company)} needs correcting."
+    :overlisted(company) =>
+      "The stakes in {company.name} add up to {declared.threshold.show(company.listed)}."
+    :missing_details(person) => "The details of {person.name} aren't complete."
+  }
 }

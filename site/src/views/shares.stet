@@ -1,8 +1,10 @@
 // How the business divides among its people and what's unexplained, as a bar and as a table.
 import fields
+import icons { Icon }
 import extra/data_table
 import ../rules/fraction { Fraction }
 import ../rules/percent
+import ../rules/wording
 import ../state
 
 type Standing = over | under | unexplained
@@ -46,10 +48,14 @@ pub view Shares() {
       ></div>
     }
   </div>
-  if not state.declared.faults().is_empty() {
-    <small class="danger">
-      "These shares are provisional until the shareholders are corrected."
-    </small>
+  if state.declared.faults().first() is some(fault) {
+    <p class="notice is-fault provisional">
+      <Icon name={icons.triangle_alert}/>
+      <span>
+        <strong>"These shares are provisional. "</strong>
+        {wording.blocker_sentence(state.declared, fault)}
+      </span>
+    </p>
   }
   <data_table.Table table={@table} label="Shares of the business" class="shares" cards={false}>
     view cell(row, field) {

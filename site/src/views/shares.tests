@@ -44,8 +44,7 @@ test "rounding moves nobody across the line" {
 
 test "shares are called provisional while there's a circle" {
   tab = open_tab("/")
-  warning = "These shares are provisional until the shareholders are corrected."
-  expect not tab.is_visible(warning)
+  expect tab.count(css(".provisional")) == 0
   open_example(tab, "Going in circles")
-  expect tab.is_visible(warning)
+  expect tab.has_text(css(".provisional"), "provisional. Circular ownership: Alder Holdings owns")
 }

@@ -1,0 +1,105 @@
+// The declaration itself, as it's read on the screen and printed.
+import locale
+import ../rules/ownership { Company, Person }
+import ../rules/structure
+import ../state
+import ./chart { Chart }
+import ./shares { Shares }
+import ./working { Working }
+
+pub view Document() {
+  live owners = state.declared.beneficial_owners()
+  live line = state.declared.threshold.text()
+
+  <article class="panel document">
+    <header>
+      <p class="kicker">"Declaration of ownership"</p>
+      <h2 id="step-title" tabindex="-1">{state.form.structure.name(structure.business)}</h2>
+      <span class="stamp" class.signed={state.finished_on is not none}>
+        if state.finished_on is none { "Draft" } else { "Signed" }
+      </span>
+    </header>
+    <section><h3>"Ownership chart"</h3><Chart/></section>
+    <section><h3>"Shares of the business"</h3><Shares/></section>
+    <Unexplained/>
+    <section>
+      <h3>"People who own {@line}"</h3>
+      if @owners.is_empty() { <p>"Nobody who is listed owns {@line} of the business."</p> }
+      for person in @owners { <Owner person={person}/> }
+    </section>
+    <footer>
+      <p>"I declare that this is true and complete, to the best of my knowledge."</p>
+      if state.finished_on is some(day) {
+        <p class="signature">{state.form.signer}</p>
+        <small class="muted">"Signed on {locale.date(day)}"</small>
+      } else {
+        <p class="signature muted">"Not signed yet"</p>
+      }
+    </footer>
+  </article>
+}
+
+view Owner(person: Person) {
+  given = state.form.details_of(person.id)
+  facts: List<(Text, Text)> = [
+    ("Date of birth", given.birth_date(state.today).map(day => locale.date(day)) else ""),
+    ("Nationality", given.nationality),
+    ("Home address", given.address),
+    (
+      "Politically exposed",
+      given.is_politically_exposed.map(it => if it { "Yes" } else { "No" }) else "",
+    ),
+  ]
+
+  <div class="declared-owner">
+    <h4>{person.name}</h4>
+    <dl class="facts">
+      for (label, fact) in facts key label {
+        <dt>{label}</dt>
+        if fact.is_blank() { <dd class="danger">"Missing"</dd> } else { <dd>{fact}</dd> }
+      }
+    </dl>
+    <Working person={person}/>
+  </div>
+}
+
+view Unexplained() {
+  live total = state.declared.owned.unexplained()
+  live line = state.declared.threshold
+  live within_reach = state.declared.within_reach().map(person => person.name)
+
+  <section class="unexplained">
+    <h3>"Unexplained: {@line.show(@total)}"</h3>
+    if @total.is_positive() {
+      <ul>
+        for company in state.declared.owned.companies if company.unexplained.is_positive() {
+          <li>
+            <strong>{@line.show(company.unexplained)}</strong>
+            " stops at {company.name}, {reason(company)}."
+          </li>
+        }
+      </ul>
+      if @line.is_met_by(@total) {
+        <p>"That's enough for someone who isn't listed to own {@line.text()}."</p>
+      } else if not @within_reach.is_empty() {
+        <p>
+          "If it were theirs, {locale.list(@within_reach, list_type: :disjunction)} would own {@line.text()}."
+        </p>
+      }
+      if not state.form.note_on_unexplained.is_blank() {
+        <blockquote>{state.form.note_on_unexplained}</blockquote>
+      }
+    } else {
+      <p>"All of the business is traced to people."</p>
+    }
+  </section>
+}
+
+fn reason(company: Company) -> Text {
+  if state.declared.owned.circles.any(circle => circle.holdings[0].company == company.id) {
+    return "where a circle closes"
+  }
+
+  if not company.listed.is_positive() { return "where no shares are listed" }
+  "where {state.declared.threshold.show(company.unlisted())} of the shares aren't listed"
+}

@@ -1,0 +1,39 @@
+import test_tabs { css, open_tab }
+import ../steps { fill_in_ann, open_example, set_threshold, two_layers }
+
+with test_tabs
+
+test "the declaration has the chart, the owners' details and what's unexplained" {
+  tab = two_layers()
+  fill_in_ann(tab)
+  tab.click("Next: Declaration")
+  expect tab.texts(css(".document .node-share")) == ["100%", "80%", "30%", "24%", "10%", "36%"]
+  expect tab.texts(css("h4")) == ["Ann Lee"]
+  expect tab.texts(css(".facts dd")) == ["Mar 9, 1960", "Irish", "1 Quay Street", "No"]
+  tab.type("Note on the unexplained share (optional)", "It's held by staff.")
+  expect tab.texts(css(".unexplained :is(h3, li, p, blockquote)")) == [
+    "Unexplained: 46%",
+    "10% stops at Shop, where 10% of the shares aren't listed.",
+    "36% stops at Top, where 45% of the shares aren't listed.",
+    "That's enough for someone who isn't listed to own more than 25%.",
+    "It's held by staff.",
+  ]
+}
+
+test "it says whom a smaller gap could take over the line, or that there's no gap" {
+  tab = open_tab("/")
+  tab.click("Declaration")
+  expect tab.texts(css(".unexplained p"))
+    == ["If it were theirs, Mei Tanaka would own more than 25%."]
+  open_example(tab, "Right on the line")
+  expect tab.texts(css(".unexplained p")) == ["All of the business is traced to people."]
+}
+
+test "the details of someone who has dropped under the line aren't declared" {
+  tab = two_layers()
+  fill_in_ann(tab)
+  set_threshold(tab, "50")
+  tab.click("Declaration")
+  expect tab.is_visible("Nobody who is listed owns more than 50% of the business.")
+  expect not tab.screen().contains("Quay")
+}

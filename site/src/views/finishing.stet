@@ -1,0 +1,87 @@
+// What's left to do before the declaration can be signed, and the signing.
+import icons { Icon }
+import ../entries
+import ../navigation { Step }
+import ../rules/declaration { Blocker }
+import ../rules/structure { business }
+import ../rules/wording
+import ../state
+
+// `place` is the id of the element where it can be put right.
+data Chore { words: Text, step: Step = :shareholders, place: Text }
+
+live chores =
+  state.declared.blockers(state.today).map(blocker => chore_for(blocker)) + unfinished_entries()
+
+fn chore_for(blocker: Blocker) -> Chore {
+  words = wording.blocker_sentence(state.declared, blocker)
+  match blocker {
+    :circle(circle) => Chore { words, place: "company-{circle.holdings[0].company}" }
+    :no_business_name => Chore { words, place: "business-name" }
+    :no_shareholders => Chore { words, place: "company-{business}" }
+    :unreadable_stake(holding) => Chore { words, place: "stake-{holding.id}" }
+    :overlisted(company) => Chore { words, place: "company-{company.id}" }
+    :missing_details(person) => Chore { words, step: :people, place: "person-{person.id}" }
+  }
+}
+
+// Someone who typed a shareholder and moved on would otherwise sign without them.
+fn unfinished_entries() -> List<Chore> {
+  state.declared.owned.companies
+    .filter(company => entries.open.get(company.id)?.is_blank() == false)
+    .map(company => Chore {
+      words: "A shareholder of {company.name} is typed in, but not added.",
+      place: "new-name-{company.id}",
+    })
+}
+
+pub view Finishing() {
+  <aside class="panel finishing screen-only" aria-label="Finishing">
+    if state.finished_on is none { <SigningForm/> } else { <Finished/> }
+  </aside>
+}
+
+view SigningForm() {
+  live is_ready = @chores.is_empty() and state.declared.can_be_signed(state.today)
+
+  fn set_note(note: Text) {
+    state.change(it => it.note_on_unexplained = note, field: "note")
+  }
+
+  fn set_signer(name: Text) { state.change(it => it.signer = name, field: "signer") }
+
+  <h3>
+    if @chores.is_empty() { "Ready to sign" } else { "Before you can finish" }
+  </h3>
+  for at, chore in @chores key at {
+    <button class="plain notice chore" on.click={navigation.go_to(chore.step, chore.place)}>
+      <Icon name={icons.arrow_right}/>{chore.words}
+    </button>
+  }
+  <form on.submit={if @is_ready { state.sign() }}>
+    if state.declared.owned.unexplained().is_positive() {
+      <label>
+        "Note on the unexplained share (optional)"
+        <textarea value={state.form.note_on_unexplained} on.input={set_note(value)}></textarea>
+      </label>
+    }
+    <label>
+      "Your full name"
+      <input autocomplete="name" value={state.form.signer} on.input={set_signer(value)}/>
+    </label>
+    <button class="primary" disabled={not @is_ready}>
+      <Icon name={icons.pen_line}/>"Sign and finish"
+    </button>
+  </form>
+}
+
+view Finished() {
+  <h3 tabindex="-1" autofocus>"The declaration is finished"</h3>
+  <p class="notice is-good">
+    <Icon name={icons.circle_check}/>
+    "Nothing has left this browser, so save a copy to give to your payment provider. If you change anything, you'll need to sign again."
+  </p>
+  <button class="primary" on.click={Window.print()}>
+    <Icon name={icons.printer}/>"Print or save as PDF"
+  </button>
+}

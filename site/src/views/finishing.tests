@@ -1,0 +1,79 @@
+import test_tabs { css }
+import ../steps { add_company, ready_to_sign, set_threshold, start_form, two_layers }
+
+with test_tabs
+
+test "a signature outlasts a reload, but not a change" {
+  tab = ready_to_sign()
+  tab.click("Sign and finish")
+  tab.reload()
+  expect tab.is_visible("The declaration is finished")
+    and tab.texts(css(".signature")) == ["A. Lee"]
+  tab.click("Shareholders")
+  set_threshold(tab, "25")
+  expect tab.is_disabled("Undo")
+  set_threshold(tab, "26")
+  expect tab.is_visible("That changed the declaration, so it needs signing again.")
+  tab.click("Declaration")
+  expect tab.texts(css(".signature")) == ["Not signed yet"]
+  tab.click("Undo")
+  expect tab.texts(css(".signature")) == ["A. Lee"]
+}
+
+test "a circle blocks finishing until it's broken" {
+  tab = ready_to_sign()
+  tab.click("Shareholders")
+  add_company(tab, "Shop", "1", "Top")
+  tab.click("Declaration")
+  expect tab.texts(css(".chore"))
+    == ["Circular ownership: Shop owns part of Top, which owns part of Shop."]
+  tab.press_in("Your full name", "enter")
+  expect tab.is_disabled("Sign and finish")
+  tab.click(css(".chore"))
+  tab.click("Remove Shop from Top")
+  tab.click("Declaration")
+  expect tab.is_enabled("Sign and finish")
+}
+
+test "each thing that's left to do leads to its place" {
+  tab = two_layers()
+  tab.type("Stake of Bo Wu in Top", "")
+  tab.type("Stake of Ann Lee in Shop", "21")
+  tab.click("Declaration")
+  expect tab.texts(css(".chore")) == [
+    "The stake of Bo Wu in Top needs correcting.",
+    "The stakes in Shop add up to 101%.",
+    "The details of Ann Lee aren't complete.",
+  ]
+  tab.click("The details of Ann Lee aren't complete.")
+  expect tab.is_focused(css(".person"))
+  tab.click("Declaration")
+  tab.click(css(".chore", text: "The stake of Bo Wu in Top needs correcting."))
+  expect tab.is_focused("Stake of Bo Wu in Top")
+}
+
+test "a shareholder who was typed but not added blocks finishing" {
+  tab = ready_to_sign()
+  tab.click("Shareholders")
+  tab.click("Add a person to Top")
+  tab.type("Full name", "Cy")
+  tab.click("Declaration")
+  expect tab.is_disabled("Sign and finish")
+  tab.click("A shareholder of Top is typed in, but not added.")
+  expect tab.value("Full name") == "Cy"
+}
+
+test "a form with no shareholders can't be finished" {
+  tab = start_form()
+  tab.click("Declaration")
+  expect tab.texts(css(".chore")) == ["No shareholders are listed."]
+}
+
+test "a saved signature doesn't count once a circle is written into the storage" {
+  tab = ready_to_sign()
+  tab.click("Sign and finish")
+  saved = tab.stored(:local, "application") else panic("it's saved")
+  tab.store(:local, "application", saved.replace(`"company":2,"owner":4`, `"company":2,"owner":0`))
+  expect tab.texts(css(".signature")) == ["Not signed yet"]
+    and tab.has_text(css(".chore"), "Circular")
+}
