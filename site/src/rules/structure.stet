@@ -164,6 +164,12 @@ pub fn Structure.can_combine(self, duplicate: Id, kept: Id) -> Bool {
     and @parties.get(duplicate)?.kind == @parties.get(kept)?.kind
 }
 
+// Giving a party the name of another is a way to say that they're the same. This finds that other.
+pub fn Structure.twin_of(self, id: Id, corrected: Party) -> Id? {
+  other = try @find(corrected.name)
+  if @can_combine(id, other) and not tidy(corrected.name).is_empty() { other } else { none }
+}
+
 // Makes two entries for the same party into one, which holds the stakes of both.
 pub fn Structure.combine(edit self, duplicate: Id, kept: Id) {
   if not @can_combine(duplicate, kept) { return }

@@ -6,6 +6,7 @@ import ../rules/declaration { Blocker }
 import ../rules/structure { business }
 import ../rules/wording
 import ../state
+import ./corrections { Doubt }
 
 // `place` is the id of the element where it can be put right.
 data Chore { words: Text, step: Step = :shareholders, place: Text }
@@ -57,6 +58,9 @@ view SigningForm() {
     <button class="plain notice chore" on.click={navigation.go_to(chore.step, chore.place)}>
       <Icon name={icons.arrow_right}/>{chore.words}
     </button>
+  }
+  for (first, second) in corrections.doubts key (first, second) {
+    <Doubt first={first} second={second}/>
   }
   <form on.submit={if @is_ready { state.sign() }}>
     if state.declared.owned.unexplained().is_positive() {

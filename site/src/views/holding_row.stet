@@ -4,8 +4,10 @@ import icons { Icon }
 import ../rules/stake
 import ../rules/structure { Holding }
 import ../state
+import ./corrections { CorrectionDialog }
 
 pub view HoldingRow(holding: Holding) {
+  var is_correcting = false
   live name = state.form.structure.name(holding.owner)
   live company_name = state.form.structure.name(holding.company)
   live problem = stake.problem(holding.stake)
@@ -48,9 +50,19 @@ pub view HoldingRow(holding: Holding) {
       on.input={set_stake(value)}
       on.change={set_stake(stake.with_unit(value))}
     />
+    <button
+      class="ghost icon"
+      aria-label="Correct {@name} in {@company_name}"
+      on.click={@is_correcting = true}
+    >
+      <Icon name={icons.pencil}/>
+    </button>
     <button class="ghost icon" aria-label="Remove {@name} from {@company_name}" on.click={remove()}>
       <Icon name={icons.x}/>
     </button>
+    if @is_correcting {
+      <CorrectionDialog id={holding.owner} on.close={@is_correcting = false}/>
+    }
   </li>
 }
 

@@ -6,6 +6,7 @@ import ../rules/ownership { Company }
 import ../rules/structure { Party, business }
 import ../rules/wording
 import ../state
+import ./corrections { Doubt }
 import ./holding_row { HoldingRow }
 import ./new_shareholder { NewShareholder }
 
@@ -68,7 +69,7 @@ view CompanySection(company: Company) {
       <p class="muted">"Who owns {company.name}? Add its first shareholder."</p>
     } else {
       <ul>
-        for holding in @holdings { <HoldingRow holding={holding}/> }
+        for holding in @holdings { <HoldingRow key={holding.owner} holding={holding}/> }
       </ul>
     }
     for circle in state.declared.owned.circles
@@ -81,6 +82,11 @@ view CompanySection(company: Company) {
           "{wording.circle_sentence(state.form.structure, circle)} You can't finish until the circle is broken."
         </span>
       </p>
+    }
+    for (first, second) in corrections.doubts
+        if @holdings.any(holding => holding.owner == second)
+        key (first, second) {
+      <Doubt first={first} second={second}/>
     }
     <NewShareholder company={company}/>
   </section>

@@ -1,0 +1,44 @@
+// Spots one person who may have been typed in two ways. That would split their share in two, and
+// could leave both parts under the threshold.
+import text_search
+import ./structure { Id, Structure }
+
+// Each pair has the person who was listed first, and then the other.
+pub fn pairs(listed: Structure) -> List<(Id, Id)> {
+  people = listed.parties.keys().filter(id => listed.is_person(id))
+  names = people.map(id => plain_words(listed.name(id)))
+  var found = List<(Id, Id)>()
+  for later in 0..people.size {
+    for earlier in 0..later {
+      if are_alike(names[earlier], names[later]) { found.push((people[earlier], people[later])) }
+    }
+  }
+
+  found
+}
+
+// A name's words, without capitals, accents or punctuation.
+fn plain_words(name: Str) -> List<Text> {
+  var plain = text_search.fold(name)
+  for mark in [".", ",", "-"] { plain = plain.replace(mark, " ") }
+  for mark in ["'", "’"] { plain = plain.replace(mark, "") }
+  plain.words().list().map(word => "{word}")
+}
+
+// Names are alike if they have the same words in any order, or differ by initials or middle names.
+fn are_alike(first: [Text], second: [Text]) -> Bool {
+  if first.is_empty() or second.is_empty() { return false }
+  if first.all(word => second.has(word)) and second.all(word => first.has(word)) { return true }
+  first.last() == second.last()
+    and (first[0].starts_with(second[0]) or second[0].starts_with(first[0]))
+}
+
+test "the usual ways to vary a name are spotted" {
+  other = each("Jose Garcia", "García, José", "J. García", "José Luis García")
+  expect are_alike(plain_words("José García"), plain_words(other))
+}
+
+test "relatives and namesakes aren't" {
+  other = each("Juan García", "José Moreno", "M. García", "...")
+  expect not are_alike(plain_words("José García"), plain_words(other))
+}

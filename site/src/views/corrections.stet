@@ -1,0 +1,76 @@
+// Correcting a name, and combining two entries that are really one.
+import icons { Icon }
+import widgets/dialog
+import ../rules/lookalikes
+import ../rules/structure { Id, Party }
+import ../state
+import ./new_shareholder { KindPicker }
+
+pub live doubts =
+  lookalikes.pairs(state.form.structure).filter(pair => not state.form.told_apart.has(pair))
+
+fn correct(id: Id, party: Party) { state.change(it => it.structure.correct(id, party)) }
+
+fn combine(duplicate: Id, kept: Id) { state.change(it => it.combine(duplicate, kept)) }
+
+fn tell_apart(first: Id, second: Id) { state.change(it => it.told_apart.push((first, second))) }
+
+pub view Doubt(first: Id, second: Id) {
+  listed = state.form.structure
+
+  <div class="notice doubt">
+    <Icon name={icons.users}/>
+    <div class="stack" style.--gap="0.5rem">
+      <span>"Are {listed.name(first)} and {listed.name(second)} the same person?"</span>
+      <div class="row">
+        <button class="small" on.click={combine(second, first)}>"Yes, add up their shares"</button>
+        <button class="small" on.click={tell_apart(first, second)}>"No, they're different"</button>
+      </div>
+    </div>
+  </div>
+}
+
+pub view CorrectionDialog(id: Id, on.close) {
+  var party = state.form.structure.party(id)
+  var problem: Text? = none
+
+  live twin = state.form.structure.twin_of(id, @party)
+
+  fn save() {
+    if @twin is some(kept) {
+      combine(id, kept)
+    } else {
+      correct(id, @party) catch refusal {
+        @problem = refusal.advice
+        return
+      }
+    }
+
+    on.close()
+  }
+
+  <dialog.Dialog aria-label="Correct a shareholder" on.close={on.close()}>
+    <form on.submit={save()}>
+      <h3>"Correct {state.form.structure.name(id)}"</h3>
+      if id != structure.business {
+        <KindPicker kind={@party.kind} on.pick={@party.kind = value}/>
+      }
+      <label>"Name" <input autofocus value={edit @party.name} on.input={@problem = none}/></label>
+      if @problem is some(advice) {
+        <small class="danger" role="alert">{advice}</small>
+      } else if @twin is none {
+        <small class="muted">"This changes them everywhere in the form."</small>
+      } else {
+        <small class="primary">
+          "That name is already in the form, so the two will become one."
+        </small>
+      }
+      <footer>
+        <button type="button" on.click={on.close()}>"Cancel"</button>
+        <button class="primary">
+          if @twin is none { "Save" } else { "Combine" }
+        </button>
+      </footer>
+    </form>
+  </dialog.Dialog>
+}

@@ -1,0 +1,60 @@
+import test_tabs { css, open_tab }
+import ../steps { add_person, two_layers }
+
+with test_tabs
+
+test "a name is corrected everywhere" {
+  tab = two_layers()
+  tab.click("Correct Ann Lee in Top")
+  tab.type("Name", "Top")
+  tab.click("Save")
+  expect tab.is_visible("A company in this form already has that name.")
+  tab.type("Name", "Anna Li")
+  tab.click("Save")
+  expect tab.texts(css(".holding strong")) == ["Anna Li", "Top", "Anna Li", "Bo Wu"]
+}
+
+test "a person who turns out to be a company opens a section" {
+  tab = two_layers()
+  tab.click("Correct Bo Wu in Top")
+  tab.click("Company")
+  tab.click("Save")
+  expect tab.texts(css(".company h3")) == ["Shop", "Top", "Bo Wu"]
+  expect tab.texts(css(".shares .share")) == ["30%", "70%"]
+}
+
+test "taking another person's name combines the two" {
+  tab = two_layers()
+  tab.click("Correct Bo Wu in Top")
+  tab.type("Name", "ann lee")
+  tab.click("Combine")
+  expect tab.texts(css(".shares .share")) == ["54%", "46%"] and tab.count(css("dialog")) == 0
+}
+
+test "a likely double is asked about, and their shares add up if it is one" {
+  tab = two_layers()
+  add_person(tab, "B. Wu", "2", "Shop")
+  expect tab.is_visible("Are Bo Wu and B. Wu the same person?")
+  tab.click("Declaration")
+  tab.click("Yes, add up their shares")
+  expect tab.texts(css(".shares .share")) == ["30%", "26%", "44%"]
+  expect tab.texts(css("h4")) == ["Ann Lee", "Bo Wu"]
+}
+
+test "two people who have been told apart aren't asked about again" {
+  tab = two_layers()
+  add_person(tab, "B. Wu", "2", "Shop")
+  tab.click("No, they're different")
+  tab.reload()
+  expect tab.count(css(".doubt")) == 0
+  expect tab.texts(css(".shares .share")) == ["30%", "24%", "2%", "44%"]
+}
+
+test "a correction is dropped if another tab combines that person with someone else" {
+  (first, second) = (two_layers(), open_tab("/"))
+  first.click("Correct Bo Wu in Top")
+  second.click("Correct Bo Wu in Top")
+  second.type("Name", "Ann Lee")
+  second.click("Combine")
+  expect first.count(css("dialog")) == 0
+}
