@@ -1,8 +1,10 @@
 // What's left to do before the declaration can be signed, and the signing.
+import browser
 import icons { Icon }
 import ../entries
 import ../navigation { Step }
 import ../rules/declaration { Blocker }
+import ../rules/report
 import ../rules/structure { business }
 import ../rules/wording
 import ../state
@@ -88,4 +90,10 @@ view Finished() {
   <button class="primary" on.click={Window.print()}>
     <Icon name={icons.printer}/>"Print or save as PDF"
   </button>
+  <button on.click={download()}><Icon name={icons.download}/>"Download as JSON"</button>
+}
+
+fn download() {
+  text = report.to_json(state.declared) else return
+  Files.download(File([text], "ownership-declaration.json"))
 }

@@ -1,3 +1,4 @@
+import json
 import test_tabs { css }
 import ../steps { add_company, ready_to_sign, set_threshold, start_form, two_layers }
 
@@ -76,4 +77,32 @@ test "a saved signature doesn't count once a circle is written into the storage"
   tab.store(:local, "application", saved.replace(`"company":2,"owner":4`, `"company":2,"owner":0`))
   expect tab.texts(css(".signature")) == ["Not signed yet"]
     and tab.has_text(css(".chore"), "Circular")
+}
+
+test "the download has exact shares, and details only for those who own enough" {
+  tab = ready_to_sign()
+  tab.click("Sign and finish")
+  tab.click("Download as JSON")
+  text = tab.downloads()[0].text()
+  sent = json.parse(text)
+  names = ["business", "signed_by", "threshold", "threshold_rule", "unexplained"]
+  expect names.map(name => "{sent.at(name).text()}")
+    == ["Shop", "A. Lee", "1/4", "more_than", "23/50"]
+
+  (ann, bo) = (sent.at("people").item(0), sent.at("people").item(1))
+  expect ann.at("share").text() == "3/10" and ann.at("details").at("born").text() == "1960-03-09"
+  expect bo.at("share").text() == "6/25" and bo.at("details").at("born").as_text() is none
+
+  last = sent.at("holdings").item(3)
+  expect ["owner", "stake", "company"].map(name => "{last.at(name).text()}")
+    == ["Bo Wu", "3/10", "Top"]
+}
+
+test "a printout has the declaration without the controls" {
+  tab = ready_to_sign()
+  tab.click("Sign and finish")
+  expect tab.is_visible("Print or save as PDF") and tab.is_visible("New form")
+  tab.set_printing(true)
+  expect tab.is_visible("1 Quay Street")
+  expect not tab.is_visible("Print or save as PDF") and not tab.is_visible("New form")
 }
