@@ -6,15 +6,21 @@ import ../entries
 import ../navigation
 import ../rules/application { Application }
 import ../rules/examples { Example }
+import ../rules/structure { business }
 import ../state
 
-live example_forms = Example.all.map(example => (example, example.application()))
-live untouched_example = @example_forms.first_where(((_, form)) => form == state.form)?.0
+live example_forms = Example.all.map(example => example.application())
+live has_own_work = state.form != Application() and not @example_forms.has(state.form)
+
+// An example is still one while it's being played with, until the business is given another name.
+live current_example = @example_forms.find_where(
+  form => form.structure.name(business) == state.form.structure.name(business)
+)
 
 action replace_form(next: Application) {
   skip if running
 
-  if @untouched_example is none and state.form != Application() {
+  if @has_own_work {
     detail =
       "All that you've entered will be cleared. Undo can bring it back until you leave the page."
     if not await dialog.confirm(
@@ -65,10 +71,16 @@ pub view Toolbar() {
 }
 
 pub view ExampleBanner() {
-  example = @untouched_example else return
+  at = @current_example else return
+  is_changed = @example_forms[at].structure != state.form.structure
+  remark = if is_changed {
+    "Change whatever you like, and watch the shares follow."
+  } else {
+    Example.all[at].lesson
+  }
 
   <div class="banner screen-only">
-    <p><strong>"This is an example. "</strong>{example.lesson}</p>
+    <p><strong>"This is an example. "</strong>{remark}</p>
     <button class="small" on.click={replace_form(Application())}>"Start your own"</button>
   </div>
 }

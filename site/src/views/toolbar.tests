@@ -12,6 +12,13 @@ test "a first visit shows an example, which gives way without a question" {
   expect not tab.is_visible("Start your own")
 }
 
+test "an example is still marked as one after a change, but its lesson goes" {
+  tab = open_tab("/")
+  expect tab.has_text(css(".banner"), "Amara holds only 10%")
+  tab.click("Remove Amara Okafor from Harbor Coffee Ltd")
+  expect tab.has_text(css(".banner"), "This is an example. Change whatever you like")
+}
+
 test "someone's own work is only replaced once they agree, and Undo brings it back" {
   tab = two_layers()
   tab.click("Add a person to Shop")
