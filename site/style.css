@@ -17,7 +17,7 @@
   --hatching: repeating-linear-gradient(135deg, var(--gap-fill) 0 3px, var(--paper) 3px 5px);
 }
 
-body { background: var(--desk) }
+html, body { background: var(--desk) }
 h2, h3 { font-family: var(--font-heading); overflow-wrap: anywhere }
 :is(h2, h3):focus { outline: none }
 h2 { font-size: 1.75rem }
@@ -27,10 +27,11 @@ dt { font-size: inherit }
 .step { display: grid; grid-template-columns: minmax(0, 1fr); gap: 1rem }
 
 .panel {
+  --background: var(--paper);
   display: grid;
   grid-template-columns: minmax(0, 1fr);
   gap: 0.75rem;
-  padding: 1rem 1.125rem;
+  padding: 1rem clamp(0.625rem, 2.5vw, 1.125rem);
   background: var(--paper);
   border: 1px solid var(--border);
   border-radius: 0.75rem;
@@ -58,6 +59,6 @@ dt { font-size: inherit }
 .notice strong { color: var(--tone) }
 
 @media print {
-  body { background: none }
+  html, body { background: none }
   .screen-only { display: none !important }
 }

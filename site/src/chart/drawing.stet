@@ -3,12 +3,15 @@ import ./content { Content, Node, Tie }
 import ./layers { Spot, node_width }
 
 pub const node_height = 54.0
-const layer_height = 120.0
+const least_layer_height = 120.0
 const loop_height = 40.0
 const margin = 12.0
 
 // A small chart is given room around it, so that it isn't blown up to fill its frame.
 const least_width = 640.0
+
+// A wide chart has its layers spread out, so that its frame is tall enough to zoom around in.
+const least_height_to_width = 0.35
 
 // The width of a ribbon that carries the whole business, and of the thinnest that's drawn.
 const full_ribbon = 76.0
@@ -25,7 +28,7 @@ pub data Drawing { width: F64, height: F64, cards: List<Card>, ribbons: List<Rib
 // A tie, and the middles of the cards and lanes that it goes through, from the bottom up.
 data Course { tie: Tie, stops: List<Point> }
 
-data Frame { left: F64, width: F64, height: F64 }
+data Frame { left: F64, width: F64, height: F64, layer_height: F64 }
 
 pub fn Drawing.new(shown: Content) -> Drawing {
   arranged = layers.arrange(shown.nodes.size, shown.ties.map(tie => tie.edge()))
@@ -55,14 +58,15 @@ fn Frame.around(spots: [Spot], headroom: F64) -> Frame {
   }
 
   width = max(right - left, least_width)
+  layer_height = max(least_layer_height, width * least_height_to_width / F64(max(top_layer, 2)))
   height = F64(top_layer) * layer_height + node_height + headroom + 2.0 * margin
-  Frame { left: (left + right - width) / 2.0, width, height }
+  Frame { left: (left + right - width) / 2.0, width, height, layer_height }
 }
 
 fn Frame.place(self, spot: Spot) -> Point {
   Point {
     x: spot.x - @left,
-    y: @height - margin - node_height / 2.0 - F64(spot.layer) * layer_height,
+    y: @height - margin - node_height / 2.0 - F64(spot.layer) * @layer_height,
   }
 }
 

@@ -16,12 +16,7 @@ pub data Details {
 
 pub Details is Json
 
-pub table Field | words: Str {
-  born          | "date of birth"
-  nationality   | "nationality"
-  address       | "home address"
-  exposure      | "political exposure"
-}
+pub type Field = born | nationality | address | exposure
 
 pub fn Details.birth_date(self, today: Date) -> Date? {
   claim if result is some(date) { date <= today }

@@ -33,7 +33,14 @@ g, .ribbon { transition: opacity 0.15s }
 .is-unlisted text { fill: var(--gap-ink) }
 .is-in_circle text, .is-closes_circle text { fill: var(--fault) }
 
+/* This leaves room for the zoom buttons. */
+@media screen and (max-width: 40rem) {
+  svg { padding-bottom: 3rem }
+}
+
+/* The whole chart is printed, however far it's zoomed in. */
 @media print {
+  .chart :global(div) { transform: none !important; scale: none !important; translate: none !important }
   svg { max-height: 30rem }
   .chart :global(button) { display: none }
 }

@@ -15,7 +15,11 @@ pub view Chart() {
 
   fn is_dim(node: Size) -> Bool { @lit is some(nodes) and not nodes.has(node) }
 
-  <Zoomable label="Ownership chart" class="chart">
+  <Zoomable
+    label="Ownership chart"
+    class="chart"
+    most={max(@drawn.width, @drawn.height) / node_width}
+  >
     <svg viewBox="0 0 {@drawn.width} {@drawn.height}" role="img" aria-label={in_words(@shown)}>
       <defs>
         <marker

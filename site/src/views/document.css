@@ -1,7 +1,7 @@
 .document { gap: 1.75rem; padding: clamp(1rem, 4vw, 3rem); overflow-wrap: anywhere }
 section { display: grid; grid-template-columns: minmax(0, 1fr); gap: 0.75rem }
 p, h2, h3, h4, ul, blockquote { margin: 0 }
-h2 { font-size: 2.25rem }
+h2 { font-size: clamp(1.6rem, 5vw, 2.25rem) }
 h3 { padding-bottom: 0.35rem; border-bottom: 1px solid var(--border) }
 blockquote, dd { white-space: pre-line }
 

@@ -27,6 +27,7 @@ pub view Document() {
       if @owners.is_empty() { <p>"Nobody who is listed owns {@line} of the business."</p> }
       for person in @owners { <Owner person={person}/> }
     </section>
+    <Register/>
     <footer>
       <p>"I declare that this is true and complete, to the best of my knowledge."</p>
       if state.finished_on is some(day) {
@@ -61,6 +62,24 @@ view Owner(person: Person) {
     </dl>
     <Working person={person}/>
   </div>
+}
+
+// The holdings are given in words too, since a large chart can't be read on paper.
+view Register() {
+  listed = state.form.structure
+
+  <section>
+    <h3>"Shareholders, as listed"</h3>
+    <ul class="register">
+      for company in state.declared.owned.companies {
+        holders = listed.shareholders(company.id).map(it => "{listed.name(it.owner)} ({it.stake})")
+        <li>
+          <strong>"{company.name}: "</strong>
+          if holders.is_empty() { "none" } else { {holders.join(", ")} }
+        </li>
+      }
+    </ul>
+  </section>
 }
 
 view Unexplained() {

@@ -10,6 +10,8 @@ test "the declaration has the chart, the owners' details and what's unexplained"
   expect tab.texts(css(".document .node-share")) == ["100%", "80%", "30%", "24%", "10%", "36%"]
   expect tab.texts(css("h4")) == ["Ann Lee"]
   expect tab.texts(css(".facts dd")) == ["Mar 9, 1960", "Irish", "1 Quay Street", "No"]
+  expect tab.texts(css(".register li"))
+    == ["Shop: Ann Lee (10%), Top (80%)", "Top: Ann Lee (1/4), Bo Wu (300 of 1,000)"]
   tab.type("Note on the unexplained share (optional)", "It's held by staff.")
   expect tab.texts(css(".unexplained :is(h3, li, p, blockquote)")) == [
     "Unexplained: 46%",

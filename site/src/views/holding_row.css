@@ -1,6 +1,6 @@
 .holding { display: flex; align-items: center }
 .holding > div { display: grid; flex: 1; margin-inline: 0.625rem; line-height: 1.3; overflow-wrap: anywhere }
-.holding > input { flex: none; width: clamp(5rem, 22vw, 7.5rem); margin-inline-end: 0.25rem; text-align: end }
+.holding > input { flex: none; width: clamp(4.5rem, 19vw, 7.5rem); margin-inline-end: 0.25rem; text-align: end }
 .holding.circular strong { color: var(--fault) }
 .effect:not(.danger) { color: var(--muted-foreground) }
 

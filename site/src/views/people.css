@@ -5,3 +5,4 @@ fieldset { gap: 0.25rem }
 fieldset .row { --gap: 1.25rem }
 legend { margin: 0 }
 summary { overflow-wrap: anywhere }
+form { display: grid; gap: 0.75rem; max-width: none }

@@ -52,7 +52,7 @@ view PersonSection(person: Person) {
       }
     </header>
     <Working person={person}/>
-    <DetailsFields person={person}/>
+    <form on.submit.prevent={}><DetailsFields person={person}/></form>
   </section>
 }
 

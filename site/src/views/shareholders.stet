@@ -66,7 +66,7 @@ view CompanySection(company: Company) {
       <div style.width="{company.listed.to_length() * 100.0}%"></div>
     </div>
     if @holdings.is_empty() {
-      <p class="muted">"Who owns {company.name}? Add its first shareholder."</p>
+      <p class="muted">"Nobody is listed yet. Add its first shareholder."</p>
     } else {
       <ul>
         for holding in @holdings { <HoldingRow key={holding.owner} holding={holding}/> }

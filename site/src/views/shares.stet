@@ -63,11 +63,20 @@ pub view Shares() {
         "name" => <span class="owner">
           <span class="swatch is-{row.standing.name}"></span>
           <span class="name">{row.name}</span>
-          if row.standing == :over { <span class="badge primary">"Owns enough"</span> }
+          if row.standing == :over { <span class="badge primary">"Beneficial owner"</span> }
         </span>
-        "ratio" => <span class="ratio muted">{row.ratio}</span>
+        "ratio" => <Ratio text={row.ratio}/>
         else => <strong class="share">{row.share}</strong>
       }
     }
   </data_table.Table>
+}
+
+// A long ratio breaks after its slash.
+view Ratio(text: Str) {
+  (top, bottom) = text.cut('/')
+
+  <span class="ratio muted">
+    {top} if bottom is some(digits) { "/" <wbr/> {digits} }
+  </span>
 }

@@ -1,0 +1,61 @@
+import json
+import test_tabs { css, open_tab, wait }
+import ./rules/application { Application }
+import ./rules/listing { listing }
+import ./steps { add_company, ready_to_sign }
+
+with test_tabs
+
+test "every step fits a phone, even with a long name and a long fraction" {
+  tab = open_tab("/")
+  tab.resize(360, 740)
+  add_company(tab, "Beteiligungs".repeat(6), "1.234567890123456789", "Tidewater Capital")
+  for step in ["Shareholders", "People", "Declaration"] {
+    tab.click(step)
+    expect not tab.overflows_horizontally(css("html"))
+    expect not tab.overflows_horizontally(css(".shares"))
+  }
+}
+
+test "a large group is shown and printed in full" {
+  set_time_limit(120s)
+  var lines = List<Text>()
+  for company in 0..20 {
+    lines.push("C{company} Ltd, 5, Shop Ltd")
+    lines.push("Ann, 1/3, C{company} Ltd")
+    for person in 0..3 { lines.push("Person {company}x{person}, 1/5, C{company} Ltd") }
+  }
+
+  tab = open_tab("/")
+  tab.store(:local, "application", json.encode(Application {
+    structure: listing(lines.map(line => line[..])),
+  }))
+
+  tab.click("Declaration")
+  tab.set_printing(true)
+  shares = tab.texts(css(".shares .share"))
+  expect shares.size == 62 and shares[0] == "≈33.33%" and shares[61] == "≈6.67%"
+  expect tab.texts(css(".working dd"))[12..] == ["≈13.33%", "≈33.33%"]
+}
+
+test "a chart that's zoomed in is still printed whole" {
+  tab = ready_to_sign()
+  tab.click("Zoom in")
+  wait(1s)
+  tab.set_printing(true)
+  expect tab.bounding_box(css(".chart [role=img]")).width <= tab.bounding_box(css(".chart")).width
+}
+
+test "saved text that can't be read doesn't break the page" {
+  tab = open_tab("/")
+  tab.store(:local, "application", "nonsense")
+  tab.reload()
+  expect tab.is_visible("Start your own")
+}
+
+test "clicking and typing at random breaks nothing" {
+  set_time_limit(120s)
+  tab = open_tab("/")
+  tab.run_random_steps(150)
+  expect tab.count(css(".masthead")) == 1
+}
