@@ -4,6 +4,7 @@ import widgets/dialog
 import widgets/tabs
 import widgets/toasts
 import ./navigation { Step }
+import ./state
 import ./views/chart { Chart }
 import ./views/document { Document }
 import ./views/finishing { Finishing }
@@ -19,6 +20,9 @@ view Page() {
       <h1><Icon name={icons.network}/>"Who Owns This Company"</h1>
       <Toolbar/>
     </header>
+    if state.is_unreadable {
+      <p class="alert danger" role="alert">"The form that was saved here couldn't be read."</p>
+    }
     <ExampleBanner/>
     <main>
       <tabs.Tabs

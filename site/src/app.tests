@@ -50,6 +50,7 @@ test "saved text that can't be read doesn't break the page" {
   tab = open_tab("/")
   tab.store(:local, "application", "nonsense")
   tab.reload()
+  expect tab.is_visible("The form that was saved here couldn't be read.")
   expect tab.is_visible("Start your own")
 }
 

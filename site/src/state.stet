@@ -19,6 +19,7 @@ live saved =
 pub live form = @saved.value
 pub live declared = Declaration(@form)
 pub live finished_on = @declared.finished_on()
+pub live is_unreadable = @saved.is_unreadable
 pub live can_undo = @history.can_undo()
 pub live can_redo = @history.can_redo()
 

@@ -33,7 +33,7 @@ pub fn problem(text: Str) -> Problem? {
 // Adds the percent sign to a number that's typed without one, so that its meaning shows.
 pub fn with_unit(text: Str) -> Text {
   typed = unicode.trim(text)
-  if (decimal(typed) else mixed_number(typed)) is none { typed } else { "{typed}%" }
+  if bare_percentage(typed) is none { typed } else { "{typed}%" }
 }
 
 // A number by itself, such as "12.5" or "33 1/3", is a percentage. A ratio, such as "1/3" or
@@ -45,8 +45,14 @@ pub fn parse_part(text: Str) -> Fraction? {
     return hundredths(try (decimal(number) else mixed_number(number) else ratio(number)))
   }
 
-  if (decimal(typed) else mixed_number(typed)) is some(number) { return hundredths(number) }
+  if bare_percentage(typed) is some(number) { return hundredths(number) }
   ratio(typed.replace(" out of ", "/").replace(" of ", "/"))
+}
+
+// Without its percent sign, "1,500" is likelier to be a count of shares than 1.5%, so it's refused.
+fn bare_percentage(text: Str) -> Fraction? {
+  if text.cut(',').1?.size == 3 { return none }
+  decimal(text) else mixed_number(text)
 }
 
 fn hundredths(number: Fraction) -> Fraction { number.times(Fraction(1, 100)) }

@@ -16,6 +16,7 @@ expect parse("25.000000000000000000000001").exceeds(Fraction(1, 4))
 expect ["25 ", "33 1/3", "1/3", "5%", ""].map(with_unit) == ["25%", "33 1/3%", "1/3", "5%", ""]
 
 expect problem(" ") == :blank
+expect problem("1,500") == :unreadable and parse("1,500%") == Fraction(3, 200)
 expect problem("0") == :nothing
 expect problem("100.0001") == :too_large
 expect problem("4/3") == :too_large
