@@ -1,5 +1,5 @@
 import test_tabs { css, open_tab }
-import ../steps { add_company, open_example, two_layers }
+import ../steps { add_company, open_example, set_threshold, two_layers }
 
 with test_tabs
 
@@ -46,4 +46,12 @@ test "circles are drawn, even a company that owns itself" {
   add_company(tab, "Alder Holdings", "1", "Alder Holdings")
   expect tab.texts(css(".stake-label.is-in_circle")) == ["50%", "70%"]
   expect tab.texts(css(".stake-label.is-closes_circle")) == ["100%", "1%"]
+}
+
+test "the chart marks someone who is on the line only if the rule includes it" {
+  tab = two_layers()
+  set_threshold(tab, "24")
+  expect tab.texts(css(".node.is-over .node-name")) == ["Ann Lee"]
+  tab.type("Threshold rule", "at least")
+  expect tab.texts(css(".node.is-over .node-name")) == ["Ann Lee", "Bo Wu"]
 }

@@ -1,5 +1,5 @@
 import test_tabs { css, open_tab }
-import ../steps { fill_in_ann, open_example, set_threshold, two_layers }
+import ../steps { add_company, fill_in_ann, open_example, set_threshold, two_layers }
 
 with test_tabs
 
@@ -38,4 +38,14 @@ test "the details of someone who has dropped under the line aren't declared" {
   tab.click("Declaration")
   expect tab.is_visible("Nobody who is listed owns more than 50% of the business.")
   expect not tab.screen().contains("Quay")
+}
+
+test "political exposure is declared, and so is a company with no shareholders" {
+  tab = two_layers()
+  add_company(tab, "Far", "10", "Shop")
+  tab.click("People")
+  tab.click("Yes")
+  tab.click("Declaration")
+  expect tab.texts(css(".facts dd")) == ["Missing", "Missing", "Missing", "Yes"]
+  expect tab.texts(css(".unexplained li"))[1] == "10% stops at Far, where no shares are listed."
 }

@@ -106,3 +106,17 @@ test "a printout has the declaration without the controls" {
   expect tab.is_visible("1 Quay Street")
   expect not tab.is_visible("Print or save as PDF") and not tab.is_visible("New form")
 }
+
+test "the download follows the threshold, and leaves out details that are no longer needed" {
+  tab = ready_to_sign()
+  tab.click("People")
+  tab.type("Threshold rule", "at least")
+  set_threshold(tab, "1/3")
+  tab.click("Declaration")
+  tab.click("Sign and finish")
+  tab.click("Download as JSON")
+  text = tab.downloads()[0].text()
+  sent = json.parse(text)
+  expect sent.at("threshold").text() == "1/3" and sent.at("threshold_rule").text() == "at_least"
+  expect not text.contains("Quay")
+}

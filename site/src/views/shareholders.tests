@@ -70,3 +70,17 @@ test "the business can't take a shareholder's name" {
   expect tab.is_visible("A company in this form already has that name.")
   expect tab.value("Name of the business") == "Shop"
 }
+
+test "each gauge shows how much of its company is listed" {
+  tab = two_layers()
+  tab.reload()
+  (gauges, fills) = (tab.bounding_boxes(css(".gauge")), tab.bounding_boxes(css(".gauge > div")))
+  expect [0, 1].map(at => (fills[at].width / gauges[at].width).round_to(2)) == [0.9, 0.55]
+}
+
+test "those who are already listed in a company aren't offered again" {
+  tab = two_layers()
+  tab.click("Add a person to Shop")
+  tab.press("down")
+  expect tab.texts(css("[role=option]")) == ["Bo Wu"]
+}
