@@ -85,7 +85,7 @@ fn ribbons_along(courses: [Course]) -> List<Ribbon> {
       outline(line, width_of(course.tie))
     }
 
-    ribbons.push(Ribbon { tie: course.tie, path, label_at: place_label(line, ribbons) })
+    ribbons.push(Ribbon { tie: course.tie, path, label_at: place_label(course.tie, line, ribbons) })
   }
 
   ribbons
@@ -157,8 +157,11 @@ fn curve(line: [Point], shift: F64) -> Text {
 }
 
 // A label goes halfway along the top stretch, or toward one end of it if another label is there.
-fn place_label(line: [Point], placed: [Ribbon]) -> Point {
-  choices = [0.5, 0.85, 0.15].map(part => along(line[line.size - 2], line[line.size - 1], part))
+// One owner's ribbons part as they go down, so there it's the lower end that's tried first.
+fn place_label(tie: Tie, line: [Point], placed: [Ribbon]) -> Point {
+  shares_owner = placed.any(ribbon => ribbon.tie.owner == tie.owner)
+  parts = if shares_owner { [0.5, 0.15, 0.85] } else { [0.5, 0.85, 0.15] }
+  choices = parts.map(part => along(line[line.size - 2], line[line.size - 1], part))
   choices.first_where(choice => placed.all(ribbon => are_apart(ribbon.label_at, choice)))
     else choices[0]
 }
