@@ -159,6 +159,9 @@ fn curve(line: [Point], shift: F64) -> Text {
 // A label goes halfway along the top stretch, or toward one end of it if another label is there.
 // One owner's ribbons part as they go down, so there it's the lower end that's tried first.
 fn place_label(tie: Tie, line: [Point], placed: [Ribbon]) -> Point {
+  // A ribbon that passes through a layer has its lane to itself, which is the clearest place.
+  if line.size > 2 { return along(line[line.size - 3], line[line.size - 2], 0.5) }
+
   shares_owner = placed.any(ribbon => ribbon.tie.owner == tie.owner)
   parts = if shares_owner { [0.5, 0.15, 0.85] } else { [0.5, 0.85, 0.15] }
   choices = parts.map(part => along(line[line.size - 2], line[line.size - 1], part))
