@@ -40,11 +40,18 @@ pub type Structure {
       id == other_id or name_key(party.name) != name_key(other.name)
     }
   }
-  claim @parties.has(business)
+  // Only a company has shareholders. A person's share would otherwise be counted twice.
+  claim @parties.get(business)?.kind == :company
   claim every holding in @holdings {
-    @parties.has(holding.company) and @parties.has(holding.owner)
+    @parties.get(holding.company)?.kind == :company and @parties.has(holding.owner)
+  }
+  // An id picks out one holding, so a change to one row can't land on another.
+  // allow(slow-guard): the holdings are typed in by hand too.
+  claim every later in 0..@holdings.size {
+    every earlier in 0..later { @holdings[earlier].id != @holdings[later].id }
   }
   claim every id, _ in @parties { id < @next_id }
+  claim every holding in @holdings { holding.id < @next_id }
 
 pub Structure is Json
 

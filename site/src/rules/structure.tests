@@ -58,3 +58,15 @@ test "saved text is read back, unless it has someone twice" {
   expect json.try_decode<Structure>(saved) == two_layers()
   expect json.try_decode<Structure>(saved.replace("Bo", "Ann")) is none
 }
+
+test "saved text that the form could never have written is refused" {
+  (before, after) = each(
+    (`"company":2,"owner":4`, `"company":1,"owner":4`),  // Bo holds a stake in Ann.
+    (`"name":"Shop Ltd","kind":"company"`, `"name":"Shop Ltd","kind":"person"`),
+    (`"id":3`, `"id":1`),  // Two holdings have one id.
+    (`"id":3`, `"id":5`),  // The next holding to be added would have this id too.
+  )
+  saved = json.encode(two_layers())
+  expect saved.contains(before)
+  expect json.try_decode<Structure>(saved.replace(before, after)) is none
+}
