@@ -32,11 +32,34 @@ pub fn Application.details_of(self, person: Id) -> Details { @details.get(person
 
 // Nothing is kept about the people who leave the form with the holding.
 pub fn Application.remove_holding(edit self, holding_id: Id) {
+  claim @structure.is_without(old @structure, holding_id)
+  claim every id: Id {
+    @details.get(id) == if @structure.is_person(id) { (old @details).get(id) } else { none }
+  }
+
   @structure.remove(holding_id)
   @details.retain((id, _) => @structure.is_person(id))
 }
 
 pub fn Application.combine(edit self, duplicate: Id, kept: Id) {
+  claim if (old @structure).can_combine(duplicate, kept) {
+    @structure.is_combined(old @structure, duplicate, kept) and not @details.has(duplicate)
+  } else {
+    identical(self, old self)
+  }
+
+  claim every id: Id {
+    id == duplicate or id == kept or @details.get(id) == (old @details).get(id)
+  }
+
+  // Combining two entries is no way to be rid of a "yes" to political exposure.
+  claim every id in [duplicate, kept] {
+    if (old @structure).can_combine(duplicate, kept)
+        and (old self).details_of(id).is_politically_exposed == true {
+      @details_of(kept).is_politically_exposed == true
+    }
+  }
+
   if not @structure.can_combine(duplicate, kept) { return }
   @structure.combine(duplicate, kept)
   if @details.swap_remove(duplicate) is some(other) {

@@ -79,7 +79,10 @@ pub fn Structure.name(self, id: Id) -> Text {
 pub fn Structure.is_person(self, id: Id) -> Bool { @parties.get(id)?.kind == :person }
 
 pub fn Structure.find(self, name: Str) -> Id? {
-  claim if result is some(id) { @parties.has(id) }
+  claim if result is some(id) {
+    @parties.has(id) and name_key(@party(id).name) == name_key(name)
+  }
+
   claim if result is none {
     every _, party in @parties { name_key(party.name) != name_key(name) }
   }
@@ -115,7 +118,19 @@ fn name_taken_by(kind: Kind) -> Refusal {
 
 // Lists a shareholder, who is a party that's already in the form if one has that name.
 pub fn Structure.add(edit self, company: Id, shareholder: Party, stake: Str) {
+  claim succeeds == (old self).can_list(company, shareholder)
   claim if fails { identical(self, old self) }
+  claim if succeeds {
+    @holdings.last() is some(added)
+      and @holdings == old @holdings + [added]
+      and added.company == company
+      and added.stake == stake
+      and @party(added.owner).kind == shareholder.kind
+      and is_namesake(@party(added.owner), shareholder)
+      and every id, _ in @parties { id == added.owner or (old @parties).has(id) }
+  }
+
+  claim every id, party in old @parties { @parties.get(id) == party }
 
   name = tidy(shareholder.name)
   if name.is_empty() { fail Refusal.no_name }
@@ -133,23 +148,106 @@ pub fn Structure.add(edit self, company: Id, shareholder: Party, stake: Str) {
   @next_id += 1
 }
 
+spec fn is_namesake(known: Party, typed: Party) -> Bool {
+  name_key(known.name) == name_key(tidy(typed.name))
+}
+
+spec fn Structure.can_list(self, company: Id, shareholder: Party) -> Bool {
+  not tidy(shareholder.name).is_empty()
+    and @parties.get(company)?.kind == :company
+    and every id, party in @parties {
+      if is_namesake(party, shareholder) {
+        party.kind == shareholder.kind
+          and every holding in @holdings { holding.company != company or holding.owner != id }
+      }
+    }
+}
+
 pub fn Structure.set_stake(edit self, holding_id: Id, stake: Str) {
+  claim identical(@parties, old @parties) and @holdings.size == old @holdings.size
+  claim every at, was in old @holdings {
+    @holdings[at] == if was.id == holding_id { Holding { ..was, stake } } else { was }
+  }
+
   at = @holdings.find_where(holding => holding.id == holding_id) else return
   @holdings[at].stake = stake
 }
 
 // Removes a holding, along with every party that was linked to the business only through it.
 pub fn Structure.remove(edit self, holding_id: Id) {
+  claim @is_without(old self, holding_id)
+
   @holdings.retain(holding => holding.id != holding_id)
-  linked = graph.reachable([business], id => @shareholders(id).map(holding => holding.owner))
+  linked = @linked_parties()
+  spec others = @holdings
   @holdings.retain(holding => linked.has(holding.company) and linked.has(holding.owner))
   @parties.retain((id, _) => linked.has(id))
+  proof filter_same(
+    others,
+    it => linked.has(it.company) and linked.has(it.owner),
+    it => @parties.has(it.company),
+  )
+}
+
+// Whether this is `before` less one holding, and less just those whom that cuts off.
+pub spec fn Structure.is_without(self, before: Structure, holding_id: Id) -> Bool {
+  others = before.holdings.filter(holding => holding.id != holding_id)
+  @holdings == others.filter(holding => @parties.has(holding.company)) and every id: Id {
+    @parties.get(id) == if is_linked(others, id) { before.parties.get(id) } else { none }
+  }
+}
+
+// The linked parties are the smallest group that has the business and its members' shareholders.
+spec fn is_linked(holdings: [Holding], id: Id) -> Bool {
+  every group: Set<Id> {
+    if is_whole_group(holdings, group) { group.has(id) }
+  }
+}
+
+spec fn is_whole_group(holdings: [Holding], group: Set<Id>) -> Bool {
+  group.has(business) and every holding in holdings {
+    if group.has(holding.company) { group.has(holding.owner) }
+  }
+}
+
+fn Structure.linked_parties(self) -> Set<Id> {
+  claim is_whole_group(@holdings, result)
+  claim every id: Id { result.has(id) == is_linked(@holdings, id) }
+
+  linked = graph.reachable([business], id => @shareholders(id).map(holding => holding.owner))
+  prove is_whole_group(@holdings, linked)
+  proof found_are_linked(@holdings, linked.keys(), linked.keys().size)
+  linked
+}
+
+// A search that only ever goes from a company to its shareholders finds only linked parties.
+proof fn found_are_linked(holdings: [Holding], found: [Id], count: Int) {
+  require 0 <= count <= found.size
+  require every at, id in found {
+    id == business or any earlier in 0..at {
+      any holding in holdings { holding.company == found[earlier] and holding.owner == id }
+    }
+  }
+
+  claim every at in 0..count { is_linked(holdings, found[at]) }
+
+  if count > 0 {
+    found_are_linked(holdings, found, count - 1)
+    prove is_linked(holdings, found[count - 1])
+  }
 }
 
 // Corrects a party's name or kind, everywhere that it appears.
 pub fn Structure.correct(edit self, id: Id, corrected: Party) {
   claim if fails { identical(self, old self) }
   claim @holdings == old @holdings
+  claim if succeeds {
+    @parties.get(id) == Party { ..corrected, name: tidy(corrected.name) }
+  }
+
+  claim every other: Id {
+    other == id or @parties.get(other) == (old @parties).get(other)
+  }
 
   name = tidy(corrected.name)
   if not @parties.has(id) { fail Refusal.gone }
@@ -179,6 +277,12 @@ pub fn Structure.twin_of(self, id: Id, corrected: Party) -> Id? {
 
 // Makes two entries for the same party into one, which holds the stakes of both.
 pub fn Structure.combine(edit self, duplicate: Id, kept: Id) {
+  claim if (old self).can_combine(duplicate, kept) {
+    @is_combined(old self, duplicate, kept)
+  } else {
+    identical(self, old self)
+  }
+
   if not @can_combine(duplicate, kept) { return }
   @holdings = @holdings.map(holding => Holding {
     ..holding,
@@ -186,4 +290,15 @@ pub fn Structure.combine(edit self, duplicate: Id, kept: Id) {
   })
 
   @parties.retain((id, _) => id != duplicate)
+}
+
+// Whether this is `before` with the duplicate gone, and each of its holdings handed to `kept`.
+pub spec fn Structure.is_combined(self, before: Structure, duplicate: Id, kept: Id) -> Bool {
+  @holdings.size == before.holdings.size
+    and (every at, was in before.holdings {
+      @holdings[at] == if was.owner == duplicate { Holding { ..was, owner: kept } } else { was }
+    })
+    and every id: Id {
+      @parties.get(id) == if id == duplicate { none } else { before.parties.get(id) }
+    }
 }
