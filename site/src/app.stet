@@ -14,6 +14,9 @@ import ./views/shares { Shares }
 import ./views/threshold_picker { ThresholdPicker }
 import ./views/toolbar { ExampleBanner, Toolbar }
 
+// No handler, even one that's added later, can edit the form in a way that skips `state.change`.
+claim never uses Storage.set except [state.change, state.sign, state.step_back, state.step_forward]
+
 view Page() {
   <div id="top" class="page">
     <header class="masthead screen-only">

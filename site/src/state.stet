@@ -23,14 +23,10 @@ pub live is_unreadable = @saved.is_unreadable
 pub live can_undo = @history.can_undo()
 pub live can_redo = @history.can_redo()
 
-// Every edit comes through here, and takes away the signature, which was for what stood before.
+// Every edit comes through here, and takes away the signature.
 pub fn change<E>(make_change: pure fn(edit Application) fails E, field: Text? = none) fails E {
   before = copy @form
-  @saved.change((edit it) => {
-    make_change(edit it)
-    if it != before { it.signed_on = none }
-  })
-
+  @saved.change(it => it.amend(make_change))
   if @form == before { return }
   if field is none or field != @last_field { @history.record(before) }
   @last_field = field

@@ -30,6 +30,15 @@ pub fn Application.threshold(self) -> Threshold {
 
 pub fn Application.details_of(self, person: Id) -> Details { @details.get(person) else Details {} }
 
+// Makes any change at all, and takes away the signature, which was for what stood before.
+pub fn Application.amend<E>(edit self, make_change: pure fn(edit Application) fails E) fails E {
+  claim if succeeds and @signed_on is not none { self == old self }
+
+  before = copy self
+  make_change(edit self)
+  if self != before { @signed_on = none }
+}
+
 // Nothing is kept about the people who leave the form with the holding.
 pub fn Application.remove_holding(edit self, holding_id: Id) {
   claim @structure.is_without(old @structure, holding_id)

@@ -1,6 +1,6 @@
 import json
-import test_tabs { css }
-import ../steps { add_company, ready_to_sign, set_threshold, start_form, two_layers }
+import test_tabs { BrowserTab, css, open_tab }
+import ../steps { add_company, add_person, ready_to_sign, set_threshold, start_form, two_layers }
 
 with test_tabs
 
@@ -19,6 +19,48 @@ test "a signature outlasts a reload, but not a change" {
   expect tab.texts(css(".signature")) == ["Not signed yet"]
   tab.click("Undo")
   expect tab.texts(css(".signature")) == ["A. Lee"]
+}
+
+test "each kind of change takes away the signature" {
+  set_time_limit(120s)
+  tab = ready_to_sign()
+  tab.click("Sign and finish")
+  for kind in Change.all {
+    tab.click("Shareholders")
+    make_change(tab, kind)
+    tab.click("Declaration")
+    expect (kind, tab.texts(css(".signature"))[0]) == (kind, "Not signed yet")
+    tab.click("Undo")
+    expect tab.texts(css(".signature")) == ["A. Lee"]
+  }
+}
+
+type Change = add | remove | stake | rename | combine | rule | details
+
+fn make_change(tab: BrowserTab, kind: Change) {
+  match kind {
+    :add => add_person(tab, "Cy", "1", "Top")
+    :remove => tab.click("Remove Bo Wu from Top")
+    :stake => tab.type("Stake of Bo Wu in Top", "29%")
+    :rename | :combine => {
+      tab.click("Correct Bo Wu in Top")
+      tab.type("Name", if kind == :rename { "Cy" } else { "Ann Lee" })
+      tab.press("enter")
+    }
+    :rule => tab.type("Threshold rule", "at least")
+    :details => {
+      tab.click("People")
+      tab.click("Yes")
+    }
+  }
+}
+
+test "a change in another tab takes away the signature in this one" {
+  (first, second) = (ready_to_sign(), open_tab("/"))
+  first.click("Sign and finish")
+  second.type("Stake of Bo Wu in Top", "29%")
+  expect first.texts(css(".signature")) == ["Not signed yet"]
+  expect not first.is_visible("Download as JSON")
 }
 
 test "a circle blocks finishing until it's broken" {
