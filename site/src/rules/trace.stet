@@ -65,38 +65,63 @@ pub fn Trace.new(links: [Link]) -> Trace {
   for at, link in links {
     invariant trace.flows.size == at
     invariant every done in 0..at { identical(trace.flows[done].link, links[done]) }
+    invariant all_divide_by(trace.received, product_of_bottoms(links[at..]))
 
-    trace.follow(link)
+    trace.follow(link, proof_only(links[at + 1..]))
   }
 
   trace
 }
 
+// Following a link uses up only its own factor of the whole, so no later one leaves a remainder.
+spec fn all_divide_by(tally: Map<Id, Integer>, divisor: Int) -> Bool {
+  divisor > 0 and every id: Id { count(tally, id) % divisor == 0 }
+}
+
+spec fn product_of_bottoms(links: [Link]) -> Int {
+  claim result > 0
+
+  first = links.first() else return 1
+  first.stake.bottom() * product_of_bottoms(links[1..])
+}
+
 fn common_denominator(links: [Link]) -> Integer {
-  claim result.value() > 0
+  claim result.value() == product_of_bottoms(links)
 
   var product = Integer.from_int(1)
-  for link in links { product = product.mul(link.stake.denominator) }
+  for at, link in links {
+    invariant product.value() * product_of_bottoms(links[at..]) == product_of_bottoms(links)
+
+    product = product.mul(link.stake.denominator)
+  }
+
   product
 }
 
 fn Trace.untouched(whole: Integer) -> Trace {
   proved require whole.value() > 0
-  claim result.flows.is_empty()
+  claim result.flows.is_empty() and all_divide_by(result.received, whole.value())
 
   var tally = Map<Id, Integer>()
   tally[business] = whole
   Trace { whole, flows: [], received: tally, kept: tally }
 }
 
-fn Trace.follow(edit self, link: Link) {
+fn Trace.follow(edit self, link: Link, later: ProofOnly<List<Link>>) {
+  proved require all_divide_by(@received, link.stake.bottom() * product_of_bottoms(later))
   proved require link.holding.owner != link.holding.company
   proved require every flow in @flows { flow.link.holding.company != link.holding.owner }
   claim @flows.size == old @flows.size + 1
   claim identical(@flows[..old @flows.size], old @flows)
     and identical(@flows[old @flows.size].link, link)
+  claim all_divide_by(@received, product_of_bottoms(later))
 
   (company, owner) = (link.holding.company, link.holding.owner)
+  prove every id: Id { count(@received, id) % product_of_bottoms(later) == 0 } by {
+    factor_is_left(count(@received, id), link.stake, product_of_bottoms(later))
+  }
+
+  proof factor_is_left(count(@received, company), link.stake, product_of_bottoms(later))
   units = part_of(units_in(@received, company), link.stake)
   add(edit @received, owner, units)
   add(edit @kept, owner, units)
@@ -105,10 +130,28 @@ fn Trace.follow(edit self, link: Link) {
 }
 
 fn part_of(units: Integer, stake: Fraction) -> Integer {
+  proved require units.value() % stake.bottom() == 0
   claim stake.is_exactly(result.value(), units.value())
+  claim result.value() == units.value() / stake.bottom() * stake.top()
 
-  fraction.divide_exactly(units.mul(stake.numerator), stake.denominator)
-    else panic("the whole has a factor for each link")
+  division = units.div_rem_floor(stake.denominator) else panic("a denominator isn't 0")
+  division.quotient.mul(stake.numerator)
+}
+
+proof fn factor_is_left(units: Int, stake: Fraction, factor: Int) {
+  require factor > 0 and units % (stake.bottom() * factor) == 0
+  claim units % stake.bottom() == 0 and units % factor == 0
+  claim (units / stake.bottom() * stake.top()) % factor == 0
+
+  times = units / (stake.bottom() * factor)
+  multiple_divides(times * factor, stake.bottom())
+  multiple_divides(times * stake.bottom(), factor)
+  multiple_divides(times * stake.top(), factor)
+}
+
+proof fn multiple_divides(times: Int, divisor: Int) {
+  require divisor > 0
+  claim (times * divisor) % divisor == 0 and (times * divisor) / divisor == times
 }
 
 fn add(edit tally: Map<Id, Integer>, id: Id, units: Integer) {

@@ -13,3 +13,9 @@ test "stakes multiply along a chain, and add up where routes meet" {
   expect traced.share_ending_at(business) == Fraction(15, 100)
   expect traced.share_ending_at(holdings) == Fraction(1, 2)
 }
+
+test "a long chain of awkward stakes loses nothing" {
+  traced = Trace(List.filled_by(60, layer => link(layer + 1, 6, 7, layer)))
+  (six, seven) = (Integer.from_int(6), Integer.from_int(7))
+  expect traced.share_of(60) == Fraction.ratio(six.pow(60), seven.pow(60))
+}
