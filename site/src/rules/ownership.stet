@@ -31,7 +31,9 @@ pub type Ownership {
   // The largest share comes first.
   pub readonly people: List<Person>,
 }
-  claim if @circles.is_empty() { walk.has_no_circle(@structure) }
+  // A circle is reported just when there is one, and each that's reported is real.
+  claim @circles.is_empty() == walk.has_no_circle(@structure)
+  claim every circle in @circles { walk.is_circle(@structure, circle.holdings) }
   // Without a circle, each holding whose stake can be read is followed once, and no other is.
   claim if @circles.is_empty() {
     is_permutation(@trace.flows.map(flow => flow.link), @structure.holdings.filter_map(read_link))
