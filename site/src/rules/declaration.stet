@@ -4,7 +4,7 @@ import ./application { Application }
 import ./details { Field, is_filled_in }
 import ./ownership { Company, Ownership, Person }
 import ./stake
-import ./structure { Holding, business }
+import ./structure { Holding, Id, Structure, business }
 import ./threshold { Threshold }
 import ./walk { Circle }
 
@@ -44,11 +44,19 @@ pub fn Declaration.within_reach(self) -> List<Person> {
 
 // The faults in who holds what. While there are any, the shares can't be relied on.
 pub fn Declaration.faults(self) -> List<Blocker> {
+  claim result.is_empty() == is_faultless(@form.structure)
+
   unreadable = @form.structure.holdings.filter(holding => stake.try_parse(holding.stake) is none)
-  overlisted = @owned.companies.filter(company => company.is_overlisted())
   @owned.circles.map(circle => Blocker.circle(circle))
     + unreadable.map(holding => Blocker.unreadable_stake(holding))
-    + overlisted.map(company => Blocker.overlisted(company))
+    + @owned.overlisted().map(company => Blocker.overlisted(company))
+}
+
+spec fn is_faultless(listed: Structure) -> Bool {
+  opaque
+  walk.has_no_circle(listed)
+    and (every holding in listed.holdings { stake.try_parse(holding.stake) is not none })
+    and every id: Id { not ownership.is_over_full(listed, id) }
 }
 
 pub fn Declaration.blockers(self, today: Date) -> List<Blocker> {
@@ -64,14 +72,11 @@ pub fn Declaration.blockers(self, today: Date) -> List<Blocker> {
 
 // What has to be true of any declaration that's finished.
 spec fn Declaration.is_sound(self, day: Date) -> Bool {
-  walk.has_no_circle(@form.structure)
-    and (every holding in @form.structure.holdings { stake.try_parse(holding.stake) is not none })
-    and (every company in @owned.companies { company.listed.top() <= company.listed.bottom() })
-    and every person in @owned.people {
-      if @threshold.is_met_by(person.share) {
-        every field: Field { @form.details_of(person.id).has(field, day) }
-      }
+  is_faultless(@form.structure) and every person in @owned.people {
+    if @threshold.is_met_by(person.share) {
+      every field: Field { @form.details_of(person.id).has(field, day) }
     }
+  }
 }
 
 pub fn Declaration.can_be_signed(self, today: Date) -> Bool {

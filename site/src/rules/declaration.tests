@@ -47,3 +47,13 @@ test "stakes that can't be read or come to over 100% block finishing" {
   expect only_blocker(signed(["Ann, 90, Shop Ltd", "Bo, x, Shop Ltd"])) is :unreadable_stake(_)
   expect only_blocker(signed(["Ann, 90, Shop Ltd", "Bo, 10.001, Shop Ltd"])) is :overlisted(_)
 }
+
+test "stakes over 100% block finishing in any layer, and also once two entries are combined" {
+  var form = signed([
+    "Ann, 90, Shop Ltd", "A Ltd, 1, Shop Ltd", "B Ltd, 1, A Ltd", "Bo, 2/3, B Ltd",
+    "Cy, 33.34, B Ltd",
+  ])
+  expect only_blocker(form) is :overlisted(Company { name: "B Ltd", .. })
+  form.combine(id_of(form.structure, "Cy"), id_of(form.structure, "Bo"))
+  expect only_blocker(form) is :overlisted(Company { name: "B Ltd", .. })
+}

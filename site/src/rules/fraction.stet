@@ -85,9 +85,31 @@ pub fn Fraction.is_positive(self) -> Bool {
   @numerator.sign() > 0
 }
 
+pub spec data Sum { top: Int, bottom: Int }
+
+// Adds fractions as one does by hand, with nothing canceled.
+pub spec fn sum_of(fractions: [Fraction]) -> Sum {
+  claim result.bottom > 0
+
+  last = fractions.last() else return Sum { top: 0, bottom: 1 }
+  rest = sum_of(fractions[..fractions.size - 1])
+  Sum { top: rest.top * last.bottom() + last.top() * rest.bottom, bottom: rest.bottom * last.bottom() }
+}
+
+pub spec fn Fraction.is_sum_of(self, fractions: [Fraction]) -> Bool {
+  @is_exactly(sum_of(fractions).top, sum_of(fractions).bottom)
+}
+
 pub fn total(fractions: [Fraction]) -> Fraction {
+  claim result.is_sum_of(fractions)
+
   var sum = zero()
-  for fraction in fractions { sum = sum.plus(fraction) }
+  for at, fraction in fractions {
+    invariant sum.is_sum_of(fractions[..at])
+
+    sum = sum.plus(fraction)
+  }
+
   sum
 }
 

@@ -5,6 +5,8 @@ import ./structure { Holding, Id, Structure }
 import ./trace { Link, Trace }
 import ./walk { Circle, Walk }
 
+part proofs/ownership
+
 pub data Person { key id: Id, name: Text, share: Fraction }
 
 pub data Company {
@@ -19,7 +21,12 @@ pub data Company {
   listed: Fraction,
 }
 
-pub fn Company.is_overlisted(self) -> Bool { @listed.exceeds(fraction.one()) }
+pub fn Company.is_overlisted(self) -> Bool {
+  claim result == (@listed.top() > @listed.bottom())
+
+  @listed.exceeds(fraction.one())
+}
+
 pub fn Company.unlisted(self) -> Fraction { fraction.one().minus(@listed) }
 
 pub type Ownership {
@@ -45,15 +52,36 @@ pub type Ownership {
   claim every person in @people {
     person.share.is_exactly(trace.count(@trace.received, person.id), @trace.whole.value())
   }
+  // Each company appears just once too, with the total of the stakes that are listed in it.
+  claim every id: Id {
+    @companies.count(each => each.id == id) == if @structure.is_company(id) { 1 } else { 0 }
+  }
+  claim every each in @companies { each.has_total_of(@structure) }
+
+spec fn Company.has_total_of(self, listed: Structure) -> Bool {
+  opaque
+  @listed.is_sum_of(stakes_in(listed, @id))
+}
+
+spec fn stakes_in(listed: Structure, id: Id) -> [Fraction] {
+  listed.holdings
+    .filter(holding => holding.company == id)
+    .filter_map(holding => stake.try_parse(holding.stake))
+}
+
+// The stakes that are listed in this company come to over 100%.
+pub spec fn is_over_full(listed: Structure, id: Id) -> Bool {
+  opaque
+  sum = fraction.sum_of(stakes_in(listed, id))
+  sum.top > sum.bottom
+}
 
 pub fn Ownership.new(listed: Structure) -> Ownership {
   claim identical(result.structure, listed)
 
   walked = Walk(listed)
   traced = Trace(links_to_follow(listed, walked))
-  companies = walked.paths.keys()
-    .filter(id => not listed.is_person(id))
-    .map(id => company(listed, traced, id, depth: walked.path_to(id).size))
+  companies = companies_in(listed, walked, traced)
   people = people_in(listed, traced)
   Ownership { structure: listed, trace: traced, circles: walked.circles(listed), companies, people }
 }
@@ -94,7 +122,27 @@ fn people_in(listed: Structure, traced: Trace) -> List<Person> {
   people
 }
 
+fn companies_in(listed: Structure, walked: Walk, traced: Trace) -> List<Company> {
+  proved require every id: Id { walked.paths.has(id) == listed.parties.has(id) }
+  claim every id: Id {
+    result.count(each => each.id == id) == if listed.is_company(id) { 1 } else { 0 }
+  }
+
+  claim every each in result { each.has_total_of(listed) }
+
+  var companies = List<Company>()
+  for id, path in walked.paths {
+    if not listed.is_person(id) {
+      companies.push(company(listed, traced, id, depth: path.size))
+    }
+  }
+
+  companies
+}
+
 fn company(listed: Structure, traced: Trace, id: Id, depth: Size) -> Company {
+  claim result.id == id and result.has_total_of(listed)
+
   left_over = traced.share_ending_at(id)
   stakes = listed.shareholders(id).filter_map(holding => stake.try_parse(holding.stake))
   Company {
@@ -105,6 +153,25 @@ fn company(listed: Structure, traced: Trace, id: Id, depth: Size) -> Company {
     unexplained: if left_over.is_positive() { left_over } else { fraction.zero() },
     listed: fraction.total(stakes),
   }
+}
+
+pub fn Ownership.overlisted(self) -> List<Company> {
+  claim every each in result { is_over_full(@structure, each.id) }
+  claim result.is_empty() == every id: Id { not is_over_full(@structure, id) }
+
+  prove every each in @companies {
+    (each.listed.top() > each.listed.bottom()) == is_over_full(@structure, each.id)
+  } by {
+    overlisted_is_over_full(each, @structure)
+  }
+
+  prove every id: Id {
+    @structure.is_company(id) or not is_over_full(@structure, id)
+  } by {
+    only_companies_fill_up(@structure, id)
+  }
+
+  @companies.filter(each => each.is_overlisted())
 }
 
 // The share of the business that isn't traced to any person.

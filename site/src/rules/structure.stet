@@ -77,6 +77,7 @@ pub fn Structure.name(self, id: Id) -> Text {
 }
 
 pub fn Structure.is_person(self, id: Id) -> Bool { @parties.get(id)?.kind == :person }
+pub spec fn Structure.is_company(self, id: Id) -> Bool { @parties.get(id)?.kind == :company }
 
 pub fn Structure.find(self, name: Str) -> Id? {
   claim if result is some(id) {
