@@ -1,6 +1,8 @@
 // Exact fractions of any size. Every stake and share is one of these, so no sum is ever rounded.
 import big { Integer }
 
+part proofs/fraction
+
 pub type Fraction { pub readonly numerator: Integer, pub readonly denominator: Integer }
   claim @denominator.value() > 0
 
@@ -93,7 +95,10 @@ pub spec fn sum_of(fractions: [Fraction]) -> Sum {
 
   last = fractions.last() else return Sum { top: 0, bottom: 1 }
   rest = sum_of(fractions[..fractions.size - 1])
-  Sum { top: rest.top * last.bottom() + last.top() * rest.bottom, bottom: rest.bottom * last.bottom() }
+  Sum {
+    top: rest.top * last.bottom() + last.top() * rest.bottom,
+    bottom: rest.bottom * last.bottom(),
+  }
 }
 
 pub spec fn Fraction.is_sum_of(self, fractions: [Fraction]) -> Bool {

@@ -57,6 +57,22 @@ pub type Ownership {
     @companies.count(each => each.id == id) == if @structure.is_company(id) { 1 } else { 0 }
   }
   claim every each in @companies { each.has_total_of(@structure) }
+  // What's unexplained at a company is what it doesn't pass on.
+  claim every each in @companies { each.has_rest_of(@trace) }
+  claim keeps_within(@trace, @structure)
+
+spec fn Company.has_rest_of(self, traced: Trace) -> Bool {
+  opaque
+  @unexplained.is_exactly(max(trace.count(traced.kept, @id), 0), traced.whole.value())
+}
+
+// Only listed holdings are followed, and only stakes over 100% pass on more than a party has.
+spec fn keeps_within(traced: Trace, listed: Structure) -> Bool {
+  opaque
+  (every flow in traced.flows { listed.holdings.has(flow.link.holding) }) and every id: Id {
+    is_over_full(listed, id) or trace.count(traced.kept, id) >= 0
+  }
+}
 
 spec fn Company.has_total_of(self, listed: Structure) -> Bool {
   opaque
@@ -81,6 +97,7 @@ pub fn Ownership.new(listed: Structure) -> Ownership {
 
   walked = Walk(listed)
   traced = Trace(links_to_follow(listed, walked))
+  proof following_keeps_within(traced, listed, walked)
   companies = companies_in(listed, walked, traced)
   people = people_in(listed, traced)
   Ownership { structure: listed, trace: traced, circles: walked.circles(listed), companies, people }
@@ -88,7 +105,8 @@ pub fn Ownership.new(listed: Structure) -> Ownership {
 
 // A holding that closes a circle, or whose stake can't be read, is left unexplained.
 fn links_to_follow(listed: Structure, walked: Walk) -> List<Link> {
-  claim trace.is_in_order(result)
+  claim trace.is_in_order(result) and every link in result { link.stake.top() > 0 }
+  claim is_permutation(result, followed(listed.holdings, walked))
   claim if (every holding in listed.holdings { not walked.closes_circle(holding) }) {
     is_permutation(result, listed.holdings.filter_map(read_link))
   }
@@ -128,7 +146,7 @@ fn companies_in(listed: Structure, walked: Walk, traced: Trace) -> List<Company>
     result.count(each => each.id == id) == if listed.is_company(id) { 1 } else { 0 }
   }
 
-  claim every each in result { each.has_total_of(listed) }
+  claim every each in result { each.has_total_of(listed) and each.has_rest_of(traced) }
 
   var companies = List<Company>()
   for id, path in walked.paths {
@@ -141,7 +159,7 @@ fn companies_in(listed: Structure, walked: Walk, traced: Trace) -> List<Company>
 }
 
 fn company(listed: Structure, traced: Trace, id: Id, depth: Size) -> Company {
-  claim result.id == id and result.has_total_of(listed)
+  claim result.id == id and result.has_total_of(listed) and result.has_rest_of(traced)
 
   left_over = traced.share_ending_at(id)
   stakes = listed.shareholders(id).filter_map(holding => stake.try_parse(holding.stake))
@@ -176,7 +194,21 @@ pub fn Ownership.overlisted(self) -> List<Company> {
 
 // The share of the business that isn't traced to any person.
 pub fn Ownership.unexplained(self) -> Fraction {
-  fraction.total(@companies.map(each => each.unexplained))
+  claim if (every id: Id { not is_over_full(@structure, id) }) { @is_all_but(result) }
+
+  total = fraction.total(@companies.map(each => each.unexplained))
+  prove if (every id: Id { not is_over_full(@structure, id) }) { @is_all_but(total) } by {
+    shares_make_the_whole(self, total)
+  }
+
+  total
+}
+
+// The people's shares and `rest`, which isn't negative, come to exactly 100%.
+pub spec fn Ownership.is_all_but(self, rest: Fraction) -> Bool {
+  opaque
+  sum = fraction.sum_of(@people.map(person => person.share) + [rest])
+  rest.top() >= 0 and sum.top == sum.bottom
 }
 
 // The share of the business that one holding carries, or none if it wasn't followed.

@@ -57,3 +57,12 @@ test "shares match a plain model, and add up with the unexplained" (strands: Lis
   is_overlisted = owned.companies.any(each => each.is_overlisted())
   expect (traced.plus(owned.unexplained()) == fraction.one()) != is_overlisted
 }
+
+test "what stops at a company is the unlisted part of its share" (strands: List<Strand>) {
+  listed = tangle(strands, has_circles: false)
+  for each in Ownership(listed).companies {
+    expect each.share == by_every_chain(listed, business, each.id)
+    expect each.unexplained
+      == if each.is_overlisted() { fraction.zero() } else { each.share.times(each.unlisted()) }
+  }
+}

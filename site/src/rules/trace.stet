@@ -5,6 +5,8 @@ import big { Integer }
 import ./fraction { Fraction }
 import ./structure { Holding, Id, business }
 
+part proofs/trace
+
 // A holding whose stake has been read.
 pub data Link { holding: Holding, stake: Fraction }
 
@@ -31,6 +33,7 @@ pub type Trace {
   claim every id: Id {
     count(@kept, id) == count(@received, id) - carried_from(@flows, id)
   }
+  claim every id: Id { count(@received, id) >= 0 }
   // No part of the business is lost, or counted twice.
   claim @kept.values().sum(units => units.value()) == @whole.value()
 
@@ -58,7 +61,7 @@ pub spec fn is_in_order(links: [Link]) -> Bool {
 }
 
 pub fn Trace.new(links: [Link]) -> Trace {
-  proved require is_in_order(links)
+  proved require is_in_order(links) and every link in links { link.stake.top() > 0 }
   claim identical(result.flows.map(flow => flow.link), links)
 
   var trace = Trace.untouched(common_denominator(links))
@@ -109,7 +112,7 @@ fn Trace.untouched(whole: Integer) -> Trace {
 
 fn Trace.follow(edit self, link: Link, later: ProofOnly<List<Link>>) {
   proved require all_divide_by(@received, link.stake.bottom() * product_of_bottoms(later))
-  proved require link.holding.owner != link.holding.company
+  proved require link.holding.owner != link.holding.company and link.stake.top() > 0
   proved require every flow in @flows { flow.link.holding.company != link.holding.owner }
   claim @flows.size == old @flows.size + 1
   claim identical(@flows[..old @flows.size], old @flows)
@@ -136,22 +139,6 @@ fn part_of(units: Integer, stake: Fraction) -> Integer {
 
   division = units.div_rem_floor(stake.denominator) else panic("a denominator isn't 0")
   division.quotient.mul(stake.numerator)
-}
-
-proof fn factor_is_left(units: Int, stake: Fraction, factor: Int) {
-  require factor > 0 and units % (stake.bottom() * factor) == 0
-  claim units % stake.bottom() == 0 and units % factor == 0
-  claim (units / stake.bottom() * stake.top()) % factor == 0
-
-  times = units / (stake.bottom() * factor)
-  multiple_divides(times * factor, stake.bottom())
-  multiple_divides(times * stake.bottom(), factor)
-  multiple_divides(times * stake.top(), factor)
-}
-
-proof fn multiple_divides(times: Int, divisor: Int) {
-  require divisor > 0
-  claim (times * divisor) % divisor == 0 and (times * divisor) / divisor == times
 }
 
 fn add(edit tally: Map<Id, Integer>, id: Id, units: Integer) {

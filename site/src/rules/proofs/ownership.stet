@@ -1,4 +1,4 @@
-// The lemmas behind the claims on companies' totals.
+// The lemmas behind the claims on companies' totals, and on the unexplained share.
 part of ownership
 
 proof fn overlisted_is_over_full(each: Company, listed: Structure) {
@@ -18,4 +18,81 @@ proof fn only_companies_fill_up(listed: Structure, id: Id) {
   claim listed.is_company(id) or not is_over_full(listed, id)
 
   prove listed.is_company(id) or stakes_in(listed, id).size == 0
+}
+
+spec fn followed(holdings: [Holding], walked: Walk) -> [Link] {
+  holdings.filter_map(read_link).filter(link => not walked.closes_circle(link.holding))
+}
+
+proof fn following_keeps_within(traced: Trace, listed: Structure, walked: Walk) {
+  require is_permutation(traced.flows.map(flow => flow.link), followed(listed.holdings, walked))
+  claim keeps_within(traced, listed)
+
+  prove every link in followed(listed.holdings, walked) { listed.holdings.has(link.holding) }
+  prove every link in traced.flows.map(flow => flow.link) { listed.holdings.has(link.holding) }
+  prove every id: Id {
+    if not is_over_full(listed, id) { trace.count(traced.kept, id) >= 0 }
+  } by {
+    units = trace.count(traced.received, id)
+    trace.the_rest_is_kept(traced, id)
+    links_take_at_most_the_stakes(listed.holdings, walked, id, units)
+    fraction.parts_fit(stakes_in(listed, id), units)
+  }
+}
+
+proof fn links_take_at_most_the_stakes(holdings: [Holding], walked: Walk, id: Id, units: Int) {
+  require units >= 0
+
+  spec stakes = holdings
+    .filter(holding => holding.company == id)
+    .filter_map(holding => stake.try_parse(holding.stake))
+  claim trace.taken_from(followed(holdings, walked), id, units)
+    <= stakes.sum(it => it.part_of(units))
+
+  if holdings.size > 0 {
+    links_take_at_most_the_stakes(holdings[..holdings.size - 1], walked, id, units)
+  }
+}
+
+// Each unit ends with one person or one company.
+proof fn units_make_the_whole(owned: Ownership) {
+  spec kept = owned.trace.kept
+  claim owned.people.sum(person => trace.count(kept, person.id))
+      + owned.companies.sum(each => trace.count(kept, each.id))
+    == owned.trace.whole.value()
+
+  ids = owned.people.map(person => person.id) + owned.companies.map(each => each.id)
+  prove every id, _ in owned.structure.parties { trace.has_once(ids, id) }
+  trace.all_is_kept(owned.trace, ids)
+}
+
+proof fn people_keep_all(owned: Ownership) {
+  claim every person in owned.people {
+    trace.count(owned.trace.kept, person.id) == trace.count(owned.trace.received, person.id)
+  }
+
+  prove every person in owned.people { owned.structure.is_person(person.id) }
+  prove every flow in owned.trace.flows { owned.structure.is_company(flow.link.holding.company) }
+}
+
+proof fn shares_make_the_whole(owned: Ownership, rest: Fraction) {
+  require every id: Id { not is_over_full(owned.structure, id) }
+  require rest.is_sum_of(owned.companies.map(each => each.unexplained))
+  claim owned.is_all_but(rest)
+
+  (kept, whole) = (owned.trace.kept, owned.trace.whole.value())
+  at_companies = owned.companies.map(each => trace.count(kept, each.id))
+  at_people = owned.people.map(person => trace.count(kept, person.id))
+  prove every id: Id { trace.count(kept, id) >= 0 }
+  fraction.total_in_units(rest, owned.companies.map(each => each.unexplained), at_companies, whole)
+  prove at_companies.sum() >= 0
+  prove rest.top() >= 0
+  people_keep_all(owned)
+  units_make_the_whole(owned)
+  prove (at_people + [at_companies.sum()]).sum() == whole
+  fraction.units_add_up(
+    owned.people.map(person => person.share) + [rest],
+    at_people + [at_companies.sum()],
+    whole,
+  )
 }
