@@ -28,7 +28,11 @@ pub fn Application.threshold(self) -> Threshold {
   Threshold { line: threshold.parse_line(@line) else panic("a Line can be read"), rule: @rule }
 }
 
-pub fn Application.details_of(self, person: Id) -> Details { @details.get(person) else Details {} }
+pub fn Application.details_of(self, person: Id) -> Details {
+  claim if @details.get(person) is some(given) { result == given } else { result == Details {} }
+
+  @details.get(person) else Details {}
+}
 
 // Makes any change at all, and takes away the signature, which was for what stood before.
 pub fn Application.amend<E>(edit self, make_change: pure fn(edit Application) fails E) fails E {

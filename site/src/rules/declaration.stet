@@ -6,6 +6,7 @@ import ./ownership { Company, Ownership, Person }
 import ./stake
 import ./structure { Holding, Id, Structure, business }
 import ./threshold { Threshold }
+import ./trace
 import ./walk { Circle }
 
 pub type Blocker =
@@ -22,17 +23,53 @@ pub type Declaration {
   pub readonly threshold: Threshold,
 }
   claim identical(@owned.structure, @form.structure)
+  claim @threshold.is_set_by(@form.line, @form.rule)
 
 pub fn Declaration.new(form: Application) -> Declaration {
+  claim identical(result.form, form)
+
   Declaration { form, owned: Ownership(form.structure), threshold: form.threshold() }
+}
+
+// Whether this is a person whom enough of the business reaches, by all routes together.
+pub spec fn Declaration.owns_enough(self, id: Id) -> Bool {
+  @form.structure.is_person(id)
+    and @threshold.is_met_by_units(
+      trace.count(@owned.trace.received, id),
+      @owned.trace.whole.value(),
+    )
+}
+
+// Testing a person's share against the threshold tells whether they own enough.
+pub proof fn shares_tell_who_owns_enough(declared: Declaration) {
+  claim every person in declared.owned.people {
+    declared.owns_enough(person.id)
+      == declared.threshold.is_met_by_units(person.share.top(), person.share.bottom())
+  } by {
+    traced = declared.owned.trace
+    prove declared.form.structure.is_person(person.id)
+    threshold.units_make_no_difference(
+      declared.threshold,
+      person.share,
+      trace.count(traced.received, person.id),
+      traced.whole.value(),
+    )
+  }
 }
 
 // The people who own enough for their details to be needed.
 pub fn Declaration.beneficial_owners(self) -> List<Person> {
+  claim every id: Id {
+    result.count(person => person.id == id) == if @owns_enough(id) { 1 } else { 0 }
+  }
+
+  proof shares_tell_who_owns_enough(self)
   @owned.people.filter(person => @threshold.is_met_by(person.share))
 }
 
 pub fn Declaration.other_people(self) -> List<Person> {
+  claim is_permutation(@beneficial_owners() + result, @owned.people)
+
   @owned.people.filter(person => not @threshold.is_met_by(person.share))
 }
 

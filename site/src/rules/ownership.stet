@@ -52,6 +52,7 @@ pub type Ownership {
   claim every person in @people {
     person.share.is_exactly(trace.count(@trace.received, person.id), @trace.whole.value())
   }
+  claim every person in @people { @structure.parties.get(person.id)?.name == person.name }
   // Each company appears just once too, with the total of the stakes that are listed in it.
   claim every id: Id {
     @companies.count(each => each.id == id) == if @structure.is_company(id) { 1 } else { 0 }
@@ -128,6 +129,8 @@ fn people_in(listed: Structure, traced: Trace) -> List<Person> {
   claim every person in result {
     person.share.is_exactly(trace.count(traced.received, person.id), traced.whole.value())
   }
+
+  claim every person in result { listed.parties.get(person.id)?.name == person.name }
 
   var people = List<Person>()
   for id, party in listed.parties {

@@ -25,9 +25,27 @@ data Holding is Json { owner: Text, stake: Text, company: Text }
 
 // Returns none unless the declaration is finished.
 pub fn to_json(declared: Declaration) -> Text? {
+  claim (result is none) == (declared.finished_on() is none)
+  claim if result is some(text) {
+    report_on(declared) is some(report)
+      and json.value_of(text) == json.value_of(json.encode(report))
+  }
+
+  json.pretty(json.encode(try report_on(declared)))
+}
+
+fn report_on(declared: Declaration) -> Report? {
+  claim result?.signed_on == declared.finished_on()
+  claim if result is some(report) {
+    report.threshold == as_ratio(declared.threshold.line)
+      and report.threshold_rule == declared.form.rule
+      and report.unexplained == as_ratio(declared.owned.unexplained())
+      and lists_people(report.people, declared)
+  }
+
   form = declared.form
   unexplained = declared.owned.unexplained()
-  report = Report {
+  Report {
     business: form.structure.name(business),
     signed_by: form.signer,
     signed_on: try declared.finished_on(),
@@ -38,11 +56,25 @@ pub fn to_json(declared: Declaration) -> Text? {
     note_on_unexplained: if unexplained.is_positive() { form.note_on_unexplained } else { "" },
     holdings: holdings(declared),
   }
+}
 
-  json.pretty(json.encode(report))
+// Everyone has their own share, and their own details if they own enough, but none otherwise.
+spec fn lists_people(sent: [Person], declared: Declaration) -> Bool {
+  sent.size == declared.owned.people.size and every at, person in declared.owned.people {
+    sent[at].name == person.name
+      and sent[at].share == as_ratio(person.share)
+      and if declared.owns_enough(person.id) {
+        sent[at].details == declared.form.details_of(person.id)
+      } else {
+        sent[at].details is none
+      }
+  }
 }
 
 fn people(declared: Declaration) -> List<Person> {
+  claim lists_people(result, declared)
+
+  proof declaration.shares_tell_who_owns_enough(declared)
   declared.owned.people.map(person => Person {
     name: person.name,
     share: as_ratio(person.share),

@@ -20,9 +20,35 @@ pub fn parse_line(text: Str) -> Fraction? {
   if line.exceeds(fraction.one()) { none } else { line }
 }
 
+// Whether this is the threshold that someone means by typing `line` and choosing `rule`.
+pub spec fn Threshold.is_set_by(self, line: Str, rule: Rule) -> Bool {
+  opaque
+  stake.parse_part(line) is some(typed) and identical(@line, typed) and @rule == rule
+}
+
+pub spec fn Threshold.is_met_by_units(self, units: Int, whole: Int) -> Bool {
+  opaque
+  lead = units * @line.bottom() - @line.top() * whole
+  lead > 0 or (lead == 0 and @rule == :at_least)
+}
+
+pub proof fn units_make_no_difference(
+  threshold: Threshold,
+  share: Fraction,
+  units: Int,
+  whole: Int,
+) {
+  require whole > 0 and share.is_exactly(units, whole)
+  claim threshold.is_met_by_units(units, whole)
+    == threshold.is_met_by_units(share.top(), share.bottom())
+
+  line = threshold.line
+  prove (units * line.bottom() - line.top() * whole) * share.bottom()
+    == (share.top() * line.bottom() - line.top() * share.bottom()) * whole
+}
+
 pub fn Threshold.is_met_by(self, share: Fraction) -> Bool {
-  spec lead = share.top() * @line.bottom() - @line.top() * share.bottom()
-  claim result == (lead > 0 or (lead == 0 and @rule == :at_least))
+  claim result == @is_met_by_units(share.top(), share.bottom())
 
   match @rule {
     :more_than => share.exceeds(@line)

@@ -62,8 +62,17 @@ proof fn units_make_the_whole(owned: Ownership) {
     == owned.trace.whole.value()
 
   ids = owned.people.map(person => person.id) + owned.companies.map(each => each.id)
-  prove every id, _ in owned.structure.parties { trace.has_once(ids, id) }
+  prove every id, _ in owned.structure.parties { trace.has_once(ids, id) } by {
+    ids_are_counted(owned.people, owned.companies, id)
+    prove owned.structure.is_person(id) != owned.structure.is_company(id)
+  }
+
   trace.all_is_kept(owned.trace, ids)
+}
+
+proof fn ids_are_counted(people: [Person], companies: [Company], wanted: Id) {
+  claim (people.map(it => it.id) + companies.map(it => it.id)).count(id => id == wanted)
+    == people.count(it => it.id == wanted) + companies.count(it => it.id == wanted)
 }
 
 proof fn people_keep_all(owned: Ownership) {
