@@ -1,7 +1,7 @@
 // All that the applicant has entered. This is what's saved, and the rest is worked out from it.
 import json { Json }
 import time { Date }
-import ./details { Details }
+import ./details { Details, Field }
 import ./structure { Id, Structure }
 import ./threshold { Rule, Threshold }
 
@@ -32,6 +32,17 @@ pub fn Application.details_of(self, person: Id) -> Details {
   claim if @details.get(person) is some(given) { result == given } else { result == Details {} }
 
   @details.get(person) else Details {}
+}
+
+pub fn Application.has_details_of(self, person: Id, today: Date) -> Bool {
+  claim result == @has_every_field_of(person, today)
+
+  @details_of(person).missing(today).is_empty()
+}
+
+pub spec fn Application.has_every_field_of(self, person: Id, day: Date) -> Bool {
+  opaque
+  every field: Field { @details_of(person).has(field, day) }
 }
 
 // Makes any change at all, and takes away the signature, which was for what stood before.

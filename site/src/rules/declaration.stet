@@ -1,7 +1,7 @@
 // What an application declares, and what stops it from being finished.
 import time { Date }
 import ./application { Application }
-import ./details { Field, is_filled_in }
+import ./details { is_filled_in }
 import ./ownership { Company, Ownership, Person }
 import ./stake
 import ./structure { Holding, Id, Structure, business }
@@ -97,32 +97,56 @@ spec fn is_faultless(listed: Structure) -> Bool {
 }
 
 pub fn Declaration.blockers(self, today: Date) -> List<Blocker> {
-  claim if result.is_empty() { @is_sound(today) }
+  claim result.is_empty() == @is_complete(today)
 
   var found = @faults()
   if @form.structure.party(business).name.is_empty() { found.push(:no_business_name) }
   if @form.structure.holdings.is_empty() { found.push(:no_shareholders) }
-  incomplete =
-    @beneficial_owners().filter(person => not @form.details_of(person.id).missing(today).is_empty())
-  found + incomplete.map(person => Blocker.missing_details(person))
+  found + @lacking_details(today).map(person => Blocker.missing_details(person))
 }
 
-// What has to be true of any declaration that's finished.
-spec fn Declaration.is_sound(self, day: Date) -> Bool {
-  is_faultless(@form.structure) and every person in @owned.people {
-    if @threshold.is_met_by(person.share) {
-      every field: Field { @form.details_of(person.id).has(field, day) }
+fn Declaration.lacking_details(self, today: Date) -> List<Person> {
+  claim result.is_empty() == @has_all_details(today)
+
+  owners = @beneficial_owners()
+  prove every person in owners { @owns_enough(person.id) }
+  prove every id: Id {
+    if @owns_enough(id) {
+      any person in owners { person.id == id }
     }
+  }
+
+  owners.filter(person => not @form.has_details_of(person.id, today))
+}
+
+// All that a declaration needs before it's signed, and nothing more.
+spec fn Declaration.is_complete(self, day: Date) -> Bool {
+  is_faultless(@form.structure)
+    and @form.structure.parties.get(business)?.name != ""
+    and @form.structure.holdings.size > 0
+    and @has_all_details(day)
+}
+
+spec fn Declaration.has_all_details(self, day: Date) -> Bool {
+  opaque
+  every id: Id {
+    if @owns_enough(id) { @form.has_every_field_of(id, day) }
   }
 }
 
 pub fn Declaration.can_be_signed(self, today: Date) -> Bool {
+  claim result == (@is_complete(today) and is_filled_in(@form.signer))
+
   @blockers(today).is_empty() and is_filled_in(@form.signer)
 }
 
 // A saved signature isn't taken on trust, since anyone can write to the browser's storage.
 pub fn Declaration.finished_on(self) -> Date? {
-  claim if result is some(day) { @is_sound(day) }
+  claim every day: Date {
+    (result == day) == (@form.signed_on == day and @is_complete(day) and is_filled_in(@form.signer))
+  }
+
+  claim if result is not none { @owned.is_all_but(@owned.unexplained()) }
 
   signed_on = try @form.signed_on
   if @can_be_signed(signed_on) { signed_on } else { none }

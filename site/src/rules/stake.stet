@@ -13,6 +13,8 @@ pub table Problem | advice: Str {
 // Reads a part of a company, which is more than none of it and at most all of it.
 pub fn parse(text: Str) -> Fraction {
   claim if succeeds { 0 < result.top() <= result.bottom() }
+  claim succeeds
+    == (not text.is_blank() and parse_part(text) is some(it) and 0 < it.top() <= it.bottom())
 
   if text.is_blank() { fail Problem.blank }
   part = parse_part(text) else fail Problem.unreadable

@@ -67,6 +67,7 @@ proof fn units_make_the_whole(owned: Ownership) {
     prove owned.structure.is_person(id) != owned.structure.is_company(id)
   }
 
+  prove owned.structure.parties.has(structure.business)
   trace.all_is_kept(owned.trace, ids)
 }
 
