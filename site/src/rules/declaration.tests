@@ -1,5 +1,6 @@
 import ./details { Details }
 import ./listing { id_of, listing }
+import ./threshold { Rule }
 
 const today = Date { year: 2027, month: 1, day: 8 }
 
@@ -56,4 +57,24 @@ test "stakes over 100% block finishing in any layer, and also once two entries a
   expect only_blocker(form) is :overlisted(Company { name: "B Ltd", .. })
   form.combine(id_of(form.structure, "Cy"), id_of(form.structure, "Bo"))
   expect only_blocker(form) is :overlisted(Company { name: "B Ltd", .. })
+}
+
+test "someone whom the unexplained share would bring just to the line depends on the rule" {
+  rule = each(Rule.more_than, Rule.at_least)
+  form = signed(["Ann, 70, Shop Ltd", "Bo, 20, Shop Ltd", "Cy, 5, Shop Ltd"])
+  names = Declaration(Application { ..form, rule }).within_reach().map(person => person.name)
+  expect names.join(", ") == if rule == :at_least { "Bo" } else { "" }
+}
+
+test "each detail is needed" {
+  var form = signed(["Ann, 30, Shop Ltd"])
+  ann = id_of(form.structure, "Ann")
+  given = form.details_of(ann)
+  form.details[ann] = each(
+    Details { ..given, born: "" },
+    Details { ..given, nationality: " " },
+    Details { ..given, address: "" },
+    Details { ..given, is_politically_exposed: none },
+  )
+  expect only_blocker(form) is :missing_details(Person { name: "Ann", .. })
 }

@@ -1,4 +1,4 @@
-import ./listing { id_of, listing }
+import ./listing { Strand, id_of, listing, tangle }
 import ./ownership { Ownership }
 
 fn working_for_ann(lines: [Text]) -> Working {
@@ -24,4 +24,17 @@ test "a trillion routes are added up, though only a few are listed" {
   shown = working_for_ann(lines + ["Ann, 100, A40 Ltd", "Ann, 100, B40 Ltd"])
   expect shown.routes.size == 12
   expect shown.rest == fraction.one().minus(Fraction(12, 1 << 40))
+}
+
+test "each route is a real chain, and together they make the share" (strands: List<Strand>) {
+  owned = Ownership(tangle(strands, has_circles: each(false, true)))
+  for person in owned.people {
+    shown = working(owned.trace, person.id, most_routes: 100)
+    expect fraction.total(shown.routes.map(route => route.share)) == person.share
+    for route in shown.routes {
+      expect route.links.map(link => link.holding.owner) + [business]
+        == [person.id] + route.links.map(link => link.holding.company)
+      expect shown.routes.count(other => other == route) == 1
+    }
+  }
 }

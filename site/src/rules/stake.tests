@@ -42,3 +42,14 @@ test "text that could be misread is refused" {
 }
 
 test "no text makes the reader panic" (text: Text) { _ = problem(text) }
+
+test "each way of writing a stake is read as its number" (held: u16, others: u16, digits: u32) {
+  (top, bottom) = (Int(held) + 1, Int(held) + 1 + Int(others) * 100)
+  expect parse("{top}/{bottom}") == Fraction(top, bottom)
+  expect parse("{top.with_commas()} of {bottom.with_commas()}") == Fraction(top, bottom)
+
+  millionths = Int(digits) % 1_000_000 + 1
+  written = "{millionths / 10_000}{each(".", ",")}{(millionths % 10_000).zero_pad(4)}"
+  expect parse(written) == Fraction(millionths, 1_000_000)
+  expect parse(with_unit(written)) == Fraction(millionths, 1_000_000)
+}
