@@ -55,3 +55,9 @@ test "the chart marks someone who is on the line only if the rule includes it" {
   tab.type("Threshold rule", "at least")
   expect tab.texts(css(".node.is-over .node-name")) == ["Ann Lee", "Bo Wu"]
 }
+
+test "a stake that can't be read is drawn as unknown, and its part as not listed" {
+  tab = two_layers()
+  tab.type("Stake of Bo Wu in Top", "lots")
+  expect tab.texts(css(".stake-label")) == ["10%", "80%", "25%", "?", "10%", "75%"]
+}

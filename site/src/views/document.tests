@@ -49,3 +49,12 @@ test "political exposure is declared, and so is a company with no shareholders" 
   expect tab.texts(css(".facts dd")) == ["Missing", "Missing", "Missing", "Yes"]
   expect tab.texts(css(".unexplained li"))[1] == "10% stops at Far, where no shares are listed."
 }
+
+test "the share that goes round a circle stops where the circle closes" {
+  tab = open_tab("/")
+  open_example(tab, "Going in circles")
+  tab.click("Declaration")
+
+  // 60% × 50% × 70% reaches Cedar Group.
+  expect tab.texts(css(".unexplained li")) == ["21% stops at Cedar Group, where a circle closes."]
+}

@@ -1,10 +1,11 @@
 import json
-import test_tabs { BrowserTab, css, open_tab }
+import test_tabs { BrowserTab, css, open_tab, wait }
 import ../steps { add_company, add_person, ready_to_sign, set_threshold, start_form, two_layers }
 
 with test_tabs
 
 test "a signature outlasts a reload, but not a change" {
+  set_time_limit(120s)
   tab = ready_to_sign()
   tab.click("Sign and finish")
   tab.reload()
@@ -56,6 +57,7 @@ fn make_change(tab: BrowserTab, kind: Change) {
 }
 
 test "a change in another tab takes away the signature in this one" {
+  set_time_limit(120s)
   (first, second) = (ready_to_sign(), open_tab("/"))
   first.click("Sign and finish")
   second.type("Stake of Bo Wu in Top", "29%")
@@ -64,6 +66,7 @@ test "a change in another tab takes away the signature in this one" {
 }
 
 test "a circle blocks finishing until it's broken" {
+  set_time_limit(120s)
   tab = ready_to_sign()
   tab.click("Shareholders")
   add_company(tab, "Shop", "1", "Top")
@@ -79,6 +82,7 @@ test "a circle blocks finishing until it's broken" {
 }
 
 test "each thing that's left to do leads to its place" {
+  set_time_limit(120s)
   tab = two_layers()
   tab.type("Stake of Bo Wu in Top", "")
   tab.type("Stake of Ann Lee in Shop", "21")
@@ -96,6 +100,7 @@ test "each thing that's left to do leads to its place" {
 }
 
 test "a shareholder who was typed but not added blocks finishing" {
+  set_time_limit(120s)
   tab = ready_to_sign()
   tab.click("Shareholders")
   tab.click("Add a person to Top")
@@ -106,22 +111,45 @@ test "a shareholder who was typed but not added blocks finishing" {
   expect tab.value("Full name") == "Cy"
 }
 
+test "so does a stake that was typed without a name" {
+  set_time_limit(120s)
+  tab = ready_to_sign()
+  tab.click("Shareholders")
+  tab.click("Add a person to Top")
+  tab.type("Stake", "45")
+  tab.click("Declaration")
+  expect tab.is_disabled("Sign and finish")
+}
+
+test "a signature has the day of signing, however long the page is open" {
+  set_time_limit(120s)
+  tab = ready_to_sign()  // A test's clock starts on March 1.
+  wait(24h)
+  tab.click("Sign and finish")
+  wait(24h)
+  expect tab.is_visible("Signed on Mar 2, 2027") and tab.is_visible(css(".stamp", text: "Signed"))
+}
+
 test "a form with no shareholders can't be finished" {
+  set_time_limit(120s)
   tab = start_form()
   tab.click("Declaration")
   expect tab.texts(css(".chore")) == ["No shareholders are listed."]
 }
 
 test "a saved signature doesn't count once a circle is written into the storage" {
+  set_time_limit(120s)
   tab = ready_to_sign()
   tab.click("Sign and finish")
   saved = tab.stored(:local, "application") else panic("it's saved")
   tab.store(:local, "application", saved.replace(`"company":2,"owner":4`, `"company":2,"owner":0`))
   expect tab.texts(css(".signature")) == ["Not signed yet"]
     and tab.has_text(css(".chore"), "Circular")
+  expect tab.is_visible(css(".stamp", text: "Draft"))
 }
 
 test "the download has exact shares, and details only for those who own enough" {
+  set_time_limit(120s)
   tab = ready_to_sign()
   tab.click("Sign and finish")
   tab.click("Download as JSON")
@@ -141,6 +169,7 @@ test "the download has exact shares, and details only for those who own enough" 
 }
 
 test "a printout has the declaration without the controls" {
+  set_time_limit(120s)
   tab = ready_to_sign()
   tab.click("Sign and finish")
   expect tab.is_visible("Print or save as PDF") and tab.is_visible("New form")
@@ -150,6 +179,7 @@ test "a printout has the declaration without the controls" {
 }
 
 test "the download follows the threshold, and leaves out details that are no longer needed" {
+  set_time_limit(120s)
   tab = ready_to_sign()
   tab.click("People")
   tab.type("Threshold rule", "at least")

@@ -84,3 +84,10 @@ test "those who are already listed in a company aren't offered again" {
   tab.press("down")
   expect tab.texts(css("[role=option]")) == ["Bo Wu"]
 }
+
+test "a company that holds its own shares is named, and that holding carries nothing" {
+  tab = two_layers()
+  add_company(tab, "Top", "5", "Top")
+  expect tab.has_text(css(".circle"), "Top owns part of itself.")
+  expect tab.texts(css(".effect"))[4] == "Closes a circle"
+}
