@@ -1,0 +1,76 @@
+#!/usr/bin/env python3
+"""Plants slips that once got past the page tests, and checks that a test now fails for each.
+
+It works on a copy of the project, and takes a few minutes.
+"""
+import pathlib
+import shutil
+import subprocess
+import sys
+import tempfile
+
+# Each has a file, its right text, the slip, and the tests file and title that should catch it.
+SLIPS = [
+    ("chart/content.stet", "line.is_met_by(person.share)", "person.share.exceeds(line.line)",
+     "chart", "on the line"),
+    ("chart/content.stet", 'else "?"', 'else "0%"',
+     "chart", "drawn as unknown"),
+    ("views/document.stet", 'if it { "Yes" }', 'if not it { "Yes" }',
+     "document", "political exposure is declared"),
+    ("views/document.stet", "if not company.listed.is_positive()", "if company.is_overlisted()",
+     "document", "a company with no shareholders"),
+    ("views/document.stet", "holdings[0].company == company.id", "holdings[0].owner == company.id",
+     "document", "where the circle closes"),
+    ("views/document.stet", "if state.finished_on is none", "if state.form.signed_on is none",
+     "finishing", "a saved signature"),
+    ("views/document.stet", "on {locale.date(day)}", "on {locale.date(max(day, state.today))}",
+     "finishing", "the day of signing"),
+    ("state.stet", "    @today = local_date()\n", "",
+     "finishing", "the day of signing"),
+    ("entries.stet", "@name.is_blank() and @stake.is_blank()", "@name.is_blank()",
+     "finishing", "typed without a name"),
+    ("rules/report.stet", "rule: declared.threshold.rule", "rule: :more_than",
+     "finishing", "the download follows"),
+    ("rules/report.stet", "threshold.is_met_by(person.share)", "form.details.has(person.id)",
+     "finishing", "the download follows"),
+    ("views/shareholders.stet", "company.listed.to_length()", "company.share.to_length()",
+     "shareholders", "each gauge"),
+    ("rules/structure.stet", " + @shareholders(company).map(holding => holding.owner)", "",
+     "shareholders", "offered again"),
+    ("views/holding_row.stet", '"Closes a circle"', '"0% of the business"',
+     "shareholders", "its own shares"),
+    ("rules/wording.stet", "{first} owns part of itself", "It owns part of itself",
+     "shareholders", "its own shares"),
+]
+
+
+def is_caught(project, file, right, slip, tests, title):
+    path = project / "site/src" / file
+    source = path.read_text()
+    if source.count(right) != 1:
+        sys.exit(f"{file} should have this just once, so update the list: {right}")
+
+    path.write_text(source.replace(right, slip))
+    command = ["stet", "test", f"site/src/views/{tests}.tests", "--only", title]
+    run = subprocess.run(command, cwd=project, capture_output=True, text=True)
+    path.write_text(source)
+
+    # A slip that doesn't compile, or a test that runs out of time, shows nothing.
+    return run.returncode != 0 and "| expect " in run.stdout + run.stderr
+
+
+def main():
+    missed = 0
+    with tempfile.TemporaryDirectory() as folder:
+        project = pathlib.Path(folder) / "project"
+        left_out = shutil.ignore_patterns(".git", "tmp", "dist")
+        shutil.copytree(pathlib.Path(__file__).resolve().parents[1], project, symlinks=True, ignore=left_out)
+        for row in SLIPS:
+            caught = is_caught(project, *row)
+            missed += not caught
+            print("caught" if caught else "MISSED", row[0], row[1].strip(), flush=True)
+
+    sys.exit(1 if missed else 0)
+
+
+main()
