@@ -41,7 +41,7 @@ proof fn following_keeps_within(traced: Trace, listed: Structure, walked: Walk) 
 }
 
 proof fn links_take_at_most_the_stakes(holdings: [Holding], walked: Walk, id: Id, units: Int) {
-  require units >= 0
+  require units >= 0 and holdings.size <= Size.max_items()
 
   spec stakes = holdings
     .filter(holding => holding.company == id)
@@ -49,8 +49,11 @@ proof fn links_take_at_most_the_stakes(holdings: [Holding], walked: Walk, id: Id
   claim trace.taken_from(followed(holdings, walked), id, units)
     <= stakes.sum(it => it.part_of(units))
 
-  if holdings.size > 0 {
+  if holdings.last() is some(last) {
     links_take_at_most_the_stakes(holdings[..holdings.size - 1], walked, id, units)
+
+    // The last holding takes its stake or nothing, and a stake's part is never negative.
+    prove if stake.try_parse(last.stake) is some(part) { part.part_of(units) >= 0 }
   }
 }
 
