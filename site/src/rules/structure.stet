@@ -232,10 +232,7 @@ proof fn found_are_linked(holdings: [Holding], found: [Id], count: Int) {
 
   claim every at in 0..count { is_linked(holdings, found[at]) }
 
-  if count > 0 {
-    found_are_linked(holdings, found, count - 1)
-    prove is_linked(holdings, found[count - 1])
-  }
+  if count > 0 { found_are_linked(holdings, found, count - 1) }
 }
 
 // Corrects a party's name or kind, everywhere that it appears.

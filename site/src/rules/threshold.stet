@@ -41,10 +41,6 @@ pub proof fn units_make_no_difference(
   require whole > 0 and share.is_exactly(units, whole)
   claim threshold.is_met_by_units(units, whole)
     == threshold.is_met_by_units(share.top(), share.bottom())
-
-  line = threshold.line
-  prove (units * line.bottom() - line.top() * whole) * share.bottom()
-    == (share.top() * line.bottom() - line.top() * share.bottom()) * whole
 }
 
 pub fn Threshold.is_met_by(self, share: Fraction) -> Bool {

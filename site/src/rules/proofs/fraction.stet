@@ -4,13 +4,6 @@ part of fraction
 // This fraction of so many units, rounded down.
 pub spec fn Fraction.part_of(self, units: Int) -> Int { @top() * units / @bottom() }
 
-pub proof fn part_is_exact(part: Fraction, units: Int, whole: Int) {
-  require part.is_exactly(units, whole)
-  claim part.part_of(whole) == units
-
-  multiple_divides(units, part.bottom())
-}
-
 pub proof fn multiple_divides(times: Int, divisor: Int) {
   require divisor > 0
   claim (times * divisor) % divisor == 0 and (times * divisor) / divisor == times
@@ -41,10 +34,6 @@ proof fn one_more_part(sum: Sum, taken: Int, next: Fraction, units: Int) {
   require taken * sum.bottom <= sum.top * units
   claim (taken + next.part_of(units)) * (sum.bottom * next.bottom())
     <= (sum.top * next.bottom() + next.top() * sum.bottom) * units
-
-  prove next.part_of(units) * next.bottom() <= next.top() * units
-  prove next.part_of(units) * next.bottom() * sum.bottom <= next.top() * units * sum.bottom
-  prove taken * sum.bottom * next.bottom() <= sum.top * units * next.bottom()
 }
 
 // Parts that are each some units of one whole add up as their units do.

@@ -16,8 +16,6 @@ proof fn same_side_of_one(part: Fraction, top: Int, bottom: Int) {
 
 proof fn only_companies_fill_up(listed: Structure, id: Id) {
   claim listed.is_company(id) or not is_over_full(listed, id)
-
-  prove listed.is_company(id) or stakes_in(listed, id).size == 0
 }
 
 spec fn followed(holdings: [Holding], walked: Walk) -> [Link] {

@@ -8,8 +8,6 @@ proof fn factor_is_left(units: Int, stake: Fraction, factor: Int) {
 
   times = units / (stake.bottom() * factor)
   fraction.multiple_divides(times * factor, stake.bottom())
-  fraction.multiple_divides(times * stake.bottom(), factor)
-  fraction.multiple_divides(times * stake.top(), factor)
 }
 
 // The units that these links take from one company, if it has so many.
@@ -33,8 +31,6 @@ proof fn flows_take_their_stakes(flows: [Flow], id: Id, units: Int) {
 
   prove every flow in flows {
     if flow.link.holding.company == id { flow.link.stake.part_of(units) == flow.units.value() }
-  } by {
-    fraction.part_is_exact(flow.link.stake, flow.units.value(), units)
   }
 }
 
