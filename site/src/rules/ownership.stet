@@ -118,6 +118,9 @@ fn links_to_follow(listed: Structure, walked: Walk) -> List<Link> {
 }
 
 fn read_link(holding: Holding) -> Link? {
+  claim identical(result?.stake, stake.try_parse(holding.stake))
+  claim if result is some(link) { link.holding == holding }
+
   Link { holding, stake: try stake.try_parse(holding.stake) }
 }
 

@@ -261,6 +261,9 @@ fn Structure.is_leaf(self, id: Id) -> Bool {
 
 // A duplicate can't have shareholders of its own, since the two lists would count shares twice.
 pub fn Structure.can_combine(self, duplicate: Id, kept: Id) -> Bool {
+  claim if result { @is_person(duplicate) == @is_person(kept) }
+  claim if @is_person(duplicate) and @is_person(kept) { result == (duplicate != kept) }
+
   duplicate != kept
     and @is_leaf(duplicate)
     and @parties.has(kept)

@@ -70,3 +70,9 @@ test "saved text that the form could never have written is refused" {
   expect saved.contains(before)
   expect json.try_decode<Structure>(saved.replace(before, after)) is none
 }
+
+test "a company can be combined into another only if it has no shareholders of its own" {
+  listed = listing(["A Ltd, 10, Shop Ltd", "B Ltd, 10, Shop Ltd", "Ann, 10, A Ltd"])
+  (held, bare) = (id_of(listed, "A Ltd"), id_of(listed, "B Ltd"))
+  expect listed.can_combine(bare, held) and not listed.can_combine(held, bare)
+}

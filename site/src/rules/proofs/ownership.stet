@@ -31,28 +31,56 @@ proof fn following_keeps_within(traced: Trace, listed: Structure, walked: Walk) 
   prove every id: Id {
     if not is_over_full(listed, id) { trace.count(traced.kept, id) >= 0 }
   } by {
-    units = trace.count(traced.received, id)
-    trace.the_rest_is_kept(traced, id)
-    links_take_at_most_the_stakes(listed.holdings, walked, id, units)
-    fraction.parts_fit(stakes_in(listed, id), units)
+    passes_on_at_most_all(traced, listed, walked, id)
   }
 }
 
-proof fn links_take_at_most_the_stakes(holdings: [Holding], walked: Walk, id: Id, units: Int) {
-  require units >= 0 and holdings.size <= Size.max_items()
+// What's followed from a company is at most what its holdings ask for, which is at most all it has.
+proof fn passes_on_at_most_all(traced: Trace, listed: Structure, walked: Walk, id: Id) {
+  require is_permutation(traced.flows.map(flow => flow.link), followed(listed.holdings, walked))
+  require not is_over_full(listed, id)
+  claim trace.count(traced.kept, id) >= 0
 
-  spec stakes = holdings
-    .filter(holding => holding.company == id)
-    .filter_map(holding => stake.try_parse(holding.stake))
-  claim trace.taken_from(followed(holdings, walked), id, units)
-    <= stakes.sum(it => it.part_of(units))
+  units = trace.count(traced.received, id)
+  trace.the_rest_is_kept(traced, id)
+  prove trace.taken_from(traced.flows.map(flow => flow.link), id, units)
+    == trace.taken_from(followed(listed.holdings, walked), id, units)
 
-  if holdings.last() is some(last) {
-    links_take_at_most_the_stakes(holdings[..holdings.size - 1], walked, id, units)
+  links = listed.holdings.filter_map(read_link)
+  links_have_the_stakes(listed.holdings, id)
+  links_take_their_stakes(links, id, units)
+  fewer_links_take_less(links, link => not walked.closes_circle(link.holding), id, units)
+  fraction.parts_fit(stakes_in(listed, id), units)
+}
 
-    // The last holding takes its stake or nothing, and a stake's part is never negative.
-    prove if stake.try_parse(last.stake) is some(part) { part.part_of(units) >= 0 }
-  }
+spec fn stakes_along(links: [Link], id: Id) -> [Fraction] {
+  links.filter(link => link.holding.company == id).map(link => link.stake)
+}
+
+proof fn links_have_the_stakes(holdings: [Holding], id: Id) {
+  claim identical(
+    stakes_along(holdings.filter_map(read_link), id),
+    holdings
+      .filter(holding => holding.company == id)
+      .filter_map(holding => stake.try_parse(holding.stake)),
+  )
+
+  if holdings.size > 0 { links_have_the_stakes(holdings[..holdings.size - 1], id) }
+}
+
+proof fn links_take_their_stakes(links: [Link], id: Id, units: Int) {
+  claim trace.taken_from(links, id, units)
+    == stakes_along(links, id).sum(part => part.part_of(units))
+
+  filter_sum(links, link => link.holding.company == id, link => link.stake.part_of(units))
+}
+
+proof fn fewer_links_take_less(links: [Link], is_followed: fn(Link) -> Bool, id: Id, units: Int) {
+  require units >= 0 and every link in links { link.stake.top() > 0 }
+  claim trace.taken_from(links.filter(is_followed), id, units) <= trace.taken_from(links, id, units)
+
+  // No link gives units back.
+  prove every link in links { link.stake.part_of(units) >= 0 }
 }
 
 // Each unit ends with one person or one company.
