@@ -30,23 +30,48 @@ The page opens on an example, and the Examples menu has two more. Press **Start 
 
 ## What's proved
 
-The claims are in site/src/rules, and hold for each call that returns.
+The claims are in site/src/rules, and hold for each call that returns. That no call panics or runs forever is only tested.
 
-- Adding, subtracting, multiplying and comparing two fractions is exact, and so is comparing a share with the threshold. Anyone who owns at least as much as someone who meets the threshold meets it too (fraction.stet, threshold.stet).
-- Each holding that's followed carries exactly its stake of its company's share, and each party's share is the sum of what reaches it. What ends up with all the parties comes to exactly the whole business (trace.stet). One division in this is checked on every call for a remainder, and isn't proved to have none.
-- If no circle is reported, each holding with a readable stake is followed exactly once. Each person appears in the result once, with all that reaches them (ownership.stet).
-- No two parties have the same name (structure.stet). Which spellings count as the same is only tested.
-- If no circle is reported, there isn't one, of any length (walk.stet). That a reported circle is real, and has the right names, is only tested.
-- A finished declaration has no circle, no unreadable stake, no company whose stakes total over 100%, and nobody over the threshold with a detail missing (declaration.stet). Totaling a company's stakes, what counts as a filled-in detail, and that a good form can be finished are only tested.
-- A stake that's accepted is more than 0% and at most 100% (stake.stet). That it's read as the right number is only tested.
+**Shares**
+
+- Adding, subtracting, multiplying and comparing fractions is exact, and so is comparing a share with the threshold. Anyone who owns at least as much as someone who meets the threshold meets it too (fraction.stet, threshold.stet).
+- Each holding that's followed carries exactly its stake of its company's share, with no remainder dropped, and each party's share is the sum of what reaches it. What ends up with all the parties comes to exactly the whole business (trace.stet).
+- If there's no circle, each holding with a readable stake is followed exactly once. Each person appears once, with all that reaches them. Each company appears once, with the exact total of the readable stakes that are listed in it (ownership.stet).
+- The people's shares and the unexplained share come to exactly 100%, unless a company's stakes total over 100%. That holds even with a circle, and in every finished declaration (ownership.stet, declaration.stet).
+- A stake is accepted just when it reads as more than 0% and at most 100% (stake.stet). Which text reads as which number is only tested, for the threshold too.
 - The number that a share is rounded to is on the same side of each line that it's checked against (percent.stet). That the threshold is one of those lines, and the writing of the digits, are only tested.
+
+**Circles and finishing**
+
+- A circle is reported just when there is one, of any length. Each that's reported is a chain of listed holdings that comes back to its start (walk.stet). The sentence that names it is only tested.
+- A declaration is finished just when it's signed, has the names of the business and the signer, and has a shareholder, no circle, no unreadable stake, no company whose stakes total over 100%, and nobody who meets the threshold with a detail missing (declaration.stet). What counts as a filled-in detail, the wording of what's left to do, and that a half-typed shareholder holds up signing are only tested.
+
+**Whose details are given**
+
+- A declaration uses its form's own threshold. Its beneficial owners are just the people who meet it, each once (declaration.stet).
+- There's a download just when the declaration is finished. It has that threshold, the unexplained share, and each person's name and share. It has a person's own details if they meet the threshold, and none of theirs otherwise (report.stet). Its other fields, and the writing of a ratio, are only tested. So is that the page and the printout show details only for the beneficial owners.
+
+**Changes**
+
+- No two parties have the same name, and only a company has shareholders (structure.stet). Which spellings count as the same is only tested.
+- Adding a shareholder adds just that holding, for the party that has their name or else a new one. It's refused only for a blank name, a name that the other kind of party has, someone who's already listed there, or a company that has gone, and then nothing changes.
+- Changing a stake changes just that stake, and correcting a party changes just that party. Which corrections are refused is only tested.
+- Removing a holding removes it, the parties that it cuts off from the business, the holdings in them and their details. Everyone else keeps their other holdings and their details.
+- Combining two entries hands each holding of one to the other, with its stake as it was, and a "yes" to political exposure in either stands. Any two people can be combined, and a person and a company never. Which companies can, and how the other details are merged, are only tested.
+- An edit that changes anything takes away the signature (application.stet). The compiler checks that only four functions save the form: those for an edit, signing, Undo and Redo (app.stet). What those four do is only tested, including that the first calls this rule and that Undo brings back a signature with the form that it was for.
+
+## What's checked as it runs
+
+A saved form is checked as it's read. It's called unreadable if it has a name twice, a person with shareholders, a holding of a party that isn't there, two holdings with one id, or a threshold that can't be read. A saved signature counts only while its form is complete. But it's no seal: a form that's rewritten by hand in the browser's storage, and is still complete, stays signed.
 
 ## What's only tested
 
-Everything else is only tested, including the unexplained total, the list of routes, the chart, saving, Undo, the download and all that the page shows. Shares and the unexplained total are compared with a slow model on generated structures, and circles with Stet's graph library. The page tests read back figures that were worked out by hand.
+Everything else is only tested, including the list of routes, whom the unexplained share could put over the threshold, the chart, saving, Undo and all that the page shows. Shares are compared with a slow model on generated structures, and circles with Stet's graph library. Stakes are read, and shares near the threshold written, for generated numbers. The page tests read back figures that were worked out by hand.
+
+slow/plant_slips.py plants 15 slips of kinds that once got past the page tests, and checks that a test fails for each. It takes a few minutes, so `stet test` doesn't run it.
 
 ## The code
 
-In site/src, rules/ has the rules, chart/ lays out the chart, and views/ draws the page. state.stet, entries.stet and navigation.stet hold the state.
+In site/src, rules/ has the rules, with their longer proofs in rules/proofs/, chart/ lays out the chart, and views/ draws the page. state.stet, entries.stet and navigation.stet hold the state.
 
 The page uses Stet's look, data table, zoomable, tabs, combobox, menus, dialog, toasts, avatar, icons and undo. It leaves out extra/tree_view, since a company can sit behind several others but needs just one section, and the rows here are fields to type in.
