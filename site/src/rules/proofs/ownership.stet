@@ -27,7 +27,6 @@ proof fn following_keeps_within(traced: Trace, listed: Structure, walked: Walk) 
   claim keeps_within(traced, listed)
 
   prove every link in followed(listed.holdings, walked) { listed.holdings.has(link.holding) }
-  prove every link in traced.flows.map(flow => flow.link) { listed.holdings.has(link.holding) }
   prove every id: Id {
     if not is_over_full(listed, id) { trace.count(traced.kept, id) >= 0 }
   } by {
@@ -71,8 +70,6 @@ proof fn links_have_the_stakes(holdings: [Holding], id: Id) {
 proof fn links_take_their_stakes(links: [Link], id: Id, units: Int) {
   claim trace.taken_from(links, id, units)
     == stakes_along(links, id).sum(part => part.part_of(units))
-
-  filter_sum(links, link => link.holding.company == id, link => link.stake.part_of(units))
 }
 
 proof fn fewer_links_take_less(links: [Link], is_followed: fn(Link) -> Bool, id: Id, units: Int) {
