@@ -78,3 +78,23 @@ test "each detail is needed" {
   )
   expect only_blocker(form) is :missing_details(Person { name: "Ann", .. })
 }
+
+test "someone whose name was pasted with a thin space still has their routes added up" {
+  form = signed([
+    "Ann, 30, Shop Ltd",
+    "Bo Wu, 15, Shop Ltd",
+    "Top Ltd, 50, Shop Ltd",
+    "Bo\u{2009}Wu, 30, Top Ltd",
+  ])
+  expect only_blocker(form) is :missing_details(Person { name: "Bo Wu", .. })
+}
+
+test "a character that can't be seen doesn't hide a circle" {
+  form = signed(["Ann, 50, Shop Ltd", "Top Ltd, 50, Shop Ltd", "\u{200e}Shop Ltd, 30, Top Ltd"])
+  expect only_blocker(form) is :circle(_)
+}
+
+test "a signature that can't be seen doesn't finish a declaration" {
+  form = Application { ..signed(["Ann, 30, Shop Ltd"]), signer: "\u{200b}" }
+  expect Declaration(form).finished_on() is none
+}
