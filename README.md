@@ -21,7 +21,7 @@ The page opens on an example, and the Examples menu has two more. Press **Start 
 
 - Stakes are exact fractions. They're multiplied along each chain, and a person's routes are added up.
 - A rounded figure is marked "≈", and takes more places if two would show it on the wrong side of the threshold.
-- A name means one person or company, whatever its capitals and spacing. So two people with the same name need something to tell them apart, such as a middle name. The form asks about people's names that are nearly the same, and can combine them.
+- A name means one person or company, whatever its capitals, the width of its gaps or the invisible characters in it. So two people with the same name need something to tell them apart, such as a middle name. The form asks about people's names that are nearly the same, as with a space left out or a Turkish or Greek name in capitals, and can combine them.
 - Circular ownership is named and blocks finishing, even if it's a company that holds its own shares. Until it's broken, the share that goes round it counts as unexplained. Where circles overlap, breaking one may bring another to light.
 - Finishing also needs the business's name, a shareholder, stakes that can be read and come to at most 100% in each company, the details of everyone over the threshold, and no shareholder left half typed.
 - An unexplained share doesn't block finishing. The declaration says how large it is, where it stops, and whether it could put someone over the threshold.
@@ -62,7 +62,7 @@ The claims are in site/src/rules, and hold for each call that returns. That no c
 
 ## What's checked as it runs
 
-A saved form is checked as it's read. It's called unreadable if it has a name twice, a person with shareholders, a holding of a party that isn't there, two holdings with one id, or a threshold that can't be read. A saved signature counts only while its form is complete. But it's no seal: a form that's rewritten by hand in the browser's storage, and is still complete, stays signed.
+A saved form is checked as it's read. It's called unreadable if it has a person with shareholders, a holding of a party that isn't there, two holdings with one id, or a threshold that can't be read. If it has a name twice, the later one gets a "*". A saved signature counts only while its form is complete. But it's no seal: a form that's rewritten by hand in the browser's storage, and is still complete, stays signed.
 
 ## What's only tested
 

@@ -27,7 +27,7 @@ SLIPS = [
      "finishing", "the day of signing"),
     ("state.stet", "    @today = local_date()\n", "",
      "finishing", "the day of signing"),
-    ("entries.stet", "@name.is_blank() and @stake.is_blank()", "@name.is_blank()",
+    ("entries.stet", "is_filled_in(@name + @stake)", "is_filled_in(@name)",
      "finishing", "typed without a name"),
     ("rules/report.stet", "rule: declared.threshold.rule", "rule: :more_than",
      "finishing", "the download follows"),

@@ -60,3 +60,23 @@ test "clicking and typing at random breaks nothing" {
   tab.run_random_steps(150)
   expect tab.count(css(".masthead")) == 1
 }
+
+test "a form that was saved with one person in two spellings is kept, and they can be combined" {
+  tab = open_tab("/")
+  tab.store(
+    :local,
+    "application",
+    [
+      `{"structure":{"parties":[[0,{"name":"Shop","kind":"company"}],`,
+      `[1,{"name":"Bo Wu","kind":"person"}],[2,{"name":"Bo\u2009Wu","kind":"person"}]],`,
+      `"holdings":[{"id":1,"company":0,"owner":1,"stake":"15%"},`,
+      `{"id":2,"company":0,"owner":2,"stake":"20%"}],"next_id":3}}`,
+    ].join(""),
+  )
+  tab.reload()
+  expect tab.has_text(css(".doubt"), "Wu* the same person?")
+  tab.click("Yes, add up their shares")
+  tab.reload()
+  expect tab.texts(css(".shares .name")) == ["Bo Wu", "Unexplained"]
+  expect tab.texts(css(".shares .share")) == ["35%", "65%"]
+}

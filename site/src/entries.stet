@@ -1,12 +1,13 @@
 // The shareholders that are being typed in, and haven't been added yet. They're kept outside the
 // views, so that they outlast a visit to another step.
+import ./rules/spelling { is_filled_in }
 import ./rules/stake
 import ./rules/structure { Id, Kind, Party }
 import ./state
 
 pub data Entry { kind: Kind, name: Text = "", stake: Text = "", problem: Text? = none }
 
-pub fn Entry.is_blank(self) -> Bool { @name.is_blank() and @stake.is_blank() }
+pub fn Entry.is_blank(self) -> Bool { not is_filled_in(@name + @stake) }
 
 // Each company can have one entry open.
 pub var open = Map<Id, Entry>()
@@ -28,7 +29,7 @@ pub type Next = wants_name | wants_stake | company_is_full
 // Adds the entry and leaves a blank one in its place, or else notes what's wrong with it.
 pub fn submit(company: Id) -> Next {
   entry = copy (@open.get(company) else return :company_is_full)
-  if not entry.name.is_blank() and stake.problem(entry.stake) is some(problem) {
+  if is_filled_in(entry.name) and stake.problem(entry.stake) is some(problem) {
     @open[company] = Entry { ..entry, problem: problem.advice }
     return :wants_stake
   }

@@ -7,14 +7,19 @@ import widgets/toasts
 import ./rules/application { Application }
 import ./rules/declaration { Declaration }
 import ./rules/examples { Example }
+import ./rules/saved_form
 
 var history = undo.History<Application>.new(max_steps: 200)
 
 // The field that the last change was typed in, so that a run of typing is undone as one step.
 var last_field: Text? = none
 
-live saved =
-  storage.slot("application", Example.two_routes.application(), on.outside_change: forget_history())
+live saved = storage.slot(
+  "application",
+  Example.two_routes.application(),
+  from_text: saved_form.from_text,
+  on.outside_change: forget_history(),
+)
 
 pub live form = @saved.value
 pub live declared = Declaration(@form)

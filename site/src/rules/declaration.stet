@@ -1,8 +1,8 @@
 // What an application declares, and what stops it from being finished.
 import time { Date }
 import ./application { Application }
-import ./details { is_filled_in }
 import ./ownership { Company, Ownership, Person }
+import ./spelling { is_filled_in }
 import ./stake
 import ./structure { Holding, Id, Structure, business }
 import ./threshold { Threshold }

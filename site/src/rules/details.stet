@@ -1,7 +1,7 @@
 // What the provider needs to know about each person who owns enough.
 import json { Json }
 import time { Date }
-import unicode
+import ./spelling { is_filled_in }
 
 // An earlier year is a slip, such as one that's only half typed.
 pub const earliest_birth_year = 1900
@@ -24,8 +24,6 @@ pub fn Details.birth_date(self, today: Date) -> Date? {
   date = try Date.parse(@born)
   if date.year >= earliest_birth_year and date <= today { date } else { none }
 }
-
-pub fn is_filled_in(text: Str) -> Bool { not unicode.trim(text).is_empty() }
 
 pub fn Details.has(self, field: Field, today: Date) -> Bool {
   match field {

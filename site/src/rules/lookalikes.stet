@@ -1,6 +1,8 @@
 // Spots one person who may have been typed in two ways. That would split their share in two, and
 // could leave both parts under the threshold.
 import text_search
+import unicode
+import ./spelling
 import ./structure { Id, Structure }
 
 // Each pair has the person who was listed first, and then the other.
@@ -19,15 +21,19 @@ pub fn pairs(listed: Structure) -> List<(Id, Id)> {
 
 // A name's words, without capitals, accents or punctuation.
 fn plain_words(name: Str) -> List<Text> {
-  var plain = text_search.fold(name)
-  for mark in [".", ",", "-"] { plain = plain.replace(mark, " ") }
+  var plain = text_search.fold(spelling.visible(name))
   for mark in ["'", "’"] { plain = plain.replace(mark, "") }
-  plain.words().list().map(word => "{word}")
+  unicode
+    .split_where(plain, it => not unicode.is_word_char(it))
+    .filter(word => not word.is_empty())
+    .map(word => "{word}")
 }
 
-// Names are alike if they have the same words in any order, or differ by initials or middle names.
+// Names are alike if they have the same letters, or the same words in any order, or if they differ
+// by initials or middle names.
 fn are_alike(first: [Text], second: [Text]) -> Bool {
   if first.is_empty() or second.is_empty() { return false }
+  if first.join("") == second.join("") { return true }
   if first.all(word => second.has(word)) and second.all(word => first.has(word)) { return true }
   first.last() == second.last()
     and (first[0].starts_with(second[0]) or second[0].starts_with(first[0]))

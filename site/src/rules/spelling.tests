@@ -1,7 +1,5 @@
 // Names and details as they arrive when they're pasted, with each of Unicode's spaces and
 // invisible characters.
-import unicode
-import ./details { is_filled_in }
 import ./listing { id_of, listing, person }
 import ./lookalikes
 import ./structure { Refusal, business }
@@ -49,7 +47,7 @@ test "text with nothing to see is neither a name nor a detail" {
 test "people whose names have the same letters are asked about, whatever comes between them" {
   letters = each("JandeVries", "山田太郎")
   between = each(" ", "\u{2009}", "-", "\u{2013}", "´", "・")
-  for at, _ in unicode.char_indices(letters) {
+  for (at, _) in unicode.char_indices(letters) {
     if at == 0 { continue }
     parted = "{letters[..at]}{between}{letters[at..]}"
     listed = listing(["{letters}, 15, Shop Ltd", "{parted}, 15, Shop Ltd"])

@@ -2,7 +2,7 @@
 // which is how two routes come to reach the same person.
 import graph
 import json { Json }
-import unicode
+import ./spelling { name_key, tidy }
 
 pub type Id = Int
 
@@ -60,13 +60,6 @@ pub fn Structure.new() -> Structure {
   parties[business] = Party { name: "", kind: :company }
   Structure { parties, holdings: [], next_id: business + 1 }
 }
-
-fn tidy(name: Str) -> Text {
-  unicode.trim(name).replace("\u{a0}", " ").words().list().join(" ")
-}
-
-// Names are the same if they differ only in capitals or spacing.
-pub fn name_key(name: Str) -> Text { unicode.name_key(tidy(name)) }
 
 pub fn Structure.party(self, id: Id) -> read Party { @parties.get(id) else panic("no such party") }
 

@@ -1,6 +1,7 @@
 // The declaration itself, as it's read on the screen and printed.
 import locale
 import ../rules/ownership { Company, Person }
+import ../rules/spelling { is_filled_in }
 import ../rules/structure
 import ../state
 import ./chart { Chart }
@@ -57,7 +58,7 @@ view Owner(person: Person) {
     <dl class="facts">
       for (label, fact) in facts key label {
         <dt>{label}</dt>
-        if fact.is_blank() { <dd class="danger">"Missing"</dd> } else { <dd>{fact}</dd> }
+        if is_filled_in(fact) { <dd>{fact}</dd> } else { <dd class="danger">"Missing"</dd> }
       }
     </dl>
     <Working person={person}/>
@@ -105,7 +106,7 @@ view Unexplained() {
           "If it were theirs, {locale.list(@within_reach, list_type: :disjunction)} would own {@line.text()}."
         </p>
       }
-      if not state.form.note_on_unexplained.is_blank() {
+      if is_filled_in(state.form.note_on_unexplained) {
         <blockquote>{state.form.note_on_unexplained}</blockquote>
       }
     } else {

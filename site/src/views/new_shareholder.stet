@@ -4,6 +4,7 @@ import text_search
 import widgets/combobox
 import ../entries { Entry }
 import ../rules/ownership { Company }
+import ../rules/spelling { is_filled_in }
 import ../rules/structure { Kind }
 import ../state
 
@@ -83,7 +84,7 @@ view EntryForm(company: Company, entry: Entry) {
     </div>
     if entry.problem is some(problem) {
       <small class="danger" role="alert">{problem}</small>
-    } else if not entry.name.is_blank() and state.form.structure.find(entry.name) is some(id) {
+    } else if is_filled_in(entry.name) and state.form.structure.find(entry.name) is some(id) {
       known = state.form.structure.party(id)
       <small class="primary">
         "{known.name} is already in the form, and counts as the same {known.kind.name}."
