@@ -58,3 +58,21 @@ test "a correction is dropped if another tab combines that person with someone e
   second.click("Combine")
   expect first.count(css("dialog")) == 0
 }
+
+test "someone who is corrected to a company isn't combined with a person of that name" {
+  tab = two_layers()
+  tab.click("Correct Bo Wu in Top")
+  tab.click("Company")
+  tab.type("Name", "Ann Lee")
+  tab.press("enter")
+  expect tab.is_visible("A person in this form already has that name.")
+  tab.click("Cancel")
+  expect tab.texts(css(".shares .share")) == ["30%", "24%", "46%"]
+}
+
+test "a new person with a company's name isn't said to be that company" {
+  tab = two_layers()
+  tab.click("Add a person to Top")
+  tab.type("Full name", "Shop")
+  expect tab.texts(css(".entry small")) == ["A company in this form already has that name."]
+}
