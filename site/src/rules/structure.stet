@@ -265,6 +265,11 @@ pub fn Structure.can_combine(self, duplicate: Id, kept: Id) -> Bool {
 
 // Giving a party the name of another is a way to say that they're the same. This finds that other.
 pub fn Structure.twin_of(self, id: Id, corrected: Party) -> Id? {
+  // Combining with the twin leaves the party that the applicant asked for.
+  claim if result is some(twin) {
+    @party(twin).kind == corrected.kind and name_key(@party(twin).name) == name_key(corrected.name)
+  }
+
   other = try @find(corrected.name)
   if @can_combine(id, other) and not tidy(corrected.name).is_empty() { other } else { none }
 }
