@@ -106,7 +106,7 @@ pub fn Structure.candidates(self, company: Id, kind: Kind) -> List<Text> {
     .filter(name => not name.is_empty())
 }
 
-fn name_taken_by(kind: Kind) -> Refusal {
+pub fn name_taken_by(kind: Kind) -> Refusal {
   if kind == :person { :is_a_person } else { :is_a_company }
 }
 
@@ -271,6 +271,7 @@ pub fn Structure.twin_of(self, id: Id, corrected: Party) -> Id? {
   }
 
   other = try @find(corrected.name)
+  if @party(other).kind != corrected.kind { return none }
   if @can_combine(id, other) and not tidy(corrected.name).is_empty() { other } else { none }
 }
 

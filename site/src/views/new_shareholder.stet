@@ -86,9 +86,13 @@ view EntryForm(company: Company, entry: Entry) {
       <small class="danger" role="alert">{problem}</small>
     } else if is_filled_in(entry.name) and state.form.structure.find(entry.name) is some(id) {
       known = state.form.structure.party(id)
-      <small class="primary">
-        "{known.name} is already in the form, and counts as the same {known.kind.name}."
-      </small>
+      if known.kind == entry.kind {
+        <small class="primary">
+          "{known.name} is already in the form, and counts as the same {known.kind.name}."
+        </small>
+      } else {
+        <small class="danger">{structure.name_taken_by(known.kind).advice}</small>
+      }
     } else {
       <small class="muted">
         "A stake can be a percentage, a fraction, or shares such as 250 of 1,000."
