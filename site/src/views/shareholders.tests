@@ -91,3 +91,13 @@ test "a company that holds its own shares is named, and that holding carries not
   expect tab.has_text(css(".circle"), "Top owns part of itself.")
   expect tab.texts(css(".effect"))[4] == "Closes a circle"
 }
+
+test "the browser asks before a reload takes a half-typed shareholder" {
+  tab = start_form()
+  tab.click("Add a person to Shop")
+  tab.type("Full name", "Cy")
+  tab.type("Stake", "45")
+  tab.click("Declaration")
+  tab.reload()
+  expect tab.browser_messages() == ["Leave site?"]
+}

@@ -61,3 +61,12 @@ test "the form still works when the browser won't save it" {
   tab.type("Stake of Ann Lee in Shop", "11.000")
   expect tab.texts(css(".listed"))[0] == "39% not listed"
 }
+
+test "a half-typed shareholder is someone's own work too" {
+  tab = open_tab("/")
+  tab.click("Start your own")
+  tab.click("Add a person to Your business")
+  tab.type("Full name", "Cy")
+  open_example(tab, "Going in circles")
+  expect tab.is_visible("Replace this form?")
+}
