@@ -1,0 +1,40 @@
+import test_tabs { open_tab }
+
+with test_tabs
+
+// Each field that takes typing, with what to click to reach it in the example, and what to type.
+const fields: List<(Text, Text, Text)> = [
+  ("Shareholders", "Name of the business", "Inn"),
+  ("Shareholders", "Threshold", "1/5"),
+  ("Shareholders", "Stake of Mei Tanaka in Tidewater Capital", "1/5"),
+  ("Add a person to Tidewater Capital", "Full name", "Cy"),
+  ("Add a company to Tidewater Capital", "Company name", "Far"),
+  ("Add a person to Tidewater Capital", "Stake", "5"),
+  ("Correct Mei Tanaka in Tidewater Capital", "Name", "May"),
+  ("People", "Date of birth of Amara Okafor", "1980-03-09"),
+  ("People", "Nationality of Amara Okafor", "Lao"),
+  ("People", "Home address of Amara Okafor", "Ely"),
+  ("Declaration", "Note on the unexplained share (optional)", "Ask"),
+  ("Declaration", "Your full name", "Al"),
+]
+
+test "the browser asks before a reload just when that would lose what's been typed" {
+  set_time_limit(120s)
+  (way, field, text) = fields[each(0..fields.size)]
+  tab = open_tab("/")
+  tab.click(way)
+  tab.type(field, text)
+  tab.reload()
+  tab.click(way)
+  is_lost = tab.value(field) != text
+  expect (field, tab.browser_messages().has("Leave site?")) == (field, is_lost)
+}
+
+test "it doesn't ask once the typing has been taken" {
+  set_time_limit(120s)
+  tab = open_tab("/")
+  tab.type(each("Name of the business", "Threshold"), "30")
+  tab.press(each("enter", "tab"))
+  tab.reload()
+  expect tab.browser_messages().is_empty()
+}
