@@ -26,6 +26,7 @@ The page opens on an example, and the Examples menu has two more. Press **Start 
 - Finishing also needs the business's name, a shareholder, stakes that can be read and come to at most 100% in each company, the details of everyone over the threshold, and no shareholder left half typed.
 - An unexplained share doesn't block finishing. The declaration says how large it is, where it stops, and whether it could put someone over the threshold.
 - Any change takes away the signature.
+- A half-typed shareholder, correction, business name or threshold isn't saved yet, so the browser asks before the page is closed or reloaded.
 - The details of someone who drops under the threshold are kept, but aren't declared. Removing a person removes their details too.
 
 ## What's proved

@@ -3,6 +3,8 @@ import icons { Icon }
 import widgets/dialog
 import widgets/tabs
 import widgets/toasts
+import ./entries
+import ./leaving { Unsaved }
 import ./navigation { Step }
 import ./state
 import ./views/chart { Chart }
@@ -46,6 +48,7 @@ view Page() {
         }
       </tabs.Panel>
     </main>
+    if entries.has_half_typed { <Unsaved/> }
     <dialog.ConfirmDialog/>
     <toasts.ToastList/>
   </div>

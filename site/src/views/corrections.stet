@@ -1,6 +1,7 @@
 // Correcting a name, and combining two entries that are really one.
 import icons { Icon }
 import widgets/dialog
+import ../leaving { Unsaved }
 import ../rules/lookalikes
 import ../rules/structure { Id, Party }
 import ../state
@@ -73,4 +74,5 @@ pub view CorrectionDialog(id: Id, on.close) {
       </footer>
     </form>
   </dialog.Dialog>
+  if @party != state.form.structure.party(id) { <Unsaved/> }
 }

@@ -1,6 +1,7 @@
 // The first step: a section for the business, and one for each company that's behind it.
 import icons { Icon }
 import widgets/toasts
+import ../leaving { WholeField }
 import ../rules/fraction
 import ../rules/ownership { Company }
 import ../rules/structure { Party, business }
@@ -31,11 +32,11 @@ pub view Shareholders() {
   </hgroup>
   <label>
     "Name of the business"
-    <input
+    <WholeField
       id="business-name"
       autocomplete="organization"
-      value={state.form.structure.party(business).name}
-      on.change={name_business(value)}
+      text={state.form.structure.party(business).name}
+      on.finish={name_business(value)}
     />
   </label>
   for company in state.declared.owned.companies { <CompanySection company={company}/> }

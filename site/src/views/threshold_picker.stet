@@ -1,5 +1,6 @@
 // Moving the line above which a person's details are needed.
 import widgets/toasts
+import ../leaving { WholeField }
 import ../rules/application { Line }
 import ../rules/stake
 import ../rules/threshold { Rule }
@@ -28,12 +29,12 @@ pub view ThresholdPicker() {
     <select aria-label="Threshold rule" value={state.form.rule} on.change={set_rule(value)}>
       for rule in Rule.all { <option value={rule.name}>{rule.words}</option> }
     </select>
-    <input
+    <WholeField
       class="line"
       aria-label="Threshold"
       autocomplete="off"
-      value="{state.form.line}"
-      on.change={set_line(value)}
+      text={state.form.line}
+      on.finish={set_line(value)}
     />
     <input
       type="range"

@@ -10,7 +10,9 @@ import ../rules/structure { business }
 import ../state
 
 live example_forms = Example.all.map(example => example.application())
-live has_own_work = state.form != Application() and not @example_forms.has(state.form)
+
+live has_own_work =
+  entries.has_half_typed or (state.form != Application() and not @example_forms.has(state.form))
 
 // An example is still one while it's being played with, until the business is given another name.
 live current_example = @example_forms.find_where(
@@ -21,8 +23,7 @@ action replace_form(next: Application) {
   skip if running
 
   if @has_own_work {
-    detail =
-      "All that you've entered will be cleared. Undo can bring it back until you leave the page."
+    detail = "All that you've entered will be cleared. Until you leave the page, Undo can bring back all but a half-typed shareholder."
     if not await dialog.confirm(
       "Replace this form?",
       detail: detail,
