@@ -1,5 +1,7 @@
 import test_tabs { css, open_tab }
-import ../steps { add_company, fill_in_ann, open_example, set_threshold, two_layers }
+import ../steps {
+  add_company, add_person, fill_in_ann, open_example, set_threshold, start_form, two_layers,
+}
 
 with test_tabs
 
@@ -57,4 +59,13 @@ test "the share that goes round a circle stops where the circle closes" {
 
   // 60% × 50% × 70% reaches Cedar Group.
   expect tab.texts(css(".unexplained li")) == ["21% stops at Cedar Group, where a circle closes."]
+}
+
+test "a company with a Hebrew name comes before its shareholders in the list" {
+  tab = start_form()
+  add_company(tab, "אלף", "60", "Shop")
+  add_person(tab, "רון", "1 / 4", "אלף")
+  tab.click("Declaration")
+  starts = tab.bounding_boxes(css(".register strong")).map(box => box.x)
+  expect starts == [starts[0], starts[0]]
 }
