@@ -1,0 +1,49 @@
+// A browser lays out a right-to-left name together with whatever follows it, up to the next Latin
+// letter, unless the name is in a <bdi>.
+import json
+import test_tabs { css, open_tab }
+import ./rules/application { Application }
+import ./rules/listing { company, id_of, listing }
+import ./navigation { Step }
+
+with test_tabs
+
+// Each name is one letter.
+const names = "אבעدر"
+
+fn has_name_that_runs_on(line: Str) -> Bool {
+  var is_after_name = false
+  for letter in line.chars {
+    is_name = names.contains("{letter}")
+    if is_after_name and (is_name or letter.is_digit()) { return true }
+    if is_name or letter is 'a'..='z' | 'A'..='Z' { is_after_name = is_name }
+  }
+
+  false
+}
+
+expect ["א, 5%", "א → ב", "א owns 5%"].map(has_name_that_runs_on) == [true, true, false]
+
+test "no line of any step lets a right-to-left name move a figure or another name" {
+  set_time_limit(120s)
+  var listed = listing([
+    "A Ltd, 60, Shop Ltd", "د, 33 1/3, Shop Ltd", "B Ltd, 90, A Ltd", "د, 2/3, B Ltd",
+    "ر, 1 / 4, B Ltd", "A Ltd, 20, B Ltd",
+  ])
+  for (was, name) in [("Shop Ltd", "ע"), ("A Ltd", "א"), ("B Ltd", "ב")] {
+    listed.correct(id_of(listed, was), company(name))
+  }
+
+  tab = open_tab("/")
+  tab.store(:local, "application", json.encode(Application { structure: listed }))
+  var lines = List<Text>()
+  for step in Step.all {
+    tab.click(step.title)
+    lines += tab.texts(
+      css(":is(h3, h4, p, li, dt, dd, summary, small, button):not(:has(bdi, div))")
+    )
+  }
+
+  expect lines.any(line => line.contains("א owns part of ב"))
+  expect lines.filter(line => has_name_that_runs_on(line)) == []
+}
