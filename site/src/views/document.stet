@@ -73,10 +73,14 @@ view Register() {
     <h3>"Shareholders, as listed"</h3>
     <ul class="register">
       for company in state.declared.owned.companies {
-        holders = listed.shareholders(company.id).map(it => "{listed.name(it.owner)} ({it.stake})")
+        holders = listed.shareholders(company.id)
         <li>
-          <strong>"{company.name}: "</strong>
-          if holders.is_empty() { "none" } else { {holders.join(", ")} }
+          <strong><bdi>{company.name}</bdi>": "</strong>
+          if holders.is_empty() { "none" }
+          for at, holding in holders {
+            if at > 0 { ", " }
+            <bdi>{listed.name(holding.owner)}</bdi>" ({holding.stake})"
+          }
         </li>
       }
     </ul>

@@ -25,7 +25,9 @@ pub view People() {
       <h3>"No details needed"</h3>
       for person in @others {
         <details>
-          <summary>"{person.name}, {state.declared.threshold.show(person.share)}"</summary>
+          <summary>
+            <span><bdi>{person.name}</bdi>", {state.declared.threshold.show(person.share)}"</span>
+          </summary>
           <Working person={person}/>
         </details>
       }

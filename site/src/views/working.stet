@@ -11,7 +11,7 @@ pub view Working(person: Person) {
   <dl class="working">
     for at, route in @shown.routes key at {
       <div>
-        <dt>{way(route)}</dt>
+        <dt><Way route={route}/></dt>
         <dd><span class="muted">{product(route)}</span>{@line.show(route.share)}</dd>
       </div>
     }
@@ -25,9 +25,14 @@ pub view Working(person: Person) {
   </dl>
 }
 
-fn way(route: Route) -> Text {
+view Way(route: Route) {
   between = route.links[1..].map(link => state.form.structure.name(link.holding.owner))
-  if between.is_empty() { "Directly" } else { "Through {between.join(" → ")}" }
+
+  if between.is_empty() { "Directly" }
+  for at, name in between key at {
+    if at == 0 { "Through " } else { " → " }
+    <bdi>{name}</bdi>
+  }
 }
 
 fn product(route: Route) -> Text {
