@@ -192,3 +192,14 @@ test "the download follows the threshold, and leaves out details that are no lon
   expect sent.at("threshold").text() == "1/3" and sent.at("threshold_rule").text() == "at_least"
   expect not text.contains("Quay")
 }
+
+test "a signature just after midnight has the new day" {
+  set_time_limit(120s)
+  tab = ready_to_sign()
+  wait(14h + 59m + 50s)  // A test's clock starts at 09:00.
+  tab.reload()
+  tab.click("Declaration")
+  wait(20s)
+  tab.click("Sign and finish")
+  expect tab.is_visible("Signed on Mar 2, 2027")
+}
