@@ -42,6 +42,9 @@ pub fn change<E>(make_change: pure fn(edit Application) fails E, field: Text? = 
 
 // It's the form on this tab's screen that gets signed, whatever another tab has just saved.
 pub fn sign() {
+  // A signature has the date that the clock gives as it's made.
+  claim before overwrite(signed) { signed.signed_on is some(day) and local_date() returned day }
+
   if @finished_on is not none or not @declared.can_be_signed(@today) { return }
   @history.record(@form)
   overwrite(Application { ..@form, signed_on: @today })
