@@ -59,7 +59,7 @@ The claims are in site/src/rules, and hold for each call that returns. That no c
 - Changing a stake changes just that stake, and correcting a party changes just that party. Which corrections are refused is only tested.
 - Removing a holding removes it, the parties that it cuts off from the business, the holdings in them and their details. Everyone else keeps their other holdings and their details.
 - Combining two entries hands each holding of one to the other, with its stake as it was, and a "yes" to political exposure in either stands. Any two people can be combined, and a person and a company never. A correction only combines with a party of the name and the kind that were asked for. Which companies can, and how the other details are merged, are only tested.
-- An edit that changes anything takes away the signature (application.stet). The compiler checks that only four functions save the form: those for an edit, signing, Undo and Redo (app.stet). What those four do is only tested, including that the first calls this rule and that Undo brings back a signature with the form that it was for.
+- An edit that changes anything takes away the signature (application.stet). The compiler checks that only four functions save the form: those for an edit, signing, Undo and Redo (app.stet). A signature has the date that's read as it's made (state.stet). The rest of what those four do is only tested, including that the first calls this rule and that Undo brings back a signature with the form that it was for.
 
 ## What's checked as it runs
 

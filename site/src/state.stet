@@ -45,9 +45,10 @@ pub fn sign() {
   // A signature has the date that the clock gives as it's made.
   claim before overwrite(signed) { signed.signed_on is some(day) and local_date() returned day }
 
-  if @finished_on is not none or not @declared.can_be_signed(@today) { return }
+  now = local_date()
+  if @finished_on is not none or not @declared.can_be_signed(now) { return }
   @history.record(@form)
-  overwrite(Application { ..@form, signed_on: @today })
+  overwrite(Application { ..@form, signed_on: now })
 }
 
 pub fn step_back() {
