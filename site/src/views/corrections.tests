@@ -1,5 +1,5 @@
 import test_tabs { css, open_tab }
-import ../steps { add_person, two_layers }
+import ../steps { add_person, open_example, two_layers }
 
 with test_tabs
 
@@ -75,4 +75,12 @@ test "a new person with a company's name isn't said to be that company" {
   tab.click("Add a person to Top")
   tab.type("Full name", "Shop")
   expect tab.texts(css(".entry small")) == ["A company in this form already has that name."]
+}
+
+test "a correction isn't made to someone else after another tab replaces the form" {
+  (first, second) = (open_tab("/"), open_tab("/"))
+  first.click("Correct Amara Okafor in Harbor Coffee Ltd")
+  open_example(second, "Going in circles")
+  first.press("enter")
+  expect first.texts(css(".holding strong"))[0] == "Lena Fischer"
 }
