@@ -70,3 +70,28 @@ test "a half-typed shareholder is someone's own work too" {
   open_example(tab, "Going in circles")
   expect tab.is_visible("Replace this form?")
 }
+
+type Way = menu | undo | redo | other_tab
+
+test "nothing that's half typed passes to another form, however that takes this one's place" {
+  set_time_limit(120s)
+  way = Way.all[each(0..Way.all.size)]
+  tab = open_tab("/")
+  open_example(tab, "Going in circles")
+  open_example(tab, "Right on the line")
+  tab.click("Undo")
+  tab.click("Add a person to Carousel Toys Ltd")
+  tab.type("Full name", "Cy")
+  expect tab.count(css(".entry")) == 1
+  match way {
+    :menu => {
+      tab.click("New form")
+      tab.click("Replace")
+    }
+    :undo => tab.click("Undo")
+    :redo => tab.click("Redo")
+    :other_tab => open_tab("/").click("New form")
+  }
+
+  expect tab.count(css(".entry")) == 0
+}
