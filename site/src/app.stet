@@ -42,7 +42,9 @@ view Page() {
       </tabs.Tabs>
       <tabs.Panel id="steps">
         match navigation.step {
-          :shareholders => <Workspace next={:people}><Shareholders/></Workspace>
+          :shareholders => <Workspace next={:people}>
+            <Shareholders key={state.form.number}/>
+          </Workspace>
           :people => <Workspace next={:declaration}><People/></Workspace>
           :declaration => <div class="review"><Document/><Finishing/></div>
         }

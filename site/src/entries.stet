@@ -17,7 +17,11 @@ pub fn set(company: Id, entry: Entry) { @open[company] = Entry { ..entry, proble
 
 pub fn close(company: Id) { _ = @open.swap_remove(company) }
 
-pub fn close_all() { @open.clear() }
+task close_those_of_another_form {
+  restart on state.form.number
+
+  @open.clear()
+}
 
 task close_those_of_removed_companies {
   restart on state.form.structure

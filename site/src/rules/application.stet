@@ -8,6 +8,8 @@ import ./threshold { Rule, Threshold }
 pub type Line = Text where threshold.parse_line(it) is not none
 
 pub data Application {
+  // Each form that replaces another has the next number, since ids start again in each.
+  number: Int = 0,
   structure: Structure,
   line: Line = "25%",
   rule: Rule = :more_than,

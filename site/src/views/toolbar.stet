@@ -11,8 +11,10 @@ import ../state
 
 live example_forms = Example.all.map(example => example.application())
 
+live content = Application { ..state.form, number: 0 }
+
 live has_own_work =
-  entries.has_half_typed or (state.form != Application() and not @example_forms.has(state.form))
+  entries.has_half_typed or (@content != Application() and not @example_forms.has(@content))
 
 // An example is still one while it's being played with, until the business is given another name.
 live current_example = @example_forms.find_where(
@@ -34,8 +36,7 @@ action replace_form(next: Application) {
     }
   }
 
-  state.change((edit it) => it = next)
-  entries.close_all()
+  state.change((edit it) => it = Application { ..next, number: it.number + 1 })
   if next == Application() { navigation.go_to(:shareholders, "business-name") }
 }
 
