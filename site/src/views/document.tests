@@ -69,3 +69,11 @@ test "a company with a Hebrew name comes before its shareholders in the list" {
   starts = tab.bounding_boxes(css(".register strong")).map(box => box.x)
   expect starts == [starts[0], starts[0]]
 }
+
+test "a small circle isn't blamed for the shares that aren't listed" {
+  tab = two_layers()
+  add_company(tab, "Top", "1", "Top")
+  tab.click("Declaration")
+  expect tab.texts(css(".unexplained li"))[1]
+    == "36% stops at Top, where a circle closes and 44% of the shares aren't listed."
+}
