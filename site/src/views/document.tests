@@ -1,4 +1,7 @@
+import json
 import test_tabs { css, open_tab }
+import ../rules/application { Application }
+import ../rules/listing { listing }
 import ../steps {
   add_company, add_person, fill_in_ann, open_example, set_threshold, start_form, two_layers,
 }
@@ -76,4 +79,20 @@ test "a small circle isn't blamed for the shares that aren't listed" {
   tab.click("Declaration")
   expect tab.texts(css(".unexplained li"))[1]
     == "36% stops at Top, where a circle closes and 44% of the shares aren't listed."
+}
+
+test "each cause of an unexplained share is given, and no other" {
+  set_time_limit(120s)
+  (own, listed) = (each(0, 10), each(0, 50, 90))
+  var lines: List<Str> = []
+  (own_line, listed_line) = ("Shop Ltd, {own}, Shop Ltd", "Ann, {listed}, Shop Ltd")
+  if own > 0 { lines.push(own_line) }
+  if listed > 0 { lines.push(listed_line) }
+
+  tab = open_tab("/")
+  tab.store(:local, "application", json.encode(Application { structure: listing(lines) }))
+  tab.click("Declaration")
+  [sentence] = tab.texts(css(".unexplained li")) else panic("there's one company")
+  expect sentence.contains("circle") == (own > 0)
+  expect sentence.contains("listed") == (own + listed < 100)
 }
