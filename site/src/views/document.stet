@@ -120,10 +120,16 @@ view Unexplained() {
 }
 
 fn reason(company: Company) -> Text {
+  var causes = List<Text>()
   if state.declared.owned.circles.any(circle => circle.holdings[0].company == company.id) {
-    return "where a circle closes"
+    causes.push("a circle closes")
   }
 
-  if not company.listed.is_positive() { return "where no shares are listed" }
-  "where {state.declared.threshold.show(company.unlisted())} of the shares aren't listed"
+  if not company.listed.is_positive() {
+    causes.push("no shares are listed")
+  } else if company.unlisted().is_positive() {
+    causes.push("{state.declared.threshold.show(company.unlisted())} of the shares aren't listed")
+  }
+
+  "where {causes.join(" and ")}"
 }
