@@ -94,6 +94,6 @@ view Finished() {
 }
 
 fn download() {
-  text = report.to_json(state.declared) else return
+  text = report.to_json(state.declared) else panic("only a finished form offers this")
   Files.download(File([text], "ownership-declaration.json"))
 }
