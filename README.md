@@ -37,9 +37,9 @@ The claims are in site/src/rules, and hold for each call that returns. That no c
 
 - Adding, subtracting, multiplying and comparing fractions is exact, and so is comparing a share with the threshold. Anyone who owns at least as much as someone who meets the threshold meets it too (fraction.stet, threshold.stet).
 - Each holding that's followed carries exactly its stake of its company's share, with no remainder dropped, and each party's share is the sum of what reaches it. What ends up with all the parties comes to exactly the whole business (trace.stet).
-- If there's no circle, each holding with a readable stake is followed exactly once. Each person appears once, with all that reaches them. Each company appears once, with the exact total of the readable stakes that are listed in it (ownership.stet).
+- If there's no circle, each holding with a readable stake is followed exactly once. Each person appears once, with all that reaches them. Each company appears once, with all that reaches it and the exact total of the readable stakes that are listed in it (ownership.stet).
 - The people's shares and the unexplained share come to exactly 100%, unless a company's stakes total over 100%. That holds even with a circle, and in every finished declaration (ownership.stet, declaration.stet).
-- A stake is accepted just when it reads as more than 0% and at most 100% (stake.stet). Which text reads as which number is only tested, for the threshold too.
+- A stake is accepted just when it reads as more than 0% and at most 100%, and it counts as the number that it reads as (stake.stet). Which text reads as which number is only tested, for the threshold too.
 - The number that a share is rounded to is on the same side of each line that it's checked against (percent.stet). That the threshold is one of those lines, and the writing of the digits, are only tested.
 
 **Circles and finishing**
@@ -50,7 +50,7 @@ The claims are in site/src/rules, and hold for each call that returns. That no c
 **Whose details are given**
 
 - A declaration uses its form's own threshold. Its beneficial owners are just the people who meet it, each once (declaration.stet).
-- There's a download just when the declaration is finished. It has that threshold, the unexplained share, and each person's name and share. It has a person's own details if they meet the threshold, and none of theirs otherwise (report.stet). Its other fields, and the writing of a ratio, are only tested. So is that the page and the printout show details only for the beneficial owners.
+- There's a download just when the declaration is finished. It has the names of the business and the signer, that threshold, the unexplained share, and each person's name and share. It has a person's own details if they meet the threshold, and none of theirs otherwise (report.stet). Its other fields, and the writing of a ratio, are only tested. So is that the page and the printout show details only for the beneficial owners.
 
 **Changes**
 
@@ -58,7 +58,7 @@ The claims are in site/src/rules, and hold for each call that returns. That no c
 - Adding a shareholder adds just that holding, for the party that has their name or else a new one. It's refused only for a blank name, a name that the other kind of party has, someone who's already listed there, or a company that has gone, and then nothing changes.
 - Changing a stake changes just that stake, and correcting a party changes just that party. Which corrections are refused is only tested.
 - Removing a holding removes it, the parties that it cuts off from the business, the holdings in them and their details. Everyone else keeps their other holdings and their details.
-- Combining two entries hands each holding of one to the other, with its stake as it was, and a "yes" to political exposure in either stands. Any two people can be combined, and a person and a company never. A correction only combines with a party of the name and the kind that were asked for. Which companies can, and how the other details are merged, are only tested.
+- Combining two entries hands each holding of one to the other, with its stake as it was, and a "yes" to political exposure in either stands. The kept entry's date of birth, nationality and address stay, where they were filled in. Any two people can be combined, and a person and a company never. A correction only combines with a party of the name and the kind that were asked for. Which companies can, and how the blanks are filled, are only tested.
 - An edit that changes anything takes away the signature (application.stet). The compiler checks that only four functions save the form: those for an edit, signing, Undo and Redo (app.stet). A signature has the date that's read as it's made (state.stet). The rest of what those four do is only tested, including that the first calls this rule and that Undo brings back a signature with the form that it was for.
 
 ## What's checked as it runs

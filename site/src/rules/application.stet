@@ -86,6 +86,9 @@ pub fn Application.combine(edit self, duplicate: Id, kept: Id) {
     }
   }
 
+  // Nor does it take away or change anything else that the kept entry had filled in.
+  claim @details_of(kept).keeps((old self).details_of(kept))
+
   if not @structure.can_combine(duplicate, kept) { return }
   @structure.combine(duplicate, kept)
   if @details.swap_remove(duplicate) is some(other) {

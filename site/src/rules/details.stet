@@ -55,6 +55,12 @@ pub fn Details.completed_by(self, other: Details) -> Details {
   }
 }
 
+pub spec fn Details.keeps(self, before: Details) -> Bool {
+  (@born == before.born or not is_filled_in(before.born))
+    and (@nationality == before.nationality or not is_filled_in(before.nationality))
+    and (@address == before.address or not is_filled_in(before.address))
+}
+
 fn first_filled_in(first: Str, second: Str) -> Text {
   if is_filled_in(first) { first } else { second }
 }

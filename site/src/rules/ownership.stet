@@ -58,9 +58,15 @@ pub type Ownership {
     @companies.count(each => each.id == id) == if @structure.is_company(id) { 1 } else { 0 }
   }
   claim every each in @companies { each.has_total_of(@structure) }
+  claim every each in @companies { each.has_share_of(@trace) }
   // What's unexplained at a company is what it doesn't pass on.
   claim every each in @companies { each.has_rest_of(@trace) }
   claim keeps_within(@trace, @structure)
+
+spec fn Company.has_share_of(self, traced: Trace) -> Bool {
+  opaque
+  @share.is_exactly(trace.count(traced.received, @id), traced.whole.value())
+}
 
 spec fn Company.has_rest_of(self, traced: Trace) -> Bool {
   opaque
@@ -153,6 +159,7 @@ fn companies_in(listed: Structure, walked: Walk, traced: Trace) -> List<Company>
   }
 
   claim every each in result { each.has_total_of(listed) and each.has_rest_of(traced) }
+  claim every each in result { each.has_share_of(traced) }
 
   var companies = List<Company>()
   for id, path in walked.paths {
@@ -166,6 +173,7 @@ fn companies_in(listed: Structure, walked: Walk, traced: Trace) -> List<Company>
 
 fn company(listed: Structure, traced: Trace, id: Id, depth: Size) -> Company {
   claim result.id == id and result.has_total_of(listed) and result.has_rest_of(traced)
+  claim result.has_share_of(traced)
 
   left_over = traced.share_ending_at(id)
   stakes = listed.shareholders(id).filter_map(holding => stake.try_parse(holding.stake))

@@ -37,7 +37,9 @@ pub fn to_json(declared: Declaration) -> Text? {
 fn report_on(declared: Declaration) -> Report? {
   claim result?.signed_on == declared.finished_on()
   claim if result is some(report) {
-    report.threshold == as_ratio(declared.threshold.line)
+    report.business == declared.form.structure.name(business)
+      and report.signed_by == declared.form.signer
+      and report.threshold == as_ratio(declared.threshold.line)
       and report.threshold_rule == declared.form.rule
       and report.unexplained == as_ratio(declared.owned.unexplained())
       and lists_people(report.people, declared)

@@ -12,7 +12,10 @@ pub table Problem | advice: Str {
 
 // Reads a part of a company, which is more than none of it and at most all of it.
 pub fn parse(text: Str) -> Fraction {
-  claim if succeeds { 0 < result.top() <= result.bottom() }
+  claim if succeeds {
+    0 < result.top() <= result.bottom() and identical(parse_part(text), some(result))
+  }
+
   claim succeeds
     == (not text.is_blank() and parse_part(text) is some(it) and 0 < it.top() <= it.bottom())
 
@@ -23,7 +26,14 @@ pub fn parse(text: Str) -> Fraction {
   part
 }
 
+// The claims about shares all read a stake through this.
 pub fn try_parse(text: Str) -> Fraction? {
+  claim if not text.is_blank() and parse_part(text) is some(it) and 0 < it.top() <= it.bottom() {
+    identical(result, some(it))
+  } else {
+    result is none
+  }
+
   parse(text) catch _ { return none }
 }
 
