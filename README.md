@@ -69,7 +69,7 @@ A saved form is checked as it's read. It's called unreadable if it has a person 
 
 Everything else is only tested, including the list of routes, whom the unexplained share could put over the threshold, the chart, saving, Undo and all that the page shows. Shares are compared with a slow model on generated structures, and circles with Stet's graph library. Stakes are read, and shares near the threshold written, for generated numbers. The page tests read back figures that were worked out by hand.
 
-slow/plant_slips.py plants 15 slips of kinds that once got past the page tests, and checks that a test fails for each. It takes a few minutes, so `stet test` doesn't run it.
+slow/plant_slips.py plants 21 slips of kinds that once got past the page tests, and checks that a test fails for each. It takes a few minutes, so `stet test` doesn't run it.
 
 ## The code
 

@@ -41,6 +41,18 @@ SLIPS = [
      "shareholders", "its own shares"),
     ("rules/wording.stet", "{first} owns part of itself", "It owns part of itself",
      "shareholders", "its own shares"),
+    ("state.stet", "field != @last_field", "@last_field is none",
+     "toolbar", "a step of its own"),
+    ("state.stet", "@saved.set(next)\n  @last_field = none", "@saved.set(next)",
+     "toolbar", "a step of its own"),
+    ("state.stet", "  @history.record(@form)\n", "",
+     "finishing", "just the signature"),
+    ("views/corrections.stet", "it.combine(", "it.structure.combine(",
+     "corrections", "the details that were given"),
+    ("views/corrections.stet", "told_apart.has(pair)", "told_apart.any(it => it.0 == pair.0)",
+     "corrections", "answer for a third"),
+    ("views/holding_row.stet", "it.remove_holding(", "it.structure.remove(",
+     "shareholders", "a removed person"),
 ]
 
 

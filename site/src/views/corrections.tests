@@ -84,3 +84,20 @@ test "a correction isn't made to someone else after another tab replaces the for
   first.press("enter")
   expect first.texts(css(".holding strong"))[0] == "Lena Fischer"
 }
+
+test "the details that were given go to the entry that's kept" {
+  tab = open_tab("/")
+  tab.click("Correct Jonas Berg in Berg Family AB")
+  tab.type("Name", "Elin Berg")
+  tab.click("Combine")
+  tab.click("People")
+  expect tab.value("Nationality of Elin Berg") == "Swedish"
+}
+
+test "telling two people apart doesn't answer for a third" {
+  tab = open_tab("/")
+  add_person(tab, "Mei A Tanaka", "1", "Tidewater Capital")
+  tab.click("No, they're different")
+  add_person(tab, "Tanaka Mei", "1", "Tidewater Capital")
+  expect tab.texts(css(".doubt span")) == ["Are Mei Tanaka and Tanaka Mei the same person?"]
+}

@@ -203,3 +203,12 @@ test "a signature just after midnight has the new day" {
   tab.click("Sign and finish")
   expect tab.is_visible("Signed on Mar 2, 2027")
 }
+
+test "Undo after signing takes back just the signature" {
+  set_time_limit(120s)
+  tab = ready_to_sign()
+  tab.click("Sign and finish")
+  tab.click("Undo")
+  expect tab.texts(css(".signature")) == ["Not signed yet"]
+  expect tab.value("Your full name") == "A. Lee"
+}

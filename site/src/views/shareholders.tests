@@ -1,4 +1,4 @@
-import test_tabs { css, role }
+import test_tabs { css, open_tab, role }
 import ../steps { add_company, add_person, start_form, two_layers }
 
 with test_tabs
@@ -100,4 +100,12 @@ test "the browser asks before a reload takes a half-typed shareholder" {
   tab.click("Declaration")
   tab.reload()
   expect tab.browser_messages() == ["Leave site?"]
+}
+
+test "a removed person's details leave the browser's storage" {
+  tab = open_tab("/")
+  tab.click("Remove Elin Berg from Berg Family AB")
+  expect tab.stored(:local, "application")?.contains("Gothenburg") == true
+  tab.click("Remove Jonas Berg from Berg Family AB")
+  expect tab.stored(:local, "application")?.contains("Gothenburg") == false
 }

@@ -95,3 +95,14 @@ test "nothing that's half typed passes to another form, however that takes this 
 
   expect tab.count(css(".entry")) == 0
 }
+
+test "typing in another field, or after an Undo, is a step of its own" {
+  tab = open_tab("/")
+  (mei, elin) = ("Stake of Mei Tanaka in Tidewater Capital", "Stake of Elin Berg in Berg Family AB")
+  tab.type(mei, "7%")
+  for stake in ["2%", "3%"] {
+    tab.type(elin, stake)
+    tab.click("Undo")
+    expect tab.value(mei) == "7%" and tab.value(elin) == "20%"
+  }
+}
