@@ -9,6 +9,18 @@ It's written in Stet, whose pages are experimental. It has only been tried in Ch
     stet prove          # proves the claims
     stet release        # writes the site to site/dist
 
+## Questions for the owner
+
+The spec leaves these open. The first three let a declaration be finished without someone's details or with a circle in it, so settle them before a release.
+
+1. **Should an unanswered "Are they the same person?" block finishing?** It doesn't. "Bo Wu" with 24% and "B. Wu" with 5% can be signed for with no details, and the declaration doesn't mention the doubt.
+2. **Should the form ask about companies with nearly the same name?** It only asks about people. "Shop" and "Shop." are two companies, so a circle through them shows only as an unexplained share. Asking would also question sister companies with similar names.
+3. **Should the threshold or the unexplained share have a limit?** Neither has. An applicant can choose "more than 100%", or list no people, and finish with nobody's details. The declaration states both figures.
+4. **Should every company in overlapping circles be named at once?** At least one circle always is, and finishing is blocked, but a company that's only in another may not be named until the first is broken.
+5. **Should combining two people ask when their details disagree?** The kept entry's stand, even a date of birth that's mistyped, and only Undo brings back the other's.
+6. **Should an example be signable?** It is, and its printout doesn't say that it's one. Its made-up details also stay with Jonas Berg if he's given a real person's name.
+7. **Should the stake reader take more, or less?** It refuses "97 133/211%", which the page can show, since that looks like a count of shares ("206/211" works). It reads "1.500" as 1.5%, though some mean 1,500 shares. It has no limit on length, and a stake of 1,500 digits stalls the page for over ten seconds.
+
 ## Using it
 
 The page opens on an example, and the Examples menu has two more. Press **Start your own** for a blank form.
@@ -54,12 +66,12 @@ The claims are in site/src/rules, and hold for each call that returns. That no c
 
 **Changes**
 
-- No two parties have the same name, and only a company has shareholders (structure.stet). Which spellings count as the same is only tested.
+- No two parties have the same name, and only a company has shareholders (structure.stet). Which spellings count as the same is only tested, with Unicode's spaces and invisible characters.
 - Adding a shareholder adds just that holding, for the party that has their name or else a new one. It's refused only for a blank name, a name that the other kind of party has, someone who's already listed there, or a company that has gone, and then nothing changes.
 - Changing a stake changes just that stake, and correcting a party changes just that party. Which corrections are refused is only tested.
-- Removing a holding removes it, the parties that it cuts off from the business, the holdings in them and their details. Everyone else keeps their other holdings and their details.
+- Removing a holding removes it, the parties that it cuts off from the business, the holdings in them and their details. Everyone else keeps their other holdings, and each other person their details. That the page's buttons call the rules for removing and combining is only tested.
 - Combining two entries hands each holding of one to the other, with its stake as it was, and a "yes" to political exposure in either stands. The kept entry's date of birth, nationality and address stay, where they were filled in. Any two people can be combined, and a person and a company never. A correction only combines with a party of the name and the kind that were asked for. Which companies can, and how the blanks are filled, are only tested.
-- An edit that changes anything takes away the signature (application.stet). The compiler checks that only four functions save the form: those for an edit, signing, Undo and Redo (app.stet). A signature has the date that's read as it's made (state.stet). The rest of what those four do is only tested, including that the first calls this rule and that Undo brings back a signature with the form that it was for.
+- An edit that changes anything takes away the signature (application.stet). That the edit is then made, and that a refused one saves nothing, are only tested. The compiler checks that only four functions save the form: those for an edit, signing, Undo and Redo (app.stet). A signature has the date that's read as it's made (state.stet). The rest of what those four do is only tested, including that the first calls this rule and that Undo brings back a signature with the form that it was for.
 
 ## What's checked as it runs
 
