@@ -26,7 +26,7 @@ SLIPS = [
     ("views/document.stet", "on {locale.date(day)}", "on {locale.date(max(day, state.today))}",
      "finishing", "the day of signing"),
     ("state.stet", "    @today = local_date()\n", "",
-     "finishing", "the day of signing"),
+     "people", "while the page is open"),
     ("entries.stet", "is_filled_in(@name + @stake)", "is_filled_in(@name)",
      "finishing", "typed without a name"),
     ("rules/report.stet", "rule: declared.threshold.rule", "rule: :more_than",

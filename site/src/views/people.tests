@@ -1,4 +1,4 @@
-import test_tabs { css }
+import test_tabs { css, open_tab, wait }
 import ../steps { fill_in_ann, set_threshold, start_form, two_layers }
 
 with test_tabs
@@ -36,4 +36,11 @@ test "an empty form says that there's nobody to ask about" {
   tab = start_form()
   tab.click("People")
   expect tab.is_visible("Nobody listed so far owns more than 25%, so there are no details to give.")
+}
+
+test "the latest date of birth moves on while the page is open" {
+  tab = open_tab("/")  // A test's clock starts on March 1.
+  tab.click("People")
+  wait(24h)
+  expect tab.attribute("Date of birth of Jonas Berg", "max") == "2027-03-02"
 }
