@@ -1,5 +1,5 @@
-import test_tabs { css, open_tab }
-import ../steps { add_person, open_example, two_layers }
+import test_tabs { BrowserTab, css, open_tab }
+import ../steps { add_person, open_example, start_form, two_layers }
 
 with test_tabs
 
@@ -100,4 +100,69 @@ test "telling two people apart doesn't answer for a third" {
   tab.click("No, they're different")
   add_person(tab, "Tanaka Mei", "1", "Tidewater Capital")
   expect tab.texts(css(".doubt span")) == ["Are Mei Tanaka and Tanaka Mei the same person?"]
+}
+
+// Bo Wu has 24%, and B. Wu has 5%.
+fn split_person() -> BrowserTab {
+  tab = start_form()
+  add_person(tab, "Bo Wu", "24", "Shop")
+  add_person(tab, "B. Wu", "5", "Shop")
+  tab.click("Declaration")
+  tab.type("Your full name", "Cy Diaz")
+  tab
+}
+
+test "a question about two people blocks finishing, and either answer settles it" {
+  set_time_limit(120s)
+  tab = split_person()
+  expect tab.is_disabled("Sign and finish") and tab.is_visible("Before you can finish")
+  tab.click("Say whether Bo Wu and B. Wu are the same person.")
+  expect tab.is_focused(css(".company"))
+
+  tab.click("Yes, add up their shares")
+  tab.click("Declaration")
+  expect tab.texts(css(".shares .share")) == ["29%", "71%"]
+  expect tab.texts(css(".chore")) == ["The details of Bo Wu aren't complete."]
+
+  tab.click("Undo")
+  tab.click("No, they're different")
+  tab.click("Sign and finish")
+  expect tab.is_visible("The declaration is finished")
+}
+
+// The same form, as it was signed and saved by a release in which a question didn't block that.
+fn open_signed_earlier(told_apart: Str) -> BrowserTab {
+  tab = open_tab("/")
+  tab.store(
+    :local,
+    "application",
+    [
+      `{"number":1,"structure":{"parties":[[0,{"name":"Shop","kind":"company"}],`,
+      `[1,{"name":"Bo Wu","kind":"person"}],[2,{"name":"B. Wu","kind":"person"}]],`,
+      `"holdings":[{"id":1,"company":0,"owner":1,"stake":"24%"},`,
+      `{"id":2,"company":0,"owner":2,"stake":"5%"}],"next_id":3},`,
+      `"line":"25%","rule":"more_than","details":[],"told_apart":`,
+      told_apart,
+      `,"note_on_unexplained":"","signer":"Cy Diaz","signed_on":"2027-01-04"}`,
+    ].join(""),
+  )
+  tab.reload()
+  tab.click("Declaration")
+  tab
+}
+
+test "a form that was signed with a question unanswered is a draft, and has to be signed again" {
+  set_time_limit(120s)
+  tab = open_signed_earlier("[]")
+  expect tab.texts(css(".stamp")) == ["Draft"] and not tab.is_visible("Download as JSON")
+  expect tab.texts(css(".register li")) == ["Shop: Bo Wu (24%), B. Wu (5%)"]
+  tab.click("No, they're different")
+  expect tab.texts(css(".stamp")) == ["Draft"]
+  tab.click("Sign and finish")
+  expect tab.is_visible("Signed on Mar 1, 2027")
+}
+
+test "a form that was signed with its question answered is still finished" {
+  tab = open_signed_earlier("[[1,2]]")
+  expect tab.is_visible("Signed on Jan 4, 2027") and tab.is_visible("Download as JSON")
 }
