@@ -1,6 +1,7 @@
 // What an application declares, and what stops it from being finished.
 import time { Date }
 import ./application { Application }
+import ./lookalikes
 import ./ownership { Company, Ownership, Person }
 import ./spelling { is_filled_in }
 import ./stake
@@ -147,6 +148,15 @@ pub fn Declaration.finished_on(self) -> Date? {
   }
 
   claim if result is not none { @owned.is_all_but(@owned.unexplained()) }
+
+  // Nobody signs for two parties that may be one, without having said that they aren't.
+  claim every first: Id {
+    every second: Id {
+      if result is not none and lookalikes.is_pair(@form.structure, first, second) {
+        @form.told_apart.has((first, second))
+      }
+    }
+  }
 
   signed_on = try @form.signed_on
   if @can_be_signed(signed_on) { signed_on } else { none }

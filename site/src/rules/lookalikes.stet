@@ -5,6 +5,15 @@ import unicode
 import ./spelling
 import ./structure { Id, Structure }
 
+// Whether these two have to be asked about. Ids are given out in the order of listing.
+pub spec fn is_pair(listed: Structure, first: Id, second: Id) -> Bool {
+  opaque
+  first < second
+    and listed.is_person(first)
+    and listed.is_person(second)
+    and are_alike(plain_words(listed.party(first).name), plain_words(listed.party(second).name))
+}
+
 // Each pair has the person who was listed first, and then the other.
 pub fn pairs(listed: Structure) -> List<(Id, Id)> {
   people = listed.parties.keys().filter(id => listed.is_person(id))
