@@ -11,15 +11,14 @@ It's written in Stet, whose pages are experimental. It has only been tried in Ch
 
 ## Questions for the owner
 
-The spec leaves these open. The first three let a declaration be finished without someone's details or with a circle in it, so settle them before a release.
+The spec leaves these open. The first two let a declaration be finished without someone's details or with a circle in it, so settle them before a release.
 
-1. **Should an unanswered "Are they the same person?" block finishing?** It doesn't. "Bo Wu" with 24% and "B. Wu" with 5% can be signed for with no details, and the declaration doesn't mention the doubt.
-2. **Should the form ask about companies with nearly the same name?** It only asks about people. "Shop" and "Shop." are two companies, so a circle through them shows only as an unexplained share. Asking would also question sister companies with similar names.
-3. **Should the threshold or the unexplained share have a limit?** Neither has. An applicant can choose "more than 100%", or list no people, and finish with nobody's details. The declaration states both figures.
-4. **Should every company in overlapping circles be named at once?** At least one circle always is, and finishing is blocked, but a company that's only in another may not be named until the first is broken.
-5. **Should combining two people ask when their details disagree?** The kept entry's stand, even a date of birth that's mistyped, and only Undo brings back the other's.
-6. **Should an example be signable?** It is, and its printout doesn't say that it's one. Its made-up details also stay with Jonas Berg if he's given a real person's name.
-7. **Should the stake reader take more, or less?** It refuses "97 133/211%", which the page can show, since that looks like a count of shares ("206/211" works). It reads "1.500" as 1.5%, though some mean 1,500 shares. It has no limit on length, and a stake of 1,500 digits stalls the page for over ten seconds.
+1. **Should the form ask about companies with nearly the same name?** It only asks about people. "Shop" and "Shop." are two companies, so a circle through them shows only as an unexplained share. Asking would also question sister companies with similar names.
+2. **Should the threshold or the unexplained share have a limit?** Neither has. An applicant can choose "more than 100%", or list no people, and finish with nobody's details. The declaration states both figures.
+3. **Should every company in overlapping circles be named at once?** At least one circle always is, and finishing is blocked, but a company that's only in another may not be named until the first is broken.
+4. **Should combining two people ask when their details disagree?** The kept entry's stand, even a date of birth that's mistyped, and only Undo brings back the other's.
+5. **Should an example be signable?** It is, and its printout doesn't say that it's one. Its made-up details also stay with Jonas Berg if he's given a real person's name.
+6. **Should the stake reader take more, or less?** It refuses "97 133/211%", which the page can show, since that looks like a count of shares ("206/211" works). It reads "1.500" as 1.5%, though some mean 1,500 shares. It has no limit on length, and a stake of 1,500 digits stalls the page for over ten seconds.
 
 ## Using it
 
@@ -34,6 +33,7 @@ The page opens on an example, and the Examples menu has two more. Press **Start 
 - Stakes are exact fractions. They're multiplied along each chain, and a person's routes are added up.
 - A rounded figure is marked "≈", and takes more places if two would show it on the wrong side of the threshold.
 - A name means one person or company, whatever its capitals, the width of its gaps or the invisible characters in it. So two people with the same name need something to tell them apart, such as a middle name. The form asks about people's names that are nearly the same, as with a space left out or a Turkish or Greek name in capitals, and can combine them.
+- An unanswered question about two names blocks finishing, and either answer settles it. A form that was signed with one unanswered opens as a draft, and has to be signed again.
 - Circular ownership is named and blocks finishing, even if it's a company that holds its own shares. Until it's broken, the share that goes round it counts as unexplained. Where circles overlap, breaking one may bring another to light.
 - Finishing also needs the business's name, a shareholder, stakes that can be read and come to at most 100% in each company, the details of everyone over the threshold, and no shareholder left half typed.
 - An unexplained share doesn't block finishing. The declaration says how large it is, where it stops, and whether it could put someone over the threshold.
@@ -57,7 +57,8 @@ The claims are in site/src/rules, and hold for each call that returns. That no c
 **Circles and finishing**
 
 - A circle is reported just when there is one, of any length. Each that's reported is a chain of listed holdings that comes back to its start (walk.stet). The sentence that names it is only tested.
-- A declaration is finished just when it's signed, has the names of the business and the signer, and has a shareholder, no circle, no unreadable stake, no company whose stakes total over 100%, and nobody who meets the threshold with a detail missing (declaration.stet). What counts as a filled-in detail, the wording of what's left to do, and that a half-typed shareholder holds up signing are only tested.
+- A declaration is finished just when it's signed, has the names of the business and the signer, and has a shareholder, no circle, no unreadable stake, no company whose stakes total over 100%, no unanswered question about two names, and nobody who meets the threshold with a detail missing (declaration.stet). What counts as a filled-in detail, the wording of what's left to do, and that a half-typed shareholder holds up signing are only tested.
+- Every two parties whose names are alike are asked about, and no others (lookalikes.stet). Which names are alike is only tested.
 
 **Whose details are given**
 

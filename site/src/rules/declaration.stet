@@ -16,20 +16,33 @@ pub type Blocker =
   | no_shareholders
   | unreadable_stake(Holding)
   | overlisted(Company)
+  | doubt(first: Id, second: Id)
   | missing_details(Person)
 
 pub type Declaration {
   pub readonly form: Application,
   pub readonly owned: Ownership,
   pub readonly threshold: Threshold,
+  // The pairs of parties whose names are alike, whether or not they've been told apart.
+  alike: List<(Id, Id)>,
 }
   claim identical(@owned.structure, @form.structure)
   claim @threshold.is_set_by(@form.line, @form.rule)
+  claim every first: Id {
+    every second: Id {
+      @alike.has((first, second)) == lookalikes.is_pair(@form.structure, first, second)
+    }
+  }
 
 pub fn Declaration.new(form: Application) -> Declaration {
   claim identical(result.form, form)
 
-  Declaration { form, owned: Ownership(form.structure), threshold: form.threshold() }
+  Declaration {
+    form,
+    owned: Ownership(form.structure),
+    threshold: form.threshold(),
+    alike: lookalikes.pairs(form.structure),
+  }
 }
 
 // Whether this is a person whom enough of the business reaches, by all routes together.
@@ -80,6 +93,24 @@ pub fn Declaration.within_reach(self) -> List<Person> {
   @other_people().filter(person => @threshold.is_met_by(person.share.plus(unexplained)))
 }
 
+// The questions that haven't been answered, each about two names that may be one party's.
+pub fn Declaration.doubts(self) -> List<(Id, Id)> {
+  claim result.is_empty() == @has_no_doubt()
+
+  @alike.filter(pair => not @form.told_apart.has(pair))
+}
+
+spec fn Declaration.has_no_doubt(self) -> Bool {
+  opaque
+  every first: Id {
+    every second: Id {
+      if lookalikes.is_pair(@form.structure, first, second) {
+        @form.told_apart.has((first, second))
+      }
+    }
+  }
+}
+
 // The faults in who holds what. While there are any, the shares can't be relied on.
 pub fn Declaration.faults(self) -> List<Blocker> {
   claim result.is_empty() == is_faultless(@form.structure)
@@ -103,7 +134,9 @@ pub fn Declaration.blockers(self, today: Date) -> List<Blocker> {
   var found = @faults()
   if @form.structure.party(business).name.is_empty() { found.push(:no_business_name) }
   if @form.structure.holdings.is_empty() { found.push(:no_shareholders) }
-  found + @lacking_details(today).map(person => Blocker.missing_details(person))
+  found
+    + @doubts().map(((first, second)) => Blocker.doubt(first, second))
+    + @lacking_details(today).map(person => Blocker.missing_details(person))
 }
 
 fn Declaration.lacking_details(self, today: Date) -> List<Person> {
@@ -125,6 +158,7 @@ spec fn Declaration.is_complete(self, day: Date) -> Bool {
   is_faultless(@form.structure)
     and @form.structure.parties.get(business)?.name != ""
     and @form.structure.holdings.size > 0
+    and @has_no_doubt()
     and @has_all_details(day)
 }
 

@@ -16,12 +16,33 @@ pub spec fn is_pair(listed: Structure, first: Id, second: Id) -> Bool {
 
 // Each pair has the person who was listed first, and then the other.
 pub fn pairs(listed: Structure) -> List<(Id, Id)> {
+  claim every first: Id {
+    every second: Id {
+      result.has((first, second)) == is_pair(listed, first, second)
+    }
+  }
+
   people = listed.parties.keys().filter(id => listed.is_person(id))
-  names = people.map(id => plain_words(listed.name(id)))
+  names = people.map(id => plain_words(listed.party(id).name))
   var found = List<(Id, Id)>()
-  for later in 0..people.size {
-    for earlier in 0..later {
-      if are_alike(names[earlier], names[later]) { found.push((people[earlier], people[later])) }
+  for later, second in people {
+    invariant every one: Id {
+      every other: Id {
+        found.has((one, other)) == (is_pair(listed, one, other) and people[..later].has(other))
+      }
+    }
+
+    for earlier, first in people {
+      invariant every one: Id {
+        every other: Id {
+          is_done = people[..later].has(other) or (other == second and people[..earlier].has(one))
+          found.has((one, other)) == (is_pair(listed, one, other) and is_done)
+        }
+      }
+
+      prove is_pair(listed, first, second)
+        == (first < second and are_alike(names[earlier], names[later]))
+      if first < second and are_alike(names[earlier], names[later]) { found.push((first, second)) }
     }
   }
 

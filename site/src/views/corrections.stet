@@ -2,13 +2,11 @@
 import icons { Icon }
 import widgets/dialog
 import ../leaving { Unsaved }
-import ../rules/lookalikes
 import ../rules/structure { Id, Party }
 import ../state
 import ./new_shareholder { KindPicker }
 
-pub live doubts =
-  lookalikes.pairs(state.form.structure).filter(pair => not state.form.told_apart.has(pair))
+pub live doubts = state.declared.doubts()
 
 fn correct(id: Id, party: Party) { state.change(it => it.structure.correct(id, party)) }
 

@@ -24,6 +24,10 @@ fn chore_for(blocker: Blocker) -> Chore {
     :no_shareholders => Chore { words, place: "company-{business}" }
     :unreadable_stake(holding) => Chore { words, place: "stake-{holding.id}" }
     :overlisted(company) => Chore { words, place: "company-{company.id}" }
+    :doubt(_, second) => {
+      held = state.form.structure.holdings.first_where(holding => holding.owner == second)
+      Chore { words, place: "company-{held?.company else business}" }
+    }
     :missing_details(person) => Chore { words, step: :people, place: "person-{person.id}" }
   }
 }
