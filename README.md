@@ -34,6 +34,7 @@ The page opens on an example, and the Examples menu has two more. Press **Start 
 - A rounded figure is marked "≈", and takes more places if two would show it on the wrong side of the threshold.
 - A name means one person or company, whatever its capitals, the width of its gaps or the invisible characters in it. So two people with the same name need something to tell them apart, such as a middle name. The form asks about people's names that are nearly the same, as with a space left out or a Turkish or Greek name in capitals, and can combine them.
 - An unanswered question about two names blocks finishing, and either answer settles it. A form that was signed with one unanswered opens as a draft, and has to be signed again.
+- The declaration, its printout and the download (`declared_different`) name each pair that was declared to be different, while both are in the form and their names are alike. The answer stays with the two parties if one is renamed.
 - Circular ownership is named and blocks finishing, even if it's a company that holds its own shares. Until it's broken, the share that goes round it counts as unexplained. Where circles overlap, breaking one may bring another to light.
 - Finishing also needs the business's name, a shareholder, stakes that can be read and come to at most 100% in each company, the details of everyone over the threshold, and no shareholder left half typed.
 - An unexplained share doesn't block finishing. The declaration says how large it is, where it stops, and whether it could put someone over the threshold.
@@ -63,7 +64,7 @@ The claims are in site/src/rules, and hold for each call that returns. That no c
 **Whose details are given**
 
 - A declaration uses its form's own threshold. Its beneficial owners are just the people who meet it, each once (declaration.stet).
-- There's a download just when the declaration is finished. It has the names of the business and the signer, that threshold, the unexplained share, and each person's name and share. It has a person's own details if they meet the threshold, and none of theirs otherwise (report.stet). Its other fields, and the writing of a ratio, are only tested. So is that the page and the printout show details only for the beneficial owners.
+- There's a download just when the declaration is finished. It has the names of the business and the signer, that threshold, the unexplained share, and each person's name and share. It has a person's own details if they meet the threshold, and none of theirs otherwise. It names each pair whose names are alike, and no other pair (report.stet). Its other fields, and the writing of a ratio, are only tested. So is that the page and the printout show details only for the beneficial owners.
 
 **Changes**
 

@@ -111,6 +111,20 @@ spec fn Declaration.has_no_doubt(self) -> Bool {
   }
 }
 
+// The pairs that were declared to be different. An answer only counts while both parties are in the
+// form and their names are alike.
+pub fn Declaration.told_apart(self) -> List<(Id, Id)> {
+  claim every first: Id {
+    every second: Id {
+      result.has((first, second))
+        == (lookalikes.is_pair(@form.structure, first, second)
+          and @form.told_apart.has((first, second)))
+    }
+  }
+
+  @alike.filter(pair => @form.told_apart.has(pair))
+}
+
 // The faults in who holds what. While there are any, the shares can't be relied on.
 pub fn Declaration.faults(self) -> List<Blocker> {
   claim result.is_empty() == is_faultless(@form.structure)

@@ -3,8 +3,9 @@ import json { Json }
 import time { Date }
 import ./declaration { Declaration }
 import ./details { Details }
+import ./lookalikes
 import ./percent { as_ratio }
-import ./structure { business }
+import ./structure { Id, Structure, business }
 import ./threshold { Rule }
 
 data Report is Json {
@@ -14,6 +15,7 @@ data Report is Json {
   threshold: Text,
   threshold_rule: Rule,
   people: List<Person>,
+  declared_different: List<Pair>,
   unexplained: Text,
   note_on_unexplained: Text,
   holdings: List<Holding>,
@@ -21,6 +23,7 @@ data Report is Json {
 
 // Only those who own enough have their details passed on.
 data Person is Json { name: Text, share: Text, details: Details? }
+data Pair is Json { first: Text, second: Text }
 data Holding is Json { owner: Text, stake: Text, company: Text }
 
 // Returns none unless the declaration is finished.
@@ -43,6 +46,7 @@ fn report_on(declared: Declaration) -> Report? {
       and report.threshold_rule == declared.form.rule
       and report.unexplained == as_ratio(declared.owned.unexplained())
       and lists_people(report.people, declared)
+      and lists_lookalikes(report.declared_different, declared)
   }
 
   form = declared.form
@@ -54,6 +58,7 @@ fn report_on(declared: Declaration) -> Report? {
     threshold: as_ratio(declared.threshold.line),
     threshold_rule: declared.threshold.rule,
     people: people(declared),
+    declared_different: declared.told_apart().map(pair => named(form.structure, pair.0, pair.1)),
     unexplained: as_ratio(unexplained),
     note_on_unexplained: if unexplained.is_positive() { form.note_on_unexplained } else { "" },
     holdings: holdings(declared),
@@ -86,6 +91,25 @@ fn people(declared: Declaration) -> List<Person> {
       none
     },
   })
+}
+
+// The provider hears of every two names that are alike, and of no others.
+spec fn lists_lookalikes(sent: [Pair], declared: Declaration) -> Bool {
+  listed = declared.form.structure
+  (every first: Id {
+    every second: Id {
+      if lookalikes.is_pair(listed, first, second) { sent.has(named(listed, first, second)) }
+    }
+  })
+    and every pair in sent {
+      any ids in declared.form.told_apart {
+        lookalikes.is_pair(listed, ids.0, ids.1) and pair == named(listed, ids.0, ids.1)
+      }
+    }
+}
+
+fn named(listed: Structure, first: Id, second: Id) -> Pair {
+  Pair { first: listed.name(first), second: listed.name(second) }
 }
 
 fn holdings(declared: Declaration) -> List<Holding> {

@@ -38,7 +38,7 @@ test "the download has all of the declaration, and nothing else" {
       `"threshold":"1/4","threshold_rule":"more_than",`,
       `"people":[{"name":"Ann","share":"3/10","details":{"born":"1980-03-09",`,
       `"nationality":"Irish","address":"Ann Street","is_politically_exposed":true}},`,
-      `{"name":"Bo","share":"6/25"}],`,
+      `{"name":"Bo","share":"6/25"}],"declared_different":[],`,
       `"unexplained":"23/50","note_on_unexplained":"Staff","holdings":[`,
       `{"owner":"Ann","stake":"1/10","company":"Shop Ltd"},`,
       `{"owner":"Top Ltd","stake":"4/5","company":"Shop Ltd"},`,

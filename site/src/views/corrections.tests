@@ -1,3 +1,4 @@
+import json
 import test_tabs { BrowserTab, css, open_tab }
 import ../steps { add_person, open_example, start_form, two_layers }
 
@@ -165,4 +166,40 @@ test "a form that was signed with a question unanswered is a draft, and has to b
 test "a form that was signed with its question answered is still finished" {
   tab = open_signed_earlier("[[1,2]]")
   expect tab.is_visible("Signed on Jan 4, 2027") and tab.is_visible("Download as JSON")
+}
+
+test "the declaration, its printout and the download name two who were told apart" {
+  set_time_limit(120s)
+  tab = split_person()
+  expect not tab.is_visible("Similar names")
+  tab.click("No, they're different")
+  tab.click("Sign and finish")
+  tab.click("Download as JSON")
+  pair = json.parse(tab.downloads()[0].text()).at("declared_different").item(0)
+  expect pair.at("first").text() == "Bo Wu" and pair.at("second").text() == "B. Wu"
+
+  tab.set_printing(true)
+  expect tab.is_visible("Similar names")
+  expect tab.texts(css(".told-apart li"))
+    == ["Bo Wu and B. Wu were declared to be different people."]
+}
+
+test "a pair isn't mentioned once one of them is removed, or their names are no longer alike" {
+  set_time_limit(120s)
+  tab = split_person()
+  tab.click("No, they're different")
+  tab.click("Shareholders")
+  if each(true, false) {
+    tab.click("Remove B. Wu from Shop")
+  } else {
+    tab.click("Correct B. Wu in Shop")
+    tab.type("Name", "Li Wu")
+    tab.click("Save")
+  }
+
+  tab.click("Declaration")
+  tab.click("Sign and finish")
+  tab.click("Download as JSON")
+  expect not tab.is_visible("Similar names")
+  expect tab.downloads()[0].text().contains(`"declared_different": []`)
 }

@@ -28,6 +28,7 @@ pub view Document() {
       if @owners.is_empty() { <p>"Nobody who is listed owns {@line} of the business."</p> }
       for person in @owners { <Owner person={person}/> }
     </section>
+    <ToldApart/>
     <Register/>
     <footer>
       <p>"I declare that this is true and complete, to the best of my knowledge."</p>
@@ -63,6 +64,24 @@ view Owner(person: Person) {
     </dl>
     <Working person={person}/>
   </div>
+}
+
+view ToldApart() {
+  listed = state.form.structure
+  pairs = state.declared.told_apart()
+
+  if pairs.is_empty() { return }
+
+  <section class="told-apart">
+    <h3>"Similar names"</h3>
+    <ul>
+      for (first, second) in pairs key (first, second) {
+        <li>
+          "{listed.name(first)} and {listed.name(second)} were declared to be different people."
+        </li>
+      }
+    </ul>
+  </section>
 }
 
 // The holdings are given in words too, since a large chart can't be read on paper.
