@@ -1,6 +1,6 @@
 import json
 import test_tabs { BrowserTab, css, open_tab }
-import ../steps { add_person, open_example, start_form, two_layers }
+import ../steps { add_company, add_person, open_example, start_form, two_layers }
 
 with test_tabs
 
@@ -202,4 +202,59 @@ test "a pair isn't mentioned once one of them is removed, or their names are no 
   tab.click("Download as JSON")
   expect not tab.is_visible("Similar names")
   expect tab.downloads()[0].text().contains(`"declared_different": []`)
+}
+
+// "Top Ltd" has 30% directly, and "Top Ltd." has 40% × 70% = 28%. Ann holds half of the first.
+fn split_company() -> BrowserTab {
+  tab = start_form()
+  add_company(tab, "Top Ltd", "30", "Shop")
+  add_company(tab, "Mid", "70", "Shop")
+  add_company(tab, "Top Ltd.", "40", "Mid")
+  add_person(tab, "Ann Lee", "50", "Top Ltd")
+  tab.click("Declaration")
+  tab.type("Your full name", "Cy Diaz")
+  tab
+}
+
+test "a question about two companies blocks finishing, and either answer settles it" {
+  set_time_limit(120s)
+  tab = split_company()
+  expect tab.is_disabled("Sign and finish")
+  expect tab.texts(css(".doubt span")) == ["Are Top Ltd and Top Ltd. the same company?"]
+  tab.click("Say whether Top Ltd and Top Ltd. are the same company.")
+  expect tab.is_focused("Shareholders of Mid")
+
+  tab.click("Yes, add up their shares")
+  expect tab.texts(css(".company h3")) == ["Shop", "Top Ltd", "Mid"]
+  expect tab.texts(css(".position"))[1] == "Layer 1 · owns 58% of the business"
+  tab.click("Declaration")
+  expect tab.texts(css(".shares .share")) == ["29%", "71%"]
+  expect tab.texts(css(".unexplained li")) == [
+    "29% stops at Top Ltd, where 50% of the shares aren't listed.",
+    "42% stops at Mid, where 60% of the shares aren't listed.",
+  ]
+  expect tab.texts(css(".chore")) == ["The details of Ann Lee aren't complete."]
+
+  tab.click("Undo")
+  tab.click("No, they're different")
+  tab.click("Sign and finish")
+  expect tab.texts(css(".stamp")) == ["Signed"]
+  expect tab.texts(css(".shares .share")) == ["15%", "85%"]
+  expect tab.texts(css(".told-apart li"))
+    == ["Top Ltd and Top Ltd. were declared to be different companies."]
+}
+
+test "a stray full stop doesn't hide a circle through the business" {
+  set_time_limit(120s)
+  tab = start_form()
+  add_company(tab, "Top", "60", "Shop")
+  add_company(tab, "Shop.", "50", "Top")
+  expect tab.is_visible("Are Shop and Shop. the same company?")
+  tab.click("Yes, add up their shares")
+  expect tab.value("Name of the business") == "Shop"
+  tab.click("Declaration")
+  tab.type("Your full name", "Cy Diaz")
+  expect tab.texts(css(".chore"))
+    == ["Circular ownership: Shop owns part of Top, which owns part of Shop."]
+  expect tab.is_disabled("Sign and finish")
 }
