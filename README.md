@@ -11,14 +11,13 @@ It's written in Stet, whose pages are experimental. It has only been tried in Ch
 
 ## Questions for the owner
 
-The spec leaves these open. The first two let a declaration be finished without someone's details or with a circle in it, so settle them before a release.
+The spec leaves these open. The first lets a declaration be finished without someone's details, so settle it before a release.
 
-1. **Should the form ask about companies with nearly the same name?** It only asks about people. "Shop" and "Shop." are two companies, so a circle through them shows only as an unexplained share. Asking would also question sister companies with similar names.
-2. **Should the threshold or the unexplained share have a limit?** Neither has. An applicant can choose "more than 100%", or list no people, and finish with nobody's details. The declaration states both figures.
-3. **Should every company in overlapping circles be named at once?** At least one circle always is, and finishing is blocked, but a company that's only in another may not be named until the first is broken.
-4. **Should combining two people ask when their details disagree?** The kept entry's stand, even a date of birth that's mistyped, and only Undo brings back the other's.
-5. **Should an example be signable?** It is, and its printout doesn't say that it's one. Its made-up details also stay with Jonas Berg if he's given a real person's name.
-6. **Should the stake reader take more, or less?** It refuses "97 133/211%", which the page can show, since that looks like a count of shares ("206/211" works). It reads "1.500" as 1.5%, though some mean 1,500 shares. It has no limit on length, and a stake of 1,500 digits stalls the page for over ten seconds.
+1. **Should the threshold or the unexplained share have a limit?** Neither has. An applicant can choose "more than 100%", or list no people, and finish with nobody's details. The declaration states both figures.
+2. **Should every company in overlapping circles be named at once?** At least one circle always is, and finishing is blocked, but a company that's only in another may not be named until the first is broken.
+3. **Should combining two people ask when their details disagree?** The kept entry's stand, even a date of birth that's mistyped, and only Undo brings back the other's.
+4. **Should an example be signable?** It is, and its printout doesn't say that it's one. Its made-up details also stay with Jonas Berg if he's given a real person's name.
+5. **Should the stake reader take more, or less?** It refuses "97 133/211%", which the page can show, since that looks like a count of shares ("206/211" works). It reads "1.500" as 1.5%, though some mean 1,500 shares. It has no limit on length, and a stake of 1,500 digits stalls the page for over ten seconds.
 
 ## Using it
 
@@ -33,6 +32,8 @@ The page opens on an example, and the Examples menu has two more. Press **Start 
 - Stakes are exact fractions. They're multiplied along each chain, and a person's routes are added up.
 - A rounded figure is marked "≈", and takes more places if two would show it on the wrong side of the threshold.
 - A name means one person or company, whatever its capitals, the width of its gaps or the invisible characters in it. So two people with the same name need something to tell them apart, such as a middle name. The form asks about people's names that are nearly the same, as with a space left out or a Turkish or Greek name in capitals, and can combine them.
+- It asks about two companies, the business included, when their names have the same letters and digits in the same order, ignoring capitals and accents, and reading a last word "Limited" as "Ltd". It spots nothing else, so a misspelling, or "Top" and "Top Ltd", stays two companies. A person and a company are never asked about.
+- "Yes" makes two companies one, with the stakes of both. It keeps the business if that's one of them, else the one with shareholders listed, else the one listed first. If both have shareholders listed, one list has to be removed first.
 - An unanswered question about two names blocks finishing, and either answer settles it. A form that was signed with one unanswered opens as a draft, and has to be signed again.
 - The declaration, its printout and the download (`declared_different`) name each pair that was declared to be different, while both are in the form and their names are alike. The answer stays with the two parties if one is renamed.
 - Circular ownership is named and blocks finishing, even if it's a company that holds its own shares. Until it's broken, the share that goes round it counts as unexplained. Where circles overlap, breaking one may bring another to light.
@@ -72,7 +73,7 @@ The claims are in site/src/rules, and hold for each call that returns. That no c
 - Adding a shareholder adds just that holding, for the party that has their name or else a new one. It's refused only for a blank name, a name that the other kind of party has, someone who's already listed there, or a company that has gone, and then nothing changes.
 - Changing a stake changes just that stake, and correcting a party changes just that party. Which corrections are refused is only tested.
 - Removing a holding removes it, the parties that it cuts off from the business, the holdings in them and their details. Everyone else keeps their other holdings, and each other person their details. That the page's buttons call the rules for removing and combining is only tested.
-- Combining two entries hands each holding of one to the other, with its stake as it was, and a "yes" to political exposure in either stands. The kept entry's date of birth, nationality and address stay, where they were filled in. Any two people can be combined, and a person and a company never. A correction only combines with a party of the name and the kind that were asked for. Which companies can, and how the blanks are filled, are only tested.
+- Combining two entries hands each holding of one to the other, with its stake as it was, and a "yes" to political exposure in either stands. The kept entry's date of birth, nationality and address stay, where they were filled in. Any two people can be combined, and a person and a company never. A correction only combines with a party of the name and the kind that were asked for. A "Yes" keeps the entry that the rules above name, and never takes away the business or a list of shareholders. How the blanks are filled is only tested.
 - An edit that changes anything takes away the signature (application.stet). That the edit is then made, and that a refused one saves nothing, are only tested. The compiler checks that only four functions save the form: those for an edit, signing, Undo and Redo (app.stet). A signature has the date that's read as it's made (state.stet). The rest of what those four do is only tested, including that the first calls this rule and that Undo brings back a signature with the form that it was for.
 
 ## What's checked as it runs

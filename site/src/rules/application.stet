@@ -15,7 +15,7 @@ pub data Application {
   rule: Rule = :more_than,
   // Details stay when someone drops under the threshold, in case they go over it again.
   details: Map<Id, Details> = Map(),
-  // Pairs of people who have similar names, but aren't the same.
+  // Pairs of parties that have similar names, but aren't the same.
   told_apart: List<(Id, Id)> = [],
   note_on_unexplained: Text = "",
   signer: Text = "",

@@ -1,20 +1,20 @@
-// Spots one person who may have been typed in two ways. That would split their share in two, and
-// could leave both parts under the threshold.
+// Spots one person or company that may have been typed in two ways. That would split a share in
+// two, and could leave both parts under the threshold, or hide a circle.
 import text_search
 import unicode
 import ./spelling
-import ./structure { Id, Structure }
+import ./structure { Id, Kind, Party, Structure }
 
 // Whether these two have to be asked about. Ids are given out in the order of listing.
 pub spec fn is_pair(listed: Structure, first: Id, second: Id) -> Bool {
   opaque
   first < second
-    and listed.is_person(first)
-    and listed.is_person(second)
-    and are_alike(plain_words(listed.party(first).name), plain_words(listed.party(second).name))
+    and has_name(listed, first)
+    and has_name(listed, second)
+    and are_alike(name_of(listed.party(first)), name_of(listed.party(second)))
 }
 
-// Each pair has the person who was listed first, and then the other.
+// Each pair has the party that was listed first, and then the other.
 pub fn pairs(listed: Structure) -> List<(Id, Id)> {
   claim every first: Id {
     every second: Id {
@@ -22,20 +22,20 @@ pub fn pairs(listed: Structure) -> List<(Id, Id)> {
     }
   }
 
-  people = listed.parties.keys().filter(id => listed.is_person(id))
-  names = people.map(id => plain_words(listed.party(id).name))
+  ids = listed.parties.keys().filter(id => has_name(listed, id))
+  names = ids.map(id => name_of(listed.party(id)))
   var found = List<(Id, Id)>()
-  for later, second in people {
+  for later, second in ids {
     invariant every one: Id {
       every other: Id {
-        found.has((one, other)) == (is_pair(listed, one, other) and people[..later].has(other))
+        found.has((one, other)) == (is_pair(listed, one, other) and ids[..later].has(other))
       }
     }
 
-    for earlier, first in people {
+    for earlier, first in ids {
       invariant every one: Id {
         every other: Id {
-          is_done = people[..later].has(other) or (other == second and people[..earlier].has(one))
+          is_done = ids[..later].has(other) or (other == second and ids[..earlier].has(one))
           found.has((one, other)) == (is_pair(listed, one, other) and is_done)
         }
       }
@@ -49,6 +49,25 @@ pub fn pairs(listed: Structure) -> List<(Id, Id)> {
   found
 }
 
+fn has_name(listed: Structure, id: Id) -> Bool {
+  listed.parties.get(id) is some(party) and not party.name.is_empty()
+}
+
+// `shortened` is the letters with a last word "Limited" read as "Ltd".
+data Name { kind: Kind, words: List<Text>, letters: Text, shortened: Text }
+
+fn name_of(party: Party) -> Name {
+  words = plain_words(party.name)
+  letters = words.join("")
+  shortened = if words.last() == "limited" {
+    words[..words.size - 1].join("") + "ltd"
+  } else {
+    letters
+  }
+
+  Name { kind: party.kind, words, letters, shortened }
+}
+
 // A name's words, without capitals, accents or punctuation.
 fn plain_words(name: Str) -> List<Text> {
   var plain = text_search.fold(spelling.visible(name))
@@ -59,22 +78,22 @@ fn plain_words(name: Str) -> List<Text> {
     .map(word => "{word}")
 }
 
-// Names are alike if they have the same letters, or the same words in any order, or if they differ
-// by initials or middle names.
-fn are_alike(first: [Text], second: [Text]) -> Bool {
-  if first.is_empty() or second.is_empty() { return false }
-  if first.join("") == second.join("") { return true }
+// The rule for companies is the stricter, since sister companies often differ by one word.
+fn are_alike(first: Name, second: Name) -> Bool {
+  claim if result { first.kind == second.kind }
+
+  if first.kind != second.kind { return false }
+  match first.kind {
+    :company => first.letters == second.letters or first.shortened == second.shortened
+    :person => not first.words.is_empty()
+      and not second.words.is_empty()
+      and (first.letters == second.letters or share_words(first.words, second.words))
+  }
+}
+
+// They have the same words in any order, or differ by initials or middle names.
+fn share_words(first: [Text], second: [Text]) -> Bool {
   if first.all(word => second.has(word)) and second.all(word => first.has(word)) { return true }
   first.last() == second.last()
     and (first[0].starts_with(second[0]) or second[0].starts_with(first[0]))
-}
-
-test "the usual ways to vary a name are spotted" {
-  other = each("Jose Garcia", "García, José", "J. García", "José Luis García")
-  expect are_alike(plain_words("José García"), plain_words(other))
-}
-
-test "relatives and namesakes aren't" {
-  other = each("Juan García", "José Moreno", "M. García", "...")
-  expect not are_alike(plain_words("José García"), plain_words(other))
 }

@@ -8,6 +8,16 @@ fn is_asked_about(first: Party, second: Party) -> Bool {
   pairs(listed) == [(id_of(listed, first.name), id_of(listed, second.name))]
 }
 
+test "the usual ways to vary a name are spotted" {
+  other = each("Jose Garcia", "García, José", "J. García", "José Luis García")
+  expect is_asked_about(person("José García"), person(other))
+}
+
+test "relatives and namesakes aren't" {
+  other = each("Juan García", "José Moreno", "M. García", "...")
+  expect not is_asked_about(person("José García"), person(other))
+}
+
 test "companies are asked about just when their letters and digits are the same" {
   (first, second, is_asked) = each(
     ("Société Générale S.A.", "Societe Generale SA", true),

@@ -263,6 +263,29 @@ pub fn Structure.can_combine(self, duplicate: Id, kept: Id) -> Bool {
     and @parties.get(duplicate)?.kind == @parties.get(kept)?.kind
 }
 
+// Says which of two entries for one party is the duplicate, and which is kept. `first` is the one
+// that was listed first.
+pub fn Structure.duplicate_and_kept(self, first: Id, second: Id) -> (Id, Id)? {
+  claim if result is some((duplicate, kept)) { @can_combine(duplicate, kept) }
+  claim if first != second
+      and @parties.has(first)
+      and @parties.get(first)?.kind == @parties.get(second)?.kind {
+    match (@is_leaf(first), @is_leaf(second)) {
+      (_, true) => result == (second, first)
+      (true, false) => result == (first, second)
+      (false, false) => result is none
+    }
+  }
+
+  // Combining never takes away the business, or a list of shareholders.
+  claim if result is some((duplicate, _)) {
+    duplicate != business and every holding in @holdings { holding.company != duplicate }
+  }
+
+  if @can_combine(second, first) { return (second, first) }
+  if @can_combine(first, second) { (first, second) } else { none }
+}
+
 // Giving a party the name of another is a way to say that they're the same. This finds that other.
 pub fn Structure.twin_of(self, id: Id, corrected: Party) -> Id? {
   // Combining with the twin leaves the party that the applicant asked for.

@@ -15,16 +15,31 @@ fn combine(duplicate: Id, kept: Id) { state.change(it => it.combine(duplicate, k
 fn tell_apart(first: Id, second: Id) { state.change(it => it.told_apart.push((first, second))) }
 
 pub view Doubt(first: Id, second: Id) {
-  listed = state.form.structure
+  var was_refused = false
+  live listed = state.form.structure
+  live combined = @listed.duplicate_and_kept(first, second)
+
+  fn say_same() {
+    @was_refused = @combined is none
+    (duplicate, kept) = copy (@combined else return)
+    combine(duplicate, kept)
+  }
 
   <div class="notice doubt">
     <Icon name={icons.users}/>
     <div class="stack" style.--gap="0.5rem">
-      <span>"Are {listed.name(first)} and {listed.name(second)} the same person?"</span>
+      <span>
+        "Are {@listed.name(first)} and {@listed.name(second)} the same {@listed.party(first).kind.name}?"
+      </span>
       <div class="row">
-        <button class="small" on.click={combine(second, first)}>"Yes, add up their shares"</button>
+        <button class="small" on.click={say_same()}>"Yes, add up their shares"</button>
         <button class="small" on.click={tell_apart(first, second)}>"No, they're different"</button>
       </div>
+      if @was_refused and @combined is none {
+        <small class="danger" role="alert">
+          "Both have shareholders listed. Remove one of the two lists first."
+        </small>
+      }
     </div>
   </div>
 }

@@ -258,3 +258,38 @@ test "a stray full stop doesn't hide a circle through the business" {
     == ["Circular ownership: Shop owns part of Top, which owns part of Shop."]
   expect tab.is_disabled("Sign and finish")
 }
+
+test "two companies that both have shareholders are combined only once one list is removed" {
+  set_time_limit(120s)
+  tab = split_company()
+  tab.click("Shareholders")
+  add_person(tab, "Cy Diaz", "100", "Top Ltd.")
+  tab.click("Declaration")
+  saved = tab.stored(:local, "application")
+  tab.click("Yes, add up their shares")
+  expect tab.texts(css(".doubt small"))
+    == ["Both have shareholders listed. Remove one of the two lists first."]
+  expect tab.stored(:local, "application") == saved
+  expect tab.texts(css(".shares .name")) == ["Cy Diaz", "Ann Lee", "Unexplained"]
+  expect tab.texts(css(".shares .share")) == ["28%", "15%", "57%"]
+  expect tab.texts(css(".chore"))[0] == "Say whether Top Ltd and Top Ltd. are the same company."
+
+  tab.click("Shareholders")
+  tab.click("Yes, add up their shares")
+  expect tab.count(css(".doubt small")) == 1
+  tab.click("Remove Ann Lee from Top Ltd")
+  expect tab.count(css(".doubt small")) == 0
+  tab.click("Yes, add up their shares")
+  expect tab.texts(css(".company h3")) == ["Shop", "Top Ltd.", "Mid"]
+  expect tab.texts(css(".shares .share")) == ["58%", "42%"]
+}
+
+test "of two companies with no shareholders, the first is kept, with the stakes of both" {
+  tab = start_form()
+  add_company(tab, "North Light", "20", "Shop")
+  add_company(tab, "Northlight", "30", "Shop")
+  tab.click("Yes, add up their shares")
+  add_person(tab, "Ann Lee", "100", "North Light")
+  expect tab.texts(css(".holding strong")) == ["North Light", "North Light", "Ann Lee"]
+  expect tab.texts(css(".shares .share")) == ["50%", "50%"]
+}

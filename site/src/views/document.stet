@@ -76,8 +76,9 @@ view ToldApart() {
     <h3>"Similar names"</h3>
     <ul>
       for (first, second) in pairs key (first, second) {
+        parties = if listed.is_person(first) { "people" } else { "companies" }
         <li>
-          "{listed.name(first)} and {listed.name(second)} were declared to be different people."
+          "{listed.name(first)} and {listed.name(second)} were declared to be different {parties}."
         </li>
       }
     </ul>
