@@ -1,6 +1,7 @@
 // Correcting a name, and combining two entries that are really one.
 import icons { Icon }
 import widgets/dialog
+import ../entries
 import ../leaving { Unsaved }
 import ../rules/structure { Id, Party }
 import ../state
@@ -22,6 +23,7 @@ pub view Doubt(first: Id, second: Id) {
   fn say_same() {
     @was_refused = @combined is none
     (duplicate, kept) = copy (@combined else return)
+    entries.hand_over(duplicate, kept)
     combine(duplicate, kept)
   }
 

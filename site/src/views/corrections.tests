@@ -293,3 +293,15 @@ test "of two companies with no shareholders, the first is kept, with the stakes 
   expect tab.texts(css(".holding strong")) == ["North Light", "North Light", "Ann Lee"]
   expect tab.texts(css(".shares .share")) == ["50%", "50%"]
 }
+
+test "a half-typed shareholder isn't lost when their company is combined with another" {
+  set_time_limit(120s)
+  tab = split_company()
+  tab.click("Shareholders")
+  tab.click("Add a person to Top Ltd.")
+  tab.type("Full name", "Bo Wu")
+  tab.click("Declaration")
+  tab.click("Yes, add up their shares")
+  tab.click("A shareholder of Top Ltd is typed in, but not added.")
+  expect tab.value("Full name") == "Bo Wu"
+}
