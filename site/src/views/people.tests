@@ -1,5 +1,5 @@
-import test_tabs { css, open_tab, wait }
-import ../steps { fill_in_ann, set_threshold, start_form, two_layers }
+import test_tabs { BrowserTab, css, open_tab, wait }
+import ../steps { add_person, fill_in_ann, set_threshold, start_form, two_layers }
 
 with test_tabs
 
@@ -43,4 +43,53 @@ test "the latest date of birth moves on while the page is open" {
   tab.click("People")
   wait(24h)
   expect tab.attribute("Date of birth of Jonas Berg", "max") == "2027-03-02"
+}
+
+fn three_owners() -> BrowserTab {
+  tab = start_form()
+  add_person(tab, "Ann Lee", "30", "Shop")
+  add_person(tab, "Bo Wu", "25", "Shop")
+  add_person(tab, "Cy Diaz", "1/3", "Shop")
+  tab.click("People")
+  tab
+}
+
+test "those over 25% whom the threshold leaves out are named, on paper and in the download too" {
+  set_time_limit(120s)
+  tab = three_owners()
+  set_threshold(tab, "50")
+  named: List<Text> = ["Cy Diaz, ≈33.33%", "Ann Lee, 30%"]
+  expect tab.texts(css(".left-out li")) == named and tab.count(css(".person")) == 0
+
+  tab.click("Declaration")
+  tab.type("Your full name", "A. Lee")
+  tab.click("Sign and finish")
+  tab.click("Download as JSON")
+  expect tab.downloads()[0]
+    .text()
+    .words()
+    .list()
+    .join("")
+    .contains(
+      `"left_out_by_threshold":[{"name":"CyDiaz","share":"1/3"},{"name":"AnnLee","share":"3/10"}]`
+    )
+
+  tab.set_printing(true)
+  expect tab.is_visible(css(".left-out")) and tab.texts(css(".left-out li")) == named
+  expect tab.texts(css(".left-out p")) == [
+    "Left out by the threshold. These people own more than 25% of the business. Their details aren't given, because the threshold is set to more than 50%.",
+  ]
+}
+
+test "the warning follows the threshold, and goes once it leaves nobody out" {
+  set_time_limit(120s)
+  tab = three_owners()
+  tab.type("Threshold rule", "at least")
+  set_threshold(tab, "1/3")
+  expect tab.texts(css(".person h3")) == ["Cy Diaz"]
+  expect tab.texts(css(".left-out li")) == ["Ann Lee, 30%"]
+  set_threshold(tab, "30")
+  expect tab.count(css(".left-out")) == 0
+  tab.click("Declaration")
+  expect tab.count(css(".left-out")) == 0
 }
