@@ -1,5 +1,9 @@
-import ./application { Application }
+import ./application { Application, Line }
+import ./fraction { Fraction }
 import ./listing { id_of, listing }
+import ./ownership { Ownership }
+import ./stake
+import ./structure { Party }
 
 // Ann has 10% + 25% × 80% = 30%, and Bo has 30% × 80% = 24%. Both have given their details.
 fn signed() -> Application {
@@ -16,15 +20,19 @@ fn signed() -> Application {
   }
 
   for name in ["Ann", "Bo"] {
-    form.details[id_of(form.structure, name)] = Details {
-      born: "1980-03-09",
-      nationality: "Irish",
-      address: "{name} Street",
-      is_politically_exposed: name == "Ann",
-    }
+    form.details[id_of(form.structure, name)] = details_for(name)
   }
 
   form
+}
+
+fn details_for(name: Str) -> Details {
+  Details {
+    born: "1980-03-09",
+    nationality: "Irish",
+    address: "{name} Street",
+    is_politically_exposed: name == "Ann",
+  }
 }
 
 fn download(form: Application) -> Text { to_json(Declaration(form)) else panic("it's finished") }
@@ -59,4 +67,72 @@ test "the note isn't sent once nothing is unexplained" {
   form.structure.set_stake(form.structure.holdings[0].id, "20")
   form.structure.set_stake(form.structure.holdings[3].id, "75")
   expect not download(form).contains("Staff")
+}
+
+// Each stake as it's typed, and as the download should write it.
+const stakes: List<(Text, Text)> = [
+  ("100%", "1"), ("1/2", "1/2"), ("25", "1/4"), ("33 1/3", "1/3"), ("300 of 1,000", "3/10"),
+  ("25.0001%", "250001/1000000"), ("0.001", "1/100000"), ("3/3", "1"),
+]
+
+const parties: List<Text> = ["Shop Ltd", "A Ltd", "B Ltd", "C Ltd", "Ann", "Bo", "Cy"]
+
+// One holding, by the places of its parts in the lists above.
+data Row { company: u8, owner: u8, stake: u8 }
+type Rows = List<Row> where it.size <= 12
+
+// Lists the rows that make no circle and overfill no company, in a form that has everyone's details
+// and is signed. A row may repeat a holder, as it does once two entries are combined.
+fn signed_with(rows: [Row]) -> Application {
+  var form = Application { ..signed(), structure: listing([]), details: Map() }
+  for row in rows {
+    held = row.company % 4
+    company = form.structure.find(parties[held]) else continue
+    name = parties[held + 1 + row.owner % (parties.size - held - 1)]
+    party = if name.ends_with("Ltd") { listing.company(name) } else { listing.person(name) }
+
+    var next = copy form.structure
+    next.add(company, Party { ..party, name: "New" }, stakes[row.stake % stakes.size].0)
+    added = id_of(next, "New")
+    if next.find(name) is some(known) {
+      next.combine(added, known)
+    } else {
+      next.correct(added, party)
+    }
+
+    if not Ownership(next).overlisted().is_empty() { continue }
+    form.details[id_of(next, name)] = details_for(name)
+    form.structure = next
+  }
+
+  form
+}
+
+test "everyone over 25% has their details sent or is named as left out, and nobody else is named" (
+  rows: Rows,
+  line: u8,
+  rule: Rule,
+) {
+  lines = ["0", "24", "25", "25.0001", "30", "1/3", "50", "100"]
+  form = Application {
+    ..signed_with(rows),
+    line: Line.of(lines[line % lines.size]) else panic("it reads"),
+    rule,
+  }
+
+  if form.structure.holdings.is_empty() { return }
+
+  sent = json.decode<Received>(download(form))
+  without_details = sent.people
+    .filter(person => person.details is none and exceeds_a_quarter(person.share))
+    .map(person => Named { name: person.name, share: person.share })
+  expect sent.left_out_by_threshold == without_details
+}
+
+// The download as a provider would read it.
+data Received is Json { people: List<Person>, left_out_by_threshold: List<Named> = [] }
+data Named is Json { name: Text, share: Text }
+
+fn exceeds_a_quarter(ratio: Str) -> Bool {
+  ratio == "1" or stake.parse(ratio).exceeds(Fraction(1, 4))
 }
