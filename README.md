@@ -13,7 +13,7 @@ It's written in Stet, whose pages are experimental. It has only been tried in Ch
 
 The spec leaves these open. The first lets a declaration be finished without someone's details, so settle it before a release.
 
-1. **Should the threshold or the unexplained share have a limit?** Neither has. An applicant can choose "more than 100%", or list no people, and finish with nobody's details. The declaration states both figures.
+1. **Should the unexplained share have a limit?** It has none. An applicant can list no people, and finish with nobody's details. The declaration states the figure.
 2. **Should every company in overlapping circles be named at once?** At least one circle always is, and finishing is blocked, but a company that's only in another may not be named until the first is broken.
 3. **Should combining two people ask when their details disagree?** The kept entry's stand, even a date of birth that's mistyped, and only Undo brings back the other's.
 4. **Should an example be signable?** It is, and its printout doesn't say that it's one. Its made-up details also stay with Jonas Berg if he's given a real person's name.
@@ -30,7 +30,7 @@ The page opens on an example, and the Examples menu has two more. Press **Start 
 ## Its rules
 
 - Stakes are exact fractions. They're multiplied along each chain, and a person's routes are added up.
-- A rounded figure is marked "≈", and takes more places if two would show it on the wrong side of the threshold.
+- A rounded figure is marked "≈", and takes more places if two would show it on the wrong side of the threshold, or, in the warning below, of 25%.
 - A name means one person or company, whatever its capitals, the width of its gaps or the invisible characters in it. So two people with the same name need something to tell them apart, such as a middle name. The form asks about people's names that are nearly the same, as with a space left out or a Turkish or Greek name in capitals, and can combine them.
 - It asks about two companies, the business included, when their names have the same letters and digits in the same order, ignoring capitals and accents, and reading a last word "Limited" as "Ltd". It spots nothing else, so a misspelling, or "Top" and "Top Ltd", stays two companies. A person and a company are never asked about.
 - "Yes" makes two companies one, with the stakes of both. It keeps the business if that's one of them, else the one with shareholders listed, else the one listed first. If both have shareholders listed, one list has to be removed first. A half-typed shareholder moves to the company that's kept, unless that has one too.
@@ -39,6 +39,7 @@ The page opens on an example, and the Examples menu has two more. Press **Start 
 - Circular ownership is named and blocks finishing, even if it's a company that holds its own shares. Until it's broken, the share that goes round it counts as unexplained. Where circles overlap, breaking one may bring another to light.
 - Finishing also needs the business's name, a shareholder, stakes that can be read and come to at most 100% in each company, the details of everyone over the threshold, and no shareholder left half typed.
 - An unexplained share doesn't block finishing. The declaration says how large it is, where it stops, and whether it could put someone over the threshold.
+- If anyone owns more than 25% but doesn't meet the chosen threshold, the People step, the declaration and its printout warn of it, with each such person's name and share. The download names them too (`left_out_by_threshold`). That doesn't block finishing, and their details are neither asked for nor declared.
 - Any change takes away the signature.
 - A half-typed shareholder, correction, business name or threshold isn't saved yet, so the browser asks before the page is closed or reloaded.
 - The details of someone who drops under the threshold are kept, but aren't declared. Removing a person removes their details too.
@@ -65,6 +66,7 @@ The claims are in site/src/rules, and hold for each call that returns. That no c
 **Whose details are given**
 
 - A declaration uses its form's own threshold. Its beneficial owners are just the people who meet it, each once (declaration.stet).
+- In a finished declaration and its download, everyone who owns more than 25% has their details given or is named as left out. Those named are just the people over 25% who don't meet the threshold (declaration.stet, report.stet). That the page and the printout show this warning, and the pairs that were told apart, is only tested.
 - There's a download just when the declaration is finished. It has the names of the business and the signer, that threshold, the unexplained share, and each person's name and share. It has a person's own details if they meet the threshold, and none of theirs otherwise. It names each pair whose names are alike, and no other pair (report.stet). Its other fields, and the writing of a ratio, are only tested. So is that the page and the printout show details only for the beneficial owners.
 
 **Changes**

@@ -34,8 +34,13 @@ test "no line of any step lets a right-to-left name move a figure or another nam
     listed.correct(id_of(listed, was), company(name))
   }
 
+  // There's a question about two names, and a pair that has been told apart.
+  for name in ["ב.", "א."] { listed.add(id_of(listed, "ע"), company(name), "1") }
+  told_apart: List<(Int, Int)> = [(id_of(listed, "א"), id_of(listed, "א."))]
+  form = Application { structure: listed, told_apart }
+
   tab = open_tab("/")
-  tab.store(:local, "application", json.encode(Application { structure: listed }))
+  tab.store(:local, "application", json.encode(each(form, Application { ..form, line: "100%" })))
   var lines = List<Text>()
   for step in Step.all {
     tab.click(step.title)

@@ -17,8 +17,8 @@ pub fn set(company: Id, entry: Entry) { @open[company] = Entry { ..entry, proble
 
 pub fn close(company: Id) { _ = @open.swap_remove(company) }
 
-// When two companies become one, what was being typed carries on in the one that's kept, unless that
-// has typing of its own.
+// When two companies become one, what was being typed carries on in the one that's kept, unless
+// that has typing of its own.
 pub fn hand_over(duplicate: Id, kept: Id) {
   entry = @open.swap_remove(duplicate) else return
   if @open.get(kept)?.is_blank() != false { set(kept, entry) }

@@ -87,6 +87,36 @@ pub fn Declaration.other_people(self) -> List<Person> {
   @owned.people.filter(person => not @threshold.is_met_by(person.share))
 }
 
+pub spec fn Declaration.owns_over_a_quarter(self, id: Id) -> Bool {
+  @form.structure.is_person(id)
+    and 4 * trace.count(@owned.trace.received, id) > @owned.trace.whole.value()
+}
+
+// The people who own more than 25%, but whose details the chosen threshold doesn't ask for.
+pub fn Declaration.left_out(self) -> List<Person> {
+  claim result == @owned.people.filter(
+    person => @owns_over_a_quarter(person.id) and not @owns_enough(person.id)
+  )
+
+  proof shares_tell_who_owns_enough(self)
+  usual = threshold.usual()
+  prove every person in @owned.people {
+    @owns_over_a_quarter(person.id)
+      == usual.is_met_by_units(person.share.top(), person.share.bottom())
+  } by {
+    threshold.units_make_no_difference(
+      usual,
+      person.share,
+      trace.count(@owned.trace.received, person.id),
+      @owned.trace.whole.value(),
+    )
+  }
+
+  @owned.people.filter(
+    person => usual.is_met_by(person.share) and not @threshold.is_met_by(person.share)
+  )
+}
+
 // Those who would own enough if all that's unexplained turned out to be theirs.
 pub fn Declaration.within_reach(self) -> List<Person> {
   unexplained = @owned.unexplained()
@@ -196,6 +226,14 @@ pub fn Declaration.finished_on(self) -> Date? {
   }
 
   claim if result is not none { @owned.is_all_but(@owned.unexplained()) }
+
+  // Nobody who owns more than 25% is passed over in silence.
+  claim every id: Id {
+    if result is some(day) and @owns_over_a_quarter(id) {
+      (@owns_enough(id) and @form.has_every_field_of(id, day))
+        or @left_out().any(person => person.id == id)
+    }
+  }
 
   // Nobody signs for two parties that may be one, without having said that they aren't.
   claim every first: Id {

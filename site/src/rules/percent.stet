@@ -18,9 +18,11 @@ pub fn exact(part: Fraction) -> Text {
 
 // Writes a share to two places, with "≈" if that rounds it. It takes more places where two would
 // put it on, or on the wrong side of, the `line`, 0% or 100%.
-pub fn beside(share: Fraction, line: Fraction) -> Text {
-  if share == line { return exact(share) }
-  near = round_beside(share, [line, fraction.zero(), fraction.one()])
+pub fn beside(share: Fraction, line: Fraction) -> Text { beside_each(share, [line]) }
+
+pub fn beside_each(share: Fraction, lines: [Fraction]) -> Text {
+  if lines.has(share) { return exact(share) }
+  near = round_beside(share, lines + [fraction.zero(), fraction.one()])
   if near.value() == share { exact(share) } else { "≈{near.text()}%" }
 }
 

@@ -15,6 +15,7 @@ data Report is Json {
   threshold: Text,
   threshold_rule: Rule,
   people: List<Person>,
+  left_out_by_threshold: List<LeftOut>,
   declared_different: List<Pair>,
   unexplained: Text,
   note_on_unexplained: Text,
@@ -23,6 +24,7 @@ data Report is Json {
 
 // Only those who own enough have their details passed on.
 data Person is Json { name: Text, share: Text, details: Details? }
+data LeftOut is Json { name: Text, share: Text }
 data Pair is Json { first: Text, second: Text }
 data Holding is Json { owner: Text, stake: Text, company: Text }
 
@@ -49,6 +51,19 @@ fn report_on(declared: Declaration) -> Report? {
       and lists_lookalikes(report.declared_different, declared)
   }
 
+  claim if result is some(report) {
+    report.left_out_by_threshold == declared.left_out()
+      .map(person => LeftOut { name: person.name, share: as_ratio(person.share) })
+  }
+
+  // Nobody who owns more than 25% is passed over in silence.
+  claim every at, person in declared.owned.people {
+    if result is some(report) and declared.owns_over_a_quarter(person.id) {
+      report.people[at].details is not none
+        or report.left_out_by_threshold.any(it => it.name == person.name)
+    }
+  }
+
   form = declared.form
   unexplained = declared.owned.unexplained()
   Report {
@@ -58,6 +73,8 @@ fn report_on(declared: Declaration) -> Report? {
     threshold: as_ratio(declared.threshold.line),
     threshold_rule: declared.threshold.rule,
     people: people(declared),
+    left_out_by_threshold: declared.left_out()
+      .map(person => LeftOut { name: person.name, share: as_ratio(person.share) }),
     declared_different: declared.told_apart().map(pair => named(form.structure, pair.0, pair.1)),
     unexplained: as_ratio(unexplained),
     note_on_unexplained: if unexplained.is_positive() { form.note_on_unexplained } else { "" },

@@ -46,7 +46,7 @@ test "the download has all of the declaration, and nothing else" {
       `"threshold":"1/4","threshold_rule":"more_than",`,
       `"people":[{"name":"Ann","share":"3/10","details":{"born":"1980-03-09",`,
       `"nationality":"Irish","address":"Ann Street","is_politically_exposed":true}},`,
-      `{"name":"Bo","share":"6/25"}],"declared_different":[],`,
+      `{"name":"Bo","share":"6/25"}],"left_out_by_threshold":[],"declared_different":[],`,
       `"unexplained":"23/50","note_on_unexplained":"Staff","holdings":[`,
       `{"owner":"Ann","stake":"1/10","company":"Shop Ltd"},`,
       `{"owner":"Top Ltd","stake":"4/5","company":"Shop Ltd"},`,
@@ -125,13 +125,12 @@ test "everyone over 25% has their details sent or is named as left out, and nobo
   sent = json.decode<Received>(download(form))
   without_details = sent.people
     .filter(person => person.details is none and exceeds_a_quarter(person.share))
-    .map(person => Named { name: person.name, share: person.share })
+    .map(person => LeftOut { name: person.name, share: person.share })
   expect sent.left_out_by_threshold == without_details
 }
 
 // The download as a provider would read it.
-data Received is Json { people: List<Person>, left_out_by_threshold: List<Named> = [] }
-data Named is Json { name: Text, share: Text }
+data Received is Json { people: List<Person>, left_out_by_threshold: List<LeftOut> }
 
 fn exceeds_a_quarter(ratio: Str) -> Bool {
   ratio == "1" or stake.parse(ratio).exceeds(Fraction(1, 4))

@@ -14,6 +14,13 @@ pub Rule is Json
 
 pub data Threshold { line: Fraction, rule: Rule }
 
+// Whatever threshold is chosen, the provider is told of anyone who meets this one.
+pub fn usual() -> Threshold {
+  claim result.line.is_exactly(1, 4) and result.rule == :more_than
+
+  Threshold { line: Fraction(1, 4), rule: :more_than }
+}
+
 // Reads a line from 0% to 100%.
 pub fn parse_line(text: Str) -> Fraction? {
   line = try stake.parse_part(text)

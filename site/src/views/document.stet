@@ -5,6 +5,7 @@ import ../rules/spelling { is_filled_in }
 import ../rules/structure
 import ../state
 import ./chart { Chart }
+import ./left_out { LeftOut }
 import ./shares { Shares }
 import ./working { Working }
 
@@ -27,6 +28,7 @@ pub view Document() {
       <h3>"People who own {@line}"</h3>
       if @owners.is_empty() { <p>"Nobody who is listed owns {@line} of the business."</p> }
       for person in @owners { <Owner person={person}/> }
+      <LeftOut/>
     </section>
     <ToldApart/>
     <Register/>

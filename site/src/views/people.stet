@@ -3,6 +3,7 @@ import avatar { Avatar }
 import ../rules/details { Details }
 import ../rules/ownership { Person }
 import ../state
+import ./left_out { LeftOut }
 import ./working { Working }
 
 pub view People() {
@@ -16,6 +17,7 @@ pub view People() {
       "We need details from each person who owns {@line} of the business, counting every route."
     </p>
   </hgroup>
+  <LeftOut/>
   if @owners.is_empty() {
     <p class="panel">"Nobody listed so far owns {@line}, so there are no details to give."</p>
   }

@@ -93,3 +93,13 @@ test "the warning follows the threshold, and goes once it leaves nobody out" {
   tab.click("Declaration")
   expect tab.count(css(".left-out")) == 0
 }
+
+test "a share in the warning is never rounded onto 25% or the threshold" {
+  set_time_limit(120s)
+  tab = start_form()
+  add_person(tab, "Ann Lee", "25.001", "Shop")
+  add_person(tab, "Bo Wu", "39.999", "Shop")
+  set_threshold(tab, "40")
+  tab.click("People")
+  expect tab.texts(css(".left-out li")) == ["Bo Wu, 39.999%", "Ann Lee, 25.001%"]
+}

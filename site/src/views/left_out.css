@@ -1,0 +1,2 @@
+p { margin: 0 }
+ul { margin: 0.35rem 0 0 }

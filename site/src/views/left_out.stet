@@ -1,0 +1,31 @@
+// A warning about the people who own more than 25%, but whom the threshold lets off.
+import icons { Icon }
+import ../rules/percent
+import ../rules/threshold
+import ../state
+
+pub view LeftOut() {
+  people = state.declared.left_out()
+
+  if people.is_empty() { return }
+
+  (usual, chosen) = (threshold.usual(), state.declared.threshold)
+
+  <div class="notice left-out">
+    <Icon name={icons.triangle_alert}/>
+    <div>
+      <p>
+        <strong>"Left out by the threshold. "</strong>
+        "These people own {usual.text()} of the business. Their details aren't given, because the threshold is set to {chosen.text()}."
+      </p>
+      <ul>
+        for person in people {
+          <li>
+            <bdi>{person.name}</bdi>
+            ", {percent.beside_each(person.share, [usual.line, chosen.line])}"
+          </li>
+        }
+      </ul>
+    </div>
+  </div>
+}
