@@ -67,7 +67,7 @@ The claims are in site/src/rules, and hold for each call that returns. That no c
 
 - A declaration uses its form's own threshold. Its beneficial owners are just the people who meet it, each once (declaration.stet).
 - In a finished declaration and its download, everyone who owns more than 25% has their details given or is named as left out. Those named are just the people over 25% who don't meet the threshold (declaration.stet, report.stet). That the page and the printout show this warning, and the pairs that were told apart, is only tested.
-- There's a download just when the declaration is finished. It has the names of the business and the signer, that threshold, the unexplained share, and each person's name and share. It has a person's own details if they meet the threshold, and none of theirs otherwise. It names each pair whose names are alike, and no other pair (report.stet). Its other fields, and the writing of a ratio, are only tested. So is that the page and the printout show details only for the beneficial owners.
+- There's a download just when the declaration is finished. It has the names of the business and the signer, that threshold, the unexplained share, and each person's name and share. It has a person's own details if they meet the threshold, and none of theirs otherwise. It names each pair whose names are alike, and no other pair. It has every holding that was listed, once, with its two names and its exact stake, and no other (report.stet). Its other fields, and the writing of a ratio, are only tested. So is that the page and the printout show details only for the beneficial owners.
 
 **Changes**
 
@@ -84,9 +84,9 @@ A saved form is checked as it's read. It's called unreadable if it has a person 
 
 ## What's only tested
 
-Everything else is only tested, including the list of routes, whom the unexplained share could put over the threshold, the chart, saving, Undo and all that the page shows. Shares are compared with a slow model on generated structures, and circles with Stet's graph library. Stakes are read, and shares near the threshold written, for generated numbers. The page tests read back figures that were worked out by hand.
+Everything else is only tested, including the list of routes, whom the unexplained share could put over the threshold, the chart, saving, Undo and all that the page shows. Shares are compared with a slow model on generated structures, and circles with Stet's graph library. Downloads are read back for generated forms. Stakes are read, and shares near the threshold written, for generated numbers. The page tests read back figures that were worked out by hand.
 
-slow/plant_slips.py plants 21 slips of kinds that once got past the page tests, and checks that a test fails for each. It takes a few minutes, so `stet test` doesn't run it.
+slow/plant_slips.py plants 25 slips of kinds that once got past the tests, and checks that a test fails for each. It takes a few minutes, so `stet test` doesn't run it.
 
 ## The code
 

@@ -1,5 +1,5 @@
 #!/usr/bin/env python3
-"""Plants slips that once got past the page tests, and checks that a test now fails for each.
+"""Plants slips that once got past the tests, and others like them, and checks that a test now fails for each.
 
 It works on a copy of the project, and takes a few minutes.
 """
@@ -49,10 +49,18 @@ SLIPS = [
      "finishing", "just the signature"),
     ("views/corrections.stet", "it.combine(", "it.structure.combine(",
      "corrections", "the details that were given"),
-    ("views/corrections.stet", "told_apart.has(pair)", "told_apart.any(it => it.0 == pair.0)",
+    ("rules/declaration.stet", "not @form.told_apart.has(pair)", "not @form.told_apart.any(it => it.0 == pair.0)",
      "corrections", "answer for a third"),
     ("views/holding_row.stet", "it.remove_holding(", "it.structure.remove(",
      "shareholders", "a removed person"),
+    ("rules/report.stet", "flows.map(flow => Holding", "flows.filter(it => as_ratio(it.link.stake) != \"1\").map(flow => Holding",
+     "finishing", "wholly owned"),
+    ("rules/report.stet", "flows.map(flow => Holding", "flows.filter(it => it.link.stake.to_length() > 0.001).map(flow => Holding",
+     "../rules/report", "each listed holding"),
+    ("rules/report.stet", "flows.map(flow => Holding", "flows.filter(it => listed.shareholders(it.link.holding.company).size < 4).map(flow => Holding",
+     "../rules/report", "each listed holding"),
+    ("rules/report.stet", "as_ratio(flow.link.stake)", "as_ratio(declared.owned.trace.share_of(flow.link.holding.owner))",
+     "../rules/report", "each listed holding"),
 ]
 
 

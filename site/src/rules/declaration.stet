@@ -226,6 +226,9 @@ pub fn Declaration.finished_on(self) -> Date? {
   }
 
   claim if result is not none { @owned.is_all_but(@owned.unexplained()) }
+  claim if result is not none { @owned.follows_every_holding() } by {
+    ownership.no_holding_is_missed(@owned)
+  }
 
   // Nobody who owns more than 25% is passed over in silence.
   claim every id: Id {

@@ -225,6 +225,14 @@ pub spec fn Ownership.is_all_but(self, rest: Fraction) -> Bool {
   rest.top() >= 0 and sum.top == sum.bottom
 }
 
+// Each listed holding is followed once, with the stake that was typed for it.
+pub spec fn Ownership.follows_every_holding(self) -> Bool {
+  is_permutation(@trace.flows.map(flow => flow.link.holding), @structure.holdings)
+    and every flow in @trace.flows {
+      identical(stake.try_parse(flow.link.holding.stake), some(flow.link.stake))
+    }
+}
+
 // The share of the business that one holding carries, or none if it wasn't followed.
 pub fn Ownership.share_through(self, holding: Holding) -> Fraction? {
   flow = try @trace.flows.first_where(flow => flow.link.holding.id == holding.id)

@@ -31,3 +31,9 @@ test "what's written exactly reads back the same" (top: u8, bottom: u8) {
   part = Fraction(top, bottom % 100 + 1)
   expect stake.parse_part(exact(part)) == part
 }
+
+test "a ratio reads back the same" (top: u64, bottom: u64) {
+  part = Fraction(Int(top / 4), Int(bottom / 4) + 1)
+  written = as_ratio(part)
+  expect stake.parse_part(if written.has('/') { written } else { "{written}/1" }) == part
+}

@@ -5,6 +5,7 @@ import ./declaration { Declaration }
 import ./details { Details }
 import ./lookalikes
 import ./percent { as_ratio }
+import ./stake
 import ./structure { Id, Structure, business }
 import ./threshold { Rule }
 
@@ -49,6 +50,7 @@ fn report_on(declared: Declaration) -> Report? {
       and report.unexplained == as_ratio(declared.owned.unexplained())
       and lists_people(report.people, declared)
       and lists_lookalikes(report.declared_different, declared)
+      and lists_holdings(report.holdings, declared)
   }
 
   claim if result is some(report) {
@@ -129,7 +131,24 @@ fn named(listed: Structure, first: Id, second: Id) -> Pair {
   Pair { first: listed.name(first), second: listed.name(second) }
 }
 
+// Each holding that was listed is there once, with the stake that was typed, and there are no
+// others. They come in the order in which they're followed.
+spec fn lists_holdings(sent: [Holding], declared: Declaration) -> Bool {
+  listed = declared.form.structure
+  in_order = declared.owned.trace.flows.map(flow => flow.link.holding)
+  is_permutation(in_order, listed.holdings)
+    and sent.size == in_order.size
+    and every at, held in in_order {
+      sent[at].owner == listed.name(held.owner)
+        and sent[at].company == listed.name(held.company)
+        and stake.try_parse(held.stake) is some(part)
+        and sent[at].stake == as_ratio(part)
+    }
+}
+
 fn holdings(declared: Declaration) -> List<Holding> {
+  claim if declared.owned.follows_every_holding() { lists_holdings(result, declared) }
+
   listed = declared.form.structure
   declared.owned.trace.flows.map(flow => Holding {
     owner: listed.name(flow.link.holding.owner),

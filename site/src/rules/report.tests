@@ -129,8 +129,28 @@ test "everyone over 25% has their details sent or is named as left out, and nobo
   expect sent.left_out_by_threshold == without_details
 }
 
+test "the download has each listed holding once, with its exact stake" (rows: Rows) {
+  form = signed_with(rows)
+  if form.structure.holdings.is_empty() { return }
+
+  written = Map.of(stakes, it => it)
+  listed = form.structure.holdings.map(
+    held => (
+      form.structure.party(held.owner).name,
+      written.get(held.stake) else panic("it's one of those above"),
+      form.structure.party(held.company).name,
+    )
+  )
+  sent = json.decode<Received>(download(form)).holdings.map(it => (it.owner, it.stake, it.company))
+  expect sent.sorted() == listed.sorted()
+}
+
 // The download as a provider would read it.
-data Received is Json { people: List<Person>, left_out_by_threshold: List<LeftOut> }
+data Received is Json {
+  people: List<Person>,
+  left_out_by_threshold: List<LeftOut>,
+  holdings: List<Holding>,
+}
 
 fn exceeds_a_quarter(ratio: Str) -> Bool {
   ratio == "1" or stake.parse(ratio).exceeds(Fraction(1, 4))

@@ -1,6 +1,8 @@
 import json
 import test_tabs { BrowserTab, css, open_tab, wait }
-import ../steps { add_company, add_person, ready_to_sign, set_threshold, start_form, two_layers }
+import ../steps {
+  add_company, add_person, fill_in_ann, ready_to_sign, set_threshold, start_form, two_layers,
+}
 
 with test_tabs
 
@@ -211,4 +213,21 @@ test "Undo after signing takes back just the signature" {
   tab.click("Undo")
   expect tab.texts(css(".signature")) == ["Not signed yet"]
   expect tab.value("Your full name") == "A. Lee"
+}
+
+test "the download has the holdings of a business that's wholly owned" {
+  set_time_limit(120s)
+  tab = start_form()
+  add_company(tab, "Top", "100", "Shop")
+  add_person(tab, "Ann Lee", "100", "Top")
+  fill_in_ann(tab)
+  tab.click("Declaration")
+  tab.type("Your full name", "A. Lee")
+  tab.click("Sign and finish")
+  tab.click("Download as JSON")
+  expect json.parse(tab.downloads()[0].text()).at("holdings").json()
+    == [
+      `[{"owner":"Top","stake":"1","company":"Shop"},`,
+      `{"owner":"Ann Lee","stake":"1","company":"Top"}]`,
+    ].join("")
 }

@@ -132,3 +132,25 @@ proof fn shares_make_the_whole(owned: Ownership, rest: Fraction) {
     whole,
   )
 }
+
+pub proof fn no_holding_is_missed(owned: Ownership) {
+  require walk.has_no_circle(owned.structure)
+  require every holding in owned.structure.holdings { stake.try_parse(holding.stake) is not none }
+  claim owned.follows_every_holding()
+
+  links = owned.structure.holdings.filter_map(read_link)
+  links_have_the_holdings(owned.structure.holdings)
+  followed_links = owned.trace.flows.map(flow => flow.link)
+  permutation_map(followed_links, links, link => link.holding)
+  prove identical(
+    followed_links.map(link => link.holding),
+    owned.trace.flows.map(flow => flow.link.holding),
+  )
+}
+
+proof fn links_have_the_holdings(holdings: [Holding]) {
+  require every holding in holdings { stake.try_parse(holding.stake) is not none }
+  claim identical(holdings.filter_map(read_link).map(link => link.holding), holdings)
+
+  if holdings.size > 0 { links_have_the_holdings(holdings[..holdings.size - 1]) }
+}
