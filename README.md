@@ -9,40 +9,33 @@ It's written in Stet, whose pages are experimental. It has only been tried in Ch
     stet prove          # proves the claims
     stet release        # writes the site to site/dist
 
-## Questions for the owner
-
-The spec leaves these open. The first lets a declaration be finished without someone's details, so settle it before a release.
-
-1. **Should the unexplained share have a limit?** It has none. An applicant can list no people, and finish with nobody's details. The declaration states the figure.
-2. **Should every company in overlapping circles be named at once?** At least one circle always is, and finishing is blocked, but a company that's only in another may not be named until the first is broken.
-3. **Should combining two people ask when their details disagree?** The kept entry's stand, even a date of birth that's mistyped, and only Undo brings back the other's.
-4. **Should an example be signable?** It is, and its printout doesn't say that it's one. Its made-up details also stay with Jonas Berg if he's given a real person's name.
-5. **Should the stake reader take more, or less?** It refuses "97 133/211%", which the page can show, since that looks like a count of shares ("206/211" works). It reads "1.500" as 1.5%, though some mean 1,500 shares. It has no limit on length, and a stake of 1,500 digits stalls the page for over ten seconds.
-
 ## Using it
 
 The page opens on an example, and the Examples menu has two more. Press **Start your own** for a blank form.
 
 1. **Shareholders.** List who holds the shares. Each company opens a section for its own. A stake can be `25%`, `1/3`, `33 1/3` or `250 of 1,000`, and a bare number is a percentage. The chart follows along, and pointing at someone in it picks out their routes.
 2. **People.** Each person over the threshold gets a section for their details, with the sum behind their share. The threshold starts at "more than 25%". It can be anything from 0% to 100%, and can include the line itself.
-3. **Declaration.** Read the chart, the shares and what's unexplained. Then sign, and print it or download it as JSON.
+3. **Declaration.** Read the chart, the shares and what's unexplained, and answer any question about similar names. Then sign, and print it or download it as JSON.
 
 ## Its rules
 
 - Stakes are exact fractions. They're multiplied along each chain, and a person's routes are added up.
+- A point in a stake is a decimal mark, so "1.500" is 1.5%, and not 1,500 shares. "97 133/211%" is refused, though the page can show it, since it looks like a count of shares ("206/211" works). A stake has no limit on length, and one of 1,500 digits stalls the page for over ten seconds.
 - A rounded figure is marked "≈", and takes more places if two would show it on the wrong side of the threshold, or, in the warning below, of 25%.
 - A name means one person or company, whatever its capitals, the width of its gaps or the invisible characters in it. So two people with the same name need something to tell them apart, such as a middle name. The form asks about people's names that are nearly the same, as with a space left out or a Turkish or Greek name in capitals, and can combine them.
+- When two people are combined, the kept entry's details stand, even if the other's disagree. Its blanks are filled from the other, and a "yes" to political exposure in either stays. Only Undo brings back the rest.
 - It asks about two companies, the business included, when their names have the same letters and digits in the same order, ignoring capitals and accents, and reading a last word "Limited" as "Ltd". It spots nothing else, so a misspelling, or "Top" and "Top Ltd", stays two companies. A person and a company are never asked about.
 - "Yes" makes two companies one, with the stakes of both. It keeps the business if that's one of them, else the one with shareholders listed, else the one listed first. If both have shareholders listed, one list has to be removed first. A half-typed shareholder moves to the company that's kept, unless that has one too.
 - An unanswered question about two names blocks finishing, and either answer settles it. A form that was signed with one unanswered opens as a draft, and has to be signed again.
 - The declaration, its printout and the download (`declared_different`) name each pair that was declared to be different, while both are in the form and their names are alike. The answer stays with the two parties if one is renamed.
 - Circular ownership is named and blocks finishing, even if it's a company that holds its own shares. Until it's broken, the share that goes round it counts as unexplained. Where circles overlap, breaking one may bring another to light.
 - Finishing also needs the business's name, a shareholder, stakes that can be read and come to at most 100% in each company, the details of everyone over the threshold, and no shareholder left half typed.
-- An unexplained share doesn't block finishing. The declaration says how large it is, where it stops, and whether it could put someone over the threshold.
+- An unexplained share doesn't block finishing, even if it's 100%. The declaration says how large it is, where it stops, and whether it could put someone over the threshold.
 - If anyone owns more than 25% but doesn't meet the chosen threshold, the People step, the declaration and its printout warn of it, with each such person's name and share. The download names them too (`left_out_by_threshold`). That doesn't block finishing, and their details are neither asked for nor declared.
 - Any change takes away the signature.
 - A half-typed shareholder, correction, business name or threshold isn't saved yet, so the browser asks before the page is closed or reloaded.
 - The details of someone who drops under the threshold are kept, but aren't declared. Removing a person removes their details too.
+- An example can be signed, and its printout doesn't say that it's one. Its made-up details stay with a person who is renamed.
 
 ## What's proved
 
