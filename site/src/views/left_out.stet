@@ -16,7 +16,7 @@ pub view LeftOut() {
     <div>
       <p>
         <strong>"Left out by the threshold. "</strong>
-        "These people own {usual.text()} of the business. Their details aren't given, because the threshold is set to {chosen.text()}."
+        "Each person named here owns {usual.text()} of the business. Their details aren't given, because the threshold is set to {chosen.text()}."
       </p>
       <ul>
         for person in people {

@@ -77,7 +77,7 @@ test "those over 25% whom the threshold leaves out are named, on paper and in th
   tab.set_printing(true)
   expect tab.is_visible(css(".left-out")) and tab.texts(css(".left-out li")) == named
   expect tab.texts(css(".left-out p")) == [
-    "Left out by the threshold. These people own more than 25% of the business. Their details aren't given, because the threshold is set to more than 50%.",
+    "Left out by the threshold. Each person named here owns more than 25% of the business. Their details aren't given, because the threshold is set to more than 50%.",
   ]
 }
 
