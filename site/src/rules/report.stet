@@ -77,7 +77,7 @@ fn report_on(declared: Declaration) -> Report? {
     people: people(declared),
     left_out_by_threshold: declared.left_out()
       .map(person => LeftOut { name: person.name, share: as_ratio(person.share) }),
-    declared_different: declared.told_apart().map(pair => named(form.structure, pair.0, pair.1)),
+    declared_different: declared_different(declared),
     unexplained: as_ratio(unexplained),
     note_on_unexplained: if unexplained.is_positive() { form.note_on_unexplained } else { "" },
     holdings: holdings(declared),
@@ -125,6 +125,12 @@ spec fn lists_lookalikes(sent: [Pair], declared: Declaration) -> Bool {
         lookalikes.is_pair(listed, ids.0, ids.1) and pair == named(listed, ids.0, ids.1)
       }
     }
+}
+
+fn declared_different(declared: Declaration) -> List<Pair> {
+  claim if declared.finished_on() is not none { lists_lookalikes(result, declared) }
+
+  declared.told_apart().map(pair => named(declared.form.structure, pair.0, pair.1))
 }
 
 fn named(listed: Structure, first: Id, second: Id) -> Pair {
