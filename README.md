@@ -24,8 +24,8 @@ The page opens on an example, and the Examples menu has two more. Press **Start 
 - A rounded figure is marked "≈", and takes more places if two would show it on the wrong side of the threshold, or, in the warning below, of 25%.
 - A name means one person or company, whatever its capitals, the width of its gaps or the invisible characters in it. So two people with the same name need something to tell them apart, such as a middle name. The form asks about people's names that are nearly the same, as with a space left out or a Turkish or Greek name in capitals, and can combine them.
 - When two people are combined, the kept entry's details stand, even if the other's disagree. Its blanks are filled from the other, and a "yes" to political exposure in either stays. Only Undo brings back the rest.
-- It asks about two companies, the business included, when their names have the same letters and digits in the same order, ignoring capitals and accents, and reading a last word "Limited" as "Ltd". It spots nothing else, so a misspelling, or "Top" and "Top Ltd", stays two companies. A person and a company are never asked about.
-- "Yes" makes two companies one, with the stakes of both. It keeps the business if that's one of them, else the one with shareholders listed, else the one listed first. If both have shareholders listed, one list has to be removed first. A half-typed shareholder moves to the company that's kept, unless that has one too.
+- The form asks about two companies, the business included, when their names have the same letters and digits in the same order, ignoring capitals and accents, and reading a last word "Limited" as "Ltd". It spots nothing else, so a misspelling, or "Top" and "Top Ltd", stays two companies. A person and a company are never asked about.
+- "Yes" makes two companies one, with the stakes of both. It keeps the business if that's one of them, else the one with shareholders listed, else the one listed first. If both have shareholders listed, one list has to be removed first. A half-typed shareholder moves to the company that's kept, or is dropped if that has one too.
 - An unanswered question about two names blocks finishing, and either answer settles it. A form that was signed with one unanswered opens as a draft, and has to be signed again.
 - The declaration, its printout and the download (`declared_different`) name each pair that was declared to be different, while both are in the form and their names are alike. The answer stays with the two parties if one is renamed.
 - Circular ownership is named and blocks finishing, even if it's a company that holds its own shares. Until it's broken, the share that goes round it counts as unexplained. Where circles overlap, breaking one may bring another to light.
@@ -54,7 +54,7 @@ The claims are in site/src/rules, and hold for each call that returns. That no c
 
 - A circle is reported just when there is one, of any length. Each that's reported is a chain of listed holdings that comes back to its start (walk.stet). The sentence that names it is only tested.
 - A declaration is finished just when it's signed, has the names of the business and the signer, and has a shareholder, no circle, no unreadable stake, no company whose stakes total over 100%, no unanswered question about two names, and nobody who meets the threshold with a detail missing (declaration.stet). What counts as a filled-in detail, the wording of what's left to do, and that a half-typed shareholder holds up signing are only tested.
-- Every two parties whose names are alike are asked about, and no others (lookalikes.stet). Which names are alike is only tested.
+- The open questions are about just the pairs whose names are alike and that haven't been told apart (lookalikes.stet, declaration.stet). Which names are alike, and that the page shows each question, are only tested.
 
 **Whose details are given**
 

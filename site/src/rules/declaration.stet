@@ -126,6 +126,13 @@ pub fn Declaration.within_reach(self) -> List<Person> {
 // The questions that haven't been answered, each about two names that may be one party's.
 pub fn Declaration.doubts(self) -> List<(Id, Id)> {
   claim result.is_empty() == @has_no_doubt()
+  claim every first: Id {
+    every second: Id {
+      result.has((first, second))
+        == (lookalikes.is_pair(@form.structure, first, second)
+          and not @form.told_apart.has((first, second)))
+    }
+  }
 
   @alike.filter(pair => not @form.told_apart.has(pair))
 }

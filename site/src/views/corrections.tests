@@ -305,3 +305,12 @@ test "a half-typed shareholder isn't lost when their company is combined with an
   tab.click("A shareholder of Top Ltd is typed in, but not added.")
   expect tab.value("Full name") == "Bo Wu"
 }
+
+test "a question that's answered in one tab goes from the other" {
+  set_time_limit(120s)
+  (first, second) = (split_company(), open_tab("/"))
+  expect first.count(css(".doubt")) == 1
+  second.click(each("Yes, add up their shares", "No, they're different"))
+  expect first.count(css(".doubt")) == 0 and not first.screen().contains("Say whether")
+  expect first.texts(css(".shares .share")) == second.texts(css(".shares .share"))
+}
