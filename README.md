@@ -1,6 +1,6 @@
 # Who Owns This Company
 
-A form that tells a payment provider which people stand behind a business. It follows ownership through any number of holding companies, and asks for details from each person who owns enough. It runs in the browser, saves there, and sends nothing anywhere.
+A form that tells a payment provider which people stand behind a business. It follows ownership through any number of holding companies, and asks for details from each person who owns enough or controls it, or else from a senior manager. It runs in the browser, saves there, and sends nothing anywhere.
 
 It's written in Stet, whose pages are experimental. It has only been tried in Chromium.
 
@@ -14,27 +14,46 @@ It's written in Stet, whose pages are experimental. It has only been tried in Ch
 The page opens on an example, and the Examples menu has two more. Press **Start your own** for a blank form.
 
 1. **Shareholders.** List who holds the shares. Each company opens a section for its own. A stake can be `25%`, `1/3`, `33 1/3` or `250 of 1,000`, and a bare number is a percentage. The chart follows along, and pointing at someone in it picks out their routes.
-2. **People.** Each person over the threshold gets a section for their details, with the sum behind their share. The threshold starts at "more than 25%". It can be anything from 0% to 100%, and can include the line itself.
+2. **People.** Each person who has a ground gets one section for their details, with their grounds and the sums behind them. Name anyone who controls the business by other means here, and a senior manager if one is needed. The threshold starts at "more than 25%". It can be anything from 0% to 100%, and can include the line itself.
 3. **Declaration.** Read the chart, the shares and what's unexplained, and answer any question about similar names. Then sign, and print it or download it as JSON.
 
-## Its rules
+## Whose details are needed
+
+There are four grounds. The People step, the declaration and its printout give each in words, and the download lists them under these names, in this order.
+
+- **`ownership`.** Their share meets the threshold. Someone with no holding never does, even at "at least 0%".
+- **`control`.** Their controlled stake is above zero and meets the threshold, or is more than half. A person controls a company when their own stakes in it, and those of the companies that they control, come to more than half. These count in full, unmultiplied. Exactly half isn't control, and a circle can't create it. The controlled stake is that same sum for the business, so a large enough direct holding is both of these grounds.
+- **`other_control`.** They're named as controlling the business by other means, with a description of how. Any number of people can be.
+- **`senior_manager`.** They're named as the senior manager, with a job title, and nobody has another ground. Finishing then needs one. At other times the entry and its details are kept, and can be removed, but aren't asked for or declared.
+
+The last two are roles.
+
+- A role can go to a shareholder or to someone new, but not to a company, so someone who has one can't be corrected to a company. The rules on names below apply, even to a manager who isn't needed.
+- Naming another manager replaces the first. Nobody can be named twice for control by other means, but combining two people keeps the roles of both, with each description.
+- Someone with no holding isn't in the chart or the table of shares. Those two mark each shareholder who has `control` or `other_control`.
+- Control and roles change nobody's share, nor the unexplained share.
+- The companies that are shown behind a controlled stake are those that lead to it, each with all the stakes in it that count for that person.
+- In the download, each person has `controlled_stake` and `grounds`. `control_description` and `job_title` are there just when their ground is, and two descriptions are joined by "; ". Someone with a ground and no holding has the share "0".
+- A form that was signed before control counted stays signed only if it's still complete, and declares the details of the same people. Otherwise it opens as a draft.
+
+## Its other rules
 
 - Stakes are exact fractions. They're multiplied along each chain, and a person's routes are added up.
 - A point in a stake is a decimal mark, so "1.500" is 1.5%, and not 1,500 shares. "97 133/211%" is refused, though the page can show it, since it looks like a count of shares ("206/211" works). A stake has no limit on length, and one of 1,500 digits stalls the page for over ten seconds.
-- A rounded figure is marked "≈", and takes more places if two would show it on the wrong side of the threshold, or, in the warning below, of 25%.
+- A rounded figure is marked "≈", and takes more places if two would show it on the wrong side of the threshold, or, in the warning below, of 25%. A controlled stake is never shown on the wrong side of the threshold, 25% or 50%.
 - A name means one person or company, whatever its capitals, the width of its gaps or the invisible characters in it. So two people with the same name need something to tell them apart, such as a middle name. The form asks about people's names that are nearly the same, as with a space left out or a Turkish or Greek name in capitals, and can combine them.
 - When two people are combined, the kept entry's details stand, even if the other's disagree. Its blanks are filled from the other, and a "yes" to political exposure in either stays. Only Undo brings back the rest.
 - The form asks about two companies, the business included, when their names have the same letters and digits in the same order, ignoring capitals and accents, and reading a last word "Limited" as "Ltd". It spots nothing else, so a misspelling, or "Top" and "Top Ltd", stays two companies. A person and a company are never asked about.
 - "Yes" makes two companies one, with the stakes of both. It keeps the business if that's one of them, else the one with shareholders listed, else the one listed first. If both have shareholders listed, one list has to be removed first. A half-typed shareholder moves to the company that's kept, or is dropped if that has one too.
 - An unanswered question about two names blocks finishing, and either answer settles it. A form that was signed with one unanswered opens as a draft, and has to be signed again.
-- The declaration, its printout and the download (`declared_different`) name each pair that was declared to be different, while both are in the form and their names are alike. The answer stays with the two parties if one is renamed.
+- The declaration, its printout and the download (`declared_different`) name each pair that was declared to be different, while both are in the form and their names are alike. The answer stays with the two parties if one is renamed. A pair isn't named if one of them is only in the form as a manager who isn't needed.
 - Circular ownership is named and blocks finishing, even if it's a company that holds its own shares. Until it's broken, the share that goes round it counts as unexplained. Where circles overlap, breaking one may bring another to light.
-- Finishing also needs the business's name, a shareholder, stakes that can be read and come to at most 100% in each company, the details of everyone over the threshold, and no shareholder left half typed.
+- Finishing also needs the business's name, a shareholder, stakes that can be read and come to at most 100% in each company, someone who has a ground, the details of everyone who has one, the description or job title of each role that's a ground, and no shareholder or role left half typed.
 - An unexplained share doesn't block finishing, even if it's 100%. The declaration says how large it is, where it stops, and whether it could put someone over the threshold.
-- If anyone owns more than 25% but doesn't meet the chosen threshold, the People step, the declaration and its printout warn of it, with each such person's name and share. The download names them too (`left_out_by_threshold`). That doesn't block finishing, and their details are neither asked for nor declared.
+- If anyone's share or controlled stake is more than 25% but they have no ground, the People step, the declaration and its printout warn of it, with each such person's name, and both figures where they differ. The download names them too, with their shares (`left_out_by_threshold`). That doesn't block finishing, and their details are neither asked for nor declared.
 - Any change takes away the signature.
-- A half-typed shareholder, correction, business name or threshold isn't saved yet, so the browser asks before the page is closed or reloaded.
-- The details of someone who drops under the threshold are kept, but aren't declared. Removing a person removes their details too.
+- A half-typed shareholder, role, correction, business name or threshold isn't saved yet, so the browser asks before the page is closed or reloaded.
+- The details of someone who no longer has a ground are kept, but aren't declared. A person leaves the form, with their details, once they have neither a holding nor a role.
 - An example can be signed, and its printout doesn't say that it's one. Its made-up details stay with a person who is renamed.
 
 ## What's proved
