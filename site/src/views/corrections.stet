@@ -4,6 +4,7 @@ import widgets/dialog
 import ../entries
 import ../leaving { Unsaved }
 import ../rules/structure { Id, Party }
+import ../rules/wording
 import ../state
 import ./new_shareholder { KindPicker }
 
@@ -30,9 +31,7 @@ pub view Doubt(first: Id, second: Id) {
   <div class="notice doubt">
     <Icon name={icons.users}/>
     <div class="stack" style.--gap="0.5rem">
-      <span>
-        "Are {@listed.name(first)} and {@listed.name(second)} the same {@listed.party(first).kind.name}?"
-      </span>
+      <span>{wording.blocker_sentence(state.declared, :doubt(first, second))}</span>
       <div class="row">
         <button class="small" on.click={say_same()}>"Yes, add up their shares"</button>
         <button class="small" on.click={tell_apart(first, second)}>"No, they're different"</button>

@@ -117,9 +117,10 @@ test "a question about two people blocks finishing, and either answer settles it
   set_time_limit(120s)
   tab = split_person()
   expect tab.is_disabled("Sign and finish") and tab.is_visible("Before you can finish")
-  tab.click("Say whether Bo Wu and B. Wu are the same person.")
-  expect tab.is_focused(css(".company"))
+  expect tab.texts(css(".finishing :is(.chore, .doubt span)"))
+    == ["Are Bo Wu and B. Wu the same person?"]
 
+  tab.click("Shareholders")
   tab.click("Yes, add up their shares")
   tab.click("Declaration")
   expect tab.texts(css(".shares .share")) == ["29%", "71%"]
@@ -220,10 +221,11 @@ test "a question about two companies blocks finishing, and either answer settles
   set_time_limit(120s)
   tab = split_company()
   expect tab.is_disabled("Sign and finish")
-  expect tab.texts(css(".doubt span")) == ["Are Top Ltd and Top Ltd. the same company?"]
-  tab.click("Say whether Top Ltd and Top Ltd. are the same company.")
-  expect tab.is_focused("Shareholders of Mid")
+  expect tab.texts(css(".finishing :is(.chore, .doubt span)"))
+    == ["Are Top Ltd and Top Ltd. the same company?"]
 
+  tab.click("Shareholders")
+  expect tab.has_text("Shareholders of Mid", "Are Top Ltd and Top Ltd. the same company?")
   tab.click("Yes, add up their shares")
   expect tab.texts(css(".company h3")) == ["Shop", "Top Ltd", "Mid"]
   expect tab.texts(css(".position"))[1] == "Layer 1 · owns 58% of the business"
@@ -272,7 +274,7 @@ test "two companies that both have shareholders are combined only once one list 
   expect tab.stored(:local, "application") == saved
   expect tab.texts(css(".shares .name")) == ["Cy Diaz", "Ann Lee", "Unexplained"]
   expect tab.texts(css(".shares .share")) == ["28%", "15%", "57%"]
-  expect tab.texts(css(".chore"))[0] == "Say whether Top Ltd and Top Ltd. are the same company."
+  expect tab.texts(css(".doubt span")) == ["Are Top Ltd and Top Ltd. the same company?"]
 
   tab.click("Shareholders")
   tab.click("Yes, add up their shares")
@@ -311,6 +313,6 @@ test "a question that's answered in one tab goes from the other" {
   (first, second) = (split_company(), open_tab("/"))
   expect first.count(css(".doubt")) == 1
   second.click(each("Yes, add up their shares", "No, they're different"))
-  expect first.count(css(".doubt")) == 0 and not first.screen().contains("Say whether")
+  expect first.count(css(".doubt")) == 0 and not first.screen().contains("the same company")
   expect first.texts(css(".shares .share")) == second.texts(css(".shares .share"))
 }

@@ -126,7 +126,7 @@ view Unexplained() {
         }
       </ul>
       if @line.is_met_by(@total) {
-        <p>"That's enough for someone who isn't listed to own {@line.text()}."</p>
+        <p>"That's enough for anyone, listed or not, to own {@line.text()}."</p>
       } else if not @within_reach.is_empty() {
         <p>
           "If it were theirs, {locale.list(@within_reach, list_type: :disjunction)} would own {@line.text()}."

@@ -22,7 +22,7 @@ test "the declaration has the chart, the owners' details and what's unexplained"
     "Unexplained: 46%",
     "10% stops at Shop, where 10% of the shares aren't listed.",
     "36% stops at Top, where 45% of the shares aren't listed.",
-    "That's enough for someone who isn't listed to own more than 25%.",
+    "That's enough for anyone, listed or not, to own more than 25%.",
     "It's held by staff.",
   ]
 }

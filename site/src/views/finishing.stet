@@ -14,9 +14,10 @@ import ./corrections { Doubt }
 data Chore { words: Text, step: Step = :shareholders, place: Text }
 
 live chores =
-  state.declared.blockers(state.today).map(blocker => chore_for(blocker)) + unfinished_entries()
+  state.declared.blockers(state.today).filter_map(blocker => chore_for(blocker)) + unfinished_entries()
 
-fn chore_for(blocker: Blocker) -> Chore {
+// A question about two names has no chore, since it's answered right here in the panel.
+fn chore_for(blocker: Blocker) -> Chore? {
   words = wording.blocker_sentence(state.declared, blocker)
   match blocker {
     :circle(circle) => Chore { words, place: "company-{circle.holdings[0].company}" }
@@ -24,10 +25,7 @@ fn chore_for(blocker: Blocker) -> Chore {
     :no_shareholders => Chore { words, place: "company-{business}" }
     :unreadable_stake(holding) => Chore { words, place: "stake-{holding.id}" }
     :overlisted(company) => Chore { words, place: "company-{company.id}" }
-    :doubt(_, second) => {
-      held = state.form.structure.holdings.first_where(holding => holding.owner == second)
-      Chore { words, place: "company-{held?.company else business}" }
-    }
+    :doubt(_, _) => none
     :missing_details(person) => Chore { words, step: :people, place: "person-{person.id}" }
   }
 }
@@ -58,7 +56,7 @@ view SigningForm() {
   fn set_signer(name: Text) { state.change(it => it.signer = name, field: "signer") }
 
   <h3>
-    if @chores.is_empty() { "Ready to sign" } else { "Before you can finish" }
+    if @chores.is_empty() and corrections.doubts.is_empty() { "Ready to sign" } else { "Before you can finish" }
   </h3>
   for at, chore in @chores key at {
     <button class="plain notice chore" on.click={navigation.go_to(chore.step, chore.place)}>
