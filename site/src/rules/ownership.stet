@@ -1,4 +1,5 @@
 // What a structure comes to: each person's share of the business, and what's left unexplained.
+import ./control
 import ./fraction { Fraction }
 import ./stake
 import ./structure { Holding, Id, Structure }
@@ -7,7 +8,7 @@ import ./walk { Circle, Walk }
 
 part proofs/ownership
 
-pub data Person { key id: Id, name: Text, share: Fraction }
+pub data Person { key id: Id, name: Text, share: Fraction, controlled_stake: Fraction }
 
 pub data Company {
   key id: Id,
@@ -53,6 +54,7 @@ pub type Ownership {
     person.share.is_exactly(trace.count(@trace.received, person.id), @trace.whole.value())
   }
   claim every person in @people { @structure.parties.get(person.id)?.name == person.name }
+  claim every person in @people { person.has_controlled_stake_of(@structure) }
   // Each company appears just once too, with the total of the stakes that are listed in it.
   claim every id: Id {
     @companies.count(each => each.id == id) == if @structure.is_company(id) { 1 } else { 0 }
@@ -62,6 +64,12 @@ pub type Ownership {
   // What's unexplained at a company is what it doesn't pass on.
   claim every each in @companies { each.has_rest_of(@trace) }
   claim keeps_within(@trace, @structure)
+
+pub spec fn Person.has_controlled_stake_of(self, listed: Structure) -> Bool {
+  opaque
+  sum = control.controlled_sum(listed.holdings, @id)
+  @controlled_stake.is_exactly(sum.top, sum.bottom)
+}
 
 spec fn Company.has_share_of(self, traced: Trace) -> Bool {
   opaque
@@ -140,11 +148,12 @@ fn people_in(listed: Structure, traced: Trace) -> List<Person> {
   }
 
   claim every person in result { listed.parties.get(person.id)?.name == person.name }
+  claim every person in result { person.has_controlled_stake_of(listed) }
 
   var people = List<Person>()
   for id, party in listed.parties {
     if party.kind == :person {
-      people.push(Person { id, name: party.name, share: traced.share_of(id) })
+      people.push(Person { id, name: party.name, share: traced.share_of(id), controlled_stake: control.controlled_stake(listed.holdings, id) })
     }
   }
 
