@@ -1,4 +1,4 @@
-import test_tabs { open_tab }
+import test_tabs { open_tab, wait }
 
 with test_tabs
 
@@ -25,6 +25,10 @@ test "the browser asks before a reload just when that would lose what's been typ
   tab.click(way)
   tab.type(field, text)
   tab.reload()
+
+  // Until someone scrolls by hand, Chromium jumps to the old place as soon as a step is that long.
+  tab.press("home")
+  wait(1s)
   tab.click(way)
   is_lost = tab.value(field) != text
   expect (field, tab.browser_messages().has("Leave site?")) == (field, is_lost)

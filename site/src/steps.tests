@@ -1,11 +1,22 @@
 // What a person does on the page, for the page tests.
-import test_tabs { BrowserTab, open_tab }
+import json
+import test_tabs { BrowserTab, css, open_tab }
+import ./rules/application { Application }
+import ./rules/structure { Structure }
 
 pub fn start_form() -> BrowserTab {
   tab = open_tab("/")
   tab.click("Start your own")
   tab.type("Name of the business", "Shop")
   tab.press("enter")
+  tab
+}
+
+// Opens the People step of a form that has these shareholders, and the signer's name.
+pub fn open_people(listed: Structure) -> BrowserTab {
+  tab = open_tab("/")
+  tab.store(:local, "application", json.encode(Application { structure: listed, signer: "Al" }))
+  tab.click("People")
   tab
 }
 
@@ -50,10 +61,23 @@ pub fn set_threshold(tab: BrowserTab, line: Str) {
 
 pub fn fill_in_ann(tab: BrowserTab) {
   tab.click("People")
-  tab.type("Date of birth of Ann Lee", "1960-03-09")
-  tab.type("Nationality of Ann Lee", "Irish")
-  tab.type("Home address of Ann Lee", "1 Quay Street")
-  tab.click("No")
+  fill_in(tab, "Ann Lee")
+}
+
+pub fn fill_in(tab: BrowserTab, name: Str) {
+  tab.type("Date of birth of {name}", "1960-03-09")
+  tab.type("Nationality of {name}", "Irish")
+  tab.type("Home address of {name}", "1 Quay Street")
+  tab.click(css("[aria-label='Details of {name}'] label", text: "No"))
+}
+
+// Returns the download, with no space between its parts.
+pub fn sign_and_download(tab: BrowserTab) -> Text {
+  tab.click("Declaration")
+  tab.click("Sign and finish")
+  tab.click("Download as JSON")
+  file = tab.downloads().last() else panic("it was just downloaded")
+  file.text().lines().map(line => line.trim().replace(`": `, `":`)).join("")
 }
 
 pub fn ready_to_sign() -> BrowserTab {

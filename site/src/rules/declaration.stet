@@ -1,6 +1,8 @@
 // What an application declares, and what stops it from being finished.
+import json { Json }
 import time { Date }
 import ./application { Application }
+import ./control
 import ./lookalikes
 import ./ownership { Company, Ownership, Person }
 import ./spelling { is_filled_in }
@@ -18,6 +20,10 @@ pub type Blocker =
   | overlisted(Company)
   | doubt(first: Id, second: Id)
   | missing_details(Person)
+
+// The reasons for which someone's details can be needed, in the order that they're given.
+pub type Ground = ownership | control
+pub Ground is Json
 
 pub type Declaration {
   pub readonly form: Application,
@@ -71,7 +77,55 @@ pub proof fn shares_tell_who_owns_enough(declared: Declaration) {
   }
 }
 
-// The people who own enough for their details to be needed.
+pub spec fn Declaration.controls_enough(self, id: Id) -> Bool {
+  sum = control.controlled_sum(@form.structure.holdings, id)
+  @form.structure.is_person(id)
+    and ((sum.top > 0 and @threshold.is_met_by_units(sum.top, sum.bottom))
+      or 2 * sum.top > sum.bottom)
+}
+
+pub spec fn Declaration.applies_to(self, id: Id, ground: Ground) -> Bool {
+  match ground {
+    :ownership => @owns_enough(id)
+    :control => @controls_enough(id)
+  }
+}
+
+pub spec fn Declaration.has_ground(self, id: Id) -> Bool {
+  any ground: Ground { @applies_to(id, ground) }
+}
+
+pub fn Declaration.applies(self, person: Person, ground: Ground) -> Bool {
+  claim if @owned.people.has(person) { result == @applies_to(person.id, ground) }
+
+  controlled = person.controlled_stake
+  match ground {
+    :ownership => @threshold.is_met_by(person.share)
+    :control => (controlled.is_positive() and @threshold.is_met_by(controlled))
+      or control.is_majority(controlled)
+  }
+}
+
+pub fn Declaration.grounds(self, person: Person) -> List<Ground> {
+  Ground.all.filter(ground => @applies(person, ground))
+}
+
+pub fn Declaration.needs_details(self, person: Person) -> Bool {
+  claim if @owned.people.has(person) { result == @has_ground(person.id) }
+
+  Ground.all.any(ground => @applies(person, ground))
+}
+
+// The people whose details are asked for and declared.
+pub fn Declaration.identified(self) -> List<Person> {
+  claim every id: Id {
+    result.count(person => person.id == id) == if @has_ground(id) { 1 } else { 0 }
+  }
+
+  @owned.people.filter(person => @needs_details(person))
+}
+
+// The people who own enough for that to be a ground.
 pub fn Declaration.beneficial_owners(self) -> List<Person> {
   claim every id: Id {
     result.count(person => person.id == id) == if @owns_enough(id) { 1 } else { 0 }
@@ -92,10 +146,10 @@ pub spec fn Declaration.owns_over_a_quarter(self, id: Id) -> Bool {
     and 4 * trace.count(@owned.trace.received, id) > @owned.trace.whole.value()
 }
 
-// The people who own more than 25%, but whose details the chosen threshold doesn't ask for.
+// The people who own more than 25%, but whose details aren't declared.
 pub fn Declaration.left_out(self) -> List<Person> {
   claim result == @owned.people.filter(
-    person => @owns_over_a_quarter(person.id) and not @owns_enough(person.id)
+    person => @owns_over_a_quarter(person.id) and not @has_ground(person.id)
   )
 
   proof shares_tell_who_owns_enough(self)
@@ -112,9 +166,7 @@ pub fn Declaration.left_out(self) -> List<Person> {
     )
   }
 
-  @owned.people.filter(
-    person => usual.is_met_by(person.share) and not @threshold.is_met_by(person.share)
-  )
+  @owned.people.filter(person => usual.is_met_by(person.share) and not @needs_details(person))
 }
 
 // Those who would own enough if all that's unexplained turned out to be theirs.
@@ -193,15 +245,15 @@ pub fn Declaration.blockers(self, today: Date) -> List<Blocker> {
 fn Declaration.lacking_details(self, today: Date) -> List<Person> {
   claim result.is_empty() == @has_all_details(today)
 
-  owners = @beneficial_owners()
-  prove every person in owners { @owns_enough(person.id) }
+  people = @identified()
+  prove every person in people { @has_ground(person.id) }
   prove every id: Id {
-    if @owns_enough(id) {
-      any person in owners { person.id == id }
+    if @has_ground(id) {
+      any person in people { person.id == id }
     }
   }
 
-  owners.filter(person => not @form.has_details_of(person.id, today))
+  people.filter(person => not @form.has_details_of(person.id, today))
 }
 
 // All that a declaration needs before it's signed, and nothing more.
@@ -216,7 +268,7 @@ spec fn Declaration.is_complete(self, day: Date) -> Bool {
 spec fn Declaration.has_all_details(self, day: Date) -> Bool {
   opaque
   every id: Id {
-    if @owns_enough(id) { @form.has_every_field_of(id, day) }
+    if @has_ground(id) { @form.has_every_field_of(id, day) }
   }
 }
 
@@ -237,10 +289,19 @@ pub fn Declaration.finished_on(self) -> Date? {
     ownership.no_holding_is_missed(@owned)
   }
 
+  // Whoever controls the business through shares gives their details, at every threshold.
+  claim every id: Id {
+    if result is some(day)
+        and @form.structure.is_person(id)
+        and control.is_in_group(@form.structure.holdings, id, business) {
+      @form.has_every_field_of(id, day)
+    }
+  }
+
   // Nobody who owns more than 25% is passed over in silence.
   claim every id: Id {
     if result is some(day) and @owns_over_a_quarter(id) {
-      (@owns_enough(id) and @form.has_every_field_of(id, day))
+      (@has_ground(id) and @form.has_every_field_of(id, day))
         or @left_out().any(person => person.id == id)
     }
   }

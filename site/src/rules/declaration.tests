@@ -1,3 +1,4 @@
+import ./application { Line }
 import ./details { Details }
 import ./listing { id_of, listing }
 import ./threshold { Rule }
@@ -97,4 +98,33 @@ test "a character that can't be seen doesn't hide a circle" {
 test "a signature that can't be seen doesn't finish a declaration" {
   form = Application { ..signed(["Ann, 30, Shop Ltd"]), signer: "\u{200b}" }
   expect Declaration(form).finished_on() is none
+}
+
+fn grounds_of(name: Str, form: Application) -> List<Ground> {
+  declared = Declaration(form)
+  declared.grounds(
+    declared.owned.people.first_where(it => it.name == name) else panic("it's listed")
+  )
+}
+
+test "a controlled stake is a ground if it meets the threshold, or is more than half" {
+  (held, line, rule, is_ground) = each(
+    ("40", "25", Rule.more_than, true),
+    ("40", "40", Rule.at_least, true),
+    ("40", "40", Rule.more_than, false),
+    ("50", "100", Rule.more_than, false),
+    ("50.0001", "100", Rule.more_than, true),
+  )
+  form = Application {
+    ..signed(["Top Ltd, {held}, Shop Ltd", "Ann, 60, Top Ltd"]),
+    line: Line.of(line) else panic("it reads"),
+    rule,
+  }
+
+  expect grounds_of("Ann", form) == if is_ground { [Ground.control] } else { [] }
+}
+
+test "a controlled stake of nothing is no ground, even at a threshold of nothing" {
+  form = signed(["Top Ltd, 40, Shop Ltd", "Ann, 50, Top Ltd"])
+  expect grounds_of("Ann", Application { ..form, line: "0", rule: :at_least }) == [Ground.ownership]
 }

@@ -1,4 +1,4 @@
-// What the provider needs to know about each person who owns enough.
+// What the provider needs to know about each person who has a ground.
 import json { Json }
 import time { Date }
 import ./spelling { is_filled_in }

@@ -51,3 +51,18 @@ fn numbered(number: Int) -> Party {
     else => person("Person {number}")
   }
 }
+
+// Viktor has a majority at every step, but owns only 23.409%. Shop Ltd stands for Meridian.
+pub fn meridian() -> Structure {
+  listing([
+    "Priya Nair, 22, Shop Ltd",
+    "Thomas Berg, 9, Shop Ltd",
+    "Atlas Growth Ltd, 51, Shop Ltd",
+    "Employee Trust Ltd, 8, Shop Ltd",
+    "Big Bank Ltd, 10, Shop Ltd",
+    "Atlas Partners Ltd, 51, Atlas Growth Ltd",
+    "Big Bank Ltd, 49, Atlas Growth Ltd",
+    "Viktor Orlov, 90, Atlas Partners Ltd",
+    "Priya Nair, 10, Atlas Partners Ltd",
+  ])
+}

@@ -153,7 +153,12 @@ fn people_in(listed: Structure, traced: Trace) -> List<Person> {
   var people = List<Person>()
   for id, party in listed.parties {
     if party.kind == :person {
-      people.push(Person { id, name: party.name, share: traced.share_of(id), controlled_stake: control.controlled_stake(listed.holdings, id) })
+      people.push(Person {
+        id,
+        name: party.name,
+        share: traced.share_of(id),
+        controlled_stake: control.controlled_stake(listed.holdings, id),
+      })
     }
   }
 

@@ -1,7 +1,7 @@
 // A finished declaration as JSON, for the provider's systems. Every part is an exact ratio.
 import json { Json }
 import time { Date }
-import ./declaration { Declaration }
+import ./declaration { Declaration, Ground }
 import ./details { Details }
 import ./lookalikes
 import ./percent { as_ratio }
@@ -23,8 +23,15 @@ data Report is Json {
   holdings: List<Holding>,
 }
 
-// Only those who own enough have their details passed on.
-data Person is Json { name: Text, share: Text, details: Details? }
+// Only those who have a ground have their details passed on.
+data Person is Json {
+  name: Text,
+  share: Text,
+  controlled_stake: Text,
+  grounds: List<Ground>,
+  details: Details?,
+}
+
 data LeftOut is Json { name: Text, share: Text }
 data Pair is Json { first: Text, second: Text }
 data Holding is Json { owner: Text, stake: Text, company: Text }
@@ -84,12 +91,14 @@ fn report_on(declared: Declaration) -> Report? {
   }
 }
 
-// Everyone has their own share, and their own details if they own enough, but none otherwise.
+// Everyone has their own figures and grounds, and their own details just if they have a ground.
 spec fn lists_people(sent: [Person], declared: Declaration) -> Bool {
   sent.size == declared.owned.people.size and every at, person in declared.owned.people {
     sent[at].name == person.name
       and sent[at].share == as_ratio(person.share)
-      and if declared.owns_enough(person.id) {
+      and sent[at].controlled_stake == as_ratio(person.controlled_stake)
+      and sent[at].grounds == Ground.all.filter(ground => declared.applies_to(person.id, ground))
+      and if declared.has_ground(person.id) {
         sent[at].details == declared.form.details_of(person.id)
       } else {
         sent[at].details is none
@@ -100,11 +109,12 @@ spec fn lists_people(sent: [Person], declared: Declaration) -> Bool {
 fn people(declared: Declaration) -> List<Person> {
   claim lists_people(result, declared)
 
-  proof declaration.shares_tell_who_owns_enough(declared)
   declared.owned.people.map(person => Person {
     name: person.name,
     share: as_ratio(person.share),
-    details: if declared.threshold.is_met_by(person.share) {
+    controlled_stake: as_ratio(person.controlled_stake),
+    grounds: declared.grounds(person),
+    details: if declared.needs_details(person) {
       declared.form.details_of(person.id)
     } else {
       none

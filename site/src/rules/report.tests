@@ -44,9 +44,11 @@ test "the download has all of the declaration, and nothing else" {
     [
       `{"business":"Shop Ltd","signed_by":"Cy","signed_on":"2027-01-08",`,
       `"threshold":"1/4","threshold_rule":"more_than",`,
-      `"people":[{"name":"Ann","share":"3/10","details":{"born":"1980-03-09",`,
+      `"people":[{"name":"Ann","share":"3/10","controlled_stake":"1/10","grounds":["ownership"],`,
+      `"details":{"born":"1980-03-09",`,
       `"nationality":"Irish","address":"Ann Street","is_politically_exposed":true}},`,
-      `{"name":"Bo","share":"6/25"}],"left_out_by_threshold":[],"declared_different":[],`,
+      `{"name":"Bo","share":"6/25","controlled_stake":"0","grounds":[]}],`,
+      `"left_out_by_threshold":[],"declared_different":[],`,
       `"unexplained":"23/50","note_on_unexplained":"Staff","holdings":[`,
       `{"owner":"Ann","stake":"1/10","company":"Shop Ltd"},`,
       `{"owner":"Top Ltd","stake":"4/5","company":"Shop Ltd"},`,

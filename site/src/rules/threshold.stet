@@ -1,5 +1,6 @@
 // How much of the business a person has to own for their details to be needed.
 import json { Json }
+import ./control
 import ./fraction { Fraction }
 import ./percent
 import ./stake
@@ -70,3 +71,8 @@ pub fn Threshold.text(self) -> Text { "{@rule.words} {percent.exact(@line)}" }
 
 // Writes a share so that it reads as being on its true side of the line.
 pub fn Threshold.show(self, share: Fraction) -> Text { percent.beside(share, @line) }
+
+// Writes a controlled stake so that it reads as being on its true side of 25% and 50% as well.
+pub fn Threshold.show_controlled(self, part: Fraction) -> Text {
+  percent.beside_each(part, [@line, usual().line, control.half()])
+}

@@ -21,7 +21,8 @@ pub fn blocker_sentence(declared: Declaration, blocker: Blocker) -> Text {
       "The stake of {listed.name(held.owner)} in {listed.name(held.company)} needs correcting."
     :overlisted(company) =>
       "The stakes in {company.name} add up to {declared.threshold.show(company.listed)}."
-    :doubt(first, second) => "Are {listed.name(first)} and {listed.name(second)} the same {listed.party(first).kind.name}?"
+    :doubt(first, second) =>
+      "Are {listed.name(first)} and {listed.name(second)} the same {listed.party(first).kind.name}?"
     :missing_details(person) => "The details of {person.name} aren't complete."
   }
 }

@@ -11,8 +11,8 @@ header { display: grid; grid-template-columns: minmax(0, 1fr) auto; align-items:
 .stamp { padding: 0.2rem 0.7rem; border: 3px double; border-radius: 0.4rem; color: var(--gap-ink); rotate: -5deg }
 .stamp.signed { color: var(--over) }
 
-.declared-owner { display: flex; flex-wrap: wrap; align-items: start; gap: 0.5rem 1.5rem; margin-bottom: 0.5rem }
-.declared-owner > :global(dl) { flex: 1 1 18rem }
+.declared-person { display: flex; flex-wrap: wrap; align-items: start; gap: 0.5rem 1.5rem; margin-bottom: 0.5rem }
+.declared-person > :global(dl) { flex: 1 1 18rem }
 h4 { width: 100%; font-size: 1.05rem }
 .facts { display: grid; grid-template-columns: 8.5rem minmax(0, 1fr); gap: 0.25rem 0.5rem; margin: 0 }
 .facts dt { color: var(--muted-foreground) }
@@ -22,5 +22,5 @@ h4 { width: 100%; font-size: 1.05rem }
 
 @media print {
   .document { padding: 0; border: none; background: none }
-  section, footer, .declared-owner { break-inside: avoid }
+  section, footer, .declared-person { break-inside: avoid }
 }

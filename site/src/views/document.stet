@@ -5,9 +5,10 @@ import ../rules/spelling { is_filled_in }
 import ../rules/structure
 import ../state
 import ./chart { Chart }
+import ./grounds { Grounds }
 import ./left_out { LeftOut }
 import ./shares { Shares }
-import ./working { Working }
+import ./working { ControlWorking, Working }
 
 pub view Document() {
   live owners = state.declared.beneficial_owners()
@@ -25,9 +26,10 @@ pub view Document() {
     <section><h3>"Shares of the business"</h3><Shares/></section>
     <Unexplained/>
     <section>
-      <h3>"People who own {@line}"</h3>
+      <h3>"People whose details are declared"</h3>
+      <p class="muted">"The threshold is {@line} of the business, whether owned or controlled."</p>
       if @owners.is_empty() { <p>"Nobody who is listed owns {@line} of the business."</p> }
-      for person in @owners { <Owner person={person}/> }
+      for person in state.declared.identified() { <Identified person={person}/> }
       <LeftOut/>
     </section>
     <ToldApart/>
@@ -44,7 +46,7 @@ pub view Document() {
   </article>
 }
 
-view Owner(person: Person) {
+view Identified(person: Person) {
   given = state.form.details_of(person.id)
   facts: List<(Text, Text)> = [
     ("Date of birth", given.birth_date(state.today).map(day => locale.date(day)) else ""),
@@ -56,8 +58,9 @@ view Owner(person: Person) {
     ),
   ]
 
-  <div class="declared-owner">
+  <div class="declared-person">
     <h4>{person.name}</h4>
+    <Grounds person={person}/>
     <dl class="facts">
       for (label, fact) in facts key label {
         <dt>{label}</dt>
@@ -65,6 +68,7 @@ view Owner(person: Person) {
       }
     </dl>
     <Working person={person}/>
+    if state.declared.applies(person, :control) { <ControlWorking person={person}/> }
   </div>
 }
 

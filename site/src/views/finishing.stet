@@ -13,8 +13,8 @@ import ./corrections { Doubt }
 // `place` is the id of the element where it can be put right.
 data Chore { words: Text, step: Step = :shareholders, place: Text }
 
-live chores =
-  state.declared.blockers(state.today).filter_map(blocker => chore_for(blocker)) + unfinished_entries()
+live chores = state.declared.blockers(state.today).filter_map(blocker => chore_for(blocker))
+  + unfinished_entries()
 
 // A question about two names has no chore, since it's answered right here in the panel.
 fn chore_for(blocker: Blocker) -> Chore? {
@@ -56,7 +56,11 @@ view SigningForm() {
   fn set_signer(name: Text) { state.change(it => it.signer = name, field: "signer") }
 
   <h3>
-    if @chores.is_empty() and corrections.doubts.is_empty() { "Ready to sign" } else { "Before you can finish" }
+    if @chores.is_empty() and corrections.doubts.is_empty() {
+      "Ready to sign"
+    } else {
+      "Before you can finish"
+    }
   </h3>
   for at, chore in @chores key at {
     <button class="plain notice chore" on.click={navigation.go_to(chore.step, chore.place)}>

@@ -1,27 +1,29 @@
-// The second step: a details section for each person who owns enough.
+// The second step: a details section for each person who has a ground.
 import avatar { Avatar }
 import ../rules/details { Details }
 import ../rules/ownership { Person }
 import ../state
+import ./grounds { Grounds }
 import ./left_out { LeftOut }
-import ./working { Working }
+import ./working { ControlWorking, Working }
 
 pub view People() {
-  live owners = state.declared.beneficial_owners()
-  live others = state.declared.other_people()
+  live identified = state.declared.identified()
+  live others =
+    state.declared.other_people().filter(person => not state.declared.needs_details(person))
   live line = state.declared.threshold.text()
 
   <hgroup>
     <h2 id="step-title" tabindex="-1">"Who stands behind it?"</h2>
     <p>
-      "We need details from each person who owns {@line} of the business, counting every route."
+      "We need details from each person who owns {@line} of the business, counting every route, and from whoever controls it. A stake that's held by a company that they control counts in full as their controlled stake."
     </p>
   </hgroup>
   <LeftOut/>
-  if @owners.is_empty() {
+  if @identified.is_empty() {
     <p class="panel">"Nobody listed so far owns {@line}, so there are no details to give."</p>
   }
-  for person in @owners { <PersonSection person={person}/> }
+  for person in @identified { <PersonSection person={person}/> }
   if not @others.is_empty() {
     <section class="panel others">
       <h3>"No details needed"</h3>
@@ -31,6 +33,7 @@ pub view People() {
             <span><bdi>{person.name}</bdi>", {state.declared.threshold.show(person.share)}"</span>
           </summary>
           <Working person={person}/>
+          <ControlWorking person={person}/>
         </details>
       }
     </section>
@@ -55,7 +58,9 @@ view PersonSection(person: Person) {
         <span class="badge warning">"{@missing.size} to fill in"</span>
       }
     </header>
+    <Grounds person={person}/>
     <Working person={person}/>
+    if state.declared.applies(person, :control) { <ControlWorking person={person}/> }
     <form on.submit.prevent={}><DetailsFields person={person}/></form>
   </section>
 }

@@ -1,7 +1,11 @@
-// The sum behind one person's share, with a line for each route.
+// The sums behind one person's share, with a line for each route, and behind their controlled
+// stake.
+import ../rules/control { Bloc }
 import ../rules/ownership { Person }
 import ../rules/percent
 import ../rules/routes { Route }
+import ../rules/stake
+import ../rules/structure { Id, business }
 import ../state
 
 pub view Working(person: Person) {
@@ -38,4 +42,37 @@ view Way(route: Route) {
 fn product(route: Route) -> Text {
   if route.links.size == 1 { return "" }
   "{route.links.map(link => percent.or_ratio(link.stake)).join(" × ")} = "
+}
+
+pub view ControlWorking(person: Person) {
+  live blocs = control.working(state.form.structure.holdings, person.id)
+
+  // A direct holding by itself needs no working.
+  if @blocs.size == 1 and person.controlled_stake == person.share { return }
+
+  <dl class="working control">
+    for bloc in @blocs {
+      <div class.total={bloc.company == business}>
+        <dt>
+          if bloc.company == business { "Controlled stake in " } else { "Controls " }
+          <bdi>{state.form.structure.name(bloc.company)}</bdi>
+        </dt>
+        <dd><Stakes bloc={bloc} person={person.id}/></dd>
+      </div>
+    }
+  </dl>
+}
+
+view Stakes(bloc: Bloc, person: Id) {
+  for at, holding in bloc.holdings {
+    if at > 0 { " + " }
+    {stake.try_parse(holding.stake).map(part => percent.or_ratio(part)) else "?"}
+    if holding.owner == person {
+      " directly"
+    } else {
+      " through "<bdi>{state.form.structure.name(holding.owner)}</bdi>
+    }
+  }
+  if bloc.holdings.size > 1 { " = " }
+  if bloc.holdings.size != 1 { {state.declared.threshold.show_controlled(bloc.total)} }
 }

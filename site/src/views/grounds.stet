@@ -1,0 +1,30 @@
+// Why a person's details are needed, in plain words.
+import ../rules/control
+import ../rules/ownership { Person }
+import ../state
+
+pub view Grounds(person: Person) {
+  line = state.declared.threshold
+
+  <ul class="grounds">
+    for ground in state.declared.grounds(person) key ground {
+      <li>
+        match ground {
+          :ownership => {
+            <strong>"Ownership. "</strong>
+            "They own {line.show(person.share)} of the business, which is {line.text()}."
+          }
+          :control => {
+            reached = if control.is_majority(person.controlled_stake) {
+              "more than half"
+            } else {
+              line.text()
+            }
+            <strong>"Control through shares. "</strong>
+            "They control a stake of {line.show_controlled(person.controlled_stake)} in the business, which is {reached}."
+          }
+        }
+      </li>
+    }
+  </ul>
+}
