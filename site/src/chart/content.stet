@@ -9,7 +9,7 @@ import ../rules/structure { Holding, Id, business }
 import ./layers { Edge }
 
 pub type Role = business | company | over | under | unlisted
-pub data Node { role: Role, name: Text, share: Text }
+pub data Node { role: Role, name: Text, share: Text, is_in_control: Bool = false }
 
 pub type Tone = stake | in_circle | closes_circle | unlisted
 
@@ -42,8 +42,8 @@ pub fn Content.new(declared: Declaration) -> Content {
   }
 
   for person in declared.owned.people {
-    role: Role = if line.is_met_by(person.share) { :over } else { :under }
-    content.add_party(person.id, Node { role, name: person.name, share: line.show(person.share) })
+    role: Role = if declared.applies(person, :ownership) { :over } else { :under }
+    content.add_party(person.id, Node { role, name: person.name, share: line.show(person.share), is_in_control: declared.is_in_control(person) })
   }
 
   for holding in declared.form.structure.holdings { content.add_holding(declared, holding) }

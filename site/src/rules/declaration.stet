@@ -116,6 +116,9 @@ pub fn Declaration.needs_details(self, person: Person) -> Bool {
   Ground.all.any(ground => @applies(person, ground))
 }
 
+// The chart and the table mark these people.
+pub fn Declaration.is_in_control(self, person: Person) -> Bool { @applies(person, :control) }
+
 // The people whose details are asked for and declared.
 pub fn Declaration.identified(self) -> List<Person> {
   claim every id: Id {

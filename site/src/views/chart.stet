@@ -66,6 +66,9 @@ pub view Chart() {
   </Zoomable>
   <small class="muted">
     "A box shows a share of the business, and a ribbon shows a stake in the company below."
+    if @shown.nodes.any(node => node.is_in_control) {
+      " “Control” marks someone whose details are needed for control."
+    }
   </small>
 }
 
@@ -85,6 +88,12 @@ view NodeCard(card: Card) {
     />
     for at, line in lines key at { <text class="node-name" y={top + 13 * at}>{line}</text> }
     <text class="node-share" y={top + 13 * lines.size + 6}>{card.node.share}</text>
+    if card.node.is_in_control {
+      <g class="control-mark" transform="translate(0 {-node_height / 2.0 - 3.0})">
+        <rect x="-27" y="-7.5" width="54" height="15" rx="7.5"/>
+        <text y="3.5">"Control"</text>
+      </g>
+    }
   </g>
 }
 
@@ -102,7 +111,11 @@ view StakeLabel(ribbon: Ribbon) {
 
 // What a screen reader says in place of the picture.
 fn in_words(chart: Content) -> Text {
-  chart.ties
-    .map(tie => "{chart.nodes[tie.owner].name}: {tie.label} of {chart.nodes[tie.company].name}")
-    .join("; ")
+  stakes = chart.ties.map(
+    tie => "{chart.nodes[tie.owner].name}: {tie.label} of {chart.nodes[tie.company].name}"
+  )
+  marks = chart.nodes
+    .filter(node => node.is_in_control)
+    .map(node => "{node.name}: details needed for control")
+  (stakes + marks).join("; ")
 }

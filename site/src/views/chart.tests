@@ -61,3 +61,12 @@ test "a stake that can't be read is drawn as unknown, and its part as not listed
   tab.type("Stake of Bo Wu in Top", "lots")
   expect tab.texts(css(".stake-label")) == ["10%", "80%", "25%", "?", "10%", "75%"]
 }
+
+test "the chart marks those whose details are needed for control, owners or not" {
+  tab = open_tab("/")
+  expect tab.texts(css(".node.is-over .node-name")) == ["Jonas Berg", "Amara Okafor"]
+  expect tab.texts(css(".node:has(.control-mark) .node-name")) == ["Jonas Berg", "Mei Tanaka"]
+  expect (tab.attribute(css(".chart [role=img]"), "aria-label") else "").ends_with(
+    "; Jonas Berg: details needed for control; Mei Tanaka: details needed for control"
+  )
+}

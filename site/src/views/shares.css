@@ -6,6 +6,7 @@
 .is-unexplained { background: var(--hatching) }
 .bar, .swatch { print-color-adjust: exact }
 
+.control-mark { background: color-mix(in srgb, var(--control) 14%, var(--paper)); color: var(--control) }
 .swatch { display: inline-block; width: 0.7rem; height: 0.7rem; border-radius: 0.2rem }
 .owner { display: flex; flex-wrap: wrap; align-items: center; gap: 0 0.5rem }
 .name, .ratio { overflow-wrap: anywhere }
@@ -14,4 +15,4 @@
 
 /* The table shrinks to fit a phone, so that no figure is cut off. */
 .shares :global(table) { min-width: 0 !important; table-layout: auto }
-.shares :global(:is(td, th):first-child) { width: 45% }
+.shares :global(:is(td, th):first-child) { width: 55% }

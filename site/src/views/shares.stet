@@ -3,6 +3,7 @@ import fields
 import icons { Icon }
 import extra/data_table
 import ../rules/fraction { Fraction }
+import ../rules/ownership { Person }
 import ../rules/percent
 import ../rules/wording
 import ../state
@@ -10,7 +11,16 @@ import ../state
 type Standing = over | under | unexplained
 Standing is fields.Fields
 
-data Slice { key id: Text, name: Text, share: Text, ratio: Text, standing: Standing, length: F64 }
+data Slice {
+  key id: Text,
+  name: Text,
+  share: Text,
+  ratio: Text,
+  standing: Standing,
+  length: F64,
+  is_in_control: Bool = false,
+}
+
 Slice is fields.Fields
 
 fn slice(id: Text, name: Text, share: Fraction, standing: Standing) -> Slice {
@@ -25,10 +35,15 @@ fn slice(id: Text, name: Text, share: Fraction, standing: Standing) -> Slice {
   }
 }
 
-live slices = state.declared.beneficial_owners()
-    .map(person => slice("{person.id}", person.name, person.share, :over))
-  + state.declared.other_people()
-    .map(person => slice("{person.id}", person.name, person.share, :under))
+fn slice_of(person: Person, standing: Standing) -> Slice {
+  Slice {
+    ..slice("{person.id}", person.name, person.share, standing),
+    is_in_control: state.declared.is_in_control(person),
+  }
+}
+
+live slices = state.declared.beneficial_owners().map(person => slice_of(person, :over))
+  + state.declared.other_people().map(person => slice_of(person, :under))
   + [slice("unexplained", "Unexplained", state.declared.owned.unexplained(), :unexplained)]
 
 pub view Shares() {
@@ -64,6 +79,7 @@ pub view Shares() {
           <span class="swatch is-{row.standing.name}"></span>
           <span class="name">{row.name}</span>
           if row.standing == :over { <span class="badge primary">"Beneficial owner"</span> }
+          if row.is_in_control { <span class="badge control-mark">"Control"</span> }
         </span>
         "ratio" => <Ratio text={row.ratio}/>
         else => <strong class="share">{row.share}</strong>

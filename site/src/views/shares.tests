@@ -3,7 +3,9 @@ import ../steps { open_example, two_layers }
 
 with test_tabs
 
-fn owning_enough(tab: BrowserTab) -> List<Text> { tab.texts(css(".owner:has(.badge) .name")) }
+fn owning_enough(tab: BrowserTab) -> List<Text> {
+  tab.texts(css(".owner:has(.badge.primary) .name"))
+}
 
 test "each person is listed once with their sum, and then what's unexplained" {
   tab = two_layers()
@@ -47,4 +49,12 @@ test "shares are called provisional while there's a circle" {
   expect tab.count(css(".provisional")) == 0
   open_example(tab, "Going in circles")
   expect tab.has_text(css(".provisional"), "provisional. Circular ownership: Alder Holdings owns")
+}
+
+test "the table marks those whose details are needed for control, owners or not" {
+  tab = open_tab("/")
+  expect owning_enough(tab) == ["Jonas Berg", "Amara Okafor"]
+  expect tab.texts(css(".owner:has(.control-mark) .name")) == ["Jonas Berg", "Mei Tanaka"]
+  tab.type("Threshold in whole percent", "30")
+  expect tab.texts(css(".owner:has(.control-mark) .name")) == ["Jonas Berg"]
 }
