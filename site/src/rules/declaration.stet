@@ -144,32 +144,27 @@ pub fn Declaration.other_people(self) -> List<Person> {
   @owned.people.filter(person => not @threshold.is_met_by(person.share))
 }
 
-pub spec fn Declaration.owns_over_a_quarter(self, id: Id) -> Bool {
+// Whether this is a person whose share or controlled stake is more than 25%.
+pub spec fn Declaration.is_over_a_quarter(self, id: Id) -> Bool {
+  sum = control.controlled_sum(@form.structure.holdings, id)
   @form.structure.is_person(id)
-    and 4 * trace.count(@owned.trace.received, id) > @owned.trace.whole.value()
+    and (4 * trace.count(@owned.trace.received, id) > @owned.trace.whole.value() or 4 * sum.top > sum.bottom)
 }
 
-// The people who own more than 25%, but whose details aren't declared.
+// The people who are over 25%, but whose details aren't declared.
 pub fn Declaration.left_out(self) -> List<Person> {
   claim result == @owned.people.filter(
-    person => @owns_over_a_quarter(person.id) and not @has_ground(person.id)
+    person => @is_over_a_quarter(person.id) and not @has_ground(person.id)
   )
 
-  proof shares_tell_who_owns_enough(self)
-  usual = threshold.usual()
-  prove every person in @owned.people {
-    @owns_over_a_quarter(person.id)
-      == usual.is_met_by_units(person.share.top(), person.share.bottom())
-  } by {
-    threshold.units_make_no_difference(
-      usual,
-      person.share,
-      trace.count(@owned.trace.received, person.id),
-      @owned.trace.whole.value(),
-    )
-  }
+  @owned.people.filter(person => @exceeds_a_quarter(person) and not @needs_details(person))
+}
 
-  @owned.people.filter(person => usual.is_met_by(person.share) and not @needs_details(person))
+fn Declaration.exceeds_a_quarter(self, person: Person) -> Bool {
+  claim if @owned.people.has(person) { result == @is_over_a_quarter(person.id) }
+
+  usual = threshold.usual()
+  usual.is_met_by(person.share) or usual.is_met_by(person.controlled_stake)
 }
 
 // Those who would own enough if all that's unexplained turned out to be theirs.
@@ -301,9 +296,9 @@ pub fn Declaration.finished_on(self) -> Date? {
     }
   }
 
-  // Nobody who owns more than 25% is passed over in silence.
+  // Nobody who owns or controls more than 25% is passed over in silence.
   claim every id: Id {
-    if result is some(day) and @owns_over_a_quarter(id) {
+    if result is some(day) and @is_over_a_quarter(id) {
       (@has_ground(id) and @form.has_every_field_of(id, day))
         or @left_out().any(person => person.id == id)
     }

@@ -65,9 +65,9 @@ fn report_on(declared: Declaration) -> Report? {
       .map(person => LeftOut { name: person.name, share: as_ratio(person.share) })
   }
 
-  // Nobody who owns more than 25% is passed over in silence.
+  // Nobody who owns or controls more than 25% is passed over in silence.
   claim every at, person in declared.owned.people {
-    if result is some(report) and declared.owns_over_a_quarter(person.id) {
+    if result is some(report) and declared.is_over_a_quarter(person.id) {
       report.people[at].details is not none
         or report.left_out_by_threshold.any(it => it.name == person.name)
     }

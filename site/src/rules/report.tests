@@ -126,7 +126,10 @@ test "everyone over 25% has their details sent or is named as left out, and nobo
 
   sent = json.decode<Received>(download(form))
   without_details = sent.people
-    .filter(person => person.details is none and exceeds_a_quarter(person.share))
+    .filter(
+      person => person.details is none
+        and [person.share, person.controlled_stake].any(it => exceeds_a_quarter(it))
+    )
     .map(person => LeftOut { name: person.name, share: person.share })
   expect sent.left_out_by_threshold == without_details
 }
@@ -155,5 +158,5 @@ data Received is Json {
 }
 
 fn exceeds_a_quarter(ratio: Str) -> Bool {
-  ratio == "1" or stake.parse(ratio).exceeds(Fraction(1, 4))
+  ratio == "1" or (ratio != "0" and stake.parse(ratio).exceeds(Fraction(1, 4)))
 }

@@ -1,5 +1,6 @@
 import test_tabs { BrowserTab, css, open_tab, wait }
-import ../steps { add_person, fill_in_ann, set_threshold, start_form, two_layers }
+import ../rules/listing { listing }
+import ../steps { add_person, fill_in_ann, open_people, set_threshold, start_form, two_layers }
 
 with test_tabs
 
@@ -77,7 +78,7 @@ test "those over 25% whom the threshold leaves out are named, on paper and in th
   tab.set_printing(true)
   expect tab.is_visible(css(".left-out")) and tab.texts(css(".left-out li")) == named
   expect tab.texts(css(".left-out p")) == [
-    "Left out by the threshold. Each person named here owns more than 25% of the business. Their details aren't given, because the threshold is set to more than 50%.",
+    "Left out by the threshold. Each person named here owns or controls more than 25% of the business. Their details aren't given, because the threshold is set to more than 50%.",
   ]
 }
 
@@ -102,4 +103,24 @@ test "a share in the warning is never rounded onto 25% or the threshold" {
   set_threshold(tab, "40")
   tab.click("People")
   expect tab.texts(css(".left-out li")) == ["Bo Wu, 39.999%", "Ann Lee, 25.001%"]
+}
+
+test "the warning goes by the controlled stake too, and gives both figures where they differ" {
+  set_time_limit(120s)
+  tab = open_people(listing(["Top Ltd, 40, Shop Ltd", "Ann Lee, 60, Top Ltd"]))
+  expect tab.texts(css(".person h3")) == ["Ann Lee"] and tab.count(css(".left-out")) == 0
+  set_threshold(tab, "40")
+  expect tab.count(css(".person")) == 0
+  expect tab.texts(css(".left-out li"))
+    == ["Ann Lee, who owns 24% and has a controlled stake of 40%"]
+  tab.type("Threshold rule", "at least")
+  expect tab.texts(css(".person h3")) == ["Ann Lee"] and tab.count(css(".left-out")) == 0
+}
+
+test "the warning leaves out an owner who is declared for control, and never rounds onto half" {
+  set_time_limit(120s)
+  tab = open_people(listing(["Ann Lee, 50.001, Shop Ltd", "Bo Wu, 49.999, Shop Ltd"]))
+  set_threshold(tab, "100")
+  expect tab.texts(css(".person h3")) == ["Ann Lee"]
+  expect tab.texts(css(".left-out li")) == ["Bo Wu, 49.999%"]
 }
