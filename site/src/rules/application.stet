@@ -20,6 +20,8 @@ pub data Application {
   note_on_unexplained: Text = "",
   signer: Text = "",
   signed_on: Date? = none,
+  // This is false for a signature that was made when owning enough was the only ground.
+  is_signed_for_all_grounds: Bool = false,
 }
 
 pub Application is Json
@@ -53,7 +55,10 @@ pub fn Application.amend<E>(edit self, make_change: pure fn(edit Application) fa
 
   before = copy self
   make_change(edit self)
-  if self != before { @signed_on = none }
+  if self != before {
+    @signed_on = none
+    @is_signed_for_all_grounds = false
+  }
 }
 
 // Nothing is kept about the people who leave the form with the holding.

@@ -148,14 +148,14 @@ pub fn Declaration.other_people(self) -> List<Person> {
 pub spec fn Declaration.is_over_a_quarter(self, id: Id) -> Bool {
   sum = control.controlled_sum(@form.structure.holdings, id)
   @form.structure.is_person(id)
-    and (4 * trace.count(@owned.trace.received, id) > @owned.trace.whole.value() or 4 * sum.top > sum.bottom)
+    and (4 * trace.count(@owned.trace.received, id) > @owned.trace.whole.value()
+      or 4 * sum.top > sum.bottom)
 }
 
 // The people who are over 25%, but whose details aren't declared.
 pub fn Declaration.left_out(self) -> List<Person> {
-  claim result == @owned.people.filter(
-    person => @is_over_a_quarter(person.id) and not @has_ground(person.id)
-  )
+  claim result
+    == @owned.people.filter(person => @is_over_a_quarter(person.id) and not @has_ground(person.id))
 
   @owned.people.filter(person => @exceeds_a_quarter(person) and not @needs_details(person))
 }
@@ -276,10 +276,26 @@ pub fn Declaration.can_be_signed(self, today: Date) -> Bool {
   @blockers(today).is_empty() and is_filled_in(@form.signer)
 }
 
+// An older signature was for the details of just those who own enough, so it covers nobody else's.
+fn Declaration.signature_covers_everyone(self) -> Bool {
+  claim result == (@form.is_signed_for_all_grounds or @declares_only_owners())
+
+  @form.is_signed_for_all_grounds or @identified().all(person => @applies(person, :ownership))
+}
+
+spec fn Declaration.declares_only_owners(self) -> Bool {
+  opaque
+  every id: Id { @has_ground(id) == @owns_enough(id) }
+}
+
 // A saved signature isn't taken on trust, since anyone can write to the browser's storage.
 pub fn Declaration.finished_on(self) -> Date? {
   claim every day: Date {
-    (result == day) == (@form.signed_on == day and @is_complete(day) and is_filled_in(@form.signer))
+    (result == day)
+      == (@form.signed_on == day
+        and @is_complete(day)
+        and is_filled_in(@form.signer)
+        and (@form.is_signed_for_all_grounds or @declares_only_owners()))
   }
 
   claim if result is not none { @owned.is_all_but(@owned.unexplained()) }
@@ -314,5 +330,5 @@ pub fn Declaration.finished_on(self) -> Date? {
   }
 
   signed_on = try @form.signed_on
-  if @can_be_signed(signed_on) { signed_on } else { none }
+  if @can_be_signed(signed_on) and @signature_covers_everyone() { signed_on } else { none }
 }

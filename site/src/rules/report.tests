@@ -17,6 +17,7 @@ fn signed() -> Application {
     note_on_unexplained: "Staff",
     signer: "Cy",
     signed_on: Date { year: 2027, month: 1, day: 8 },
+    is_signed_for_all_grounds: true,
   }
 
   for name in ["Ann", "Bo"] {

@@ -1,0 +1,56 @@
+// Forms that were signed and saved when owning enough was the only ground.
+import json
+import test_tabs { BrowserTab, css, open_tab }
+import ./rules/listing { id_of, listing, meridian }
+import ./rules/structure { Structure }
+
+with test_tabs
+
+// The text is written out here, so that it has none of the fields that were added since.
+fn open_signed_earlier(listed: Structure, with_details: [Str]) -> BrowserTab {
+  given = `{"born":"1960-03-09","nationality":"Irish","address":"1 Quay Street","is_politically_exposed":false}`
+  details = with_details.map(name => "[{id_of(listed, name)},{given}]").join(",")
+  tab = open_tab("/")
+  tab.store(
+    :local,
+    "application",
+    [
+      `{"number":1,"structure":{"parties":` + json.encode(listed.parties),
+      `,"holdings":` + json.encode(listed.holdings) + `,"next_id":50},`,
+      `"line":"25%","rule":"more_than","details":[` + details + `],"told_apart":[],`,
+      `"note_on_unexplained":"","signer":"Cy Diaz","signed_on":"2027-01-04"}`,
+    ].join(""),
+  )
+  tab.reload()
+  tab.click("Declaration")
+  tab
+}
+
+fn is_draft(tab: BrowserTab) -> Bool {
+  tab.texts(css(".stamp")) == ["Draft"] and not tab.is_visible("Download as JSON")
+}
+
+test "one that now needs more details is a draft, with all its entries" {
+  set_time_limit(120s)
+  tab = open_signed_earlier(meridian(), [])
+  expect is_draft(tab) and tab.count(css(".register bdi")) == 5 + 9
+  expect tab.texts(css(".chore")) == ["The details of Viktor Orlov aren't complete."]
+}
+
+test "one that has those details already is a draft too, until it's signed again" {
+  set_time_limit(120s)
+  tab = open_signed_earlier(meridian(), ["Viktor Orlov"])
+  expect is_draft(tab)
+  tab.click("Sign and finish")
+  tab.click("Undo")
+  expect is_draft(tab)
+  tab.click("Sign and finish")
+  tab.reload()
+  expect tab.is_visible("Signed on Mar 1, 2027") and tab.is_visible("Download as JSON")
+}
+
+test "one that declares the same people as before is still finished" {
+  set_time_limit(120s)
+  tab = open_signed_earlier(listing(["Ann Lee, 100, Shop Ltd"]), ["Ann Lee"])
+  expect tab.is_visible("Signed on Jan 4, 2027") and tab.is_visible("Download as JSON")
+}
