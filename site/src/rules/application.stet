@@ -2,7 +2,7 @@
 import json { Json }
 import time { Date }
 import ./details { Details, Field }
-import ./structure { Id, Structure }
+import ./structure { Id, RoleKind, Structure }
 import ./threshold { Rule, Threshold }
 
 pub type Line = Text where threshold.parse_line(it) is not none
@@ -13,7 +13,7 @@ pub data Application {
   structure: Structure,
   line: Line = "25%",
   rule: Rule = :more_than,
-  // Details stay when someone drops under the threshold, in case they go over it again.
+  // Details stay when someone no longer has a ground, in case they have one again.
   details: Map<Id, Details> = Map(),
   // Pairs of parties that have similar names, but aren't the same.
   told_apart: List<(Id, Id)> = [],
@@ -70,6 +70,33 @@ pub fn Application.remove_holding(edit self, holding_id: Id) {
 
   @structure.remove(holding_id)
   @details.retain((id, _) => @structure.is_person(id))
+}
+
+// Nor about someone who leaves it with their role.
+pub fn Application.remove_role(edit self, role_id: Id) {
+  claim @structure.is_without_role(old @structure, role_id)
+  claim every id: Id {
+    @details.get(id) == if @structure.is_person(id) { (old @details).get(id) } else { none }
+  }
+
+  @structure.dismiss(role_id)
+  @details.retain((id, _) => @structure.is_person(id))
+}
+
+// Naming another manager replaces the last one, but only once the new name has been accepted.
+pub fn Application.appoint(edit self, kind: RoleKind, name: Str, description: Str) {
+  claim if fails { identical(self, old self) }
+  claim @structure.holdings == (old @structure).holdings
+
+  var next = copy self
+  if kind == :senior_manager
+      and @structure.manager() is some(last)
+      and @structure.find(name) != last.person {
+    next.remove_role(last.id)
+  }
+
+  next.structure.appoint(kind, name, description)
+  self = next
 }
 
 pub fn Application.combine(edit self, duplicate: Id, kept: Id) {

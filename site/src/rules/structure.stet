@@ -1,5 +1,5 @@
-// Who holds what, as the applicant has listed it. A name stands for one party wherever it's typed,
-// which is how two routes come to reach the same person.
+// Who holds what and who has a role, as the applicant has listed it. A name stands for one party
+// wherever it's typed, which is how two routes come to reach the same person.
 import graph
 import json { Json }
 import ./spelling { name_key, tidy }
@@ -15,9 +15,16 @@ pub data Party { name: Text, kind: Kind }
 // `owner` holds a stake in `company`. The stake is kept as it was typed, so it may not read yet.
 pub data Holding { key id: Id, company: Id, owner: Id, stake: Text }
 
+pub type RoleKind = other_control | senior_manager
+
+// `description` says how the person controls the business, or is a manager's job title.
+pub data Role { key id: Id, kind: RoleKind, person: Id, description: Text }
+
 pub Kind is Json
 pub Party is Json
 pub Holding is Json
+pub RoleKind is Json
+pub Role is Json
 
 pub table Refusal  | advice: Str {
   no_name          | "Enter a name."
@@ -25,12 +32,16 @@ pub table Refusal  | advice: Str {
   is_a_company     | "A company in this form already has that name."
   already_listed   | "They're already listed here. Change their stake instead."
   has_shareholders | "Remove this company's shareholders first."
+  not_a_person     | "That's a company, and only a person can have a role."
+  already_named    | "They already have this role."
+  has_role         | "A company can't have a role. Remove their role on the People step first."
   gone             | "That's no longer in the form."
 }
 
 pub type Structure {
   pub readonly parties: Map<Id, Party>,
   pub readonly holdings: List<Holding>,
+  pub readonly roles: List<Role> = [],
   next_id: Id,
 }
   // Nobody is in the form twice under one name.
@@ -52,6 +63,17 @@ pub type Structure {
   }
   claim every id, _ in @parties { id < @next_id }
   claim every holding in @holdings { holding.id < @next_id }
+  // Only a person has a role, an id picks out one role, and there's at most one manager.
+  claim every role in @roles {
+    @parties.get(role.person)?.kind == :person and role.id < @next_id
+  }
+  // allow(slow-guard): so are the roles.
+  claim every later in 0..@roles.size {
+    every earlier in 0..later {
+      @roles[earlier].id != @roles[later].id
+        and (@roles[earlier].kind != :senior_manager or @roles[later].kind != :senior_manager)
+    }
+  }
 
 pub Structure is Json
 
@@ -71,6 +93,15 @@ pub fn Structure.name(self, id: Id) -> Text {
 
 pub fn Structure.is_person(self, id: Id) -> Bool { @parties.get(id)?.kind == :person }
 pub spec fn Structure.is_company(self, id: Id) -> Bool { @parties.get(id)?.kind == :company }
+
+pub fn Structure.has_holding(self, id: Id) -> Bool { @holdings.any(holding => holding.owner == id) }
+pub fn Structure.has_role(self, id: Id) -> Bool { @roles.any(role => role.person == id) }
+
+pub fn Structure.is_named_as(self, id: Id, kind: RoleKind) -> Bool {
+  @roles.any(role => role.person == id and role.kind == kind)
+}
+
+pub fn Structure.manager(self) -> Role? { @roles.first_where(role => role.kind == :senior_manager) }
 
 pub fn Structure.find(self, name: Str) -> Id? {
   claim if result is some(id) {
@@ -125,6 +156,7 @@ pub fn Structure.add(edit self, company: Id, shareholder: Party, stake: Str) {
   }
 
   claim every id, party in old @parties { @parties.get(id) == party }
+  claim @roles == old @roles
 
   name = tidy(shareholder.name)
   if name.is_empty() { fail Refusal.no_name }
@@ -159,6 +191,7 @@ spec fn Structure.can_list(self, company: Id, shareholder: Party) -> Bool {
 
 pub fn Structure.set_stake(edit self, holding_id: Id, stake: Str) {
   claim identical(@parties, old @parties) and @holdings.size == old @holdings.size
+  claim @roles == old @roles
   claim every at, was in old @holdings {
     @holdings[at] == if was.id == holding_id { Holding { ..was, stake } } else { was }
   }
@@ -167,7 +200,8 @@ pub fn Structure.set_stake(edit self, holding_id: Id, stake: Str) {
   @holdings[at].stake = stake
 }
 
-// Removes a holding, along with every party that was linked to the business only through it.
+// Removes a holding, along with every party that was linked to the business only through it and has
+// no role.
 pub fn Structure.remove(edit self, holding_id: Id) {
   claim @is_without(old self, holding_id)
 
@@ -175,7 +209,7 @@ pub fn Structure.remove(edit self, holding_id: Id) {
   linked = @linked_parties()
   spec others = @holdings
   @holdings.retain(holding => linked.has(holding.company) and linked.has(holding.owner))
-  @parties.retain((id, _) => linked.has(id))
+  @parties.retain((id, _) => linked.has(id) or @roles.any(role => role.person == id))
   proof filter_same(
     others,
     it => linked.has(it.company) and linked.has(it.owner),
@@ -183,12 +217,15 @@ pub fn Structure.remove(edit self, holding_id: Id) {
   )
 }
 
-// Whether this is `before` less one holding, and less just those whom that cuts off.
+// Whether this is `before` less one holding, and less just those without a role whom that cuts off.
 pub spec fn Structure.is_without(self, before: Structure, holding_id: Id) -> Bool {
   others = before.holdings.filter(holding => holding.id != holding_id)
-  @holdings == others.filter(holding => @parties.has(holding.company)) and every id: Id {
-    @parties.get(id) == if is_linked(others, id) { before.parties.get(id) } else { none }
-  }
+  @roles == before.roles
+    and @holdings == others.filter(holding => @parties.has(holding.company))
+    and every id: Id {
+      @parties.get(id)
+        == if is_linked(others, id) or before.has_role(id) { before.parties.get(id) } else { none }
+    }
 }
 
 // The linked parties are the smallest group that has the business and its members' shareholders.
@@ -228,10 +265,79 @@ proof fn found_are_linked(holdings: [Holding], found: [Id], count: Int) {
   if count > 0 { found_are_linked(holdings, found, count - 1) }
 }
 
+// Gives a role to the person who has this name, or else to a new one.
+pub fn Structure.appoint(edit self, kind: RoleKind, typed_name: Str, description: Str) {
+  claim succeeds == (old self).can_appoint(kind, typed_name)
+  claim if fails { identical(self, old self) }
+  claim if succeeds {
+    @roles.last() is some(added)
+      and @roles == old @roles + [added]
+      and added.kind == kind
+      and added.description == description
+      and name_key(@party(added.person).name) == name_key(tidy(typed_name))
+      and every id, _ in @parties { id == added.person or (old @parties).has(id) }
+  }
+
+  claim every id, party in old @parties { @parties.get(id) == party }
+  claim @holdings == old @holdings
+
+  name = tidy(typed_name)
+  if name.is_empty() { fail Refusal.no_name }
+
+  known = @find(name)
+  if known is some(id) and not @is_person(id) { fail Refusal.not_a_person }
+  if @roles.any(role => role.kind == kind and (kind == :senior_manager or known == role.person)) {
+    fail Refusal.already_named
+  }
+
+  if known is none { @parties[@next_id] = Party { name, kind: :person } }
+  @roles.push(Role { id: @next_id, kind, person: known else @next_id, description })
+  @next_id += 1
+}
+
+spec fn Structure.can_appoint(self, kind: RoleKind, name: Str) -> Bool {
+  not tidy(name).is_empty()
+    and (kind != :senior_manager or @manager() is none)
+    and every id, party in @parties {
+      if name_key(party.name) == name_key(tidy(name)) {
+        party.kind == :person and not @is_named_as(id, kind)
+      }
+    }
+}
+
+pub fn Structure.describe(edit self, role_id: Id, description: Str) {
+  claim identical(@parties, old @parties) and @holdings == old @holdings
+  claim @roles.size == old @roles.size and every at, was in old @roles {
+    @roles[at] == if was.id == role_id { Role { ..was, description } } else { was }
+  }
+
+  at = @roles.find_where(role => role.id == role_id) else return
+  @roles[at].description = description
+}
+
+// Removes a role, and its person too if that leaves them with neither a holding nor a role.
+pub fn Structure.dismiss(edit self, role_id: Id) {
+  claim @is_without_role(old self, role_id)
+
+  person = (@roles.first_where(role => role.id == role_id) else return).person
+  @roles.retain(role => role.id != role_id)
+  if not @has_holding(person) and not @has_role(person) { @parties.retain((id, _) => id != person) }
+}
+
+pub spec fn Structure.is_without_role(self, before: Structure, role_id: Id) -> Bool {
+  @roles == before.roles.filter(role => role.id != role_id)
+    and @holdings == before.holdings
+    and every id: Id {
+      had_it = before.roles.any(role => role.id == role_id and role.person == id)
+      leaves = had_it and not @has_holding(id) and not @has_role(id)
+      @parties.get(id) == if leaves { none } else { before.parties.get(id) }
+    }
+}
+
 // Corrects a party's name or kind, everywhere that it appears.
 pub fn Structure.correct(edit self, id: Id, corrected: Party) {
   claim if fails { identical(self, old self) }
-  claim @holdings == old @holdings
+  claim @holdings == old @holdings and @roles == old @roles
   claim if succeeds {
     @parties.get(id) == Party { ..corrected, name: tidy(corrected.name) }
   }
@@ -244,6 +350,7 @@ pub fn Structure.correct(edit self, id: Id, corrected: Party) {
   if not @parties.has(id) { fail Refusal.gone }
   if name.is_empty() and id != business { fail Refusal.no_name }
   if corrected.kind == :person and not @is_leaf(id) { fail Refusal.has_shareholders }
+  if corrected.kind == :company and @has_role(id) { fail Refusal.has_role }
   if @find(name) is some(other) and other != id { fail name_taken_by(@party(other).kind) }
   @parties[id] = Party { name, kind: corrected.kind }
 }
@@ -298,7 +405,7 @@ pub fn Structure.twin_of(self, id: Id, corrected: Party) -> Id? {
   if @can_combine(id, other) and not tidy(corrected.name).is_empty() { other } else { none }
 }
 
-// Makes two entries for the same party into one, which holds the stakes of both.
+// Makes two entries for the same party into one, which has the stakes and the roles of both.
 pub fn Structure.combine(edit self, duplicate: Id, kept: Id) {
   claim if (old self).can_combine(duplicate, kept) {
     @is_combined(old self, duplicate, kept)
@@ -312,14 +419,23 @@ pub fn Structure.combine(edit self, duplicate: Id, kept: Id) {
     owner: if holding.owner == duplicate { kept } else { holding.owner },
   })
 
+  @roles = @roles.map(role => Role {
+    ..role,
+    person: if role.person == duplicate { kept } else { role.person },
+  })
+
   @parties.retain((id, _) => id != duplicate)
 }
 
-// Whether this is `before` with the duplicate gone, and each of its holdings handed to `kept`.
+// Whether this is `before` with the duplicate gone, and its holdings and roles handed to `kept`.
 pub spec fn Structure.is_combined(self, before: Structure, duplicate: Id, kept: Id) -> Bool {
   @holdings.size == before.holdings.size
     and (every at, was in before.holdings {
       @holdings[at] == if was.owner == duplicate { Holding { ..was, owner: kept } } else { was }
+    })
+    and @roles.size == before.roles.size
+    and (every at, was in before.roles {
+      @roles[at] == if was.person == duplicate { Role { ..was, person: kept } } else { was }
     })
     and every id: Id {
       @parties.get(id) == if id == duplicate { none } else { before.parties.get(id) }

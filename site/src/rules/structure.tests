@@ -76,3 +76,43 @@ test "a company can be combined into another only if it has no shareholders of i
   (held, bare) = (id_of(listed, "A Ltd"), id_of(listed, "B Ltd"))
   expect listed.can_combine(bare, held) and not listed.can_combine(held, bare)
 }
+
+test "a role goes to the person who has that name, or to a new one, and never to a company" {
+  var listed = two_layers()
+  listed.appoint(:other_control, " BO ", "Veto")
+  listed.appoint(:senior_manager, "Flo  Ito", "Director")
+  expect names(listed) == ["Shop Ltd", "Ann", "Top Ltd", "Bo", "Flo Ito"]
+  expect listed.roles.map(role => listed.name(role.person)) == ["Bo", "Flo Ito"]
+
+  expect listed.appoint(:other_control, "\u{200b}", "Veto") fails Refusal.no_name
+  expect listed.appoint(:other_control, "shop ltd", "Veto") fails Refusal.not_a_person
+  expect listed.appoint(:other_control, "Bo", "Loan") fails Refusal.already_named
+  expect listed.correct(id_of(listed, "Bo"), company("Bo")) fails Refusal.has_role
+  expect listed.add(business, company("Flo Ito"), "1") fails Refusal.is_a_person
+}
+
+test "combining two people keeps the roles of both" {
+  var listed = two_layers()
+  listed.appoint(:other_control, "Ann", "Veto")
+  listed.appoint(:other_control, "Anne", "Loan")
+  listed.appoint(:senior_manager, "Anne", "Director")
+  listed.combine(id_of(listed, "Anne"), id_of(listed, "Ann"))
+  expect listed.roles.map(role => "{listed.name(role.person)}: {role.description}")
+    == ["Ann: Veto", "Ann: Loan", "Ann: Director"]
+}
+
+test "saved roles that the form could never have written are refused" {
+  var listed = two_layers()
+  listed.appoint(:other_control, "Bo", "Veto")
+  listed.appoint(:senior_manager, "Ann", "Director")
+  saved = json.encode(listed)
+  expect json.try_decode<Structure>(saved) == listed
+
+  (before, after) = each(
+    (`"person":4`, `"person":2`),  // Top Ltd has a role.
+    (`"other_control"`, `"senior_manager"`),
+    (`"id":6`, `"id":5`),
+  )
+  expect saved.contains(before)
+  expect json.try_decode<Structure>(saved.replace(before, after)) is none
+}
