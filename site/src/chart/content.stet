@@ -41,9 +41,14 @@ pub fn Content.new(declared: Declaration) -> Content {
     })
   }
 
-  for person in declared.owned.people {
+  for person in declared.shareholders() {
     role: Role = if declared.applies(person, :ownership) { :over } else { :under }
-    content.add_party(person.id, Node { role, name: person.name, share: line.show(person.share), is_in_control: declared.is_in_control(person) })
+    content.add_party(person.id, Node {
+      role,
+      name: person.name,
+      share: line.show(person.share),
+      is_in_control: declared.is_in_control(person),
+    })
   }
 
   for holding in declared.form.structure.holdings { content.add_holding(declared, holding) }

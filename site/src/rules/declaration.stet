@@ -7,7 +7,7 @@ import ./lookalikes
 import ./ownership { Company, Ownership, Person }
 import ./spelling { is_filled_in }
 import ./stake
-import ./structure { Holding, Id, Structure, business }
+import ./structure { Holding, Id, Role, Structure, business }
 import ./threshold { Threshold }
 import ./trace
 import ./walk { Circle }
@@ -19,10 +19,11 @@ pub type Blocker =
   | unreadable_stake(Holding)
   | overlisted(Company)
   | doubt(first: Id, second: Id)
+  | undescribed(Role)
   | missing_details(Person)
 
 // The reasons for which someone's details can be needed, in the order that they're given.
-pub type Ground = ownership | control
+pub type Ground = ownership | control | other_control
 pub Ground is Json
 
 pub type Declaration {
@@ -51,20 +52,22 @@ pub fn Declaration.new(form: Application) -> Declaration {
   }
 }
 
-// Whether this is a person whom enough of the business reaches, by all routes together.
+// Whether this is a shareholder whom enough of the business reaches, by all routes together.
 pub spec fn Declaration.owns_enough(self, id: Id) -> Bool {
   @form.structure.is_person(id)
+    and @form.structure.has_holding(id)
     and @threshold.is_met_by_units(
       trace.count(@owned.trace.received, id),
       @owned.trace.whole.value(),
     )
 }
 
-// Testing a person's share against the threshold tells whether they own enough.
+// Testing a shareholder's share against the threshold tells whether they own enough.
 pub proof fn shares_tell_who_owns_enough(declared: Declaration) {
   claim every person in declared.owned.people {
     declared.owns_enough(person.id)
-      == declared.threshold.is_met_by_units(person.share.top(), person.share.bottom())
+      == (declared.form.structure.has_holding(person.id)
+        and declared.threshold.is_met_by_units(person.share.top(), person.share.bottom()))
   } by {
     traced = declared.owned.trace
     prove declared.form.structure.is_person(person.id)
@@ -88,6 +91,7 @@ pub spec fn Declaration.applies_to(self, id: Id, ground: Ground) -> Bool {
   match ground {
     :ownership => @owns_enough(id)
     :control => @controls_enough(id)
+    :other_control => @form.structure.is_named_as(id, :other_control)
   }
 }
 
@@ -100,9 +104,10 @@ pub fn Declaration.applies(self, person: Person, ground: Ground) -> Bool {
 
   controlled = person.controlled_stake
   match ground {
-    :ownership => @threshold.is_met_by(person.share)
+    :ownership => @threshold.is_met_by(person.share) and @form.structure.has_holding(person.id)
     :control => (controlled.is_positive() and @threshold.is_met_by(controlled))
       or control.is_majority(controlled)
+    :other_control => @form.structure.is_named_as(person.id, :other_control)
   }
 }
 
@@ -117,7 +122,9 @@ pub fn Declaration.needs_details(self, person: Person) -> Bool {
 }
 
 // The chart and the table mark these people.
-pub fn Declaration.is_in_control(self, person: Person) -> Bool { @applies(person, :control) }
+pub fn Declaration.is_in_control(self, person: Person) -> Bool {
+  @applies(person, :control) or @applies(person, :other_control)
+}
 
 // The people whose details are asked for and declared.
 pub fn Declaration.identified(self) -> List<Person> {
@@ -134,14 +141,18 @@ pub fn Declaration.beneficial_owners(self) -> List<Person> {
     result.count(person => person.id == id) == if @owns_enough(id) { 1 } else { 0 }
   }
 
-  proof shares_tell_who_owns_enough(self)
-  @owned.people.filter(person => @threshold.is_met_by(person.share))
+  @owned.people.filter(person => @applies(person, :ownership))
+}
+
+// Only these people are in the chart and the table.
+pub fn Declaration.shareholders(self) -> List<Person> {
+  @owned.people.filter(person => @form.structure.has_holding(person.id))
 }
 
 pub fn Declaration.other_people(self) -> List<Person> {
-  claim is_permutation(@beneficial_owners() + result, @owned.people)
+  claim is_permutation(@beneficial_owners() + result, @shareholders())
 
-  @owned.people.filter(person => not @threshold.is_met_by(person.share))
+  @shareholders().filter(person => not @applies(person, :ownership))
 }
 
 // Whether this is a person whose share or controlled stake is more than 25%.
@@ -237,7 +248,19 @@ pub fn Declaration.blockers(self, today: Date) -> List<Blocker> {
   if @form.structure.holdings.is_empty() { found.push(:no_shareholders) }
   found
     + @doubts().map(((first, second)) => Blocker.doubt(first, second))
+    + @undescribed().map(role => Blocker.undescribed(role))
     + @lacking_details(today).map(person => Blocker.missing_details(person))
+}
+
+fn Declaration.undescribed(self) -> List<Role> {
+  claim result.is_empty() == @has_all_descriptions()
+
+  @form.structure.roles.filter(role => not is_filled_in(role.description))
+}
+
+spec fn Declaration.has_all_descriptions(self) -> Bool {
+  opaque
+  every role in @form.structure.roles { is_filled_in(role.description) }
 }
 
 fn Declaration.lacking_details(self, today: Date) -> List<Person> {
@@ -260,6 +283,7 @@ spec fn Declaration.is_complete(self, day: Date) -> Bool {
     and @form.structure.parties.get(business)?.name != ""
     and @form.structure.holdings.size > 0
     and @has_no_doubt()
+    and @has_all_descriptions()
     and @has_all_details(day)
 }
 

@@ -128,3 +128,17 @@ test "a controlled stake of nothing is no ground, even at a threshold of nothing
   form = signed(["Top Ltd, 40, Shop Ltd", "Ann, 50, Top Ltd"])
   expect grounds_of("Ann", Application { ..form, line: "0", rule: :at_least }) == [Ground.ownership]
 }
+
+test "someone with no holding never meets the threshold, but has a ground by their role" {
+  var form = Application { ..signed(["Ann, 90, Shop Ltd"]), line: "0", rule: :at_least }
+  form.appoint(:other_control, "Di", "Veto")
+  expect grounds_of("Di", form) == [Ground.other_control]
+  expect only_blocker(form) is :missing_details(Person { name: "Di", .. })
+}
+
+test "a role with a blank description blocks finishing" {
+  var form = signed(["Ann, 90, Shop Ltd"])
+  form.appoint(:other_control, "Ann", " \u{200b}")
+  expect grounds_of("Ann", form) == [Ground.ownership, Ground.control, Ground.other_control]
+  expect only_blocker(form) is :undescribed(_)
+}

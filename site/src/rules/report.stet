@@ -29,6 +29,7 @@ data Person is Json {
   share: Text,
   controlled_stake: Text,
   grounds: List<Ground>,
+  control_description: Text?,
   details: Details?,
 }
 
@@ -98,6 +99,12 @@ spec fn lists_people(sent: [Person], declared: Declaration) -> Bool {
       and sent[at].share == as_ratio(person.share)
       and sent[at].controlled_stake == as_ratio(person.controlled_stake)
       and sent[at].grounds == Ground.all.filter(ground => declared.applies_to(person.id, ground))
+      and sent[at].control_description
+        == if declared.applies_to(person.id, :other_control) {
+          declared.form.structure.description(person.id, :other_control)
+        } else {
+          none
+        }
       and if declared.has_ground(person.id) {
         sent[at].details == declared.form.details_of(person.id)
       } else {
@@ -114,6 +121,11 @@ fn people(declared: Declaration) -> List<Person> {
     share: as_ratio(person.share),
     controlled_stake: as_ratio(person.controlled_stake),
     grounds: declared.grounds(person),
+    control_description: if declared.applies(person, :other_control) {
+      declared.form.structure.description(person.id, :other_control)
+    } else {
+      none
+    },
     details: if declared.needs_details(person) {
       declared.form.details_of(person.id)
     } else {

@@ -161,3 +161,12 @@ data Received is Json {
 fn exceeds_a_quarter(ratio: Str) -> Bool {
   ratio == "1" or (ratio != "0" and stake.parse(ratio).exceeds(Fraction(1, 4)))
 }
+
+test "the download has each description of someone who was named twice and combined" {
+  var form = signed()
+  form.appoint(:other_control, "Bo", "Veto")
+  form.appoint(:other_control, "Di", "Loan")
+  form.combine(id_of(form.structure, "Di"), id_of(form.structure, "Bo"))
+  sent = json.decode<Received>(download(form)).people
+  expect sent.map(it => it.control_description else "none") == ["none", "Veto; Loan"]
+}

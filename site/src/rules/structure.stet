@@ -101,6 +101,14 @@ pub fn Structure.is_named_as(self, id: Id, kind: RoleKind) -> Bool {
   @roles.any(role => role.person == id and role.kind == kind)
 }
 
+// Someone can have a role twice, if two entries for them were combined.
+pub fn Structure.description(self, id: Id, kind: RoleKind) -> Text {
+  @roles
+    .filter(role => role.person == id and role.kind == kind)
+    .map(role => role.description)
+    .join("; ")
+}
+
 pub fn Structure.manager(self) -> Role? { @roles.first_where(role => role.kind == :senior_manager) }
 
 pub fn Structure.find(self, name: Str) -> Id? {

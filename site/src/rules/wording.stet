@@ -23,6 +23,7 @@ pub fn blocker_sentence(declared: Declaration, blocker: Blocker) -> Text {
       "The stakes in {company.name} add up to {declared.threshold.show(company.listed)}."
     :doubt(first, second) =>
       "Are {listed.name(first)} and {listed.name(second)} the same {listed.party(first).kind.name}?"
+    :undescribed(role) => "Say how {listed.name(role.person)} controls the business."
     :missing_details(person) => "The details of {person.name} aren't complete."
   }
 }

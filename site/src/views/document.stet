@@ -67,7 +67,7 @@ view Identified(person: Person) {
         if is_filled_in(fact) { <dd>{fact}</dd> } else { <dd class="danger">"Missing"</dd> }
       }
     </dl>
-    <Working person={person}/>
+    if state.form.structure.has_holding(person.id) { <Working person={person}/> }
     if state.declared.applies(person, :control) { <ControlWorking person={person}/> }
   </div>
 }

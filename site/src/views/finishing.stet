@@ -26,6 +26,7 @@ fn chore_for(blocker: Blocker) -> Chore? {
     :unreadable_stake(holding) => Chore { words, place: "stake-{holding.id}" }
     :overlisted(company) => Chore { words, place: "company-{company.id}" }
     :doubt(_, _) => none
+    :undescribed(role) => Chore { words, step: :people, place: "role-{role.id}" }
     :missing_details(person) => Chore { words, step: :people, place: "person-{person.id}" }
   }
 }

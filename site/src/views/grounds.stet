@@ -1,6 +1,8 @@
 // Why a person's details are needed, in plain words.
 import ../rules/control
 import ../rules/ownership { Person }
+import ../rules/spelling { is_filled_in }
+import ../rules/structure { RoleKind }
 import ../state
 
 pub view Grounds(person: Person) {
@@ -23,8 +25,18 @@ pub view Grounds(person: Person) {
             <strong>"Control through shares. "</strong>
             "They control a stake of {line.show_controlled(person.controlled_stake)} in the business, which is {reached}."
           }
+          :other_control => {
+            <strong>"Control by other means. "</strong>
+            "How: "<Description person={person} kind={:other_control}/>
+          }
         }
       </li>
     }
   </ul>
+}
+
+view Description(person: Person, kind: RoleKind) {
+  given = state.form.structure.description(person.id, kind)
+
+  if is_filled_in(given) { <bdi>{given}</bdi> } else { <span class="danger">"Missing"</span> }
 }

@@ -90,3 +90,25 @@ test "someone with two grounds has one section, and control is never rounded ont
     "Control through shares. They control a stake of 20.001% in the business, which is more than 20%.",
   ]
 }
+
+test "someone who controls by other means is declared, and is in the chart only with a holding" {
+  set_time_limit(120s)
+  var listed = listing(["Bo Wu, 10, Shop Ltd"])
+  listed.appoint(:other_control, "Bo Wu", "Appoints the board")
+  listed.appoint(:other_control, "Di Roy", "Has a veto")
+  tab = open_people(listed)
+  expect tab.texts(css(".person h3")) == ["Bo Wu", "Di Roy"]
+  for name in ["Bo Wu", "Di Roy"] { fill_in(tab, name) }
+  expect sign_and_download(tab).contains(
+    `"Di Roy","share":"0","controlled_stake":"0","grounds":["other_control"],"control_description":"Has a veto","details":{`
+  )
+
+  tab.set_printing(true)
+  expect tab.texts(css(".grounds li")) == [
+    "Control by other means. How: Appoints the board",
+    "Control by other means. How: Has a veto",
+  ]
+  expect tab.texts(css(".node-name")) == ["Shop Ltd", "Bo Wu", "Not listed"]
+  expect tab.texts(css(".shares .name")) == ["Bo Wu", "Unexplained"]
+  expect tab.count(css(".control-mark")) == 2 and tab.count(css(".working")) == 1
+}
