@@ -45,7 +45,7 @@ view Page() {
           :shareholders => <Workspace next={:people}>
             <Shareholders key={state.form.number}/>
           </Workspace>
-          :people => <Workspace next={:declaration}><People/></Workspace>
+          :people => <Workspace next={:declaration}><People key={state.form.number}/></Workspace>
           :declaration => <div class="review"><Document/><Finishing/></div>
         }
       </tabs.Panel>

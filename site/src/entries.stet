@@ -1,8 +1,9 @@
-// The shareholders that are being typed in, and haven't been added yet. They're kept outside the
-// views, so that they outlast a visit to another step.
+// The shareholders and roles that are being typed in, and haven't been added yet. They're kept
+// outside the views, so that they outlast a visit to another step.
 import ./rules/spelling { is_filled_in }
 import ./rules/stake
-import ./rules/structure { Id, Kind, Party }
+import ./rules/structure { Id, Kind, Party, RoleKind }
+import ./rules/wording
 import ./state
 
 pub data Entry { kind: Kind, name: Text = "", stake: Text = "", problem: Text? = none }
@@ -11,7 +12,7 @@ pub fn Entry.is_blank(self) -> Bool { not is_filled_in(@name + @stake) }
 
 // Each company can have one entry open.
 pub var open = Map<Id, Entry>()
-pub live has_half_typed = @open.any((_, entry) => not entry.is_blank())
+pub live has_half_typed = @open.any((_, entry) => not entry.is_blank()) or @open_roles.any((_, entry) => not entry.is_blank())
 
 pub fn set(company: Id, entry: Entry) { @open[company] = Entry { ..entry, problem: none } }
 
@@ -28,6 +29,7 @@ task close_those_of_another_form {
   restart on state.form.number
 
   @open.clear()
+  @open_roles.clear()
 }
 
 task close_those_of_removed_companies {
@@ -58,4 +60,35 @@ pub fn submit(company: Id) -> Next {
   has_room =
     state.declared.owned.companies.any(it => it.id == company and it.unlisted().is_positive())
   if has_room { :wants_name } else { :company_is_full }
+}
+
+pub data RoleEntry { name: Text = "", description: Text = "", problem: Text? = none }
+
+pub fn RoleEntry.is_blank(self) -> Bool { not is_filled_in(@name + @description) }
+
+// Each kind of role can have one entry open.
+pub var open_roles = Map<RoleKind, RoleEntry>()
+
+pub fn set_role(kind: RoleKind, entry: RoleEntry) {
+  @open_roles[kind] = RoleEntry { ..entry, problem: none }
+}
+
+pub fn close_role(kind: RoleKind) { _ = @open_roles.swap_remove(kind) }
+
+pub type RoleNext = wants_name | wants_description | done
+
+// Gives the role, or else notes what's wrong with the entry.
+pub fn submit_role(kind: RoleKind) -> RoleNext {
+  entry = copy (@open_roles.get(kind) else return :done)
+  if is_filled_in(entry.name) and not is_filled_in(entry.description) {
+    @open_roles[kind] = RoleEntry { ..entry, problem: wording.for_role(kind).advice }
+    return :wants_description
+  }
+
+  state.change(it => it.appoint(kind, entry.name, entry.description)) catch refusal {
+    @open_roles[kind] = RoleEntry { ..entry, problem: refusal.advice }
+    return :wants_name
+  }
+
+  :done
 }

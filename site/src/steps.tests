@@ -59,6 +59,13 @@ pub fn set_threshold(tab: BrowserTab, line: Str) {
   tab.press("enter")
 }
 
+pub fn name_controller(tab: BrowserTab, name: Str, how: Str) {
+  tab.click("Name someone who controls it")
+  tab.type("Full name", name)
+  tab.type("Means of control", how)
+  tab.press("enter")
+}
+
 pub fn fill_in_ann(tab: BrowserTab) {
   tab.click("People")
   fill_in(tab, "Ann Lee")

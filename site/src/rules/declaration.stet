@@ -252,7 +252,7 @@ pub fn Declaration.blockers(self, today: Date) -> List<Blocker> {
     + @lacking_details(today).map(person => Blocker.missing_details(person))
 }
 
-fn Declaration.undescribed(self) -> List<Role> {
+pub fn Declaration.undescribed(self) -> List<Role> {
   claim result.is_empty() == @has_all_descriptions()
 
   @form.structure.roles.filter(role => not is_filled_in(role.description))

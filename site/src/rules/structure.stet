@@ -145,6 +145,13 @@ pub fn Structure.candidates(self, company: Id, kind: Kind) -> List<Text> {
     .filter(name => not name.is_empty())
 }
 
+// The people in the form who could be given this role.
+pub fn Structure.nominees(self, kind: RoleKind) -> List<Text> {
+  @parties.keys()
+    .filter(id => @is_person(id) and not @is_named_as(id, kind))
+    .map(id => @party(id).name)
+}
+
 pub fn name_taken_by(kind: Kind) -> Refusal {
   if kind == :person { :is_a_person } else { :is_a_company }
 }

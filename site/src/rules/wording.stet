@@ -1,6 +1,6 @@
 // The sentences that more than one part of the page uses.
 import ./declaration { Blocker, Declaration }
-import ./structure { Structure }
+import ./structure { RoleKind, Structure }
 import ./walk { Circle }
 
 // Names a circle, as in "A owns part of B, which owns part of A."
@@ -25,5 +25,25 @@ pub fn blocker_sentence(declared: Declaration, blocker: Blocker) -> Text {
       "Are {listed.name(first)} and {listed.name(second)} the same {listed.party(first).kind.name}?"
     :undescribed(role) => "Say how {listed.name(role.person)} controls the business."
     :missing_details(person) => "The details of {person.name} aren't complete."
+  }
+}
+
+// `label` and `advice` are for the role's description.
+pub data RoleWords { title: Text, label: Text, advice: Text, half_typed: Text }
+
+pub fn for_role(kind: RoleKind) -> RoleWords {
+  match kind {
+    :other_control => RoleWords {
+      title: "Control by other means",
+      label: "Means of control",
+      advice: "Say how they control the business.",
+      half_typed: "Someone who controls by other means is typed in, but not added.",
+    }
+    :senior_manager => RoleWords {
+      title: "Senior manager",
+      label: "Job title",
+      advice: "Enter their job title.",
+      half_typed: "A senior manager is typed in, but not added.",
+    }
   }
 }

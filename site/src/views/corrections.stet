@@ -20,6 +20,8 @@ pub view Doubt(first: Id, second: Id) {
   var was_refused = false
   live listed = state.form.structure
   live combined = @listed.duplicate_and_kept(first, second)
+  live has_two_shares =
+    [first, second].all(id => @listed.has_holding(id) or not @listed.is_person(id))
 
   fn say_same() {
     @was_refused = @combined is none
@@ -33,7 +35,9 @@ pub view Doubt(first: Id, second: Id) {
     <div class="stack" style.--gap="0.5rem">
       <span>{wording.blocker_sentence(state.declared, :doubt(first, second))}</span>
       <div class="row">
-        <button class="small" on.click={say_same()}>"Yes, add up their shares"</button>
+        <button class="small" on.click={say_same()}>
+          if @has_two_shares { "Yes, add up their shares" } else { "Yes, combine them" }
+        </button>
         <button class="small" on.click={tell_apart(first, second)}>"No, they're different"</button>
       </div>
       if @was_refused and @combined is none {
@@ -50,6 +54,7 @@ pub view CorrectionDialog(id: Id, on.close) {
   var problem: Text? = none
 
   live twin = state.form.structure.twin_of(id, @party)
+  live is_shareholder = state.form.structure.has_holding(id)
 
   fn save() {
     if @twin is some(kept) {
@@ -64,10 +69,13 @@ pub view CorrectionDialog(id: Id, on.close) {
     on.close()
   }
 
-  <dialog.Dialog aria-label="Correct a shareholder" on.close={on.close()}>
+  <dialog.Dialog
+    aria-label={if @is_shareholder { "Correct a shareholder" } else { "Correct a name" }}
+    on.close={on.close()}
+  >
     <form on.submit={save()}>
       <h3>"Correct {state.form.structure.name(id)}"</h3>
-      if id != structure.business {
+      if id != structure.business and @is_shareholder {
         <KindPicker kind={@party.kind} on.pick={@party.kind = value}/>
       }
       <label>"Name" <input autofocus value={edit @party.name} on.input={@problem = none}/></label>

@@ -5,7 +5,7 @@ import ../entries
 import ../navigation { Step }
 import ../rules/declaration { Blocker }
 import ../rules/report
-import ../rules/structure { business }
+import ../rules/structure { RoleKind, business }
 import ../rules/wording
 import ../state
 import ./corrections { Doubt }
@@ -14,7 +14,7 @@ import ./corrections { Doubt }
 data Chore { words: Text, step: Step = :shareholders, place: Text }
 
 live chores = state.declared.blockers(state.today).filter_map(blocker => chore_for(blocker))
-  + unfinished_entries()
+  + unfinished_entries() + unfinished_roles()
 
 // A question about two names has no chore, since it's answered right here in the panel.
 fn chore_for(blocker: Blocker) -> Chore? {
@@ -38,6 +38,16 @@ fn unfinished_entries() -> List<Chore> {
     .map(company => Chore {
       words: "A shareholder of {company.name} is typed in, but not added.",
       place: "new-name-{company.id}",
+    })
+}
+
+fn unfinished_roles() -> List<Chore> {
+  RoleKind.all
+    .filter(kind => entries.open_roles.get(kind)?.is_blank() == false)
+    .map(kind => Chore {
+      words: wording.for_role(kind).half_typed,
+      step: :people,
+      place: "new-name-{kind.name}",
     })
 }
 

@@ -5,6 +5,7 @@ import ../rules/ownership { Person }
 import ../state
 import ./grounds { Grounds }
 import ./left_out { LeftOut }
+import ./roles { Roles }
 import ./working { ControlWorking, Working }
 
 pub view People() {
@@ -20,6 +21,7 @@ pub view People() {
     </p>
   </hgroup>
   <LeftOut/>
+  <Roles/>
   if @identified.is_empty() {
     <p class="panel">"Nobody listed so far owns {@line}, so there are no details to give."</p>
   }

@@ -25,7 +25,7 @@ action replace_form(next: Application) {
   skip if running
 
   if @has_own_work {
-    detail = "All that you've entered will be cleared. Until you leave the page, Undo can bring back all but a half-typed shareholder."
+    detail = "All that you've entered will be cleared. Until you leave the page, Undo can bring back all but a half-typed shareholder or role."
     if not await dialog.confirm(
       "Replace this form?",
       detail: detail,
