@@ -12,7 +12,9 @@ pub fn Entry.is_blank(self) -> Bool { not is_filled_in(@name + @stake) }
 
 // Each company can have one entry open.
 pub var open = Map<Id, Entry>()
-pub live has_half_typed = @open.any((_, entry) => not entry.is_blank()) or @open_roles.any((_, entry) => not entry.is_blank())
+
+pub live has_half_typed = @open.any((_, entry) => not entry.is_blank())
+  or @open_roles.any((_, entry) => not entry.is_blank())
 
 pub fn set(company: Id, entry: Entry) { @open[company] = Entry { ..entry, problem: none } }
 

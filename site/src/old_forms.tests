@@ -1,7 +1,7 @@
 // Forms that were signed and saved when owning enough was the only ground.
 import json
 import test_tabs { BrowserTab, css, open_tab }
-import ./rules/listing { id_of, listing, meridian }
+import ./rules/listing { five_equals, id_of, listing, meridian }
 import ./rules/structure { Structure }
 
 with test_tabs
@@ -53,4 +53,11 @@ test "one that declares the same people as before is still finished" {
   set_time_limit(120s)
   tab = open_signed_earlier(listing(["Ann Lee, 100, Shop Ltd"]), ["Ann Lee"])
   expect tab.is_visible("Signed on Jan 4, 2027") and tab.is_visible("Download as JSON")
+}
+
+test "one with nobody's details is a draft that needs a manager" {
+  set_time_limit(120s)
+  tab = open_signed_earlier(five_equals(), [])
+  expect is_draft(tab)
+  expect tab.texts(css(".chore")) == ["Nobody else qualifies, so name a senior manager."]
 }

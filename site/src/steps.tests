@@ -66,6 +66,20 @@ pub fn name_controller(tab: BrowserTab, name: Str, how: Str) {
   tab.press("enter")
 }
 
+pub fn name_manager(tab: BrowserTab, name: Str, title: Str) {
+  tab.click("People")
+  tab.click("Name a senior manager")
+  tab.type("Full name", name)
+  tab.type("Job title", title)
+  tab.press("enter")
+}
+
+// A form in which nobody else qualifies needs this before it can be signed.
+pub fn add_manager_with_details(tab: BrowserTab) {
+  name_manager(tab, "Flo Ito", "Director")
+  fill_in(tab, "Flo Ito")
+}
+
 pub fn fill_in_ann(tab: BrowserTab) {
   tab.click("People")
   fill_in(tab, "Ann Lee")

@@ -19,11 +19,12 @@ pub type Blocker =
   | unreadable_stake(Holding)
   | overlisted(Company)
   | doubt(first: Id, second: Id)
+  | no_manager
   | undescribed(Role)
   | missing_details(Person)
 
 // The reasons for which someone's details can be needed, in the order that they're given.
-pub type Ground = ownership | control | other_control
+pub type Ground = ownership | control | other_control | senior_manager
 pub Ground is Json
 
 pub type Declaration {
@@ -92,6 +93,17 @@ pub spec fn Declaration.applies_to(self, id: Id, ground: Ground) -> Bool {
     :ownership => @owns_enough(id)
     :control => @controls_enough(id)
     :other_control => @form.structure.is_named_as(id, :other_control)
+    :senior_manager => @form.structure.is_named_as(id, :senior_manager) and @has_nobody_else()
+  }
+}
+
+// Nobody has any of the first three grounds.
+pub spec fn Declaration.has_nobody_else(self) -> Bool {
+  opaque
+  every id: Id {
+    not @owns_enough(id)
+      and not @controls_enough(id)
+      and not @form.structure.is_named_as(id, :other_control)
   }
 }
 
@@ -102,13 +114,33 @@ pub spec fn Declaration.has_ground(self, id: Id) -> Bool {
 pub fn Declaration.applies(self, person: Person, ground: Ground) -> Bool {
   claim if @owned.people.has(person) { result == @applies_to(person.id, ground) }
 
-  controlled = person.controlled_stake
   match ground {
-    :ownership => @threshold.is_met_by(person.share) and @form.structure.has_holding(person.id)
-    :control => (controlled.is_positive() and @threshold.is_met_by(controlled))
-      or control.is_majority(controlled)
+    :ownership => @is_owner(person)
+    :control => @is_controller(person)
     :other_control => @form.structure.is_named_as(person.id, :other_control)
+    :senior_manager => @form.structure.is_named_as(person.id, :senior_manager) and @needs_manager()
   }
+}
+
+fn Declaration.is_owner(self, person: Person) -> Bool {
+  claim if @owned.people.has(person) { result == @owns_enough(person.id) }
+
+  proof shares_tell_who_owns_enough(self)
+  @threshold.is_met_by(person.share) and @form.structure.has_holding(person.id)
+}
+
+fn Declaration.is_controller(self, person: Person) -> Bool {
+  claim if @owned.people.has(person) { result == @controls_enough(person.id) }
+
+  controlled = person.controlled_stake
+  (controlled.is_positive() and @threshold.is_met_by(controlled)) or control.is_majority(controlled)
+}
+
+pub fn Declaration.needs_manager(self) -> Bool {
+  claim result == @has_nobody_else()
+
+  @form.structure.roles.all(role => role.kind != :other_control)
+    and not @owned.people.any(person => @is_owner(person) or @is_controller(person))
 }
 
 pub fn Declaration.grounds(self, person: Person) -> List<Ground> {
@@ -133,6 +165,24 @@ pub fn Declaration.identified(self) -> List<Person> {
   }
 
   @owned.people.filter(person => @needs_details(person))
+}
+
+// Whether this is a person with neither a holding nor a ground, as a manager who isn't needed may
+// be. The declaration says nothing about them.
+pub spec fn Declaration.is_set_aside(self, id: Id) -> Bool {
+  @form.structure.is_person(id) and not @form.structure.has_holding(id) and not @has_ground(id)
+}
+
+pub fn Declaration.mentions(self, person: Person) -> Bool {
+  claim if @owned.people.has(person) { result != @is_set_aside(person.id) }
+
+  @form.structure.has_holding(person.id) or @needs_details(person)
+}
+
+fn Declaration.sets_aside(self, id: Id) -> Bool {
+  claim result == @is_set_aside(id)
+
+  @owned.people.any(person => person.id == id and not @mentions(person))
 }
 
 // The people who own enough for that to be a ground.
@@ -210,17 +260,21 @@ spec fn Declaration.has_no_doubt(self) -> Bool {
 }
 
 // The pairs that were declared to be different. An answer only counts while both parties are in the
-// form and their names are alike.
+// declaration and their names are alike.
 pub fn Declaration.told_apart(self) -> List<(Id, Id)> {
   claim every first: Id {
     every second: Id {
       result.has((first, second))
         == (lookalikes.is_pair(@form.structure, first, second)
-          and @form.told_apart.has((first, second)))
+          and @form.told_apart.has((first, second))
+          and not @is_set_aside(first)
+          and not @is_set_aside(second))
     }
   }
 
-  @alike.filter(pair => @form.told_apart.has(pair))
+  @alike.filter(
+    pair => @form.told_apart.has(pair) and not @sets_aside(pair.0) and not @sets_aside(pair.1)
+  )
 }
 
 // The faults in who holds what. While there are any, the shares can't be relied on.
@@ -245,22 +299,43 @@ pub fn Declaration.blockers(self, today: Date) -> List<Blocker> {
 
   var found = @faults()
   if @form.structure.party(business).name.is_empty() { found.push(:no_business_name) }
-  if @form.structure.holdings.is_empty() { found.push(:no_shareholders) }
+  if @form.structure.holdings.is_empty() {
+    found.push(:no_shareholders)
+  } else if @lacks_manager() {
+    found.push(:no_manager)
+  }
+
   found
     + @doubts().map(((first, second)) => Blocker.doubt(first, second))
     + @undescribed().map(role => Blocker.undescribed(role))
     + @lacking_details(today).map(person => Blocker.missing_details(person))
 }
 
+fn Declaration.lacks_manager(self) -> Bool {
+  claim result != @identifies_someone()
+
+  @needs_manager() and @form.structure.manager() is none
+}
+
+pub spec fn Declaration.identifies_someone(self) -> Bool {
+  opaque
+  any id: Id { @has_ground(id) }
+}
+
+// A manager who isn't needed isn't asked for a job title.
 pub fn Declaration.undescribed(self) -> List<Role> {
   claim result.is_empty() == @has_all_descriptions()
 
-  @form.structure.roles.filter(role => not is_filled_in(role.description))
+  @form.structure.roles.filter(
+    role => not is_filled_in(role.description) and (role.kind == :other_control or @needs_manager())
+  )
 }
 
 spec fn Declaration.has_all_descriptions(self) -> Bool {
   opaque
-  every role in @form.structure.roles { is_filled_in(role.description) }
+  every role in @form.structure.roles {
+    if role.kind == :other_control or @has_nobody_else() { is_filled_in(role.description) }
+  }
 }
 
 fn Declaration.lacking_details(self, today: Date) -> List<Person> {
@@ -283,6 +358,7 @@ spec fn Declaration.is_complete(self, day: Date) -> Bool {
     and @form.structure.parties.get(business)?.name != ""
     and @form.structure.holdings.size > 0
     and @has_no_doubt()
+    and @identifies_someone()
     and @has_all_descriptions()
     and @has_all_details(day)
 }
@@ -325,6 +401,11 @@ pub fn Declaration.finished_on(self) -> Date? {
   claim if result is not none { @owned.is_all_but(@owned.unexplained()) }
   claim if result is not none { @owned.follows_every_holding() } by {
     ownership.no_holding_is_missed(@owned)
+  }
+
+  // The provider never gets a declaration with nobody's details.
+  claim if result is some(day) {
+    any person in @identified() { @form.has_every_field_of(person.id, day) }
   }
 
   // Whoever controls the business through shares gives their details, at every threshold.

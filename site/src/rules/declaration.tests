@@ -142,3 +142,25 @@ test "a role with a blank description blocks finishing" {
   expect grounds_of("Ann", form) == [Ground.ownership, Ground.control, Ground.other_control]
   expect only_blocker(form) is :undescribed(_)
 }
+
+test "a manager is no way round a circle, and the circle gives nobody control" {
+  var form = signed([
+    "Top Ltd, 60, Shop Ltd",
+    "Mid Ltd, 60, Top Ltd",
+    "Ann, 40, Top Ltd",
+    "Top Ltd, 60, Mid Ltd",
+    "Ann, 40, Mid Ltd",
+  ])
+  form.line = "50"
+  form.is_signed_for_all_grounds = true
+  form.appoint(:senior_manager, "Ann", "Director")
+  expect grounds_of("Ann", form) == [Ground.senior_manager]
+  expect only_blocker(form) is :circle(_)
+}
+
+test "a job title is needed just while the manager is" {
+  var form = Application { ..signed(["Ann, 30, Shop Ltd"]), is_signed_for_all_grounds: true }
+  form.appoint(:senior_manager, "Ann", "")
+  expect Declaration(form).finished_on() == today
+  expect only_blocker(Application { ..form, line: "30" }) is :undescribed(_)
+}

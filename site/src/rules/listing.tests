@@ -66,3 +66,10 @@ pub fn meridian() -> Structure {
     "Priya Nair, 10, Atlas Partners Ltd",
   ])
 }
+
+pub fn five_equals() -> Structure {
+  listing([
+    "Ann, 20, Shop Ltd", "Bo, 20, Shop Ltd", "Cy, 20, Shop Ltd", "Di, 20, Shop Ltd",
+    "Ed, 20, Shop Ltd",
+  ])
+}

@@ -4,6 +4,7 @@ import time { Date }
 import ./declaration { Declaration, Ground }
 import ./details { Details }
 import ./lookalikes
+import ./ownership
 import ./percent { as_ratio }
 import ./stake
 import ./structure { Id, Structure, business }
@@ -30,6 +31,7 @@ data Person is Json {
   controlled_stake: Text,
   grounds: List<Ground>,
   control_description: Text?,
+  job_title: Text?,
   details: Details?,
 }
 
@@ -66,10 +68,13 @@ fn report_on(declared: Declaration) -> Report? {
       .map(person => LeftOut { name: person.name, share: as_ratio(person.share) })
   }
 
+  // The provider always gets someone's details.
+  claim if result is some(report) { report.people.any(it => it.details is not none) }
+
   // Nobody who owns or controls more than 25% is passed over in silence.
-  claim every at, person in declared.owned.people {
+  claim every person in declared.owned.people {
     if result is some(report) and declared.is_over_a_quarter(person.id) {
-      report.people[at].details is not none
+      report.people.any(it => it.name == person.name and it.details is not none)
         or report.left_out_by_threshold.any(it => it.name == person.name)
     }
   }
@@ -92,37 +97,65 @@ fn report_on(declared: Declaration) -> Report? {
   }
 }
 
-// Everyone has their own figures and grounds, and their own details just if they have a ground.
+// Each person who has a holding or a ground is there, and nobody else is.
 spec fn lists_people(sent: [Person], declared: Declaration) -> Bool {
-  sent.size == declared.owned.people.size and every at, person in declared.owned.people {
-    sent[at].name == person.name
-      and sent[at].share == as_ratio(person.share)
-      and sent[at].controlled_stake == as_ratio(person.controlled_stake)
-      and sent[at].grounds == Ground.all.filter(ground => declared.applies_to(person.id, ground))
-      and sent[at].control_description
-        == if declared.applies_to(person.id, :other_control) {
-          declared.form.structure.description(person.id, :other_control)
-        } else {
-          none
-        }
-      and if declared.has_ground(person.id) {
-        sent[at].details == declared.form.details_of(person.id)
-      } else {
-        sent[at].details is none
-      }
-  }
+  mentioned = declared.owned.people.filter(person => not declared.is_set_aside(person.id))
+  sent.size == mentioned.size
+    and every at, person in mentioned { is_entry_for(sent[at], person, declared) }
+}
+
+// Everyone has their own figures and grounds, and their own details just if they have a ground.
+spec fn is_entry_for(sent: Person, person: ownership.Person, declared: Declaration) -> Bool {
+  listed = declared.form.structure
+  sent.name == person.name
+    and sent.share == as_ratio(person.share)
+    and sent.controlled_stake == as_ratio(person.controlled_stake)
+    and sent.grounds == Ground.all.filter(ground => declared.applies_to(person.id, ground))
+    and is_given_if(
+      declared.applies_to(person.id, :other_control),
+      sent.control_description,
+      listed.description(person.id, :other_control),
+    )
+    and is_given_if(
+      declared.applies_to(person.id, :senior_manager),
+      sent.job_title,
+      listed.description(person.id, :senior_manager),
+    )
+    and is_given_if(
+      declared.has_ground(person.id),
+      sent.details,
+      declared.form.details_of(person.id),
+    )
+}
+
+spec fn is_given_if<T: Equal>(is_due: Bool, sent: T?, value: T) -> Bool {
+  if is_due { sent == value } else { sent is none }
 }
 
 fn people(declared: Declaration) -> List<Person> {
   claim lists_people(result, declared)
 
-  declared.owned.people.map(person => Person {
+  declared.owned.people
+    .filter(person => declared.mentions(person))
+    .map(person => entry_for(person, declared))
+}
+
+fn entry_for(person: ownership.Person, declared: Declaration) -> Person {
+  claim if declared.owned.people.has(person) { is_entry_for(result, person, declared) }
+
+  listed = declared.form.structure
+  Person {
     name: person.name,
     share: as_ratio(person.share),
     controlled_stake: as_ratio(person.controlled_stake),
     grounds: declared.grounds(person),
     control_description: if declared.applies(person, :other_control) {
-      declared.form.structure.description(person.id, :other_control)
+      listed.description(person.id, :other_control)
+    } else {
+      none
+    },
+    job_title: if declared.applies(person, :senior_manager) {
+      listed.description(person.id, :senior_manager)
     } else {
       none
     },
@@ -131,22 +164,28 @@ fn people(declared: Declaration) -> List<Person> {
     } else {
       none
     },
-  })
+  }
 }
 
-// The provider hears of every two names that are alike, and of no others.
+// The provider hears of every two declared names that are alike, and of no others.
 spec fn lists_lookalikes(sent: [Pair], declared: Declaration) -> Bool {
   listed = declared.form.structure
   (every first: Id {
     every second: Id {
-      if lookalikes.is_pair(listed, first, second) { sent.has(named(listed, first, second)) }
+      if is_declared_pair(declared, first, second) { sent.has(named(listed, first, second)) }
     }
   })
     and every pair in sent {
       any ids in declared.form.told_apart {
-        lookalikes.is_pair(listed, ids.0, ids.1) and pair == named(listed, ids.0, ids.1)
+        is_declared_pair(declared, ids.0, ids.1) and pair == named(listed, ids.0, ids.1)
       }
     }
+}
+
+spec fn is_declared_pair(declared: Declaration, first: Id, second: Id) -> Bool {
+  lookalikes.is_pair(declared.form.structure, first, second)
+    and not declared.is_set_aside(first)
+    and not declared.is_set_aside(second)
 }
 
 fn declared_different(declared: Declaration) -> List<Pair> {

@@ -85,7 +85,8 @@ data Row { company: u8, owner: u8, stake: u8 }
 type Rows = List<Row> where it.size <= 12
 
 // Lists the rows that make no circle and overfill no company, in a form that has everyone's details
-// and is signed. A row may repeat a holder, as it does once two entries are combined.
+// and a manager, and is signed. A row may repeat a holder, as it does once two entries are
+// combined.
 fn signed_with(rows: [Row]) -> Application {
   var form = Application { ..signed(), structure: listing([]), details: Map() }
   for row in rows {
@@ -108,6 +109,8 @@ fn signed_with(rows: [Row]) -> Application {
     form.structure = next
   }
 
+  form.appoint(:senior_manager, "Flo", "Director")
+  form.details[id_of(form.structure, "Flo")] = details_for("Flo")
   form
 }
 
@@ -169,4 +172,16 @@ test "the download has each description of someone who was named twice and combi
   form.combine(id_of(form.structure, "Di"), id_of(form.structure, "Bo"))
   sent = json.decode<Received>(download(form)).people
   expect sent.map(it => it.control_description else "none") == ["none", "Veto; Loan"]
+}
+
+test "a manager who isn't needed isn't given away by having been told apart" {
+  var form = signed()
+  form.appoint(:senior_manager, "A. Ann", "Director")
+  manager = id_of(form.structure, "A. Ann")
+  form.details[manager] = details_for("Flo")
+  expect to_json(Declaration(form)) is none
+
+  form.told_apart.push((id_of(form.structure, "Ann"), manager))
+  expect not download(form).contains("A. Ann")
+  expect download(Application { ..form, line: "50" }).contains(`"second": "A. Ann"`)
 }

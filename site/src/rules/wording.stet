@@ -23,7 +23,11 @@ pub fn blocker_sentence(declared: Declaration, blocker: Blocker) -> Text {
       "The stakes in {company.name} add up to {declared.threshold.show(company.listed)}."
     :doubt(first, second) =>
       "Are {listed.name(first)} and {listed.name(second)} the same {listed.party(first).kind.name}?"
-    :undescribed(role) => "Say how {listed.name(role.person)} controls the business."
+    :no_manager => "Nobody else qualifies, so name a senior manager."
+    :undescribed(role) => match role.kind {
+      :other_control => "Say how {listed.name(role.person)} controls the business."
+      :senior_manager => "Give the job title of {listed.name(role.person)}."
+    }
     :missing_details(person) => "The details of {person.name} aren't complete."
   }
 }

@@ -1,6 +1,8 @@
 import json
 import test_tabs { BrowserTab, css, open_tab }
-import ../steps { add_company, add_person, open_example, start_form, two_layers }
+import ../steps {
+  add_company, add_manager_with_details, add_person, open_example, start_form, two_layers,
+}
 
 with test_tabs
 
@@ -108,6 +110,7 @@ fn split_person() -> BrowserTab {
   tab = start_form()
   add_person(tab, "Bo Wu", "24", "Shop")
   add_person(tab, "B. Wu", "5", "Shop")
+  add_manager_with_details(tab)
   tab.click("Declaration")
   tab.type("Your full name", "Cy Diaz")
   tab
@@ -132,7 +135,8 @@ test "a question about two people blocks finishing, and either answer settles it
   expect tab.is_visible("The declaration is finished")
 }
 
-// The same form, as it was signed and saved by a release in which a question didn't block that.
+// The same two, as they were signed for by a release in which a question didn't block that. Al has
+// 60% and has given his details, so the form needs no manager.
 fn open_signed_earlier(told_apart: Str) -> BrowserTab {
   tab = open_tab("/")
   tab.store(
@@ -140,10 +144,13 @@ fn open_signed_earlier(told_apart: Str) -> BrowserTab {
     "application",
     [
       `{"number":1,"structure":{"parties":[[0,{"name":"Shop","kind":"company"}],`,
-      `[1,{"name":"Bo Wu","kind":"person"}],[2,{"name":"B. Wu","kind":"person"}]],`,
+      `[1,{"name":"Bo Wu","kind":"person"}],[2,{"name":"B. Wu","kind":"person"}],`,
+      `[3,{"name":"Al","kind":"person"}]],`,
       `"holdings":[{"id":1,"company":0,"owner":1,"stake":"24%"},`,
-      `{"id":2,"company":0,"owner":2,"stake":"5%"}],"next_id":3},`,
-      `"line":"25%","rule":"more_than","details":[],"told_apart":`,
+      `{"id":2,"company":0,"owner":2,"stake":"5%"},`,
+      `{"id":3,"company":0,"owner":3,"stake":"60%"}],"next_id":4},`,
+      `"line":"25%","rule":"more_than","details":[[3,{"born":"1960-03-09",`,
+      `"nationality":"Irish","address":"Quay","is_politically_exposed":false}]],"told_apart":`,
       told_apart,
       `,"note_on_unexplained":"","signer":"Cy Diaz","signed_on":"2027-01-04"}`,
     ].join(""),
@@ -157,7 +164,7 @@ test "a form that was signed with a question unanswered is a draft, and has to b
   set_time_limit(120s)
   tab = open_signed_earlier("[]")
   expect tab.texts(css(".stamp")) == ["Draft"] and not tab.is_visible("Download as JSON")
-  expect tab.texts(css(".register li")) == ["Shop: Bo Wu (24%), B. Wu (5%)"]
+  expect tab.texts(css(".register li")) == ["Shop: Bo Wu (24%), B. Wu (5%), Al (60%)"]
   tab.click("No, they're different")
   expect tab.texts(css(".stamp")) == ["Draft"]
   tab.click("Sign and finish")
@@ -212,6 +219,7 @@ fn split_company() -> BrowserTab {
   add_company(tab, "Mid", "70", "Shop")
   add_company(tab, "Top Ltd.", "40", "Mid")
   add_person(tab, "Ann Lee", "50", "Top Ltd")
+  add_manager_with_details(tab)
   tab.click("Declaration")
   tab.type("Your full name", "Cy Diaz")
   tab
@@ -256,8 +264,10 @@ test "a stray full stop doesn't hide a circle through the business" {
   expect tab.value("Name of the business") == "Shop"
   tab.click("Declaration")
   tab.type("Your full name", "Cy Diaz")
-  expect tab.texts(css(".chore"))
-    == ["Circular ownership: Shop owns part of Top, which owns part of Shop."]
+  expect tab.texts(css(".chore")) == [
+    "Circular ownership: Shop owns part of Top, which owns part of Shop.",
+    "Nobody else qualifies, so name a senior manager.",
+  ]
   expect tab.is_disabled("Sign and finish")
 }
 

@@ -14,7 +14,8 @@ import ./corrections { Doubt }
 data Chore { words: Text, step: Step = :shareholders, place: Text }
 
 live chores = state.declared.blockers(state.today).filter_map(blocker => chore_for(blocker))
-  + unfinished_entries() + unfinished_roles()
+  + unfinished_entries()
+  + unfinished_roles()
 
 // A question about two names has no chore, since it's answered right here in the panel.
 fn chore_for(blocker: Blocker) -> Chore? {
@@ -26,6 +27,7 @@ fn chore_for(blocker: Blocker) -> Chore? {
     :unreadable_stake(holding) => Chore { words, place: "stake-{holding.id}" }
     :overlisted(company) => Chore { words, place: "company-{company.id}" }
     :doubt(_, _) => none
+    :no_manager => Chore { words, step: :people, place: "roles-senior_manager" }
     :undescribed(role) => Chore { words, step: :people, place: "role-{role.id}" }
     :missing_details(person) => Chore { words, step: :people, place: "person-{person.id}" }
   }
@@ -42,13 +44,11 @@ fn unfinished_entries() -> List<Chore> {
 }
 
 fn unfinished_roles() -> List<Chore> {
-  RoleKind.all
-    .filter(kind => entries.open_roles.get(kind)?.is_blank() == false)
-    .map(kind => Chore {
-      words: wording.for_role(kind).half_typed,
-      step: :people,
-      place: "new-name-{kind.name}",
-    })
+  RoleKind.all.filter(kind => entries.open_roles.get(kind)?.is_blank() == false).map(kind => Chore {
+    words: wording.for_role(kind).half_typed,
+    step: :people,
+    place: "new-name-{kind.name}",
+  })
 }
 
 pub view Finishing() {

@@ -1,7 +1,8 @@
 import json
 import test_tabs { BrowserTab, css, open_tab, wait }
 import ../steps {
-  add_company, add_person, fill_in_ann, ready_to_sign, set_threshold, start_form, two_layers,
+  add_company, add_manager_with_details, add_person, fill_in_ann, ready_to_sign, set_threshold,
+  start_form, two_layers,
 }
 
 with test_tabs
@@ -186,6 +187,8 @@ test "the download follows the threshold, and leaves out details that are no lon
   tab.click("People")
   tab.type("Threshold rule", "at least")
   set_threshold(tab, "1/3")
+  add_manager_with_details(tab)
+  tab.type("Home address of Flo Ito", "2 Mill Lane")
   tab.click("Declaration")
   tab.click("Sign and finish")
   tab.click("Download as JSON")

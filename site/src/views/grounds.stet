@@ -29,6 +29,11 @@ pub view Grounds(person: Person) {
             <strong>"Control by other means. "</strong>
             "How: "<Description person={person} kind={:other_control}/>
           }
+          :senior_manager => {
+            <strong>"Senior manager. "</strong>
+            "They're named because nobody else qualified. Job title: "
+            <Description person={person} kind={:senior_manager}/>
+          }
         }
       </li>
     }

@@ -22,9 +22,6 @@ pub view People() {
   </hgroup>
   <LeftOut/>
   <Roles/>
-  if @identified.is_empty() {
-    <p class="panel">"Nobody listed so far owns {@line}, so there are no details to give."</p>
-  }
   for person in @identified { <PersonSection person={person}/> }
   if not @others.is_empty() {
     <section class="panel others">

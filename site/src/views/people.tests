@@ -1,6 +1,9 @@
 import test_tabs { BrowserTab, css, open_tab, wait }
 import ../rules/listing { listing }
-import ../steps { add_person, fill_in_ann, open_people, set_threshold, start_form, two_layers }
+import ../steps {
+  add_manager_with_details, add_person, fill_in_ann, open_people, set_threshold, start_form,
+  two_layers,
+}
 
 with test_tabs
 
@@ -33,10 +36,13 @@ test "a date of birth in the future is pointed out" {
   expect tab.is_visible("Enter a date from 1900 to today.") and tab.is_visible("1 to fill in")
 }
 
-test "an empty form says that there's nobody to ask about" {
+test "an empty form says that nobody qualifies so far" {
   tab = start_form()
   tab.click("People")
-  expect tab.is_visible("Nobody listed so far owns more than 25%, so there are no details to give.")
+  expect tab.count(css(".person")) == 0
+  expect tab.is_visible(
+    "Nobody else qualifies by ownership or control, so we need the details of one senior manager."
+  )
 }
 
 test "the latest date of birth moves on while the page is open" {
@@ -62,6 +68,7 @@ test "those over 25% whom the threshold leaves out are named, on paper and in th
   named: List<Text> = ["Cy Diaz, ≈33.33%", "Ann Lee, 30%"]
   expect tab.texts(css(".left-out li")) == named and tab.count(css(".person")) == 0
 
+  add_manager_with_details(tab)
   tab.click("Declaration")
   tab.type("Your full name", "A. Lee")
   tab.click("Sign and finish")
@@ -113,6 +120,7 @@ test "the warning goes by the controlled stake too, and gives both figures where
   expect tab.count(css(".person")) == 0
   expect tab.texts(css(".left-out li"))
     == ["Ann Lee, who owns 24% and has a controlled stake of 40%"]
+  expect tab.is_visible("Name a senior manager")
   tab.type("Threshold rule", "at least")
   expect tab.texts(css(".person h3")) == ["Ann Lee"] and tab.count(css(".left-out")) == 0
 }

@@ -16,6 +16,20 @@ pub view Roles() {
   <RoleSection kind={:other_control} invitation="Name someone who controls it">
     "Does anyone control the business in another way, such as by a veto or the right to appoint its board?"
   </RoleSection>
+  if state.declared.needs_manager() {
+    invitation = if listed.manager() is none {
+      "Name a senior manager"
+    } else {
+      "Name another manager instead"
+    }
+    <RoleSection kind={:senior_manager} invitation={invitation}>
+      "Nobody else qualifies by ownership or control, so we need the details of one senior manager."
+    </RoleSection>
+  } else if listed.manager() is not none or entries.open_roles.has(:senior_manager) {
+    <RoleSection kind={:senior_manager} invitation={none}>
+      "Someone qualifies by ownership or control, so no manager is needed. This entry is kept in case that changes, but isn't declared."
+    </RoleSection>
+  }
   for (first, second) in corrections.doubts
       if listed.has_role(first) or listed.has_role(second)
       key (first, second) {
@@ -23,10 +37,10 @@ pub view Roles() {
   }
 }
 
-view RoleSection(kind: RoleKind, invitation: Str, children: view()) {
+view RoleSection(kind: RoleKind, invitation: Str?, children: view()) {
   title = wording.for_role(kind).title
 
-  <section class="panel roles" aria-label={title}>
+  <section id="roles-{kind.name}" class="panel roles" tabindex="-1" aria-label={title}>
     <h3>{title}</h3>
     <p class="muted">children()</p>
     for role in state.form.structure.roles if role.kind == kind {
@@ -34,10 +48,10 @@ view RoleSection(kind: RoleKind, invitation: Str, children: view()) {
     }
     if entries.open_roles.get(kind) is some(entry) {
       <RoleForm kind={kind} entry={entry}/>
-    } else {
+    } else if invitation is some(words) {
       <div class="row">
         <button id="add-{kind.name}" class="small" on.click={entries.set_role(kind, RoleEntry {})}>
-          <Icon name={icons.plus}/>{invitation}
+          <Icon name={icons.plus}/>{words}
         </button>
       </div>
     }
@@ -104,7 +118,8 @@ view RoleForm(kind: RoleKind, entry: RoleEntry) {
 
   fn close() {
     entries.close_role(kind)
-    Window.focus("add-{kind.name}")
+    has_button = kind == :other_control or state.declared.needs_manager()
+    Window.focus(if has_button { "add-{kind.name}" } else { "step-title" })
   }
 
   fn submit() {
