@@ -2,14 +2,17 @@ import json
 import test_tabs { css, open_tab, wait }
 import ./rules/application { Application }
 import ./rules/listing { listing }
-import ./steps { add_company, ready_to_sign }
+import ./steps { add_company, name_controller, ready_to_sign }
 
 with test_tabs
 
 test "every step fits a phone, even with a long name and a long fraction" {
+  set_time_limit(120s)
   tab = open_tab("/")
   tab.resize(360, 740)
   add_company(tab, "Beteiligungs".repeat(6), "1.234567890123456789", "Tidewater Capital")
+  tab.click("People")
+  name_controller(tab, "Wolfeschlegel".repeat(6), "Stimmbindung".repeat(6))
   for step in ["Shareholders", "People", "Declaration"] {
     tab.click(step)
     expect not tab.overflows_horizontally(css("html"))

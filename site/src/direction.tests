@@ -37,10 +37,20 @@ test "no line of any step lets a right-to-left name move a figure or another nam
   // There's a question about two names, and a pair that has been told apart.
   for name in ["ב.", "א."] { listed.add(id_of(listed, "ע"), company(name), "1") }
   told_apart: List<(Int, Int)> = [(id_of(listed, "א"), id_of(listed, "א."))]
+  listed.appoint(:senior_manager, "ر", "א")
   form = Application { structure: listed, told_apart }
 
+  var with_manager = Application { ..form, line: "100%" }
+  with_manager.structure.set_stake(listed.holdings[3].id, "45")
+  var with_controller = copy with_manager
+  with_controller.appoint(:other_control, "ر", "ב")
+
   tab = open_tab("/")
-  tab.store(:local, "application", json.encode(each(form, Application { ..form, line: "100%" })))
+  tab.store(
+    :local,
+    "application",
+    json.encode(each(form, Application { ..form, line: "100%" }, with_manager, with_controller)),
+  )
   var lines = List<Text>()
   for step in Step.all {
     tab.click(step.title)

@@ -3,7 +3,7 @@ import ./fraction { Fraction }
 import ./listing { id_of, listing }
 import ./ownership { Ownership }
 import ./stake
-import ./structure { Party }
+import ./structure { Party, RoleKind }
 
 // Ann has 10% + 25% × 80% = 30%, and Bo has 30% × 80% = 24%. Both have given their details.
 fn signed() -> Application {
@@ -158,6 +158,7 @@ test "the download has each listed holding once, with its exact stake" (rows: Ro
 data Received is Json {
   people: List<Person>,
   left_out_by_threshold: List<LeftOut>,
+  unexplained: Text,
   holdings: List<Holding>,
 }
 
@@ -184,4 +185,82 @@ test "a manager who isn't needed isn't given away by having been told apart" {
   form.told_apart.push((id_of(form.structure, "Ann"), manager))
   expect not download(form).contains("A. Ann")
   expect download(Application { ..form, line: "50" }).contains(`"second": "A. Ann"`)
+}
+
+// A role for Ann, Bo, Cy or Di, of whom Di never has a holding.
+data Naming { person: u8, kind: RoleKind }
+type Namings = List<Naming> where it.size <= 2
+
+fn read_ratio(ratio: Str) -> Fraction {
+  stake.parse_part(if ratio.has('/') { "{ratio}" } else { "{ratio}/1" }) else panic("it's a ratio")
+}
+
+// The first three grounds, from the ticket's words and the download's own figures.
+fn own_grounds(person: Person, sent: Received, form: Application) -> List<Ground> {
+  line = form.threshold()
+  controlled = read_ratio(person.controlled_stake)
+  var found = List<Ground>()
+  if sent.holdings.any(it => it.owner == person.name) and line.is_met_by(read_ratio(person.share)) {
+    found.push(:ownership)
+  }
+
+  if controlled.exceeds(Fraction(1, 2))
+      or (person.controlled_stake != "0" and line.is_met_by(controlled)) {
+    found.push(:control)
+  }
+
+  if is_named(form, person.name, :other_control) { found.push(:other_control) }
+  found
+}
+
+fn is_named(form: Application, name: Str, kind: RoleKind) -> Bool {
+  form.structure.roles.any(role => role.kind == kind and form.structure.name(role.person) == name)
+}
+
+test "details are sent for someone, and for just those with a ground, and roles move no share" (
+  rows: Rows,
+  namings: Namings,
+  line: u8,
+  rule: Rule,
+) {
+  lines = ["0", "25", "30", "1/3", "50", "100"]
+  var form = Application {
+    ..signed_with(rows),
+    line: Line.of(lines[line % lines.size]) else panic("it reads"),
+    rule,
+  }
+
+  if form.structure.holdings.is_empty() { return }
+
+  var without_roles = copy form
+  without_roles.remove_role(form.structure.roles[0].id)
+  for naming in namings {
+    name = ["Ann", "Bo", "Cy", "Di"][naming.person % 4]
+    if not is_named(form, name, naming.kind) { form.appoint(naming.kind, name, "Words") }
+    form.details[id_of(form.structure, name)] = details_for(name)
+  }
+
+  sent = json.decode<Received>(download(form))
+  plain = Ownership(without_roles.structure)
+  expect sent.unexplained == as_ratio(plain.unexplained())
+  expect sent.people.any(person => person.details is not none)
+  for shareholder in plain.people {
+    expect sent.people.count(it => it.name == shareholder.name) == 1
+  }
+
+  is_manager_needed = sent.people.all(person => own_grounds(person, sent, form).is_empty())
+  for person in sent.people {
+    is_manager = is_manager_needed and is_named(form, person.name, :senior_manager)
+    expect person.grounds
+      == if is_manager { [Ground.senior_manager] } else { own_grounds(person, sent, form) }
+    expect (person.job_title is not none) == is_manager
+    expect (person.control_description is not none) == person.grounds.has(:other_control)
+    expect person.details
+      == if person.grounds.is_empty() { none } else { some(details_for(person.name)) }
+    if plain.people.first_where(it => it.name == person.name) is some(shareholder) {
+      expect person.share == as_ratio(shareholder.share)
+    } else {
+      expect person.share == "0" and not person.grounds.is_empty()
+    }
+  }
 }
