@@ -3,3 +3,4 @@
 dt { color: inherit }
 dd { margin: 0 0 0 auto; text-align: end; font-variant-numeric: tabular-nums }
 .total { padding-top: 0.3rem; border-top: 1px solid var(--border); font-weight: 700 }
+.total:first-child { padding-top: 0; border-top: none }
