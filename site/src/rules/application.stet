@@ -87,6 +87,22 @@ pub fn Application.remove_role(edit self, role_id: Id) {
 pub fn Application.appoint(edit self, kind: RoleKind, name: Str, description: Str) {
   claim if fails { identical(self, old self) }
   claim @structure.holdings == (old @structure).holdings
+  claim if succeeds {
+    @structure.roles.last() is some(added)
+      and added.kind == kind
+      and added.description == description
+  }
+
+  // Nobody but the last manager loses a role by it, and nobody who stays loses their details.
+  claim every role in (old @structure).roles {
+    @structure.roles.has(role) or (kind == :senior_manager and role.kind == :senior_manager)
+  }
+
+  claim every id: Id {
+    if (old @structure).is_person(id) and @structure.is_person(id) {
+      @details.get(id) == (old @details).get(id)
+    }
+  }
 
   var next = copy self
   if kind == :senior_manager

@@ -3,6 +3,7 @@ import json { Json }
 import time { Date }
 import ./application { Application }
 import ./control
+import ./fraction { Fraction }
 import ./lookalikes
 import ./ownership { Company, Ownership, Person }
 import ./spelling { is_filled_in }
@@ -11,6 +12,8 @@ import ./structure { Holding, Id, Role, Structure, business }
 import ./threshold { Threshold }
 import ./trace
 import ./walk { Circle }
+
+part proofs/declaration
 
 pub type Blocker =
   | circle(Circle)
@@ -82,6 +85,7 @@ pub proof fn shares_tell_who_owns_enough(declared: Declaration) {
 }
 
 pub spec fn Declaration.controls_enough(self, id: Id) -> Bool {
+  opaque
   sum = control.controlled_sum(@form.structure.holdings, id)
   @form.structure.is_person(id)
     and ((sum.top > 0 and @threshold.is_met_by_units(sum.top, sum.bottom))
@@ -111,6 +115,26 @@ pub spec fn Declaration.has_ground(self, id: Id) -> Bool {
   any ground: Ground { @applies_to(id, ground) }
 }
 
+// No threshold lets off someone who controls the business through shares.
+pub proof fn control_is_always_a_ground(declared: Declaration) {
+  spec listed = declared.form.structure
+  claim every id: Id {
+    if listed.is_person(id) and control.is_in_group(listed.holdings, id, business) {
+      declared.applies_to(id, :control) and declared.has_ground(id)
+    }
+  }
+
+  people_are_the_persons(declared)
+  prove every person in declared.owned.people {
+    if control.is_in_group(listed.holdings, person.id, business) {
+      declared.controls_enough(person.id)
+    }
+  } by {
+    prove person.has_controlled_stake_of(declared.owned.structure)
+    stake_stands_for_sum(declared, person, declared.threshold)
+  }
+}
+
 pub fn Declaration.applies(self, person: Person, ground: Ground) -> Bool {
   claim if @owned.people.has(person) { result == @applies_to(person.id, ground) }
 
@@ -130,7 +154,10 @@ fn Declaration.is_owner(self, person: Person) -> Bool {
 }
 
 fn Declaration.is_controller(self, person: Person) -> Bool {
-  claim if @owned.people.has(person) { result == @controls_enough(person.id) }
+  claim if @owned.people.has(person) { result == @controls_enough(person.id) } by {
+    people_are_the_persons(self)
+    stake_stands_for_sum(self, person, @threshold)
+  }
 
   controlled = person.controlled_stake
   (controlled.is_positive() and @threshold.is_met_by(controlled)) or control.is_majority(controlled)
@@ -139,11 +166,16 @@ fn Declaration.is_controller(self, person: Person) -> Bool {
 pub fn Declaration.needs_manager(self) -> Bool {
   claim result == @has_nobody_else()
 
+  proof people_are_the_persons(self)
   @form.structure.roles.all(role => role.kind != :other_control)
     and not @owned.people.any(person => @is_owner(person) or @is_controller(person))
 }
 
 pub fn Declaration.grounds(self, person: Person) -> List<Ground> {
+  claim if @owned.people.has(person) {
+    result == Ground.all.filter(ground => @applies_to(person.id, ground))
+  }
+
   Ground.all.filter(ground => @applies(person, ground))
 }
 
@@ -207,6 +239,7 @@ pub fn Declaration.other_people(self) -> List<Person> {
 
 // Whether this is a person whose share or controlled stake is more than 25%.
 pub spec fn Declaration.is_over_a_quarter(self, id: Id) -> Bool {
+  opaque
   sum = control.controlled_sum(@form.structure.holdings, id)
   @form.structure.is_person(id)
     and (4 * trace.count(@owned.trace.received, id) > @owned.trace.whole.value()
@@ -222,7 +255,9 @@ pub fn Declaration.left_out(self) -> List<Person> {
 }
 
 fn Declaration.exceeds_a_quarter(self, person: Person) -> Bool {
-  claim if @owned.people.has(person) { result == @is_over_a_quarter(person.id) }
+  claim if @owned.people.has(person) { result == @is_over_a_quarter(person.id) } by {
+    figures_tell_who_is_over_a_quarter(self, person, threshold.usual())
+  }
 
   usual = threshold.usual()
   usual.is_met_by(person.share) or usual.is_met_by(person.controlled_stake)
@@ -314,6 +349,7 @@ pub fn Declaration.blockers(self, today: Date) -> List<Blocker> {
 fn Declaration.lacks_manager(self) -> Bool {
   claim result != @identifies_someone()
 
+  proof someone_or_a_manager(self)
   @needs_manager() and @form.structure.manager() is none
 }
 
@@ -380,7 +416,9 @@ pub fn Declaration.can_be_signed(self, today: Date) -> Bool {
 fn Declaration.signature_covers_everyone(self) -> Bool {
   claim result == (@form.is_signed_for_all_grounds or @declares_only_owners())
 
-  @form.is_signed_for_all_grounds or @identified().all(person => @applies(person, :ownership))
+  proof people_are_the_persons(self)
+  @form.is_signed_for_all_grounds
+    or @owned.people.all(person => @needs_details(person) == @is_owner(person))
 }
 
 spec fn Declaration.declares_only_owners(self) -> Bool {
@@ -405,7 +443,7 @@ pub fn Declaration.finished_on(self) -> Date? {
 
   // The provider never gets a declaration with nobody's details.
   claim if result is some(day) {
-    any person in @identified() { @form.has_every_field_of(person.id, day) }
+    any id: Id { @has_ground(id) and @form.has_every_field_of(id, day) }
   }
 
   // Whoever controls the business through shares gives their details, at every threshold.
@@ -415,6 +453,8 @@ pub fn Declaration.finished_on(self) -> Date? {
         and control.is_in_group(@form.structure.holdings, id, business) {
       @form.has_every_field_of(id, day)
     }
+  } by {
+    control_is_always_a_ground(self)
   }
 
   // Nobody who owns or controls more than 25% is passed over in silence.

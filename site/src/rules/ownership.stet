@@ -67,8 +67,7 @@ pub type Ownership {
 
 pub spec fn Person.has_controlled_stake_of(self, listed: Structure) -> Bool {
   opaque
-  sum = control.controlled_sum(listed.holdings, @id)
-  @controlled_stake.is_exactly(sum.top, sum.bottom)
+  control.is_controlled_stake(listed.holdings, @id, @controlled_stake)
 }
 
 spec fn Company.has_share_of(self, traced: Trace) -> Bool {

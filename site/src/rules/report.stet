@@ -69,7 +69,9 @@ fn report_on(declared: Declaration) -> Report? {
   }
 
   // The provider always gets someone's details.
-  claim if result is some(report) { report.people.any(it => it.details is not none) }
+  claim if result is some(report) { report.people.any(it => it.details is not none) } by {
+    if result is some(report) { someone_is_sent(report.people, declared) }
+  }
 
   // Nobody who owns or controls more than 25% is passed over in silence.
   claim every person in declared.owned.people {
@@ -77,6 +79,8 @@ fn report_on(declared: Declaration) -> Report? {
       report.people.any(it => it.name == person.name and it.details is not none)
         or report.left_out_by_threshold.any(it => it.name == person.name)
     }
+  } by {
+    if result is some(report) { each_ground_is_sent(report.people, declared) }
   }
 
   form = declared.form
@@ -130,6 +134,31 @@ spec fn is_entry_for(sent: Person, person: ownership.Person, declared: Declarati
 
 spec fn is_given_if<T: Equal>(is_due: Bool, sent: T?, value: T) -> Bool {
   if is_due { sent == value } else { sent is none }
+}
+
+proof fn each_ground_is_sent(sent: [Person], declared: Declaration) {
+  require lists_people(sent, declared)
+  claim every person in declared.owned.people {
+    if declared.has_ground(person.id) {
+      sent.any(it => it.name == person.name and it.details is not none)
+    }
+  }
+
+  mentioned = declared.owned.people.filter(person => not declared.is_set_aside(person.id))
+  prove every person in declared.owned.people {
+    if declared.has_ground(person.id) { mentioned.has(person) }
+  }
+}
+
+proof fn someone_is_sent(sent: [Person], declared: Declaration) {
+  require lists_people(sent, declared) and declared.identifies_someone()
+  claim sent.any(it => it.details is not none)
+
+  declaration.people_are_the_persons(declared)
+  each_ground_is_sent(sent, declared)
+  prove every id: Id {
+    if declared.has_ground(id) { declared.form.structure.is_person(id) }
+  }
 }
 
 fn people(declared: Declaration) -> List<Person> {
