@@ -64,6 +64,7 @@ pub type Ownership {
   // What's unexplained at a company is what it doesn't pass on.
   claim every each in @companies { each.has_rest_of(@trace) }
   claim keeps_within(@trace, @structure)
+  claim is_followed_in_order(@trace)
 
 pub spec fn Person.has_controlled_stake_of(self, listed: Structure) -> Bool {
   opaque
@@ -78,6 +79,11 @@ spec fn Company.has_share_of(self, traced: Trace) -> Bool {
 spec fn Company.has_rest_of(self, traced: Trace) -> Bool {
   opaque
   @unexplained.is_exactly(max(trace.count(traced.kept, @id), 0), traced.whole.value())
+}
+
+spec fn is_followed_in_order(traced: Trace) -> Bool {
+  opaque
+  trace.is_in_order(traced.flows.map(flow => flow.link))
 }
 
 // Only listed holdings are followed, and only stakes over 100% pass on more than a party has.
@@ -244,6 +250,20 @@ pub spec fn Ownership.follows_every_holding(self) -> Bool {
     and every flow in @trace.flows {
       identical(stake.try_parse(flow.link.holding.stake), some(flow.link.stake))
     }
+}
+
+// The holdings alone decide how much reaches each party and how much stops there, so no role can.
+pub proof fn holdings_decide_shares(first: Ownership, second: Ownership, id: Id) {
+  require first.structure.holdings == second.structure.holdings
+  require first.circles.is_empty() and second.circles.is_empty()
+
+  spec (one, other) = (first.trace, second.trace)
+  claim trace.count(one.received, id) * other.whole.value()
+    == trace.count(other.received, id) * one.whole.value()
+  claim trace.count(one.kept, id) * other.whole.value()
+    == trace.count(other.kept, id) * one.whole.value()
+
+  trace.links_decide_shares(one, other, id)
 }
 
 // The share of the business that one holding carries, or none if it wasn't followed.
