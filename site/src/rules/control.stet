@@ -84,6 +84,7 @@ fn group_of(holdings: [Holding], person: Id) -> Set<Id> {
   var group = Set<Id>()
   group.add(person)
   while take_over(holdings, proof_only(person), edit group) {
+    // No pass adds too much, and the last shows that nothing is left to add.
     invariant is_earned(holdings, person, group)
   }
 
@@ -100,7 +101,6 @@ fn take_over(holdings: [Holding], person: ProofOnly<Id>, edit group: Set<Id>) ->
 
   // A company is listed before its shareholders, so going backwards takes a whole chain at once.
   for at, holding in reverse holdings {
-    invariant is_earned(holdings, person, group)
     invariant has_grown
       or every done in at..holdings.size { is_settled(holdings, group, holdings[done]) }
 

@@ -130,7 +130,6 @@ pub proof fn control_is_always_a_ground(declared: Declaration) {
       declared.controls_enough(person.id)
     }
   } by {
-    prove person.has_controlled_stake_of(declared.owned.structure)
     stake_stands_for_sum(declared, person, declared.threshold)
   }
 }

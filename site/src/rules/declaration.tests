@@ -151,10 +151,13 @@ test "a manager is no way round a circle, and the circle gives nobody control" {
     "Top Ltd, 60, Mid Ltd",
     "Ann, 40, Mid Ltd",
   ])
-  form.line = "50"
+  form.line = each("25", "50")
   form.is_signed_for_all_grounds = true
   form.appoint(:senior_manager, "Ann", "Director")
-  expect grounds_of("Ann", form) == [Ground.senior_manager]
+
+  // Her provisional share is 38.4%.
+  expect grounds_of("Ann", form)
+    == if form.line == "25" { [Ground.ownership] } else { [Ground.senior_manager] }
   expect only_blocker(form) is :circle(_)
 }
 

@@ -225,6 +225,9 @@ pub fn Structure.remove(edit self, holding_id: Id) {
   spec others = @holdings
   @holdings.retain(holding => linked.has(holding.company) and linked.has(holding.owner))
   @parties.retain((id, _) => linked.has(id) or @roles.any(role => role.person == id))
+
+  // This steadies the proof that each holding still has its owner.
+  prove every holding in @holdings { linked.has(holding.owner) and @parties.has(holding.owner) }
   proof filter_same(
     others,
     it => linked.has(it.company) and linked.has(it.owner),

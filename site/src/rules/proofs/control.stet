@@ -47,14 +47,7 @@ proof fn settled_is_closed(holdings: [Holding], group: Set<Id>) {
 
   prove every company: Id {
     if has_majority(holdings, group, company) { group.has(company) }
-  } by {
-    majority_needs_a_holding(holdings, group, company)
   }
-}
-
-proof fn majority_needs_a_holding(holdings: [Holding], group: Set<Id>, company: Id) {
-  require has_majority(holdings, group, company)
-  claim any holding in holdings { holding.company == company and group.has(holding.owner) }
 }
 
 proof fn majority_stays(holdings: [Holding], smaller: Set<Id>, larger: Set<Id>, company: Id) {

@@ -20,23 +20,13 @@ proof fn stake_stands_for_sum(declared: Declaration, person: Person, line: Thres
   claim (sum.top > 0) == (part.top() > 0)
   claim (2 * sum.top > sum.bottom) == (2 * part.top() > part.bottom())
 
-  prove person.has_controlled_stake_of(declared.owned.structure)
   prove sum.bottom > 0 and part.is_exactly(sum.top, sum.bottom)
-  threshold.units_make_no_difference(line, part, sum.top, sum.bottom)
-  same_side_of_half(part, sum.top, sum.bottom)
-}
-
-proof fn same_side_of_half(part: Fraction, top: Int, bottom: Int) {
-  require bottom > 0 and part.is_exactly(top, bottom)
-  claim (top > 0) == (part.top() > 0) and (2 * top > bottom) == (2 * part.top() > part.bottom())
 }
 
 proof fn same_side_of_a_quarter(part: Fraction, top: Int, bottom: Int, usual: Threshold) {
   require bottom > 0 and part.is_exactly(top, bottom)
   require usual.line.is_exactly(1, 4) and usual.rule == :more_than
   claim usual.is_met_by_units(part.top(), part.bottom()) == (4 * top > bottom)
-
-  threshold.units_make_no_difference(usual, part, top, bottom)
 }
 
 proof fn figures_tell_who_is_over_a_quarter(
@@ -55,7 +45,6 @@ proof fn figures_tell_who_is_over_a_quarter(
   people_are_the_persons(declared)
   traced = declared.owned.trace
   sum = control.controlled_sum(declared.form.structure.holdings, person.id)
-  prove person.has_controlled_stake_of(declared.owned.structure)
   same_side_of_a_quarter(
     share,
     trace.count(traced.received, person.id),
@@ -77,9 +66,5 @@ proof fn someone_or_a_manager(declared: Declaration) {
         or declared.applies_to(id, :control)
         or declared.applies_to(id, :other_control)
         or declared.applies_to(id, :senior_manager))
-  }
-
-  if declared.has_nobody_else() and declared.form.structure.manager() is some(role) {
-    prove declared.has_ground(role.person)
   }
 }

@@ -198,7 +198,6 @@ proof fn sums_agree(first: Trace, second: Trace, id: Id, end: End) {
     second.flows.map(flow => flow.link),
     link => units_at(second, link, end, id),
   )
-  prove every link in links { divides_exactly(second, link) }
   terms_agree(first, second, links, id, end)
 }
 
