@@ -65,40 +65,48 @@ The claims are in site/src/rules, and hold for each call that returns. That no c
 - Adding, subtracting, multiplying and comparing fractions is exact, and so is comparing a share with the threshold. Anyone who owns at least as much as someone who meets the threshold meets it too (fraction.stet, threshold.stet).
 - Each holding that's followed carries exactly its stake of its company's share, with no remainder dropped, and each party's share is the sum of what reaches it. What ends up with all the parties comes to exactly the whole business (trace.stet).
 - If there's no circle, each holding with a readable stake is followed exactly once. Each person appears once, with all that reaches them. Each company appears once, with all that reaches it and the exact total of the readable stakes that are listed in it (ownership.stet).
+- If there's no circle, the holdings alone decide how much reaches each party and how much stops there (ownership.stet). Giving, describing and removing a role leave the holdings as they were (structure.stet), so none moves a share.
 - The people's shares and the unexplained share come to exactly 100%, unless a company's stakes total over 100%. That holds even with a circle, and in every finished declaration (ownership.stet, declaration.stet).
 - A stake is accepted just when it reads as more than 0% and at most 100%, and it counts as the number that it reads as (stake.stet). Which text reads as which number is only tested, for the threshold too.
-- The number that a share is rounded to is on the same side of each line that it's checked against (percent.stet). That the threshold is one of those lines, and the writing of the digits, are only tested.
+- The number that a share is rounded to is on the same side of each line that it's checked against (percent.stet). That the threshold is one of those lines, as 25% and 50% are for a controlled stake, and the writing of the digits, are only tested.
+
+**Control**
+
+- The companies that a person is found to control are just those that the rule gives, even with a circle, and their controlled stake is exactly the sum of the stakes that count (control.stet, ownership.stet). The working that's shown for it is only tested.
+- Whoever controls the business through shares has a ground, at every threshold, and a finished declaration has all their details (declaration.stet).
 
 **Circles and finishing**
 
 - A circle is reported just when there is one, of any length. Each that's reported is a chain of listed holdings that comes back to its start (walk.stet). The sentence that names it is only tested.
-- A declaration is finished just when it's signed, has the names of the business and the signer, and has a shareholder, no circle, no unreadable stake, no company whose stakes total over 100%, no unanswered question about two names, and nobody who meets the threshold with a detail missing (declaration.stet). What counts as a filled-in detail, the wording of what's left to do, and that a half-typed shareholder holds up signing are only tested.
+- A declaration is finished just when it's signed, has the names of the business and the signer, and has a shareholder, no circle, no unreadable stake, no company whose stakes total over 100%, no unanswered question about two names, someone with a ground, nobody with a ground and a detail missing, and no blank description or job title for a role that's a ground. An older signature also needs everyone with a ground to own enough (declaration.stet). What counts as filled in, the wording of what's left to do, that a half-typed shareholder or role holds up signing, and that an old form's signature is read as an older one are only tested.
 - The open questions are about just the pairs whose names are alike and that haven't been told apart (lookalikes.stet, declaration.stet). Which names are alike, and that the page shows each question, are only tested.
 
 **Whose details are given**
 
-- A declaration uses its form's own threshold. Its beneficial owners are just the people who meet it, each once (declaration.stet).
-- In a finished declaration and its download, everyone who owns more than 25% has their details given or is named as left out. Those named are just the people over 25% who don't meet the threshold (declaration.stet, report.stet). That the page and the printout show this warning, and the pairs that were told apart, is only tested.
-- There's a download just when the declaration is finished. It has the names of the business and the signer, that threshold, the unexplained share, and each person's name and share. It has a person's own details if they meet the threshold, and none of theirs otherwise. It names each pair whose names are alike, and no other pair. It has every holding that was listed, once, with its two names and its exact stake, and no other (report.stet). Its other fields, and the writing of a ratio, are only tested. So is that the page and the printout show details only for the beneficial owners.
+- A declaration uses its form's own threshold. Its beneficial owners are just the shareholders who meet it, each once. Each person has just the grounds that the rules above give them, and those whose details are asked for are just the people with a ground, each once (declaration.stet).
+- A finished declaration and its download have full details for at least one person (declaration.stet, report.stet).
+- In a finished declaration and its download, everyone whose share or controlled stake is more than 25% has their details given or is named as left out. Those named are just the people over 25% who have no ground (declaration.stet, report.stet). That the page and the printout show this warning, and the pairs that were told apart, is only tested.
+- There's a download just when the declaration is finished. It has the names of the business and the signer, that threshold, the unexplained share, and just the people who have a holding or a ground, each with their name, share, controlled stake and grounds. It has a person's own details if they have a ground, and none of theirs otherwise, and a description or job title just where that's a ground. It names each pair whose names are alike, unless one is a person with neither a holding nor a ground, and no other pair. It has every holding that was listed, once, with its two names and its exact stake, and no other (report.stet). Its other fields, the order of the grounds, the words of a description and the writing of a ratio are only tested. So is that the page and the printout show details only for those with a ground.
 
 **Changes**
 
-- No two parties have the same name, and only a company has shareholders (structure.stet). Which spellings count as the same is only tested, with Unicode's spaces and invisible characters.
+- No two parties have the same name, only a company has shareholders, only a person has a role, and there's at most one manager (structure.stet). Which spellings count as the same is only tested, with Unicode's spaces and invisible characters.
 - Adding a shareholder adds just that holding, for the party that has their name or else a new one. It's refused only for a blank name, a name that the other kind of party has, someone who's already listed there, or a company that has gone, and then nothing changes.
-- Changing a stake changes just that stake, and correcting a party changes just that party. Which corrections are refused is only tested.
-- Removing a holding removes it, the parties that it cuts off from the business, the holdings in them and their details. Everyone else keeps their other holdings, and each other person their details. That the page's buttons call the rules for removing and combining is only tested.
-- Combining two entries hands each holding of one to the other, with its stake as it was, and a "yes" to political exposure in either stands. The kept entry's date of birth, nationality and address stay, where they were filled in. Any two people can be combined, and a person and a company never. A correction only combines with a party of the name and the kind that were asked for. A "Yes" keeps the entry that the rules above name, and never takes away the business or a list of shareholders. How the blanks are filled is only tested.
+- Giving a role adds just that role, for the person who has the name or else a new one. It's refused for a blank name, a company's name or someone who has it already, and then nothing changes. Nobody else loses a role by it, apart from a manager when another is named (structure.stet, application.stet). That the new manager is then accepted is only tested.
+- Changing a stake or a description changes just that, and correcting a party changes just that party. Which corrections are refused is only tested.
+- Removing a holding removes it, the parties without a role that it cuts off from the business, the holdings in them and their details. Removing a role removes its person, and their details, just if that leaves them with neither a holding nor a role. Everyone else keeps their other holdings and roles, and each other person their details. That the page's buttons call the rules for removing and combining is only tested.
+- Combining two entries hands each holding and role of one to the other, with its stake or description as it was, and a "yes" to political exposure in either stands. The kept entry's date of birth, nationality and address stay, where they were filled in. Any two people can be combined, and a person and a company never. A correction only combines with a party of the name and the kind that were asked for. A "Yes" keeps the entry that the rules above name, and never takes away the business or a list of shareholders. How the blanks are filled is only tested.
 - An edit that changes anything takes away the signature (application.stet). That the edit is then made, and that a refused one saves nothing, are only tested. The compiler checks that only four functions save the form: those for an edit, signing, Undo and Redo (app.stet). A signature has the date that's read as it's made (state.stet). The rest of what those four do is only tested, including that the first calls this rule and that Undo brings back a signature with the form that it was for.
 
 ## What's checked as it runs
 
-A saved form is checked as it's read. It's called unreadable if it has a person with shareholders, a holding of a party that isn't there, two holdings with one id, or a threshold that can't be read. If it has a name twice, the later one gets a "*". A saved signature counts only while its form is complete. But it's no seal: a form that's rewritten by hand in the browser's storage, and is still complete, stays signed.
+A saved form is checked as it's read. It's called unreadable if it has a person with shareholders, a holding of a party that isn't there, two holdings or two roles with one id, a role that isn't a person's, two managers, or a threshold that can't be read. If it has a name twice, the later one gets a "*". A saved signature counts only while its form is complete. But it's no seal: a form that's rewritten by hand in the browser's storage, and is still complete, stays signed.
 
 ## What's only tested
 
-Everything else is only tested, including the list of routes, whom the unexplained share could put over the threshold, the chart, saving, Undo and all that the page shows. Shares are compared with a slow model on generated structures, and circles with Stet's graph library. Downloads are read back for generated forms. Stakes are read, and shares near the threshold written, for generated numbers. The page tests read back figures that were worked out by hand.
+Everything else is only tested, including the list of routes, whom the unexplained share could put over the threshold, the chart, saving, Undo and all that the page shows. Shares and controlled stakes are compared with slow models on generated structures, and circles with Stet's graph library. Downloads are read back for generated forms. Stakes are read, and shares near the threshold written, for generated numbers. The page tests read back figures that were worked out by hand.
 
-slow/plant_slips.py plants 25 slips of kinds that once got past the tests, and checks that a test fails for each. It takes a few minutes, so `stet test` doesn't run it.
+slow/plant_slips.py plants 31 slips, most of kinds that once got past the tests, and checks that a test fails for each. It takes a few minutes, so `stet test` doesn't run it.
 
 ## The code
 

@@ -11,7 +11,7 @@ import tempfile
 
 # Each has a file, its right text, the slip, and the tests file and title that should catch it.
 SLIPS = [
-    ("chart/content.stet", "line.is_met_by(person.share)", "person.share.exceeds(line.line)",
+    ("chart/content.stet", "declared.applies(person, :ownership)", "person.share.exceeds(line.line)",
      "chart", "on the line"),
     ("chart/content.stet", 'else "?"', 'else "0%"',
      "chart", "drawn as unknown"),
@@ -31,7 +31,7 @@ SLIPS = [
      "finishing", "typed without a name"),
     ("rules/report.stet", "rule: declared.threshold.rule", "rule: :more_than",
      "finishing", "the download follows"),
-    ("rules/report.stet", "threshold.is_met_by(person.share)", "form.details.has(person.id)",
+    ("rules/report.stet", "needs_details(person)", "form.details.has(person.id)",
      "finishing", "the download follows"),
     ("views/shareholders.stet", "company.listed.to_length()", "company.share.to_length()",
      "shareholders", "each gauge"),
@@ -61,6 +61,18 @@ SLIPS = [
      "../rules/report", "each listed holding"),
     ("rules/report.stet", "as_ratio(flow.link.stake)", "as_ratio(declared.owned.trace.share_of(flow.link.holding.owner))",
      "../rules/report", "each listed holding"),
+    ("rules/control.stet", "  part.exceeds(half())", "  not half().exceeds(part)",
+     "../rules/control", "a plain model"),
+    ("rules/declaration.stet", " and @form.structure.has_holding(person.id)", "",
+     "../rules/report", "just those with a ground"),
+    ("rules/declaration.stet", ":senior_manager) and @needs_manager()", ":senior_manager)",
+     "../rules/report", "just those with a ground"),
+    ("rules/threshold.stet", "usual().line, control.half()]", "usual().line, control.half().plus(@line)]",
+     "grounds", "never rounded onto a line"),
+    ("state.stet", ", is_signed_for_all_grounds: true", "",
+     "../old_forms", "signed again"),
+    ("views/roles.stet", "it.remove_role(", "it.structure.dismiss(",
+     "roles", "their role are gone"),
 ]
 
 
