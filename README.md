@@ -13,8 +13,8 @@ It's written in Stet, whose pages are experimental. It has only been tried in Ch
 
 The page opens on an example, and the Examples menu has two more. Press **Start your own** for a blank form.
 
-1. **Shareholders.** List who holds the shares. Each company opens a section for its own. A stake can be `25%`, `1/3`, `33 1/3` or `250 of 1,000`, and a bare number is a percentage. The chart follows along, and pointing at someone in it picks out their routes.
-2. **People.** Each person who has a ground gets one section for their details, with their grounds and the sums behind them. Name anyone who controls the business by other means here, and a senior manager if one is needed. The threshold starts at "more than 25%". It can be anything from 0% to 100%, and can include the line itself.
+1. **Shareholders.** List who holds the shares. Each company opens a section for its own, where it can be marked as publicly traded instead. A stake can be `25%`, `1/3`, `33 1/3` or `250 of 1,000`, and a bare number is a percentage. The chart follows along, and pointing at someone in it picks out their routes.
+2. **People.** Each person who has a ground gets one section for their details, with their grounds and the sums behind them, headed "What they own" and "What they control". Name anyone who controls the business by other means here, and a senior manager if one is needed. The threshold starts at "more than 25%". It can be anything from 0% to 100%, and can include the line itself.
 3. **Declaration.** Read the chart, the shares and what's unexplained, and answer any question about similar names. Then sign, and print it or download it as JSON.
 
 ## Whose details are needed
@@ -36,6 +36,24 @@ The last two are roles.
 - In the download, each person has `controlled_stake` and `grounds`. `control_description` and `job_title` are there just when their ground is, and two descriptions are joined by "; ". Someone with a ground and no holding has the share "0".
 - A form that was signed before control counted stays signed only if it's still complete, and declares the details of the same people. Otherwise it opens as a draft.
 
+## Publicly traded companies
+
+Any company but the business can be marked as publicly traded, with the name of its exchange. The chain ends there: all of the business that reaches it is its own share, and none of that is unexplained. It's never a beneficial owner, and is asked for no details.
+
+- The chart marks it, the bar and the table give it a part after the people, and the declaration and its printout name it with its exchange and its share. The download lists each under `publicly_traded`, with `name`, `exchange` and `share`, in the order of their sections.
+- A blank exchange holds up signing.
+- In a finished declaration, the people's shares, these companies' shares and the unexplained share come to exactly 100%.
+- Marking a company and then removing the mark leaves every figure as it was.
+- The mark stays when the company's name is corrected, and leaves the form with the company. A marked company can't be corrected to a person.
+- Combining two companies keeps a mark that either has, unless the one that's kept is the business. The kept one's exchange stands, and a blank one is filled from the other.
+- Forms that were saved before there were marks open with none, and signed ones stay signed.
+
+The ticket doesn't say what becomes of shareholders who are already listed in a company when it's marked. These rules are the programmer's choice, for the owner to confirm.
+
+- They're set aside, with all that's behind them: kept, but neither shown, counted nor declared until the mark is removed. The section says how many there are. Their other holdings and their roles still count, and a half-typed shareholder is dropped.
+- So a circle, an unreadable stake, a total over 100% or a blank exchange doesn't block finishing while it's set aside. A question about two names still does, and a "No" isn't declared if either party is set aside.
+- **A mark never hides someone who controls the business.** If a person's controlled stake is more than half only when what's set aside is counted, then it's counted for that stake, and they keep the ground `control`. Their share still ends at the mark. Any other controlled stake ends there too.
+
 ## Its other rules
 
 - Stakes are exact fractions. They're multiplied along each chain, and a person's routes are added up.
@@ -48,7 +66,7 @@ The last two are roles.
 - An unanswered question about two names blocks finishing, and either answer settles it. A form that was signed with one unanswered opens as a draft, and has to be signed again.
 - The declaration, its printout and the download (`declared_different`) name each pair that was declared to be different, while both are in the form and their names are alike. The answer stays with the two parties if one is renamed. A pair isn't named if one of them is only in the form as a manager who isn't needed.
 - Circular ownership is named and blocks finishing, even if it's a company that holds its own shares. Until it's broken, the share that goes round it counts as unexplained. Where circles overlap, breaking one may bring another to light.
-- Finishing also needs the business's name, a shareholder, stakes that can be read and come to at most 100% in each company, someone who has a ground, the details of everyone who has one, the description or job title of each role that's a ground, and no shareholder or role left half typed.
+- Finishing also needs the business's name, a shareholder, stakes that can be read and come to at most 100% in each company, someone who has a ground, the details of everyone who has one, the description or job title of each role that's a ground, the exchange of each publicly traded company, and no shareholder or role left half typed.
 - An unexplained share doesn't block finishing, even if it's 100%. The declaration says how large it is, where it stops, and whether it could put someone over the threshold.
 - If anyone's share or controlled stake is more than 25% but they have no ground, the People step, the declaration and its printout warn of it, with each such person's name, and both figures where they differ. The download names them too, with their shares (`left_out_by_threshold`). That doesn't block finishing, and their details are neither asked for nor declared.
 - Any change takes away the signature.
