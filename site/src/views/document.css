@@ -12,7 +12,7 @@ header { display: grid; grid-template-columns: minmax(0, 1fr) auto; align-items:
 .stamp.signed { color: var(--over) }
 
 .declared-person { display: flex; flex-wrap: wrap; align-items: start; gap: 0.5rem 1.5rem; margin-bottom: 0.5rem }
-.declared-person > :global(dl) { flex: 1 1 18rem }
+.declared-person > :global(:is(dl, .sum)) { flex: 1 1 18rem }
 h4 { width: 100%; font-size: 1.05rem }
 .facts { display: grid; grid-template-columns: 8.5rem minmax(0, 1fr); gap: 0.25rem 0.5rem; margin: 0 }
 .facts dt { color: var(--muted-foreground) }

@@ -67,8 +67,8 @@ view Identified(person: Person) {
         if is_filled_in(fact) { <dd>{fact}</dd> } else { <dd class="danger">"Missing"</dd> }
       }
     </dl>
-    if state.form.structure.has_holding(person.id) { <Working person={person}/> }
-    if state.declared.applies(person, :control) { <ControlWorking person={person}/> }
+    if state.form.structure.has_holding(person.id) { <Working person={person} is_in_document/> }
+    if state.declared.applies(person, :control) { <ControlWorking person={person} is_in_document/> }
   </div>
 }
 

@@ -42,6 +42,21 @@ test "someone with a majority at every step gives details, at every threshold" {
   ]
 }
 
+test "each sum has a heading, which tells what someone owns from what they control" {
+  set_time_limit(120s)
+  tab = open_people(meridian())
+  sums: List<Text> = [
+    "What they own",
+    "≈23.41%",
+    "What they control",
+    "51% through Atlas Growth Ltd",
+  ]
+  expect tab.texts(css(".person .sum :is(h4, .total dd)")) == sums
+  tab.click("Declaration")
+  tab.set_printing(each(false, true))
+  expect tab.texts(css(".declared-person .sum :is(h5, .total dd)")) == sums
+}
+
 test "the stakes that make a majority together are added up" {
   set_time_limit(120s)
   tab = open_people(listing([

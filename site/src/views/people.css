@@ -5,5 +5,5 @@ fieldset { gap: 0.25rem }
 fieldset .row { --gap: 1.25rem }
 legend { margin: 0 }
 summary { overflow-wrap: anywhere }
-details > :global(.control) { margin-top: 0.5rem }
+details > :global(.sum + .sum) { margin-top: 0.5rem }
 form { display: grid; gap: 0.75rem; max-width: none }
