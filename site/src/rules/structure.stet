@@ -2,7 +2,7 @@
 // wherever it's typed, which is how two routes come to reach the same person.
 import graph
 import json { Json }
-import ./spelling { name_key, tidy }
+import ./spelling { is_filled_in, name_key, tidy }
 
 pub type Id = Int
 
@@ -35,6 +35,7 @@ pub table Refusal  | advice: Str {
   not_a_person     | "That's a company, and only a person can have a role."
   already_named    | "They already have this role."
   has_role         | "A company can't have a role. Remove their role on the People step first."
+  is_traded        | "A person can't be publicly traded. Remove the mark in this company's section first."
   gone             | "That's no longer in the form."
 }
 
@@ -42,6 +43,8 @@ pub type Structure {
   pub readonly parties: Map<Id, Party>,
   pub readonly holdings: List<Holding>,
   pub readonly roles: List<Role> = [],
+  // The companies that are marked as publicly traded, each with its exchange as it was typed.
+  pub readonly exchanges: Map<Id, Text> = Map(),
   next_id: Id,
 }
   // Nobody is in the form twice under one name.
@@ -74,6 +77,8 @@ pub type Structure {
         and (@roles[earlier].kind != :senior_manager or @roles[later].kind != :senior_manager)
     }
   }
+  // Neither a person nor the business is ever marked.
+  claim every id, _ in @exchanges { id != business and @parties.get(id)?.kind == :company }
 
 pub Structure is Json
 
@@ -96,6 +101,8 @@ pub spec fn Structure.is_company(self, id: Id) -> Bool { @parties.get(id)?.kind 
 
 pub fn Structure.has_holding(self, id: Id) -> Bool { @holdings.any(holding => holding.owner == id) }
 pub fn Structure.has_role(self, id: Id) -> Bool { @roles.any(role => role.person == id) }
+
+pub fn Structure.is_traded(self, id: Id) -> Bool { @exchanges.has(id) }
 
 pub fn Structure.is_named_as(self, id: Id, kind: RoleKind) -> Bool {
   @roles.any(role => role.person == id and role.kind == kind)
@@ -171,7 +178,7 @@ pub fn Structure.add(edit self, company: Id, shareholder: Party, stake: Str) {
   }
 
   claim every id, party in old @parties { @parties.get(id) == party }
-  claim @roles == old @roles
+  claim @roles == old @roles and @exchanges == old @exchanges
 
   name = tidy(shareholder.name)
   if name.is_empty() { fail Refusal.no_name }
@@ -206,13 +213,38 @@ spec fn Structure.can_list(self, company: Id, shareholder: Party) -> Bool {
 
 pub fn Structure.set_stake(edit self, holding_id: Id, stake: Str) {
   claim identical(@parties, old @parties) and @holdings.size == old @holdings.size
-  claim @roles == old @roles
+  claim @roles == old @roles and @exchanges == old @exchanges
   claim every at, was in old @holdings {
     @holdings[at] == if was.id == holding_id { Holding { ..was, stake } } else { was }
   }
 
   at = @holdings.find_where(holding => holding.id == holding_id) else return
   @holdings[at].stake = stake
+}
+
+// Marks a company as publicly traded, or changes its exchange. Its shareholders stay listed.
+pub fn Structure.mark(edit self, company: Id, exchange: Str) {
+  claim identical(self, Structure { ..old self, exchanges: @exchanges })
+  claim every id: Id {
+    is_marked = id == company and id != business and @is_company(id)
+    if is_marked {
+      @exchanges.get(id) == exchange
+    } else {
+      @exchanges.get(id) == (old @exchanges).get(id)
+    }
+  }
+
+  if company == business or @parties.get(company)?.kind != :company { return }
+  @exchanges[company] = exchange
+}
+
+pub fn Structure.unmark(edit self, company: Id) {
+  claim identical(self, Structure { ..old self, exchanges: @exchanges })
+  claim every id: Id {
+    @exchanges.get(id) == if id == company { none } else { (old @exchanges).get(id) }
+  }
+
+  @exchanges.retain((id, _) => id != company)
 }
 
 // Removes a holding, along with every party that was linked to the business only through it and has
@@ -225,6 +257,7 @@ pub fn Structure.remove(edit self, holding_id: Id) {
   spec others = @holdings
   @holdings.retain(holding => linked.has(holding.company) and linked.has(holding.owner))
   @parties.retain((id, _) => linked.has(id) or @roles.any(role => role.person == id))
+  @exchanges.retain((id, _) => linked.has(id))
 
   // This steadies the proof that each holding still has its owner.
   prove every holding in @holdings { linked.has(holding.owner) and @parties.has(holding.owner) }
@@ -239,11 +272,17 @@ pub fn Structure.remove(edit self, holding_id: Id) {
 pub spec fn Structure.is_without(self, before: Structure, holding_id: Id) -> Bool {
   others = before.holdings.filter(holding => holding.id != holding_id)
   @roles == before.roles
+    and @keeps_marks_of(before)
     and @holdings == others.filter(holding => @parties.has(holding.company))
     and every id: Id {
       @parties.get(id)
         == if is_linked(others, id) or before.has_role(id) { before.parties.get(id) } else { none }
     }
+}
+
+// Each party that's still here is marked just as it was.
+spec fn Structure.keeps_marks_of(self, before: Structure) -> Bool {
+  every id, _ in @parties { @exchanges.get(id) == before.exchanges.get(id) }
 }
 
 // The linked parties are the smallest group that has the business and its members' shareholders.
@@ -297,7 +336,7 @@ pub fn Structure.appoint(edit self, kind: RoleKind, typed_name: Str, description
   }
 
   claim every id, party in old @parties { @parties.get(id) == party }
-  claim @holdings == old @holdings
+  claim @holdings == old @holdings and @exchanges == old @exchanges
 
   name = tidy(typed_name)
   if name.is_empty() { fail Refusal.no_name }
@@ -325,6 +364,7 @@ spec fn Structure.can_appoint(self, kind: RoleKind, name: Str) -> Bool {
 
 pub fn Structure.describe(edit self, role_id: Id, description: Str) {
   claim identical(@parties, old @parties) and @holdings == old @holdings
+  claim @exchanges == old @exchanges
   claim @roles.size == old @roles.size and every at, was in old @roles {
     @roles[at] == if was.id == role_id { Role { ..was, description } } else { was }
   }
@@ -345,6 +385,7 @@ pub fn Structure.dismiss(edit self, role_id: Id) {
 pub spec fn Structure.is_without_role(self, before: Structure, role_id: Id) -> Bool {
   @roles == before.roles.filter(role => role.id != role_id)
     and @holdings == before.holdings
+    and @exchanges == before.exchanges
     and every id: Id {
       had_it = before.roles.any(role => role.id == role_id and role.person == id)
       leaves = had_it and not @has_holding(id) and not @has_role(id)
@@ -355,7 +396,7 @@ pub spec fn Structure.is_without_role(self, before: Structure, role_id: Id) -> B
 // Corrects a party's name or kind, everywhere that it appears.
 pub fn Structure.correct(edit self, id: Id, corrected: Party) {
   claim if fails { identical(self, old self) }
-  claim @holdings == old @holdings and @roles == old @roles
+  claim @holdings == old @holdings and @roles == old @roles and @exchanges == old @exchanges
   claim if succeeds {
     @parties.get(id) == Party { ..corrected, name: tidy(corrected.name) }
   }
@@ -368,6 +409,7 @@ pub fn Structure.correct(edit self, id: Id, corrected: Party) {
   if not @parties.has(id) { fail Refusal.gone }
   if name.is_empty() and id != business { fail Refusal.no_name }
   if corrected.kind == :person and not @is_leaf(id) { fail Refusal.has_shareholders }
+  if corrected.kind == :person and @is_traded(id) { fail Refusal.is_traded }
   if corrected.kind == :company and @has_role(id) { fail Refusal.has_role }
   if @find(name) is some(other) and other != id { fail name_taken_by(@party(other).kind) }
   @parties[id] = Party { name, kind: corrected.kind }
@@ -423,7 +465,7 @@ pub fn Structure.twin_of(self, id: Id, corrected: Party) -> Id? {
   if @can_combine(id, other) and not tidy(corrected.name).is_empty() { other } else { none }
 }
 
-// Makes two entries for the same party into one, which has the stakes and the roles of both.
+// Makes two entries for the same party into one, which has the stakes, roles and mark of both.
 pub fn Structure.combine(edit self, duplicate: Id, kept: Id) {
   claim if (old self).can_combine(duplicate, kept) {
     @is_combined(old self, duplicate, kept)
@@ -442,10 +484,17 @@ pub fn Structure.combine(edit self, duplicate: Id, kept: Id) {
     person: if role.person == duplicate { kept } else { role.person },
   })
 
+  if kept != business
+      and not is_filled_in(@exchanges.get(kept) else "")
+      and @exchanges.get(duplicate) is some(exchange) {
+    @exchanges[kept] = exchange
+  }
+
+  @exchanges.retain((id, _) => id != duplicate)
   @parties.retain((id, _) => id != duplicate)
 }
 
-// Whether this is `before` with the duplicate gone, and its holdings and roles handed to `kept`.
+// Whether this is `before` with the duplicate gone, and all that it had handed to `kept`.
 pub spec fn Structure.is_combined(self, before: Structure, duplicate: Id, kept: Id) -> Bool {
   @holdings.size == before.holdings.size
     and (every at, was in before.holdings {
@@ -455,7 +504,18 @@ pub spec fn Structure.is_combined(self, before: Structure, duplicate: Id, kept: 
     and (every at, was in before.roles {
       @roles[at] == if was.person == duplicate { Role { ..was, person: kept } } else { was }
     })
+    and @has_marks_combined(before, duplicate, kept)
     and every id: Id {
       @parties.get(id) == if id == duplicate { none } else { before.parties.get(id) }
     }
+}
+
+// The kept company's own exchange stands if it's filled in, and the business takes no mark.
+spec fn Structure.has_marks_combined(self, before: Structure, duplicate: Id, kept: Id) -> Bool {
+  has_own = before.exchanges.get(kept) is some(own) and is_filled_in(own)
+  takes_other = before.is_traded(duplicate) and kept != business and not has_own
+  every id, _ in @parties {
+    @exchanges.get(id)
+      == before.exchanges.get(if id == kept and takes_other { duplicate } else { id })
+  }
 }

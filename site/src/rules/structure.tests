@@ -116,3 +116,58 @@ test "saved roles that the form could never have written are refused" {
   expect saved.contains(before)
   expect json.try_decode<Structure>(saved.replace(before, after)) is none
 }
+
+fn marks(listed: Structure) -> List<Text> {
+  listed.exchanges.map((id, exchange) => "{listed.name(id)}: {exchange}")
+}
+
+test "only a company other than the business takes a mark, and removing it leaves no trace" {
+  var listed = two_layers()
+  for name in ["Shop Ltd", "Ann", "Top Ltd"] { listed.mark(id_of(listed, name), "Nasdaq") }
+  expect marks(listed) == ["Top Ltd: Nasdaq"]
+  listed.unmark(id_of(listed, "Top Ltd"))
+  expect listed == two_layers()
+}
+
+test "a mark outlasts a correction, and goes with the company's last holding" {
+  var listed = listing(["Bank Ltd, 10, Shop Ltd", "Top Ltd, 10, Shop Ltd", "Bank Ltd, 10, Top Ltd"])
+  bank = id_of(listed, "Bank Ltd")
+  listed.mark(bank, "Nasdaq")
+  expect listed.correct(bank, person("Bank")) fails Refusal.is_traded
+  listed.correct(bank, company("Bank plc"))
+  listed.remove(listed.holdings[0].id)
+  expect marks(listed) == ["Bank plc: Nasdaq"]
+  listed.remove(listed.holdings[0].id)
+  expect listed.exchanges.is_empty()
+}
+
+test "combining two companies keeps a mark of either, and the kept one's exchange if it has one" {
+  (of_kept, of_duplicate, wanted) = each(
+    ("unmarked", "Nasdaq", "Nasdaq"),
+    ("unmarked", "", ""),
+    (" ", "Nasdaq", "Nasdaq"),
+    ("Euronext", "Nasdaq", "Euronext"),
+    ("Euronext", "unmarked", "Euronext"),
+  )
+  var listed = listing(["A Ltd, 10, Shop Ltd", "B Ltd, 10, Shop Ltd"])
+  (kept, duplicate) = (id_of(listed, "A Ltd"), id_of(listed, "B Ltd"))
+  if of_kept != "unmarked" { listed.mark(kept, of_kept) }
+  if of_duplicate != "unmarked" { listed.mark(duplicate, of_duplicate) }
+  listed.combine(duplicate, kept)
+  expect marks(listed) == ["A Ltd: {wanted}"]
+
+  listed.combine(kept, business)
+  expect listed.exchanges.is_empty()
+}
+
+test "saved marks that the form could never have written are refused" {
+  var listed = two_layers()
+  listed.mark(id_of(listed, "Top Ltd"), "Nasdaq")
+  saved = json.encode(listed)
+  expect json.try_decode<Structure>(saved) == listed
+
+  // These are the business, Ann and nobody.
+  id = each(0, 1, 9)
+  expect saved.contains(`[2,"Nasdaq"]`)
+  expect json.try_decode<Structure>(saved.replace(`[2,"Nasdaq"]`, "[{id},\"Nasdaq\"]")) is none
+}
