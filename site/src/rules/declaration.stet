@@ -37,7 +37,7 @@ pub type Declaration {
   // The pairs of parties whose names are alike, whether or not they've been told apart.
   alike: List<(Id, Id)>,
 }
-  claim identical(@owned.structure, @form.structure)
+  claim identical(@owned.entered, @form.structure)
   claim @threshold.is_set_by(@form.line, @form.rule)
   claim every first: Id {
     every second: Id {
@@ -59,7 +59,7 @@ pub fn Declaration.new(form: Application) -> Declaration {
 // Whether this is a shareholder whom enough of the business reaches, by all routes together.
 pub spec fn Declaration.owns_enough(self, id: Id) -> Bool {
   @form.structure.is_person(id)
-    and @form.structure.has_holding(id)
+    and @owned.structure.has_holding(id)
     and @threshold.is_met_by_units(
       trace.count(@owned.trace.received, id),
       @owned.trace.whole.value(),
@@ -70,7 +70,7 @@ pub spec fn Declaration.owns_enough(self, id: Id) -> Bool {
 pub proof fn shares_tell_who_owns_enough(declared: Declaration) {
   claim every person in declared.owned.people {
     declared.owns_enough(person.id)
-      == (declared.form.structure.has_holding(person.id)
+      == (declared.owned.structure.has_holding(person.id)
         and declared.threshold.is_met_by_units(person.share.top(), person.share.bottom()))
   } by {
     traced = declared.owned.trace
@@ -86,7 +86,7 @@ pub proof fn shares_tell_who_owns_enough(declared: Declaration) {
 
 pub spec fn Declaration.controls_enough(self, id: Id) -> Bool {
   opaque
-  sum = control.controlled_sum(@form.structure.holdings, id)
+  sum = @owned.controlled_sum(id)
   @form.structure.is_person(id)
     and ((sum.top > 0 and @threshold.is_met_by_units(sum.top, sum.bottom))
       or 2 * sum.top > sum.bottom)
@@ -149,7 +149,7 @@ fn Declaration.is_owner(self, person: Person) -> Bool {
   claim if @owned.people.has(person) { result == @owns_enough(person.id) }
 
   proof shares_tell_who_owns_enough(self)
-  @threshold.is_met_by(person.share) and @form.structure.has_holding(person.id)
+  @threshold.is_met_by(person.share) and @owned.structure.has_holding(person.id)
 }
 
 fn Declaration.is_controller(self, person: Person) -> Bool {
@@ -199,21 +199,26 @@ pub fn Declaration.identified(self) -> List<Person> {
 }
 
 // Whether this is a person with neither a holding nor a ground, as a manager who isn't needed may
-// be. The declaration says nothing about them.
+// be, or a company that's only behind a marked one. Neither is declared.
 pub spec fn Declaration.is_set_aside(self, id: Id) -> Bool {
-  @form.structure.is_person(id) and not @form.structure.has_holding(id) and not @has_ground(id)
+  if @form.structure.is_person(id) {
+    not @owned.structure.has_holding(id) and not @has_ground(id)
+  } else {
+    not @owned.structure.parties.has(id)
+  }
 }
 
 pub fn Declaration.mentions(self, person: Person) -> Bool {
   claim if @owned.people.has(person) { result != @is_set_aside(person.id) }
 
-  @form.structure.has_holding(person.id) or @needs_details(person)
+  @owned.structure.has_holding(person.id) or @needs_details(person)
 }
 
 fn Declaration.sets_aside(self, id: Id) -> Bool {
   claim result == @is_set_aside(id)
 
-  @owned.people.any(person => person.id == id and not @mentions(person))
+  not @owned.structure.parties.has(id)
+    or @owned.people.any(person => person.id == id and not @mentions(person))
 }
 
 // The people who own enough for that to be a ground.
@@ -227,7 +232,7 @@ pub fn Declaration.beneficial_owners(self) -> List<Person> {
 
 // Only these people are in the chart and the table.
 pub fn Declaration.shareholders(self) -> List<Person> {
-  @owned.people.filter(person => @form.structure.has_holding(person.id))
+  @owned.people.filter(person => @owned.structure.has_holding(person.id))
 }
 
 pub fn Declaration.other_people(self) -> List<Person> {
@@ -239,7 +244,7 @@ pub fn Declaration.other_people(self) -> List<Person> {
 // Whether this is a person whose share or controlled stake is more than 25%.
 pub spec fn Declaration.is_over_a_quarter(self, id: Id) -> Bool {
   opaque
-  sum = control.controlled_sum(@form.structure.holdings, id)
+  sum = @owned.controlled_sum(id)
   @form.structure.is_person(id)
     and (4 * trace.count(@owned.trace.received, id) > @owned.trace.whole.value()
       or 4 * sum.top > sum.bottom)
@@ -313,9 +318,9 @@ pub fn Declaration.told_apart(self) -> List<(Id, Id)> {
 
 // The faults in who holds what. While there are any, the shares can't be relied on.
 pub fn Declaration.faults(self) -> List<Blocker> {
-  claim result.is_empty() == is_faultless(@form.structure)
+  claim result.is_empty() == is_faultless(@owned.structure)
 
-  unreadable = @form.structure.holdings.filter(holding => stake.try_parse(holding.stake) is none)
+  unreadable = @owned.structure.holdings.filter(holding => stake.try_parse(holding.stake) is none)
   @owned.circles.map(circle => Blocker.circle(circle))
     + unreadable.map(holding => Blocker.unreadable_stake(holding))
     + @owned.overlisted().map(company => Blocker.overlisted(company))
@@ -389,7 +394,7 @@ fn Declaration.lacking_details(self, today: Date) -> List<Person> {
 
 // All that a declaration needs before it's signed, and nothing more.
 spec fn Declaration.is_complete(self, day: Date) -> Bool {
-  is_faultless(@form.structure)
+  is_faultless(@owned.structure)
     and @form.structure.parties.get(business)?.name != ""
     and @form.structure.holdings.size > 0
     and @has_no_doubt()

@@ -1,6 +1,6 @@
 import ./application { Line }
 import ./details { Details }
-import ./listing { id_of, listing }
+import ./listing { id_of, listing, marked }
 import ./threshold { Rule }
 
 const today = Date { year: 2027, month: 1, day: 8 }
@@ -166,4 +166,23 @@ test "a job title is needed just while the manager is" {
   form.appoint(:senior_manager, "Ann", "")
   expect Declaration(form).finished_on() == today
   expect only_blocker(Application { ..form, line: "30" }) is :undescribed(_)
+}
+
+test "someone who is only behind a mark has no ground, unless they control the business" {
+  (held, wanted) = each(("Bank Ltd, 50, Shop Ltd", 0), ("Bank Ltd, 50.1, Shop Ltd", 1))
+  listed = marked(listing([held, "Ann, 90, Bank Ltd"]), ["Bank Ltd"])
+  form = Application { structure: listed, line: each("0", "100"), rule: :at_least }
+  expect grounds_of("Ann", form) == List.filled(wanted, Ground.control)
+  expect Declaration(form).shareholders().is_empty() and Declaration(form).left_out().is_empty()
+}
+
+test "what a mark sets aside doesn't block finishing, apart from a question about names" {
+  var form = signed([
+    "Ann, 60, Shop Ltd", "Bank Ltd, 30, Shop Ltd", "Far Ltd, 10, Shop Ltd", "Bo, x, Bank Ltd",
+    "Bank Ltd, 99, Bank Ltd", "F.A.R. Ltd, 99, Bank Ltd",
+  ])
+  form.structure = marked(form.structure, ["Bank Ltd"])
+  :doubt(first, second) = only_blocker(form) else panic("two names are alike")
+  form.told_apart.push((first, second))
+  expect Declaration(form).finished_on() == today and Declaration(form).told_apart().is_empty()
 }

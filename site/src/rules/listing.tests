@@ -22,6 +22,12 @@ pub fn id_of(listed: Structure, name: Str) -> Id { listed.find(name) else panic(
 pub fn person(name: Str) -> Party { Party { name, kind: :person } }
 pub fn company(name: Str) -> Party { Party { name, kind: :company } }
 
+pub fn marked(listed: Structure, names: [Str]) -> Structure {
+  var next = copy listed
+  for name in names { next.mark(id_of(listed, name), "Nasdaq") }
+  next
+}
+
 // One holding among six companies, numbered from 0, and three people.
 pub data Strand { company: u8, owner: u8, top: u8, bottom: u8 }
 
@@ -42,6 +48,18 @@ pub fn tangle(strands: [Strand], has_circles: Bool) -> Structure {
   }
 
   listed
+}
+
+// Marks those of a tangle's companies whose bits are set.
+pub fn with_marks(listed: Structure, bits: u8) -> Structure {
+  var next = copy listed
+  for number in 1..=5 {
+    if (bits >> number) & 1 == 1 and listed.find("{number} Ltd") is some(id) {
+      next.mark(id, "Exchange {number}")
+    }
+  }
+
+  next
 }
 
 fn numbered(number: Int) -> Party {

@@ -1,6 +1,7 @@
-// What a structure comes to: each person's share of the business, and what's left unexplained.
+// What a structure comes to: the share of the business that each person and each publicly traded
+// company has, and what's left unexplained.
 import ./control
-import ./fraction { Fraction }
+import ./fraction { Fraction, Sum }
 import ./stake
 import ./structure { Holding, Id, Structure }
 import ./trace { Link, Trace }
@@ -8,18 +9,27 @@ import ./walk { Circle, Walk }
 
 part proofs/ownership
 
-pub data Person { key id: Id, name: Text, share: Fraction, controlled_stake: Fraction }
+pub data Person {
+  key id: Id,
+  name: Text,
+  share: Fraction,
+  controlled_stake: Fraction,
+  // Whether that stake counts holdings that a mark has set aside.
+  controls_past_marks: Bool,
+}
 
 pub data Company {
   key id: Id,
   name: Text,
   // How many holdings lie between it and the business, on the first route to it.
   depth: Size,
-  // Its share of the business, and how much of the business is traced no further than it.
+  // Its share of the business, and how much of the business is left unexplained at it.
   share: Fraction,
   unexplained: Fraction,
   // The sum of its shareholders' stakes, as a part of the company itself.
   listed: Fraction,
+  // This is none unless it's marked as publicly traded.
+  exchange: Text?,
 }
 
 pub fn Company.is_overlisted(self) -> Bool {
@@ -28,9 +38,13 @@ pub fn Company.is_overlisted(self) -> Bool {
   @listed.exceeds(fraction.one())
 }
 
+pub fn Company.is_traded(self) -> Bool { @exchange is not none }
+
 pub fn Company.unlisted(self) -> Fraction { fraction.one().minus(@listed) }
 
 pub type Ownership {
+  pub readonly entered: Structure,
+  // The part of that which counts, with each chain ended at the first mark on it.
   pub readonly structure: Structure,
   pub readonly trace: Trace,
   pub readonly circles: List<Circle>,
@@ -39,6 +53,7 @@ pub type Ownership {
   // The largest share comes first.
   pub readonly people: List<Person>,
 }
+  claim @structure.is_up_to_marks_of(@entered)
   // A circle is reported just when there is one, and each that's reported is real.
   claim @circles.is_empty() == walk.has_no_circle(@structure)
   claim every circle in @circles { walk.is_circle(@structure, circle.holdings) }
@@ -54,21 +69,32 @@ pub type Ownership {
     person.share.is_exactly(trace.count(@trace.received, person.id), @trace.whole.value())
   }
   claim every person in @people { @structure.parties.get(person.id)?.name == person.name }
-  claim every person in @people { person.has_controlled_stake_of(@structure) }
+  claim every person in @people { person.has_controlled_stake_of(@structure, @entered) }
   // Each company appears just once too, with the total of the stakes that are listed in it.
   claim every id: Id {
     @companies.count(each => each.id == id) == if @structure.is_company(id) { 1 } else { 0 }
   }
   claim every each in @companies { each.has_total_of(@structure) }
   claim every each in @companies { each.has_share_of(@trace) }
-  // What's unexplained at a company is what it doesn't pass on.
+  claim every each in @companies { each.has_names_of(@structure) }
+  // What's unexplained at a company is what it doesn't pass on, unless it's publicly traded.
   claim every each in @companies { each.has_rest_of(@trace) }
   claim keeps_within(@trace, @structure)
   claim is_followed_in_order(@trace)
 
-pub spec fn Person.has_controlled_stake_of(self, listed: Structure) -> Bool {
+pub spec fn Person.has_controlled_stake_of(self, listed: Structure, entered: Structure) -> Bool {
   opaque
-  control.is_controlled_stake(listed.holdings, @id, @controlled_stake)
+  holdings = control.holdings_for(@id, listed.holdings, entered.holdings)
+  control.is_controlled_stake(holdings, @id, @controlled_stake)
+}
+
+// What a person's controlled stake should come to.
+pub spec fn Ownership.controlled_sum(self, id: Id) -> Sum {
+  control.controlled_sum(control.holdings_for(id, @structure.holdings, @entered.holdings), id)
+}
+
+spec fn Company.has_names_of(self, listed: Structure) -> Bool {
+  @name == listed.name(@id) and @exchange == listed.exchanges.get(@id)
 }
 
 spec fn Company.has_share_of(self, traced: Trace) -> Bool {
@@ -78,7 +104,8 @@ spec fn Company.has_share_of(self, traced: Trace) -> Bool {
 
 spec fn Company.has_rest_of(self, traced: Trace) -> Bool {
   opaque
-  @unexplained.is_exactly(max(trace.count(traced.kept, @id), 0), traced.whole.value())
+  units = if @is_traded() { 0 } else { max(trace.count(traced.kept, @id), 0) }
+  @unexplained.is_exactly(units, traced.whole.value())
 }
 
 spec fn is_followed_in_order(traced: Trace) -> Bool {
@@ -112,15 +139,23 @@ pub spec fn is_over_full(listed: Structure, id: Id) -> Bool {
   sum.top > sum.bottom
 }
 
-pub fn Ownership.new(listed: Structure) -> Ownership {
-  claim identical(result.structure, listed)
+pub fn Ownership.new(entered: Structure) -> Ownership {
+  claim identical(result.entered, entered)
 
+  listed = entered.up_to_marks()
   walked = Walk(listed)
   traced = Trace(links_to_follow(listed, walked))
   proof following_keeps_within(traced, listed, walked)
   companies = companies_in(listed, walked, traced)
-  people = people_in(listed, traced)
-  Ownership { structure: listed, trace: traced, circles: walked.circles(listed), companies, people }
+  people = people_in(listed, entered, traced)
+  Ownership {
+    entered,
+    structure: listed,
+    trace: traced,
+    circles: walked.circles(listed),
+    companies,
+    people,
+  }
 }
 
 // A holding that closes a circle, or whose stake can't be read, is left unexplained.
@@ -143,7 +178,7 @@ fn read_link(holding: Holding) -> Link? {
   Link { holding, stake: try stake.try_parse(holding.stake) }
 }
 
-fn people_in(listed: Structure, traced: Trace) -> List<Person> {
+fn people_in(listed: Structure, entered: Structure, traced: Trace) -> List<Person> {
   claim every id: Id {
     result.count(person => person.id == id) == if listed.is_person(id) { 1 } else { 0 }
   }
@@ -153,16 +188,18 @@ fn people_in(listed: Structure, traced: Trace) -> List<Person> {
   }
 
   claim every person in result { listed.parties.get(person.id)?.name == person.name }
-  claim every person in result { person.has_controlled_stake_of(listed) }
+  claim every person in result { person.has_controlled_stake_of(listed, entered) }
 
   var people = List<Person>()
   for id, party in listed.parties {
     if party.kind == :person {
+      majority = control.majority_past_marks(id, listed.holdings, entered.holdings)
       people.push(Person {
         id,
         name: party.name,
         share: traced.share_of(id),
-        controlled_stake: control.controlled_stake(listed.holdings, id),
+        controlled_stake: majority else control.controlled_stake(listed.holdings, id),
+        controls_past_marks: majority is not none,
       })
     }
   }
@@ -178,7 +215,7 @@ fn companies_in(listed: Structure, walked: Walk, traced: Trace) -> List<Company>
   }
 
   claim every each in result { each.has_total_of(listed) and each.has_rest_of(traced) }
-  claim every each in result { each.has_share_of(traced) }
+  claim every each in result { each.has_share_of(traced) and each.has_names_of(listed) }
 
   var companies = List<Company>()
   for id, path in walked.paths {
@@ -192,17 +229,19 @@ fn companies_in(listed: Structure, walked: Walk, traced: Trace) -> List<Company>
 
 fn company(listed: Structure, traced: Trace, id: Id, depth: Size) -> Company {
   claim result.id == id and result.has_total_of(listed) and result.has_rest_of(traced)
-  claim result.has_share_of(traced)
+  claim result.has_share_of(traced) and result.has_names_of(listed)
 
   left_over = traced.share_ending_at(id)
+  has_gap = left_over.is_positive() and not listed.is_traded(id)
   stakes = listed.shareholders(id).filter_map(holding => stake.try_parse(holding.stake))
   Company {
     id,
     name: listed.name(id),
     depth,
     share: traced.share_of(id),
-    unexplained: if left_over.is_positive() { left_over } else { fraction.zero() },
+    unexplained: if has_gap { left_over } else { fraction.zero() },
     listed: fraction.total(stakes),
+    exchange: listed.exchanges.get(id),
   }
 }
 
@@ -225,7 +264,16 @@ pub fn Ownership.overlisted(self) -> List<Company> {
   @companies.filter(each => each.is_overlisted())
 }
 
-// The share of the business that isn't traced to any person.
+// The companies at which a chain ends, in the order of their sections.
+pub fn Ownership.publicly_traded(self) -> List<Company> {
+  claim every id: Id {
+    result.count(each => each.id == id) == if @structure.is_traded(id) { 1 } else { 0 }
+  }
+
+  @companies.filter(each => each.is_traded())
+}
+
+// The share of the business that's traced to neither a person nor a publicly traded company.
 pub fn Ownership.unexplained(self) -> Fraction {
   claim if (every id: Id { not is_over_full(@structure, id) }) { @is_all_but(result) }
 
@@ -237,10 +285,12 @@ pub fn Ownership.unexplained(self) -> Fraction {
   total
 }
 
-// The people's shares and `rest`, which isn't negative, come to exactly 100%.
+// The people's shares, the publicly traded companies' and `rest`, which isn't negative, come to
+// exactly 100%.
 pub spec fn Ownership.is_all_but(self, rest: Fraction) -> Bool {
   opaque
-  sum = fraction.sum_of(@people.map(person => person.share) + [rest])
+  traded = @companies.filter(each => each.is_traded()).map(each => each.share)
+  sum = fraction.sum_of(@people.map(person => person.share) + traded + [rest])
   rest.top() >= 0 and sum.top == sum.bottom
 }
 
@@ -270,6 +320,11 @@ pub proof fn holdings_decide_shares(first: Ownership, second: Ownership, id: Id)
 pub fn Ownership.share_through(self, holding: Holding) -> Fraction? {
   flow = try @trace.flows.first_where(flow => flow.link.holding.id == holding.id)
   Fraction.ratio(flow.units, @trace.whole)
+}
+
+pub fn Ownership.control_working(self, person: Person) -> List<control.Bloc> {
+  holdings = if person.controls_past_marks { @entered.holdings } else { @structure.holdings }
+  control.working(holdings, person.id)
 }
 
 pub fn Ownership.is_in_circle(self, holding: Holding) -> Bool {

@@ -227,10 +227,10 @@ fn named(listed: Structure, first: Id, second: Id) -> Pair {
   Pair { first: listed.name(first), second: listed.name(second) }
 }
 
-// Each holding that was listed is there once, with the stake that was typed, and there are no
-// others. They come in the order in which they're followed.
+// Each holding that no mark has set aside is there once, with the stake that was typed, and there
+// are no others. They come in the order in which they're followed.
 spec fn lists_holdings(sent: [Holding], declared: Declaration) -> Bool {
-  listed = declared.form.structure
+  listed = declared.owned.structure
   in_order = declared.owned.trace.flows.map(flow => flow.link.holding)
   is_permutation(in_order, listed.holdings)
     and sent.size == in_order.size
@@ -245,7 +245,7 @@ spec fn lists_holdings(sent: [Holding], declared: Declaration) -> Bool {
 fn holdings(declared: Declaration) -> List<Holding> {
   claim if declared.owned.follows_every_holding() { lists_holdings(result, declared) }
 
-  listed = declared.form.structure
+  listed = declared.owned.structure
   declared.owned.trace.flows.map(flow => Holding {
     owner: listed.name(flow.link.holding.owner),
     stake: as_ratio(flow.link.stake),

@@ -322,6 +322,31 @@ proof fn found_are_linked(holdings: [Holding], found: [Id], count: Int) {
   if count > 0 { found_are_linked(holdings, found, count - 1) }
 }
 
+// What counts, now that a chain ends at a marked company. Its shareholders are set aside, and so
+// are the companies that only they link to the business. People stay, since they may have a ground.
+pub fn Structure.up_to_marks(self) -> Structure {
+  claim result.is_up_to_marks_of(self)
+
+  var counted = copy self
+  counted.holdings.retain(holding => not @is_traded(holding.company))
+  linked = counted.linked_parties()
+  counted.holdings.retain(holding => linked.has(holding.company))
+  counted.exchanges.retain((id, _) => linked.has(id))
+  counted.parties.retain((id, party) => linked.has(id) or party.kind == :person)
+  counted
+}
+
+pub spec fn Structure.is_up_to_marks_of(self, entered: Structure) -> Bool {
+  open = entered.holdings.filter(holding => not entered.is_traded(holding.company))
+  @roles == entered.roles
+    and @keeps_marks_of(entered)
+    and @holdings == open.filter(holding => @parties.has(holding.company))
+    and every id: Id {
+      @parties.get(id)
+        == if is_linked(open, id) or entered.is_person(id) { entered.parties.get(id) } else { none }
+    }
+}
+
 // Gives a role to the person who has this name, or else to a new one.
 pub fn Structure.appoint(edit self, kind: RoleKind, typed_name: Str, description: Str) {
   claim succeeds == (old self).can_appoint(kind, typed_name)

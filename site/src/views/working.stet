@@ -55,7 +55,7 @@ fn product(route: Route) -> Text {
 }
 
 pub view ControlWorking(person: Person, is_in_document: Bool = false) {
-  live blocs = control.working(state.form.structure.holdings, person.id)
+  live blocs = state.declared.owned.control_working(person)
 
   // A direct holding by itself needs no working.
   if @blocs.size == 1 and person.controlled_stake == person.share { return }

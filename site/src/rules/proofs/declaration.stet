@@ -15,7 +15,7 @@ proof fn stake_stands_for_sum(declared: Declaration, person: Person, line: Thres
   require declared.owned.people.has(person)
 
   spec part = person.controlled_stake
-  spec sum = control.controlled_sum(declared.form.structure.holdings, person.id)
+  spec sum = declared.owned.controlled_sum(person.id)
   claim line.is_met_by_units(sum.top, sum.bottom) == line.is_met_by_units(part.top(), part.bottom())
   claim (sum.top > 0) == (part.top() > 0)
   claim (2 * sum.top > sum.bottom) == (2 * part.top() > part.bottom())
@@ -44,7 +44,7 @@ proof fn figures_tell_who_is_over_a_quarter(
 
   people_are_the_persons(declared)
   traced = declared.owned.trace
-  sum = control.controlled_sum(declared.form.structure.holdings, person.id)
+  sum = declared.owned.controlled_sum(person.id)
   same_side_of_a_quarter(
     share,
     trace.count(traced.received, person.id),
