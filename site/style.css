@@ -11,6 +11,7 @@
   /* Each of these means the same in the form, the chart and the bar. */
   --over: light-dark(#0d6b5c, #4fc3ac);
   --control: light-dark(#5b3fa8, #bba6f5);
+  --traded: light-dark(#1f5fa8, #8fbcf2);
   --under: light-dark(#8496a3, #7b8d9a);
   --gap-ink: light-dark(#8a5a00, #ecbb5c);
   --gap-fill: light-dark(#f0cf8a, #6b5322);

@@ -34,10 +34,12 @@ task close_those_of_another_form {
   @open_roles.clear()
 }
 
-task close_those_of_removed_companies {
+// A company that's removed, marked or set aside no longer asks for shareholders.
+task close_those_that_are_not_shown {
   restart on state.form.structure
 
-  @open.retain((id, _) => state.form.structure.parties.get(id)?.kind == :company)
+  companies = state.declared.owned.companies
+  @open.retain((id, _) => companies.any(it => it.id == id and not it.is_traded()))
 }
 
 pub type Next = wants_name | wants_stake | company_is_full

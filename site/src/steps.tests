@@ -54,6 +54,11 @@ pub fn two_layers() -> BrowserTab {
   tab
 }
 
+pub fn mark_traded(tab: BrowserTab, name: Str, exchange: Str) {
+  tab.click("Publicly traded: {name}")
+  tab.type("Exchange of {name}", exchange)
+}
+
 pub fn set_threshold(tab: BrowserTab, line: Str) {
   tab.type("Threshold", line)
   tab.press("enter")

@@ -21,6 +21,7 @@ pub type Blocker =
   | no_shareholders
   | unreadable_stake(Holding)
   | overlisted(Company)
+  | no_exchange(Company)
   | doubt(first: Id, second: Id)
   | no_manager
   | undescribed(Role)
@@ -345,9 +346,21 @@ pub fn Declaration.blockers(self, today: Date) -> List<Blocker> {
   }
 
   found
+    + @lacking_exchange().map(company => Blocker.no_exchange(company))
     + @doubts().map(((first, second)) => Blocker.doubt(first, second))
     + @undescribed().map(role => Blocker.undescribed(role))
     + @lacking_details(today).map(person => Blocker.missing_details(person))
+}
+
+fn Declaration.lacking_exchange(self) -> List<Company> {
+  claim result.is_empty() == @has_all_exchanges()
+
+  @owned.publicly_traded().filter(company => company.lacks_exchange())
+}
+
+spec fn Declaration.has_all_exchanges(self) -> Bool {
+  opaque
+  every _, exchange in @owned.structure.exchanges { is_filled_in(exchange) }
 }
 
 fn Declaration.lacks_manager(self) -> Bool {
@@ -397,6 +410,7 @@ spec fn Declaration.is_complete(self, day: Date) -> Bool {
   is_faultless(@owned.structure)
     and @form.structure.parties.get(business)?.name != ""
     and @form.structure.holdings.size > 0
+    and @has_all_exchanges()
     and @has_no_doubt()
     and @identifies_someone()
     and @has_all_descriptions()

@@ -2,6 +2,7 @@
 // company has, and what's left unexplained.
 import ./control
 import ./fraction { Fraction, Sum }
+import ./spelling { is_filled_in }
 import ./stake
 import ./structure { Holding, Id, Structure }
 import ./trace { Link, Trace }
@@ -39,6 +40,8 @@ pub fn Company.is_overlisted(self) -> Bool {
 }
 
 pub fn Company.is_traded(self) -> Bool { @exchange is not none }
+
+pub fn Company.lacks_exchange(self) -> Bool { @exchange is some(typed) and not is_filled_in(typed) }
 
 pub fn Company.unlisted(self) -> Fraction { fraction.one().minus(@listed) }
 

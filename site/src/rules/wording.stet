@@ -21,6 +21,7 @@ pub fn blocker_sentence(declared: Declaration, blocker: Blocker) -> Text {
       "The stake of {listed.name(held.owner)} in {listed.name(held.company)} needs correcting."
     :overlisted(company) =>
       "The stakes in {company.name} add up to {declared.threshold.show(company.listed)}."
+    :no_exchange(company) => "Name the exchange where {company.name} is traded."
     :doubt(first, second) =>
       "Are {listed.name(first)} and {listed.name(second)} the same {listed.party(first).kind.name}?"
     :no_manager => "Nobody else qualifies, so name a senior manager."

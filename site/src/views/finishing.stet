@@ -26,6 +26,7 @@ fn chore_for(blocker: Blocker) -> Chore? {
     :no_shareholders => Chore { words, place: "company-{business}" }
     :unreadable_stake(holding) => Chore { words, place: "stake-{holding.id}" }
     :overlisted(company) => Chore { words, place: "company-{company.id}" }
+    :no_exchange(company) => Chore { words, place: "exchange-{company.id}" }
     :doubt(_, _) => none
     :no_manager => Chore { words, step: :people, place: "roles-senior_manager" }
     :undescribed(role) => Chore { words, step: :people, place: "role-{role.id}" }

@@ -8,3 +8,4 @@
 .gauge { height: 0.375rem; border-radius: 1rem; overflow: hidden }
 .gauge > div { height: 100%; background: var(--over); transition: width 0.2s }
 .gauge.overlisted > div { background: var(--fault) }
+.gauge.traded { background: var(--traded) }

@@ -10,6 +10,7 @@ import ../state
 import ./corrections { Doubt }
 import ./holding_row { HoldingRow }
 import ./new_shareholder { NewShareholder }
+import ./traded_mark { TradedMark }
 
 // Deeper layers aren't indented further, so that they still have room.
 const deepest_indent = 3
@@ -27,7 +28,7 @@ pub view Shareholders() {
   <hgroup>
     <h2 id="step-title" tabindex="-1">"Who holds the shares?"</h2>
     <p>
-      "Each company that you list opens a section for its own shareholders. Keep going until you reach people."
+      "Each company that you list opens a section for its own shareholders. Keep going until you reach people, or a company that's publicly traded."
     </p>
   </hgroup>
   <label>
@@ -63,15 +64,20 @@ view CompanySection(company: Company) {
       </small>
       <small class="listed" class.danger={company.is_overlisted()}>{listed_so_far(company)}</small>
     </header>
-    <div class="gauge hatched" class.overlisted={company.is_overlisted()}>
+    <div
+      class="gauge hatched"
+      class.overlisted={company.is_overlisted()}
+      class.traded={company.is_traded()}
+    >
       <div style.width="{company.listed.to_length() * 100.0}%"></div>
     </div>
-    if @holdings.is_empty() {
-      <p class="muted">"Nobody is listed yet. Add its first shareholder."</p>
-    } else {
+    if company.id != business { <TradedMark company={company}/> }
+    if not @holdings.is_empty() {
       <ul>
         for holding in @holdings { <HoldingRow key={holding.owner} holding={holding}/> }
       </ul>
+    } else if not company.is_traded() {
+      <p class="muted">"Nobody is listed yet. Add its first shareholder."</p>
     }
     for circle in state.declared.owned.circles
         if circle.holdings[0].company == company.id
@@ -89,12 +95,13 @@ view CompanySection(company: Company) {
         key (first, second) {
       <Doubt first={first} second={second}/>
     }
-    <NewShareholder company={company}/>
+    if not company.is_traded() { <NewShareholder company={company}/> }
   </section>
 }
 
 fn listed_so_far(company: Company) -> Text {
   line = state.declared.threshold
+  if company.is_traded() { return "The chain ends here" }
   if company.listed == fraction.one() { return "All 100% listed" }
   if company.is_overlisted() {
     return "{line.show(company.listed)} listed, which is too much"

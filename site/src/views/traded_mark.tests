@@ -1,0 +1,88 @@
+import test_tabs { BrowserTab, css, open_tab }
+import ../steps { add_company, add_person, fill_in_ann, mark_traded, start_form }
+
+with test_tabs
+
+fn ann_and_a_bank() -> BrowserTab {
+  tab = start_form()
+  add_person(tab, "Ann Lee", "60", "Shop")
+  add_company(tab, "Big Bank plc", "40", "Shop")
+  tab
+}
+
+fn unexplained(tab: BrowserTab) -> Text? { tab.texts(css(".shares .share")).last() }
+
+test "a marked company stops asking for shareholders, and a blank exchange holds up signing" {
+  set_time_limit(120s)
+  tab = ann_and_a_bank()
+  asking = ["Add a person to Big Bank plc", "Nobody is listed yet. Add its first shareholder."]
+  expect asking.all(it => tab.is_visible(it))
+  expect tab.count(css("[type=checkbox]")) == 1 and not tab.is_visible("Publicly traded: Shop")
+  mark_traded(tab, "Big Bank plc", each("", "   "))
+  expect not asking.any(it => tab.is_visible(it))
+
+  fill_in_ann(tab)
+  tab.click("Declaration")
+  tab.type("Your full name", "Al")
+  expect tab.is_disabled("Sign and finish")
+  expect tab.texts(css(".chore")) == ["Name the exchange where Big Bank plc is traded."]
+  tab.click(css(".chore"))
+  expect tab.is_focused("Exchange of Big Bank plc")
+  tab.type("Exchange of Big Bank plc", "Nasdaq")
+  tab.click("Declaration")
+  tab.click("Sign and finish")
+  expect tab.texts(css(".stamp")) == ["Signed"]
+}
+
+test "a mark stays when the name is corrected, and leaves with the company" {
+  set_time_limit(120s)
+  tab = ann_and_a_bank()
+  mark_traded(tab, "Big Bank plc", "Nasdaq")
+  tab.click("Correct Big Bank plc in Shop")
+  tab.type("Name", "Big Bank Group plc")
+  tab.click("Save")
+  expect tab.is_checked("Publicly traded: Big Bank Group plc")
+  expect tab.value("Exchange of Big Bank Group plc") == "Nasdaq" and unexplained(tab) == "0%"
+
+  tab.click("Remove Big Bank Group plc from Shop")
+  add_company(tab, "Big Bank Group plc", "40", "Shop")
+  expect not tab.is_checked("Publicly traded: Big Bank Group plc") and unexplained(tab) == "40%"
+}
+
+test "typing an exchange is undone as one step, and the mark as another" {
+  set_time_limit(120s)
+  tab = ann_and_a_bank()
+  mark_traded(tab, "Big Bank plc", "Nas")
+  tab.type("Exchange of Big Bank plc", "Nasdaq")
+  tab.click("Undo")
+  expect tab.value("Exchange of Big Bank plc") == ""
+  tab.click("Undo")
+  expect not tab.is_checked("Publicly traded: Big Bank plc") and unexplained(tab) == "40%"
+}
+
+test "shareholders who were listed are set aside by the mark, and come back without it" {
+  set_time_limit(120s)
+  tab = open_tab("/")
+  before = tab.texts(css(".company, .shares, .node"))
+  mark_traded(tab, "Northlight Holdings", "Nasdaq")
+  expect tab.texts(css(".company h3"))
+    == ["Harbor Coffee Ltd", "Northlight Holdings", "Tidewater Capital"]
+  expect tab.texts(css(".holding strong"))
+    == ["Amara Okafor", "Northlight Holdings", "Tidewater Capital", "Mei Tanaka"]
+  expect tab.texts(css(".set-aside"))
+    == ["The 2 holdings that you listed here will come back if you remove the mark."]
+
+  tab.reload()
+  tab.click("Publicly traded: Northlight Holdings")
+  expect tab.texts(css(".company, .shares, .node")) == before
+}
+
+test "a half-typed shareholder of a company that's then marked doesn't hold up signing" {
+  set_time_limit(120s)
+  tab = ann_and_a_bank()
+  tab.click("Add a person to Big Bank plc")
+  tab.type("Stake", "5")
+  mark_traded(tab, "Big Bank plc", "Nasdaq")
+  tab.click("Declaration")
+  expect tab.texts(css(".chore")) == ["The details of Ann Lee aren't complete."]
+}
