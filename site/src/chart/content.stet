@@ -8,7 +8,7 @@ import ../rules/stake
 import ../rules/structure { Holding, Id, business }
 import ./layers { Edge }
 
-pub type Role = business | company | over | under | unlisted
+pub type Role = business | company | traded | over | under | unlisted
 pub data Node { role: Role, name: Text, share: Text, is_in_control: Bool = false }
 
 pub type Tone = stake | in_circle | closes_circle | unlisted
@@ -33,7 +33,7 @@ pub fn Content.new(declared: Declaration) -> Content {
   var content = Content {}
   line = declared.threshold
   for company in declared.owned.companies {
-    role: Role = if company.id == business { :business } else { :company }
+    role: Role = if company.id == business { :business } else if company.is_traded() { :traded } else { :company }
     content.add_party(company.id, Node {
       role,
       name: company.name,
@@ -82,7 +82,7 @@ fn Content.add_holding(edit self, declared: Declaration, holding: Holding) {
 }
 
 fn Content.add_unlisted(edit self, declared: Declaration, company: Company) {
-  if not company.unlisted().is_positive() { return }
+  if company.is_traded() or not company.unlisted().is_positive() { return }
   share = company.share.times(company.unlisted())
   @ties.push(Tie {
     owner: @nodes.size,

@@ -88,12 +88,18 @@ view NodeCard(card: Card) {
     />
     for at, line in lines key at { <text class="node-name" y={top + 13 * at}>{line}</text> }
     <text class="node-share" y={top + 13 * lines.size + 6}>{card.node.share}</text>
-    if card.node.is_in_control {
-      <g class="control-mark" transform="translate(0 {-node_height / 2.0 - 3.0})">
-        <rect x="-27" y="-7.5" width="54" height="15" rx="7.5"/>
-        <text y="3.5">"Control"</text>
-      </g>
+    if card.node.is_in_control { <Mark class="control-mark" words="Control" width={54}/> }
+    if card.node.role == :traded {
+      <Mark class="traded-mark" words="Publicly traded" width={98}/>
     }
+  </g>
+}
+
+// A label on a card's top edge.
+view Mark(class: Literal, words: Str, width: Int) {
+  <g class="mark {class}" transform="translate(0 {-node_height / 2.0 - 3.0})">
+    <rect x={-width / 2} y="-7.5" width={width} height="15" rx="7.5"/>
+    <text y="3.5">{words}</text>
   </g>
 }
 
@@ -117,5 +123,7 @@ fn in_words(chart: Content) -> Text {
   marks = chart.nodes
     .filter(node => node.is_in_control)
     .map(node => "{node.name}: details needed for control")
-  (stakes + marks).join("; ")
+  traded =
+    chart.nodes.filter(node => node.role == :traded).map(node => "{node.name}: publicly traded")
+  (stakes + traded + marks).join("; ")
 }

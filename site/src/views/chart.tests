@@ -1,5 +1,5 @@
 import test_tabs { css, open_tab }
-import ../steps { add_company, open_example, set_threshold, two_layers }
+import ../steps { add_company, mark_traded, open_example, set_threshold, two_layers }
 
 with test_tabs
 
@@ -69,4 +69,15 @@ test "the chart marks those whose details are needed for control, owners or not"
   expect (tab.attribute(css(".chart [role=img]"), "aria-label") else "").ends_with(
     "; Jonas Berg: details needed for control; Mei Tanaka: details needed for control"
   )
+}
+
+test "the chart marks a publicly traded company, and draws nothing above it" {
+  set_time_limit(120s)
+  tab = two_layers()
+  mark_traded(tab, "Top", "Nasdaq")
+  expect tab.texts(css(".node-name")) == ["Shop", "Top", "Ann Lee", "Not listed"]
+  expect tab.texts(css(".node-share")) == ["100%", "80%", "10%", "10%"]
+  expect tab.texts(css(".node:has(.traded-mark) text")) == ["Top", "80%", "Publicly traded"]
+  expect tab.attribute(css(".chart [role=img]"), "aria-label")
+    == "Ann Lee: 10% of Shop; Top: 80% of Shop; Not listed: 10% of Shop; Top: publicly traded"
 }

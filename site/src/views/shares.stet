@@ -1,4 +1,5 @@
-// How the business divides among its people and what's unexplained, as a bar and as a table.
+// How the business divides among its people, its publicly traded companies and what's unexplained,
+// as a bar and as a table.
 import fields
 import icons { Icon }
 import extra/data_table
@@ -8,7 +9,7 @@ import ../rules/percent
 import ../rules/wording
 import ../state
 
-type Standing = over | under | unexplained
+type Standing = over | under | traded | unexplained
 Standing is fields.Fields
 
 data Slice {
@@ -44,6 +45,7 @@ fn slice_of(person: Person, standing: Standing) -> Slice {
 
 live slices = state.declared.beneficial_owners().map(person => slice_of(person, :over))
   + state.declared.other_people().map(person => slice_of(person, :under))
+  + state.declared.owned.publicly_traded().map(it => slice("{it.id}", it.name, it.share, :traded))
   + [slice("unexplained", "Unexplained", state.declared.owned.unexplained(), :unexplained)]
 
 pub view Shares() {
@@ -79,6 +81,7 @@ pub view Shares() {
           <span class="swatch is-{row.standing.name}"></span>
           <span class="name">{row.name}</span>
           if row.standing == :over { <span class="badge primary">"Beneficial owner"</span> }
+          if row.standing == :traded { <span class="badge traded-mark">"Publicly traded"</span> }
           if row.is_in_control { <span class="badge control-mark">"Control"</span> }
         </span>
         "ratio" => <Ratio text={row.ratio}/>

@@ -1,5 +1,5 @@
 import test_tabs { BrowserTab, css, open_tab }
-import ../steps { open_example, two_layers }
+import ../steps { mark_traded, open_example, two_layers }
 
 with test_tabs
 
@@ -57,4 +57,15 @@ test "the table marks those whose details are needed for control, owners or not"
   expect tab.texts(css(".owner:has(.control-mark) .name")) == ["Jonas Berg", "Mei Tanaka"]
   tab.type("Threshold in whole percent", "30")
   expect tab.texts(css(".owner:has(.control-mark) .name")) == ["Jonas Berg"]
+}
+
+test "a publicly traded company has its own part, after the people, and is no beneficial owner" {
+  set_time_limit(120s)
+  tab = open_tab("/")
+  mark_traded(tab, "Northlight Holdings", "Nasdaq")
+  expect tab.texts(css(".shares .name"))
+    == ["Mei Tanaka", "Amara Okafor", "Northlight Holdings", "Unexplained"]
+  expect tab.texts(css(".shares .share")) == ["21%", "10%", "60%", "9%"]
+  expect tab.texts(css(".owner:has(.is-traded) .badge")) == ["Publicly traded"]
+  expect (tab.attribute(css(".bar .is-traded:nth-child(3)"), "style") else "").contains("60%")
 }
