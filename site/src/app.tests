@@ -2,7 +2,7 @@ import json
 import test_tabs { css, open_tab, wait }
 import ./rules/application { Application }
 import ./rules/listing { listing }
-import ./steps { add_company, name_controller, ready_to_sign }
+import ./steps { add_company, mark_traded, name_controller, ready_to_sign }
 
 with test_tabs
 
@@ -11,6 +11,7 @@ test "every step fits a phone, even with a long name and a long fraction" {
   tab = open_tab("/")
   tab.resize(360, 740)
   add_company(tab, "Beteiligungs".repeat(6), "1.234567890123456789", "Tidewater Capital")
+  mark_traded(tab, "Berg Family AB", "Wertpapierbörse".repeat(6))
   tab.click("People")
   name_controller(tab, "Wolfeschlegel".repeat(6), "Stimmbindung".repeat(6))
   for step in ["Shareholders", "People", "Declaration"] {

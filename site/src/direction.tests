@@ -9,7 +9,7 @@ import ./navigation { Step }
 with test_tabs
 
 // Each name is one letter.
-const names = "אבעدر"
+const names = "אבעدرك"
 
 fn has_name_that_runs_on(line: Str) -> Bool {
   var is_after_name = false
@@ -37,6 +37,8 @@ test "no line of any step lets a right-to-left name move a figure or another nam
   // There's a question about two names, and a pair that has been told apart.
   for name in ["ב.", "א."] { listed.add(id_of(listed, "ע"), company(name), "1") }
   told_apart: List<(Int, Int)> = [(id_of(listed, "א"), id_of(listed, "א."))]
+  listed.add(id_of(listed, "ע"), company("ك"), "2")
+  listed.mark(id_of(listed, "ك"), "ב")
   listed.appoint(:senior_manager, "ر", "א")
   form = Application { structure: listed, told_apart }
 

@@ -1,4 +1,5 @@
-// Forms that were signed and saved when owning enough was the only ground.
+// Forms that were signed and saved by earlier releases. Unless a test says otherwise, owning enough
+// was then the only ground.
 import json
 import test_tabs { BrowserTab, css, open_tab }
 import ./rules/listing { five_equals, id_of, listing, meridian }
@@ -7,7 +8,11 @@ import ./rules/structure { Structure }
 with test_tabs
 
 // The text is written out here, so that it has none of the fields that were added since.
-fn open_signed_earlier(listed: Structure, with_details: [Str]) -> BrowserTab {
+fn open_signed_earlier(
+  listed: Structure,
+  with_details: [Str],
+  has_roles: Bool = false,
+) -> BrowserTab {
   given = `{"born":"1960-03-09","nationality":"Irish","address":"1 Quay Street","is_politically_exposed":false}`
   details = with_details.map(name => "[{id_of(listed, name)},{given}]").join(",")
   tab = open_tab("/")
@@ -16,7 +21,8 @@ fn open_signed_earlier(listed: Structure, with_details: [Str]) -> BrowserTab {
     "application",
     [
       `{"number":1,"structure":{"parties":` + json.encode(listed.parties),
-      `,"holdings":` + json.encode(listed.holdings) + `,"next_id":50},`,
+      `,"holdings":` + json.encode(listed.holdings) + `,"next_id":50`,
+      if has_roles { `,"roles":[]},"is_signed_for_all_grounds":true,` } else { "}," },
       `"line":"25%","rule":"more_than","details":[` + details + `],"told_apart":[],`,
       `"note_on_unexplained":"","signer":"Cy Diaz","signed_on":"2027-01-04"}`,
     ].join(""),
@@ -60,4 +66,13 @@ test "one with nobody's details is a draft that needs a manager" {
   tab = open_signed_earlier(five_equals(), [])
   expect is_draft(tab)
   expect tab.texts(css(".chore")) == ["Nobody else qualifies, so name a senior manager."]
+}
+
+test "one from before there were marks has none, and is still finished" {
+  set_time_limit(120s)
+  listed = listing(["Ann Lee, 60, Shop Ltd", "Big Bank Ltd, 40, Shop Ltd"])
+  tab = open_signed_earlier(listed, ["Ann Lee"], has_roles: each(true, false))
+  expect tab.is_visible("Signed on Jan 4, 2027") and tab.is_visible("Unexplained: 40%")
+  tab.click("Download as JSON")
+  expect tab.downloads()[0].text().contains(`"publicly_traded": []`)
 }

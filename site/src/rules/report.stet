@@ -17,6 +17,7 @@ data Report is Json {
   threshold: Text,
   threshold_rule: Rule,
   people: List<Person>,
+  publicly_traded: List<Traded>,
   left_out_by_threshold: List<LeftOut>,
   declared_different: List<Pair>,
   unexplained: Text,
@@ -35,6 +36,7 @@ data Person is Json {
   details: Details?,
 }
 
+data Traded is Json { name: Text, exchange: Text, share: Text }
 data LeftOut is Json { name: Text, share: Text }
 data Pair is Json { first: Text, second: Text }
 data Holding is Json { owner: Text, stake: Text, company: Text }
@@ -59,6 +61,7 @@ fn report_on(declared: Declaration) -> Report? {
       and report.threshold_rule == declared.form.rule
       and report.unexplained == as_ratio(declared.owned.unexplained())
       and lists_people(report.people, declared)
+      and lists_traded(report.publicly_traded, declared)
       and lists_lookalikes(report.declared_different, declared)
       and lists_holdings(report.holdings, declared)
   }
@@ -92,6 +95,7 @@ fn report_on(declared: Declaration) -> Report? {
     threshold: as_ratio(declared.threshold.line),
     threshold_rule: declared.threshold.rule,
     people: people(declared),
+    publicly_traded: publicly_traded(declared),
     left_out_by_threshold: declared.left_out()
       .map(person => LeftOut { name: person.name, share: as_ratio(person.share) }),
     declared_different: declared_different(declared),
@@ -194,6 +198,27 @@ fn entry_for(person: ownership.Person, declared: Declaration) -> Person {
       none
     },
   }
+}
+
+// Each marked company that a chain reaches is there, in the order of the sections, and no other is.
+spec fn lists_traded(sent: [Traded], declared: Declaration) -> Bool {
+  listed = declared.form.structure
+  traded = declared.owned.companies.filter(company => listed.is_traded(company.id))
+  sent.size == traded.size and every at, company in traded {
+    sent[at].name == listed.name(company.id)
+      and listed.exchanges.get(company.id) == sent[at].exchange
+      and sent[at].share == as_ratio(company.share)
+  }
+}
+
+fn publicly_traded(declared: Declaration) -> List<Traded> {
+  claim lists_traded(result, declared)
+
+  declared.owned.publicly_traded().map(company => Traded {
+    name: company.name,
+    exchange: company.exchange else panic("it's marked"),
+    share: as_ratio(company.share),
+  })
 }
 
 // The provider hears of every two declared names that are alike, and of no others.

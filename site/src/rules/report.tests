@@ -49,7 +49,7 @@ test "the download has all of the declaration, and nothing else" {
       `"details":{"born":"1980-03-09",`,
       `"nationality":"Irish","address":"Ann Street","is_politically_exposed":true}},`,
       `{"name":"Bo","share":"6/25","controlled_stake":"0","grounds":[]}],`,
-      `"left_out_by_threshold":[],"declared_different":[],`,
+      `"publicly_traded":[],"left_out_by_threshold":[],"declared_different":[],`,
       `"unexplained":"23/50","note_on_unexplained":"Staff","holdings":[`,
       `{"owner":"Ann","stake":"1/10","company":"Shop Ltd"},`,
       `{"owner":"Top Ltd","stake":"4/5","company":"Shop Ltd"},`,
@@ -157,6 +157,7 @@ test "the download has each listed holding once, with its exact stake" (rows: Ro
 // The download as a provider would read it.
 data Received is Json {
   people: List<Person>,
+  publicly_traded: List<Traded>,
   left_out_by_threshold: List<LeftOut>,
   unexplained: Text,
   holdings: List<Holding>,
@@ -261,6 +262,41 @@ test "details are sent for someone, and for just those with a ground, and roles 
       expect person.share == as_ratio(shareholder.share)
     } else {
       expect person.share == "0" and not person.grounds.is_empty()
+    }
+  }
+}
+
+test "the download's shares come to exactly 100%, and no mark hides who controls the business" (
+  rows: Rows,
+  marks: u8,
+) {
+  unmarked = signed_with(rows)
+  if unmarked.structure.holdings.is_empty() { return }
+
+  var form = copy unmarked
+  for at in 1..=3 {
+    if (marks >> at) & 1 == 1 and form.structure.find(parties[at]) is some(id) {
+      form.structure.mark(id, "Exchange of {parties[at]}")
+    }
+  }
+
+  sent = json.decode<Received>(download(form))
+  parts = sent.people.map(it => it.share) + sent.publicly_traded.map(it => it.share)
+  expect fraction.total((parts + [sent.unexplained]).map(it => read_ratio(it))) == fraction.one()
+
+  for company in sent.publicly_traded {
+    expect company.exchange == "Exchange of {company.name}"
+    expect sent.holdings.any(it => it.owner == company.name)
+    expect not sent.holdings.any(it => it.company == company.name)
+  }
+
+  for person in sent.people {
+    expect sent.holdings.any(it => it.owner == person.name) or not person.grounds.is_empty()
+  }
+
+  for person in json.decode<Received>(download(unmarked)).people {
+    if read_ratio(person.controlled_stake).exceeds(Fraction(1, 2)) {
+      expect sent.people.any(it => it.name == person.name and it.details is not none)
     }
   }
 }

@@ -24,6 +24,7 @@ pub view Document() {
     </header>
     <section><h3>"Ownership chart"</h3><Chart/></section>
     <section><h3>"Shares of the business"</h3><Shares/></section>
+    <PubliclyTraded/>
     <Unexplained/>
     <section>
       <h3>"People whose details are declared"</h3>
@@ -72,6 +73,29 @@ view Identified(person: Person) {
   </div>
 }
 
+view PubliclyTraded() {
+  companies = state.declared.owned.publicly_traded()
+
+  if companies.is_empty() { return }
+
+  <section class="publicly-traded">
+    <h3>"Publicly traded companies"</h3>
+    <ul>
+      for company in companies {
+        <li>
+          <strong><bdi>{company.name}</bdi></strong>
+          " owns {state.declared.threshold.show(company.share)} of the business. Exchange: "
+          if company.exchange is some(exchange) and is_filled_in(exchange) {
+            <bdi>{exchange}</bdi>
+          } else {
+            <span class="danger">"Missing"</span>
+          }
+        </li>
+      }
+    </ul>
+  </section>
+}
+
 view ToldApart() {
   listed = state.form.structure
   pairs = state.declared.told_apart()
@@ -102,7 +126,7 @@ view Register() {
         holders = listed.shareholders(company.id)
         <li>
           <strong><bdi>{company.name}</bdi>": "</strong>
-          if holders.is_empty() { "none" }
+          if company.is_traded() { "publicly traded" } else if holders.is_empty() { "none" }
           for at, holding in holders {
             if at > 0 { ", " }
             <bdi>{listed.name(holding.owner)}</bdi>" ({holding.stake})"
@@ -139,8 +163,10 @@ view Unexplained() {
       if is_filled_in(state.form.note_on_unexplained) {
         <blockquote>{state.form.note_on_unexplained}</blockquote>
       }
-    } else {
+    } else if state.declared.owned.publicly_traded().is_empty() {
       <p>"All of the business is traced to people."</p>
+    } else {
+      <p>"Every chain of holdings ends at a publicly traded company or at a person."</p>
     }
   </section>
 }
