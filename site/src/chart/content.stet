@@ -33,7 +33,14 @@ pub fn Content.new(declared: Declaration) -> Content {
   var content = Content {}
   line = declared.threshold
   for company in declared.owned.companies {
-    role: Role = if company.id == business { :business } else if company.is_traded() { :traded } else { :company }
+    role: Role = if company.id == business {
+      :business
+    } else if company.is_traded() {
+      :traded
+    } else {
+      :company
+    }
+
     content.add_party(company.id, Node {
       role,
       name: company.name,

@@ -87,6 +87,7 @@ pub fn Application.remove_role(edit self, role_id: Id) {
 pub fn Application.appoint(edit self, kind: RoleKind, name: Str, description: Str) {
   claim if fails { identical(self, old self) }
   claim @structure.holdings == (old @structure).holdings
+  claim @structure.exchanges == (old @structure).exchanges
   claim if succeeds {
     @structure.roles.last() is some(added)
       and added.kind == kind

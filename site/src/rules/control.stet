@@ -84,7 +84,7 @@ pub spec fn holdings_for(person: Id, counted: [Holding], entered: [Holding]) -> 
   if is_hidden { entered } else { counted }
 }
 
-spec fn has_most(holdings: [Holding], person: Id) -> Bool {
+pub spec fn has_most(holdings: [Holding], person: Id) -> Bool {
   sum = controlled_sum(holdings, person)
   2 * sum.top > sum.bottom
 }
@@ -92,7 +92,13 @@ spec fn has_most(holdings: [Holding], person: Id) -> Bool {
 // Returns a person's controlled stake if it's a majority that the marks would hide.
 pub fn majority_past_marks(person: Id, counted: [Holding], entered: [Holding]) -> Fraction? {
   claim holdings_for(person, counted, entered) == if result is none { counted } else { entered }
-  claim if result is some(part) { is_controlled_stake(entered, person, part) }
+  claim if result is some(part) {
+    is_controlled_stake(entered, person, part) and 2 * part.top() > part.bottom()
+  }
+
+  claim if result is none and person != business and is_in_group(entered, person, business) {
+    counted == entered or has_most(counted, person)
+  }
 
   if counted == entered { return none }
   part = controlled_stake(entered, person)

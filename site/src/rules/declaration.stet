@@ -116,7 +116,7 @@ pub spec fn Declaration.has_ground(self, id: Id) -> Bool {
   any ground: Ground { @applies_to(id, ground) }
 }
 
-// No threshold lets off someone who controls the business through shares.
+// No threshold, and no mark, lets off someone who controls the business through shares.
 pub proof fn control_is_always_a_ground(declared: Declaration) {
   spec listed = declared.form.structure
   claim every id: Id {
@@ -196,6 +196,8 @@ pub fn Declaration.identified(self) -> List<Person> {
     result.count(person => person.id == id) == if @has_ground(id) { 1 } else { 0 }
   }
 
+  proof people_are_the_persons(self)
+  prove every id: Id { @form.structure.is_person(id) or not @has_ground(id) }
   @owned.people.filter(person => @needs_details(person))
 }
 
@@ -346,21 +348,10 @@ pub fn Declaration.blockers(self, today: Date) -> List<Blocker> {
   }
 
   found
-    + @lacking_exchange().map(company => Blocker.no_exchange(company))
+    + @owned.lacking_exchange().map(company => Blocker.no_exchange(company))
     + @doubts().map(((first, second)) => Blocker.doubt(first, second))
     + @undescribed().map(role => Blocker.undescribed(role))
     + @lacking_details(today).map(person => Blocker.missing_details(person))
-}
-
-fn Declaration.lacking_exchange(self) -> List<Company> {
-  claim result.is_empty() == @has_all_exchanges()
-
-  @owned.publicly_traded().filter(company => company.lacks_exchange())
-}
-
-spec fn Declaration.has_all_exchanges(self) -> Bool {
-  opaque
-  every _, exchange in @owned.structure.exchanges { is_filled_in(exchange) }
 }
 
 fn Declaration.lacks_manager(self) -> Bool {
@@ -410,7 +401,7 @@ spec fn Declaration.is_complete(self, day: Date) -> Bool {
   is_faultless(@owned.structure)
     and @form.structure.parties.get(business)?.name != ""
     and @form.structure.holdings.size > 0
-    and @has_all_exchanges()
+    and @owned.has_all_exchanges()
     and @has_no_doubt()
     and @identifies_someone()
     and @has_all_descriptions()

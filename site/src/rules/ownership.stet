@@ -4,7 +4,7 @@ import ./control
 import ./fraction { Fraction, Sum }
 import ./spelling { is_filled_in }
 import ./stake
-import ./structure { Holding, Id, Structure }
+import ./structure { Holding, Id, Structure, business }
 import ./trace { Link, Trace }
 import ./walk { Circle, Walk }
 
@@ -57,6 +57,10 @@ pub type Ownership {
   pub readonly people: List<Person>,
 }
   claim @structure.is_up_to_marks_of(@entered)
+    and @structure.holdings == @entered.counted_holdings()
+  claim @structure.roles == @entered.roles
+  claim every id: Id { @structure.is_person(id) == @entered.is_person(id) }
+  claim every holding in @structure.holdings { not @structure.is_traded(holding.company) }
   // A circle is reported just when there is one, and each that's reported is real.
   claim @circles.is_empty() == walk.has_no_circle(@structure)
   claim every circle in @circles { walk.is_circle(@structure, circle.holdings) }
@@ -89,6 +93,9 @@ pub spec fn Person.has_controlled_stake_of(self, listed: Structure, entered: Str
   opaque
   holdings = control.holdings_for(@id, listed.holdings, entered.holdings)
   control.is_controlled_stake(holdings, @id, @controlled_stake)
+    and if @id != business and control.is_in_group(entered.holdings, @id, business) {
+      2 * @controlled_stake.top() > @controlled_stake.bottom()
+    }
 }
 
 // What a person's controlled stake should come to.
@@ -97,6 +104,7 @@ pub spec fn Ownership.controlled_sum(self, id: Id) -> Sum {
 }
 
 spec fn Company.has_names_of(self, listed: Structure) -> Bool {
+  opaque
   @name == listed.name(@id) and @exchange == listed.exchanges.get(@id)
 }
 
@@ -273,7 +281,30 @@ pub fn Ownership.publicly_traded(self) -> List<Company> {
     result.count(each => each.id == id) == if @structure.is_traded(id) { 1 } else { 0 }
   }
 
+  claim result == @companies.filter(each => @entered.is_traded(each.id))
+  claim every each in result {
+    each.name == @entered.name(each.id) and each.exchange == @entered.exchanges.get(each.id)
+  }
+
+  proof companies_are_as_entered(self)
+  proof filter_same(@companies, it => it.is_traded(), it => @entered.is_traded(it.id))
   @companies.filter(each => each.is_traded())
+}
+
+pub fn Ownership.lacking_exchange(self) -> List<Company> {
+  claim result.is_empty() == @has_all_exchanges()
+
+  prove every each in @companies { each.exchange == @structure.exchanges.get(each.id) }
+  prove every id, _ in @structure.exchanges {
+    any each in @companies { each.id == id }
+  }
+
+  @companies.filter(each => each.lacks_exchange())
+}
+
+pub spec fn Ownership.has_all_exchanges(self) -> Bool {
+  opaque
+  every _, exchange in @structure.exchanges { is_filled_in(exchange) }
 }
 
 // The share of the business that's traced to neither a person nor a publicly traded company.
@@ -305,9 +336,11 @@ pub spec fn Ownership.follows_every_holding(self) -> Bool {
     }
 }
 
-// The holdings alone decide how much reaches each party and how much stops there, so no role can.
+// The holdings and the marks alone decide how much reaches each party and how much stops there, so
+// no role can.
 pub proof fn holdings_decide_shares(first: Ownership, second: Ownership, id: Id) {
-  require first.structure.holdings == second.structure.holdings
+  require first.entered.holdings == second.entered.holdings
+  require first.entered.exchanges == second.entered.exchanges
   require first.circles.is_empty() and second.circles.is_empty()
 
   spec (one, other) = (first.trace, second.trace)
@@ -316,7 +349,18 @@ pub proof fn holdings_decide_shares(first: Ownership, second: Ownership, id: Id)
   claim trace.count(one.kept, id) * other.whole.value()
     == trace.count(other.kept, id) * one.whole.value()
 
+  structure.holdings_and_marks_decide_what_counts(first.entered, second.entered)
   trace.links_decide_shares(one, other, id)
+}
+
+// So leaving such people out of a list of shares leaves its sum as it was.
+pub proof fn no_share_without_a_holding(owned: Ownership, person: Person) {
+  require owned.people.has(person) and not owned.structure.has_holding(person.id)
+  claim person.share.top() == 0
+
+  prove owned.structure.is_person(person.id)
+  prove every flow in owned.trace.flows { flow.link.holding.owner != person.id }
+  prove trace.count(owned.trace.received, person.id) == 0
 }
 
 // The share of the business that one holding carries, or none if it wasn't followed.

@@ -247,6 +247,19 @@ pub fn Structure.unmark(edit self, company: Id) {
   @exchanges.retain((id, _) => id != company)
 }
 
+// Every figure is worked out from the structure, so none is changed by a mark that's removed again.
+pub proof fn unmarking_undoes_marking(before: Structure, company: Id, exchange: Str) {
+  require not before.is_traded(company)
+  claim before.marked_and_unmarked(company, exchange) == before
+}
+
+fn Structure.marked_and_unmarked(self, company: Id, exchange: Str) -> Structure {
+  var after = copy self
+  after.mark(company, exchange)
+  after.unmark(company)
+  after
+}
+
 // Removes a holding, along with every party that was linked to the business only through it and has
 // no role.
 pub fn Structure.remove(edit self, holding_id: Id) {
@@ -325,26 +338,61 @@ proof fn found_are_linked(holdings: [Holding], found: [Id], count: Int) {
 // What counts, now that a chain ends at a marked company. Its shareholders are set aside, and so
 // are the companies that only they link to the business. People stay, since they may have a ground.
 pub fn Structure.up_to_marks(self) -> Structure {
-  claim result.is_up_to_marks_of(self)
+  claim result.is_up_to_marks_of(self) and result.holdings == @counted_holdings()
+  claim result.roles == @roles and every id: Id { result.is_person(id) == @is_person(id) }
+  claim every holding in result.holdings { not result.is_traded(holding.company) }
 
   var counted = copy self
   counted.holdings.retain(holding => not @is_traded(holding.company))
   linked = counted.linked_parties()
   counted.holdings.retain(holding => linked.has(holding.company))
-  counted.exchanges.retain((id, _) => linked.has(id))
   counted.parties.retain((id, party) => linked.has(id) or party.kind == :person)
+  counted.exchanges.retain((id, _) => linked.has(id))
+  prove every id, _ in counted.exchanges {
+    linked.has(id) and @exchanges.has(id) and counted.parties.get(id) == @parties.get(id)
+  }
+
+  proof filter_same(
+    @open_holdings(),
+    it => linked.has(it.company),
+    it => is_linked(@open_holdings(), it.company),
+  )
   counted
 }
 
 pub spec fn Structure.is_up_to_marks_of(self, entered: Structure) -> Bool {
-  open = entered.holdings.filter(holding => not entered.is_traded(holding.company))
-  @roles == entered.roles
-    and @keeps_marks_of(entered)
-    and @holdings == open.filter(holding => @parties.has(holding.company))
-    and every id: Id {
-      @parties.get(id)
-        == if is_linked(open, id) or entered.is_person(id) { entered.parties.get(id) } else { none }
-    }
+  opaque
+  @keeps_marks_of(entered) and every id: Id {
+    stays = is_linked(entered.open_holdings(), id) or entered.is_person(id)
+    @parties.get(id) == if stays { entered.parties.get(id) } else { none }
+  }
+}
+
+spec fn Structure.open_holdings(self) -> [Holding] {
+  @holdings.filter(holding => not @is_traded(holding.company))
+}
+
+// The holdings that can be reached from the business without going past a mark.
+pub spec fn Structure.counted_holdings(self) -> [Holding] {
+  opaque
+  @open_holdings().filter(holding => is_linked(@open_holdings(), holding.company))
+}
+
+pub proof fn holdings_and_marks_decide_what_counts(first: Structure, second: Structure) {
+  require first.holdings == second.holdings and first.exchanges == second.exchanges
+  claim first.counted_holdings() == second.counted_holdings()
+
+  filter_same(
+    first.holdings,
+    it => not first.is_traded(it.company),
+    it => not second.is_traded(it.company),
+  )
+  prove first.open_holdings() == second.open_holdings()
+  filter_same(
+    first.open_holdings(),
+    it => is_linked(first.open_holdings(), it.company),
+    it => is_linked(second.open_holdings(), it.company),
+  )
 }
 
 // Gives a role to the person who has this name, or else to a new one.
@@ -509,13 +557,11 @@ pub fn Structure.combine(edit self, duplicate: Id, kept: Id) {
     person: if role.person == duplicate { kept } else { role.person },
   })
 
-  if kept != business
-      and not is_filled_in(@exchanges.get(kept) else "")
-      and @exchanges.get(duplicate) is some(exchange) {
+  has_own = @exchanges.get(kept) is some(own) and is_filled_in(own)
+  if @exchanges.swap_remove(duplicate) is some(exchange) and kept != business and not has_own {
     @exchanges[kept] = exchange
   }
 
-  @exchanges.retain((id, _) => id != duplicate)
   @parties.retain((id, _) => id != duplicate)
 }
 

@@ -68,7 +68,9 @@ view Identified(person: Person) {
         if is_filled_in(fact) { <dd>{fact}</dd> } else { <dd class="danger">"Missing"</dd> }
       }
     </dl>
-    if state.declared.owned.structure.has_holding(person.id) { <Working person={person} is_in_document/> }
+    if state.declared.owned.structure.has_holding(person.id) {
+      <Working person={person} is_in_document/>
+    }
     if state.declared.applies(person, :control) { <ControlWorking person={person} is_in_document/> }
   </div>
 }
