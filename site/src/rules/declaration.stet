@@ -230,6 +230,7 @@ pub fn Declaration.beneficial_owners(self) -> List<Person> {
     result.count(person => person.id == id) == if @owns_enough(id) { 1 } else { 0 }
   }
 
+  proof people_are_the_persons(self)
   @owned.people.filter(person => @applies(person, :ownership))
 }
 
@@ -426,6 +427,7 @@ fn Declaration.signature_covers_everyone(self) -> Bool {
   claim result == (@form.is_signed_for_all_grounds or @declares_only_owners())
 
   proof people_are_the_persons(self)
+  prove every id: Id { @form.structure.is_person(id) or not @has_ground(id) }
   @form.is_signed_for_all_grounds
     or @owned.people.all(person => @needs_details(person) == @is_owner(person))
 }

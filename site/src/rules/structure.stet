@@ -274,6 +274,7 @@ pub fn Structure.remove(edit self, holding_id: Id) {
 
   // This steadies the proof that each holding still has its owner.
   prove every holding in @holdings { linked.has(holding.owner) and @parties.has(holding.owner) }
+  prove @keeps_marks_of(old self)
   proof filter_same(
     others,
     it => linked.has(it.company) and linked.has(it.owner),
@@ -387,7 +388,6 @@ pub proof fn holdings_and_marks_decide_what_counts(first: Structure, second: Str
     it => not first.is_traded(it.company),
     it => not second.is_traded(it.company),
   )
-  prove first.open_holdings() == second.open_holdings()
   filter_same(
     first.open_holdings(),
     it => is_linked(first.open_holdings(), it.company),
