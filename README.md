@@ -50,9 +50,9 @@ Any company but the business can be marked as publicly traded, with the name of 
 
 The ticket doesn't say what becomes of shareholders who are already listed in a company when it's marked. These rules are the programmer's choice, for the owner to confirm.
 
-- They're set aside, with all that's behind them: kept, but neither shown, counted nor declared until the mark is removed. The section says how many there are. Their other holdings and their roles still count, and a half-typed shareholder is dropped.
+- They're set aside, with all that's behind them: kept, but neither shown, counted nor declared until the mark is removed. The other rules here take no account of those holdings. The section says how many there are. Their other holdings and their roles still count, and a half-typed shareholder is dropped.
 - So a circle, an unreadable stake, a total over 100% or a blank exchange doesn't block finishing while it's set aside. A question about two names still does, and a "No" isn't declared if either party is set aside.
-- **A mark never hides someone who controls the business.** If a person's controlled stake is more than half only when what's set aside is counted, then it's counted for that stake, and they keep the ground `control`. Their share still ends at the mark. Any other controlled stake ends there too.
+- **A mark never hides someone who controls the business.** If a person's controlled stake is more than half only when what's set aside is counted, then it's counted for that stake, and they keep the ground `control`, with its working. Their share still ends at the mark. Any other controlled stake ends there too.
 
 ## Its other rules
 
@@ -65,7 +65,7 @@ The ticket doesn't say what becomes of shareholders who are already listed in a 
 - "Yes" makes two companies one, with the stakes of both. It keeps the business if that's one of them, else the one with shareholders listed, else the one listed first. If both have shareholders listed, one list has to be removed first. A half-typed shareholder moves to the company that's kept, or is dropped if that has one too.
 - An unanswered question about two names blocks finishing, and either answer settles it. A form that was signed with one unanswered opens as a draft, and has to be signed again.
 - The declaration, its printout and the download (`declared_different`) name each pair that was declared to be different, while both are in the form and their names are alike. The answer stays with the two parties if one is renamed. A pair isn't named if one of them is only in the form as a manager who isn't needed.
-- Circular ownership is named and blocks finishing, even if it's a company that holds its own shares. Until it's broken, the share that goes round it counts as unexplained. Where circles overlap, breaking one may bring another to light.
+- Circular ownership is named and blocks finishing, even if it's a company that holds its own shares, unless a mark ends the chain first. Until it's broken, the share that goes round it counts as unexplained. Where circles overlap, breaking one may bring another to light.
 - Finishing also needs the business's name, a shareholder, stakes that can be read and come to at most 100% in each company, someone who has a ground, the details of everyone who has one, the description or job title of each role that's a ground, the exchange of each publicly traded company, and no shareholder or role left half typed.
 - An unexplained share doesn't block finishing, even if it's 100%. The declaration says how large it is, where it stops, and whether it could put someone over the threshold.
 - If anyone's share or controlled stake is more than 25% but they have no ground, the People step, the declaration and its printout warn of it, with each such person's name, and both figures where they differ. The download names them too, with their shares (`left_out_by_threshold`). That doesn't block finishing, and their details are neither asked for nor declared.
@@ -76,27 +76,34 @@ The ticket doesn't say what becomes of shareholders who are already listed in a 
 
 ## What's proved
 
-The claims are in site/src/rules, and hold for each call that returns. That no call panics or runs forever is only tested.
+The claims are in site/src/rules, and hold for each call that returns. That no call panics or runs forever is only tested. Under **Shares**, **Circles and finishing** and **Whose details are given**, the holdings and companies are those that no mark has set aside.
 
 **Shares**
 
 - Adding, subtracting, multiplying and comparing fractions is exact, and so is comparing a share with the threshold. Anyone who owns at least as much as someone who meets the threshold meets it too (fraction.stet, threshold.stet).
 - Each holding that's followed carries exactly its stake of its company's share, with no remainder dropped, and each party's share is the sum of what reaches it. What ends up with all the parties comes to exactly the whole business (trace.stet).
 - If there's no circle, each holding with a readable stake is followed exactly once. Each person appears once, with all that reaches them. Each company appears once, with all that reaches it and the exact total of the readable stakes that are listed in it (ownership.stet).
-- If there's no circle, the holdings alone decide how much reaches each party and how much stops there (ownership.stet). Giving, describing and removing a role leave the holdings as they were (structure.stet), so none moves a share.
-- The people's shares and the unexplained share come to exactly 100%, unless a company's stakes total over 100%. That holds even with a circle, and in every finished declaration (ownership.stet, declaration.stet).
+- If there's no circle, the holdings and the marks alone decide how much reaches each party and how much stops there (ownership.stet). Giving, describing and removing a role leave both as they were (structure.stet), so none moves a share.
+- The people's shares, the publicly traded companies' shares and the unexplained share come to exactly 100%, unless a company's stakes total over 100%. That holds even with a circle, and in every finished declaration (ownership.stet, declaration.stet). The download has those same figures, and anyone whom it leaves out has no share (report.stet, ownership.stet).
 - A stake is accepted just when it reads as more than 0% and at most 100%, and it counts as the number that it reads as (stake.stet). Which text reads as which number is only tested, for the threshold too.
 - The number that a share is rounded to is on the same side of each line that it's checked against (percent.stet). That the threshold is one of those lines, as 25% and 50% are for a controlled stake, and the writing of the digits, are only tested.
 
+**Publicly traded companies**
+
+- The holdings that count are just those that can be reached from the business without going past a mark. Nothing is unexplained at a marked company, and each that's reached is listed once, with all that reaches it (structure.stet, ownership.stet).
+- Only a company other than the business has a mark. Marking it, changing its exchange and removing the mark change nothing else, and marking and then unmarking gives back an equal structure, from which every figure is worked out (structure.stet). That the figures then come out the same, and that the page's checkbox calls these rules, are only tested.
+- Adding a shareholder, changing a stake or a role, and correcting a name leave every mark as it was. Removing a holding leaves the marks of the companies that stay, and combining keeps the mark and exchange that the rules above name (structure.stet).
+- The download has just the marked companies that are reached, each with its name, exchange and share, in the order of the list that the sections are drawn from (report.stet).
+
 **Control**
 
-- The companies that a person is found to control are just those that the rule gives, even with a circle, and their controlled stake is exactly the sum of the stakes that count (control.stet, ownership.stet). The working that's shown for it is only tested.
-- Whoever controls the business through shares has a ground, at every threshold, and a finished declaration has all their details (declaration.stet).
+- The companies that a person is found to control are just those that the rule gives, even with a circle, and their controlled stake is exactly the sum of the stakes that count (control.stet, ownership.stet). Those that a mark has set aside count just when it would otherwise hide a majority in the business. The working that's shown for it is only tested.
+- Whoever controls the business through shares has a ground, at every threshold and whatever is marked, and a finished declaration has all their details (declaration.stet).
 
 **Circles and finishing**
 
 - A circle is reported just when there is one, of any length. Each that's reported is a chain of listed holdings that comes back to its start (walk.stet). The sentence that names it is only tested.
-- A declaration is finished just when it's signed, has the names of the business and the signer, and has a shareholder, no circle, no unreadable stake, no company whose stakes total over 100%, no unanswered question about two names, someone with a ground, nobody with a ground and a detail missing, and no blank description or job title for a role that's a ground. An older signature also needs everyone with a ground to own enough (declaration.stet). What counts as filled in, the wording of what's left to do, that a half-typed shareholder or role holds up signing, and that an old form's signature is read as an older one are only tested.
+- A declaration is finished just when it's signed, has the names of the business and the signer, and has a shareholder, no circle, no unreadable stake, no company whose stakes total over 100%, no blank exchange, no unanswered question about two names, someone with a ground, nobody with a ground and a detail missing, and no blank description or job title for a role that's a ground. An older signature also needs everyone with a ground to own enough (declaration.stet). What counts as filled in, the wording of what's left to do, that a half-typed shareholder or role holds up signing, and that an old form's signature is read as an older one are only tested.
 - The open questions are about just the pairs whose names are alike and that haven't been told apart (lookalikes.stet, declaration.stet). Which names are alike, and that the page shows each question, are only tested.
 
 **Whose details are given**
@@ -104,7 +111,7 @@ The claims are in site/src/rules, and hold for each call that returns. That no c
 - A declaration uses its form's own threshold. Its beneficial owners are just the shareholders who meet it, each once. Each person has just the grounds that the rules above give them, and those whose details are asked for are just the people with a ground, each once (declaration.stet).
 - A finished declaration and its download have full details for at least one person (declaration.stet, report.stet).
 - In a finished declaration and its download, everyone whose share or controlled stake is more than 25% has their details given or is named as left out. Those named are just the people over 25% who have no ground (declaration.stet, report.stet). That the page and the printout show this warning, and the pairs that were told apart, is only tested.
-- There's a download just when the declaration is finished. It has the names of the business and the signer, that threshold, the unexplained share, and just the people who have a holding or a ground, each with their name, share, controlled stake and grounds. It has a person's own details if they have a ground, and none of theirs otherwise, and a description or job title just where that's a ground. It names each pair whose names are alike, unless one is a person with neither a holding nor a ground, and no other pair. It has every holding that was listed, once, with its two names and its exact stake, and no other (report.stet). Its other fields, the order of the grounds, the words of a description and the writing of a ratio are only tested. So is that the page and the printout show details only for those with a ground.
+- There's a download just when the declaration is finished. It has the names of the business and the signer, that threshold, the unexplained share, and just the people who have a holding or a ground, each with their name, share, controlled stake and grounds. It has a person's own details if they have a ground, and none of theirs otherwise, and a description or job title just where that's a ground. It names each pair whose names are alike, unless one is a person with neither a holding nor a ground or a company that's set aside, and no other pair. It has every holding that was listed and isn't set aside, once, with its two names and its exact stake, and no other (report.stet). Its other fields, the order of the grounds, the words of a description and the writing of a ratio are only tested. So is that the page and the printout show details only for those with a ground.
 
 **Changes**
 
@@ -118,13 +125,13 @@ The claims are in site/src/rules, and hold for each call that returns. That no c
 
 ## What's checked as it runs
 
-A saved form is checked as it's read. It's called unreadable if it has a person with shareholders, a holding of a party that isn't there, two holdings or two roles with one id, a role that isn't a person's, two managers, or a threshold that can't be read. If it has a name twice, the later one gets a "*". A saved signature counts only while its form is complete. But it's no seal: a form that's rewritten by hand in the browser's storage, and is still complete, stays signed.
+A saved form is checked as it's read. It's called unreadable if it has a person with shareholders, a holding of a party that isn't there, two holdings or two roles with one id, a role that isn't a person's, two managers, a mark that isn't a company's or is the business's, or a threshold that can't be read. If it has a name twice, the later one gets a "*". A saved signature counts only while its form is complete. But it's no seal: a form that's rewritten by hand in the browser's storage, and is still complete, stays signed.
 
 ## What's only tested
 
 Everything else is only tested, including the list of routes, whom the unexplained share could put over the threshold, the chart, saving, Undo and all that the page shows. Shares and controlled stakes are compared with slow models on generated structures, and circles with Stet's graph library. Downloads are read back for generated forms. Stakes are read, and shares near the threshold written, for generated numbers. The page tests read back figures that were worked out by hand.
 
-slow/plant_slips.py plants 31 slips, most of kinds that once got past the tests, and checks that a test fails for each. It takes a few minutes, so `stet test` doesn't run it.
+slow/plant_slips.py plants 35 slips, most of kinds that once got past the tests, and checks that a test fails for each. It takes a few minutes, so `stet test` doesn't run it.
 
 ## The code
 

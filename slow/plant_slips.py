@@ -63,7 +63,7 @@ SLIPS = [
      "../rules/report", "each listed holding"),
     ("rules/control.stet", "  part.exceeds(half())", "  not half().exceeds(part)",
      "../rules/control", "a plain model"),
-    ("rules/declaration.stet", " and @form.structure.has_holding(person.id)", "",
+    ("rules/declaration.stet", " and @owned.structure.has_holding(person.id)", "",
      "../rules/report", "just those with a ground"),
     ("rules/declaration.stet", ":senior_manager) and @needs_manager()", ":senior_manager)",
      "../rules/report", "just those with a ground"),
@@ -73,6 +73,14 @@ SLIPS = [
      "../old_forms", "signed again"),
     ("views/roles.stet", "it.remove_role(", "it.structure.dismiss(",
      "roles", "their role are gone"),
+    ("rules/ownership.stet", "is_positive() and not listed.is_traded(id)", "is_positive()",
+     "../rules/report", "exactly 100%"),
+    ("rules/ownership.stet", "majority else control.", "control.",
+     "../rules/declaration", "only behind a mark"),
+    ("chart/content.stet", "company.is_traded() or not", "not",
+     "chart", "nothing above it"),
+    ("views/document.stet", "listed = state.declared.owned.structure", "listed = state.form.structure",
+     "../publicly_traded", "behind a mark"),
 ]
 
 
