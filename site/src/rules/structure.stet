@@ -481,8 +481,8 @@ pub fn Structure.correct(edit self, id: Id, corrected: Party) {
   name = tidy(corrected.name)
   if not @parties.has(id) { fail Refusal.gone }
   if name.is_empty() and id != business { fail Refusal.no_name }
-  if corrected.kind == :person and not @is_leaf(id) { fail Refusal.has_shareholders }
   if corrected.kind == :person and @is_traded(id) { fail Refusal.is_traded }
+  if corrected.kind == :person and not @is_leaf(id) { fail Refusal.has_shareholders }
   if corrected.kind == :company and @has_role(id) { fail Refusal.has_role }
   if @find(name) is some(other) and other != id { fail name_taken_by(@party(other).kind) }
   @parties[id] = Party { name, kind: corrected.kind }

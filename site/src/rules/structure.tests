@@ -141,6 +141,13 @@ test "a mark outlasts a correction, and goes with the company's last holding" {
   expect listed.exchanges.is_empty()
 }
 
+test "a correction is refused for the mark, and not for shareholders whom the mark hides" {
+  var listed = two_layers()
+  top = id_of(listed, "Top Ltd")
+  listed.mark(top, "Nasdaq")
+  expect listed.correct(top, person("Top")) fails Refusal.is_traded
+}
+
 test "combining two companies keeps a mark of either, and the kept one's exchange if it has one" {
   (of_kept, of_duplicate, wanted) = each(
     ("unmarked", "Nasdaq", "Nasdaq"),
