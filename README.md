@@ -67,7 +67,7 @@ The ticket doesn't say what becomes of shareholders who are already listed in a 
 - The declaration, its printout and the download (`declared_different`) name each pair that was declared to be different, while both are in the form and their names are alike. The answer stays with the two parties if one is renamed. A pair isn't named if one of them is only in the form as a manager who isn't needed.
 - Circular ownership is named and blocks finishing, even if it's a company that holds its own shares, unless a mark ends the chain first. Until it's broken, the share that goes round it counts as unexplained. Where circles overlap, breaking one may bring another to light.
 - Finishing also needs the business's name, a shareholder, stakes that can be read and come to at most 100% in each company, someone who has a ground, the details of everyone who has one, the description or job title of each role that's a ground, the exchange of each publicly traded company, and no shareholder or role left half typed.
-- An unexplained share doesn't block finishing, even if it's 100%. The declaration says how large it is, where it stops, and whether it could put someone over the threshold.
+- An unexplained share doesn't block finishing, even if it's 100%. The declaration says how large it is, where it stops, and whether it could put someone's share over the threshold. It doesn't say whether it could give someone control.
 - If anyone's share or controlled stake is more than 25% but they have no ground, the People step, the declaration and its printout warn of it, with each such person's name, and both figures where they differ. The download names them too, with their shares (`left_out_by_threshold`). That doesn't block finishing, and their details are neither asked for nor declared.
 - Any change takes away the signature.
 - A half-typed shareholder, role, correction, business name or threshold isn't saved yet, so the browser asks before the page is closed or reloaded.
@@ -76,52 +76,75 @@ The ticket doesn't say what becomes of shareholders who are already listed in a 
 
 ## What's proved
 
-The claims are in site/src/rules, and hold for each call that returns. That no call panics or runs forever is only tested. Under **Shares**, **Circles and finishing** and **Whose details are given**, the holdings and companies are those that no mark has set aside.
+The claims are in site/src/rules. These limits apply to all of them:
 
-**Shares**
+- **They cover the rules, and not the page.** That each field and button calls the right rule with what was typed, and all that the page and the printout show, is only tested.
+- **Reading and writing text is only tested.** That includes which text reads as which number, which names are the same or alike, what counts as filled in, and how a figure is written, in the download too.
+- **They stop at a mark.** Shares, circles, faulty stakes, the warning about 25% and the download's holdings leave out whatever a mark has set aside. So someone who owns half of the business through a marked company may not be named at all.
+- That no rule panics or runs forever is only tested.
 
-- Adding, subtracting, multiplying and comparing fractions is exact, and so is comparing a share with the threshold. Anyone who owns at least as much as someone who meets the threshold meets it too (fraction.stet, threshold.stet).
-- Each holding that's followed carries exactly its stake of its company's share, with no remainder dropped, and each party's share is the sum of what reaches it. What ends up with all the parties comes to exactly the whole business (trace.stet).
-- If there's no circle, each holding with a readable stake is followed exactly once. Each person appears once, with all that reaches them. Each company appears once, with all that reaches it and the exact total of the readable stakes that are listed in it (ownership.stet).
-- If there's no circle, the holdings and the marks alone decide how much reaches each party and how much stops there (ownership.stet). Giving, describing and removing a role leave both as they were (structure.stet), so none moves a share.
-- The people's shares, the publicly traded companies' shares and the unexplained share come to exactly 100%, unless a company's stakes total over 100%. That holds even with a circle, and in every finished declaration (ownership.stet, declaration.stet). The download has those same figures, and anyone whom it leaves out has no share (report.stet, ownership.stet).
-- A stake is accepted just when it reads as more than 0% and at most 100%, and it counts as the number that it reads as (stake.stet). Which text reads as which number is only tested, for the threshold too.
-- The number that a share is rounded to is on the same side of each line that it's checked against (percent.stet). That the threshold is one of those lines, as 25% and 50% are for a controlled stake, and the writing of the digits, are only tested.
+**Shares** (fraction, threshold, stake, percent, trace and ownership.stet)
 
-**Publicly traded companies**
+- Arithmetic on fractions is exact, and so is comparing a share with the threshold. Anyone who owns at least as much as someone who meets the threshold meets it too.
+- A stake is accepted just when it reads as more than 0% and at most 100%, and it counts as that number.
+- If there's no circle, each holding with a readable stake counts exactly once, and carries exactly that stake of its company's share. Each person and company appears once, with the sum of all its routes. Each company has the exact total of the readable stakes that are listed in it.
+- If there's no circle, the holdings and the marks alone decide every share. Giving, describing or removing a role moves none.
+- The people's shares, the publicly traded companies' shares and the unexplained share come to exactly 100%, unless a company's stakes total over 100%. That holds even with a circle, and in every finished declaration and its download.
+- Rounding never moves a figure onto or across a line that it's checked against. That it's checked against the threshold, and a controlled stake against 25% and 50% too, is only tested.
 
-- The holdings that count are just those that can be reached from the business without going past a mark. Nothing is unexplained at a marked company, and each that's reached is listed once, with all that reaches it (structure.stet, ownership.stet).
-- Only a company other than the business has a mark. Marking it, changing its exchange and removing the mark change nothing else, and marking and then unmarking gives back an equal structure, from which every figure is worked out (structure.stet). That the figures then come out the same, and that the page's checkbox calls these rules, are only tested.
-- Adding a shareholder, changing a stake or a role, and correcting a name leave every mark as it was. Removing a holding leaves the marks of the companies that stay, and combining keeps the mark and exchange that the rules above name (structure.stet).
-- The download has just the marked companies that are reached, each with its name, exchange and share, in the order of the list that the sections are drawn from (report.stet).
+**Publicly traded companies** (structure and ownership.stet)
 
-**Control**
+- A holding counts toward the shares just when it can be reached from the business without going past a mark. Each marked company that's reached is listed once, with all that reaches it, and nothing is unexplained there.
+- Only a company other than the business can have a mark. Marking it, changing its exchange or removing the mark changes no party, holding, role or other mark.
+- Marking a company and then removing the mark leaves the parties, holdings, roles and marks as they were. That the figures then come out the same is only tested.
+- Adding a shareholder, changing a stake or a role, and correcting a name leave every mark as it was. Removing a holding leaves the marks of the companies that stay, and combining keeps the mark and exchange that the rules above name.
 
-- The companies that a person is found to control are just those that the rule gives, even with a circle, and their controlled stake is exactly the sum of the stakes that count (control.stet, ownership.stet). Those that a mark has set aside count just when it would otherwise hide a majority in the business. The working that's shown for it is only tested.
-- Whoever controls the business through shares has a ground, at every threshold and whatever is marked, and a finished declaration has all their details (declaration.stet).
+**Control** (control, ownership and declaration.stet)
 
-**Circles and finishing**
+- A person is found to control just the companies that the rule gives, even with a circle. Their controlled stake is exactly the sum of the stakes that count. Holdings that are set aside count just when leaving them out would hide a majority in the business.
+- Whoever controls the business through the stakes that are listed and can be read has a ground, at every threshold and whatever is marked. A finished declaration has all their details.
+- Neither proof says that the list behind a mark is sound. A marked company isn't asked for shareholders, and those that it already has aren't checked. So a missing or unreadable stake there can hide a controller, and stakes that total over 100% can declare two (see REVIEWS.md).
 
-- A circle is reported just when there is one, of any length. Each that's reported is a chain of listed holdings that comes back to its start (walk.stet). The sentence that names it is only tested.
-- A declaration is finished just when it's signed, has the names of the business and the signer, and has a shareholder, no circle, no unreadable stake, no company whose stakes total over 100%, no blank exchange, no unanswered question about two names, someone with a ground, nobody with a ground and a detail missing, and no blank description or job title for a role that's a ground. An older signature also needs everyone with a ground to own enough (declaration.stet). What counts as filled in, the wording of what's left to do, that a half-typed shareholder or role holds up signing, and that an old form's signature is read as an older one are only tested.
-- The open questions are about just the pairs whose names are alike and that haven't been told apart (lookalikes.stet, declaration.stet). Which names are alike, and that the page shows each question, are only tested.
+**Circles and finishing** (walk, lookalikes and declaration.stet)
 
-**Whose details are given**
+- A circle is reported just when there is one, of any length. Each that's reported is a chain of listed holdings that comes back to its start.
+- The open questions are about just the pairs whose names are alike and that haven't been told apart, even if they're set aside.
+- A declaration is finished just when it's signed and has all of these:
+  - the names of the business and the signer, and a shareholder
+  - no circle, no unreadable stake, and no company whose stakes total over 100%
+  - no blank exchange, and no unanswered question about two names
+  - someone with a ground, the details of everyone who has one, and the description or job title of each role that's a ground.
+- A signature from before control counted stands only if everyone with a ground owns enough. That an old form's signature is recognized as one, and that a half-typed shareholder or role holds up signing, are only tested.
 
-- A declaration uses its form's own threshold. Its beneficial owners are just the shareholders who meet it, each once. Each person has just the grounds that the rules above give them, and those whose details are asked for are just the people with a ground, each once (declaration.stet).
-- A finished declaration and its download have full details for at least one person (declaration.stet, report.stet).
-- In a finished declaration and its download, everyone whose share or controlled stake is more than 25% has their details given or is named as left out. Those named are just the people over 25% who have no ground (declaration.stet, report.stet). That the page and the printout show this warning, and the pairs that were told apart, is only tested.
-- There's a download just when the declaration is finished. It has the names of the business and the signer, that threshold, the unexplained share, and just the people who have a holding or a ground, each with their name, share, controlled stake and grounds. It has a person's own details if they have a ground, and none of theirs otherwise, and a description or job title just where that's a ground. It names each pair whose names are alike, unless one is a person with neither a holding nor a ground or a company that's set aside, and no other pair. It has every holding that was listed and isn't set aside, once, with its two names and its exact stake, and no other (report.stet). Its other fields, the order of the grounds, the words of a description and the writing of a ratio are only tested. So is that the page and the printout show details only for those with a ground.
+**Whose details are given** (declaration.stet)
 
-**Changes**
+- The beneficial owners are just the shareholders who meet the form's own threshold. Each person has just the grounds that the rules above give them, and details are needed from just the people with a ground, each once.
+- A finished declaration and its download have full details for at least one person.
+- In both, everyone whose share or controlled stake is more than 25% has their details given or is named as left out. Those named are just the people over 25% who have no ground.
 
-- No two parties have the same name, only a company has shareholders, only a person has a role, and there's at most one manager (structure.stet). Which spellings count as the same is only tested, with Unicode's spaces and invisible characters.
-- Adding a shareholder adds just that holding, for the party that has their name or else a new one. It's refused only for a blank name, a name that the other kind of party has, someone who's already listed there, or a company that has gone, and then nothing changes.
-- Giving a role adds just that role, for the person who has the name or else a new one. It's refused for a blank name, a company's name or someone who has it already, and then nothing changes. Nobody else loses a role by it, apart from a manager when another is named (structure.stet, application.stet). That the new manager is then accepted is only tested.
+**The download** (report.stet)
+
+There's a download just when the declaration is finished. It has:
+
+- the names of the business and the signer, the date, the threshold and the unexplained share
+- just the people who have a holding or a ground, each with their name, share, controlled stake and grounds
+- a person's own details just if they have a ground, and a description or job title just where that role is a ground
+- just the marked companies that are reached, each with its name, exchange and share
+- each holding once, with its two names and its exact stake, and no other
+- just the pairs whose names are alike, leaving out any with a company that's set aside, or a person who has neither a holding nor a ground.
+
+The note on the unexplained share and the words of a description are only tested. So is that the grounds come in the order above, and the marked companies in the order of their sections.
+
+**Changes** (structure and application.stet)
+
+- No two parties have the same name, only a company has shareholders, only a person has a role, and there's at most one manager.
+- Adding a shareholder adds just that holding, for the party that has their name or else a new one. Once the stake can be read, it's refused only for a blank name, a name that the other kind of party has, someone who's already listed there, or a company that has gone. Then nothing changes.
+- Giving a role adds that role, with its description, and takes none away but the last manager's when a manager is named. If it's refused, nothing changes. It goes to the person who has the name or else a new one, and is refused just for a blank name, a company or someone who has it already. That last sentence is only partly proved, since the claims don't cover how the name is passed on to the rule that adds the role.
 - Changing a stake or a description changes just that, and correcting a party changes just that party. Which corrections are refused is only tested.
-- Removing a holding removes it, the parties without a role that it cuts off from the business, the holdings in them and their details. Removing a role removes its person, and their details, just if that leaves them with neither a holding nor a role. Everyone else keeps their other holdings and roles, and each other person their details. That the page's buttons call the rules for removing and combining is only tested.
-- Combining two entries hands each holding and role of one to the other, with its stake or description as it was, and a "yes" to political exposure in either stands. The kept entry's date of birth, nationality and address stay, where they were filled in. Any two people can be combined, and a person and a company never. A correction only combines with a party of the name and the kind that were asked for. A "Yes" keeps the entry that the rules above name, and never takes away the business or a list of shareholders. How the blanks are filled is only tested.
-- An edit that changes anything takes away the signature (application.stet). That the edit is then made, and that a refused one saves nothing, are only tested. The compiler checks that only four functions save the form: those for an edit, signing, Undo and Redo (app.stet). A signature has the date that's read as it's made (state.stet). The rest of what those four do is only tested, including that the first calls this rule and that Undo brings back a signature with the form that it was for.
+- Removing a holding also removes the parties that it cuts off from the business, with their details and their lists of shareholders, but anyone who has a role stays. Removing a role removes its person, with their details, just if they're left with neither a holding nor a role. Here a holding counts even if it's set aside. Nothing else is removed.
+- Combining two entries hands each holding and role of one to the other, unchanged. A "yes" to political exposure in either stands, and so do the kept entry's date of birth, nationality and address. How its blanks are filled is only tested.
+- Any two people can be combined, and a person and a company never. A correction only combines with a party of the name and kind that were asked for. "Yes" keeps the entry that the rules above name, and never takes away the business or a list of shareholders.
+- The rule for edits takes away the signature if anything changes. Only editing, signing, Undo and Redo can save the form (app.stet), and a signature has the date on which it's made (state.stet). The rest of what those four do is only tested, including that editing follows that rule, and that Undo brings back a signature with the form that it was for.
 
 ## What's checked as it runs
 
@@ -129,7 +152,7 @@ A saved form is checked as it's read. It's called unreadable if it has a person 
 
 ## What's only tested
 
-Everything else is only tested, including the list of routes, whom the unexplained share could put over the threshold, the chart, saving, Undo and all that the page shows. Shares and controlled stakes are compared with slow models on generated structures, and circles with Stet's graph library. Downloads are read back for generated forms. Stakes are read, and shares near the threshold written, for generated numbers. The page tests read back figures that were worked out by hand.
+Everything else is only tested, including the list of routes, the working behind a controlled stake, whom the unexplained share could put over the threshold, the chart, saving, Undo and all that the page shows. Shares and controlled stakes are compared with slow models on generated structures, and circles with Stet's graph library. Downloads are read back for generated forms. Stakes are read, and shares near the threshold written, for generated numbers. The page tests read back figures that were worked out by hand.
 
 slow/plant_slips.py plants 35 slips, most of kinds that once got past the tests, and checks that a test fails for each. It takes a few minutes, so `stet test` doesn't run it.
 
