@@ -2,7 +2,7 @@
 // was then the only ground.
 import json
 import test_tabs { BrowserTab, css, open_tab }
-import ./rules/listing { five_equals, id_of, listing, meridian }
+import ./rules/listing { ann_behind_a_bank, five_equals, id_of, listing, marked, meridian }
 import ./rules/structure { Structure }
 
 with test_tabs
@@ -22,6 +22,11 @@ fn open_signed_earlier(
     [
       `{"number":1,"structure":{"parties":` + json.encode(listed.parties),
       `,"holdings":` + json.encode(listed.holdings) + `,"next_id":50`,
+      if listed.exchanges.is_empty() {
+        ""
+      } else {
+        `,"exchanges":` + json.encode(listed.exchanges)
+      },
       if has_roles { `,"roles":[]},"is_signed_for_all_grounds":true,` } else { "}," },
       `"line":"25%","rule":"more_than","details":[` + details + `],"told_apart":[],`,
       `"note_on_unexplained":"","signer":"Cy Diaz","signed_on":"2027-01-04"}`,
@@ -75,4 +80,21 @@ test "one from before there were marks has none, and is still finished" {
   expect tab.is_visible("Signed on Jan 4, 2027") and tab.is_visible("Unexplained: 40%")
   tab.click("Download as JSON")
   expect tab.downloads()[0].text().contains(`"publicly_traded": []`)
+}
+
+test "one in which a mark set holdings aside is a draft that counts them, until it's signed again" {
+  set_time_limit(120s)
+  listed = marked(ann_behind_a_bank(), ["Bank Ltd"])
+  tab = open_signed_earlier(listed, ["Ann Lee", "Bo Wu"], has_roles: true)
+  expect is_draft(tab) and tab.texts(css(".shares .share")) == ["50%", "38%", "12%", "0%"]
+  tab.click("Sign and finish")
+  tab.reload()
+  expect tab.is_visible("Signed on Mar 1, 2027") and tab.is_visible("Download as JSON")
+}
+
+test "one whose marked company lists nobody is still finished" {
+  set_time_limit(120s)
+  listed = marked(listing(["Ann Lee, 60, Shop Ltd", "Bank Ltd, 40, Shop Ltd"]), ["Bank Ltd"])
+  tab = open_signed_earlier(listed, ["Ann Lee"], has_roles: true)
+  expect tab.is_visible("Signed on Jan 4, 2027") and tab.is_visible("Download as JSON")
 }

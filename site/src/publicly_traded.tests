@@ -1,8 +1,10 @@
 // What the declaration, its printout and its download say of publicly traded companies.
 import test_tabs { BrowserTab, css }
-import ./rules/listing { listing, meridian }
+import ./rules/listing { ann_behind_a_bank, company, id_of, listing, meridian }
 import ./rules/structure { Structure }
-import ./steps { add_manager_with_details, fill_in, mark_traded, open_people, sign_and_download }
+import ./steps {
+  add_manager_with_details, add_person, fill_in, mark_traded, open_people, sign_and_download,
+}
 
 with test_tabs
 
@@ -116,4 +118,109 @@ test "of those who are behind a mark, only whoever controls the business is decl
     "What they control",
     "51% through Atlas Growth Ltd",
   ]
+}
+
+test "a marked company's shareholder is declared, and the company keeps only the rest" {
+  set_time_limit(120s)
+  is_marked_first = each(true, false)
+  var listed = ann_behind_a_bank()
+  if is_marked_first { listed.remove(listed.holdings[3].id) }
+  tab = open_marked(listed, [("Bank Ltd", "Nasdaq")])
+  if is_marked_first {
+    tab.click("Shareholders")
+    add_person(tab, "Ann Lee", "60", "Bank Ltd")
+    tab.click("People")
+  }
+
+  expect tab.texts(css(".person h3")) == ["Bo Wu", "Ann Lee"]
+  for name in ["Bo Wu", "Ann Lee"] { fill_in(tab, name) }
+  sent = sign_and_download(tab)
+  expect sent.contains(`"name":"Ann Lee","share":"19/50","controlled_stake":"1/2"`)
+  expect sent.contains(`[{"name":"Bank Ltd","exchange":"Nasdaq","share":"3/25"}]`)
+  expect sent.contains(`"unexplained":"0"`) and sent.split_text(`"owner"`).list().size == 1 + 4
+
+  tab.reload()
+  tab.set_printing(true)
+  expect tab.texts(css(".stamp")) == ["Signed"]
+  expect tab.texts(css(".shares .name")) == ["Bo Wu", "Ann Lee", "Bank Ltd", "Unexplained"]
+  expect tab.texts(css(".shares .share")) == ["50%", "38%", "12%", "0%"]
+  expect tab.texts(css(".publicly-traded li"))
+    == ["Bank Ltd owns 12% of the business. Exchange: Nasdaq"]
+  expect tab.texts(css(".register li"))[1] == "Bank Ltd: publicly traded; Ann Lee (60%)"
+  expect (tab.attribute(css(".chart [role=img]"), "aria-label") else "").contains(
+    "Ann Lee: 60% of Bank Ltd"
+  )
+  expect tab.count(css(".node.is-unlisted")) == 0
+}
+
+test "a marked company that passes on all that it has is still named" {
+  set_time_limit(120s)
+  tab = open_marked(ann_behind_a_bank(), [("Bank Ltd", "Nasdaq")])
+  for name in ["Bo Wu", "Ann Lee"] { fill_in(tab, name) }
+  tab.click("Shareholders")
+  tab.type("Stake of Ann Lee in Bank Ltd", "100")
+  sent = sign_and_download(tab)
+  expect sent.contains(`"name":"Ann Lee","share":"1/2"`)
+  expect sent.contains(`[{"name":"Bank Ltd","exchange":"Nasdaq","share":"0"}]`)
+  expect tab.texts(css(".publicly-traded li"))
+    == ["Bank Ltd owns 0% of the business. Exchange: Nasdaq"]
+}
+
+// All that the page says is wrong, in the company's section and then beside the declaration.
+fn complaints(tab: BrowserTab) -> List<Text> {
+  tab.click("Shareholders")
+  in_section = tab.texts(css(".company :is(.danger, .is-fault)"))
+  tab.click("Declaration")
+  expect tab.is_disabled("Sign and finish")
+  in_section + tab.texts(css(".provisional, .chore"))
+}
+
+test "a faulty list in a marked company blocks signing, and is pointed out as it is in any other" {
+  set_time_limit(120s)
+  (in_bank, chore) = each(
+    ("Ann Lee, 60, Bank Ltd;Bo Wu, 60, Bank Ltd", "The stakes in Bank Ltd add up to 120%."),
+    ("Ann Lee, 900 of 1.000, Bank Ltd", "The stake of Ann Lee in Bank Ltd needs correcting."),
+    (
+      "Shop Ltd, 10, Bank Ltd",
+      "Circular ownership: Shop Ltd owns part of Bank Ltd, which owns part of Shop Ltd.",
+    ),
+  )
+  lines: List<Str> = ["Bank Ltd, 60, Shop Ltd", "Cy Diaz, 40, Shop Ltd"]
+  tab = open_people(listing(lines + in_bank.split(';').list()))
+  fill_in(tab, "Cy Diaz")
+  unmarked = complaints(tab)
+  expect unmarked.has(chore)
+  tab.click("Shareholders")
+  mark_traded(tab, "Bank Ltd", "Nasdaq")
+  expect complaints(tab) == unmarked
+}
+
+test "what isn't listed in a company behind a marked one is unexplained" {
+  set_time_limit(120s)
+  listed = listing(["Bank Ltd, 60, Shop Ltd", "Cy Diaz, 40, Shop Ltd", "Mid Ltd, 50, Bank Ltd"])
+  tab = open_marked(listed, [("Bank Ltd", "Nasdaq")])
+  fill_in(tab, "Cy Diaz")
+  expect sign_and_download(tab).contains(`"exchange":"Nasdaq","share":"3/10"`)
+  expect tab.texts(css(".unexplained li")) == ["30% stops at Mid Ltd, where no shares are listed."]
+}
+
+test "combining a company with a marked one keeps its shareholders" {
+  set_time_limit(120s)
+  var listed = listing([
+    "Top Ltd, 20, Shop Ltd",
+    "Other Ltd, 30, Shop Ltd",
+    "Bo Wu, 50, Shop Ltd",
+    "Ann Lee, 60, Other Ltd",
+  ])
+  listed.correct(id_of(listed, "Other Ltd"), company("Top Limited"))
+  tab = open_marked(listed, [("Top Ltd", "Nasdaq")])
+  tab.click("Declaration")
+  tab.click("Yes, add up their shares")
+  expect tab.texts(css(".publicly-traded li"))
+    == ["Top Limited owns 20% of the business. Exchange: Nasdaq"]
+  expect tab.texts(css(".grounds li"))[2..] == [
+    "Ownership. They own 30% of the business, which is more than 25%.",
+    "Control through shares. They control a stake of 50% in the business, which is more than 25%.",
+  ]
+  expect tab.texts(css(".chore")).has("The details of Ann Lee aren't complete.")
 }

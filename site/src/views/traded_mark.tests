@@ -77,12 +77,17 @@ test "shareholders who were listed are set aside by the mark, and come back with
   expect tab.texts(css(".company, .shares, .node")) == before
 }
 
-test "a half-typed shareholder of a company that's then marked doesn't hold up signing" {
+test "a half-typed shareholder outlasts the marking of their company, and holds up signing" {
   set_time_limit(120s)
   tab = ann_and_a_bank()
   tab.click("Add a person to Big Bank plc")
   tab.type("Stake", "5")
   mark_traded(tab, "Big Bank plc", "Nasdaq")
   tab.click("Declaration")
-  expect tab.texts(css(".chore")) == ["The details of Ann Lee aren't complete."]
+  expect tab.texts(css(".chore")) == [
+    "The details of Ann Lee aren't complete.",
+    "A shareholder of Big Bank plc is typed in, but not added.",
+  ]
+  tab.click("A shareholder of Big Bank plc is typed in, but not added.")
+  expect tab.value("Stake") == "5"
 }
