@@ -135,6 +135,26 @@ pub proof fn control_is_always_a_ground(declared: Declaration) {
   }
 }
 
+// A mark changes nobody's share, controlled stake or grounds.
+pub proof fn marks_change_nothing_for_people(first: Declaration, second: Declaration) {
+  spec (one, other) = (first.form.structure, second.form.structure)
+
+  require one.parties == other.parties and one.holdings == other.holdings
+  require one.roles == other.roles and identical(first.threshold, second.threshold)
+  require first.owned.circles.is_empty() and second.owned.circles.is_empty()
+
+  claim every id: Id { trace.agree_on(first.owned.trace, second.owned.trace, id) }
+  claim every id: Id {
+    first.owned.controlled_sum(id) == second.owned.controlled_sum(id)
+  }
+
+  claim every id: Id {
+    every ground: Ground {
+      first.applies_to(id, ground) == second.applies_to(id, ground)
+    }
+  }
+}
+
 pub fn Declaration.applies(self, person: Person, ground: Ground) -> Bool {
   claim if @owned.people.has(person) { result == @applies_to(person.id, ground) }
 
@@ -322,7 +342,7 @@ pub fn Declaration.told_apart(self) -> List<(Id, Id)> {
 
 // The faults in who holds what. While there are any, the shares can't be relied on.
 pub fn Declaration.faults(self) -> List<Blocker> {
-  claim result.is_empty() == is_faultless(@owned.structure)
+  claim result.is_empty() == is_faultless(@form.structure)
 
   unreadable = @owned.structure.holdings.filter(holding => stake.try_parse(holding.stake) is none)
   @owned.circles.map(circle => Blocker.circle(circle))
@@ -399,7 +419,7 @@ fn Declaration.lacking_details(self, today: Date) -> List<Person> {
 
 // All that a declaration needs before it's signed, and nothing more.
 spec fn Declaration.is_complete(self, day: Date) -> Bool {
-  is_faultless(@owned.structure)
+  is_faultless(@form.structure)
     and @form.structure.parties.get(business)?.name != ""
     and @form.structure.holdings.size > 0
     and @owned.has_all_exchanges()

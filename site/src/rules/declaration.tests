@@ -1,7 +1,9 @@
 import ./application { Line }
 import ./details { Details }
-import ./listing { id_of, listing, marked }
+import ./listing { Strand, id_of, listing, marked, tangle, with_marks }
+import ./percent { as_ratio }
 import ./threshold { Rule }
+import ./wording
 
 const today = Date { year: 2027, month: 1, day: 8 }
 
@@ -185,4 +187,33 @@ test "what a mark sets aside doesn't block finishing, apart from a question abou
   :doubt(first, second) = only_blocker(form) else panic("two names are alike")
   form.told_apart.push((first, second))
   expect Declaration(form).finished_on() == today and Declaration(form).told_apart().is_empty()
+}
+
+// All that's said of the people and the holdings, and all that holds up signing.
+fn findings(listed: Structure, line: Line) -> List<Text> {
+  declared = Declaration(Application { structure: listed, line })
+  people = declared.owned.people.map(person => {
+    grounds = declared.grounds(person).map(ground => ground.name).join(", ")
+    "{person.name}: {as_ratio(person.share)}, {as_ratio(person.controlled_stake)}, {grounds}"
+  })
+
+  people
+    + declared.left_out().map(person => "{person.name} is left out")
+    + declared.owned.trace.flows.map(flow => "holding {flow.link.holding.id} is followed")
+    + declared.blockers(today).map(blocker => wording.blocker_sentence(declared, blocker))
+}
+
+test "a mark changes nobody's figures or grounds, and hides no holding, circle or faulty stake" (
+  strands: List<Strand>,
+  has_circles: Bool,
+  marks: u8,
+  unreadable: u8?,
+) {
+  var listed = tangle(strands, has_circles)
+  if unreadable is some(at) {
+    listed.set_stake(listed.holdings[at % listed.holdings.size].id, "x")
+  }
+
+  line: Line = each("1", "25")
+  expect findings(with_marks(listed, marks), line) == findings(listed, line)
 }

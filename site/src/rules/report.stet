@@ -252,10 +252,10 @@ fn named(listed: Structure, first: Id, second: Id) -> Pair {
   Pair { first: listed.name(first), second: listed.name(second) }
 }
 
-// Each holding that no mark has set aside is there once, with the stake that was typed, and there
-// are no others. They come in the order in which they're followed.
+// Each listed holding is there once, with the stake that was typed, and there are no others. They
+// come in the order in which they're followed.
 spec fn lists_holdings(sent: [Holding], declared: Declaration) -> Bool {
-  listed = declared.owned.structure
+  listed = declared.form.structure
   in_order = declared.owned.trace.flows.map(flow => flow.link.holding)
   is_permutation(in_order, listed.holdings)
     and sent.size == in_order.size
