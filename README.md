@@ -13,7 +13,7 @@ It's written in Stet, whose pages are experimental. It has only been tried in Ch
 
 The page opens on an example, and the Examples menu has two more. Press **Start your own** for a blank form.
 
-1. **Shareholders.** List who holds the shares. Each company opens a section for its own, where it can be marked as publicly traded instead. A stake can be `25%`, `1/3`, `33 1/3` or `250 of 1,000`, and a bare number is a percentage. The chart follows along, and pointing at someone in it picks out their routes.
+1. **Shareholders.** List who holds the shares. Each company opens a section for its own, where it can also be marked as publicly traded. A stake can be `25%`, `1/3`, `33 1/3` or `250 of 1,000`, and a bare number is a percentage. The chart follows along, and pointing at someone in it picks out their routes.
 2. **People.** Each person who has a ground gets one section for their details, with their grounds and the sums behind them, headed "What they own" and "What they control". Name anyone who controls the business by other means here, and a senior manager if one is needed. The threshold starts at "more than 25%". It can be anything from 0% to 100%, and can include the line itself.
 3. **Declaration.** Read the chart, the shares and what's unexplained, and answer any question about similar names. Then sign, and print it or download it as JSON.
 
@@ -38,21 +38,17 @@ The last two are roles.
 
 ## Publicly traded companies
 
-Any company but the business can be marked as publicly traded, with the name of its exchange. The chain ends there: all of the business that reaches it is its own share, and none of that is unexplained. It's never a beneficial owner, and is asked for no details.
+Any company but the business can be marked as publicly traded, with the name of its exchange. Whatever it doesn't pass on to its listed shareholders is then its own share, even if that's 0%, and isn't unexplained. It's never a beneficial owner, and is asked for no details.
 
-- The chart marks it, the bar and the table give it a part after the people, and the declaration and its printout name it with its exchange and its share. The download lists each under `publicly_traded`, with `name`, `exchange` and `share`, in the order of their sections.
+- A mark changes no person's share, controlled stake or grounds, and hides no holding, circle or faulty stake. Every listed holding is shown, checked and declared.
+- Its section demands no shareholders, but they can be added, changed and removed there. Marking drops nothing that's half typed.
+- The chart marks it, with all that reaches it in its box, as for any company, and draws no "Not listed" box above it. The bar and the table give its own share a part after the people, and the declaration and its printout name it with that share and its exchange. The download lists each under `publicly_traded`, with `name`, `exchange` and `share`, in the order of their sections.
 - A blank exchange holds up signing.
-- In a finished declaration, the people's shares, these companies' shares and the unexplained share come to exactly 100%.
+- In a finished declaration, the people's shares, these companies' own shares and the unexplained share come to exactly 100%.
 - Marking a company and then removing the mark leaves every figure as it was.
 - The mark stays when the company's name is corrected, and leaves the form with the company. A marked company can't be corrected to a person.
 - Combining two companies keeps a mark that either has, unless the one that's kept is the business. The kept one's exchange stands, and a blank one is filled from the other.
 - Forms that were saved before there were marks open with none, and signed ones stay signed.
-
-The ticket doesn't say what becomes of shareholders who are already listed in a company when it's marked. These rules are the programmer's choice, for the owner to confirm.
-
-- They're set aside, with all that's behind them: kept, but neither shown, counted nor declared until the mark is removed. The other rules here take no account of those holdings. The section says how many there are. Their other holdings and their roles still count, and a half-typed shareholder is dropped.
-- So a circle, an unreadable stake, a total over 100% or a blank exchange doesn't block finishing while it's set aside. A question about two names still does, and a "No" isn't declared if either party is set aside.
-- **A mark never hides someone who controls the business.** If a person's controlled stake is more than half only when what's set aside is counted, then it's counted for that stake, and they keep the ground `control`, with its working. Their share still ends at the mark. Any other controlled stake ends there too.
 
 ## Its other rules
 
@@ -65,7 +61,7 @@ The ticket doesn't say what becomes of shareholders who are already listed in a 
 - "Yes" makes two companies one, with the stakes of both. It keeps the business if that's one of them, else the one with shareholders listed, else the one listed first. If both have shareholders listed, one list has to be removed first. A half-typed shareholder moves to the company that's kept, or is dropped if that has one too.
 - An unanswered question about two names blocks finishing, and either answer settles it. A form that was signed with one unanswered opens as a draft, and has to be signed again.
 - The declaration, its printout and the download (`declared_different`) name each pair that was declared to be different, while both are in the form and their names are alike. The answer stays with the two parties if one is renamed. A pair isn't named if one of them is only in the form as a manager who isn't needed.
-- Circular ownership is named and blocks finishing, even if it's a company that holds its own shares, unless a mark ends the chain first. Until it's broken, the share that goes round it counts as unexplained. Where circles overlap, breaking one may bring another to light.
+- Circular ownership is named and blocks finishing, even if it's a company that holds its own shares. Until it's broken, the share that goes round it counts as unexplained, even at a marked company. Where circles overlap, breaking one may bring another to light.
 - Finishing also needs the business's name, a shareholder, stakes that can be read and come to at most 100% in each company, someone who has a ground, the details of everyone who has one, the description or job title of each role that's a ground, the exchange of each publicly traded company, and no shareholder or role left half typed.
 - An unexplained share doesn't block finishing, even if it's 100%. The declaration says how large it is, where it stops, and whether it could put someone's share over the threshold. It doesn't say whether it could give someone control.
 - If anyone's share or controlled stake is more than 25% but they have no ground, the People step, the declaration and its printout warn of it, with each such person's name, and both figures where they differ. The download names them too, with their shares (`left_out_by_threshold`). That doesn't block finishing, and their details are neither asked for nor declared.

@@ -34,12 +34,12 @@ task close_those_of_another_form {
   @open_roles.clear()
 }
 
-// A company that's removed, marked or set aside no longer asks for shareholders.
+// A company that has left the form has no section to type in.
 task close_those_that_are_not_shown {
   restart on state.form.structure
 
   companies = state.declared.owned.companies
-  @open.retain((id, _) => companies.any(it => it.id == id and not it.is_traded()))
+  @open.retain((id, _) => companies.any(it => it.id == id))
 }
 
 pub type Next = wants_name | wants_stake | company_is_full

@@ -100,24 +100,40 @@ test "a business that one of them owns outright needs a manager, and isn't trace
   expect sign_and_download(tab).contains(`"exchange":"Nasdaq","share":"1"}`)
 }
 
-test "of those who are behind a mark, only whoever controls the business is declared" {
+test "all that's behind a mark is declared, even if the exchange is missing" {
   set_time_limit(120s)
   tab = open_marked(meridian(), [("Atlas Growth Ltd", " ")])
   tab.click("Declaration")
-  expect tab.texts(css(".publicly-traded li"))
-    == ["Atlas Growth Ltd owns 51% of the business. Exchange: Missing"]
+  expect tab.texts(css(".publicly-traded :is(li, p)")) == [
+    "Atlas Growth Ltd owns 0% of the business. Exchange: Missing",
+    "What a company passes on to its listed shareholders is counted as theirs.",
+  ]
   expect tab.texts(css(".shares .name"))
-    == ["Priya Nair", "Thomas Berg", "Atlas Growth Ltd", "Unexplained"]
-  expect tab.texts(css(".shares .share")) == ["22%", "9%", "51%", "18%"]
-  expect tab.texts(css(".register li"))[1..]
-    == ["Atlas Growth Ltd: publicly traded", "Employee Trust Ltd: none", "Big Bank Ltd: none"]
+    == ["Priya Nair", "Viktor Orlov", "Thomas Berg", "Atlas Growth Ltd", "Unexplained"]
+  expect tab.texts(css(".shares .share")) == ["≈24.60%", "≈23.41%", "9%", "0%", "42.99%"]
+  expect tab.texts(css(".register li"))[1..] == [
+    "Atlas Growth Ltd: publicly traded; Atlas Partners Ltd (51), Big Bank Ltd (49)",
+    "Atlas Partners Ltd: Viktor Orlov (90), Priya Nair (10)",
+    "Big Bank Ltd: none",
+    "Employee Trust Ltd: none",
+  ]
   expect tab.texts(css(".declared-person :is(h4, h5, .grounds li, .total dd)")) == [
     "Viktor Orlov",
-    "Control through shares. They control a stake of 51% in the business, which is more than half."
-      + " Control of the business counts even through a publicly traded company, though shares end there.",
+    "Control through shares. They control a stake of 51% in the business, which is more than half.",
+    "What they own",
+    "≈23.41%",
     "What they control",
     "51% through Atlas Growth Ltd",
   ]
+}
+
+test "only what goes round a circle is unexplained at a marked company" {
+  set_time_limit(120s)
+  listed = listing(["Bank Ltd, 60, Shop Ltd", "Cy Diaz, 40, Shop Ltd", "Shop Ltd, 10, Bank Ltd"])
+  tab = open_marked(listed, [("Bank Ltd", "Nasdaq")])
+  tab.click("Declaration")
+  expect tab.texts(css(".shares .share")) == ["40%", "54%", "6%"]
+  expect tab.texts(css(".unexplained li")) == ["6% stops at Bank Ltd, where a circle closes."]
 }
 
 test "a marked company's shareholder is declared, and the company keeps only the rest" {

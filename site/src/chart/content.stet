@@ -89,7 +89,7 @@ fn Content.add_holding(edit self, declared: Declaration, holding: Holding) {
 }
 
 fn Content.add_unlisted(edit self, declared: Declaration, company: Company) {
-  if company.is_traded() or not company.unlisted().is_positive() { return }
+  if not company.has_gap() { return }
   share = company.share.times(company.unlisted())
   @ties.push(Tie {
     owner: @nodes.size,

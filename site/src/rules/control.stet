@@ -77,34 +77,6 @@ pub spec fn is_controlled_stake(holdings: [Holding], person: Id, part: Fraction)
     }
 }
 
-// The holdings that count toward a person's controlled stake. Those that a mark has set aside count
-// only if the mark would otherwise hide a majority in the business.
-pub spec fn holdings_for(person: Id, counted: [Holding], entered: [Holding]) -> [Holding] {
-  is_hidden = has_most(entered, person) and not has_most(counted, person)
-  if is_hidden { entered } else { counted }
-}
-
-pub spec fn has_most(holdings: [Holding], person: Id) -> Bool {
-  sum = controlled_sum(holdings, person)
-  2 * sum.top > sum.bottom
-}
-
-// Returns a person's controlled stake if it's a majority that the marks would hide.
-pub fn majority_past_marks(person: Id, counted: [Holding], entered: [Holding]) -> Fraction? {
-  claim holdings_for(person, counted, entered) == if result is none { counted } else { entered }
-  claim if result is some(part) {
-    is_controlled_stake(entered, person, part) and 2 * part.top() > part.bottom()
-  }
-
-  claim if result is none and person != business and is_in_group(entered, person, business) {
-    counted == entered or has_most(counted, person)
-  }
-
-  if counted == entered { return none }
-  part = controlled_stake(entered, person)
-  if is_majority(part) and not is_majority(controlled_stake(counted, person)) { part } else { none }
-}
-
 fn group_of(holdings: [Holding], person: Id) -> Set<Id> {
   claim every id: Id { result.has(id) == is_in_group(holdings, person, id) }
   claim is_earned(holdings, person, result)

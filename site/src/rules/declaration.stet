@@ -38,7 +38,7 @@ pub type Declaration {
   // The pairs of parties whose names are alike, whether or not they've been told apart.
   alike: List<(Id, Id)>,
 }
-  claim identical(@owned.entered, @form.structure)
+  claim identical(@owned.structure, @form.structure)
   claim @threshold.is_set_by(@form.line, @form.rule)
   claim every first: Id {
     every second: Id {
@@ -116,7 +116,7 @@ pub spec fn Declaration.has_ground(self, id: Id) -> Bool {
   any ground: Ground { @applies_to(id, ground) }
 }
 
-// No threshold, and no mark, lets off someone who controls the business through shares.
+// No threshold lets off someone who controls the business through shares.
 pub proof fn control_is_always_a_ground(declared: Declaration) {
   spec listed = declared.form.structure
   claim every id: Id {
@@ -222,13 +222,9 @@ pub fn Declaration.identified(self) -> List<Person> {
 }
 
 // Whether this is a person with neither a holding nor a ground, as a manager who isn't needed may
-// be, or a company that's only behind a marked one. Neither is declared.
+// be. They aren't declared.
 pub spec fn Declaration.is_set_aside(self, id: Id) -> Bool {
-  if @form.structure.is_person(id) {
-    not @owned.structure.has_holding(id) and not @has_ground(id)
-  } else {
-    not @owned.structure.parties.has(id)
-  }
+  @form.structure.is_person(id) and not @owned.structure.has_holding(id) and not @has_ground(id)
 }
 
 pub fn Declaration.mentions(self, person: Person) -> Bool {
@@ -240,8 +236,7 @@ pub fn Declaration.mentions(self, person: Person) -> Bool {
 fn Declaration.sets_aside(self, id: Id) -> Bool {
   claim result == @is_set_aside(id)
 
-  not @owned.structure.parties.has(id)
-    or @owned.people.any(person => person.id == id and not @mentions(person))
+  @owned.people.any(person => person.id == id and not @mentions(person))
 }
 
 // The people who own enough for that to be a ground.

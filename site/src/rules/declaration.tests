@@ -170,23 +170,24 @@ test "a job title is needed just while the manager is" {
   expect only_blocker(Application { ..form, line: "30" }) is :undescribed(_)
 }
 
-test "someone who is only behind a mark has no ground, unless they control the business" {
-  (held, wanted) = each(("Bank Ltd, 50, Shop Ltd", 0), ("Bank Ltd, 50.1, Shop Ltd", 1))
-  listed = marked(listing([held, "Ann, 90, Bank Ltd"]), ["Bank Ltd"])
-  form = Application { structure: listed, line: each("0", "100"), rule: :at_least }
-  expect grounds_of("Ann", form) == List.filled(wanted, Ground.control)
-  expect Declaration(form).shareholders().is_empty() and Declaration(form).left_out().is_empty()
+test "someone who is only behind a mark has the grounds that anyone would" {
+  listed = marked(listing(["Bank Ltd, 50, Shop Ltd", "Ann, 100, Bank Ltd"]), ["Bank Ltd"])
+  expect grounds_of("Ann", Application { structure: listed }) == [Ground.ownership, Ground.control]
+  expect Declaration(Application { structure: listed, line: "50" }).left_out().size == 1
 }
 
-test "what a mark sets aside doesn't block finishing, apart from a question about names" {
+test "a question about a name that's behind a mark blocks finishing, and its answer is declared" {
   var form = signed([
-    "Ann, 60, Shop Ltd", "Bank Ltd, 30, Shop Ltd", "Far Ltd, 10, Shop Ltd", "Bo, x, Bank Ltd",
-    "Bank Ltd, 99, Bank Ltd", "F.A.R. Ltd, 99, Bank Ltd",
+    "Ann, 60, Shop Ltd",
+    "Bank Ltd, 30, Shop Ltd",
+    "Far Ltd, 10, Shop Ltd",
+    "F.A.R. Ltd, 99, Bank Ltd",
   ])
   form.structure = marked(form.structure, ["Bank Ltd"])
   :doubt(first, second) = only_blocker(form) else panic("two names are alike")
   form.told_apart.push((first, second))
-  expect Declaration(form).finished_on() == today and Declaration(form).told_apart().is_empty()
+  expect Declaration(form).can_be_signed(today)
+  expect Declaration(form).told_apart() == [(first, second)]
 }
 
 // All that's said of the people and the holdings, and all that holds up signing.

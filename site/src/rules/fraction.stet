@@ -87,6 +87,18 @@ pub fn Fraction.is_positive(self) -> Bool {
   @numerator.sign() > 0
 }
 
+pub fn Fraction.at_least_zero(self) -> Fraction {
+  claim result.is_exactly(max(@top(), 0), @bottom())
+
+  if @is_positive() { self } else { zero() }
+}
+
+// Whether these two add up to units / whole.
+pub spec fn come_to(first: Fraction, second: Fraction, units: Int, whole: Int) -> Bool {
+  (first.top() * second.bottom() + second.top() * first.bottom()) * whole
+    == units * first.bottom() * second.bottom()
+}
+
 pub spec data Sum { top: Int, bottom: Int }
 
 // Adds fractions as one does by hand, with nothing canceled.

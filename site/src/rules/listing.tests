@@ -95,7 +95,9 @@ pub fn five_equals() -> Structure {
 // Ann owns 20% + 60% × 30% = 38%, and controls a stake of 50%. The bank doesn't pass on 12%.
 pub fn ann_behind_a_bank() -> Structure {
   listing([
-    "Bank Ltd, 30%, Shop Ltd", "Ann Lee, 20%, Shop Ltd", "Bo Wu, 50%, Shop Ltd",
+    "Bank Ltd, 30%, Shop Ltd",
+    "Ann Lee, 20%, Shop Ltd",
+    "Bo Wu, 50%, Shop Ltd",
     "Ann Lee, 60%, Bank Ltd",
   ])
 }

@@ -10,22 +10,17 @@ import ./walk { Circle, Walk }
 
 part proofs/ownership
 
-pub data Person {
-  key id: Id,
-  name: Text,
-  share: Fraction,
-  controlled_stake: Fraction,
-  // Whether that stake counts holdings that a mark has set aside.
-  controls_past_marks: Bool,
-}
+pub data Person { key id: Id, name: Text, share: Fraction, controlled_stake: Fraction }
 
 pub data Company {
   key id: Id,
   name: Text,
   // How many holdings lie between it and the business, on the first route to it.
   depth: Size,
-  // Its share of the business, and how much of the business is left unexplained at it.
+  // How much of the business reaches it.
   share: Fraction,
+  // What it doesn't pass on of that is its own if it's publicly traded, and otherwise unexplained.
+  own_share: Fraction,
   unexplained: Fraction,
   // The sum of its shareholders' stakes, as a part of the company itself.
   listed: Fraction,
@@ -45,9 +40,10 @@ pub fn Company.lacks_exchange(self) -> Bool { @exchange is some(typed) and not i
 
 pub fn Company.unlisted(self) -> Fraction { fraction.one().minus(@listed) }
 
+// Whether some of its shares could be anyone's. A marked company's unlisted shares are its own.
+pub fn Company.has_gap(self) -> Bool { @unlisted().is_positive() and not @is_traded() }
+
 pub type Ownership {
-  pub readonly entered: Structure,
-  // The part of that which counts, with each chain ended at the first mark on it.
   pub readonly structure: Structure,
   pub readonly trace: Trace,
   pub readonly circles: List<Circle>,
@@ -56,11 +52,6 @@ pub type Ownership {
   // The largest share comes first.
   pub readonly people: List<Person>,
 }
-  claim @structure.is_up_to_marks_of(@entered)
-    and @structure.holdings == @entered.counted_holdings()
-  claim @structure.roles == @entered.roles
-  claim every id: Id { @structure.is_person(id) == @entered.is_person(id) }
-  claim every holding in @structure.holdings { not @structure.is_traded(holding.company) }
   // A circle is reported just when there is one, and each that's reported is real.
   claim @circles.is_empty() == walk.has_no_circle(@structure)
   claim every circle in @circles { walk.is_circle(@structure, circle.holdings) }
@@ -76,7 +67,7 @@ pub type Ownership {
     person.share.is_exactly(trace.count(@trace.received, person.id), @trace.whole.value())
   }
   claim every person in @people { @structure.parties.get(person.id)?.name == person.name }
-  claim every person in @people { person.has_controlled_stake_of(@structure, @entered) }
+  claim every person in @people { person.has_controlled_stake_of(@structure) }
   // Each company appears just once too, with the total of the stakes that are listed in it.
   claim every id: Id {
     @companies.count(each => each.id == id) == if @structure.is_company(id) { 1 } else { 0 }
@@ -84,23 +75,22 @@ pub type Ownership {
   claim every each in @companies { each.has_total_of(@structure) }
   claim every each in @companies { each.has_share_of(@trace) }
   claim every each in @companies { each.has_names_of(@structure) }
-  // What's unexplained at a company is what it doesn't pass on, unless it's publicly traded.
   claim every each in @companies { each.has_rest_of(@trace) }
+  // Only a circle leaves anything unexplained at a publicly traded company.
+  claim every each in @companies {
+    if each.is_traded() and @circles.is_empty() { each.unexplained.top() == 0 }
+  }
   claim keeps_within(@trace, @structure)
   claim is_followed_in_order(@trace)
 
-pub spec fn Person.has_controlled_stake_of(self, listed: Structure, entered: Structure) -> Bool {
+pub spec fn Person.has_controlled_stake_of(self, listed: Structure) -> Bool {
   opaque
-  holdings = control.holdings_for(@id, listed.holdings, entered.holdings)
-  control.is_controlled_stake(holdings, @id, @controlled_stake)
-    and if @id != business and control.is_in_group(entered.holdings, @id, business) {
-      2 * @controlled_stake.top() > @controlled_stake.bottom()
-    }
+  control.is_controlled_stake(listed.holdings, @id, @controlled_stake)
 }
 
 // What a person's controlled stake should come to.
 pub spec fn Ownership.controlled_sum(self, id: Id) -> Sum {
-  control.controlled_sum(control.holdings_for(id, @structure.holdings, @entered.holdings), id)
+  control.controlled_sum(@structure.holdings, id)
 }
 
 spec fn Company.has_names_of(self, listed: Structure) -> Bool {
@@ -113,10 +103,14 @@ spec fn Company.has_share_of(self, traced: Trace) -> Bool {
   @share.is_exactly(trace.count(traced.received, @id), traced.whole.value())
 }
 
+// What it doesn't pass on is divided between the two, and only a marked company has any of its own.
 spec fn Company.has_rest_of(self, traced: Trace) -> Bool {
   opaque
-  units = if @is_traded() { 0 } else { max(trace.count(traced.kept, @id), 0) }
-  @unexplained.is_exactly(units, traced.whole.value())
+  units = max(trace.count(traced.kept, @id), 0)
+  fraction.come_to(@own_share, @unexplained, units, traced.whole.value())
+    and @own_share.top() >= 0
+    and @unexplained.top() >= 0
+    and (@is_traded() or @own_share.top() == 0)
 }
 
 spec fn is_followed_in_order(traced: Trace) -> Bool {
@@ -150,23 +144,15 @@ pub spec fn is_over_full(listed: Structure, id: Id) -> Bool {
   sum.top > sum.bottom
 }
 
-pub fn Ownership.new(entered: Structure) -> Ownership {
-  claim identical(result.entered, entered)
+pub fn Ownership.new(listed: Structure) -> Ownership {
+  claim identical(result.structure, listed)
 
-  listed = entered.up_to_marks()
   walked = Walk(listed)
   traced = Trace(links_to_follow(listed, walked))
   proof following_keeps_within(traced, listed, walked)
   companies = companies_in(listed, walked, traced)
-  people = people_in(listed, entered, traced)
-  Ownership {
-    entered,
-    structure: listed,
-    trace: traced,
-    circles: walked.circles(listed),
-    companies,
-    people,
-  }
+  people = people_in(listed, traced)
+  Ownership { structure: listed, trace: traced, circles: walked.circles(listed), companies, people }
 }
 
 // A holding that closes a circle, or whose stake can't be read, is left unexplained.
@@ -189,7 +175,7 @@ fn read_link(holding: Holding) -> Link? {
   Link { holding, stake: try stake.try_parse(holding.stake) }
 }
 
-fn people_in(listed: Structure, entered: Structure, traced: Trace) -> List<Person> {
+fn people_in(listed: Structure, traced: Trace) -> List<Person> {
   claim every id: Id {
     result.count(person => person.id == id) == if listed.is_person(id) { 1 } else { 0 }
   }
@@ -199,18 +185,16 @@ fn people_in(listed: Structure, entered: Structure, traced: Trace) -> List<Perso
   }
 
   claim every person in result { listed.parties.get(person.id)?.name == person.name }
-  claim every person in result { person.has_controlled_stake_of(listed, entered) }
+  claim every person in result { person.has_controlled_stake_of(listed) }
 
   var people = List<Person>()
   for id, party in listed.parties {
     if party.kind == :person {
-      majority = control.majority_past_marks(id, listed.holdings, entered.holdings)
       people.push(Person {
         id,
         name: party.name,
         share: traced.share_of(id),
-        controlled_stake: majority else control.controlled_stake(listed.holdings, id),
-        controls_past_marks: majority is not none,
+        controlled_stake: control.controlled_stake(listed.holdings, id),
       })
     }
   }
@@ -227,33 +211,55 @@ fn companies_in(listed: Structure, walked: Walk, traced: Trace) -> List<Company>
 
   claim every each in result { each.has_total_of(listed) and each.has_rest_of(traced) }
   claim every each in result { each.has_share_of(traced) and each.has_names_of(listed) }
+  claim if (every holding in listed.holdings { not walked.closes_circle(holding) }) {
+    every each in result { not each.is_traded() or each.unexplained.top() == 0 }
+  }
 
   var companies = List<Company>()
   for id, path in walked.paths {
     if not listed.is_person(id) {
-      companies.push(company(listed, traced, id, depth: path.size))
+      companies.push(company(listed, walked, traced, id, depth: path.size))
     }
   }
 
   companies
 }
 
-fn company(listed: Structure, traced: Trace, id: Id, depth: Size) -> Company {
+fn company(listed: Structure, walked: Walk, traced: Trace, id: Id, depth: Size) -> Company {
   claim result.id == id and result.has_total_of(listed) and result.has_rest_of(traced)
   claim result.has_share_of(traced) and result.has_names_of(listed)
+  claim if (every holding in listed.holdings { not walked.closes_circle(holding) }) {
+    not result.is_traded() or result.unexplained.top() == 0
+  }
 
-  left_over = traced.share_ending_at(id)
-  has_gap = left_over.is_positive() and not listed.is_traded(id)
-  stakes = listed.shareholders(id).filter_map(holding => stake.try_parse(holding.stake))
+  share = traced.share_of(id)
+  holdings = listed.shareholders(id)
+
+  // Stakes over 100% pass on more than there is, which leaves nothing.
+  left_over = traced.share_ending_at(id).at_least_zero()
+
+  // What goes round a circle is unexplained, even at a marked company.
+  circling = share.times(total_of(holdings.filter(holding => walked.closes_circle(holding))))
+  own_share = if listed.is_traded(id) {
+    left_over.minus(circling).at_least_zero()
+  } else {
+    fraction.zero()
+  }
+
   Company {
     id,
     name: listed.name(id),
     depth,
-    share: traced.share_of(id),
-    unexplained: if has_gap { left_over } else { fraction.zero() },
-    listed: fraction.total(stakes),
+    share,
+    own_share,
+    unexplained: left_over.minus(own_share),
+    listed: total_of(holdings),
     exchange: listed.exchanges.get(id),
   }
+}
+
+fn total_of(holdings: [Holding]) -> Fraction {
+  fraction.total(holdings.filter_map(holding => stake.try_parse(holding.stake)))
 }
 
 pub fn Ownership.overlisted(self) -> List<Company> {
@@ -275,19 +281,18 @@ pub fn Ownership.overlisted(self) -> List<Company> {
   @companies.filter(each => each.is_overlisted())
 }
 
-// The companies at which a chain ends, in the order of their sections.
+// The marked companies, in the order of their sections.
 pub fn Ownership.publicly_traded(self) -> List<Company> {
   claim every id: Id {
     result.count(each => each.id == id) == if @structure.is_traded(id) { 1 } else { 0 }
   }
 
-  claim result == @companies.filter(each => @entered.is_traded(each.id))
+  claim result == @companies.filter(each => @structure.is_traded(each.id))
   claim every each in result {
-    each.name == @entered.name(each.id) and each.exchange == @entered.exchanges.get(each.id)
+    each.name == @structure.name(each.id) and each.exchange == @structure.exchanges.get(each.id)
   }
 
-  proof companies_are_as_entered(self)
-  proof filter_same(@companies, it => it.is_traded(), it => @entered.is_traded(it.id))
+  proof filter_same(@companies, it => it.is_traded(), it => @structure.is_traded(it.id))
   @companies.filter(each => each.is_traded())
 }
 
@@ -319,11 +324,11 @@ pub fn Ownership.unexplained(self) -> Fraction {
   total
 }
 
-// The people's shares, the publicly traded companies' and `rest`, which isn't negative, come to
+// The people's shares, the publicly traded companies' own and `rest`, which isn't negative, come to
 // exactly 100%.
 pub spec fn Ownership.is_all_but(self, rest: Fraction) -> Bool {
   opaque
-  traded = @companies.filter(each => each.is_traded()).map(each => each.share)
+  traded = @companies.filter(each => each.is_traded()).map(each => each.own_share)
   sum = fraction.sum_of(@people.map(person => person.share) + traded + [rest])
   rest.top() >= 0 and sum.top == sum.bottom
 }
@@ -336,11 +341,10 @@ pub spec fn Ownership.follows_every_holding(self) -> Bool {
     }
 }
 
-// The holdings and the marks alone decide how much reaches each party and how much stops there, so
-// no role can.
+// The holdings alone decide how much reaches each party and how much stops there, so no role or
+// mark can.
 pub proof fn holdings_decide_shares(first: Ownership, second: Ownership, id: Id) {
-  require first.entered.holdings == second.entered.holdings
-  require first.entered.exchanges == second.entered.exchanges
+  require first.structure.holdings == second.structure.holdings
   require first.circles.is_empty() and second.circles.is_empty()
 
   spec (one, other) = (first.trace, second.trace)
@@ -349,7 +353,6 @@ pub proof fn holdings_decide_shares(first: Ownership, second: Ownership, id: Id)
   claim trace.count(one.kept, id) * other.whole.value()
     == trace.count(other.kept, id) * one.whole.value()
 
-  structure.holdings_and_marks_decide_what_counts(first.entered, second.entered)
   trace.links_decide_shares(one, other, id)
 }
 
@@ -370,8 +373,7 @@ pub fn Ownership.share_through(self, holding: Holding) -> Fraction? {
 }
 
 pub fn Ownership.control_working(self, person: Person) -> List<control.Bloc> {
-  holdings = if person.controls_past_marks { @entered.holdings } else { @structure.holdings }
-  control.working(holdings, person.id)
+  control.working(@structure.holdings, person.id)
 }
 
 pub fn Ownership.is_in_circle(self, holding: Holding) -> Bool {

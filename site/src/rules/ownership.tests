@@ -1,4 +1,4 @@
-import ./listing { Strand, id_of, listing, marked, meridian, tangle, with_marks }
+import ./listing { Strand, ann_behind_a_bank, id_of, listing, marked, meridian, tangle, with_marks }
 import ./percent
 import ./structure { business }
 
@@ -34,10 +34,9 @@ test "too much in one company doesn't hide a gap in another" {
   expect shares_in(lines) == ["Ann 50%", "Bo 50%", "unexplained 50%"]
 }
 
-// The slow, plain way: multiply along each chain, and add up the chains. A chain ends at a mark.
+// The slow, plain way: multiply along each chain, and add up the chains.
 fn by_every_chain(listed: Structure, from: Id, to: Id) -> Fraction {
   if from == to { return fraction.one() }
-  if listed.exchanges.has(from) { return fraction.zero() }
   var sum = fraction.zero()
   for holding in listed.shareholders(from) {
     part = stake.try_parse(holding.stake) else continue
@@ -45,6 +44,16 @@ fn by_every_chain(listed: Structure, from: Id, to: Id) -> Fraction {
   }
 
   sum
+}
+
+// What a company that has this share doesn't pass on to its listed shareholders.
+fn unlisted_part(listed: Structure, id: Id, share: Fraction) -> Fraction {
+  var rest = copy share
+  for holding in listed.shareholders(id) {
+    rest = rest.minus(share.times(stake.try_parse(holding.stake) else continue))
+  }
+
+  if rest.is_positive() { rest } else { fraction.zero() }
 }
 
 test "shares match a plain model, and add up with the unexplained" (
@@ -57,11 +66,10 @@ test "shares match a plain model, and add up with the unexplained" (
     expect person.share == by_every_chain(listed, business, person.id)
   }
 
-  reached = listed.exchanges.keys()
-    .map(id => (id, by_every_chain(listed, business, id)))
-    .filter(((_, share)) => share.is_positive())
-  traded = owned.publicly_traded().map(it => (it.id, it.share))
-  expect traded.sorted_by(it => it.0) == reached.sorted_by(it => it.0)
+  kept = listed.exchanges.keys()
+    .map(id => (id, unlisted_part(listed, id, by_every_chain(listed, business, id))))
+  traded = owned.publicly_traded().map(it => (it.id, it.own_share))
+  expect traded.sorted_by(it => it.0) == kept.sorted_by(it => it.0)
 
   traced = fraction.total(owned.people.map(person => person.share) + traded.map(it => it.1))
   is_overlisted = owned.companies.any(each => each.is_overlisted())
@@ -82,36 +90,35 @@ fn figures(listed: Structure) -> List<Text> {
   owned.people.map(
     it => "{it.name} {percent.exact(it.share)}, {percent.exact(it.controlled_stake)}"
   )
-    + owned.publicly_traded().map(it => "{it.name} {percent.exact(it.share)}")
+    + owned.publicly_traded().map(it => "{it.name} {percent.exact(it.own_share)}")
     + ["unexplained {percent.exact(owned.unexplained())}"]
 }
 
-test "all that reaches a publicly traded company is its own" {
+test "all that reaches a publicly traded company with no shareholders is its own" {
   expect figures(marked(meridian(), ["Big Bank Ltd"])) == [
     "Priya Nair 24.601%, 22%", "Viktor Orlov 23.409%, 51%", "Thomas Berg 9%, 9%",
     "Big Bank Ltd 34.99%", "unexplained 8%",
   ]
 }
 
-test "a mark sets aside all that's behind it, even a circle, a wrong stake or another mark" {
-  listed = listing([
-    "Ann, 10, Shop Ltd",
-    "Bank Ltd, 40, Shop Ltd",
-    "Ann, 60, Bank Ltd",
-    "Far Ltd, 60, Bank Ltd",
-    "Bank Ltd, lots, Bank Ltd",
-  ])
-  ended = marked(listed, ["Bank Ltd", "Far Ltd"])
-  expect figures(ended) == ["Ann 10%, 10%", "Bank Ltd 40%", "unexplained 50%"]
-  owned = Ownership(ended)
-  expect owned.circles.is_empty() and owned.overlisted().is_empty() and owned.companies.size == 2
+test "a mark turns what a company doesn't pass on from unexplained into its own" {
+  people: List<Text> = ["Bo Wu 50%, 50%", "Ann Lee 38%, 50%"]
+  expect figures(ann_behind_a_bank()) == people + ["unexplained 12%"]
+  expect figures(marked(ann_behind_a_bank(), ["Bank Ltd"]))
+    == people + ["Bank Ltd 12%", "unexplained 0%"]
 }
 
-test "a mark ends a controlled stake too, unless that would hide a majority" {
-  (direct, wanted) = each(("10", "Ann 10%, 10%"), ("11", "Ann 11%, 51%"), ("51", "Ann 51%, 51%"))
-  var listed = listing(["Ann, 1, Shop Ltd", "Bank Ltd, 40, Shop Ltd", "Ann, 60, Bank Ltd"])
-  listed.set_stake(listed.holdings[0].id, direct)
-  expect figures(marked(listed, ["Bank Ltd"]))[0] == wanted
+test "a marked company that's behind another has a share of its own too" {
+  listed = listing(["Bank Ltd, 40, Shop Ltd", "Far Ltd, 60, Bank Ltd", "Ann, 25, Far Ltd"])
+  expect figures(marked(listed, ["Bank Ltd", "Far Ltd"]))
+    == ["Ann 6%, 0%", "Bank Ltd 16%", "Far Ltd 18%", "unexplained 60%"]
+}
+
+test "what goes round a circle isn't a marked company's own" (strands: List<Strand>, marks: u8) {
+  listed = with_marks(tangle(strands, has_circles: true), marks)
+  for each in Ownership(listed).publicly_traded() {
+    expect each.own_share == unlisted_part(listed, each.id, each.share)
+  }
 }
 
 test "marking a company and removing the mark leaves every figure as it was" (

@@ -200,14 +200,14 @@ fn entry_for(person: ownership.Person, declared: Declaration) -> Person {
   }
 }
 
-// Each marked company that a chain reaches is there, in the order of the sections, and no other is.
+// Each marked company is there with its own share, in the order of the sections, and no other is.
 spec fn lists_traded(sent: [Traded], declared: Declaration) -> Bool {
   listed = declared.form.structure
   traded = declared.owned.companies.filter(company => listed.is_traded(company.id))
   sent.size == traded.size and every at, company in traded {
     sent[at].name == listed.name(company.id)
       and listed.exchanges.get(company.id) == sent[at].exchange
-      and sent[at].share == as_ratio(company.share)
+      and sent[at].share == as_ratio(company.own_share)
   }
 }
 
@@ -217,7 +217,7 @@ fn publicly_traded(declared: Declaration) -> List<Traded> {
   declared.owned.publicly_traded().map(company => Traded {
     name: company.name,
     exchange: company.exchange else panic("it's marked"),
-    share: as_ratio(company.share),
+    share: as_ratio(company.own_share),
   })
 }
 

@@ -266,7 +266,7 @@ test "details are sent for someone, and for just those with a ground, and roles 
   }
 }
 
-test "the download's shares come to exactly 100%, and no mark hides who controls the business" (
+test "the download's shares come to exactly 100%, and a mark changes no person or holding in it" (
   rows: Rows,
   marks: u8,
 ) {
@@ -287,16 +287,14 @@ test "the download's shares come to exactly 100%, and no mark hides who controls
   for company in sent.publicly_traded {
     expect company.exchange == "Exchange of {company.name}"
     expect sent.holdings.any(it => it.owner == company.name)
-    expect not sent.holdings.any(it => it.company == company.name)
   }
 
   for person in sent.people {
     expect sent.holdings.any(it => it.owner == person.name) or not person.grounds.is_empty()
   }
 
-  for person in json.decode<Received>(download(unmarked)).people {
-    if read_ratio(person.controlled_stake).exceeds(Fraction(1, 2)) {
-      expect sent.people.any(it => it.name == person.name and it.details is not none)
-    }
-  }
+  plain = json.decode<Received>(download(unmarked))
+  expect sent.people == plain.people and sent.holdings == plain.holdings
+  expect sent.left_out_by_threshold == plain.left_out_by_threshold
+  expect sent.publicly_traded.size == form.structure.exchanges.size
 }

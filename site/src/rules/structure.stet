@@ -222,7 +222,7 @@ pub fn Structure.set_stake(edit self, holding_id: Id, stake: Str) {
   @holdings[at].stake = stake
 }
 
-// Marks a company as publicly traded, or changes its exchange. Its shareholders stay listed.
+// Marks a company as publicly traded, or changes its exchange.
 pub fn Structure.mark(edit self, company: Id, exchange: Str) {
   claim identical(self, Structure { ..old self, exchanges: @exchanges })
   claim every id: Id {
@@ -334,65 +334,6 @@ proof fn found_are_linked(holdings: [Holding], found: [Id], count: Int) {
   claim every at in 0..count { is_linked(holdings, found[at]) }
 
   if count > 0 { found_are_linked(holdings, found, count - 1) }
-}
-
-// What counts, now that a chain ends at a marked company. Its shareholders are set aside, and so
-// are the companies that only they link to the business. People stay, since they may have a ground.
-pub fn Structure.up_to_marks(self) -> Structure {
-  claim result.is_up_to_marks_of(self) and result.holdings == @counted_holdings()
-  claim result.roles == @roles and every id: Id { result.is_person(id) == @is_person(id) }
-  claim every holding in result.holdings { not result.is_traded(holding.company) }
-
-  var counted = copy self
-  counted.holdings.retain(holding => not @is_traded(holding.company))
-  linked = counted.linked_parties()
-  counted.holdings.retain(holding => linked.has(holding.company))
-  counted.parties.retain((id, party) => linked.has(id) or party.kind == :person)
-  counted.exchanges.retain((id, _) => linked.has(id))
-  prove every id, _ in counted.exchanges {
-    linked.has(id) and @exchanges.has(id) and counted.parties.get(id) == @parties.get(id)
-  }
-
-  proof filter_same(
-    @open_holdings(),
-    it => linked.has(it.company),
-    it => is_linked(@open_holdings(), it.company),
-  )
-  counted
-}
-
-pub spec fn Structure.is_up_to_marks_of(self, entered: Structure) -> Bool {
-  opaque
-  @keeps_marks_of(entered) and every id: Id {
-    stays = is_linked(entered.open_holdings(), id) or entered.is_person(id)
-    @parties.get(id) == if stays { entered.parties.get(id) } else { none }
-  }
-}
-
-spec fn Structure.open_holdings(self) -> [Holding] {
-  @holdings.filter(holding => not @is_traded(holding.company))
-}
-
-// The holdings that can be reached from the business without going past a mark.
-pub spec fn Structure.counted_holdings(self) -> [Holding] {
-  opaque
-  @open_holdings().filter(holding => is_linked(@open_holdings(), holding.company))
-}
-
-pub proof fn holdings_and_marks_decide_what_counts(first: Structure, second: Structure) {
-  require first.holdings == second.holdings and first.exchanges == second.exchanges
-  claim first.counted_holdings() == second.counted_holdings()
-
-  filter_same(
-    first.holdings,
-    it => not first.is_traded(it.company),
-    it => not second.is_traded(it.company),
-  )
-  filter_same(
-    first.open_holdings(),
-    it => is_linked(first.open_holdings(), it.company),
-    it => is_linked(second.open_holdings(), it.company),
-  )
 }
 
 // Gives a role to the person who has this name, or else to a new one.

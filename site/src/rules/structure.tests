@@ -141,7 +141,7 @@ test "a mark outlasts a correction, and goes with the company's last holding" {
   expect listed.exchanges.is_empty()
 }
 
-test "a correction is refused for the mark, and not for shareholders whom the mark hides" {
+test "a marked company with shareholders is refused as a person for its mark first" {
   var listed = two_layers()
   top = id_of(listed, "Top Ltd")
   listed.mark(top, "Nasdaq")

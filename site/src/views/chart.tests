@@ -71,13 +71,14 @@ test "the chart marks those whose details are needed for control, owners or not"
   )
 }
 
-test "the chart marks a publicly traded company, and draws nothing above it" {
+test "the chart marks a publicly traded company, and draws only its listed shareholders above it" {
   set_time_limit(120s)
   tab = two_layers()
   mark_traded(tab, "Top", "Nasdaq")
-  expect tab.texts(css(".node-name")) == ["Shop", "Top", "Ann Lee", "Not listed"]
-  expect tab.texts(css(".node-share")) == ["100%", "80%", "10%", "10%"]
+  expect tab.texts(css(".node-name")) == ["Shop", "Top", "Ann Lee", "Bo Wu", "Not listed"]
+  expect tab.texts(css(".node-share")) == ["100%", "80%", "30%", "24%", "10%"]
   expect tab.texts(css(".node:has(.traded-mark) text")) == ["Top", "80%", "Publicly traded"]
   expect tab.attribute(css(".chart [role=img]"), "aria-label")
-    == "Ann Lee: 10% of Shop; Top: 80% of Shop; Not listed: 10% of Shop; Top: publicly traded"
+    == "Ann Lee: 10% of Shop; Top: 80% of Shop; Ann Lee: 25% of Top; Bo Wu: 30% of Top; "
+      + "Not listed: 10% of Shop; Top: publicly traded"
 }

@@ -86,7 +86,7 @@ view PubliclyTraded() {
       for company in companies {
         <li>
           <strong><bdi>{company.name}</bdi></strong>
-          " owns {state.declared.threshold.show(company.share)} of the business. Exchange: "
+          " owns {state.declared.threshold.show(company.own_share)} of the business. Exchange: "
           if company.exchange is some(exchange) and is_filled_in(exchange) {
             <bdi>{exchange}</bdi>
           } else {
@@ -95,6 +95,11 @@ view PubliclyTraded() {
         </li>
       }
     </ul>
+    if companies.any(company => company.listed.is_positive()) {
+      <p class="muted">
+        "What a company passes on to its listed shareholders is counted as theirs."
+      </p>
+    }
   </section>
 }
 
@@ -130,7 +135,7 @@ view Register() {
           <strong><bdi>{company.name}</bdi>": "</strong>
           if company.is_traded() { "publicly traded" } else if holders.is_empty() { "none" }
           for at, holding in holders {
-            if at > 0 { ", " }
+            if at > 0 { ", " } else if company.is_traded() { "; " }
             <bdi>{listed.name(holding.owner)}</bdi>" ({holding.stake})"
           }
         </li>
@@ -181,7 +186,7 @@ fn reason(company: Company) -> Text {
 
   if not company.listed.is_positive() {
     causes.push("no shares are listed")
-  } else if company.unlisted().is_positive() {
+  } else if company.has_gap() {
     causes.push("{state.declared.threshold.show(company.unlisted())} of the shares aren't listed")
   }
 

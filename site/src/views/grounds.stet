@@ -24,9 +24,6 @@ pub view Grounds(person: Person) {
             }
             <strong>"Control through shares. "</strong>
             "They control a stake of {line.show_controlled(person.controlled_stake)} in the business, which is {reached}."
-            if person.controls_past_marks {
-              " Control of the business counts even through a publicly traded company, though shares end there."
-            }
           }
           :other_control => {
             <strong>"Control by other means. "</strong>

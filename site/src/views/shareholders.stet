@@ -95,17 +95,18 @@ view CompanySection(company: Company) {
         key (first, second) {
       <Doubt first={first} second={second}/>
     }
-    if not company.is_traded() { <NewShareholder company={company}/> }
+    <NewShareholder company={company}/>
   </section>
 }
 
 fn listed_so_far(company: Company) -> Text {
   line = state.declared.threshold
-  if company.is_traded() { return "The chain ends here" }
   if company.listed == fraction.one() { return "All 100% listed" }
   if company.is_overlisted() {
     return "{line.show(company.listed)} listed, which is too much"
   }
 
-  "{line.show(company.unlisted())} not listed"
+  if not company.is_traded() { return "{line.show(company.unlisted())} not listed" }
+  if not company.listed.is_positive() { return "The chain ends here" }
+  "{line.show(company.listed)} listed, and the rest ends here"
 }

@@ -45,7 +45,8 @@ fn slice_of(person: Person, standing: Standing) -> Slice {
 
 live slices = state.declared.beneficial_owners().map(person => slice_of(person, :over))
   + state.declared.other_people().map(person => slice_of(person, :under))
-  + state.declared.owned.publicly_traded().map(it => slice("{it.id}", it.name, it.share, :traded))
+  + state.declared.owned.publicly_traded()
+    .map(it => slice("{it.id}", it.name, it.own_share, :traded))
   + [slice("unexplained", "Unexplained", state.declared.owned.unexplained(), :unexplained)]
 
 pub view Shares() {

@@ -61,11 +61,10 @@ test "the table marks those whose details are needed for control, owners or not"
 
 test "a publicly traded company has its own part, after the people, and is no beneficial owner" {
   set_time_limit(120s)
-  tab = open_tab("/")
-  mark_traded(tab, "Northlight Holdings", "Nasdaq")
-  expect tab.texts(css(".shares .name"))
-    == ["Mei Tanaka", "Amara Okafor", "Northlight Holdings", "Unexplained"]
-  expect tab.texts(css(".shares .share")) == ["21%", "10%", "60%", "9%"]
+  tab = two_layers()
+  mark_traded(tab, "Top", "Nasdaq")
+  expect tab.texts(css(".shares .name")) == ["Ann Lee", "Bo Wu", "Top", "Unexplained"]
+  expect tab.texts(css(".shares .share")) == ["30%", "24%", "36%", "10%"]
   expect tab.texts(css(".owner:has(.is-traded) .badge")) == ["Publicly traded"]
-  expect (tab.attribute(css(".bar .is-traded:nth-child(3)"), "style") else "").contains("60%")
+  expect (tab.attribute(css(".bar .is-traded:nth-child(3)"), "style") else "").contains("36%")
 }

@@ -3,8 +3,6 @@ import ../rules/ownership { Company }
 import ../state
 
 pub view TradedMark(company: Company) {
-  live set_aside = state.form.structure.shareholders(company.id).size
-
   fn set_marked(is_marked: Bool) {
     id = company.id
     state.change(it => if is_marked { it.structure.mark(id, "") } else { it.structure.unmark(id) })
@@ -39,10 +37,5 @@ pub view TradedMark(company: Company) {
         <small class="danger">"Name the exchange where its shares are traded."</small>
       }
     </label>
-    if @set_aside > 0 {
-      <small class="muted set-aside">
-        "The {@set_aside.with_noun("holding", "holdings")} that you listed here will come back if you remove the mark."
-      </small>
-    }
   }
 }

@@ -12,14 +12,14 @@ fn ann_and_a_bank() -> BrowserTab {
 
 fn unexplained(tab: BrowserTab) -> Text? { tab.texts(css(".shares .share")).last() }
 
-test "a marked company stops asking for shareholders, and a blank exchange holds up signing" {
+test "a marked company demands no shareholders, and a blank exchange holds up signing" {
   set_time_limit(120s)
   tab = ann_and_a_bank()
-  asking = ["Add a person to Big Bank plc", "Nobody is listed yet. Add its first shareholder."]
-  expect asking.all(it => tab.is_visible(it))
+  demand = "Nobody is listed yet. Add its first shareholder."
+  expect tab.is_visible(demand)
   expect tab.count(css("[type=checkbox]")) == 1 and not tab.is_visible("Publicly traded: Shop")
   mark_traded(tab, "Big Bank plc", each("", "   "))
-  expect not asking.any(it => tab.is_visible(it))
+  expect not tab.is_visible(demand) and tab.is_visible("Add a person to Big Bank plc")
 
   fill_in_ann(tab)
   tab.click("Declaration")
@@ -60,21 +60,31 @@ test "typing an exchange is undone as one step, and the mark as another" {
   expect not tab.is_checked("Publicly traded: Big Bank plc") and unexplained(tab) == "40%"
 }
 
-test "shareholders who were listed are set aside by the mark, and come back without it" {
+test "shareholders who were listed stay with the mark, and all is as before without it" {
   set_time_limit(120s)
   tab = open_tab("/")
   before = tab.texts(css(".company, .shares, .node"))
+  rows = tab.texts(css(".company h3, .holding"))
   mark_traded(tab, "Northlight Holdings", "Nasdaq")
-  expect tab.texts(css(".company h3"))
-    == ["Harbor Coffee Ltd", "Northlight Holdings", "Tidewater Capital"]
-  expect tab.texts(css(".holding strong"))
-    == ["Amara Okafor", "Northlight Holdings", "Tidewater Capital", "Mei Tanaka"]
-  expect tab.texts(css(".set-aside"))
-    == ["The 2 holdings that you listed here will come back if you remove the mark."]
+  expect tab.texts(css(".company h3, .holding")) == rows
 
   tab.reload()
   tab.click("Publicly traded: Northlight Holdings")
   expect tab.texts(css(".company, .shares, .node")) == before
+}
+
+test "a marked company's shareholders can be added, changed and removed" {
+  set_time_limit(120s)
+  tab = ann_and_a_bank()
+  mark_traded(tab, "Big Bank plc", "Nasdaq")
+  add_person(tab, "Bo Wu", "10", "Big Bank plc")
+  expect tab.texts(css(".shares .share")) == ["60%", "4%", "36%", "0%"]
+  expect tab.texts(css(".listed"))[1] == "10% listed, and the rest ends here"
+  tab.type("Stake of Bo Wu in Big Bank plc", "25")
+  expect tab.texts(css(".shares .share")) == ["60%", "10%", "30%", "0%"]
+  tab.click("Remove Bo Wu from Big Bank plc")
+  expect tab.texts(css(".shares .share")) == ["60%", "40%", "0%"]
+  expect tab.texts(css(".listed"))[1] == "The chain ends here"
 }
 
 test "a half-typed shareholder outlasts the marking of their company, and holds up signing" {

@@ -111,35 +111,16 @@ proof fn people_keep_all(owned: Ownership) {
   prove every flow in owned.trace.flows { owned.structure.is_company(flow.link.holding.company) }
 }
 
-proof fn traded_keep_all(owned: Ownership) {
-  claim every each in owned.companies {
-    if each.is_traded() {
-      trace.count(owned.trace.kept, each.id) == trace.count(owned.trace.received, each.id)
-    }
-  }
-
-  prove every each in owned.companies { each.is_traded() == owned.structure.is_traded(each.id) }
-  prove every flow in owned.trace.flows { not owned.structure.is_traded(flow.link.holding.company) }
-}
-
-proof fn companies_are_as_entered(owned: Ownership) {
-  claim every each in owned.companies {
-    each.name == owned.entered.name(each.id)
-      and each.exchange == owned.entered.exchanges.get(each.id)
-  }
-
-  prove every each in owned.companies { owned.structure.is_company(each.id) }
-}
-
-spec fn units_unexplained(each: Company, traced: Trace) -> Int {
-  if each.is_traded() { 0 } else { trace.count(traced.kept, each.id) }
-}
-
-// What a company keeps is either its own or unexplained.
+// The companies' own shares and what's unexplained at them come to all that they keep.
 proof fn companies_split(companies: [Company], traced: Trace) {
-  claim companies.sum(each => trace.count(traced.kept, each.id))
-    == companies.filter(each => each.is_traded()).sum(each => trace.count(traced.kept, each.id))
-      + companies.sum(each => units_unexplained(each, traced))
+  require every each in companies { each.has_rest_of(traced) }
+  require every each in companies { trace.count(traced.kept, each.id) >= 0 }
+
+  spec own = fraction.sum_of(companies.filter(it => it.is_traded()).map(it => it.own_share))
+  spec rest = fraction.sum_of(companies.map(it => it.unexplained))
+  claim rest.top >= 0
+  claim (own.top * rest.bottom + rest.top * own.bottom) * traced.whole.value()
+    == companies.sum(each => trace.count(traced.kept, each.id)) * own.bottom * rest.bottom
 
   if companies.size > 0 { companies_split(companies[..companies.size - 1], traced) }
 }
@@ -148,27 +129,6 @@ proof fn shares_make_the_whole(owned: Ownership, rest: Fraction) {
   require every id: Id { not is_over_full(owned.structure, id) }
   require rest.is_sum_of(owned.companies.map(each => each.unexplained))
   claim owned.is_all_but(rest)
-
-  (kept, whole) = (owned.trace.kept, owned.trace.whole.value())
-  traded = owned.companies.filter(each => each.is_traded())
-  at_companies = owned.companies.map(each => units_unexplained(each, owned.trace))
-  at_traded = traded.map(each => trace.count(kept, each.id))
-  at_people = owned.people.map(person => trace.count(kept, person.id))
-  prove every id: Id { trace.count(kept, id) >= 0 }
-  fraction.total_in_units(rest, owned.companies.map(each => each.unexplained), at_companies, whole)
-  prove at_companies.sum() >= 0
-  prove rest.top() >= 0
-  people_keep_all(owned)
-  traded_keep_all(owned)
-  prove every each in traded { each.share.is_exactly(trace.count(kept, each.id), whole) }
-  units_make_the_whole(owned)
-  companies_split(owned.companies, owned.trace)
-  prove (at_people + at_traded + [at_companies.sum()]).sum() == whole
-  fraction.units_add_up(
-    owned.people.map(person => person.share) + traded.map(each => each.share) + [rest],
-    at_people + at_traded + [at_companies.sum()],
-    whole,
-  )
 }
 
 pub proof fn no_holding_is_missed(owned: Ownership) {
