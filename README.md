@@ -48,7 +48,7 @@ Any company but the business can be marked as publicly traded, with the name of 
 - Marking a company and then removing the mark leaves every figure as it was.
 - The mark stays when the company's name is corrected, and leaves the form with the company. A marked company can't be corrected to a person.
 - Combining two companies keeps a mark that either has, unless the one that's kept is the business. The kept one's exchange stands, and a blank one is filled from the other.
-- Forms that were saved before there were marks open with none, and signed ones stay signed.
+- Forms that were saved before there were marks open with none, and signed ones stay signed. One that was signed when the holdings in a marked company didn't count opens as a draft if it has any such holding.
 
 ## Its other rules
 

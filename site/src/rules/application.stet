@@ -22,6 +22,8 @@ pub data Application {
   signed_on: Date? = none,
   // This is false for a signature that was made when owning enough was the only ground.
   is_signed_for_all_grounds: Bool = false,
+  // This is false for a signature that was made when the holdings in a marked company didn't count.
+  is_signed_for_all_holdings: Bool = false,
 }
 
 pub Application is Json
@@ -58,6 +60,7 @@ pub fn Application.amend<E>(edit self, make_change: pure fn(edit Application) fa
   if self != before {
     @signed_on = none
     @is_signed_for_all_grounds = false
+    @is_signed_for_all_holdings = false
   }
 }
 

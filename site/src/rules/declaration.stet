@@ -452,6 +452,12 @@ spec fn Declaration.declares_only_owners(self) -> Bool {
   every id: Id { @has_ground(id) == @owns_enough(id) }
 }
 
+// Nor does an older signature cover the holdings in a marked company, which it was made without.
+fn Declaration.signature_covers_every_holding(self) -> Bool {
+  @form.is_signed_for_all_holdings
+    or @form.structure.holdings.all(holding => not @form.structure.is_traded(holding.company))
+}
+
 // A saved signature isn't taken on trust, since anyone can write to the browser's storage.
 pub fn Declaration.finished_on(self) -> Date? {
   claim every day: Date {
@@ -459,7 +465,10 @@ pub fn Declaration.finished_on(self) -> Date? {
       == (@form.signed_on == day
         and @is_complete(day)
         and is_filled_in(@form.signer)
-        and (@form.is_signed_for_all_grounds or @declares_only_owners()))
+        and (@form.is_signed_for_all_grounds or @declares_only_owners())
+        and (@form.is_signed_for_all_holdings or every id, _ in @form.structure.exchanges {
+          @form.structure.shareholders(id).is_empty()
+        }))
   }
 
   claim if result is not none { @owned.is_all_but(@owned.unexplained()) }
@@ -501,5 +510,6 @@ pub fn Declaration.finished_on(self) -> Date? {
   }
 
   signed_on = try @form.signed_on
-  if @can_be_signed(signed_on) and @signature_covers_everyone() { signed_on } else { none }
+  is_covered = @signature_covers_everyone() and @signature_covers_every_holding()
+  if @can_be_signed(signed_on) and is_covered { signed_on } else { none }
 }

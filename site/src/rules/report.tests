@@ -18,6 +18,7 @@ fn signed() -> Application {
     signer: "Cy",
     signed_on: Date { year: 2027, month: 1, day: 8 },
     is_signed_for_all_grounds: true,
+    is_signed_for_all_holdings: true,
   }
 
   for name in ["Ann", "Bo"] {
