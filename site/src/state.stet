@@ -48,7 +48,12 @@ pub fn sign() {
   now = local_date()
   if @finished_on is not none or not @declared.can_be_signed(now) { return }
   @history.record(@form)
-  overwrite(Application { ..@form, signed_on: now, is_signed_for_all_grounds: true, is_signed_for_all_holdings: true })
+  overwrite(Application {
+    ..@form,
+    signed_on: now,
+    is_signed_for_all_grounds: true,
+    is_signed_for_all_holdings: true,
+  })
 }
 
 pub fn step_back() {

@@ -153,6 +153,17 @@ pub proof fn marks_change_nothing_for_people(first: Declaration, second: Declara
       first.applies_to(id, ground) == second.applies_to(id, ground)
     }
   }
+
+  prove every id: Id { trace.agree_on(first.owned.trace, second.owned.trace, id) } by {
+    ownership.holdings_decide_shares(first.owned, second.owned, id)
+  }
+
+  prove every id: Id { first.owns_enough(id) == second.owns_enough(id) } by {
+    same_part_same_side(first.threshold, first.owned.trace, second.owned.trace, id)
+  }
+
+  prove every id: Id { first.controls_enough(id) == second.controls_enough(id) }
+  prove first.has_nobody_else() == second.has_nobody_else()
 }
 
 pub fn Declaration.applies(self, person: Person, ground: Ground) -> Bool {

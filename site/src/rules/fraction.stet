@@ -88,22 +88,25 @@ pub fn Fraction.is_positive(self) -> Bool {
 }
 
 pub fn Fraction.at_least_zero(self) -> Fraction {
-  claim result.is_exactly(max(@top(), 0), @bottom())
+  claim if @top() > 0 { identical(result, self) } else { result.top() == 0 }
 
   if @is_positive() { self } else { zero() }
 }
 
-// Whether these two add up to units / whole.
-pub spec fn come_to(first: Fraction, second: Fraction, units: Int, whole: Int) -> Bool {
-  (first.top() * second.bottom() + second.top() * first.bottom()) * whole
-    == units * first.bottom() * second.bottom()
+pub spec data Sum { top: Int, bottom: Int }
+
+pub spec fn Fraction.as_sum(self) -> Sum { Sum { top: @top(), bottom: @bottom() } }
+
+pub spec fn Sum.plus(self, other: Sum) -> Sum {
+  Sum { top: @top * other.bottom + other.top * @bottom, bottom: @bottom * other.bottom }
 }
 
-pub spec data Sum { top: Int, bottom: Int }
+pub spec fn Sum.is_exactly(self, top: Int, bottom: Int) -> Bool { @top * bottom == top * @bottom }
 
 // Adds fractions as one does by hand, with nothing canceled.
 pub spec fn sum_of(fractions: [Fraction]) -> Sum {
   claim result.bottom > 0
+  claim result.top >= 0 or fractions.any(part => part.top() < 0)
 
   last = fractions.last() else return Sum { top: 0, bottom: 1 }
   rest = sum_of(fractions[..fractions.size - 1])

@@ -107,7 +107,7 @@ spec fn Company.has_share_of(self, traced: Trace) -> Bool {
 spec fn Company.has_rest_of(self, traced: Trace) -> Bool {
   opaque
   units = max(trace.count(traced.kept, @id), 0)
-  fraction.come_to(@own_share, @unexplained, units, traced.whole.value())
+  @own_share.as_sum().plus(@unexplained.as_sum()).is_exactly(units, traced.whole.value())
     and @own_share.top() >= 0
     and @unexplained.top() >= 0
     and (@is_traded() or @own_share.top() == 0)
@@ -228,38 +228,50 @@ fn companies_in(listed: Structure, walked: Walk, traced: Trace) -> List<Company>
 fn company(listed: Structure, walked: Walk, traced: Trace, id: Id, depth: Size) -> Company {
   claim result.id == id and result.has_total_of(listed) and result.has_rest_of(traced)
   claim result.has_share_of(traced) and result.has_names_of(listed)
-  claim if (every holding in listed.holdings { not walked.closes_circle(holding) }) {
-    not result.is_traded() or result.unexplained.top() == 0
+  claim if result.exchange is not none and result.unexplained.top() != 0 {
+    any holding in listed.holdings { walked.closes_circle(holding) }
   }
 
   share = traced.share_of(id)
-  holdings = listed.shareholders(id)
 
   // Stakes over 100% pass on more than there is, which leaves nothing.
   left_over = traced.share_ending_at(id).at_least_zero()
+  prove left_over.is_exactly(max(trace.count(traced.kept, id), 0), traced.whole.value())
 
   // What goes round a circle is unexplained, even at a marked company.
-  circling = share.times(total_of(holdings.filter(holding => walked.closes_circle(holding))))
-  own_share = if listed.is_traded(id) {
-    left_over.minus(circling).at_least_zero()
+  closing = listed.holdings.filter(it => it.company == id and walked.closes_circle(it))
+  prove closing.is_empty() or any holding in listed.holdings { walked.closes_circle(holding) }
+  circling = carried_by(closing, share)
+  unexplained = if listed.is_traded(id) and left_over.exceeds(circling) {
+    circling
   } else {
-    fraction.zero()
+    left_over
   }
 
+  prove if listed.is_traded(id) and closing.is_empty() { unexplained.top() == 0 }
+  own_share = left_over.minus(unexplained)
+  proof rest_is_divided(left_over, own_share, unexplained, traced, id)
+  stakes = listed.shareholders(id).filter_map(holding => stake.try_parse(holding.stake))
   Company {
     id,
     name: listed.name(id),
     depth,
     share,
     own_share,
-    unexplained: left_over.minus(own_share),
-    listed: total_of(holdings),
+    unexplained,
+    listed: fraction.total(stakes),
     exchange: listed.exchanges.get(id),
   }
 }
 
-fn total_of(holdings: [Holding]) -> Fraction {
-  fraction.total(holdings.filter_map(holding => stake.try_parse(holding.stake)))
+// How much of its company's share these holdings would carry, if they were followed.
+fn carried_by(holdings: [Holding], share: Fraction) -> Fraction {
+  proved require share.top() >= 0
+  claim result.top() >= 0 and (result.top() == 0 or not holdings.is_empty())
+
+  total = fraction.total(holdings.filter_map(holding => stake.try_parse(holding.stake)))
+  prove total.top() >= 0 and (total.top() == 0 or not holdings.is_empty())
+  share.times(total)
 }
 
 pub fn Ownership.overlisted(self) -> List<Company> {

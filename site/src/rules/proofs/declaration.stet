@@ -68,3 +68,9 @@ proof fn someone_or_a_manager(declared: Declaration) {
         or declared.applies_to(id, :senior_manager))
   }
 }
+
+proof fn same_part_same_side(line: Threshold, first: trace.Trace, second: trace.Trace, id: Id) {
+  require trace.agree_on(first, second, id)
+  claim line.is_met_by_units(trace.count(first.received, id), first.whole.value())
+    == line.is_met_by_units(trace.count(second.received, id), second.whole.value())
+}

@@ -46,10 +46,19 @@ pub proof fn units_add_up(parts: [Fraction], units: [Int], whole: Int) {
   }
 }
 
-pub proof fn total_in_units(sum: Fraction, parts: [Fraction], units: [Int], whole: Int) {
-  require parts.size == units.size and every at, part in parts { part.is_exactly(units[at], whole) }
-  require sum.is_sum_of(parts)
-  claim sum.is_exactly(units.sum(), whole)
+pub proof fn sums_join(first: [Fraction], second: [Fraction]) {
+  claim sum_of(first + second) == sum_of(first).plus(sum_of(second))
 
-  units_add_up(parts, units, whole)
+  if second.size > 0 {
+    sums_join(first, second[..second.size - 1])
+    prove identical(
+      (first + second)[..first.size + second.size - 1],
+      first + second[..second.size - 1],
+    )
+  }
+}
+
+pub proof fn sums_of_units_add(first: Sum, second: Sum, units: Int, more: Int, whole: Int) {
+  require first.is_exactly(units, whole) and second.is_exactly(more, whole)
+  claim first.plus(second).is_exactly(units + more, whole)
 }

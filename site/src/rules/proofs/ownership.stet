@@ -111,24 +111,135 @@ proof fn people_keep_all(owned: Ownership) {
   prove every flow in owned.trace.flows { owned.structure.is_company(flow.link.holding.company) }
 }
 
+proof fn rest_is_divided(left_over: Fraction, own: Fraction, gap: Fraction, traced: Trace, id: Id) {
+  spec (units, whole) = (max(trace.count(traced.kept, id), 0), traced.whole.value())
+
+  require left_over.is_exactly(units, whole)
+  require gap.top() * left_over.bottom() <= left_over.top() * gap.bottom()
+  require own.is_exactly(
+    left_over.top() * gap.bottom() - gap.top() * left_over.bottom(),
+    left_over.bottom() * gap.bottom(),
+  )
+
+  claim own.top() >= 0 and own.as_sum().plus(gap.as_sum()).is_exactly(units, whole)
+  claim if identical(gap, left_over) { own.top() == 0 }
+
+  prove own.as_sum().plus(gap.as_sum()).is_exactly(left_over.top(), left_over.bottom())
+}
+
+proof fn nothing_adds_nothing(nothing: Fraction, part: Fraction, units: Int, whole: Int) {
+  require nothing.top() == 0 and nothing.as_sum().plus(part.as_sum()).is_exactly(units, whole)
+  claim part.as_sum().is_exactly(units, whole)
+}
+
+spec fn own_shares(companies: [Company]) -> [Fraction] {
+  companies.filter(each => each.is_traded()).map(each => each.own_share)
+}
+
 // The companies' own shares and what's unexplained at them come to all that they keep.
 proof fn companies_split(companies: [Company], traced: Trace) {
   require every each in companies { each.has_rest_of(traced) }
   require every each in companies { trace.count(traced.kept, each.id) >= 0 }
 
-  spec own = fraction.sum_of(companies.filter(it => it.is_traded()).map(it => it.own_share))
-  spec rest = fraction.sum_of(companies.map(it => it.unexplained))
-  claim rest.top >= 0
-  claim (own.top * rest.bottom + rest.top * own.bottom) * traced.whole.value()
-    == companies.sum(each => trace.count(traced.kept, each.id)) * own.bottom * rest.bottom
+  spec own = fraction.sum_of(own_shares(companies))
+  spec rest = fraction.sum_of(companies.map(each => each.unexplained))
+  spec units = companies.sum(each => trace.count(traced.kept, each.id))
+  claim rest.top >= 0 and own.plus(rest).is_exactly(units, traced.whole.value())
 
-  if companies.size > 0 { companies_split(companies[..companies.size - 1], traced) }
+  if companies.last() is some(last) {
+    others = companies[..companies.size - 1]
+    companies_split(others, traced)
+    own_before = fraction.sum_of(own_shares(others))
+    rest_before = fraction.sum_of(others.map(each => each.unexplained))
+    prove identical(
+      companies.map(each => each.unexplained),
+      others.map(each => each.unexplained) + [last.unexplained],
+    )
+    prove rest == rest_before.plus(last.unexplained.as_sum())
+    if last.is_traded() {
+      prove identical(own_shares(companies), own_shares(others) + [last.own_share])
+      prove own == own_before.plus(last.own_share.as_sum())
+    } else {
+      prove identical(own_shares(companies), own_shares(others))
+    }
+
+    one_more_company(
+      own_before,
+      rest_before,
+      others.sum(each => trace.count(traced.kept, each.id)),
+      last,
+      traced,
+    )
+  }
+}
+
+proof fn one_more_company(own: Sum, rest: Sum, units: Int, next: Company, traced: Trace) {
+  spec (more, whole) = (trace.count(traced.kept, next.id), traced.whole.value())
+
+  require own.plus(rest).is_exactly(units, whole) and rest.top >= 0 and rest.bottom > 0
+  require next.has_rest_of(traced) and more >= 0
+
+  spec own_after = if next.is_traded() { own.plus(next.own_share.as_sum()) } else { own }
+  spec rest_after = rest.plus(next.unexplained.as_sum())
+  claim rest_after.top >= 0 and own_after.plus(rest_after).is_exactly(units + more, whole)
+
+  added = if next.is_traded() {
+    next.own_share.as_sum().plus(next.unexplained.as_sum())
+  } else {
+    next.unexplained.as_sum()
+  }
+
+  if not next.is_traded() {
+    nothing_adds_nothing(next.own_share, next.unexplained, more, whole)
+  }
+
+  fraction.sums_of_units_add(own.plus(rest), added, units, more, whole)
+  prove own_after.plus(rest_after) == own.plus(rest).plus(added)
 }
 
 proof fn shares_make_the_whole(owned: Ownership, rest: Fraction) {
   require every id: Id { not is_over_full(owned.structure, id) }
   require rest.is_sum_of(owned.companies.map(each => each.unexplained))
   claim owned.is_all_but(rest)
+
+  (kept, whole) = (owned.trace.kept, owned.trace.whole.value())
+  (shares, own) = (owned.people.map(person => person.share), own_shares(owned.companies))
+  at_people = owned.people.map(person => trace.count(kept, person.id))
+  prove every id: Id { trace.count(kept, id) >= 0 }
+  people_keep_all(owned)
+  fraction.units_add_up(shares, at_people, whole)
+  companies_split(owned.companies, owned.trace)
+  units_make_the_whole(owned)
+  fraction.sums_join(shares, own)
+  fraction.sums_join(shares + own, [rest])
+  prove fraction.sum_of([rest]) == rest.as_sum()
+  three_parts_make_one(
+    fraction.sum_of(shares),
+    fraction.sum_of(own),
+    fraction.sum_of(owned.companies.map(each => each.unexplained)),
+    rest,
+    at_people.sum(),
+    whole,
+  )
+}
+
+proof fn three_parts_make_one(
+  people: Sum,
+  own: Sum,
+  gaps: Sum,
+  rest: Fraction,
+  units: Int,
+  whole: Int,
+) {
+  require whole > 0 and gaps.bottom > 0 and gaps.top >= 0 and rest.is_exactly(gaps.top, gaps.bottom)
+  require people.is_exactly(units, whole) and own.plus(gaps).is_exactly(whole - units, whole)
+
+  spec sum = people.plus(own).plus(rest.as_sum())
+  claim rest.top() >= 0 and sum.top == sum.bottom
+
+  prove own.plus(rest.as_sum()).is_exactly(whole - units, whole)
+  fraction.sums_of_units_add(people, own.plus(rest.as_sum()), units, whole - units, whole)
+  prove sum == people.plus(own.plus(rest.as_sum()))
 }
 
 pub proof fn no_holding_is_missed(owned: Ownership) {
