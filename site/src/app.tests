@@ -2,7 +2,7 @@ import json
 import test_tabs { css, open_tab, wait }
 import ./rules/application { Application }
 import ./rules/listing { listing }
-import ./steps { add_company, mark_traded, name_controller, ready_to_sign }
+import ./steps { add_company, mark_traded, name_controller, open_people, ready_to_sign }
 
 with test_tabs
 
@@ -40,6 +40,28 @@ test "a large group is shown and printed in full" {
   shares = tab.texts(css(".shares .share"))
   expect shares.size == 62 and shares[0] == "≈33.33%" and shares[61] == "≈6.67%"
   expect tab.texts(css(".working dd"))[12..] == ["≈13.33%", "≈33.33%"]
+}
+
+// The button prints the page as it stands, so nothing in the declaration may wait to be seen.
+test "all of a declaration is drawn before it's printed, at any length and wherever it's scrolled" {
+  set_time_limit(120s)
+  names = List.filled_by(each(1, 90, 250), number => "Holder {number}")
+  lines = names.map(name => "{name}, 0.1, Shop Ltd")
+  tab = open_people(listing(lines.map(line => line[..])))
+  tab.resize(1280, 900)
+  tab.click("Declaration")
+  drawn = tab.texts(css(".document"))
+  for distance in [0.0, 2000.0, 100000.0] {
+    tab.scroll_by(css("html"), 0.0, distance)
+    wait(1s)
+    expect tab.texts(css(".shares .name")) == names + ["Unexplained"]
+    expect tab.texts(css(".document")) == drawn
+  }
+
+  tab.set_printing(true)
+  expect tab.texts(css(".shares .name")) == names + ["Unexplained"]
+  expect tab.texts(css(".register bdi"))[1..] == names
+  expect tab.count(css(".node.is-under")) == names.size
 }
 
 test "a chart that's zoomed in is still printed whole" {
