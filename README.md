@@ -6,6 +6,7 @@ It's written in Stet, whose pages are experimental. It has only been tried in Ch
 
     stet run --watch    # serves the page, and needs Node 22.15 or later
     stet test           # runs the tests, some of them in Chromium
+    stet test --scripts # also prints a long declaration to a PDF, and reads it back
     stet prove          # proves the claims
     stet release        # writes the site to site/dist
 
@@ -65,6 +66,7 @@ Any company but the business can be marked as publicly traded, with the name of 
 - Finishing also needs the business's name, a shareholder, stakes that can be read and come to at most 100% in each company, someone who has a ground, the details of everyone who has one, the description or job title of each role that's a ground, the exchange of each publicly traded company, and no shareholder or role left half typed.
 - An unexplained share doesn't block finishing, even if it's 100%. The declaration says how large it is, where it stops, and whether it could put someone's share over the threshold. It doesn't say whether it could give someone control.
 - If anyone's share or controlled stake is more than 25% but they have no ground, the People step, the declaration and its printout warn of it, with each such person's name, and both figures where they differ. The download names them too, with their shares (`left_out_by_threshold`). That doesn't block finishing, and their details are neither asked for nor declared.
+- The printout has the whole declaration, however long it is and wherever the page is scrolled.
 - Any change takes away the signature.
 - A half-typed shareholder, role, correction, business name or threshold isn't saved yet, so the browser asks before the page is closed or reloaded.
 - The details of someone who no longer has a ground are kept, but aren't declared. A person leaves the form, with their details, once they have neither a holding nor a role.

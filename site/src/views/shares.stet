@@ -76,20 +76,27 @@ pub view Shares() {
     </p>
   }
   <data_table.Table table={@table} label="Shares of the business" class="shares" cards={false}>
-    view cell(row, field) {
-      match field {
-        "name" => <span class="owner">
-          <span class="swatch is-{row.standing.name}"></span>
-          <span class="name">{row.name}</span>
-          if row.standing == :over { <span class="badge primary">"Beneficial owner"</span> }
-          if row.standing == :traded { <span class="badge traded-mark">"Publicly traded"</span> }
-          if row.is_in_control { <span class="badge control-mark">"Control"</span> }
-        </span>
-        "ratio" => <Ratio text={row.ratio}/>
-        else => <strong class="share">{row.share}</strong>
+    // The table would draw only the rows that are in view, and the others would go unprinted.
+    view body() {
+      for index, row in @table.page key row.id {
+        <data_table.TableRow table={@table} index={index} row={row} cell={Cell}/>
       }
     }
   </data_table.Table>
+}
+
+view Cell(row: Slice, field: Text) {
+  match field {
+    "name" => <span class="owner">
+      <span class="swatch is-{row.standing.name}"></span>
+      <span class="name">{row.name}</span>
+      if row.standing == :over { <span class="badge primary">"Beneficial owner"</span> }
+      if row.standing == :traded { <span class="badge traded-mark">"Publicly traded"</span> }
+      if row.is_in_control { <span class="badge control-mark">"Control"</span> }
+    </span>
+    "ratio" => <Ratio text={row.ratio}/>
+    else => <strong class="share">{row.share}</strong>
+  }
 }
 
 // A long ratio breaks after its slash.
