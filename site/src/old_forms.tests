@@ -2,7 +2,9 @@
 // was then the only ground.
 import json
 import test_tabs { BrowserTab, css, open_tab }
-import ./rules/listing { ann_behind_a_bank, five_equals, id_of, listing, marked, meridian }
+import ./rules/listing {
+  ann_behind_a_bank, five_equals, id_of, listing, marked, meridian, two_smiths,
+}
 import ./rules/structure { Structure }
 
 with test_tabs
@@ -97,4 +99,12 @@ test "one whose marked company lists nobody is still finished" {
   listed = marked(listing(["Ann Lee, 60, Shop Ltd", "Bank Ltd, 40, Shop Ltd"]), ["Bank Ltd"])
   tab = open_signed_earlier(listed, ["Ann Lee"], has_roles: true)
   expect tab.is_visible("Signed on Jan 4, 2027") and tab.is_visible("Download as JSON")
+}
+
+test "one with two names that are now asked about is a draft, even once that's answered" {
+  set_time_limit(120s)
+  tab = open_signed_earlier(two_smiths(), ["Cy Diaz"], has_roles: true)
+  expect is_draft(tab)
+  tab.click("No, they're different")
+  expect is_draft(tab) and tab.is_enabled("Sign and finish")
 }

@@ -101,3 +101,14 @@ pub fn ann_behind_a_bank() -> Structure {
     "Ann Lee, 60%, Bank Ltd",
   ])
 }
+
+// Each Smith has 15%.
+pub fn two_smiths() -> Structure {
+  listing([
+    "John Smith, 15, Shop Ltd",
+    "Mid Ltd, 30, Shop Ltd",
+    "Cy Diaz, 55, Shop Ltd",
+    "Mr John Smith, 50, Mid Ltd",
+    "Di Fox, 50, Mid Ltd",
+  ])
+}

@@ -18,6 +18,20 @@ test "relatives and namesakes aren't" {
   expect not is_asked_about(person("José García"), person(other))
 }
 
+test "a name with a title, a suffix or another surname is spotted, but a misspelling isn't" {
+  (other, is_asked) = each(
+    ("Mr John Smith", true),
+    ("Dr. John Smith", true),
+    ("John Smith Jr", true),
+    ("John Smith Jones", true),
+    ("Jon Smith", false),
+    ("Mary Smith", false),
+    ("Smith", false),
+  )
+  expect is_asked_about(person("John Smith"), person(other)) == is_asked
+  expect is_asked_about(person(other), person("John Smith")) == is_asked
+}
+
 test "companies are asked about just when their letters and digits are the same" {
   (first, second, is_asked) = each(
     ("Société Générale S.A.", "Societe Generale SA", true),

@@ -1,7 +1,9 @@
 import json
 import test_tabs { BrowserTab, css, open_tab }
+import ../rules/listing { two_smiths }
 import ../steps {
-  add_company, add_manager_with_details, add_person, open_example, start_form, two_layers,
+  add_company, add_manager_with_details, add_person, fill_in, open_example, open_people, start_form,
+  two_layers,
 }
 
 with test_tabs
@@ -325,4 +327,18 @@ test "a question that's answered in one tab goes from the other" {
   second.click(each("Yes, add up their shares", "No, they're different"))
   expect first.count(css(".doubt")) == 0 and not first.screen().contains("the same company")
   expect first.texts(css(".shares .share")) == second.texts(css(".shares .share"))
+}
+
+test "a title doesn't split an owner in two" {
+  set_time_limit(120s)
+  tab = open_people(two_smiths())
+  fill_in(tab, "Cy Diaz")
+  tab.click("Declaration")
+  expect tab.texts(css(".finishing :is(.chore, .doubt span)"))
+    == ["Are John Smith and Mr John Smith the same person?"]
+  expect tab.is_disabled("Sign and finish")
+  tab.click("Yes, add up their shares")
+  expect tab.texts(css(".shares .name"))[..2] == ["Cy Diaz", "John Smith"]
+  expect tab.texts(css(".shares .share")) == ["55%", "30%", "15%", "0%"]
+  expect tab.texts(css(".chore")) == ["The details of John Smith aren't complete."]
 }
