@@ -104,3 +104,42 @@ test "any two spellings of a company are one party, or are asked about, until a 
   pair = (id_of(listed, first), id_of(listed, second))
   expect pairs(listed) == if extra is none and pair.0 != pair.1 { [pair] } else { [] }
 }
+
+// Each row has the ways to write one word of a person's name. No word begins another.
+const words: List<List<Text>> = [
+  ["José", "JOSE", "jose"], ["García", "Garcia"], ["O'Neil", "O’NEIL", "ONeil"], ["Mr", "MR"],
+  ["Søren", "Soren"], ["III", "iii"], ["Wu", "W\u{200b}u"],
+]
+
+const word_gaps: List<Text> = [" ", ". ", ", ", "-", " ("]
+
+// One word of a name, by its places in the lists above.
+data Word { row: u8, way: u8, gap: u8 }
+type Words = List<Word> where 2 <= it.size <= 5
+
+fn spelled(name: [Word]) -> Text {
+  name
+    .map(word => {
+      ways = words[word.row % words.size]
+      "{ways[word.way % ways.size]}{word_gaps[word.gap % word_gaps.size]}"
+    })
+    .join("")
+}
+
+fn rows_of(name: [Word]) -> List<Int> { name.map(word => word.row % words.size) }
+
+test "two people are asked about just when one has all the other's words, or both their ends" (
+  first: Words,
+  second: Words,
+) {
+  (one, other) = (rows_of(first), rows_of(second))
+  is_within = one.all(row => other.has(row)) or other.all(row => one.has(row))
+  has_same_ends = one.first() == other.first() and one.last() == other.last()
+
+  var listed = listing(["Mid Ltd, 50, Shop Ltd"])
+  listed.add(business, person(spelled(first)), "50")
+  listed.add(id_of(listed, "Mid Ltd"), person(spelled(second)), "50")
+  pair = (id_of(listed, spelled(first)), id_of(listed, spelled(second)))
+  expect pairs(listed)
+    == if (is_within or has_same_ends) and pair.0 != pair.1 { [pair] } else { [] }
+}
