@@ -56,7 +56,12 @@ Any company but the business can be marked as publicly traded, with the name of 
 - Stakes are exact fractions. They're multiplied along each chain, and a person's routes are added up.
 - A point in a stake is a decimal mark, so "1.500" is 1.5%, and not 1,500 shares. "97 133/211%" is refused, though the page can show it, since it looks like a count of shares ("206/211" works). A stake has no limit on length, and one of 1,500 digits stalls the page for over ten seconds.
 - A rounded figure is marked "≈", and takes more places if two would show it on the wrong side of the threshold, or, in the warning below, of 25%. A controlled stake is never shown on the wrong side of the threshold, 25% or 50%.
-- A name means one person or company, whatever its capitals, the width of its gaps or the invisible characters in it. So two people with the same name need something to tell them apart, such as a middle name. The form asks about people's names that are nearly the same, as with a space left out or a Turkish or Greek name in capitals, and can combine them.
+- A name means one person or company, whatever its capitals, the width of its gaps or the invisible characters in it. So two people with the same name need something to tell them apart, such as a middle name.
+- The form asks about two people, and can combine them, in just these cases. It ignores capitals, accents and apostrophes, and other punctuation only parts words.
+  - The names have the same letters and digits in the same order, as with a space left out.
+  - One name has at least two words, and all of them are among the other's: "John Smith" and "Smith, John", "Mr John Smith", "John Smith Jr" or "John Smith Jones".
+  - Their last words are the same, and one's first word begins the other's: "John Smith" and "J. Smith", or "John A. Smith" and "John B. Smith".
+- It spots no other people's names. So "John Smith" stays apart from "Jon Smith", "Smith, J." and "Smith", and "Mr John Smith" from "Dr John Smith".
 - When two people are combined, the kept entry's details stand, even if the other's disagree. Its blanks are filled from the other, and a "yes" to political exposure in either stays. Only Undo brings back the rest.
 - The form asks about two companies, the business included, when their names have the same letters and digits in the same order, ignoring capitals and accents, and reading a last word "Limited" as "Ltd". It spots nothing else, so a misspelling, or "Top" and "Top Ltd", stays two companies. A person and a company are never asked about.
 - "Yes" makes two companies one, with the stakes of both. It keeps the business if that's one of them, else the one with shareholders listed, else the one listed first. If both have shareholders listed, one list has to be removed first. A half-typed shareholder moves to the company that's kept, or is dropped if that has one too.

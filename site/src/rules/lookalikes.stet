@@ -91,9 +91,14 @@ fn are_alike(first: Name, second: Name) -> Bool {
   }
 }
 
-// They have the same words in any order, or differ by initials or middle names.
+// One has all the other's words in any order, or they differ by initials or middle names.
 fn share_words(first: [Text], second: [Text]) -> Bool {
-  if first.all(word => second.has(word)) and second.all(word => first.has(word)) { return true }
+  if is_within(first, second) or is_within(second, first) { return true }
   first.last() == second.last()
     and (first[0].starts_with(second[0]) or second[0].starts_with(first[0]))
+}
+
+// One word isn't enough, since relatives share a surname.
+fn is_within(name: [Text], other: [Text]) -> Bool {
+  name.size >= 2 and name.all(word => other.has(word))
 }

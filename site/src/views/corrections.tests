@@ -104,7 +104,10 @@ test "telling two people apart doesn't answer for a third" {
   add_person(tab, "Mei A Tanaka", "1", "Tidewater Capital")
   tab.click("No, they're different")
   add_person(tab, "Tanaka Mei", "1", "Tidewater Capital")
-  expect tab.texts(css(".doubt span")) == ["Are Mei Tanaka and Tanaka Mei the same person?"]
+  expect tab.texts(css(".doubt span")) == [
+    "Are Mei Tanaka and Tanaka Mei the same person?",
+    "Are Mei A Tanaka and Tanaka Mei the same person?",
+  ]
 }
 
 // Bo Wu has 24%, and B. Wu has 5%.
