@@ -3,7 +3,8 @@ import test_tabs { css, open_tab }
 import ../rules/application { Application }
 import ../rules/listing { listing }
 import ../steps {
-  add_company, add_person, fill_in_ann, open_example, set_threshold, start_form, two_layers,
+  add_company, add_person, fill_in, fill_in_ann, mark_traded, open_example, open_people,
+  set_threshold, start_form, two_layers,
 }
 
 with test_tabs
@@ -95,4 +96,47 @@ test "each cause of an unexplained share is given, and no other" {
   [sentence] = tab.texts(css(".unexplained li")) else panic("there's one company")
   expect sentence.contains("circle") == (own > 0)
   expect sentence.contains("listed") == (own + listed < 100)
+}
+
+test "it warns that a small gap could hide whoever controls the business, unless it's at a mark" {
+  set_time_limit(120s)
+  tab = open_people(listing([
+    "Top Ltd, 60, Shop Ltd", "Cy Diaz, 40, Shop Ltd", "Mid Ltd, 60, Top Ltd",
+    "Cy Diaz, 40, Top Ltd", "Cy Diaz, 40, Mid Ltd",
+  ]))
+  fill_in(tab, "Cy Diaz")
+  tab.click("Declaration")
+  tab.click("Sign and finish")
+  tab.set_printing(true)
+  expect tab.texts(css(".stamp, .unexplained :is(h3, p)")) == [
+    "Signed",
+    "Unexplained: 21.6%",
+    "The unlisted shares could give anyone, listed or not, the ground of control through shares.",
+  ]
+
+  tab.set_printing(false)
+  tab.click("Shareholders")
+  mark_traded(tab, "Mid Ltd", "Nasdaq")
+  tab.click("Declaration")
+  expect tab.texts(css(".unexplained p"))
+    == ["Every chain of holdings ends at a publicly traded company or at a person."]
+}
+
+test "it names each shareholder whom the unlisted shares would give control" {
+  set_time_limit(120s)
+  (others, named) = each(
+    ("Bo Wu, 45, Top Ltd", "Ann Lee or Bo Wu"),
+    ("Bo Wu, 40, Top Ltd;Di Fox, 5, Top Ltd", "Ann Lee"),
+  )
+  lines: List<Str> = ["Cy Diaz, 70, Shop Ltd", "Top Ltd, 30, Shop Ltd", "Ann Lee, 45, Top Ltd"]
+  tab = open_people(listing(lines + others.split(';').list()))
+  fill_in(tab, "Cy Diaz")
+  tab.click("Declaration")
+  tab.click("Sign and finish")
+  tab.set_printing(true)
+  expect tab.texts(css(".stamp, .unexplained :is(h3, p)")) == [
+    "Signed",
+    "Unexplained: 3%",
+    "If the unlisted shares were theirs, {named} would have the ground of control through shares.",
+  ]
 }
