@@ -31,6 +31,9 @@ pub type Blocker =
 pub type Ground = ownership | control | other_control | senior_manager
 pub Ground is Json
 
+// A ground that the shares which aren't accounted for could give someone.
+pub type Warning = anyone_could_own | could_own(List<Person>)
+
 pub type Declaration {
   pub readonly form: Application,
   pub readonly owned: Ownership,
@@ -297,8 +300,16 @@ fn Declaration.exceeds_a_quarter(self, person: Person) -> Bool {
   usual.is_met_by(person.share) or usual.is_met_by(person.controlled_stake)
 }
 
+pub fn Declaration.warnings(self) -> List<Warning> {
+  unexplained = @owned.unexplained()
+  if not unexplained.is_positive() { return [] }
+  if @threshold.is_met_by(unexplained) { return [:anyone_could_own] }
+  owners = @within_reach()
+  if owners.is_empty() { [] } else { [:could_own(owners)] }
+}
+
 // Those who would own enough if all that's unexplained turned out to be theirs.
-pub fn Declaration.within_reach(self) -> List<Person> {
+fn Declaration.within_reach(self) -> List<Person> {
   unexplained = @owned.unexplained()
   @other_people().filter(person => @threshold.is_met_by(person.share.plus(unexplained)))
 }

@@ -1,6 +1,6 @@
 import ./application { Line }
 import ./details { Details }
-import ./listing { Strand, id_of, listing, marked, tangle, with_marks }
+import ./listing { Strand, id_of, listing, marked, person, with_marks, tangle }
 import ./percent { as_ratio }
 import ./threshold { Rule }
 import ./wording
@@ -217,4 +217,88 @@ test "a mark changes nobody's figures or grounds, and hides no holding, circle o
 
   line: Line = each("1", "25")
   expect findings(with_marks(listed, marks), line) == findings(listed, line)
+}
+
+// One holding among three companies and three people. A stake is a number of twentieths.
+data Claimed { company: u8, owner: u8, twentieths: u8 }
+
+// Shop Ltd is held by 1 Ltd, and that by 2 Ltd. The companies are filled nearly to the top, since
+// a large gap draws a warning for its size alone.
+fn nearly_full(chain: (u8, u8), claimed: [Claimed], gaps: (u8, u8, u8)) -> Structure {
+  companies = ["Shop Ltd", "1 Ltd", "2 Ltd"]
+  (first, second) = (Int(chain.0 % 14) + 1, Int(chain.1 % 14) + 1)
+  var listed = listing(["1 Ltd, {first}/20, Shop Ltd", "2 Ltd, {second}/20, 1 Ltd"])
+  var room = [20 - first - gaps.0 % 3, 20 - second - gaps.1 % 6, 20 - Int(gaps.2 % 14)]
+  for each in claimed {
+    at = each.company % 3
+    part = min(Int(each.twentieths % 10) + 1, room[at])
+    if part == 0 { continue }
+    _ = listed.add(
+      id_of(listed, companies[at]),
+      person(["Ann", "Bo", "Cy"][each.owner % 3]),
+      "{part}/20",
+    ) catch _ {
+      continue
+    }
+
+    room[at] -= part
+  }
+
+  for at, name in companies {
+    if room[at] > 0 {
+      listed.add(id_of(listed, name), person("Rest{at}"), "{room[at]}/20")
+    }
+  }
+
+  listed
+}
+
+// The slow, plain way: list them in the form for all that isn't listed, and see what it then says.
+fn grounds_if_theirs(name: Str, form: Application) -> List<Ground> {
+  var next = copy form
+  for company in Ownership(form.structure).companies {
+    if company.is_traded() or not company.unlisted().is_positive() { continue }
+    next.structure.add(company.id, person("Extra"), percent.exact(company.unlisted()))
+    extra = id_of(next.structure, "Extra")
+    if next.structure.find(name) is some(id) {
+      next.structure.combine(extra, id)
+    } else {
+      next.structure.correct(extra, person(name))
+    }
+  }
+
+  if next.structure.find(name) is none { [] } else { grounds_of(name, next) }
+}
+
+// The ground that the warnings say that this person could gain.
+fn warned_of(name: Str, warnings: [Warning]) -> Ground? {
+  for warning in warnings {
+    match warning {
+      :anyone_could_own => return :ownership
+      :could_own(people) => if people.any(it => it.name == name) { return :ownership }
+    }
+  }
+
+  none
+}
+
+test "the warnings cover just those whom the unlisted shares would give a ground" (
+  chain: (u8, u8),
+  claimed: List<Claimed>,
+  gaps: (u8, u8, u8),
+  marks: u8?,
+  rule: Rule,
+) {
+  form = Application {
+    structure: with_marks(nearly_full(chain, claimed, gaps), marks else 0),
+    line: each("25", "40", "100"),
+    rule,
+  }
+
+  declared = Declaration(form)
+  passed_over = declared.shareholders().filter(it => not declared.needs_details(it))
+  for name in passed_over.map(it => it.name) + ["Someone New"] {
+    expect (name, warned_of(name, declared.warnings()))
+      == (name, grounds_if_theirs(name, form).first())
+  }
 }

@@ -1,5 +1,6 @@
 // The declaration itself, as it's read on the screen and printed.
 import locale
+import ../rules/declaration { Warning }
 import ../rules/ownership { Company, Person }
 import ../rules/spelling { is_filled_in }
 import ../rules/structure
@@ -147,7 +148,6 @@ view Register() {
 view Unexplained() {
   live total = state.declared.owned.unexplained()
   live line = state.declared.threshold
-  live within_reach = state.declared.within_reach().map(person => person.name)
 
   <section class="unexplained">
     <h3>"Unexplained: {@line.show(@total)}"</h3>
@@ -160,13 +160,7 @@ view Unexplained() {
           </li>
         }
       </ul>
-      if @line.is_met_by(@total) {
-        <p>"That's enough for anyone, listed or not, to own {@line.text()}."</p>
-      } else if not @within_reach.is_empty() {
-        <p>
-          "If it were theirs, {locale.list(@within_reach, list_type: :disjunction)} would own {@line.text()}."
-        </p>
-      }
+      for at, warning in state.declared.warnings() key at { <p>{warning_sentence(warning)}</p> }
       if is_filled_in(state.form.note_on_unexplained) {
         <blockquote>{state.form.note_on_unexplained}</blockquote>
       }
@@ -176,6 +170,18 @@ view Unexplained() {
       <p>"Every chain of holdings ends at a publicly traded company or at a person."</p>
     }
   </section>
+}
+
+fn warning_sentence(warning: Warning) -> Text {
+  line = state.declared.threshold.text()
+  match warning {
+    :anyone_could_own => "That's enough for anyone, listed or not, to own {line}."
+    :could_own(people) => "If it were theirs, {any_of(people)} would own {line}."
+  }
+}
+
+fn any_of(people: [Person]) -> Text {
+  locale.list(people.map(person => person.name), list_type: :disjunction)
 }
 
 fn reason(company: Company) -> Text {
