@@ -69,7 +69,8 @@ Any company but the business can be marked as publicly traded, with the name of 
 - The declaration, its printout and the download (`declared_different`) name each pair that was declared to be different, while both are in the form and their names are alike. The answer stays with the two parties if one is renamed. A pair isn't named if one of them is only in the form as a manager who isn't needed.
 - Circular ownership is named and blocks finishing, even if it's a company that holds its own shares. Until it's broken, the share that goes round it counts as unexplained, even at a marked company. Where circles overlap, breaking one may bring another to light.
 - Finishing also needs the business's name, a shareholder, stakes that can be read and come to at most 100% in each company, someone who has a ground, the details of everyone who has one, the description or job title of each role that's a ground, the exchange of each publicly traded company, and no shareholder or role left half typed.
-- An unexplained share doesn't block finishing, even if it's 100%. The declaration says how large it is, where it stops, and whether it could put someone's share over the threshold. It doesn't say whether it could give someone control.
+- An unexplained share doesn't block finishing, even if it's 100%. The declaration says how large it is, where it stops, and whether it could put someone's share over the threshold.
+- It also supposes that one person held every unlisted share outside marked companies. If that would give someone new the ground of control, it says that anyone, listed or not, could have it. Otherwise it names each shareholder who has no ground and would gain that one. Whoever the warning about owning covers isn't mentioned again. Both warnings go by the form's own threshold, are printed, and aren't in the download.
 - If anyone's share or controlled stake is more than 25% but they have no ground, the People step, the declaration and its printout warn of it, with each such person's name, and both figures where they differ. The download names them too, with their shares (`left_out_by_threshold`). That doesn't block finishing, and their details are neither asked for nor declared.
 - The printout has the whole declaration, however long it is and wherever the page is scrolled.
 - Any change takes away the signature.
@@ -155,7 +156,7 @@ A saved form is checked as it's read. It's called unreadable if it has a person 
 
 ## What's only tested
 
-Everything else is only tested, including the list of routes, the working behind a controlled stake, whom the unexplained share could put over the threshold, the chart, saving, Undo and all that the page shows. Shares and controlled stakes are compared with slow models on generated structures, and circles with Stet's graph library. Downloads are read back for generated forms. Stakes are read, and shares near the threshold written, for generated numbers. The page tests read back figures that were worked out by hand.
+Everything else is only tested, including the list of routes, the working behind a controlled stake, whom the unexplained share could put over the threshold or give control, the chart, saving, Undo and all that the page shows. Shares and controlled stakes are compared with slow models on generated structures, and circles with Stet's graph library. The warnings are compared with really listing each person for all the unlisted shares. Downloads are read back for generated forms. Stakes are read, and shares near the threshold written, for generated numbers. The page tests read back figures that were worked out by hand.
 
 slow/plant_slips.py plants 35 slips, most of kinds that once got past the tests, and checks that a test fails for each. It takes a few minutes, so `stet test` doesn't run it.
 

@@ -9,6 +9,7 @@ import ./ownership { Company, Ownership, Person }
 import ./spelling { is_filled_in }
 import ./stake
 import ./structure { Holding, Id, Role, Structure, business }
+import ./takeover { Takeover }
 import ./threshold { Threshold }
 import ./trace
 import ./walk { Circle }
@@ -32,7 +33,11 @@ pub type Ground = ownership | control | other_control | senior_manager
 pub Ground is Json
 
 // A ground that the shares which aren't accounted for could give someone.
-pub type Warning = anyone_could_own | could_own(List<Person>)
+pub type Warning =
+  | anyone_could_own
+  | could_own(List<Person>)
+  | anyone_could_control
+  | could_control(List<Person>)
 
 pub type Declaration {
   pub readonly form: Application,
@@ -193,7 +198,10 @@ fn Declaration.is_controller(self, person: Person) -> Bool {
     stake_stands_for_sum(self, person, @threshold)
   }
 
-  controlled = person.controlled_stake
+  @is_enough_control(person.controlled_stake)
+}
+
+fn Declaration.is_enough_control(self, controlled: Fraction) -> Bool {
   (controlled.is_positive() and @threshold.is_met_by(controlled)) or control.is_majority(controlled)
 }
 
@@ -300,12 +308,23 @@ fn Declaration.exceeds_a_quarter(self, person: Person) -> Bool {
   usual.is_met_by(person.share) or usual.is_met_by(person.controlled_stake)
 }
 
+// Whoever is covered by a warning about owning isn't mentioned again for control.
 pub fn Declaration.warnings(self) -> List<Warning> {
   unexplained = @owned.unexplained()
   if not unexplained.is_positive() { return [] }
   if @threshold.is_met_by(unexplained) { return [:anyone_could_own] }
+
   owners = @within_reach()
-  if owners.is_empty() { [] } else { [:could_own(owners)] }
+  var found = List<Warning>()
+  if not owners.is_empty() { found.push(:could_own(owners)) }
+
+  supposed = Takeover(@owned)
+  if @is_enough_control(supposed.stake_of_someone_new()) { return found + [:anyone_could_control] }
+  controllers = @shareholders()
+    .filter(person => not @needs_details(person) and not owners.any(it => it.id == person.id))
+    .filter(person => @is_enough_control(supposed.stake_of(person.id)))
+  if not controllers.is_empty() { found.push(:could_control(controllers)) }
+  found
 }
 
 // Those who would own enough if all that's unexplained turned out to be theirs.

@@ -276,6 +276,8 @@ fn warned_of(name: Str, warnings: [Warning]) -> Ground? {
     match warning {
       :anyone_could_own => return :ownership
       :could_own(people) => if people.any(it => it.name == name) { return :ownership }
+      :anyone_could_control => return :control
+      :could_control(people) => if people.any(it => it.name == name) { return :control }
     }
   }
 
@@ -301,4 +303,25 @@ test "the warnings cover just those whom the unlisted shares would give a ground
     expect (name, warned_of(name, declared.warnings()))
       == (name, grounds_if_theirs(name, form).first())
   }
+}
+
+test "a company that lists nobody could be wholly someone new's, and the form's threshold decides" {
+  // Far Ltd holds most of Top Ltd, so whoever holds Far Ltd owns 18% and controls a stake of 30%.
+  listed = listing([
+    "Cy, 70, Shop Ltd",
+    "Top Ltd, 30, Shop Ltd",
+    "Far Ltd, 60, Top Ltd",
+    "Cy, 40, Top Ltd",
+  ])
+  form = Application { structure: listed, line: "30" }
+  expect Declaration(form).warnings() == []
+  expect Declaration(Application { ..form, rule: :at_least }).warnings()
+    == [Warning.anyone_could_control]
+}
+
+test "a marked company's unlisted shares give nobody control, even when others are unlisted" {
+  listed =
+    listing(["Cy, 69, Shop Ltd", "Top Ltd, 30, Shop Ltd", "Ann, 45, Top Ltd", "Bo, 45, Top Ltd"])
+  expect Declaration(Application { structure: listed }).warnings() is [:could_control(_)]
+  expect Declaration(Application { structure: marked(listed, ["Top Ltd"]) }).warnings() == []
 }

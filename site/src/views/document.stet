@@ -177,6 +177,9 @@ fn warning_sentence(warning: Warning) -> Text {
   match warning {
     :anyone_could_own => "That's enough for anyone, listed or not, to own {line}."
     :could_own(people) => "If it were theirs, {any_of(people)} would own {line}."
+    :anyone_could_control =>
+      "The unlisted shares could give anyone, listed or not, the ground of control through shares."
+    :could_control(people) => "If the unlisted shares were theirs, {any_of(people)} would have the ground of control through shares."
   }
 }
 
