@@ -1,6 +1,6 @@
 import json
 import test_tabs { BrowserTab, css, open_tab }
-import ../rules/listing { two_smiths }
+import ../rules/listing { listing, two_smiths }
 import ../steps {
   add_company, add_manager_with_details, add_person, fill_in, open_example, open_people, start_form,
   two_layers,
@@ -321,6 +321,28 @@ test "a half-typed shareholder isn't lost when their company is combined with an
   tab.click("Yes, add up their shares")
   tab.click("A shareholder of Top Ltd is typed in, but not added.")
   expect tab.value("Full name") == "Bo Wu"
+}
+
+test "nor is one lost when two companies are combined by correcting a name" {
+  set_time_limit(120s)
+  tab = open_people(listing([
+    "Top Ltd, 40, Shop Ltd",
+    "Tpo Ltd, 20, Shop Ltd",
+    "Cy Diaz, 40, Shop Ltd",
+  ]))
+  fill_in(tab, "Cy Diaz")
+  tab.click("Shareholders")
+  tab.click("Add a person to Tpo Ltd")
+  tab.type("Full name", "Ann Lee")
+  tab.type("Stake", "100")
+  tab.click("Correct Tpo Ltd in Shop Ltd")
+  tab.type("Name", "Top Ltd")
+  tab.click("Combine")
+  tab.click("Declaration")
+  expect tab.is_disabled("Sign and finish")
+  tab.click("A shareholder of Top Ltd is typed in, but not added.")
+  tab.click("Add")
+  expect tab.texts(css(".shares :is(.name, .share)"))[..2] == ["Ann Lee", "60%"]
 }
 
 test "a question that's answered in one tab goes from the other" {
