@@ -6,6 +6,7 @@ import widgets/toasts
 import ./entries
 import ./leaving { Unsaved }
 import ./navigation { Step }
+import ./rules/application { Application }
 import ./state
 import ./views/chart { Chart }
 import ./views/document { Document }
@@ -18,6 +19,9 @@ import ./views/toolbar { ExampleBanner, Toolbar }
 
 // No handler, even one that's added later, can edit the form in a way that skips `state.change`.
 claim never uses Storage.set except [state.change, state.sign, state.step_back, state.step_forward]
+
+// However two entries come to be combined, what was being typed under the duplicate is handed over.
+claim before Application.combine(_, duplicate, kept) { entries.hand_over(duplicate, kept) called }
 
 view Page() {
   <div id="top" class="page">
