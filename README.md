@@ -64,7 +64,8 @@ Any company but the business can be marked as publicly traded, with the name of 
 - It spots no other people's names. So "John Smith" stays apart from "Jon Smith", "Smith, J." and "Smith", and "Mr John Smith" from "Dr John Smith".
 - When two people are combined, the kept entry's details stand, even if the other's disagree. Its blanks are filled from the other, and a "yes" to political exposure in either stays. Only Undo brings back the rest.
 - The form asks about two companies, the business included, when their names have the same letters and digits in the same order, ignoring capitals and accents, and reading a last word "Limited" as "Ltd". It spots nothing else, so a misspelling, or "Top" and "Top Ltd", stays two companies. A person and a company are never asked about.
-- "Yes" makes two companies one, with the stakes of both. It keeps the business if that's one of them, else the one with shareholders listed, else the one listed first. If both have shareholders listed, one list has to be removed first. A half-typed shareholder moves to the company that's kept, or is dropped if that has one too.
+- "Yes" makes two companies one, with the stakes of both. It keeps the business if that's one of them, else the one with shareholders listed, else the one listed first. If both have shareholders listed, one list has to be removed first.
+- Whether two companies are combined by "Yes" or by correcting a name, a half-typed shareholder moves to the one that's kept, or is dropped if that has one too.
 - An unanswered question about two names blocks finishing, and either answer settles it. A form that was signed with one unanswered opens as a draft, and has to be signed again.
 - The declaration, its printout and the download (`declared_different`) name each pair that was declared to be different, while both are in the form and their names are alike. The answer stays with the two parties if one is renamed. A pair isn't named if one of them is only in the form as a manager who isn't needed.
 - Circular ownership is named and blocks finishing, even if it's a company that holds its own shares. Until it's broken, the share that goes round it counts as unexplained, even at a marked company. Where circles overlap, breaking one may bring another to light.

@@ -12,7 +12,10 @@ pub live doubts = state.declared.doubts()
 
 fn correct(id: Id, party: Party) { state.change(it => it.structure.correct(id, party)) }
 
-fn combine(duplicate: Id, kept: Id) { state.change(it => it.combine(duplicate, kept)) }
+fn combine(duplicate: Id, kept: Id) {
+  entries.hand_over(duplicate, kept)
+  state.change(it => it.combine(duplicate, kept))
+}
 
 fn tell_apart(first: Id, second: Id) { state.change(it => it.told_apart.push((first, second))) }
 
@@ -26,7 +29,6 @@ pub view Doubt(first: Id, second: Id) {
   fn say_same() {
     @was_refused = @combined is none
     (duplicate, kept) = copy (@combined else return)
-    entries.hand_over(duplicate, kept)
     combine(duplicate, kept)
   }
 
