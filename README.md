@@ -83,9 +83,8 @@ Any company but the business can be marked as publicly traded, with the name of 
 
 The claims are in site/src/rules. These limits apply to all of them:
 
-- **They cover the rules, and not the page.** That each field and button calls the right rule with what was typed, and all that the page and the printout show, is only tested.
+- **They cover the rules, and hardly any of the page.** That each field and button calls the right rule with what was typed, and all that the page and the printout show, is only tested.
 - **Reading and writing text is only tested.** That includes which text reads as which number, which names are the same or alike, what counts as filled in, and how a figure is written, in the download too.
-- **They stop at a mark.** Shares, circles, faulty stakes, the warning about 25% and the download's holdings leave out whatever a mark has set aside. So someone who owns half of the business through a marked company may not be named at all.
 - That no rule panics or runs forever is only tested.
 
 **Shares** (fraction, threshold, stake, percent, trace and ownership.stet)
@@ -93,33 +92,34 @@ The claims are in site/src/rules. These limits apply to all of them:
 - Arithmetic on fractions is exact, and so is comparing a share with the threshold. Anyone who owns at least as much as someone who meets the threshold meets it too.
 - A stake is accepted just when it reads as more than 0% and at most 100%, and it counts as that number.
 - If there's no circle, each holding with a readable stake counts exactly once, and carries exactly that stake of its company's share. Each person and company appears once, with the sum of all its routes. Each company has the exact total of the readable stakes that are listed in it.
-- If there's no circle, the holdings and the marks alone decide every share. Giving, describing or removing a role moves none.
-- The people's shares, the publicly traded companies' shares and the unexplained share come to exactly 100%, unless a company's stakes total over 100%. That holds even with a circle, and in every finished declaration and its download.
+- If there's no circle, the holdings alone decide how much of the business reaches each party. Giving, describing or removing a role moves none.
+- The people's shares, the publicly traded companies' own shares and the unexplained share come to exactly 100%, unless a company's stakes total over 100%. That holds even with a circle, and in every finished declaration and its download.
 - Rounding never moves a figure onto or across a line that it's checked against. That it's checked against the threshold, and a controlled stake against 25% and 50% too, is only tested.
 
-**Publicly traded companies** (structure and ownership.stet)
+**Publicly traded companies** (structure, ownership and declaration.stet)
 
-- A holding counts toward the shares just when it can be reached from the business without going past a mark. Each marked company that's reached is listed once, with all that reaches it, and nothing is unexplained there.
+- If there's no circle, a mark changes no person's share, controlled stake or grounds. With a circle, that's only tested. The claims below on circles, faulty stakes and the download's holdings cover every listed holding, whatever is marked.
+- Each marked company is listed once. If there's no circle, its own share is just what it doesn't pass on, or 0% if it passes on more than it has, and nothing is unexplained there. How that's divided with what goes round a circle is only tested.
 - Only a company other than the business can have a mark. Marking it, changing its exchange or removing the mark changes no party, holding, role or other mark.
 - Marking a company and then removing the mark leaves the parties, holdings, roles and marks as they were. That the figures then come out the same is only tested.
 - Adding a shareholder, changing a stake or a role, and correcting a name leave every mark as it was. Removing a holding leaves the marks of the companies that stay, and combining keeps the mark and exchange that the rules above name.
 
 **Control** (control, ownership and declaration.stet)
 
-- A person is found to control just the companies that the rule gives, even with a circle. Their controlled stake is exactly the sum of the stakes that count. Holdings that are set aside count just when leaving them out would hide a majority in the business.
+- A person is found to control just the companies that the rule gives, even with a circle. Their controlled stake is exactly the sum of the stakes that count.
 - Whoever controls the business through the stakes that are listed and can be read has a ground, at every threshold and whatever is marked. A finished declaration has all their details.
-- Neither proof says that the list behind a mark is sound. A marked company isn't asked for shareholders, and those that it already has aren't checked. So a missing or unreadable stake there can hide a controller, and stakes that total over 100% can declare two (see REVIEWS.md).
+- Shares that aren't listed can still hide a controller. The warning about that is only tested, and leaves out a marked company's unlisted shares.
 
 **Circles and finishing** (walk, lookalikes and declaration.stet)
 
 - A circle is reported just when there is one, of any length. Each that's reported is a chain of listed holdings that comes back to its start.
-- The open questions are about just the pairs whose names are alike and that haven't been told apart, even if they're set aside.
+- The open questions are about just the pairs whose names are alike and that haven't been told apart.
 - A declaration is finished just when it's signed and has all of these:
   - the names of the business and the signer, and a shareholder
   - no circle, no unreadable stake, and no company whose stakes total over 100%
   - no blank exchange, and no unanswered question about two names
   - someone with a ground, the details of everyone who has one, and the description or job title of each role that's a ground.
-- A signature from before control counted stands only if everyone with a ground owns enough. That an old form's signature is recognized as one, and that a half-typed shareholder or role holds up signing, are only tested.
+- A signature from before control counted stands only if everyone with a ground owns enough, and one from before a marked company's holdings counted only if it has none. That an old form's signature is recognized as one, and that a half-typed shareholder or role holds up signing, are only tested.
 
 **Whose details are given** (declaration.stet)
 
@@ -134,9 +134,9 @@ There's a download just when the declaration is finished. It has:
 - the names of the business and the signer, the date, the threshold and the unexplained share
 - just the people who have a holding or a ground, each with their name, share, controlled stake and grounds
 - a person's own details just if they have a ground, and a description or job title just where that role is a ground
-- just the marked companies that are reached, each with its name, exchange and share
+- just the marked companies, each with its name, exchange and own share
 - each holding once, with its two names and its exact stake, and no other
-- just the pairs whose names are alike, leaving out any with a company that's set aside, or a person who has neither a holding nor a ground.
+- just the pairs whose names are alike, leaving out any with a person who has neither a holding nor a ground.
 
 The note on the unexplained share and the words of a description are only tested. So is that the grounds come in the order above, and the marked companies in the order of their sections.
 
@@ -146,9 +146,10 @@ The note on the unexplained share and the words of a description are only tested
 - Adding a shareholder adds just that holding, for the party that has their name or else a new one. Once the stake can be read, it's refused only for a blank name, a name that the other kind of party has, someone who's already listed there, or a company that has gone. Then nothing changes.
 - Giving a role adds that role, with its description, and takes none away but the last manager's when a manager is named. If it's refused, nothing changes. It goes to the person who has the name or else a new one, and is refused just for a blank name, a company or someone who has it already. That last sentence is only partly proved, since the claims don't cover how the name is passed on to the rule that adds the role.
 - Changing a stake or a description changes just that, and correcting a party changes just that party. Which corrections are refused is only tested.
-- Removing a holding also removes the parties that it cuts off from the business, with their details and their lists of shareholders, but anyone who has a role stays. Removing a role removes its person, with their details, just if they're left with neither a holding nor a role. Here a holding counts even if it's set aside. Nothing else is removed.
+- Removing a holding also removes the parties that it cuts off from the business, with their details and their lists of shareholders, but anyone who has a role stays. Removing a role removes its person, with their details, just if they're left with neither a holding nor a role. Nothing else is removed.
 - Combining two entries hands each holding and role of one to the other, unchanged. A "yes" to political exposure in either stands, and so do the kept entry's date of birth, nationality and address. How its blanks are filled is only tested.
 - Any two people can be combined, and a person and a company never. A correction only combines with a party of the name and kind that were asked for. "Yes" keeps the entry that the rules above name, and never takes away the business or a list of shareholders.
+- The page never combines two entries without first calling the code that moves a half-typed shareholder (app.stet). What that code does is only tested.
 - The rule for edits takes away the signature if anything changes. Only editing, signing, Undo and Redo can save the form (app.stet), and a signature has the date on which it's made (state.stet). The rest of what those four do is only tested, including that editing follows that rule, and that Undo brings back a signature with the form that it was for.
 
 ## What's checked as it runs
@@ -157,12 +158,12 @@ A saved form is checked as it's read. It's called unreadable if it has a person 
 
 ## What's only tested
 
-Everything else is only tested, including the list of routes, the working behind a controlled stake, whom the unexplained share could put over the threshold or give control, the chart, saving, Undo and all that the page shows. Shares and controlled stakes are compared with slow models on generated structures, and circles with Stet's graph library. The warnings are compared with really listing each person for all the unlisted shares. Downloads are read back for generated forms. Stakes are read, and shares near the threshold written, for generated numbers. The page tests read back figures that were worked out by hand.
+Everything else is only tested, including the list of routes, the working behind a controlled stake, whom the unexplained share could put over the threshold or give control, the chart, saving, Undo and all that the page shows. Shares and controlled stakes are compared with slow models on generated structures, and circles with Stet's graph library. The warnings are compared with really listing each person for all the unlisted shares. Downloads are read back for generated forms. Stakes are read, and shares near the threshold written, for generated numbers. The page tests read back figures that were worked out by hand. test/print_pdf.py prints 93 rows of shares through Chromium's own print dialog, and reads the PDF back.
 
-slow/plant_slips.py plants 35 slips, most of kinds that once got past the tests, and checks that a test fails for each. It takes a few minutes, so `stet test` doesn't run it.
+slow/plant_slips.py plants 41 slips, most of kinds that once got past the tests, and checks that a test fails for each. It takes a few minutes, so `stet test` doesn't run it.
 
 ## The code
 
 In site/src, rules/ has the rules, with their longer proofs in rules/proofs/, chart/ lays out the chart, and views/ draws the page. state.stet, entries.stet and navigation.stet hold the state.
 
-The page uses Stet's look, data table, zoomable, tabs, combobox, menus, dialog, toasts, avatar, icons and undo. It leaves out extra/tree_view, since a company can sit behind several others but needs just one section, and the rows here are fields to type in.
+The page uses Stet's look, data table, zoomable, tabs, combobox, menus, dialog, toasts, avatar, icons and undo. It draws the table's rows itself, since the table would leave out those that aren't in view. It leaves out extra/tree_view, since a company can sit behind several others but needs just one section, and the rows here are fields to type in.
