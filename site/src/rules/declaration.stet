@@ -495,8 +495,15 @@ spec fn Declaration.declares_only_owners(self) -> Bool {
 
 // Nor does an older signature cover the holdings in a marked company, which it was made without.
 fn Declaration.signature_covers_every_holding(self) -> Bool {
+  claim result == (@form.is_signed_for_all_holdings or @lists_nobody_behind_a_mark())
+
   @form.is_signed_for_all_holdings
     or @form.structure.holdings.all(holding => not @form.structure.is_traded(holding.company))
+}
+
+spec fn Declaration.lists_nobody_behind_a_mark(self) -> Bool {
+  opaque
+  every holding in @form.structure.holdings { not @form.structure.is_traded(holding.company) }
 }
 
 // A saved signature isn't taken on trust, since anyone can write to the browser's storage.
@@ -507,9 +514,7 @@ pub fn Declaration.finished_on(self) -> Date? {
         and @is_complete(day)
         and is_filled_in(@form.signer)
         and (@form.is_signed_for_all_grounds or @declares_only_owners())
-        and (@form.is_signed_for_all_holdings or every id, _ in @form.structure.exchanges {
-          @form.structure.shareholders(id).is_empty()
-        }))
+        and (@form.is_signed_for_all_holdings or @lists_nobody_behind_a_mark()))
   }
 
   claim if result is not none { @owned.is_all_but(@owned.unexplained()) }

@@ -151,14 +151,8 @@ proof fn companies_split(companies: [Company], traced: Trace) {
     companies_split(others, traced)
     own_before = fraction.sum_of(own_shares(others))
     rest_before = fraction.sum_of(others.map(each => each.unexplained))
-    prove identical(
-      companies.map(each => each.unexplained),
-      others.map(each => each.unexplained) + [last.unexplained],
-    )
-    prove rest == rest_before.plus(last.unexplained.as_sum())
     if last.is_traded() {
       prove identical(own_shares(companies), own_shares(others) + [last.own_share])
-      prove own == own_before.plus(last.own_share.as_sum())
     } else {
       prove identical(own_shares(companies), own_shares(others))
     }
@@ -205,14 +199,11 @@ proof fn shares_make_the_whole(owned: Ownership, rest: Fraction) {
   (kept, whole) = (owned.trace.kept, owned.trace.whole.value())
   (shares, own) = (owned.people.map(person => person.share), own_shares(owned.companies))
   at_people = owned.people.map(person => trace.count(kept, person.id))
-  prove every id: Id { trace.count(kept, id) >= 0 }
   people_keep_all(owned)
   fraction.units_add_up(shares, at_people, whole)
   companies_split(owned.companies, owned.trace)
   units_make_the_whole(owned)
   fraction.sums_join(shares, own)
-  fraction.sums_join(shares + own, [rest])
-  prove fraction.sum_of([rest]) == rest.as_sum()
   three_parts_make_one(
     fraction.sum_of(shares),
     fraction.sum_of(own),
@@ -238,8 +229,6 @@ proof fn three_parts_make_one(
   claim rest.top() >= 0 and sum.top == sum.bottom
 
   prove own.plus(rest.as_sum()).is_exactly(whole - units, whole)
-  fraction.sums_of_units_add(people, own.plus(rest.as_sum()), units, whole - units, whole)
-  prove sum == people.plus(own.plus(rest.as_sum()))
 }
 
 pub proof fn no_holding_is_missed(owned: Ownership) {
