@@ -69,18 +69,30 @@ SLIPS = [
      "../rules/report", "just those with a ground"),
     ("rules/threshold.stet", "usual().line, control.half()]", "usual().line, control.half().plus(@line)]",
      "grounds", "never rounded onto a line"),
-    ("state.stet", ", is_signed_for_all_grounds: true", "",
+    ("state.stet", "is_signed_for_all_grounds: true", "is_signed_for_all_grounds: false",
      "../old_forms", "signed again"),
     ("views/roles.stet", "it.remove_role(", "it.structure.dismiss(",
      "roles", "their role are gone"),
-    ("rules/ownership.stet", "is_positive() and not listed.is_traded(id)", "is_positive()",
+    ("rules/report.stet", "share: as_ratio(company.own_share)", "share: as_ratio(company.share)",
      "../rules/report", "exactly 100%"),
-    ("rules/ownership.stet", "majority else control.", "control.",
-     "../rules/declaration", "only behind a mark"),
-    ("chart/content.stet", "company.is_traded() or not", "not",
-     "chart", "nothing above it"),
-    ("views/document.stet", "listed = state.declared.owned.structure", "listed = state.form.structure",
-     "../publicly_traded", "behind a mark"),
+    ("rules/ownership.stet", "it.company == id and walked.closes_circle(it)", "it.owner == id and walked.closes_circle(it)",
+     "../rules/ownership", "a marked company's own"),
+    ("chart/content.stet", "not company.has_gap()", "not company.unlisted().is_positive()",
+     "chart", "only its listed shareholders"),
+    ("views/shares.stet", "it.own_share", "it.share",
+     "shares", "its own part"),
+    ("state.stet", "is_signed_for_all_holdings: true", "is_signed_for_all_holdings: false",
+     "../old_forms", "set holdings aside"),
+    ("views/shares.stet", "in @table.page key", "in @table.page[..min(@table.page.size, 200)] key",
+     "../app", "all of a declaration"),
+    ("rules/lookalikes.stet", " or is_within(second, first)", "",
+     "../rules/lookalikes", "all the other's words"),
+    ("rules/takeover.stet", "company.has_gap()", "company.unlisted().is_positive()",
+     "../rules/takeover", "the proved rule"),
+    ("rules/declaration.stet", "supposed.stake_of(person.id)", "supposed.stake_of_someone_new()",
+     "../rules/declaration", "the warnings cover"),
+    ("views/corrections.stet", "  entries.hand_over(duplicate, kept)\n", "",
+     "corrections", "by correcting a name"),
 ]
 
 
