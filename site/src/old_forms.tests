@@ -108,3 +108,30 @@ test "one with two names that are now asked about is a draft, even once that's a
   tab.click("No, they're different")
   expect is_draft(tab) and tab.is_enabled("Sign and finish")
 }
+
+// This is just as the page saved it, in the first release that counted every holding.
+const signed_for_everything = [
+  `{"number":1,"structure":{"parties":[[0,{"name":"Shop","kind":"company"}],`,
+  `[1,{"name":"Bank","kind":"company"}],[2,{"name":"Cy Diaz","kind":"person"}],`,
+  `[3,{"name":"Ann Lee","kind":"person"}]],"holdings":[`,
+  `{"id":1,"company":0,"owner":1,"stake":"40%"},{"id":2,"company":0,"owner":2,"stake":"60%"},`,
+  `{"id":3,"company":1,"owner":3,"stake":"60%"}],"roles":[],"exchanges":[[1,"Nasdaq"]],`,
+  `"next_id":4},"line":"25%","rule":"more_than","details":[`,
+  `[2,{"born":"1960-03-09","nationality":"Irish","address":"1 Quay Street","is_politically_exposed":false}],`,
+  `[3,{"born":"1960-03-09","nationality":"Irish","address":"1 Quay Street","is_politically_exposed":false}]],`,
+  `"told_apart":[],"note_on_unexplained":"","signer":"Cy Diaz","signed_on":"2027-03-01",`,
+  `"is_signed_for_all_grounds":true,"is_signed_for_all_holdings":true}`,
+].join("")
+
+test "a form that was signed for a controller behind a mark is still finished" {
+  tab = open_tab("/")
+  tab.store(:local, "application", signed_for_everything)
+  tab.reload()
+  expect tab.is_visible("The declaration is finished")
+  expect tab.texts(css(".shares .name")) == ["Cy Diaz", "Ann Lee", "Bank", "Unexplained"]
+  expect tab.texts(css(".shares .share")) == ["60%", "24%", "16%", "0%"]
+  expect tab.texts(css(".declared-person:nth-of-type(2) :is(h4, .grounds li)")) == [
+    "Ann Lee",
+    "Control through shares. They control a stake of 40% in the business, which is more than 25%.",
+  ]
+}

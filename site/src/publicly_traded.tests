@@ -127,13 +127,33 @@ test "all that's behind a mark is declared, even if the exchange is missing" {
   ]
 }
 
-test "only what goes round a circle is unexplained at a marked company" {
-  set_time_limit(120s)
-  listed = listing(["Bank Ltd, 60, Shop Ltd", "Cy Diaz, 40, Shop Ltd", "Shop Ltd, 10, Bank Ltd"])
-  tab = open_marked(listed, [("Bank Ltd", "Nasdaq")])
+fn bank_held_by(lines: [Str]) -> BrowserTab {
+  in_shop: List<Str> = ["Bank Ltd, 60, Shop Ltd", "Cy Diaz, 40, Shop Ltd"]
+  tab = open_marked(listing(in_shop + lines), [("Bank Ltd", "Nasdaq")])
   tab.click("Declaration")
+  tab
+}
+
+test "only what goes round a circle is unexplained at a marked company" {
+  tab = bank_held_by(["Shop Ltd, 10, Bank Ltd"])
   expect tab.texts(css(".shares .share")) == ["40%", "54%", "6%"]
   expect tab.texts(css(".unexplained li")) == ["6% stops at Bank Ltd, where a circle closes."]
+}
+
+test "a marked company whose stakes come to over 100% has no share of its own" {
+  tab = bank_held_by(["Ann Lee, 60, Bank Ltd", "Bo Wu, 60, Bank Ltd"])
+  expect tab.texts(css(".shares .name"))
+    == ["Cy Diaz", "Ann Lee", "Bo Wu", "Bank Ltd", "Unexplained"]
+  expect tab.texts(css(".shares .share")) == ["40%", "36%", "36%", "0%", "0%"]
+  expect tab.has_text(css(".provisional"), "These shares are provisional.")
+}
+
+test "a marked company's share is divided among its shareholder, itself and a circle" {
+  tab = bank_held_by(["Shop Ltd, 10, Bank Ltd", "Ann Lee, 50, Bank Ltd"])
+  expect tab.texts(css(".shares .name")) == ["Cy Diaz", "Ann Lee", "Bank Ltd", "Unexplained"]
+  expect tab.texts(css(".shares .share")) == ["40%", "30%", "24%", "6%"]
+  expect tab.texts(css(".unexplained li")) == ["6% stops at Bank Ltd, where a circle closes."]
+  expect tab.texts(css(".node.is-traded .node-share")) == ["60%"]
 }
 
 test "a marked company's shareholder is declared, and the company keeps only the rest" {

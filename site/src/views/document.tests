@@ -140,3 +140,22 @@ test "it names each shareholder whom the unlisted shares would give control" {
     "If the unlisted shares were theirs, {named} would have the ground of control through shares.",
   ]
 }
+
+test "the warning about owning comes before the one about control" {
+  tab = start_form()
+  add_person(tab, "Cy Diaz", "47", "Shop")
+  add_person(tab, "Di Fox", "23", "Shop")
+  add_company(tab, "Top", "30", "Shop")
+  for name in ["Ann Lee", "Bo Wu"] { add_person(tab, name, "45", "Top") }
+  tab.click("People")
+  fill_in(tab, "Cy Diaz")
+  tab.click("Declaration")
+  tab.type("Your full name", "Al")
+  tab.click("Sign and finish")
+  expect tab.texts(css(".stamp, .unexplained :is(h3, p)")) == [
+    "Signed",
+    "Unexplained: 3%",
+    "If it were theirs, Di Fox would own more than 25%.",
+    "If the unlisted shares were theirs, Ann Lee or Bo Wu would have the ground of control through shares.",
+  ]
+}

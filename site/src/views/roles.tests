@@ -128,3 +128,20 @@ test "two tabs can name people at once, and a correction is dropped if the other
   second.click("Remove Ed Fox from Control by other means")
   expect first.count(css("dialog")) == 0 and first.texts(css(".role strong")) == ["Di Roy"]
 }
+
+test "two controllers who are combined keep both descriptions, and either can be removed" {
+  tab = ann_and_bo()
+  name_controller(tab, "Bo Wu", "Veto")
+  fill_in(tab, "Bo Wu")
+  name_controller(tab, "B. Wu", "Loan")
+  tab.click("Yes, combine them")
+  expect tab.texts(css(".role strong")) == ["Bo Wu", "Bo Wu"]
+  tab.click("Declaration")
+  expect tab.texts(css(".grounds li")).last() == "Control by other means. How: Veto; Loan"
+
+  tab.click("People")
+  tab.click(css(".role:nth-of-type(1) [aria-label^=Remove]"))
+  tab.click("Declaration")
+  expect tab.texts(css(".grounds li")).last() == "Control by other means. How: Loan"
+  expect tab.is_visible("Ready to sign") and tab.is_enabled("Sign and finish")
+}
