@@ -63,7 +63,7 @@ SLIPS = [
      "../rules/report", "each listed holding"),
     ("rules/control.stet", "  part.exceeds(half())", "  not half().exceeds(part)",
      "../rules/control", "a plain model"),
-    ("rules/declaration.stet", " and @owned.structure.has_holding(person.id)", "",
+    ("rules/declaration.stet", " and @form.structure.has_holding(person.id)", "",
      "../rules/report", "just those with a ground"),
     ("rules/declaration.stet", ":senior_manager) and @needs_manager()", ":senior_manager)",
      "../rules/report", "just those with a ground"),
@@ -82,7 +82,7 @@ SLIPS = [
     ("views/shares.stet", "it.own_share", "it.share",
      "shares", "its own part"),
     ("state.stet", "is_signed_for_all_holdings: true", "is_signed_for_all_holdings: false",
-     "../old_forms", "set holdings aside"),
+     "../old_forms", "ignored the holdings"),
     ("views/shares.stet", "in @table.page key", "in @table.page[..min(@table.page.size, 200)] key",
      "../app", "all of a declaration"),
     ("rules/lookalikes.stet", " or is_within(second, first)", "",

@@ -35,7 +35,7 @@ task close_those_of_another_form {
 }
 
 // A company that has left the form has no section to type in.
-task close_those_that_are_not_shown {
+task close_those_of_companies_that_have_left {
   restart on state.form.structure
 
   companies = state.declared.owned.companies

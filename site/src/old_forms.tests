@@ -84,7 +84,7 @@ test "one from before there were marks has none, and is still finished" {
   expect tab.downloads()[0].text().contains(`"publicly_traded": []`)
 }
 
-test "one in which a mark set holdings aside is a draft that counts them, until it's signed again" {
+test "one that ignored the holdings behind a mark is a draft that counts them, until it's signed again" {
   set_time_limit(120s)
   listed = marked(ann_behind_a_bank(), ["Bank Ltd"])
   tab = open_signed_earlier(listed, ["Ann Lee", "Bo Wu"], has_roles: true)

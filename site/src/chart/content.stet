@@ -58,7 +58,7 @@ pub fn Content.new(declared: Declaration) -> Content {
     })
   }
 
-  for holding in declared.owned.structure.holdings { content.add_holding(declared, holding) }
+  for holding in declared.form.structure.holdings { content.add_holding(declared, holding) }
   for company in declared.owned.companies { content.add_unlisted(declared, company) }
   content
 }

@@ -46,7 +46,7 @@ pub type Declaration {
   // The pairs of parties whose names are alike, whether or not they've been told apart.
   alike: List<(Id, Id)>,
 }
-  claim identical(@owned.structure, @form.structure)
+  claim @owned.is_worked_out_from(@form.structure)
   claim @threshold.is_set_by(@form.line, @form.rule)
   claim every first: Id {
     every second: Id {
@@ -68,7 +68,7 @@ pub fn Declaration.new(form: Application) -> Declaration {
 // Whether this is a shareholder whom enough of the business reaches, by all routes together.
 pub spec fn Declaration.owns_enough(self, id: Id) -> Bool {
   @form.structure.is_person(id)
-    and @owned.structure.has_holding(id)
+    and @form.structure.has_holding(id)
     and @threshold.is_met_by_units(
       trace.count(@owned.trace.received, id),
       @owned.trace.whole.value(),
@@ -79,7 +79,7 @@ pub spec fn Declaration.owns_enough(self, id: Id) -> Bool {
 pub proof fn shares_tell_who_owns_enough(declared: Declaration) {
   claim every person in declared.owned.people {
     declared.owns_enough(person.id)
-      == (declared.owned.structure.has_holding(person.id)
+      == (declared.form.structure.has_holding(person.id)
         and declared.threshold.is_met_by_units(person.share.top(), person.share.bottom()))
   } by {
     traced = declared.owned.trace
@@ -189,7 +189,7 @@ fn Declaration.is_owner(self, person: Person) -> Bool {
   claim if @owned.people.has(person) { result == @owns_enough(person.id) }
 
   proof shares_tell_who_owns_enough(self)
-  @threshold.is_met_by(person.share) and @owned.structure.has_holding(person.id)
+  @threshold.is_met_by(person.share) and @form.structure.has_holding(person.id)
 }
 
 fn Declaration.is_controller(self, person: Person) -> Bool {
@@ -243,22 +243,22 @@ pub fn Declaration.identified(self) -> List<Person> {
   @owned.people.filter(person => @needs_details(person))
 }
 
-// Whether this is a person with neither a holding nor a ground, as a manager who isn't needed may
-// be. They aren't declared.
-pub spec fn Declaration.is_set_aside(self, id: Id) -> Bool {
-  @form.structure.is_person(id) and not @owned.structure.has_holding(id) and not @has_ground(id)
+// Whether this is a person with neither a holding nor a ground. Only being named as the manager
+// keeps such a person in the form, and the declaration doesn't mention them.
+pub spec fn Declaration.is_unneeded_manager(self, id: Id) -> Bool {
+  @form.structure.is_person(id) and not @form.structure.has_holding(id) and not @has_ground(id)
 }
 
 pub fn Declaration.mentions(self, person: Person) -> Bool {
-  claim if @owned.people.has(person) { result != @is_set_aside(person.id) }
+  claim if @owned.people.has(person) { result != @is_unneeded_manager(person.id) }
 
-  @owned.structure.has_holding(person.id) or @needs_details(person)
+  @form.structure.has_holding(person.id) or @needs_details(person)
 }
 
-fn Declaration.sets_aside(self, id: Id) -> Bool {
-  claim result == @is_set_aside(id)
+fn Declaration.mentions_party(self, id: Id) -> Bool {
+  claim result != @is_unneeded_manager(id)
 
-  @owned.people.any(person => person.id == id and not @mentions(person))
+  not @owned.people.any(person => person.id == id and not @mentions(person))
 }
 
 // The people who own enough for that to be a ground.
@@ -273,7 +273,7 @@ pub fn Declaration.beneficial_owners(self) -> List<Person> {
 
 // Only these people are in the chart and the table.
 pub fn Declaration.shareholders(self) -> List<Person> {
-  @owned.people.filter(person => @owned.structure.has_holding(person.id))
+  @owned.people.filter(person => @form.structure.has_holding(person.id))
 }
 
 pub fn Declaration.other_people(self) -> List<Person> {
@@ -318,7 +318,7 @@ pub fn Declaration.warnings(self) -> List<Warning> {
   var found = List<Warning>()
   if not owners.is_empty() { found.push(:could_own(owners)) }
 
-  supposed = Takeover(@owned)
+  supposed = Takeover(@form.structure.holdings, @owned.companies)
   if @is_enough_control(supposed.stake_of_someone_new()) { return found + [:anyone_could_control] }
   controllers = @shareholders()
     .filter(person => not @needs_details(person) and not owners.any(it => it.id == person.id))
@@ -366,13 +366,13 @@ pub fn Declaration.told_apart(self) -> List<(Id, Id)> {
       result.has((first, second))
         == (lookalikes.is_pair(@form.structure, first, second)
           and @form.told_apart.has((first, second))
-          and not @is_set_aside(first)
-          and not @is_set_aside(second))
+          and not @is_unneeded_manager(first)
+          and not @is_unneeded_manager(second))
     }
   }
 
   @alike.filter(
-    pair => @form.told_apart.has(pair) and not @sets_aside(pair.0) and not @sets_aside(pair.1)
+    pair => @form.told_apart.has(pair) and @mentions_party(pair.0) and @mentions_party(pair.1)
   )
 }
 
@@ -380,7 +380,7 @@ pub fn Declaration.told_apart(self) -> List<(Id, Id)> {
 pub fn Declaration.faults(self) -> List<Blocker> {
   claim result.is_empty() == is_faultless(@form.structure)
 
-  unreadable = @owned.structure.holdings.filter(holding => stake.try_parse(holding.stake) is none)
+  unreadable = @form.structure.holdings.filter(holding => stake.try_parse(holding.stake) is none)
   @owned.circles.map(circle => Blocker.circle(circle))
     + unreadable.map(holding => Blocker.unreadable_stake(holding))
     + @owned.overlisted().map(company => Blocker.overlisted(company))

@@ -44,7 +44,8 @@ pub fn Company.unlisted(self) -> Fraction { fraction.one().minus(@listed) }
 pub fn Company.has_gap(self) -> Bool { @unlisted().is_positive() and not @is_traded() }
 
 pub type Ownership {
-  pub readonly structure: Structure,
+  // This is private, so that everyone else reads the structure from the form.
+  structure: Structure,
   pub readonly trace: Trace,
   pub readonly circles: List<Circle>,
   // The business comes first, and each company is followed by those that are behind it.
@@ -82,6 +83,10 @@ pub type Ownership {
   }
   claim keeps_within(@trace, @structure)
   claim is_followed_in_order(@trace)
+
+pub spec fn Ownership.is_worked_out_from(self, listed: Structure) -> Bool {
+  identical(@structure, listed)
+}
 
 pub spec fn Person.has_controlled_stake_of(self, listed: Structure) -> Bool {
   opaque
@@ -145,7 +150,7 @@ pub spec fn is_over_full(listed: Structure, id: Id) -> Bool {
 }
 
 pub fn Ownership.new(listed: Structure) -> Ownership {
-  claim identical(result.structure, listed)
+  claim result.is_worked_out_from(listed)
 
   walked = Walk(listed)
   traced = Trace(links_to_follow(listed, walked))
@@ -368,7 +373,7 @@ pub proof fn holdings_decide_shares(first: Ownership, second: Ownership, id: Id)
   trace.links_decide_shares(one, other, id)
 }
 
-// So leaving such people out of a list of shares leaves its sum as it was.
+// Someone who has no holding has no share, so a list of shares that skips them has the same sum.
 pub proof fn no_share_without_a_holding(owned: Ownership, person: Person) {
   require owned.people.has(person) and not owned.structure.has_holding(person.id)
   claim person.share.top() == 0

@@ -107,7 +107,7 @@ fn report_on(declared: Declaration) -> Report? {
 
 // Each person who has a holding or a ground is there, and nobody else is.
 spec fn lists_people(sent: [Person], declared: Declaration) -> Bool {
-  mentioned = declared.owned.people.filter(person => not declared.is_set_aside(person.id))
+  mentioned = declared.owned.people.filter(person => not declared.is_unneeded_manager(person.id))
   sent.size == mentioned.size
     and every at, person in mentioned { is_entry_for(sent[at], person, declared) }
 }
@@ -148,7 +148,7 @@ proof fn each_ground_is_sent(sent: [Person], declared: Declaration) {
     }
   }
 
-  mentioned = declared.owned.people.filter(person => not declared.is_set_aside(person.id))
+  mentioned = declared.owned.people.filter(person => not declared.is_unneeded_manager(person.id))
   prove every person in declared.owned.people {
     if declared.has_ground(person.id) { mentioned.has(person) }
   }
@@ -238,8 +238,8 @@ spec fn lists_lookalikes(sent: [Pair], declared: Declaration) -> Bool {
 
 spec fn is_declared_pair(declared: Declaration, first: Id, second: Id) -> Bool {
   lookalikes.is_pair(declared.form.structure, first, second)
-    and not declared.is_set_aside(first)
-    and not declared.is_set_aside(second)
+    and not declared.is_unneeded_manager(first)
+    and not declared.is_unneeded_manager(second)
 }
 
 fn declared_different(declared: Declaration) -> List<Pair> {
@@ -270,7 +270,7 @@ spec fn lists_holdings(sent: [Holding], declared: Declaration) -> Bool {
 fn holdings(declared: Declaration) -> List<Holding> {
   claim if declared.owned.follows_every_holding() { lists_holdings(result, declared) }
 
-  listed = declared.owned.structure
+  listed = declared.form.structure
   declared.owned.trace.flows.map(flow => Holding {
     owner: listed.name(flow.link.holding.owner),
     stake: as_ratio(flow.link.stake),

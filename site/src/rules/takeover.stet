@@ -3,9 +3,9 @@
 // are then added to the outcome.
 import ./control
 import ./fraction { Fraction }
-import ./ownership { Ownership }
+import ./ownership { Company }
 import ./stake
-import ./structure { Id, business }
+import ./structure { Holding, Id, business }
 
 // Each party's stakes that can be read, with the companies that they're in.
 type Stakes = Map<Id, List<(Id, Fraction)>>
@@ -15,14 +15,14 @@ type Tally = Map<Id, Fraction>
 
 pub type Takeover { stakes: Stakes, tally: Tally }
 
-pub fn Takeover.new(owned: Ownership) -> Takeover {
+pub fn Takeover.new(holdings: [Holding], companies: [Company]) -> Takeover {
   var stakes = Stakes(), tally = Tally()
-  for holding in owned.structure.holdings {
+  for holding in holdings {
     part = stake.try_parse(holding.stake) else continue
     stakes.get_or_insert(holding.owner, []).push((holding.company, part))
   }
 
-  for company in owned.companies {
+  for company in companies {
     if company.has_gap() { gain(stakes, edit tally, company.id, company.unlisted()) }
   }
 

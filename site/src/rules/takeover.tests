@@ -1,10 +1,11 @@
 import ./listing { Strand, tangle, with_marks }
-import ./structure { Holding }
+import ./ownership { Ownership }
+import ./structure { Structure }
 
 // The slow, plain way: give them a holding for each gap, and use the proved rule.
-fn by_listing_the_gaps(owned: Ownership, person: Id) -> Fraction {
-  var holdings = copy owned.structure.holdings
-  for company in owned.companies {
+fn by_listing_the_gaps(listed: Structure, person: Id) -> Fraction {
+  var holdings = copy listed.holdings
+  for company in Ownership(listed).companies {
     if company.is_traded() { continue }
     gap = company.unlisted()
     typed = "{gap.numerator}/{gap.denominator}"
@@ -29,9 +30,9 @@ test "the stakes match the proved rule, even with circles and faulty stakes" (
   }
 
   owned = Ownership(listed)
-  supposed = Takeover(owned)
-  expect supposed.stake_of_someone_new() == by_listing_the_gaps(owned, -1)
+  supposed = Takeover(listed.holdings, owned.companies)
+  expect supposed.stake_of_someone_new() == by_listing_the_gaps(listed, -1)
   for person in owned.people {
-    expect supposed.stake_of(person.id) == by_listing_the_gaps(owned, person.id)
+    expect supposed.stake_of(person.id) == by_listing_the_gaps(listed, person.id)
   }
 }

@@ -1,4 +1,4 @@
-// How much of the business a person has to own for their details to be needed.
+// How much of the business a person has to own or control for their details to be needed.
 import json { Json }
 import ./control
 import ./fraction { Fraction }

@@ -18,7 +18,8 @@ pub type Trace {
   pub readonly flows: List<Flow>,
   // All the units that have reached each party.
   pub readonly received: Map<Id, Integer>,
-  // Those that it hasn't passed on. A person keeps them all, and a company's are unexplained.
+  // Those that it hasn't passed on. A person keeps them all. ownership.stet divides a company's
+  // between its own share, if it's publicly traded, and what's unexplained.
   pub readonly kept: Map<Id, Integer>,
 }
   claim @whole.value() > 0

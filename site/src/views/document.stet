@@ -69,7 +69,7 @@ view Identified(person: Person) {
         if is_filled_in(fact) { <dd>{fact}</dd> } else { <dd class="danger">"Missing"</dd> }
       }
     </dl>
-    if state.declared.owned.structure.has_holding(person.id) {
+    if state.form.structure.has_holding(person.id) {
       <Working person={person} is_in_document/>
     }
     if state.declared.applies(person, :control) { <ControlWorking person={person} is_in_document/> }
@@ -125,7 +125,7 @@ view ToldApart() {
 
 // The holdings are given in words too, since a large chart can't be read on paper.
 view Register() {
-  listed = state.declared.owned.structure
+  listed = state.form.structure
 
   <section>
     <h3>"Shareholders, as listed"</h3>

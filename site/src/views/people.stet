@@ -58,7 +58,7 @@ view PersonSection(person: Person) {
       }
     </header>
     <Grounds person={person}/>
-    if state.declared.owned.structure.has_holding(person.id) { <Working person={person}/> }
+    if state.form.structure.has_holding(person.id) { <Working person={person}/> }
     if state.declared.applies(person, :control) { <ControlWorking person={person}/> }
     <form on.submit.prevent={}><DetailsFields person={person}/></form>
   </section>

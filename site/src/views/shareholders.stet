@@ -44,7 +44,7 @@ pub view Shareholders() {
 }
 
 view CompanySection(company: Company) {
-  live holdings = state.declared.owned.structure.shareholders(company.id)
+  live holdings = state.form.structure.shareholders(company.id)
 
   <section
     id="company-{company.id}"
