@@ -49,7 +49,7 @@ SLIPS = [
      "finishing", "just the signature"),
     ("views/corrections.stet", "it.combine(", "it.structure.combine(",
      "corrections", "the details that were given"),
-    ("rules/declaration.stet", "not @form.told_apart.has(pair)", "not @form.told_apart.any(it => it.0 == pair.0)",
+    ("rules/declaration/doubts.stet", "not @form.told_apart.has(pair)", "not @form.told_apart.any(it => it.0 == pair.0)",
      "corrections", "answer for a third"),
     ("views/holding_row.stet", "it.remove_holding(", "it.structure.remove(",
      "shareholders", "a removed person"),
@@ -63,9 +63,9 @@ SLIPS = [
      "../rules/report", "each listed holding"),
     ("rules/control.stet", "  part.exceeds(half())", "  not half().exceeds(part)",
      "../rules/control", "a plain model"),
-    ("rules/declaration.stet", " and @form.structure.has_holding(person.id)", "",
+    ("rules/declaration/grounds.stet", " and @form.structure.has_holding(person.id)", "",
      "../rules/report", "just those with a ground"),
-    ("rules/declaration.stet", ":senior_manager) and @needs_manager()", ":senior_manager)",
+    ("rules/declaration/grounds.stet", ":senior_manager) and @needs_manager()", ":senior_manager)",
      "../rules/report", "just those with a ground"),
     ("rules/threshold.stet", "usual().line, control.half()]", "usual().line, control.half().plus(@line)]",
      "grounds", "never rounded onto a line"),
