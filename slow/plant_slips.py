@@ -87,10 +87,10 @@ SLIPS = [
      "../app", "all of a declaration"),
     ("rules/lookalikes.stet", " or is_within(second, first)", "",
      "../rules/lookalikes", "all the other's words"),
-    ("rules/takeover.stet", "company.has_gap()", "company.unlisted().is_positive()",
-     "../rules/takeover", "the proved rule"),
-    ("rules/declaration.stet", "supposed.stake_of(person.id)", "supposed.stake_of_someone_new()",
-     "../rules/declaration", "the warnings cover"),
+    ("rules/warnings.stet", "company.has_gap()", "company.unlisted().is_positive()",
+     "../rules/warnings", "the proved rule"),
+    ("rules/warnings.stet", "supposed.stake_of(person.id)", "supposed.stake_of_someone_new()",
+     "../rules/warnings", "the warnings cover"),
     ("views/corrections.stet", "  entries.hand_over(duplicate, kept)\n", "",
      "corrections", "by correcting a name"),
 ]

@@ -9,20 +9,12 @@ import ./ownership { Company, Ownership, Person }
 import ./spelling { is_filled_in }
 import ./stake
 import ./structure { Holding, Id, Role, Structure, business }
-import ./takeover { Takeover }
 import ./threshold { Threshold }
 import ./trace
 import ./walk { Circle }
 
 part declaration/grounds, declaration/people, declaration/doubts, declaration/blockers
 part proofs/declaration
-
-// A ground that the shares which aren't accounted for could give someone.
-pub type Warning =
-  | anyone_could_own
-  | could_own(List<Person>)
-  | anyone_could_control
-  | could_control(List<Person>)
 
 pub type Declaration {
   pub readonly form: Application,
@@ -48,31 +40,6 @@ pub fn Declaration.new(form: Application) -> Declaration {
     threshold: form.threshold(),
     alike: lookalikes.pairs(form.structure),
   }
-}
-
-// Whoever is covered by a warning about owning isn't mentioned again for control.
-pub fn Declaration.warnings(self) -> List<Warning> {
-  unexplained = @owned.unexplained()
-  if not unexplained.is_positive() { return [] }
-  if @threshold.is_met_by(unexplained) { return [:anyone_could_own] }
-
-  owners = @within_reach()
-  var found = List<Warning>()
-  if not owners.is_empty() { found.push(:could_own(owners)) }
-
-  supposed = Takeover(@form.structure.holdings, @owned.companies)
-  if @is_enough_control(supposed.stake_of_someone_new()) { return found + [:anyone_could_control] }
-  controllers = @shareholders()
-    .filter(person => not @needs_details(person) and not owners.any(it => it.id == person.id))
-    .filter(person => @is_enough_control(supposed.stake_of(person.id)))
-  if not controllers.is_empty() { found.push(:could_control(controllers)) }
-  found
-}
-
-// Those who would own enough if all that's unexplained turned out to be theirs.
-fn Declaration.within_reach(self) -> List<Person> {
-  unexplained = @owned.unexplained()
-  @other_people().filter(person => @threshold.is_met_by(person.share.plus(unexplained)))
 }
 
 // An older signature was for the details of just those who own enough, so it covers nobody else's.

@@ -1,9 +1,9 @@
 // The declaration itself, as it's read on the screen and printed.
 import locale
-import ../rules/declaration { Warning }
 import ../rules/ownership { Company, Person }
 import ../rules/spelling { is_filled_in }
 import ../rules/structure
+import ../rules/warnings { Warning }
 import ../state
 import ./chart { Chart }
 import ./grounds { Grounds }
@@ -160,7 +160,9 @@ view Unexplained() {
           </li>
         }
       </ul>
-      for at, warning in state.declared.warnings() key at { <p>{warning_sentence(warning)}</p> }
+      for at, warning in warnings.about(state.declared) key at {
+        <p>{warning_sentence(warning)}</p>
+      }
       if is_filled_in(state.form.note_on_unexplained) {
         <blockquote>{state.form.note_on_unexplained}</blockquote>
       }

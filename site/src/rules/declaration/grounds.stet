@@ -73,7 +73,7 @@ fn Declaration.is_controller(self, person: Person) -> Bool {
   @is_enough_control(person.controlled_stake)
 }
 
-fn Declaration.is_enough_control(self, controlled: Fraction) -> Bool {
+pub fn Declaration.is_enough_control(self, controlled: Fraction) -> Bool {
   (controlled.is_positive() and @threshold.is_met_by(controlled)) or control.is_majority(controlled)
 }
 
