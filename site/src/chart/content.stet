@@ -9,7 +9,7 @@ import ../rules/structure { Holding, Id, business }
 import ./layers { Edge }
 
 pub type Role = business | company | traded | over | under | unlisted
-pub data Node { role: Role, name: Text, share: Text, is_in_control: Bool = false }
+pub data Node { role: Role, name: Text, share: Text, has_control_badge: Bool = false }
 
 pub type Tone = stake | in_circle | closes_circle | unlisted
 
@@ -54,7 +54,7 @@ pub fn Content.new(declared: Declaration) -> Content {
       role,
       name: person.name,
       share: line.show(person.share),
-      is_in_control: declared.is_in_control(person),
+      has_control_badge: declared.controls_by_any_means(person),
     })
   }
 

@@ -49,7 +49,7 @@ fn Declaration.signature_covers_everyone(self) -> Bool {
   proof people_are_the_persons(self)
   prove every id: Id { @form.structure.is_person(id) or not @has_ground(id) }
   @form.is_signed_for_all_grounds
-    or @owned.people.all(person => @needs_details(person) == @is_owner(person))
+    or @owned.people.all(person => @needs_details(person) == @is_beneficial_owner(person))
 }
 
 spec fn Declaration.declares_only_owners(self) -> Bool {

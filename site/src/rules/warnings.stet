@@ -39,7 +39,7 @@ pub fn about(declared: Declaration) -> List<Warning> {
 // Those who would own enough if all that's unexplained turned out to be theirs.
 fn within_reach(declared: Declaration) -> List<Person> {
   unexplained = declared.owned.unexplained()
-  declared.other_people()
+  declared.shareholders_under_threshold()
     .filter(person => declared.threshold.is_met_by(person.share.plus(unexplained)))
 }
 

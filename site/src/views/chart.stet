@@ -66,7 +66,7 @@ pub view Chart() {
   </Zoomable>
   <small class="muted">
     "A box shows a share of the business, and a ribbon shows a stake in the company below."
-    if @shown.nodes.any(node => node.is_in_control) {
+    if @shown.nodes.any(node => node.has_control_badge) {
       " “Control” marks someone whose details are needed for control."
     }
   </small>
@@ -88,7 +88,7 @@ view NodeCard(card: Card) {
     />
     for at, line in lines key at { <text class="node-name" y={top + 13 * at}>{line}</text> }
     <text class="node-share" y={top + 13 * lines.size + 6}>{card.node.share}</text>
-    if card.node.is_in_control { <Mark class="control-mark" words="Control" width={54}/> }
+    if card.node.has_control_badge { <Mark class="control-mark" words="Control" width={54}/> }
     if card.node.role == :traded {
       <Mark class="traded-mark" words="Publicly traded" width={98}/>
     }
@@ -121,7 +121,7 @@ fn in_words(chart: Content) -> Text {
     tie => "{chart.nodes[tie.owner].name}: {tie.label} of {chart.nodes[tie.company].name}"
   )
   marks = chart.nodes
-    .filter(node => node.is_in_control)
+    .filter(node => node.has_control_badge)
     .map(node => "{node.name}: details needed for control")
   traded =
     chart.nodes.filter(node => node.role == :traded).map(node => "{node.name}: publicly traded")

@@ -10,8 +10,8 @@ import ./working { ControlWorking, Working }
 
 pub view People() {
   live identified = state.declared.identified()
-  live others =
-    state.declared.other_people().filter(person => not state.declared.needs_details(person))
+  live others = state.declared.shareholders_under_threshold()
+    .filter(person => not state.declared.needs_details(person))
   live line = state.declared.threshold.text()
 
   <hgroup>

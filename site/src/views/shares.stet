@@ -19,7 +19,7 @@ data Slice {
   ratio: Text,
   standing: Standing,
   length: F64,
-  is_in_control: Bool = false,
+  has_control_badge: Bool = false,
 }
 
 Slice is fields.Fields
@@ -39,12 +39,12 @@ fn slice(id: Text, name: Text, share: Fraction, standing: Standing) -> Slice {
 fn slice_of(person: Person, standing: Standing) -> Slice {
   Slice {
     ..slice("{person.id}", person.name, person.share, standing),
-    is_in_control: state.declared.is_in_control(person),
+    has_control_badge: state.declared.controls_by_any_means(person),
   }
 }
 
 live slices = state.declared.beneficial_owners().map(person => slice_of(person, :over))
-  + state.declared.other_people().map(person => slice_of(person, :under))
+  + state.declared.shareholders_under_threshold().map(person => slice_of(person, :under))
   + state.declared.owned.publicly_traded()
     .map(it => slice("{it.id}", it.name, it.own_share, :traded))
   + [slice("unexplained", "Unexplained", state.declared.owned.unexplained(), :unexplained)]
@@ -92,7 +92,7 @@ view Cell(row: Slice, field: Text) {
       <span class="name">{row.name}</span>
       if row.standing == :over { <span class="badge primary">"Beneficial owner"</span> }
       if row.standing == :traded { <span class="badge traded-mark">"Publicly traded"</span> }
-      if row.is_in_control { <span class="badge control-mark">"Control"</span> }
+      if row.has_control_badge { <span class="badge control-mark">"Control"</span> }
     </span>
     "ratio" => <Ratio text={row.ratio}/>
     else => <strong class="share">{row.share}</strong>

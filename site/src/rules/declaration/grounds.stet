@@ -1,4 +1,5 @@
-// Why a person's details can be needed, and which of those grounds each person has.
+// Why a person's details can be needed, and which of those grounds each person has. The spec
+// functions state the rules for an id, and the code below them is proved to agree for each Person.
 part of declaration
 
 // The reasons for which someone's details can be needed, in the order that they're given.
@@ -15,6 +16,7 @@ pub spec fn Declaration.owns_enough(self, id: Id) -> Bool {
     )
 }
 
+// Whether this is a person whose controlled stake meets the threshold, or is more than half.
 pub spec fn Declaration.controls_enough(self, id: Id) -> Bool {
   opaque
   sum = @owned.controlled_sum(id)
@@ -50,21 +52,22 @@ pub fn Declaration.applies(self, person: Person, ground: Ground) -> Bool {
   claim if @owned.people.has(person) { result == @applies_to(person.id, ground) }
 
   match ground {
-    :ownership => @is_owner(person)
-    :control => @is_controller(person)
+    :ownership => @is_beneficial_owner(person)
+    :control => @controls_through_shares(person)
     :other_control => @form.structure.is_named_as(person.id, :other_control)
     :senior_manager => @form.structure.is_named_as(person.id, :senior_manager) and @needs_manager()
   }
 }
 
-fn Declaration.is_owner(self, person: Person) -> Bool {
+fn Declaration.is_beneficial_owner(self, person: Person) -> Bool {
   claim if @owned.people.has(person) { result == @owns_enough(person.id) }
 
   proof shares_tell_who_owns_enough(self)
   @threshold.is_met_by(person.share) and @form.structure.has_holding(person.id)
 }
 
-fn Declaration.is_controller(self, person: Person) -> Bool {
+// Whether their controlled stake is a ground, whatever role they have.
+fn Declaration.controls_through_shares(self, person: Person) -> Bool {
   claim if @owned.people.has(person) { result == @controls_enough(person.id) } by {
     people_are_the_persons(self)
     stake_stands_for_sum(self, person, @threshold)
@@ -82,7 +85,9 @@ pub fn Declaration.needs_manager(self) -> Bool {
 
   proof people_are_the_persons(self)
   @form.structure.roles.all(role => role.kind != :other_control)
-    and not @owned.people.any(person => @is_owner(person) or @is_controller(person))
+    and not @owned.people.any(
+      person => @is_beneficial_owner(person) or @controls_through_shares(person)
+    )
 }
 
 pub fn Declaration.grounds(self, person: Person) -> List<Ground> {
@@ -99,7 +104,7 @@ pub fn Declaration.needs_details(self, person: Person) -> Bool {
   Ground.all.any(ground => @applies(person, ground))
 }
 
-// The chart and the table mark these people.
-pub fn Declaration.is_in_control(self, person: Person) -> Bool {
+// Whether they have either ground of control: through shares, or by other means.
+pub fn Declaration.controls_by_any_means(self, person: Person) -> Bool {
   @applies(person, :control) or @applies(person, :other_control)
 }

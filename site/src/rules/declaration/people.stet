@@ -45,7 +45,8 @@ pub fn Declaration.shareholders(self) -> List<Person> {
   @owned.people.filter(person => @form.structure.has_holding(person.id))
 }
 
-pub fn Declaration.other_people(self) -> List<Person> {
+// The shareholders who aren't beneficial owners. They may still have another ground.
+pub fn Declaration.shareholders_under_threshold(self) -> List<Person> {
   claim is_permutation(@beneficial_owners() + result, @shareholders())
 
   @shareholders().filter(person => not @applies(person, :ownership))
