@@ -69,7 +69,7 @@ SLIPS = [
      "../rules/report", "just those with a ground"),
     ("rules/threshold.stet", "usual().line, control.half()]", "usual().line, control.half().plus(@line)]",
      "grounds", "never rounded onto a line"),
-    ("state.stet", "is_signed_for_all_grounds: true", "is_signed_for_all_grounds: false",
+    ("rules/signature.stet", "is_signed_for_all_grounds: true", "is_signed_for_all_grounds: false",
      "../old_forms", "signed again"),
     ("views/roles.stet", "it.remove_role(", "it.structure.dismiss(",
      "roles", "their role are gone"),
@@ -81,7 +81,7 @@ SLIPS = [
      "chart", "only its listed shareholders"),
     ("views/shares.stet", "it.own_share", "it.share",
      "shares", "its own part"),
-    ("state.stet", "is_signed_for_all_holdings: true", "is_signed_for_all_holdings: false",
+    ("rules/signature.stet", "is_signed_for_all_holdings: true", "is_signed_for_all_holdings: false",
      "../old_forms", "ignored the holdings"),
     ("views/shares.stet", "in @table.page key", "in @table.page[..min(@table.page.size, 200)] key",
      "../app", "all of a declaration"),

@@ -8,6 +8,7 @@ import ./rules/application { Application }
 import ./rules/declaration { Declaration }
 import ./rules/examples { Example }
 import ./rules/saved_form
+import ./rules/signature
 
 var history = undo.History<Application>.new(max_steps: 200)
 
@@ -48,12 +49,7 @@ pub fn sign() {
   now = local_date()
   if @finished_on is not none or not @declared.can_be_signed(now) { return }
   @history.record(@form)
-  overwrite(Application {
-    ..@form,
-    signed_on: now,
-    is_signed_for_all_grounds: true,
-    is_signed_for_all_holdings: true,
-  })
+  overwrite(signature.signed(@form, now))
 }
 
 pub fn step_back() {

@@ -2,6 +2,7 @@
 import json { Json }
 import time { Date }
 import ./details { Details, Field }
+import ./signature
 import ./structure { Id, RoleKind, Structure }
 import ./threshold { Rule, Threshold }
 
@@ -20,9 +21,8 @@ pub data Application {
   note_on_unexplained: Text = "",
   signer: Text = "",
   signed_on: Date? = none,
-  // This is false for a signature that was made when owning enough was the only ground.
+  // These say what the signature covers, as signature.stet explains.
   is_signed_for_all_grounds: Bool = false,
-  // This is false for a signature that was made when the holdings in a marked company didn't count.
   is_signed_for_all_holdings: Bool = false,
 }
 
@@ -57,11 +57,7 @@ pub fn Application.amend<E>(edit self, make_change: pure fn(edit Application) fa
 
   before = copy self
   make_change(edit self)
-  if self != before {
-    @signed_on = none
-    @is_signed_for_all_grounds = false
-    @is_signed_for_all_holdings = false
-  }
+  if self != before { signature.remove(edit self) }
 }
 
 // Nothing is kept about the people who leave the form with the holding.

@@ -14,17 +14,13 @@ test "details follow a person who is combined, and go with one who is removed" {
 }
 
 test "the signature goes with a change, but stays if nothing comes of one" {
-  signed = Application {
-    structure: listing(["Ann, 40, Shop Ltd"]),
-    signer: "Ann",
-    signed_on: Date { year: 2027, month: 1, day: 8 },
-  }
-
+  draft = Application { structure: listing(["Ann, 40, Shop Ltd"]), signer: "Ann" }
+  signed = signature.signed(draft, Date { year: 2027, month: 1, day: 8 })
   var form = copy signed
   form.amend(it => it.signer = "Ann")
   expect form == signed
   form.amend(it => it.signer = "Bo")
-  expect form == Application { ..signed, signer: "Bo", signed_on: none }
+  expect form == Application { ..draft, signer: "Bo" }
 }
 
 test "someone leaves, with their details, only once they have neither a holding nor a role" {

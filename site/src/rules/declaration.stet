@@ -1,4 +1,4 @@
-// What an application declares, and what stops it from being finished.
+// What an application declares, and whether it's finished. Each subject is a part in declaration/.
 import json { Json }
 import time { Date }
 import ./application { Application }
@@ -6,6 +6,7 @@ import ./control
 import ./fraction { Fraction }
 import ./lookalikes
 import ./ownership { Company, Ownership, Person }
+import ./signature
 import ./spelling { is_filled_in }
 import ./stake
 import ./structure { Holding, Id, Role, Structure, business }
@@ -42,34 +43,6 @@ pub fn Declaration.new(form: Application) -> Declaration {
   }
 }
 
-// An older signature was for the details of just those who own enough, so it covers nobody else's.
-fn Declaration.signature_covers_everyone(self) -> Bool {
-  claim result == (@form.is_signed_for_all_grounds or @declares_only_owners())
-
-  proof people_are_the_persons(self)
-  prove every id: Id { @form.structure.is_person(id) or not @has_ground(id) }
-  @form.is_signed_for_all_grounds
-    or @owned.people.all(person => @needs_details(person) == @is_beneficial_owner(person))
-}
-
-spec fn Declaration.declares_only_owners(self) -> Bool {
-  opaque
-  every id: Id { @has_ground(id) == @owns_enough(id) }
-}
-
-// Nor does an older signature cover the holdings in a marked company, which it was made without.
-fn Declaration.signature_covers_every_holding(self) -> Bool {
-  claim result == (@form.is_signed_for_all_holdings or @lists_nobody_behind_a_mark())
-
-  @form.is_signed_for_all_holdings
-    or @form.structure.holdings.all(holding => not @form.structure.is_traded(holding.company))
-}
-
-spec fn Declaration.lists_nobody_behind_a_mark(self) -> Bool {
-  opaque
-  every holding in @form.structure.holdings { not @form.structure.is_traded(holding.company) }
-}
-
 // A saved signature isn't taken on trust, since anyone can write to the browser's storage.
 pub fn Declaration.finished_on(self) -> Date? {
   claim every day: Date {
@@ -77,8 +50,7 @@ pub fn Declaration.finished_on(self) -> Date? {
       == (@form.signed_on == day
         and @is_complete(day)
         and is_filled_in(@form.signer)
-        and (@form.is_signed_for_all_grounds or @declares_only_owners())
-        and (@form.is_signed_for_all_holdings or @lists_nobody_behind_a_mark()))
+        and signature.is_for_all_of(self))
   }
 
   claim if result is not none { @owned.is_all_but(@owned.unexplained()) }
@@ -120,6 +92,5 @@ pub fn Declaration.finished_on(self) -> Date? {
   }
 
   signed_on = try @form.signed_on
-  is_covered = @signature_covers_everyone() and @signature_covers_every_holding()
-  if @can_be_signed(signed_on) and is_covered { signed_on } else { none }
+  if @can_be_signed(signed_on) and signature.covers(self) { signed_on } else { none }
 }

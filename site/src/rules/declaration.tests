@@ -9,7 +9,7 @@ const today = Date { year: 2027, month: 1, day: 8 }
 
 // Returns a signed form in which only Ann has given her details.
 fn signed(lines: [Str]) -> Application {
-  var form = Application { structure: listing(lines), signer: "Ann", signed_on: today }
+  var form = Application { structure: listing(lines), signer: "Ann" }
   form.details[id_of(form.structure, "Ann")] = Details {
     born: "1980-03-09",
     nationality: "Irish",
@@ -17,7 +17,7 @@ fn signed(lines: [Str]) -> Application {
     is_politically_exposed: false,
   }
 
-  form
+  signature.signed(form, today)
 }
 
 fn only_blocker(form: Application) -> Blocker {
@@ -147,7 +147,6 @@ test "a manager is no way round a circle, and the circle gives nobody control" {
     "Ann, 40, Mid Ltd",
   ])
   form.line = each("25", "50")
-  form.is_signed_for_all_grounds = true
   form.appoint(:senior_manager, "Ann", "Director")
 
   // Her provisional share is 38.4%.
@@ -157,7 +156,7 @@ test "a manager is no way round a circle, and the circle gives nobody control" {
 }
 
 test "a job title is needed just while the manager is" {
-  var form = Application { ..signed(["Ann, 30, Shop Ltd"]), is_signed_for_all_grounds: true }
+  var form = signed(["Ann, 30, Shop Ltd"])
   form.appoint(:senior_manager, "Ann", "")
   expect Declaration(form).finished_on() == today
   expect only_blocker(Application { ..form, line: "30" }) is :undescribed(_)
@@ -179,7 +178,7 @@ test "a question about a name that's behind a mark blocks finishing, and its ans
   form.structure = marked(form.structure, ["Bank Ltd"])
   :doubt(first, second) = only_blocker(form) else panic("two names are alike")
   form.told_apart.push((first, second))
-  expect Declaration(form).can_be_signed(today)
+  expect Declaration(form).can_be_signed(today) and Declaration(form).finished_on() == today
   expect Declaration(form).told_apart() == [(first, second)]
 }
 

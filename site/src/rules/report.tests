@@ -2,6 +2,7 @@ import ./application { Application, Line }
 import ./fraction { Fraction }
 import ./listing { id_of, listing }
 import ./ownership { Ownership }
+import ./signature
 import ./stake
 import ./structure { Party, RoleKind }
 
@@ -16,16 +17,13 @@ fn signed() -> Application {
     ]),
     note_on_unexplained: "Staff",
     signer: "Cy",
-    signed_on: Date { year: 2027, month: 1, day: 8 },
-    is_signed_for_all_grounds: true,
-    is_signed_for_all_holdings: true,
   }
 
   for name in ["Ann", "Bo"] {
     form.details[id_of(form.structure, name)] = details_for(name)
   }
 
-  form
+  signature.signed(form, Date { year: 2027, month: 1, day: 8 })
 }
 
 fn details_for(name: Str) -> Details {
