@@ -27,7 +27,7 @@ SLIPS = [
      "finishing", "the day of signing"),
     ("state.stet", "    @today = local_date()\n", "",
      "people", "while the page is open"),
-    ("entries.stet", "is_filled_in(@name + @stake)", "is_filled_in(@name)",
+    ("entries.stet", "is_filled_in(@name + @detail)", "is_filled_in(@name)",
      "finishing", "typed without a name"),
     ("rules/report.stet", "rule: declared.threshold.rule", "rule: :more_than",
      "finishing", "the download follows"),

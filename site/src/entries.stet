@@ -1,37 +1,49 @@
 // The shareholders and roles that are being typed in, and haven't been added yet. They're kept
 // outside the views, so that they outlast a visit to another step.
+import ./rules/application { Application }
 import ./rules/spelling { is_filled_in }
 import ./rules/stake
 import ./rules/structure { Id, Kind, Party, RoleKind }
 import ./rules/wording
 import ./state
 
-pub data Entry { kind: Kind, name: Text = "", stake: Text = "", problem: Text? = none }
+// What an entry is for. Each company and each kind of role can have one open.
+pub type Target = shareholder_of(Id) | role(RoleKind)
 
-pub fn Entry.is_blank(self) -> Bool { not is_filled_in(@name + @stake) }
+// This tells one entry's fields from another's, in their ids on the page.
+pub fn Target.tag(self) -> Text {
+  match self {
+    :shareholder_of(company) => "{company}"
+    :role(kind) => kind.name
+  }
+}
 
-// Each company can have one entry open.
-pub var open = Map<Id, Entry>()
+// `detail` is a shareholder's stake, or a role's description. Only a shareholder can be a company.
+pub data Entry { kind: Kind = :person, name: Text = "", detail: Text = "", problem: Text? = none }
+
+pub fn Entry.is_blank(self) -> Bool { not is_filled_in(@name + @detail) }
+
+pub var open = Map<Target, Entry>()
 
 pub live has_half_typed = @open.any((_, entry) => not entry.is_blank())
-  or @open_roles.any((_, entry) => not entry.is_blank())
 
-pub fn set(company: Id, entry: Entry) { @open[company] = Entry { ..entry, problem: none } }
+pub fn is_half_typed(target: Target) -> Bool { @open.get(target)?.is_blank() == false }
 
-pub fn close(company: Id) { _ = @open.swap_remove(company) }
+pub fn set(target: Target, entry: Entry) { @open[target] = Entry { ..entry, problem: none } }
+
+pub fn close(target: Target) { _ = @open.swap_remove(target) }
 
 // When two companies become one, what was being typed carries on in the one that's kept, unless
 // that has typing of its own.
 pub fn hand_over(duplicate: Id, kept: Id) {
-  entry = @open.swap_remove(duplicate) else return
-  if @open.get(kept)?.is_blank() != false { set(kept, entry) }
+  entry = @open.swap_remove(:shareholder_of(duplicate)) else return
+  if not is_half_typed(:shareholder_of(kept)) { set(:shareholder_of(kept), entry) }
 }
 
 task close_those_of_another_form {
   restart on state.form.number
 
   @open.clear()
-  @open_roles.clear()
 }
 
 // A company that has left the form has no section to type in.
@@ -39,60 +51,50 @@ task close_those_of_companies_that_have_left {
   restart on state.form.structure
 
   companies = state.declared.owned.companies
-  @open.retain((id, _) => companies.any(it => it.id == id))
+  @open.retain((target, _) => match target {
+    :shareholder_of(id) => companies.any(it => it.id == id)
+    :role(_) => true
+  })
 }
 
-pub type Next = wants_name | wants_stake | company_is_full
+pub type Next = wants_name | wants_detail | done
 
 // Adds the entry and leaves a blank one in its place, or else notes what's wrong with it.
-pub fn submit(company: Id) -> Next {
-  entry = copy (@open.get(company) else return :company_is_full)
-  if is_filled_in(entry.name) and stake.problem(entry.stake) is some(problem) {
-    @open[company] = Entry { ..entry, problem: problem.advice }
-    return :wants_stake
+pub fn submit(target: Target) -> Next {
+  entry = copy (@open.get(target) else return :done)
+  if is_filled_in(entry.name) and problem_with(entry.detail, target) is some(problem) {
+    @open[target] = Entry { ..entry, problem }
+    return :wants_detail
   }
 
-  shareholder = Party { name: entry.name, kind: entry.kind }
-  state.change(
-    it => it.structure.add(company, shareholder, stake.with_unit(entry.stake))
-  ) catch refusal {
-    @open[company] = Entry { ..entry, problem: refusal.advice }
+  state.change(it => add(edit it, target, entry)) catch refusal {
+    @open[target] = Entry { ..entry, problem: refusal.advice }
     return :wants_name
   }
 
-  @open[company] = Entry { kind: entry.kind }
-  has_room =
-    state.declared.owned.companies.any(it => it.id == company and it.unlisted().is_positive())
-  if has_room { :wants_name } else { :company_is_full }
+  @open[target] = Entry { kind: entry.kind }
+  if invites_another(target) { :wants_name } else { :done }
 }
 
-pub data RoleEntry { name: Text = "", description: Text = "", problem: Text? = none }
-
-pub fn RoleEntry.is_blank(self) -> Bool { not is_filled_in(@name + @description) }
-
-// Each kind of role can have one entry open.
-pub var open_roles = Map<RoleKind, RoleEntry>()
-
-pub fn set_role(kind: RoleKind, entry: RoleEntry) {
-  @open_roles[kind] = RoleEntry { ..entry, problem: none }
+fn problem_with(detail: Str, target: Target) -> Text? {
+  match target {
+    :shareholder_of(_) => stake.problem(detail)?.advice
+    :role(kind) => if is_filled_in(detail) { none } else { wording.for_role(kind).advice }
+  }
 }
 
-pub fn close_role(kind: RoleKind) { _ = @open_roles.swap_remove(kind) }
-
-pub type RoleNext = wants_name | wants_description | done
-
-// Gives the role, or else notes what's wrong with the entry.
-pub fn submit_role(kind: RoleKind) -> RoleNext {
-  entry = copy (@open_roles.get(kind) else return :done)
-  if is_filled_in(entry.name) and not is_filled_in(entry.description) {
-    @open_roles[kind] = RoleEntry { ..entry, problem: wording.for_role(kind).advice }
-    return :wants_description
+fn add(edit form: Application, target: Target, entry: Entry) {
+  match target {
+    :shareholder_of(company) => {
+      shareholder = Party { name: entry.name, kind: entry.kind }
+      form.structure.add(company, shareholder, stake.with_unit(entry.detail))
+    }
+    :role(kind) => form.appoint(kind, entry.name, entry.detail)
   }
+}
 
-  state.change(it => it.appoint(kind, entry.name, entry.description)) catch refusal {
-    @open_roles[kind] = RoleEntry { ..entry, problem: refusal.advice }
-    return :wants_name
-  }
-
-  :done
+// Shareholders are typed one after another until their company is full, and roles one at a time.
+fn invites_another(target: Target) -> Bool {
+  :shareholder_of(company) = target else return false
+  state.declared.owned.companies.any(it => it.id == company and it.unlisted().is_positive())
 }

@@ -26,6 +26,16 @@ test "a shareholder's entry offers Done while it's blank, and says who has a nam
   expect tab.texts(css(".entry .row button")) == ["Add", "Cancel"]
 }
 
+test "a new company with a person's name isn't said to be that person" {
+  tab = ann_and_top()
+  tab.click("Add a person to Shop")
+  tab.click("Company")
+  tab.type("Company name", "bo wu")
+  expect tab.texts(css(".entry small")) == ["A person in this form already has that name."]
+  tab.click("Cancel")
+  expect tab.is_focused("Add a company to Shop")
+}
+
 test "a role's entry offers Cancel even while it's blank, and says who has a name already" {
   tab = ann_and_top()
   tab.click("People")

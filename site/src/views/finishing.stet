@@ -14,7 +14,7 @@ import ./corrections { Doubt }
 data Chore { words: Text, step: Step = :shareholders, place: Text }
 
 live chores = state.declared.blockers(state.today).filter_map(blocker => chore_for(blocker))
-  + unfinished_entries()
+  + unfinished_shareholders()
   + unfinished_roles()
 
 // A question about two names has no chore, since it's answered right here in the panel.
@@ -35,9 +35,9 @@ fn chore_for(blocker: Blocker) -> Chore? {
 }
 
 // Someone who typed a shareholder and moved on would otherwise sign without them.
-fn unfinished_entries() -> List<Chore> {
+fn unfinished_shareholders() -> List<Chore> {
   state.declared.owned.companies
-    .filter(company => entries.open.get(company.id)?.is_blank() == false)
+    .filter(company => entries.is_half_typed(:shareholder_of(company.id)))
     .map(company => Chore {
       words: "A shareholder of {company.name} is typed in, but not added.",
       place: "new-name-{company.id}",
@@ -45,7 +45,7 @@ fn unfinished_entries() -> List<Chore> {
 }
 
 fn unfinished_roles() -> List<Chore> {
-  RoleKind.all.filter(kind => entries.open_roles.get(kind)?.is_blank() == false).map(kind => Chore {
+  RoleKind.all.filter(kind => entries.is_half_typed(:role(kind))).map(kind => Chore {
     words: wording.for_role(kind).half_typed,
     step: :people,
     place: "new-name-{kind.name}",

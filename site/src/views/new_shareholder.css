@@ -1,6 +1,1 @@
-.entry { display: grid; gap: 0.625rem; padding: 0.75rem; border-radius: 0.5rem; background: var(--desk) }
 .segmented { justify-self: start; align-self: start }
-
-.entry-fields { display: grid; grid-template-columns: minmax(0, 1fr) 7.5rem; gap: 0.5rem }
-.entry-fields label { display: block; margin-bottom: 0.25rem }
-.entry-fields :global(input) { width: 100% }

@@ -1,14 +1,12 @@
 // Naming the people who have a role.
 import avatar { Avatar }
 import icons { Icon }
-import text_search
-import widgets/combobox
-import ../entries { RoleEntry }
-import ../rules/spelling { is_filled_in }
-import ../rules/structure { Refusal, Role, RoleKind }
+import ../entries { Entry }
+import ../rules/structure { Role, RoleKind }
 import ../rules/wording
 import ../state
 import ./corrections { CorrectionDialog, Doubt }
+import ./entry_form { EntryForm, Words }
 
 pub view Roles() {
   listed = state.form.structure
@@ -25,7 +23,7 @@ pub view Roles() {
     <RoleSection kind={:senior_manager} invitation={invitation}>
       "Nobody else qualifies by ownership or control, so we need the details of one senior manager."
     </RoleSection>
-  } else if listed.manager() is not none or entries.open_roles.has(:senior_manager) {
+  } else if listed.manager() is not none or entries.open.has(:role(:senior_manager)) {
     <RoleSection kind={:senior_manager} invitation={none}>
       "Someone qualifies by ownership or control, so no manager is needed. This entry is kept in case that changes, but isn't declared."
     </RoleSection>
@@ -46,11 +44,11 @@ view RoleSection(kind: RoleKind, invitation: Str?, children: view()) {
     for role in state.form.structure.roles if role.kind == kind {
       <RoleRow key={role.person} role={role}/>
     }
-    if entries.open_roles.get(kind) is some(entry) {
+    if entries.open.get(:role(kind)) is some(entry) {
       <RoleForm kind={kind} entry={entry}/>
     } else if invitation is some(words) {
       <div class="row">
-        <button id="add-{kind.name}" class="small" on.click={entries.set_role(kind, RoleEntry {})}>
+        <button id="add-{kind.name}" class="small" on.click={entries.set(:role(kind), Entry {})}>
           <Icon name={icons.plus}/>{words}
         </button>
       </div>
@@ -111,71 +109,24 @@ view RoleRow(role: Role) {
   </div>
 }
 
-view RoleForm(kind: RoleKind, entry: RoleEntry) {
-  live words = wording.for_role(kind)
-  live suggestions =
-    state.form.structure.nominees(kind).filter(name => text_search.contains(name, entry.name))
+view RoleForm(kind: RoleKind, entry: Entry) {
+  live words = Words {
+    title: "New entry in {wording.for_role(kind).title}",
+    detail_label: wording.for_role(kind).label,
+    hint: "It can be a shareholder, or someone new.",
+    close: "Cancel",
+  }
 
-  fn close() {
-    entries.close_role(kind)
+  fn move_focus() {
     has_button = kind == :other_control or state.declared.needs_manager()
     Window.focus(if has_button { "add-{kind.name}" } else { "step-title" })
   }
 
-  fn submit() {
-    match entries.submit_role(kind) {
-      :wants_name => Window.focus("new-name-{kind.name}")
-      :wants_description => Window.focus("new-description-{kind.name}")
-      :done => close()
-    }
-  }
-
-  fn pick(name: Text) {
-    entries.set_role(kind, RoleEntry { ..entry, name })
-    Window.focus("new-description-{kind.name}")
-  }
-
-  <form class="entry" aria-label="New entry in {@words.title}" on.submit={submit()}>
-    <div>
-      <label for="new-name-{kind.name}">"Full name"</label>
-      <combobox.Combobox
-        id="new-name-{kind.name}"
-        autofocus
-        text={entry.name}
-        options={@suggestions}
-        no_options=""
-        on.input={entries.set_role(kind, RoleEntry { ..entry, name: value })}
-        on.pick={pick(value)}
-      >
-        view row(name) { {name} }
-      </combobox.Combobox>
-    </div>
-    <div>
-      <label for="new-description-{kind.name}">{@words.label}</label>
-      <input
-        id="new-description-{kind.name}"
-        autocomplete="off"
-        value={entry.description}
-        on.input={entries.set_role(kind, RoleEntry { ..entry, description: value })}
-      />
-    </div>
-    if entry.problem is some(problem) {
-      <small class="danger" role="alert">{problem}</small>
-    } else if is_filled_in(entry.name) and state.form.structure.find(entry.name) is some(id) {
-      known = state.form.structure.party(id)
-      if known.kind == :person {
-        <small class="primary">
-          "{known.name} is already in the form, and counts as the same person."
-        </small>
-      } else {
-        <small class="danger">{Refusal.not_a_person.advice}</small>
-      }
-    } else {
-      <small class="muted">"It can be a shareholder, or someone new."</small>
-    }
-    <div class="row">
-      <button class="primary small">"Add"</button>
-      <button type="button" class="ghost small" on.click={close()}>"Cancel"</button>
-    </div>
-  </form>
+  <EntryForm
+    target={:role(kind)}
+    entry={entry}
+    words={@words}
+    known_names={state.form.structure.nominees(kind)}
+    on.close={move_focus()}
+  />
 }
