@@ -8,8 +8,8 @@ import ../rules/stake
 import ../rules/structure { Holding, Id, business }
 import ./layers { Edge }
 
-pub type Role = business | company | traded | over | under | unlisted
-pub data Node { role: Role, name: Text, share: Text, has_control_badge: Bool = false }
+pub type NodeKind = business | company | traded | over | under | unlisted
+pub data Node { kind: NodeKind, name: Text, share: Text, has_control_badge: Bool = false }
 
 pub type Tone = stake | in_circle | closes_circle | unlisted
 
@@ -33,7 +33,7 @@ pub fn Content.new(declared: Declaration) -> Content {
   var content = Content {}
   line = declared.threshold
   for company in declared.owned.companies {
-    role: Role = if company.id == business {
+    kind: NodeKind = if company.id == business {
       :business
     } else if company.is_traded() {
       :traded
@@ -42,16 +42,16 @@ pub fn Content.new(declared: Declaration) -> Content {
     }
 
     content.add_party(company.id, Node {
-      role,
+      kind,
       name: company.name,
       share: line.show(company.share),
     })
   }
 
   for person in declared.shareholders() {
-    role: Role = if declared.applies(person, :ownership) { :over } else { :under }
+    kind: NodeKind = if declared.applies(person, :ownership) { :over } else { :under }
     content.add_party(person.id, Node {
-      role,
+      kind,
       name: person.name,
       share: line.show(person.share),
       has_control_badge: declared.controls_by_any_means(person),
@@ -99,7 +99,7 @@ fn Content.add_unlisted(edit self, declared: Declaration, company: Company) {
     weight: share.to_length(),
   })
 
-  @nodes.push(Node { role: :unlisted, name: "Not listed", share: declared.threshold.show(share) })
+  @nodes.push(Node { kind: :unlisted, name: "Not listed", share: declared.threshold.show(share) })
 }
 
 const longest_exact_label = 8

@@ -71,7 +71,7 @@ fn name_of(party: Party) -> Name {
 // A name's words, without capitals, accents or punctuation.
 fn plain_words(name: Str) -> List<Text> {
   var plain = text_search.fold(spelling.visible(name))
-  for mark in ["'", "’"] { plain = plain.replace(mark, "") }
+  for apostrophe in ["'", "’"] { plain = plain.replace(apostrophe, "") }
   unicode
     .split_where(plain, it => not unicode.is_word_char(it))
     .filter(word => not word.is_empty())

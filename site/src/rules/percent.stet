@@ -41,25 +41,25 @@ pub fn or_ratio(part: Fraction) -> Text {
 // A percentage with a fixed number of decimal places. 12.50% has the digits 1250.
 data Rounded { digits: Integer, places: Size }
 
-fn round_beside(share: Fraction, marks: [Fraction]) -> Rounded {
-  claim every mark in marks {
-    result.value().exceeds(mark) == share.exceeds(mark)
-      and mark.exceeds(result.value()) == mark.exceeds(share)
+fn round_beside(share: Fraction, lines: [Fraction]) -> Rounded {
+  claim every line in lines {
+    result.value().exceeds(line) == share.exceeds(line)
+      and line.exceeds(result.value()) == line.exceeds(share)
   }
 
   var places: Size = 2
   loop {
     near = round(share, places)
     shown = near.value()
-    if marks.all(mark => side_of(mark, shown) == side_of(mark, share)) { return near }
+    if lines.all(line => side_of(line, shown) == side_of(line, share)) { return near }
     places += 1
   }
 }
 
 type Side = under | level | over
 
-fn side_of(mark: Fraction, part: Fraction) -> Side {
-  if part.exceeds(mark) { :over } else if mark.exceeds(part) { :under } else { :level }
+fn side_of(line: Fraction, part: Fraction) -> Side {
+  if part.exceeds(line) { :over } else if line.exceeds(part) { :under } else { :level }
 }
 
 fn round(part: Fraction, places: Size) -> Rounded {

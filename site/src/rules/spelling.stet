@@ -1,5 +1,5 @@
-// Text counts as what a reader sees of it. What's pasted often has odd spaces, or marks that don't
-// show.
+// Text counts as what a reader sees of it. What's pasted often has odd spaces, or characters that
+// don't show.
 import unicode
 
 pub fn visible(text: Str) -> Text {
@@ -8,7 +8,8 @@ pub fn visible(text: Str) -> Text {
 
 pub fn is_filled_in(text: Str) -> Bool { not unicode.trim(visible(text)).is_empty() }
 
-// A name keeps its invisible marks, since some scripts need them to join their letters rightly.
+// A name keeps its invisible characters, since some scripts need them to join their letters
+// rightly.
 pub fn tidy(name: Str) -> Text {
   unicode.words(name).filter(word => is_filled_in(word)).join(" ")
 }

@@ -29,8 +29,8 @@ test "a name is the same party with any kind of space" {
 
 test "a name is the same party with anything invisible, anywhere in it" {
   listed = listing(["Zoé Wu, 15, Shop Ltd"])
-  for mark in unseen() {
-    pasted = "_ Z_oe_\u{301} _ Wu_".replace("_", mark)
+  for character in unseen() {
+    pasted = "_ Z_oe_\u{301} _ Wu_".replace("_", character)
     expect listed.find(pasted) == id_of(listed, "Zoé Wu")
   }
 }

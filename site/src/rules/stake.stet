@@ -69,7 +69,7 @@ fn bare_percentage(text: Str) -> Fraction? {
 
 fn hundredths(number: Fraction) -> Fraction { number.times(Fraction(1, 100)) }
 
-// No percentage reaches a thousand, so a comma here can only be a decimal mark.
+// No percentage reaches a thousand, so a comma here can only be a decimal separator.
 fn decimal(text: Str) -> Fraction? {
   pointed = text.replace(",", ".")
   (whole, after_point) = pointed.cut('.')

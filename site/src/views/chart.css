@@ -28,10 +28,10 @@ g, .ribbon { transition: opacity 0.15s }
 .node.is-under rect { fill: color-mix(in srgb, var(--under) 18%, var(--paper)); stroke: var(--under) }
 .node.is-unlisted rect { fill: color-mix(in srgb, var(--gap-fill) 25%, var(--paper)); stroke: var(--gap-ink); stroke-dasharray: 4 3 }
 .node.is-traded > rect { fill: color-mix(in srgb, var(--traded) 12%, var(--paper)); stroke: var(--traded) }
-.node .mark { font-size: 10.5px; font-weight: 700 }
-.node .control-mark > rect { fill: var(--control); stroke: var(--paper) }
-.node .traded-mark > rect { fill: var(--traded); stroke: var(--paper) }
-.node .mark > text { fill: var(--paper) }
+.node .node-badge { font-size: 10.5px; font-weight: 700 }
+.node .control-badge > rect { fill: var(--control); stroke: var(--paper) }
+.node .traded-badge > rect { fill: var(--traded); stroke: var(--paper) }
+.node .node-badge > text { fill: var(--paper) }
 
 .stake-label { font-size: 11.5px; font-weight: 600; pointer-events: none }
 .stake-label rect { fill: var(--paper); stroke: var(--border) }

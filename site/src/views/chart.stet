@@ -75,9 +75,9 @@ pub view Chart() {
 view NodeCard(card: Card) {
   lines = name_lines(card.node.name)
   top = if lines.size == 1 { -5 } else { -12 }
-  is_person = card.node.role is :over | :under
+  is_person = card.node.kind is :over | :under
 
-  <g class="node is-{card.node.role.name}" transform="translate({card.middle.x} {card.middle.y})">
+  <g class="node is-{card.node.kind.name}" transform="translate({card.middle.x} {card.middle.y})">
     <title>{card.node.name}</title>
     <rect
       x={-node_width / 2.0}
@@ -88,16 +88,16 @@ view NodeCard(card: Card) {
     />
     for at, line in lines key at { <text class="node-name" y={top + 13 * at}>{line}</text> }
     <text class="node-share" y={top + 13 * lines.size + 6}>{card.node.share}</text>
-    if card.node.has_control_badge { <Mark class="control-mark" words="Control" width={54}/> }
-    if card.node.role == :traded {
-      <Mark class="traded-mark" words="Publicly traded" width={98}/>
+    if card.node.has_control_badge { <Badge class="control-badge" words="Control" width={54}/> }
+    if card.node.kind == :traded {
+      <Badge class="traded-badge" words="Publicly traded" width={98}/>
     }
   </g>
 }
 
 // A label on a card's top edge.
-view Mark(class: Literal, words: Str, width: Int) {
-  <g class="mark {class}" transform="translate(0 {-node_height / 2.0 - 3.0})">
+view Badge(class: Literal, words: Str, width: Int) {
+  <g class="node-badge {class}" transform="translate(0 {-node_height / 2.0 - 3.0})">
     <rect x={-width / 2} y="-7.5" width={width} height="15" rx="7.5"/>
     <text y="3.5">{words}</text>
   </g>
@@ -120,10 +120,10 @@ fn in_words(chart: Content) -> Text {
   stakes = chart.ties.map(
     tie => "{chart.nodes[tie.owner].name}: {tie.label} of {chart.nodes[tie.company].name}"
   )
-  marks = chart.nodes
+  controllers = chart.nodes
     .filter(node => node.has_control_badge)
     .map(node => "{node.name}: details needed for control")
   traded =
-    chart.nodes.filter(node => node.role == :traded).map(node => "{node.name}: publicly traded")
-  (stakes + traded + marks).join("; ")
+    chart.nodes.filter(node => node.kind == :traded).map(node => "{node.name}: publicly traded")
+  (stakes + traded + controllers).join("; ")
 }

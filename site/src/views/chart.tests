@@ -48,7 +48,7 @@ test "circles are drawn, even a company that owns itself" {
   expect tab.texts(css(".stake-label.is-closes_circle")) == ["100%", "1%"]
 }
 
-test "the chart marks someone who is on the line only if the rule includes it" {
+test "the chart picks out someone who is on the line only if the rule includes it" {
   tab = two_layers()
   set_threshold(tab, "24")
   expect tab.texts(css(".node.is-over .node-name")) == ["Ann Lee"]
@@ -62,10 +62,10 @@ test "a stake that can't be read is drawn as unknown, and its part as not listed
   expect tab.texts(css(".stake-label")) == ["10%", "80%", "25%", "?", "10%", "75%"]
 }
 
-test "the chart marks those whose details are needed for control, owners or not" {
+test "the chart has a badge for those whose details are needed for control, owners or not" {
   tab = open_tab("/")
   expect tab.texts(css(".node.is-over .node-name")) == ["Jonas Berg", "Amara Okafor"]
-  expect tab.texts(css(".node:has(.control-mark) .node-name")) == ["Jonas Berg", "Mei Tanaka"]
+  expect tab.texts(css(".node:has(.control-badge) .node-name")) == ["Jonas Berg", "Mei Tanaka"]
   expect (tab.attribute(css(".chart [role=img]"), "aria-label") else "").ends_with(
     "; Jonas Berg: details needed for control; Mei Tanaka: details needed for control"
   )
@@ -77,7 +77,7 @@ test "the chart marks a publicly traded company, and draws only its listed share
   mark_traded(tab, "Top", "Nasdaq")
   expect tab.texts(css(".node-name")) == ["Shop", "Top", "Ann Lee", "Bo Wu", "Not listed"]
   expect tab.texts(css(".node-share")) == ["100%", "80%", "30%", "24%", "10%"]
-  expect tab.texts(css(".node:has(.traded-mark) text")) == ["Top", "80%", "Publicly traded"]
+  expect tab.texts(css(".node:has(.traded-badge) text")) == ["Top", "80%", "Publicly traded"]
   expect tab.attribute(css(".chart [role=img]"), "aria-label")
     == "Ann Lee: 10% of Shop; Top: 80% of Shop; Ann Lee: 25% of Top; Bo Wu: 30% of Top; "
       + "Not listed: 10% of Shop; Top: publicly traded"

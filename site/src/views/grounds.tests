@@ -125,5 +125,5 @@ test "someone who controls by other means is declared, and is in the chart only 
   ]
   expect tab.texts(css(".node-name")) == ["Shop Ltd", "Bo Wu", "Not listed"]
   expect tab.texts(css(".shares .name")) == ["Bo Wu", "Unexplained"]
-  expect tab.count(css(".control-mark")) == 2 and tab.count(css(".working")) == 1
+  expect tab.count(css(".control-badge")) == 2 and tab.count(css(".working")) == 1
 }

@@ -4,7 +4,7 @@
 .holding.circular strong { color: var(--fault) }
 .effect:not(.danger) { color: var(--muted-foreground) }
 
-.company-mark {
+.company-icon {
   display: grid;
   flex: none;
   place-content: center;

@@ -27,7 +27,7 @@ pub view HoldingRow(holding: Holding) {
       <Avatar name={@name}/>
     } else {
       <button
-        class="plain company-mark"
+        class="plain company-icon"
         aria-label="Go to the shareholders of {@name}"
         on.click={Window.focus("company-{holding.owner}")}
       >

@@ -7,8 +7,8 @@
 .is-unexplained { background: var(--hatching) }
 .bar, .swatch { print-color-adjust: exact }
 
-.control-mark { background: color-mix(in srgb, var(--control) 14%, var(--paper)); color: var(--control) }
-.traded-mark { background: color-mix(in srgb, var(--traded) 14%, var(--paper)); color: var(--traded) }
+.control-badge { background: color-mix(in srgb, var(--control) 14%, var(--paper)); color: var(--control) }
+.traded-badge { background: color-mix(in srgb, var(--traded) 14%, var(--paper)); color: var(--traded) }
 .swatch { display: inline-block; width: 0.7rem; height: 0.7rem; border-radius: 0.2rem }
 .owner { display: flex; flex-wrap: wrap; align-items: center; gap: 0 0.5rem }
 .name, .ratio { overflow-wrap: anywhere }

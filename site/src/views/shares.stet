@@ -9,36 +9,29 @@ import ../rules/percent
 import ../rules/wording
 import ../state
 
-type Standing = over | under | traded | unexplained
-Standing is fields.Fields
+type SliceKind = over | under | traded | unexplained
+SliceKind is fields.Fields
 
 data Slice {
   key id: Text,
   name: Text,
   share: Text,
   ratio: Text,
-  standing: Standing,
+  kind: SliceKind,
   length: F64,
   has_control_badge: Bool = false,
 }
 
 Slice is fields.Fields
 
-fn slice(id: Text, name: Text, share: Fraction, standing: Standing) -> Slice {
+fn slice(id: Text, name: Text, share: Fraction, kind: SliceKind) -> Slice {
   shown = state.declared.threshold.show(share)
-  Slice {
-    id,
-    name,
-    share: shown,
-    ratio: percent.as_ratio(share),
-    standing,
-    length: share.to_length(),
-  }
+  Slice { id, name, share: shown, ratio: percent.as_ratio(share), kind, length: share.to_length() }
 }
 
-fn slice_of(person: Person, standing: Standing) -> Slice {
+fn slice_of(person: Person, kind: SliceKind) -> Slice {
   Slice {
-    ..slice("{person.id}", person.name, person.share, standing),
+    ..slice("{person.id}", person.name, person.share, kind),
     has_control_badge: state.declared.controls_by_any_means(person),
   }
 }
@@ -60,7 +53,7 @@ pub view Shares() {
   <div class="bar" aria-hidden="true">
     for part in @slices if part.length > 0.0 {
       <div
-        class="is-{part.standing.name}"
+        class="is-{part.kind.name}"
         title="{part.name}, {part.share}"
         style.width="{(part.length * 100.0).round_to(2)}%"
       ></div>
@@ -88,11 +81,11 @@ pub view Shares() {
 view Cell(row: Slice, field: Text) {
   match field {
     "name" => <span class="owner">
-      <span class="swatch is-{row.standing.name}"></span>
+      <span class="swatch is-{row.kind.name}"></span>
       <span class="name">{row.name}</span>
-      if row.standing == :over { <span class="badge primary">"Beneficial owner"</span> }
-      if row.standing == :traded { <span class="badge traded-mark">"Publicly traded"</span> }
-      if row.has_control_badge { <span class="badge control-mark">"Control"</span> }
+      if row.kind == :over { <span class="badge primary">"Beneficial owner"</span> }
+      if row.kind == :traded { <span class="badge traded-badge">"Publicly traded"</span> }
+      if row.has_control_badge { <span class="badge control-badge">"Control"</span> }
     </span>
     "ratio" => <Ratio text={row.ratio}/>
     else => <strong class="share">{row.share}</strong>

@@ -12,8 +12,8 @@ test "each person is listed once with their sum, and then what's unexplained" {
   expect tab.texts(css(".shares .name")) == ["Ann Lee", "Bo Wu", "Unexplained"]
   expect tab.texts(css(".shares .share")) == ["30%", "24%", "46%"]
   expect tab.texts(css(".shares .ratio")) == ["3/10", "6/25", "23/50"]
-  for (standing, width) in [("over", "30"), ("under", "24"), ("unexplained", "46")] {
-    expect (tab.attribute(css(".bar .is-{standing}"), "style") else "").contains(width)
+  for (kind, width) in [("over", "30"), ("under", "24"), ("unexplained", "46")] {
+    expect (tab.attribute(css(".bar .is-{kind}"), "style") else "").contains(width)
   }
 }
 
@@ -51,12 +51,12 @@ test "shares are called provisional while there's a circle" {
   expect tab.has_text(css(".provisional"), "provisional. Circular ownership: Alder Holdings owns")
 }
 
-test "the table marks those whose details are needed for control, owners or not" {
+test "the table has a badge for those whose details are needed for control, owners or not" {
   tab = open_tab("/")
   expect owning_enough(tab) == ["Jonas Berg", "Amara Okafor"]
-  expect tab.texts(css(".owner:has(.control-mark) .name")) == ["Jonas Berg", "Mei Tanaka"]
+  expect tab.texts(css(".owner:has(.control-badge) .name")) == ["Jonas Berg", "Mei Tanaka"]
   tab.type("Threshold in whole percent", "30")
-  expect tab.texts(css(".owner:has(.control-mark) .name")) == ["Jonas Berg"]
+  expect tab.texts(css(".owner:has(.control-badge) .name")) == ["Jonas Berg"]
 }
 
 test "a publicly traded company has its own part, after the people, and is no beneficial owner" {

@@ -12,7 +12,7 @@ test "a first visit shows an example, which gives way without a question" {
   expect not tab.is_visible("Start your own")
 }
 
-test "an example is still marked as one after a change, but its lesson goes" {
+test "an example is still called one after a change, but its lesson goes" {
   tab = open_tab("/")
   expect tab.has_text(css(".banner"), "Amara holds only 10%")
   tab.click("Remove Amara Okafor from Harbor Coffee Ltd")
