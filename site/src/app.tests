@@ -1,8 +1,9 @@
-import json
 import test_tabs { css, open_tab, wait }
 import ./rules/application { Application }
 import ./rules/listing { listing }
-import ./steps { add_company, mark_traded, name_controller, open_people, ready_to_sign }
+import ./steps {
+  add_company, mark_traded, name_controller, open_form, open_people, open_saved, ready_to_sign,
+}
 
 with test_tabs
 
@@ -30,11 +31,7 @@ test "a large group is shown and printed in full" {
     for person in 0..3 { lines.push("Person {company}x{person}, 1/5, C{company} Ltd") }
   }
 
-  tab = open_tab("/")
-  tab.store(:local, "application", json.encode(Application {
-    structure: listing(lines.map(line => line[..])),
-  }))
-
+  tab = open_form(Application { structure: listing(lines.map(line => line[..])) })
   tab.click("Declaration")
   tab.set_printing(true)
   shares = tab.texts(css(".shares .share"))
@@ -73,9 +70,7 @@ test "a chart that's zoomed in is still printed whole" {
 }
 
 test "saved text that can't be read doesn't break the page" {
-  tab = open_tab("/")
-  tab.store(:local, "application", "nonsense")
-  tab.reload()
+  tab = open_saved("nonsense")
   expect tab.is_visible("The form that was saved here couldn't be read.")
   expect tab.is_visible("Start your own")
 }
@@ -88,18 +83,14 @@ test "clicking and typing at random breaks nothing" {
 }
 
 test "a form that was saved with one person in two spellings is kept, and they can be combined" {
-  tab = open_tab("/")
-  tab.store(
-    :local,
-    "application",
+  tab = open_saved(
     [
       `{"structure":{"parties":[[0,{"name":"Shop","kind":"company"}],`,
       `[1,{"name":"Bo Wu","kind":"person"}],[2,{"name":"Bo\u2009Wu","kind":"person"}]],`,
       `"holdings":[{"id":1,"company":0,"owner":1,"stake":"15%"},`,
       `{"id":2,"company":0,"owner":2,"stake":"20%"}],"next_id":3}}`,
-    ].join(""),
+    ].join("")
   )
-  tab.reload()
   expect tab.has_text(css(".doubt"), "Wu* the same person?")
   tab.click("Yes, add up their shares")
   tab.reload()

@@ -1,10 +1,10 @@
 // A browser lays out a right-to-left name together with whatever follows it, up to the next Latin
 // letter, unless the name is in a <bdi>.
-import json
-import test_tabs { css, open_tab }
+import test_tabs { css }
 import ./rules/application { Application }
 import ./rules/listing { company, id_of, listing }
 import ./navigation { Step }
+import ./steps { open_form }
 
 with test_tabs
 
@@ -47,12 +47,7 @@ test "no line of any step lets a right-to-left name move a figure or another nam
   var with_controller = copy with_manager
   with_controller.appoint(:other_control, "ر", "ב")
 
-  tab = open_tab("/")
-  tab.store(
-    :local,
-    "application",
-    json.encode(each(form, Application { ..form, line: "100%" }, with_manager, with_controller)),
-  )
+  tab = open_form(each(form, Application { ..form, line: "100%" }, with_manager, with_controller))
   var lines = List<Text>()
   for step in Step.all {
     tab.click(step.title)

@@ -1,26 +1,28 @@
-// Forms that were signed and saved by earlier releases. Unless a test says otherwise, owning enough
-// was then the only ground.
+// Forms that were signed and saved by earlier releases.
 import json
-import test_tabs { BrowserTab, css, open_tab }
+import test_tabs { BrowserTab, css }
 import ./rules/listing {
   ann_behind_a_bank, five_equals, id_of, listing, marked, meridian, two_smiths,
 }
 import ./rules/structure { Structure }
+import ./steps { download, open_saved, sign }
 
 with test_tabs
+
+// At first, owning enough was the only ground. A later release had them all, but didn't count the
+// holdings in a marked company.
+type Release = owners_only | all_grounds
 
 // The text is written out here, so that it has none of the fields that were added since.
 fn open_signed_earlier(
   listed: Structure,
   with_details: [Str],
-  has_roles: Bool = false,
+  release: Release,
+  told_apart: Str = "[]",
 ) -> BrowserTab {
   given = `{"born":"1960-03-09","nationality":"Irish","address":"1 Quay Street","is_politically_exposed":false}`
   details = with_details.map(name => "[{id_of(listed, name)},{given}]").join(",")
-  tab = open_tab("/")
-  tab.store(
-    :local,
-    "application",
+  tab = open_saved(
     [
       `{"number":1,"structure":{"parties":` + json.encode(listed.parties),
       `,"holdings":` + json.encode(listed.holdings) + `,"next_id":50`,
@@ -29,12 +31,11 @@ fn open_signed_earlier(
       } else {
         `,"exchanges":` + json.encode(listed.exchanges)
       },
-      if has_roles { `,"roles":[]},"is_signed_for_all_grounds":true,` } else { "}," },
-      `"line":"25%","rule":"more_than","details":[` + details + `],"told_apart":[],`,
-      `"note_on_unexplained":"","signer":"Cy Diaz","signed_on":"2027-01-04"}`,
-    ].join(""),
+      if release == :all_grounds { `,"roles":[]},"is_signed_for_all_grounds":true,` } else { "}," },
+      `"line":"25%","rule":"more_than","details":[` + details + `],"told_apart":` + told_apart,
+      `,"note_on_unexplained":"","signer":"Cy Diaz","signed_on":"2027-01-04"}`,
+    ].join("")
   )
-  tab.reload()
   tab.click("Declaration")
   tab
 }
@@ -45,32 +46,32 @@ fn is_draft(tab: BrowserTab) -> Bool {
 
 test "one that now needs more details is a draft, with all its entries" {
   set_time_limit(120s)
-  tab = open_signed_earlier(meridian(), [])
+  tab = open_signed_earlier(meridian(), [], :owners_only)
   expect is_draft(tab) and tab.count(css(".register bdi")) == 5 + 9
   expect tab.texts(css(".chore")) == ["The details of Viktor Orlov aren't complete."]
 }
 
 test "one that has those details already is a draft too, until it's signed again" {
   set_time_limit(120s)
-  tab = open_signed_earlier(meridian(), ["Viktor Orlov"])
+  tab = open_signed_earlier(meridian(), ["Viktor Orlov"], :owners_only)
   expect is_draft(tab)
-  tab.click("Sign and finish")
+  sign(tab)
   tab.click("Undo")
   expect is_draft(tab)
-  tab.click("Sign and finish")
+  sign(tab)
   tab.reload()
   expect tab.is_visible("Signed on Mar 1, 2027") and tab.is_visible("Download as JSON")
 }
 
 test "one that declares the same people as before is still finished" {
   set_time_limit(120s)
-  tab = open_signed_earlier(listing(["Ann Lee, 100, Shop Ltd"]), ["Ann Lee"])
+  tab = open_signed_earlier(listing(["Ann Lee, 100, Shop Ltd"]), ["Ann Lee"], :owners_only)
   expect tab.is_visible("Signed on Jan 4, 2027") and tab.is_visible("Download as JSON")
 }
 
 test "one with nobody's details is a draft that needs a manager" {
   set_time_limit(120s)
-  tab = open_signed_earlier(five_equals(), [])
+  tab = open_signed_earlier(five_equals(), [], :owners_only)
   expect is_draft(tab)
   expect tab.texts(css(".chore")) == ["Nobody else qualifies, so name a senior manager."]
 }
@@ -78,18 +79,17 @@ test "one with nobody's details is a draft that needs a manager" {
 test "one from before there were marks has none, and is still finished" {
   set_time_limit(120s)
   listed = listing(["Ann Lee, 60, Shop Ltd", "Big Bank Ltd, 40, Shop Ltd"])
-  tab = open_signed_earlier(listed, ["Ann Lee"], has_roles: each(true, false))
+  tab = open_signed_earlier(listed, ["Ann Lee"], each(Release.all_grounds, Release.owners_only))
   expect tab.is_visible("Signed on Jan 4, 2027") and tab.is_visible("Unexplained: 40%")
-  tab.click("Download as JSON")
-  expect tab.downloads()[0].text().contains(`"publicly_traded": []`)
+  expect download(tab).contains(`"publicly_traded":[]`)
 }
 
 test "one that ignored the holdings behind a mark is a draft that counts them, until it's signed again" {
   set_time_limit(120s)
   listed = marked(ann_behind_a_bank(), ["Bank Ltd"])
-  tab = open_signed_earlier(listed, ["Ann Lee", "Bo Wu"], has_roles: true)
+  tab = open_signed_earlier(listed, ["Ann Lee", "Bo Wu"], :all_grounds)
   expect is_draft(tab) and tab.texts(css(".shares .share")) == ["50%", "38%", "12%", "0%"]
-  tab.click("Sign and finish")
+  sign(tab)
   tab.reload()
   expect tab.is_visible("Signed on Mar 1, 2027") and tab.is_visible("Download as JSON")
 }
@@ -97,16 +97,37 @@ test "one that ignored the holdings behind a mark is a draft that counts them, u
 test "one whose marked company lists nobody is still finished" {
   set_time_limit(120s)
   listed = marked(listing(["Ann Lee, 60, Shop Ltd", "Bank Ltd, 40, Shop Ltd"]), ["Bank Ltd"])
-  tab = open_signed_earlier(listed, ["Ann Lee"], has_roles: true)
+  tab = open_signed_earlier(listed, ["Ann Lee"], :all_grounds)
   expect tab.is_visible("Signed on Jan 4, 2027") and tab.is_visible("Download as JSON")
 }
 
 test "one with two names that are now asked about is a draft, even once that's answered" {
   set_time_limit(120s)
-  tab = open_signed_earlier(two_smiths(), ["Cy Diaz"], has_roles: true)
+  tab = open_signed_earlier(two_smiths(), ["Cy Diaz"], :all_grounds)
   expect is_draft(tab)
   tab.click("No, they're different")
   expect is_draft(tab) and tab.is_enabled("Sign and finish")
+}
+
+// Al has 60%, so the form needs no manager.
+fn two_wus() -> Structure {
+  listing(["Bo Wu, 24%, Shop Ltd", "B. Wu, 5%, Shop Ltd", "Al, 60%, Shop Ltd"])
+}
+
+test "a form that was signed with a question unanswered is a draft, and has to be signed again" {
+  set_time_limit(120s)
+  tab = open_signed_earlier(two_wus(), ["Al"], :owners_only)
+  expect is_draft(tab)
+  expect tab.texts(css(".register li")) == ["Shop Ltd: Bo Wu (24%), B. Wu (5%), Al (60%)"]
+  tab.click("No, they're different")
+  expect is_draft(tab)
+  sign(tab)
+  expect tab.is_visible("Signed on Mar 1, 2027")
+}
+
+test "a form that was signed with its question answered is still finished" {
+  tab = open_signed_earlier(two_wus(), ["Al"], :owners_only, told_apart: "[[1,2]]")
+  expect tab.is_visible("Signed on Jan 4, 2027") and tab.is_visible("Download as JSON")
 }
 
 // This is just as the page saved it, in the first release that counted every holding.
@@ -124,9 +145,7 @@ const signed_for_everything = [
 ].join("")
 
 test "a form that was signed for a controller behind a mark is still finished" {
-  tab = open_tab("/")
-  tab.store(:local, "application", signed_for_everything)
-  tab.reload()
+  tab = open_saved(signed_for_everything)
   expect tab.is_visible("The declaration is finished")
   expect tab.texts(css(".shares .name")) == ["Cy Diaz", "Ann Lee", "Bank", "Unexplained"]
   expect tab.texts(css(".shares .share")) == ["60%", "24%", "16%", "0%"]

@@ -3,7 +3,7 @@ import test_tabs { BrowserTab, css }
 import ./rules/listing { ann_behind_a_bank, company, id_of, listing, meridian }
 import ./rules/structure { Structure }
 import ./steps {
-  add_manager_with_details, add_person, fill_in, mark_traded, open_people, sign_and_download,
+  add_manager_with_details, add_person, fill_in, mark_traded, open_people, sign, sign_and_download,
 }
 
 with test_tabs
@@ -45,7 +45,7 @@ test "a signed mark outlasts a reload, and removing it makes a draft until that'
   set_time_limit(120s)
   tab = open_marked(meridian(), [("Big Bank Ltd", "London Stock Exchange")])
   fill_in(tab, "Viktor Orlov")
-  _ = sign_and_download(tab)
+  sign(tab)
   tab.reload()
   expect tab.texts(css(".stamp")) == ["Signed"] and tab.count(css(".publicly-traded li")) == 1
   expect tab.texts(css(".node.is-unlisted .node-share")) == ["8%"]

@@ -1,6 +1,6 @@
 // What a person does on the page, for the page tests.
 import json
-import test_tabs { BrowserTab, css, open_tab }
+import test_tabs { BrowserTab, css, open_blank_tab, open_tab }
 import ./rules/application { Application }
 import ./rules/structure { Structure }
 
@@ -12,10 +12,19 @@ pub fn start_form() -> BrowserTab {
   tab
 }
 
+// Opens the page in a browser that has this text saved as its form.
+pub fn open_saved(text: Str) -> BrowserTab {
+  tab = open_blank_tab()
+  tab.store(:local, "application", text)
+  tab.visit("/")
+  tab
+}
+
+pub fn open_form(form: Application) -> BrowserTab { open_saved(json.encode(form)) }
+
 // Opens the People step of a form that has these shareholders, and the signer's name.
 pub fn open_people(listed: Structure) -> BrowserTab {
-  tab = open_tab("/")
-  tab.store(:local, "application", json.encode(Application { structure: listed, signer: "Al" }))
+  tab = open_form(Application { structure: listed, signer: "Al" })
   tab.click("People")
   tab
 }
@@ -97,19 +106,31 @@ pub fn fill_in(tab: BrowserTab, name: Str) {
   tab.click(css("[aria-label='Details of {name}'] label", text: "No"))
 }
 
-// Returns the download, with no space between its parts.
-pub fn sign_and_download(tab: BrowserTab) -> Text {
+pub fn name_signer(tab: BrowserTab, name: Str) {
+  tab.click("Declaration")
+  tab.type("Your full name", name)
+}
+
+pub fn sign(tab: BrowserTab) {
   tab.click("Declaration")
   tab.click("Sign and finish")
+}
+
+// Returns the download, with no space between its parts.
+pub fn download(tab: BrowserTab) -> Text {
   tab.click("Download as JSON")
   file = tab.downloads().last() else panic("it was just downloaded")
   file.text().lines().map(line => line.trim().replace(`": `, `":`)).join("")
 }
 
+pub fn sign_and_download(tab: BrowserTab) -> Text {
+  sign(tab)
+  download(tab)
+}
+
 pub fn ready_to_sign() -> BrowserTab {
   tab = two_layers()
   fill_in_ann(tab)
-  tab.click("Declaration")
-  tab.type("Your full name", "A. Lee")
+  name_signer(tab, "A. Lee")
   tab
 }

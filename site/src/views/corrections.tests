@@ -2,8 +2,8 @@ import json
 import test_tabs { BrowserTab, css, open_tab }
 import ../rules/listing { listing, two_smiths }
 import ../steps {
-  add_company, add_manager_with_details, add_person, fill_in, open_example, open_people, start_form,
-  two_layers,
+  add_company, add_manager_with_details, add_person, fill_in, name_signer, open_example,
+  open_people, sign, sign_and_download, start_form, two_layers,
 }
 
 with test_tabs
@@ -116,8 +116,7 @@ fn split_person() -> BrowserTab {
   add_person(tab, "Bo Wu", "24", "Shop")
   add_person(tab, "B. Wu", "5", "Shop")
   add_manager_with_details(tab)
-  tab.click("Declaration")
-  tab.type("Your full name", "Cy Diaz")
+  name_signer(tab, "Cy Diaz")
   tab
 }
 
@@ -136,49 +135,8 @@ test "a question about two people blocks finishing, and either answer settles it
 
   tab.click("Undo")
   tab.click("No, they're different")
-  tab.click("Sign and finish")
+  sign(tab)
   expect tab.is_visible("The declaration is finished")
-}
-
-// The same two, as they were signed for by a release in which a question didn't block that. Al has
-// 60% and has given his details, so the form needs no manager.
-fn open_signed_earlier(told_apart: Str) -> BrowserTab {
-  tab = open_tab("/")
-  tab.store(
-    :local,
-    "application",
-    [
-      `{"number":1,"structure":{"parties":[[0,{"name":"Shop","kind":"company"}],`,
-      `[1,{"name":"Bo Wu","kind":"person"}],[2,{"name":"B. Wu","kind":"person"}],`,
-      `[3,{"name":"Al","kind":"person"}]],`,
-      `"holdings":[{"id":1,"company":0,"owner":1,"stake":"24%"},`,
-      `{"id":2,"company":0,"owner":2,"stake":"5%"},`,
-      `{"id":3,"company":0,"owner":3,"stake":"60%"}],"next_id":4},`,
-      `"line":"25%","rule":"more_than","details":[[3,{"born":"1960-03-09",`,
-      `"nationality":"Irish","address":"Quay","is_politically_exposed":false}]],"told_apart":`,
-      told_apart,
-      `,"note_on_unexplained":"","signer":"Cy Diaz","signed_on":"2027-01-04"}`,
-    ].join(""),
-  )
-  tab.reload()
-  tab.click("Declaration")
-  tab
-}
-
-test "a form that was signed with a question unanswered is a draft, and has to be signed again" {
-  set_time_limit(120s)
-  tab = open_signed_earlier("[]")
-  expect tab.texts(css(".stamp")) == ["Draft"] and not tab.is_visible("Download as JSON")
-  expect tab.texts(css(".register li")) == ["Shop: Bo Wu (24%), B. Wu (5%), Al (60%)"]
-  tab.click("No, they're different")
-  expect tab.texts(css(".stamp")) == ["Draft"]
-  tab.click("Sign and finish")
-  expect tab.is_visible("Signed on Mar 1, 2027")
-}
-
-test "a form that was signed with its question answered is still finished" {
-  tab = open_signed_earlier("[[1,2]]")
-  expect tab.is_visible("Signed on Jan 4, 2027") and tab.is_visible("Download as JSON")
 }
 
 test "the declaration, its printout and the download name two who were told apart" {
@@ -186,9 +144,7 @@ test "the declaration, its printout and the download name two who were told apar
   tab = split_person()
   expect not tab.is_visible("Similar names")
   tab.click("No, they're different")
-  tab.click("Sign and finish")
-  tab.click("Download as JSON")
-  pair = json.parse(tab.downloads()[0].text()).at("declared_different").item(0)
+  pair = json.parse(sign_and_download(tab)).at("declared_different").item(0)
   expect pair.at("first").text() == "Bo Wu" and pair.at("second").text() == "B. Wu"
 
   tab.set_printing(true)
@@ -210,11 +166,8 @@ test "a pair isn't mentioned once one of them is removed, or their names are no 
     tab.click("Save")
   }
 
-  tab.click("Declaration")
-  tab.click("Sign and finish")
-  tab.click("Download as JSON")
+  expect sign_and_download(tab).contains(`"declared_different":[]`)
   expect not tab.is_visible("Similar names")
-  expect tab.downloads()[0].text().contains(`"declared_different": []`)
 }
 
 // "Top Ltd" has 30% directly, and "Top Ltd." has 40% × 70% = 28%. Ann holds half of the first.
@@ -225,8 +178,7 @@ fn split_company() -> BrowserTab {
   add_company(tab, "Top Ltd.", "40", "Mid")
   add_person(tab, "Ann Lee", "50", "Top Ltd")
   add_manager_with_details(tab)
-  tab.click("Declaration")
-  tab.type("Your full name", "Cy Diaz")
+  name_signer(tab, "Cy Diaz")
   tab
 }
 
@@ -252,7 +204,7 @@ test "a question about two companies blocks finishing, and either answer settles
 
   tab.click("Undo")
   tab.click("No, they're different")
-  tab.click("Sign and finish")
+  sign(tab)
   expect tab.texts(css(".stamp")) == ["Signed"]
   expect tab.texts(css(".shares .share")) == ["15%", "85%"]
   expect tab.texts(css(".told-apart li"))
@@ -267,8 +219,7 @@ test "a stray full stop doesn't hide a circle through the business" {
   expect tab.is_visible("Are Shop and Shop. the same company?")
   tab.click("Yes, add up their shares")
   expect tab.value("Name of the business") == "Shop"
-  tab.click("Declaration")
-  tab.type("Your full name", "Cy Diaz")
+  name_signer(tab, "Cy Diaz")
   expect tab.texts(css(".chore")) == [
     "Circular ownership: Shop owns part of Top, which owns part of Shop.",
     "Nobody else qualifies, so name a senior manager.",

@@ -1,10 +1,9 @@
-import json
 import test_tabs { css, open_tab }
 import ../rules/application { Application }
 import ../rules/listing { listing }
 import ../steps {
-  add_company, add_person, fill_in, fill_in_ann, mark_traded, open_example, open_people,
-  set_threshold, start_form, two_layers,
+  add_company, add_person, fill_in, fill_in_ann, mark_traded, name_signer, open_example, open_form,
+  open_people, set_threshold, sign, start_form, two_layers,
 }
 
 with test_tabs
@@ -90,8 +89,7 @@ test "each cause of an unexplained share is given, and no other" {
   if own > 0 { lines.push(own_line) }
   if listed > 0 { lines.push(listed_line) }
 
-  tab = open_tab("/")
-  tab.store(:local, "application", json.encode(Application { structure: listing(lines) }))
+  tab = open_form(Application { structure: listing(lines) })
   tab.click("Declaration")
   [sentence] = tab.texts(css(".unexplained li")) else panic("there's one company")
   expect sentence.contains("circle") == (own > 0)
@@ -105,8 +103,7 @@ test "it warns that a small gap could hide whoever controls the business, unless
     "Cy Diaz, 40, Top Ltd", "Cy Diaz, 40, Mid Ltd",
   ]))
   fill_in(tab, "Cy Diaz")
-  tab.click("Declaration")
-  tab.click("Sign and finish")
+  sign(tab)
   tab.set_printing(true)
   expect tab.texts(css(".stamp, .unexplained :is(h3, p)")) == [
     "Signed",
@@ -131,8 +128,7 @@ test "it names each shareholder whom the unlisted shares would give control" {
   lines: List<Str> = ["Cy Diaz, 70, Shop Ltd", "Top Ltd, 30, Shop Ltd", "Ann Lee, 45, Top Ltd"]
   tab = open_people(listing(lines + others.split(';').list()))
   fill_in(tab, "Cy Diaz")
-  tab.click("Declaration")
-  tab.click("Sign and finish")
+  sign(tab)
   tab.set_printing(true)
   expect tab.texts(css(".stamp, .unexplained :is(h3, p)")) == [
     "Signed",
@@ -149,9 +145,8 @@ test "the warning about owning comes before the one about control" {
   for name in ["Ann Lee", "Bo Wu"] { add_person(tab, name, "45", "Top") }
   tab.click("People")
   fill_in(tab, "Cy Diaz")
-  tab.click("Declaration")
-  tab.type("Your full name", "Al")
-  tab.click("Sign and finish")
+  name_signer(tab, "Al")
+  sign(tab)
   expect tab.texts(css(".stamp, .unexplained :is(h3, p)")) == [
     "Signed",
     "Unexplained: 3%",

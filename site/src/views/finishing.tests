@@ -1,8 +1,8 @@
 import json
 import test_tabs { BrowserTab, css, open_tab, wait }
 import ../steps {
-  add_company, add_manager_with_details, add_person, fill_in_ann, ready_to_sign, set_threshold,
-  start_form, two_layers,
+  add_company, add_manager_with_details, add_person, fill_in_ann, name_signer, ready_to_sign,
+  set_threshold, sign, sign_and_download, start_form, two_layers,
 }
 
 with test_tabs
@@ -10,7 +10,7 @@ with test_tabs
 test "a signature outlasts a reload, but not a change" {
   set_time_limit(120s)
   tab = ready_to_sign()
-  tab.click("Sign and finish")
+  sign(tab)
   tab.reload()
   expect tab.is_visible("The declaration is finished")
     and tab.texts(css(".signature")) == ["A. Lee"]
@@ -28,7 +28,7 @@ test "a signature outlasts a reload, but not a change" {
 test "each kind of change takes away the signature" {
   set_time_limit(120s)
   tab = ready_to_sign()
-  tab.click("Sign and finish")
+  sign(tab)
   for kind in Change.all {
     tab.click("Shareholders")
     make_change(tab, kind)
@@ -128,7 +128,7 @@ test "a signature has the day of signing, however long the page is open" {
   set_time_limit(120s)
   tab = ready_to_sign()  // A test's clock starts on March 1.
   wait(24h)
-  tab.click("Sign and finish")
+  sign(tab)
   wait(24h)
   expect tab.is_visible("Signed on Mar 2, 2027") and tab.is_visible(css(".stamp", text: "Signed"))
 }
@@ -143,7 +143,7 @@ test "a form with no shareholders can't be finished" {
 test "a saved signature doesn't count once a circle is written into the storage" {
   set_time_limit(120s)
   tab = ready_to_sign()
-  tab.click("Sign and finish")
+  sign(tab)
   saved = tab.stored(:local, "application") else panic("it's saved")
   tab.store(:local, "application", saved.replace(`"company":2,"owner":4`, `"company":2,"owner":0`))
   expect tab.texts(css(".signature")) == ["Not signed yet"]
@@ -154,10 +154,7 @@ test "a saved signature doesn't count once a circle is written into the storage"
 test "the download has exact shares, and details only for those who own enough" {
   set_time_limit(120s)
   tab = ready_to_sign()
-  tab.click("Sign and finish")
-  tab.click("Download as JSON")
-  text = tab.downloads()[0].text()
-  sent = json.parse(text)
+  sent = json.parse(sign_and_download(tab))
   names = ["business", "signed_by", "threshold", "threshold_rule", "unexplained"]
   expect names.map(name => "{sent.at(name).text()}")
     == ["Shop", "A. Lee", "1/4", "more_than", "23/50"]
@@ -174,7 +171,7 @@ test "the download has exact shares, and details only for those who own enough" 
 test "a printout has the declaration without the controls" {
   set_time_limit(120s)
   tab = ready_to_sign()
-  tab.click("Sign and finish")
+  sign(tab)
   expect tab.is_visible("Print or save as PDF") and tab.is_visible("New form")
   tab.set_printing(true)
   expect tab.is_visible("1 Quay Street")
@@ -189,10 +186,7 @@ test "the download follows the threshold, and leaves out details that are no lon
   set_threshold(tab, "1/3")
   add_manager_with_details(tab)
   tab.type("Home address of Flo Ito", "2 Mill Lane")
-  tab.click("Declaration")
-  tab.click("Sign and finish")
-  tab.click("Download as JSON")
-  text = tab.downloads()[0].text()
+  text = sign_and_download(tab)
   sent = json.parse(text)
   expect sent.at("threshold").text() == "1/3" and sent.at("threshold_rule").text() == "at_least"
   expect not text.contains("Quay")
@@ -205,14 +199,14 @@ test "a signature just after midnight has the new day" {
   tab.reload()
   tab.click("Declaration")
   wait(20s)
-  tab.click("Sign and finish")
+  sign(tab)
   expect tab.is_visible("Signed on Mar 2, 2027")
 }
 
 test "Undo after signing takes back just the signature" {
   set_time_limit(120s)
   tab = ready_to_sign()
-  tab.click("Sign and finish")
+  sign(tab)
   tab.click("Undo")
   expect tab.texts(css(".signature")) == ["Not signed yet"]
   expect tab.value("Your full name") == "A. Lee"
@@ -224,11 +218,8 @@ test "the download has the holdings of a business that's wholly owned" {
   add_company(tab, "Top", "100", "Shop")
   add_person(tab, "Ann Lee", "100", "Top")
   fill_in_ann(tab)
-  tab.click("Declaration")
-  tab.type("Your full name", "A. Lee")
-  tab.click("Sign and finish")
-  tab.click("Download as JSON")
-  expect json.parse(tab.downloads()[0].text()).at("holdings").json()
+  name_signer(tab, "A. Lee")
+  expect json.parse(sign_and_download(tab)).at("holdings").json()
     == [
       `[{"owner":"Top","stake":"1","company":"Shop"},`,
       `{"owner":"Ann Lee","stake":"1","company":"Top"}]`,

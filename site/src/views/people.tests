@@ -1,8 +1,8 @@
 import test_tabs { BrowserTab, css, open_tab, wait }
 import ../rules/listing { listing }
 import ../steps {
-  add_manager_with_details, add_person, fill_in_ann, open_people, set_threshold, start_form,
-  two_layers,
+  add_manager_with_details, add_person, fill_in_ann, name_signer, open_people, set_threshold,
+  sign_and_download, start_form, two_layers,
 }
 
 with test_tabs
@@ -69,18 +69,10 @@ test "those over 25% whom the threshold leaves out are named, on paper and in th
   expect tab.texts(css(".left-out li")) == named and tab.count(css(".person")) == 0
 
   add_manager_with_details(tab)
-  tab.click("Declaration")
-  tab.type("Your full name", "A. Lee")
-  tab.click("Sign and finish")
-  tab.click("Download as JSON")
-  expect tab.downloads()[0]
-    .text()
-    .words()
-    .list()
-    .join("")
-    .contains(
-      `"left_out_by_threshold":[{"name":"CyDiaz","share":"1/3"},{"name":"AnnLee","share":"3/10"}]`
-    )
+  name_signer(tab, "A. Lee")
+  expect sign_and_download(tab).contains(
+    `"left_out_by_threshold":[{"name":"Cy Diaz","share":"1/3"},{"name":"Ann Lee","share":"3/10"}]`
+  )
 
   tab.set_printing(true)
   expect tab.is_visible(css(".left-out")) and tab.texts(css(".left-out li")) == named

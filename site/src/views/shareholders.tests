@@ -1,5 +1,5 @@
 import test_tabs { css, open_tab, role }
-import ../steps { add_company, add_person, start_form, two_layers }
+import ../steps { add_company, start_form, two_layers }
 
 with test_tabs
 

@@ -1,5 +1,5 @@
 import test_tabs { BrowserTab, css, open_tab }
-import ../steps { add_company, add_person, fill_in_ann, mark_traded, start_form }
+import ../steps { add_company, add_person, fill_in_ann, mark_traded, name_signer, sign, start_form }
 
 with test_tabs
 
@@ -22,15 +22,13 @@ test "a marked company demands no shareholders, and a blank exchange holds up si
   expect not tab.is_visible(demand) and tab.is_visible("Add a person to Big Bank plc")
 
   fill_in_ann(tab)
-  tab.click("Declaration")
-  tab.type("Your full name", "Al")
+  name_signer(tab, "Al")
   expect tab.is_disabled("Sign and finish")
   expect tab.texts(css(".chore")) == ["Name the exchange where Big Bank plc is traded."]
   tab.click(css(".chore"))
   expect tab.is_focused("Exchange of Big Bank plc")
   tab.type("Exchange of Big Bank plc", "Nasdaq")
-  tab.click("Declaration")
-  tab.click("Sign and finish")
+  sign(tab)
   expect tab.texts(css(".stamp")) == ["Signed"]
 }
 
