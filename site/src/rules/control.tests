@@ -1,4 +1,4 @@
-import ./listing { Strand, id_of, listing, tangle }
+import ./listing { Strand, id_of, large_stakes, listing, restaked, tangle }
 import ./percent
 import ./structure { Structure }
 
@@ -66,13 +66,7 @@ test "controlled stakes match a plain model, even with circles" (
   strands: List<Strand>,
   has_circles: Bool,
 ) {
-  // Large stakes make majorities common, and two that add up to exactly half.
-  var listed = tangle(strands, has_circles)
-  stakes = ["20", "25", "30", "50", "51", "2/3"]
-  for holding in copy listed.holdings {
-    listed.set_stake(holding.id, stakes[holding.stake.bytes.sum(it => Int(it)) % stakes.size])
-  }
-
+  listed = restaked(tangle(strands, has_circles), large_stakes)
   for id in listed.parties.keys().filter(id => listed.is_person(id)) {
     expect controlled_stake(listed.holdings, id) == by_asking_upward(listed, id, business, [])
   }

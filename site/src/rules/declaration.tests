@@ -1,6 +1,6 @@
 import ./application { Line }
 import ./details { Details }
-import ./listing { Strand, id_of, listing, marked, with_marks, tangle }
+import ./listing { Strand, companies_picked, id_of, listing, marked, tangle }
 import ./percent { as_ratio }
 import ./threshold { Rule }
 import ./wording
@@ -208,5 +208,5 @@ test "a mark changes nobody's figures or grounds, and hides no holding, circle o
   }
 
   line: Line = each("1", "25")
-  expect findings(with_marks(listed, marks), line) == findings(listed, line)
+  expect findings(marked(listed, companies_picked(listed, marks)), line) == findings(listed, line)
 }

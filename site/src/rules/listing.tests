@@ -22,10 +22,22 @@ pub fn id_of(listed: Structure, name: Str) -> Id { listed.find(name) else panic(
 pub fn person(name: Str) -> Party { Party { name, kind: :person } }
 pub fn company(name: Str) -> Party { Party { name, kind: :company } }
 
+// Each company gets an exchange of its own, so that a mix-up would show.
 pub fn marked(listed: Structure, names: [Str]) -> Structure {
   var next = copy listed
-  for name in names { next.mark(id_of(listed, name), "Nasdaq") }
+  for name in names { next.mark(id_of(listed, name), "Exchange of {name}") }
   next
+}
+
+// Picks companies by generated bits. Bit 1 is for the first that's listed, after the business.
+pub fn companies_picked(listed: Structure, bits: u8) -> List<Str> {
+  companies = listed.parties.keys().filter(id => not listed.is_person(id))
+  var picked = List<Str>()
+  for at in 1..companies.size {
+    if (bits >> at) & 1 == 1 { picked.push(listed.party(companies[at]).name) }
+  }
+
+  picked
 }
 
 // One holding among six companies, numbered from 0, and three people.
@@ -50,13 +62,14 @@ pub fn tangle(strands: [Strand], has_circles: Bool) -> Structure {
   listed
 }
 
-// Marks those of a tangle's companies whose bits are set.
-pub fn with_marks(listed: Structure, bits: u8) -> Structure {
+// A tangle's stakes are mostly small. These make majorities common, and two that add up to half.
+pub const large_stakes: List<Text> = ["20", "25", "30", "50", "51", "2/3"]
+
+// Swaps each stake for one of the choices. The old stake picks it, so that it's generated too.
+pub fn restaked(listed: Structure, choices: [Text]) -> Structure {
   var next = copy listed
-  for number in 1..=5 {
-    if (bits >> number) & 1 == 1 and listed.find("{number} Ltd") is some(id) {
-      next.mark(id, "Exchange {number}")
-    }
+  for holding in listed.holdings {
+    next.set_stake(holding.id, choices[holding.stake.bytes.sum(it => Int(it)) % choices.size])
   }
 
   next

@@ -1,4 +1,6 @@
-import ./listing { Strand, ann_behind_a_bank, id_of, listing, marked, meridian, tangle, with_marks }
+import ./listing {
+  Strand, ann_behind_a_bank, companies_picked, id_of, listing, marked, meridian, tangle,
+}
 import ./percent
 import ./structure { business }
 
@@ -60,7 +62,8 @@ test "shares match a plain model, and add up with the unexplained" (
   strands: List<Strand>,
   marks: u8,
 ) {
-  listed = with_marks(tangle(strands, has_circles: false), each(0, marks))
+  unmarked = tangle(strands, has_circles: false)
+  listed = marked(unmarked, companies_picked(unmarked, each(0, marks)))
   owned = Ownership(listed)
   for person in owned.people {
     expect person.share == by_every_chain(listed, business, person.id)
@@ -115,7 +118,8 @@ test "a marked company that's behind another has a share of its own too" {
 }
 
 test "what goes round a circle isn't a marked company's own" (strands: List<Strand>, marks: u8) {
-  listed = with_marks(tangle(strands, has_circles: true), marks)
+  unmarked = tangle(strands, has_circles: true)
+  listed = marked(unmarked, companies_picked(unmarked, marks))
   for each in Ownership(listed).publicly_traded() {
     expect each.own_share == unlisted_part(listed, each.id, each.share)
   }
@@ -126,7 +130,8 @@ test "marking a company and removing the mark leaves every figure as it was" (
   marks: u8,
   has_circles: Bool,
 ) {
-  listed = with_marks(tangle(strands, has_circles), marks & 0b111100)
+  unmarked = tangle(strands, has_circles)
+  listed = marked(unmarked, companies_picked(unmarked, marks & 0b111100))
   var after = marked(listed, ["1 Ltd"])
   expect Ownership(after) != Ownership(listed)
   after.unmark(id_of(listed, "1 Ltd"))

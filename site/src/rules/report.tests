@@ -1,6 +1,6 @@
 import ./application { Application, Line }
 import ./fraction { Fraction }
-import ./listing { id_of, listing }
+import ./listing { companies_picked, id_of, listing, marked }
 import ./ownership { Ownership }
 import ./signature
 import ./stake
@@ -272,13 +272,8 @@ test "the download's shares come to exactly 100%, and a mark changes no person o
   unmarked = signed_with(rows)
   if unmarked.structure.holdings.is_empty() { return }
 
-  var form = copy unmarked
-  for at in 1..=3 {
-    if (marks >> at) & 1 == 1 and form.structure.find(parties[at]) is some(id) {
-      form.structure.mark(id, "Exchange of {parties[at]}")
-    }
-  }
-
+  listed = unmarked.structure
+  form = Application { ..unmarked, structure: marked(listed, companies_picked(listed, marks)) }
   sent = json.decode<Received>(download(form))
   parts = sent.people.map(it => it.share) + sent.publicly_traded.map(it => it.share)
   expect fraction.total((parts + [sent.unexplained]).map(it => read_ratio(it))) == fraction.one()

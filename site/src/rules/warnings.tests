@@ -1,6 +1,8 @@
 import ./application { Application }
 import ./declaration { Ground, grounds_of }
-import ./listing { Strand, id_of, listing, marked, person, tangle, with_marks }
+import ./listing {
+  Strand, companies_picked, id_of, large_stakes, listing, marked, person, restaked, tangle,
+}
 import ./ownership { Ownership }
 import ./percent
 import ./structure { Structure }
@@ -85,8 +87,9 @@ test "the warnings cover just those whom the unlisted shares would give a ground
   marks: u8?,
   rule: Rule,
 ) {
+  unmarked = nearly_full(chain, claimed, gaps)
   form = Application {
-    structure: with_marks(nearly_full(chain, claimed, gaps), marks else 0),
+    structure: marked(unmarked, companies_picked(unmarked, marks else 0)),
     line: each("25", "40", "100"),
     rule,
   }
@@ -139,13 +142,8 @@ test "a takeover's stakes match the proved rule, even with circles and faulty st
   has_circles: Bool,
   marks: u8?,
 ) {
-  // These make majorities common, and two that add up to exactly half.
-  var listed = with_marks(tangle(strands, has_circles), marks else 0)
-  stakes = ["20", "25", "30", "50", "51", "2/3", "x"]
-  for holding in copy listed.holdings {
-    listed.set_stake(holding.id, stakes[holding.stake.bytes.sum(it => Int(it)) % stakes.size])
-  }
-
+  unmarked = restaked(tangle(strands, has_circles), large_stakes + ["x"])
+  listed = marked(unmarked, companies_picked(unmarked, marks else 0))
   owned = Ownership(listed)
   supposed = Takeover(listed.holdings, owned.companies)
   expect supposed.stake_of_someone_new() == by_listing_the_gaps(listed, -1)
