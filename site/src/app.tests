@@ -8,7 +8,7 @@ import ./steps {
 with test_tabs
 
 test "every step fits a phone, even with a long name and a long fraction" {
-  set_time_limit(120s)
+  set_time_limit(120s)  // Measuring the layout needs Chromium, which is slow.
   tab = open_tab("/")
   tab.resize(360, 740)
   add_company(tab, "Beteiligungs".repeat(6), "1.234567890123456789", "Tidewater Capital")
@@ -23,7 +23,7 @@ test "every step fits a phone, even with a long name and a long fraction" {
 }
 
 test "a large group is shown and printed in full" {
-  set_time_limit(120s)
+  set_time_limit(120s)  // Printing needs Chromium, which is slow.
   var lines = List<Text>()
   for company in 0..20 {
     lines.push("C{company} Ltd, 5, Shop Ltd")
@@ -41,7 +41,7 @@ test "a large group is shown and printed in full" {
 
 // The button prints the page as it stands, so nothing in the declaration may wait to be seen.
 test "all of a declaration is drawn before it's printed, at any length and wherever it's scrolled" {
-  set_time_limit(120s)
+  set_time_limit(120s)  // Printing needs Chromium, which is slow.
   names = List.filled_by(each(1, 90, 250), number => "Holder {number}")
   lines = names.map(name => "{name}, 0.1, Shop Ltd")
   tab = open_people(listing(lines.map(line => line[..])))
@@ -76,7 +76,7 @@ test "saved text that can't be read doesn't break the page" {
 }
 
 test "clicking and typing at random breaks nothing" {
-  set_time_limit(120s)
+  set_time_limit(120s)  // Its 150 steps run in Chromium, which is slow.
   tab = open_tab("/")
   tab.run_random_steps(150)
   expect tab.count(css(".masthead")) == 1

@@ -25,7 +25,6 @@ fn has_name_that_runs_on(line: Str) -> Bool {
 expect ["א, 5%", "א → ב", "א owns 5%"].map(has_name_that_runs_on) == [true, true, false]
 
 test "no line of any step lets a right-to-left name move a figure or another name" {
-  set_time_limit(120s)
   var listed = listing([
     "A Ltd, 60, Shop Ltd", "د, 33 1/3, Shop Ltd", "B Ltd, 90, A Ltd", "د, 2/3, B Ltd",
     "ر, 1 / 4, B Ltd", "A Ltd, 20, B Ltd",

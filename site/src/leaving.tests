@@ -19,7 +19,6 @@ const fields: List<(Text, Text, Text)> = [
 ]
 
 test "the browser asks before a reload just when that would lose what's been typed" {
-  set_time_limit(120s)
   (way, field, text) = fields[each(0..fields.size)]
   tab = open_tab("/")
   tab.click(way)
@@ -35,7 +34,6 @@ test "the browser asks before a reload just when that would lose what's been typ
 }
 
 test "it doesn't ask once the typing has been taken" {
-  set_time_limit(120s)
   tab = open_tab("/")
   tab.type(each("Name of the business", "Threshold"), "30")
   tab.press(each("enter", "tab"))

@@ -45,14 +45,12 @@ fn is_draft(tab: BrowserTab) -> Bool {
 }
 
 test "one that now needs more details is a draft, with all its entries" {
-  set_time_limit(120s)
   tab = open_signed_earlier(meridian(), [], :owners_only)
   expect is_draft(tab) and tab.count(css(".register bdi")) == 5 + 9
   expect tab.texts(css(".chore")) == ["The details of Viktor Orlov aren't complete."]
 }
 
 test "one that has those details already is a draft too, until it's signed again" {
-  set_time_limit(120s)
   tab = open_signed_earlier(meridian(), ["Viktor Orlov"], :owners_only)
   expect is_draft(tab)
   sign(tab)
@@ -64,20 +62,17 @@ test "one that has those details already is a draft too, until it's signed again
 }
 
 test "one that declares the same people as before is still finished" {
-  set_time_limit(120s)
   tab = open_signed_earlier(listing(["Ann Lee, 100, Shop Ltd"]), ["Ann Lee"], :owners_only)
   expect tab.is_visible("Signed on Jan 4, 2027") and tab.is_visible("Download as JSON")
 }
 
 test "one with nobody's details is a draft that needs a manager" {
-  set_time_limit(120s)
   tab = open_signed_earlier(five_equals(), [], :owners_only)
   expect is_draft(tab)
   expect tab.texts(css(".chore")) == ["Nobody else qualifies, so name a senior manager."]
 }
 
 test "one from before there were marks has none, and is still finished" {
-  set_time_limit(120s)
   listed = listing(["Ann Lee, 60, Shop Ltd", "Big Bank Ltd, 40, Shop Ltd"])
   tab = open_signed_earlier(listed, ["Ann Lee"], each(Release.all_grounds, Release.owners_only))
   expect tab.is_visible("Signed on Jan 4, 2027") and tab.is_visible("Unexplained: 40%")
@@ -85,7 +80,6 @@ test "one from before there were marks has none, and is still finished" {
 }
 
 test "one that ignored the holdings behind a mark is a draft that counts them, until it's signed again" {
-  set_time_limit(120s)
   listed = marked(ann_behind_a_bank(), ["Bank Ltd"])
   tab = open_signed_earlier(listed, ["Ann Lee", "Bo Wu"], :all_grounds)
   expect is_draft(tab) and tab.texts(css(".shares .share")) == ["50%", "38%", "12%", "0%"]
@@ -95,14 +89,12 @@ test "one that ignored the holdings behind a mark is a draft that counts them, u
 }
 
 test "one whose marked company lists nobody is still finished" {
-  set_time_limit(120s)
   listed = marked(listing(["Ann Lee, 60, Shop Ltd", "Bank Ltd, 40, Shop Ltd"]), ["Bank Ltd"])
   tab = open_signed_earlier(listed, ["Ann Lee"], :all_grounds)
   expect tab.is_visible("Signed on Jan 4, 2027") and tab.is_visible("Download as JSON")
 }
 
 test "one with two names that are now asked about is a draft, even once that's answered" {
-  set_time_limit(120s)
   tab = open_signed_earlier(two_smiths(), ["Cy Diaz"], :all_grounds)
   expect is_draft(tab)
   tab.click("No, they're different")
@@ -115,7 +107,6 @@ fn two_wus() -> Structure {
 }
 
 test "a form that was signed with a question unanswered is a draft, and has to be signed again" {
-  set_time_limit(120s)
   tab = open_signed_earlier(two_wus(), ["Al"], :owners_only)
   expect is_draft(tab)
   expect tab.texts(css(".register li")) == ["Shop Ltd: Bo Wu (24%), B. Wu (5%), Al (60%)"]

@@ -17,7 +17,7 @@ fn open_marked(listed: Structure, marks: [(Str, Str)]) -> BrowserTab {
 }
 
 test "a bank that's reached twice is declared once, and only the rest is unexplained" {
-  set_time_limit(120s)
+  set_time_limit(120s)  // Printing needs Chromium, which is slow.
   tab = open_marked(meridian(), [("Big Bank Ltd", "London Stock Exchange")])
   expect tab.texts(css(".shares .name"))
     == ["Priya Nair", "Viktor Orlov", "Thomas Berg", "Big Bank Ltd", "Unexplained"]
@@ -42,7 +42,6 @@ test "a bank that's reached twice is declared once, and only the rest is unexpla
 }
 
 test "a signed mark outlasts a reload, and removing it makes a draft until that's undone" {
-  set_time_limit(120s)
   tab = open_marked(meridian(), [("Big Bank Ltd", "London Stock Exchange")])
   fill_in(tab, "Viktor Orlov")
   sign(tab)
@@ -64,7 +63,6 @@ test "a signed mark outlasts a reload, and removing it makes a draft until that'
 }
 
 test "they come in the order of their sections, and none is a beneficial owner" {
-  set_time_limit(120s)
   listed = listing([
     "Ann Lee, 1/2, Shop Ltd",
     "North Bank Ltd, 1/6, Shop Ltd",
@@ -88,7 +86,6 @@ test "they come in the order of their sections, and none is a beneficial owner" 
 }
 
 test "a business that one of them owns outright needs a manager, and isn't traced to people" {
-  set_time_limit(120s)
   tab = open_marked(listing(["Big Bank Ltd, 100, Shop Ltd"]), [("Big Bank Ltd", "Nasdaq")])
   tab.click("Declaration")
   expect tab.texts(css(".unexplained :is(h3, li, p)")) == [
@@ -101,7 +98,6 @@ test "a business that one of them owns outright needs a manager, and isn't trace
 }
 
 test "all that's behind a mark is declared, even if the exchange is missing" {
-  set_time_limit(120s)
   tab = open_marked(meridian(), [("Atlas Growth Ltd", " ")])
   tab.click("Declaration")
   expect tab.texts(css(".publicly-traded :is(li, p)")) == [
@@ -157,7 +153,7 @@ test "a marked company's share is divided among its shareholder, itself and a ci
 }
 
 test "a marked company's shareholder is declared, and the company keeps only the rest" {
-  set_time_limit(120s)
+  set_time_limit(120s)  // Printing needs Chromium, which is slow.
   is_marked_first = each(true, false)
   var listed = ann_behind_a_bank()
   if is_marked_first { listed.remove(listed.holdings[3].id) }
@@ -190,7 +186,6 @@ test "a marked company's shareholder is declared, and the company keeps only the
 }
 
 test "a marked company that passes on all that it has is still named" {
-  set_time_limit(120s)
   tab = open_marked(ann_behind_a_bank(), [("Bank Ltd", "Nasdaq")])
   for name in ["Bo Wu", "Ann Lee"] { fill_in(tab, name) }
   tab.click("Shareholders")
@@ -212,7 +207,6 @@ fn complaints(tab: BrowserTab) -> List<Text> {
 }
 
 test "a faulty list in a marked company blocks signing, and is pointed out as it is in any other" {
-  set_time_limit(120s)
   (in_bank, chore) = each(
     ("Ann Lee, 60, Bank Ltd;Bo Wu, 60, Bank Ltd", "The stakes in Bank Ltd add up to 120%."),
     ("Ann Lee, 900 of 1.000, Bank Ltd", "The stake of Ann Lee in Bank Ltd needs correcting."),
@@ -232,7 +226,6 @@ test "a faulty list in a marked company blocks signing, and is pointed out as it
 }
 
 test "what isn't listed in a company behind a marked one is unexplained" {
-  set_time_limit(120s)
   listed = listing(["Bank Ltd, 60, Shop Ltd", "Cy Diaz, 40, Shop Ltd", "Mid Ltd, 50, Bank Ltd"])
   tab = open_marked(listed, [("Bank Ltd", "Nasdaq")])
   fill_in(tab, "Cy Diaz")
@@ -241,7 +234,6 @@ test "what isn't listed in a company behind a marked one is unexplained" {
 }
 
 test "combining a company with a marked one keeps its shareholders" {
-  set_time_limit(120s)
   var listed = listing([
     "Top Ltd, 20, Shop Ltd",
     "Other Ltd, 30, Shop Ltd",

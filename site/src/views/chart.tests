@@ -72,7 +72,6 @@ test "the chart has a badge for those whose details are needed for control, owne
 }
 
 test "the chart marks a publicly traded company, and draws only its listed shareholders above it" {
-  set_time_limit(120s)
   tab = two_layers()
   mark_traded(tab, "Top", "Nasdaq")
   expect tab.texts(css(".node-name")) == ["Shop", "Top", "Ann Lee", "Bo Wu", "Not listed"]

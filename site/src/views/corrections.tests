@@ -121,7 +121,6 @@ fn split_person() -> BrowserTab {
 }
 
 test "a question about two people blocks finishing, and either answer settles it" {
-  set_time_limit(120s)
   tab = split_person()
   expect tab.is_disabled("Sign and finish") and tab.is_visible("Before you can finish")
   expect tab.texts(css(".finishing :is(.chore, .doubt span)"))
@@ -140,7 +139,7 @@ test "a question about two people blocks finishing, and either answer settles it
 }
 
 test "the declaration, its printout and the download name two who were told apart" {
-  set_time_limit(120s)
+  set_time_limit(120s)  // Printing needs Chromium, which is slow.
   tab = split_person()
   expect not tab.is_visible("Similar names")
   tab.click("No, they're different")
@@ -154,7 +153,6 @@ test "the declaration, its printout and the download name two who were told apar
 }
 
 test "a pair isn't mentioned once one of them is removed, or their names are no longer alike" {
-  set_time_limit(120s)
   tab = split_person()
   tab.click("No, they're different")
   tab.click("Shareholders")
@@ -183,7 +181,6 @@ fn split_company() -> BrowserTab {
 }
 
 test "a question about two companies blocks finishing, and either answer settles it" {
-  set_time_limit(120s)
   tab = split_company()
   expect tab.is_disabled("Sign and finish")
   expect tab.texts(css(".finishing :is(.chore, .doubt span)"))
@@ -212,7 +209,6 @@ test "a question about two companies blocks finishing, and either answer settles
 }
 
 test "a stray full stop doesn't hide a circle through the business" {
-  set_time_limit(120s)
   tab = start_form()
   add_company(tab, "Top", "60", "Shop")
   add_company(tab, "Shop.", "50", "Top")
@@ -228,7 +224,6 @@ test "a stray full stop doesn't hide a circle through the business" {
 }
 
 test "two companies that both have shareholders are combined only once one list is removed" {
-  set_time_limit(120s)
   tab = split_company()
   tab.click("Shareholders")
   add_person(tab, "Cy Diaz", "100", "Top Ltd.")
@@ -263,7 +258,6 @@ test "of two companies with no shareholders, the first is kept, with the stakes 
 }
 
 test "a half-typed shareholder isn't lost when their company is combined with another" {
-  set_time_limit(120s)
   tab = split_company()
   tab.click("Shareholders")
   tab.click("Add a person to Top Ltd.")
@@ -275,7 +269,6 @@ test "a half-typed shareholder isn't lost when their company is combined with an
 }
 
 test "nor is one lost when two companies are combined by correcting a name" {
-  set_time_limit(120s)
   tab = open_people(listing([
     "Top Ltd, 40, Shop Ltd",
     "Tpo Ltd, 20, Shop Ltd",
@@ -297,7 +290,6 @@ test "nor is one lost when two companies are combined by correcting a name" {
 }
 
 test "a question that's answered in one tab goes from the other" {
-  set_time_limit(120s)
   (first, second) = (split_company(), open_tab("/"))
   expect first.count(css(".doubt")) == 1
   second.click(each("Yes, add up their shares", "No, they're different"))
@@ -306,7 +298,6 @@ test "a question that's answered in one tab goes from the other" {
 }
 
 test "a title doesn't split an owner in two" {
-  set_time_limit(120s)
   tab = open_people(two_smiths())
   fill_in(tab, "Cy Diaz")
   tab.click("Declaration")

@@ -82,7 +82,6 @@ test "a small circle isn't blamed for the shares that aren't listed" {
 }
 
 test "each cause of an unexplained share is given, and no other" {
-  set_time_limit(120s)
   (own, listed) = (each(0, 10), each(0, 50, 90))
   var lines: List<Str> = []
   (own_line, listed_line) = ("Shop Ltd, {own}, Shop Ltd", "Ann, {listed}, Shop Ltd")
@@ -97,7 +96,7 @@ test "each cause of an unexplained share is given, and no other" {
 }
 
 test "it warns that a small gap could hide whoever controls the business, unless it's at a mark" {
-  set_time_limit(120s)
+  set_time_limit(120s)  // Printing needs Chromium, which is slow.
   tab = open_people(listing([
     "Top Ltd, 60, Shop Ltd", "Cy Diaz, 40, Shop Ltd", "Mid Ltd, 60, Top Ltd",
     "Cy Diaz, 40, Top Ltd", "Cy Diaz, 40, Mid Ltd",
@@ -120,7 +119,7 @@ test "it warns that a small gap could hide whoever controls the business, unless
 }
 
 test "it names each shareholder whom the unlisted shares would give control" {
-  set_time_limit(120s)
+  set_time_limit(120s)  // Printing needs Chromium, which is slow.
   (others, named) = each(
     ("Bo Wu, 45, Top Ltd", "Ann Lee or Bo Wu"),
     ("Bo Wu, 40, Top Ltd;Di Fox, 5, Top Ltd", "Ann Lee"),

@@ -8,7 +8,6 @@ import ../steps {
 with test_tabs
 
 test "a signature outlasts a reload, but not a change" {
-  set_time_limit(120s)
   tab = ready_to_sign()
   sign(tab)
   tab.reload()
@@ -26,7 +25,6 @@ test "a signature outlasts a reload, but not a change" {
 }
 
 test "each kind of change takes away the signature" {
-  set_time_limit(120s)
   tab = ready_to_sign()
   sign(tab)
   for kind in Change.all {
@@ -60,7 +58,6 @@ fn make_change(tab: BrowserTab, kind: Change) {
 }
 
 test "a change in another tab takes away the signature in this one" {
-  set_time_limit(120s)
   (first, second) = (ready_to_sign(), open_tab("/"))
   first.click("Sign and finish")
   second.type("Stake of Bo Wu in Top", "29%")
@@ -69,7 +66,6 @@ test "a change in another tab takes away the signature in this one" {
 }
 
 test "a circle blocks finishing until it's broken" {
-  set_time_limit(120s)
   tab = ready_to_sign()
   tab.click("Shareholders")
   add_company(tab, "Shop", "1", "Top")
@@ -85,7 +81,6 @@ test "a circle blocks finishing until it's broken" {
 }
 
 test "each thing that's left to do leads to its place" {
-  set_time_limit(120s)
   tab = two_layers()
   tab.type("Stake of Bo Wu in Top", "")
   tab.type("Stake of Ann Lee in Shop", "21")
@@ -103,7 +98,6 @@ test "each thing that's left to do leads to its place" {
 }
 
 test "a shareholder who was typed but not added blocks finishing" {
-  set_time_limit(120s)
   tab = ready_to_sign()
   tab.click("Shareholders")
   tab.click("Add a person to Top")
@@ -115,7 +109,6 @@ test "a shareholder who was typed but not added blocks finishing" {
 }
 
 test "so does a stake that was typed without a name" {
-  set_time_limit(120s)
   tab = ready_to_sign()
   tab.click("Shareholders")
   tab.click("Add a person to Top")
@@ -125,7 +118,6 @@ test "so does a stake that was typed without a name" {
 }
 
 test "a signature has the day of signing, however long the page is open" {
-  set_time_limit(120s)
   tab = ready_to_sign()  // A test's clock starts on March 1.
   wait(24h)
   sign(tab)
@@ -134,14 +126,12 @@ test "a signature has the day of signing, however long the page is open" {
 }
 
 test "a form with no shareholders can't be finished" {
-  set_time_limit(120s)
   tab = start_form()
   tab.click("Declaration")
   expect tab.texts(css(".chore")) == ["No shareholders are listed."]
 }
 
 test "a saved signature doesn't count once a circle is written into the storage" {
-  set_time_limit(120s)
   tab = ready_to_sign()
   sign(tab)
   saved = tab.stored(:local, "application") else panic("it's saved")
@@ -152,7 +142,6 @@ test "a saved signature doesn't count once a circle is written into the storage"
 }
 
 test "the download has exact shares, and details only for those who own enough" {
-  set_time_limit(120s)
   tab = ready_to_sign()
   sent = json.parse(sign_and_download(tab))
   names = ["business", "signed_by", "threshold", "threshold_rule", "unexplained"]
@@ -169,7 +158,7 @@ test "the download has exact shares, and details only for those who own enough" 
 }
 
 test "a printout has the declaration without the controls" {
-  set_time_limit(120s)
+  set_time_limit(120s)  // Printing needs Chromium, which is slow.
   tab = ready_to_sign()
   sign(tab)
   expect tab.is_visible("Print or save as PDF") and tab.is_visible("New form")
@@ -179,7 +168,6 @@ test "a printout has the declaration without the controls" {
 }
 
 test "the download follows the threshold, and leaves out details that are no longer needed" {
-  set_time_limit(120s)
   tab = ready_to_sign()
   tab.click("People")
   tab.type("Threshold rule", "at least")
@@ -193,7 +181,6 @@ test "the download follows the threshold, and leaves out details that are no lon
 }
 
 test "a signature just after midnight has the new day" {
-  set_time_limit(120s)
   tab = ready_to_sign()
   wait(14h + 59m + 50s)  // A test's clock starts at 09:00.
   tab.reload()
@@ -204,7 +191,6 @@ test "a signature just after midnight has the new day" {
 }
 
 test "Undo after signing takes back just the signature" {
-  set_time_limit(120s)
   tab = ready_to_sign()
   sign(tab)
   tab.click("Undo")
@@ -213,7 +199,6 @@ test "Undo after signing takes back just the signature" {
 }
 
 test "the download has the holdings of a business that's wholly owned" {
-  set_time_limit(120s)
   tab = start_form()
   add_company(tab, "Top", "100", "Shop")
   add_person(tab, "Ann Lee", "100", "Top")

@@ -5,7 +5,7 @@ import ../steps { fill_in, open_people, set_threshold, sign_and_download }
 with test_tabs
 
 test "someone with a majority at every step gives details, at every threshold" {
-  set_time_limit(120s)
+  set_time_limit(120s)  // Printing needs Chromium, which is slow.
   tab = open_people(meridian())
   expect tab.texts(css(".person h3")) == ["Viktor Orlov"]
   tab.click("Priya Nair, ≈24.60%")
@@ -43,7 +43,7 @@ test "someone with a majority at every step gives details, at every threshold" {
 }
 
 test "each sum has a heading, which tells what someone owns from what they control" {
-  set_time_limit(120s)
+  set_time_limit(120s)  // Printing needs Chromium, which is slow.
   tab = open_people(meridian())
   sums: List<Text> = [
     "What they own",
@@ -58,7 +58,6 @@ test "each sum has a heading, which tells what someone owns from what they contr
 }
 
 test "the stakes that make a majority together are added up" {
-  set_time_limit(120s)
   tab = open_people(listing([
     "Mid Ltd, 30, Shop Ltd",
     "Ann Lee, 30, Mid Ltd",
@@ -88,7 +87,6 @@ test "Mei Tanaka, in the opening example, has a ground by control" {
 }
 
 test "someone with two grounds has one section, and control is never rounded onto a line" {
-  set_time_limit(120s)
   tab = open_people(listing([
     "Ann, 50.001, Shop Ltd",
     "Bo, 25.001, Shop Ltd",
@@ -107,7 +105,7 @@ test "someone with two grounds has one section, and control is never rounded ont
 }
 
 test "someone who controls by other means is declared, and is in the chart only with a holding" {
-  set_time_limit(120s)
+  set_time_limit(120s)  // Printing needs Chromium, which is slow.
   var listed = listing(["Bo Wu, 10, Shop Ltd"])
   listed.appoint(:other_control, "Bo Wu", "Appoints the board")
   listed.appoint(:other_control, "Di Roy", "Has a veto")

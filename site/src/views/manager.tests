@@ -8,7 +8,7 @@ import ../steps {
 with test_tabs
 
 test "when nobody else qualifies, finishing needs a manager with a job title and details" {
-  set_time_limit(120s)
+  set_time_limit(120s)  // Printing needs Chromium, which is slow.
   tab = open_people(five_equals())
   tab.click("Declaration")
   expect tab.is_disabled("Sign and finish")
@@ -38,7 +38,7 @@ test "when nobody else qualifies, finishing needs a manager with a job title and
 }
 
 test "a manager who isn't needed is kept, but is nowhere in the declaration or its download" {
-  set_time_limit(120s)
+  set_time_limit(120s)  // Filling in six people takes many steps.
   tab = open_people(five_equals())
   add_manager_with_details(tab)
   tab.type("Threshold rule", "at least")
@@ -60,7 +60,6 @@ test "a manager who isn't needed is kept, but is nowhere in the declaration or i
 }
 
 test "a shareholder who is the manager leaves the warning, until someone else has a ground" {
-  set_time_limit(120s)
   tab = open_people(listing([
     "Ann Lee, 30, Shop Ltd",
     "Bo Wu, 25, Shop Ltd",
@@ -82,7 +81,6 @@ test "a shareholder who is the manager leaves the warning, until someone else ha
 }
 
 test "another manager can be named instead, and Undo brings back the first" {
-  set_time_limit(120s)
   tab = open_people(five_equals())
   add_manager_with_details(tab)
   tab.click("Name another manager instead")
@@ -95,7 +93,6 @@ test "another manager can be named instead, and Undo brings back the first" {
 }
 
 test "a half-typed manager can still be reached once no manager is needed" {
-  set_time_limit(120s)
   tab = open_people(listing(["Ann, 20, Shop Ltd"]))
   name_manager(tab, "Flo Ito", "")
   set_threshold(tab, "10")

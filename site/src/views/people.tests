@@ -62,7 +62,7 @@ fn three_owners() -> BrowserTab {
 }
 
 test "those over 25% whom the threshold leaves out are named, on paper and in the download too" {
-  set_time_limit(120s)
+  set_time_limit(120s)  // Printing needs Chromium, which is slow.
   tab = three_owners()
   set_threshold(tab, "50")
   named: List<Text> = ["Cy Diaz, ≈33.33%", "Ann Lee, 30%"]
@@ -82,7 +82,6 @@ test "those over 25% whom the threshold leaves out are named, on paper and in th
 }
 
 test "the warning follows the threshold, and goes once it leaves nobody out" {
-  set_time_limit(120s)
   tab = three_owners()
   tab.type("Threshold rule", "at least")
   set_threshold(tab, "1/3")
@@ -95,7 +94,6 @@ test "the warning follows the threshold, and goes once it leaves nobody out" {
 }
 
 test "a share in the warning is never rounded onto 25% or the threshold" {
-  set_time_limit(120s)
   tab = start_form()
   add_person(tab, "Ann Lee", "25.001", "Shop")
   add_person(tab, "Bo Wu", "39.999", "Shop")
@@ -105,7 +103,6 @@ test "a share in the warning is never rounded onto 25% or the threshold" {
 }
 
 test "the warning goes by the controlled stake too, and gives both figures where they differ" {
-  set_time_limit(120s)
   tab = open_people(listing(["Top Ltd, 40, Shop Ltd", "Ann Lee, 60, Top Ltd"]))
   expect tab.texts(css(".person h3")) == ["Ann Lee"] and tab.count(css(".left-out")) == 0
   set_threshold(tab, "40")
@@ -118,7 +115,6 @@ test "the warning goes by the controlled stake too, and gives both figures where
 }
 
 test "the warning leaves out an owner who is declared for control, and never rounds onto half" {
-  set_time_limit(120s)
   tab = open_people(listing(["Ann Lee, 50.001, Shop Ltd", "Bo Wu, 49.999, Shop Ltd"]))
   set_threshold(tab, "100")
   expect tab.texts(css(".person h3")) == ["Ann Lee"]

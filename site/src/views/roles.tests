@@ -11,7 +11,6 @@ fn ann_and_bo() -> BrowserTab {
 }
 
 test "a controller with a shareholder's name is asked about once, and can be combined" {
-  set_time_limit(120s)
   tab = ann_and_bo()
   name_controller(tab, "B. Wu", "Appoints the board")
   question = "Are Bo Wu and B. Wu the same person?"
@@ -33,7 +32,6 @@ test "a controller with a shareholder's name is asked about once, and can be com
 }
 
 test "someone stays until both their holding and their role are gone, and Undo brings them back" {
-  set_time_limit(120s)
   tab = ann_and_bo()
   name_controller(tab, "bo wu", "Appoints the board")
   tab.type("Nationality of Bo Wu", "Lao")
@@ -53,7 +51,6 @@ test "someone stays until both their holding and their role are gone, and Undo b
 }
 
 test "a role needs a person and a description" {
-  set_time_limit(120s)
   tab = ann_and_bo()
   name_controller(tab, "Shop Ltd", " ")
   expect tab.texts(css(".entry .danger")) == ["Say how they control the business."]
@@ -75,7 +72,6 @@ test "a role needs a person and a description" {
 }
 
 test "a controller's name can be corrected or combined, but they can't become a company" {
-  set_time_limit(120s)
   tab = ann_and_bo()
   name_controller(tab, "Di Ray", "Veto")
   for name in ["Di Roy", "Bo Wu"] {
@@ -93,7 +89,6 @@ test "a controller's name can be corrected or combined, but they can't become a 
 }
 
 test "a half-typed role holds up signing, a reload and a new form, and doesn't pass to that form" {
-  set_time_limit(120s)
   tab = ann_and_bo()
   field = each("Full name", "Means of control")
   tab.click("Name someone who controls it")
@@ -114,7 +109,6 @@ test "a half-typed role holds up signing, a reload and a new form, and doesn't p
 }
 
 test "two tabs can name people at once, and a correction is dropped if the other removes them" {
-  set_time_limit(120s)
   (first, second) = (ann_and_bo(), open_tab("/"))
   first.click("Name someone who controls it")
   first.type("Full name", "Di Roy")

@@ -60,7 +60,6 @@ test "the table has a badge for those whose details are needed for control, owne
 }
 
 test "a publicly traded company has its own part, after the people, and is no beneficial owner" {
-  set_time_limit(120s)
   tab = two_layers()
   mark_traded(tab, "Top", "Nasdaq")
   expect tab.texts(css(".shares .name")) == ["Ann Lee", "Bo Wu", "Top", "Unexplained"]

@@ -74,7 +74,6 @@ test "a half-typed shareholder is someone's own work too" {
 type Way = menu | undo | redo | other_tab
 
 test "nothing that's half typed passes to another form, however that takes this one's place" {
-  set_time_limit(120s)
   way = Way.all[each(0..Way.all.size)]
   tab = open_tab("/")
   open_example(tab, "Going in circles")

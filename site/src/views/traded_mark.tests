@@ -13,7 +13,6 @@ fn ann_and_a_bank() -> BrowserTab {
 fn unexplained(tab: BrowserTab) -> Text? { tab.texts(css(".shares .share")).last() }
 
 test "a marked company demands no shareholders, and a blank exchange holds up signing" {
-  set_time_limit(120s)
   tab = ann_and_a_bank()
   demand = "Nobody is listed yet. Add its first shareholder."
   expect tab.is_visible(demand)
@@ -33,7 +32,6 @@ test "a marked company demands no shareholders, and a blank exchange holds up si
 }
 
 test "a mark stays when the name is corrected, and leaves with the company" {
-  set_time_limit(120s)
   tab = ann_and_a_bank()
   mark_traded(tab, "Big Bank plc", "Nasdaq")
   tab.click("Correct Big Bank plc in Shop")
@@ -48,7 +46,6 @@ test "a mark stays when the name is corrected, and leaves with the company" {
 }
 
 test "typing an exchange is undone as one step, and the mark as another" {
-  set_time_limit(120s)
   tab = ann_and_a_bank()
   mark_traded(tab, "Big Bank plc", "Nas")
   tab.type("Exchange of Big Bank plc", "Nasdaq")
@@ -59,7 +56,6 @@ test "typing an exchange is undone as one step, and the mark as another" {
 }
 
 test "shareholders who were listed stay with the mark, and all is as before without it" {
-  set_time_limit(120s)
   tab = open_tab("/")
   before = tab.texts(css(".company, .shares, .node"))
   rows = tab.texts(css(".company h3, .holding"))
@@ -72,7 +68,6 @@ test "shareholders who were listed stay with the mark, and all is as before with
 }
 
 test "a marked company's shareholders can be added, changed and removed" {
-  set_time_limit(120s)
   tab = ann_and_a_bank()
   mark_traded(tab, "Big Bank plc", "Nasdaq")
   add_person(tab, "Bo Wu", "10", "Big Bank plc")
@@ -86,7 +81,6 @@ test "a marked company's shareholders can be added, changed and removed" {
 }
 
 test "a half-typed shareholder outlasts the marking of their company, and holds up signing" {
-  set_time_limit(120s)
   tab = ann_and_a_bank()
   tab.click("Add a person to Big Bank plc")
   tab.type("Stake", "5")
