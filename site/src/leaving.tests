@@ -33,7 +33,7 @@ test "the browser asks before a reload just when that would lose what's been typ
   expect (field, tab.browser_messages().has("Leave site?")) == (field, is_lost)
 }
 
-test "it doesn't ask once the typing has been taken" {
+test "the browser doesn't ask before a reload once the typing has been taken" {
   tab = open_tab("/")
   tab.type(each("Name of the business", "Threshold"), "30")
   tab.press(each("enter", "tab"))

@@ -44,13 +44,13 @@ fn is_draft(tab: BrowserTab) -> Bool {
   tab.texts(css(".stamp")) == ["Draft"] and not tab.is_visible("Download as JSON")
 }
 
-test "one that now needs more details is a draft, with all its entries" {
+test "an old form that now needs more details is a draft, with all its entries" {
   tab = open_signed_earlier(meridian(), [], :owners_only)
   expect is_draft(tab) and tab.count(css(".register bdi")) == 5 + 9
   expect tab.texts(css(".chore")) == ["The details of Viktor Orlov aren't complete."]
 }
 
-test "one that has those details already is a draft too, until it's signed again" {
+test "an old form that has a controller's details already is a draft, until it's signed again" {
   tab = open_signed_earlier(meridian(), ["Viktor Orlov"], :owners_only)
   expect is_draft(tab)
   sign(tab)
@@ -61,25 +61,25 @@ test "one that has those details already is a draft too, until it's signed again
   expect tab.is_visible("Signed on Mar 1, 2027") and tab.is_visible("Download as JSON")
 }
 
-test "one that declares the same people as before is still finished" {
+test "an old form that declares the same people as before is still finished" {
   tab = open_signed_earlier(listing(["Ann Lee, 100, Shop Ltd"]), ["Ann Lee"], :owners_only)
   expect tab.is_visible("Signed on Jan 4, 2027") and tab.is_visible("Download as JSON")
 }
 
-test "one with nobody's details is a draft that needs a manager" {
+test "an old form with nobody's details is a draft that needs a manager" {
   tab = open_signed_earlier(five_equals(), [], :owners_only)
   expect is_draft(tab)
   expect tab.texts(css(".chore")) == ["Nobody else qualifies, so name a senior manager."]
 }
 
-test "one from before there were marks has none, and is still finished" {
+test "an old form from before there were marks has none, and is still finished" {
   listed = listing(["Ann Lee, 60, Shop Ltd", "Big Bank Ltd, 40, Shop Ltd"])
   tab = open_signed_earlier(listed, ["Ann Lee"], each(Release.all_grounds, Release.owners_only))
   expect tab.is_visible("Signed on Jan 4, 2027") and tab.is_visible("Unexplained: 40%")
   expect download(tab).contains(`"publicly_traded":[]`)
 }
 
-test "one that ignored the holdings behind a mark is a draft that counts them, until it's signed again" {
+test "an old form that ignored the holdings behind a mark is a draft that counts them, until it's signed again" {
   listed = marked(ann_behind_a_bank(), ["Bank Ltd"])
   tab = open_signed_earlier(listed, ["Ann Lee", "Bo Wu"], :all_grounds)
   expect is_draft(tab) and tab.texts(css(".shares .share")) == ["50%", "38%", "12%", "0%"]
@@ -88,13 +88,13 @@ test "one that ignored the holdings behind a mark is a draft that counts them, u
   expect tab.is_visible("Signed on Mar 1, 2027") and tab.is_visible("Download as JSON")
 }
 
-test "one whose marked company lists nobody is still finished" {
+test "an old form whose marked company lists nobody is still finished" {
   listed = marked(listing(["Ann Lee, 60, Shop Ltd", "Bank Ltd, 40, Shop Ltd"]), ["Bank Ltd"])
   tab = open_signed_earlier(listed, ["Ann Lee"], :all_grounds)
   expect tab.is_visible("Signed on Jan 4, 2027") and tab.is_visible("Download as JSON")
 }
 
-test "one with two names that are now asked about is a draft, even once that's answered" {
+test "an old form with two names that are now asked about is a draft, even once that's answered" {
   tab = open_signed_earlier(two_smiths(), ["Cy Diaz"], :all_grounds)
   expect is_draft(tab)
   tab.click("No, they're different")

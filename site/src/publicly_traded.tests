@@ -62,7 +62,7 @@ test "a signed mark outlasts a reload, and removing it makes a draft until that'
   expect tab.value("Exchange of Big Bank Ltd") == "London Stock Exchange"
 }
 
-test "they come in the order of their sections, and none is a beneficial owner" {
+test "marked companies come in the order of their sections, and none is a beneficial owner" {
   listed = listing([
     "Ann Lee, 1/2, Shop Ltd",
     "North Bank Ltd, 1/6, Shop Ltd",
@@ -85,7 +85,7 @@ test "they come in the order of their sections, and none is a beneficial owner" 
   expect tab.texts(css(".owner:has(.badge.primary) .name, .person h3")) == ["Ann Lee", "Ann Lee"]
 }
 
-test "a business that one of them owns outright needs a manager, and isn't traced to people" {
+test "a business that a marked company owns outright needs a manager, and isn't traced to people" {
   tab = open_marked(listing(["Big Bank Ltd, 100, Shop Ltd"]), [("Big Bank Ltd", "Nasdaq")])
   tab.click("Declaration")
   expect tab.texts(css(".unexplained :is(h3, li, p)")) == [

@@ -13,7 +13,7 @@ test "the usual ways to vary a name are spotted" {
   expect is_asked_about(person("José García"), person(other))
 }
 
-test "relatives and namesakes aren't" {
+test "relatives and namesakes aren't asked about" {
   other = each("Juan García", "José Moreno", "M. García", "...")
   expect not is_asked_about(person("José García"), person(other))
 }

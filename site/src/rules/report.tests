@@ -195,7 +195,7 @@ fn read_ratio(ratio: Str) -> Fraction {
   stake.parse_part(if ratio.has('/') { "{ratio}" } else { "{ratio}/1" }) else panic("it's a ratio")
 }
 
-// The first three grounds, from the ticket's words and the download's own figures.
+// The first three grounds, from the rules in README.md and the download's own figures.
 fn own_grounds(person: Person, sent: Received, form: Application) -> List<Ground> {
   line = form.threshold()
   controlled = read_ratio(person.controlled_stake)

@@ -257,7 +257,7 @@ test "of two companies with no shareholders, the first is kept, with the stakes 
   expect tab.texts(css(".shares .share")) == ["50%", "50%"]
 }
 
-test "a half-typed shareholder isn't lost when their company is combined with another" {
+test "a half-typed shareholder isn't lost when two companies are combined by answering yes" {
   tab = split_company()
   tab.click("Shareholders")
   tab.click("Add a person to Top Ltd.")
@@ -268,7 +268,7 @@ test "a half-typed shareholder isn't lost when their company is combined with an
   expect tab.value("Full name") == "Bo Wu"
 }
 
-test "nor is one lost when two companies are combined by correcting a name" {
+test "a half-typed shareholder isn't lost when two companies are combined by correcting a name" {
   tab = open_people(listing([
     "Top Ltd, 40, Shop Ltd",
     "Tpo Ltd, 20, Shop Ltd",

@@ -27,7 +27,7 @@ test "the declaration has the chart, the owners' details and what's unexplained"
   ]
 }
 
-test "it says whom a smaller gap could take over the line, or that there's no gap" {
+test "the declaration says whom a smaller gap could take over the line, or that there's no gap" {
   tab = open_tab("/")
   tab.click("Declaration")
   expect tab.texts(css(".unexplained p"))
@@ -95,7 +95,7 @@ test "each cause of an unexplained share is given, and no other" {
   expect sentence.contains("listed") == (own + listed < 100)
 }
 
-test "it warns that a small gap could hide whoever controls the business, unless it's at a mark" {
+test "the declaration warns that a small gap could hide a controller, unless it's at a mark" {
   set_time_limit(120s)  // Printing needs Chromium, which is slow.
   tab = open_people(listing([
     "Top Ltd, 60, Shop Ltd", "Cy Diaz, 40, Shop Ltd", "Mid Ltd, 60, Top Ltd",
@@ -118,7 +118,7 @@ test "it warns that a small gap could hide whoever controls the business, unless
     == ["Every chain of holdings ends at a publicly traded company or at a person."]
 }
 
-test "it names each shareholder whom the unlisted shares would give control" {
+test "the declaration names each shareholder whom the unlisted shares would give control" {
   set_time_limit(120s)  // Printing needs Chromium, which is slow.
   (others, named) = each(
     ("Bo Wu, 45, Top Ltd", "Ann Lee or Bo Wu"),

@@ -108,7 +108,7 @@ test "a shareholder who was typed but not added blocks finishing" {
   expect tab.value("Full name") == "Cy"
 }
 
-test "so does a stake that was typed without a name" {
+test "a stake that was typed without a name blocks finishing" {
   tab = ready_to_sign()
   tab.click("Shareholders")
   tab.click("Add a person to Top")

@@ -59,7 +59,7 @@ test "a manager who isn't needed is kept, but is nowhere in the declaration or i
   expect tab.texts(css(".person .badge")) == ["Complete"]
 }
 
-test "a shareholder who is the manager leaves the warning, until someone else has a ground" {
+test "a shareholder who is the manager isn't named as left out, until someone else has a ground" {
   tab = open_people(listing([
     "Ann Lee, 30, Shop Ltd",
     "Bo Wu, 25, Shop Ltd",

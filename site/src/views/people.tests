@@ -81,7 +81,7 @@ test "those over 25% whom the threshold leaves out are named, on paper and in th
   ]
 }
 
-test "the warning follows the threshold, and goes once it leaves nobody out" {
+test "the warning of those left out follows the threshold, and goes once there are none" {
   tab = three_owners()
   tab.type("Threshold rule", "at least")
   set_threshold(tab, "1/3")
@@ -93,7 +93,7 @@ test "the warning follows the threshold, and goes once it leaves nobody out" {
   expect tab.count(css(".left-out")) == 0
 }
 
-test "a share in the warning is never rounded onto 25% or the threshold" {
+test "the share of someone who is left out is never rounded onto 25% or the threshold" {
   tab = start_form()
   add_person(tab, "Ann Lee", "25.001", "Shop")
   add_person(tab, "Bo Wu", "39.999", "Shop")
@@ -102,7 +102,7 @@ test "a share in the warning is never rounded onto 25% or the threshold" {
   expect tab.texts(css(".left-out li")) == ["Bo Wu, 39.999%", "Ann Lee, 25.001%"]
 }
 
-test "the warning goes by the controlled stake too, and gives both figures where they differ" {
+test "someone can be left out with a controlled stake too, and is named with both figures" {
   tab = open_people(listing(["Top Ltd, 40, Shop Ltd", "Ann Lee, 60, Top Ltd"]))
   expect tab.texts(css(".person h3")) == ["Ann Lee"] and tab.count(css(".left-out")) == 0
   set_threshold(tab, "40")
@@ -114,7 +114,7 @@ test "the warning goes by the controlled stake too, and gives both figures where
   expect tab.texts(css(".person h3")) == ["Ann Lee"] and tab.count(css(".left-out")) == 0
 }
 
-test "the warning leaves out an owner who is declared for control, and never rounds onto half" {
+test "an owner who is declared for control isn't left out, and nobody is rounded onto half" {
   tab = open_people(listing(["Ann Lee, 50.001, Shop Ltd", "Bo Wu, 49.999, Shop Ltd"]))
   set_threshold(tab, "100")
   expect tab.texts(css(".person h3")) == ["Ann Lee"]
