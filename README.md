@@ -66,7 +66,7 @@ Ann's controlled stake is only her own 15%, since exactly half of Mill isn't con
 
 ## What you can rely on
 
-The sums and the decisions are proved for every form. Shares are exact, so rounding moves nobody across the threshold. Every circle of ownership blocks finishing. A finished declaration has the details of everyone whom the rules ask for, its shares come to exactly 100%, and its download has the same people and holdings.
+The sums and the decisions are proved. Every circle of ownership blocks finishing, and without one the shares are exact, so rounding moves nobody across the threshold. A finished declaration has the details of everyone whom the rules ask for, its shares come to exactly 100%, and its download has the same people and holdings.
 
 The page itself is only tested, which means its fields and buttons, the chart, the printout, saving and Undo. So are reading what's typed, writing figures, spotting similar names and the warnings about unexplained shares. [What's proved](#whats-proved) has the detail.
 
